@@ -1,0 +1,3 @@
+# Clients' Missing Paperwork
+
+An accounting office's HTTP service, on Postgres. SPEC.md says what it's for.

@@ -1,0 +1,46 @@
+// Partners add accounts, and hand out their tokens.
+import json { Json }
+import sql { Row }
+import server/auth
+import server/db { Page, Tx }
+import server/http { Created }
+import server/row
+import server/verbs { Verbs }
+import ./access { Partner, Role }
+import ./api { Added, Name, Paging }
+
+pub fn add_routes(edit router: http.Router<Text>) {
+  router.change("POST /accounts", add_account)
+  router.read("GET /accounts", list_accounts)
+
+  // A token is never stored, so a retry can't be sent the same one. It gets a new one.
+  router.change("POST /accounts/:id/token", replace_token, key: :ignored)
+  router.change("DELETE /accounts/:id/token", revoke_token)
+}
+
+data NewAccount is Json { name: Name, role: Role }
+
+fn add_account(partner: Partner, edit tx: Tx, new: NewAccount) -> Created<Added> {
+  Created(row.required(tx.execute_one<Added>("""
+    insert into {partner.accounts()} (name, role) values ({new.name}, {new.role})
+    returning id
+    """)))
+}
+
+data Account is Json, Row { id: Int, name: Text, role: Role }
+
+fn list_accounts(partner: Partner, paging: Paging) -> Page<Account> {
+  db.page<Account>(partner.accounts(), "id", paging.page())
+}
+
+// The account's last token stops working.
+fn replace_token(partner: Partner, edit tx: Tx, id: Int) -> http.Response {
+  token = auth.new_token()
+  tx.must_change("update {partner.accounts()} set token_hash = {token.hash} where id = {id}")
+  http.json_with_token(201, "token", token)
+}
+
+// The account itself stays, since it's on record as having made its decisions.
+fn revoke_token(partner: Partner, edit tx: Tx, id: Int) {
+  tx.must_change("update {partner.accounts()} set token_hash = null where id = {id}")
+}

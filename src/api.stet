@@ -1,0 +1,16 @@
+// The inputs and replies that many routes share.
+import json { Json }
+import sql { Row }
+import unicode
+import server/owned
+
+pub type Name = Text where is_filled_in(it, 200), "must have 1 to 200 characters"
+
+fn is_filled_in(text: Str, most: Int) -> Bool {
+  not unicode.trim(text).is_empty() and text.char_count() <= most
+}
+
+// Reads a list's `after` and `limit` from the query string.
+pub type Paging = owned.Wanted<100>
+
+pub data Added is Json, Row { id: Int }

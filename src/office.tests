@@ -1,0 +1,39 @@
+// Helpers for the tests that run the real server beside an empty database. Its clock starts on
+// 2027-03-01.
+import json
+import keys { FakeKeys }
+import server/db { Schema }
+import server/scenarios { Reply, TestClient, as_user }
+import server/test_db
+import ./database
+import ./main
+
+const admin_token: Str = "the admin's token for tests"
+
+// The test database accepts any client, so its password is empty.
+pub fn secrets() -> FakeKeys {
+  FakeKeys.with_keys([("DATABASE_URL", "".bytes), ("ADMIN_TOKEN", admin_token.bytes)])
+}
+
+pub fn with_server(scene: fn()) { test_db.run(main.main, database.Migrations.steps, scene) }
+
+fn with_token(name: Str, token: Str) -> TestClient {
+  as_user(name).with_header("authorization", "Bearer {token}")
+}
+
+pub fn partner() -> TestClient { with_token("partner", admin_token) }
+
+// Returns the id in a reply, which has to be a 201.
+pub fn created(reply: Reply) -> Int {
+  expect reply.status() == 201
+  reply.int_at("id")
+}
+
+pub fn sign_in(name: Str, account_id: Int) -> TestClient {
+  with_token(name, partner().post("/accounts/{account_id}/token", "").text_at("token"))
+}
+
+pub fn add_bookkeeper(name: Str) -> TestClient {
+  body = json.object().put("name", name).put("role", "bookkeeper").finish()
+  sign_in(name, created(partner().post("/accounts", body)))
+}
