@@ -1,13 +1,18 @@
 // Who is calling, and which rows they may reach. A statement takes each table from one of these
 // functions, and the library adds the owner's condition, so a handler can't forget it.
 
+import error
 import json { Json }
 import keys
 import sql { Row }
+import time { YearMonth }
 import server/auth
-import server/http { Staff }
+import server/db { Tx }
+import server/http { MaybeStaff, Staff }
+import server/owned
 import server/tables
 import server/verbs
+import ./tax_ids { TaxId }
 
 // ## Callers
 
@@ -37,7 +42,7 @@ pub fn sign_in(request: http.SignInRequest, admin_token: keys.Key) -> auth.SignI
   })
 }
 
-pub check Partner { staff: Staff<Text> }
+pub check Partner { pub readonly staff: Staff<Text> }
 
 pub Partner is verbs.Caller<Text> {
   checks = ["partner"]
@@ -47,15 +52,58 @@ pub Partner is verbs.Caller<Text> {
   }
 }
 
+pub data Client is Json, Row { id: Int, name: Text, tax_id: TaxId, first_month: YearMonth }
+
+// The right to read one client's paperwork.
+pub check File { pub readonly client: Client, tenant: owned.TenantOf<Clients> }
+
+fn file_of(take client: Client) -> File {
+  File { tenant: owned.any_tenant<Clients>("{client.id}"), client }
+}
+
+data InClient { client: Int }
+
+// Someone who may read the file of the client in the path: its own people, or the office's.
+pub check Viewer { pub readonly file: File, pub readonly account_id: Int }
+
+pub Viewer is verbs.Caller<Text> {
+  checks = ["own client or staff"]
+  fn admit(take by: MaybeStaff<Text>, given: InClient, edit tx: Tx) -> Viewer {
+    account_id = account_id_of(by.caller.id)
+    if by.staff is none {
+      own = tx.one<Int>("""
+        select id from {Accounts.rows()} where id = {account_id} and client_id = {given.client}
+        """)
+      if own is none { fail error.not_found() }
+    }
+
+    Viewer { file: open_file(edit tx, given.client), account_id }
+  }
+}
+
+fn account_id_of(caller: Str) -> Int { caller.to_int() else panic("sign_in gives a row's id") }
+
+// In a change, this locks the file until the commit, so that all of its writes take turns.
+fn open_file(edit tx: Tx, client_id: Int) -> File {
+  file = file_of(error.found(tx.find<Client>(Clients.rows(), client_id)))
+  tx.lock(file.tenant)
+  file
+}
+
 // ## Tables
 
 pub type Accounts {}
+Accounts is tables.Shared { name = "account" }
 
-Accounts is tables.OfMember {
-  name = "account"
-  member_column = "id"
+pub fn Partner.accounts(self) -> sql.Writable<Accounts, sql.Everyone> { Accounts.rows() }
+
+pub type Clients {}
+
+Clients is tables.Shared {
+  name = "client"
+  fixed = ["tax_id", "first_month"]
 }
 
-pub fn Partner.accounts(self) -> sql.Writable<Accounts, sql.Everyone> {
-  Accounts.whole().for_staff(@staff)
-}
+pub Clients is auth.TenantKind { name = "client" }
+
+pub fn clients(_staff: Staff<Text>) -> sql.Writable<Clients, sql.Everyone> { Clients.rows() }

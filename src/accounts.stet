@@ -6,7 +6,7 @@ import server/db { Page, Tx }
 import server/http { Created }
 import server/row
 import server/verbs { Verbs }
-import ./access { Partner, Role }
+import ./access { Client, Partner, Role }
 import ./api { Added, Name, Paging }
 
 pub fn add_routes(edit router: http.Router<Text>) {
@@ -18,16 +18,24 @@ pub fn add_routes(edit router: http.Router<Text>) {
   router.change("DELETE /accounts/:id/token", revoke_token)
 }
 
-data NewAccount is Json { name: Name, role: Role }
+data NewAccount is Json { name: Name, role: Role, client_id: Int? }
 
 fn add_account(partner: Partner, edit tx: Tx, new: NewAccount) -> Created<Added> {
+  if (new.role == :client) != (new.client_id is not none) {
+    fail api.bad_field("client_id", "is needed for a client's account, and for no other")
+  }
+
+  if new.client_id is some(id) and tx.find<Client>(access.clients(partner.staff), id) is none {
+    fail api.bad_field("client_id", "isn't a client's id")
+  }
+
   Created(row.required(tx.execute_one<Added>("""
-    insert into {partner.accounts()} (name, role) values ({new.name}, {new.role})
-    returning id
+    insert into {partner.accounts()} (name, role, client_id)
+    values ({new.name}, {new.role}, {new.client_id}) returning id
     """)))
 }
 
-data Account is Json, Row { id: Int, name: Text, role: Role }
+data Account is Json, Row { id: Int, name: Text, role: Role, client_id: Int? }
 
 fn list_accounts(partner: Partner, paging: Paging) -> Page<Account> {
   db.page<Account>(partner.accounts(), "id", paging.page())

@@ -21,5 +21,18 @@ pub Migrations is db.Schema {
         insert into account (name, role) values ('admin', 'partner')
         """,
     ),
+    db.step(
+      "create_client",
+      """
+        create table client (
+          id bigserial primary key,
+          name text not null,
+          tax_id text not null unique,
+          first_month text not null);
+        alter table account
+          add client_id bigint references client,
+          add check ((role = 'client') = (client_id is not null))
+        """,
+    ),
   ]
 }

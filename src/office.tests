@@ -37,3 +37,17 @@ pub fn add_bookkeeper(name: Str) -> TestClient {
   body = json.object().put("name", name).put("role", "bookkeeper").finish()
   sign_in(name, created(partner().post("/accounts", body)))
 }
+
+// A client whose books the office has kept since November 2026.
+pub data Business { path: Text, owner: TestClient, bookkeeper: TestClient }
+
+pub fn add_client(name: Str) -> Business {
+  details = json.object().put("name", name).put("tax_id", "DE{name}").put("first_month", "2026-11")
+  id = created(partner().post("/clients", details.finish()))
+  account = json.object().put("name", name).put("role", "client").put("client_id", id)
+  Business {
+    path: "/clients/{id}",
+    owner: sign_in(name, created(partner().post("/accounts", account.finish()))),
+    bookkeeper: add_bookkeeper("Bookkeeper"),
+  }
+}

@@ -1,0 +1,19 @@
+fn spelled(text: Str) -> Text? { TaxId.read(text).map(id => "{id}") }
+
+test "a NIP has one spelling" {
+  expect spelled(each("5260250995", "526-025-09-95", "pl 526 025 09 95")) == "PL5260250995"
+}
+
+test "a foreign id keeps its country" {
+  expect spelled("ie 6388047v") == "IE6388047V"
+  expect spelled("CHE-116.281.710") == "CHE116281710"
+}
+
+test "a mistyped id is refused" {
+  expect spelled(each("5260250996", "PL5206250995", "526025099", "52602509955", "", "DE", "DEŁ123"))
+    is none
+}
+
+test "an id reads back as itself" (text: Text) {
+  if TaxId.read(each(text, "DE{text}")) is some(id) { expect TaxId.read("{id}") == id }
+}
