@@ -107,3 +107,15 @@ Clients is tables.Shared {
 pub Clients is auth.TenantKind { name = "client" }
 
 pub fn clients(_staff: Staff<Text>) -> sql.Writable<Clients, sql.Everyone> { Clients.rows() }
+
+pub type Documents {}
+
+Documents is tables.OfTenant {
+  Tenant = Clients
+  name = "document"
+  tenant_column = "client_id"
+}
+
+pub fn File.documents(self) -> sql.Rows<Documents> { Documents.readable(@tenant) }
+
+pub fn Viewer.documents_to_add(self) -> sql.Writable<Documents> { Documents.writable(@file.tenant) }

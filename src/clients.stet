@@ -5,7 +5,8 @@ import server/db { Page, Tx }
 import server/http { Created, Staff }
 import server/verbs { Verbs }
 import ./access { Client, Viewer }
-import ./api { Added, Month, Name, Paging }
+import ./api { Added, Name, Paging }
+import ./months { Month }
 import ./tax_ids { TaxId }
 
 pub fn add_routes(edit router: http.Router<Text>) {

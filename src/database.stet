@@ -34,5 +34,25 @@ pub Migrations is db.Schema {
           add check ((role = 'client') = (client_id is not null))
         """,
     ),
+    db.step(
+      "create_document",
+      """
+        create table document (
+          id bigserial primary key,
+          client_id bigint not null references client,
+          seller_tax_id text not null,
+          number text not null,
+          number_key text not null,
+          issued_on date not null,
+          covers_from text not null,
+          covers_to text not null check (covers_to >= covers_from),
+          gross numeric(14, 2) not null,
+          currency text not null,
+          submitted_by bigint not null references account,
+          received_at timestamptz not null default now(),
+          unique (client_id, id));
+        create unique index counted_once on document (client_id, seller_tax_id, number_key)
+        """,
+    ),
   ]
 }

@@ -1,6 +1,6 @@
 // Helpers for the tests that run the real server beside an empty database. Its clock starts on
 // 2027-03-01.
-import json
+import json { Json }
 import keys { FakeKeys }
 import server/db { Schema }
 import server/scenarios { Reply, TestClient, as_user }
@@ -50,4 +50,31 @@ pub fn add_client(name: Str) -> Business {
     owner: sign_in(name, created(partner().post("/accounts", account.finish()))),
     bookkeeper: add_bookkeeper("Bookkeeper"),
   }
+}
+
+// Reads a path below the client's, as the client.
+pub fn Business.read(self, path: Str) -> Reply { @owner.get("{@path}{path}") }
+
+// A document as a client submits it.
+pub data Paper is Json {
+  seller_tax_id: Text,
+  number: Text,
+  issued_on: Text,
+  gross: Int = 123,
+  covers_from: Text? = none,
+  covers_to: Text? = none,
+}
+
+pub const power_company: Str = "5260250995"
+
+pub fn bill(number: Str, issued_on: Str) -> Paper {
+  Paper { seller_tax_id: power_company, number, issued_on }
+}
+
+pub fn Paper.covering(self, first: Str, last: Str) -> Paper {
+  Paper { ..self, covers_from: first, covers_to: last }
+}
+
+pub fn Business.submit(self, papers: [Paper]) -> Reply {
+  @owner.post("{@path}/batches", json.object().put("documents", papers).finish())
 }

@@ -1,0 +1,149 @@
+// Takes in a batch of documents, and counts each once.
+import error
+import json { Json }
+import sql { Row }
+import time { Date }
+import server/db { Tx }
+import server/http
+import server/row
+import server/verbs { Verbs }
+import ./access { File, Viewer }
+import ./api
+import ./documents { Details, Money }
+import ./months { Month }
+import ./numbers { Number }
+import ./tax_ids { TaxId }
+
+pub fn add_routes(edit router: http.Router<Text>) {
+  router.with(http.Options { max_body: 2_000_000 }, large => {
+    large.change("POST /clients/:client/batches", submit)
+  })
+}
+
+// A request list is worked out from all of a client's documents, so they have to fit in memory.
+const max_documents = 100_000
+
+type Gross = Money where -1_000_000_000_000 < it < 1_000_000_000_000
+
+type Currency = Text
+  where it.size == 3 and it.bytes.all(byte => byte is 'A'..='Z'), "must be three capital letters"
+
+data Submitted is Json {
+  seller_tax_id: TaxId,
+  number: Number,
+  issued_on: Date,
+  covers_from: Month?,
+  covers_to: Month?,
+  gross: Gross,
+  currency: Currency = "PLN",
+}
+
+type BatchItems = List<Submitted> where 1 <= it.size <= 1000, "must have 1 to 1000 documents"
+data Batch is Json { documents: BatchItems }
+
+// Two submissions are of one document if they agree on this.
+data Identity is Row { seller_tax_id: Text, number_key: Text }
+
+data NewDocument is Row { identity: Identity, number: Text, details: Details, submitted_by: Int }
+data Filed is Row { id: Int, identity: Identity, details: Details }
+
+// A conflict is a duplicate whose details differ. The ones on file stand.
+type Outcome = added | duplicate | conflict
+
+data Result is Json { outcome: Outcome, document_id: Int }
+data Receipt is Json { results: List<Result> }
+
+fn submit(viewer: Viewer, edit tx: Tx, batch: Batch) -> Receipt {
+  today = months.today()
+  var documents = List<NewDocument>()
+  for at, submitted in batch.documents {
+    documents.push(checked(submitted, "documents[{at}]", viewer, today))
+  }
+
+  is_first = first_sightings(
+    documents.map(document => document.identity),
+    Set.of(on_file(edit tx, viewer.file, documents).keys()),
+  )
+
+  var fresh = List<NewDocument>()
+  for at, document in documents {
+    if is_first[at] { fresh.push(document) }
+  }
+
+  check_quota(edit tx, viewer.file, fresh.size)
+  _ = tx.insert_all(viewer.documents_to_add(), fresh)
+
+  filed = on_file(edit tx, viewer.file, documents)
+  var results = List<Result>()
+  for at, document in documents {
+    kept = filed.get(document.identity) else panic("it was on file, or has just been added")
+    repeat: Outcome = if kept.details == document.details { :duplicate } else { :conflict }
+    results.push(Result {
+      outcome: if is_first[at] { :added } else { repeat },
+      document_id: kept.id,
+    })
+  }
+
+  Receipt { results }
+}
+
+// `path` says where the document is in the request, for an error.
+fn checked(submitted: Submitted, path: Str, viewer: Viewer, today: Date) -> NewDocument {
+  Submitted { seller_tax_id, number, issued_on, gross, currency, .. } = submitted
+  if issued_on.year < 2000 or issued_on > today {
+    fail api.bad_field("{path}.issued_on", "must be from the year 2000 up to today")
+  }
+
+  (covers_from, covers_to) = match (submitted.covers_from, submitted.covers_to) {
+    (none, none) => (issued_on.year_month(), issued_on.year_month())
+    (some(first), some(last)) if first <= last => (first, last)
+    else =>
+      fail api.bad_field("{path}.covers_to", "must come with covers_from, and not be before it")
+  }
+
+  NewDocument {
+    identity: Identity { seller_tax_id: "{seller_tax_id}", number_key: numbers.key(number) },
+    number,
+    details: Details { issued_on, covers_from, covers_to, gross, currency },
+    submitted_by: viewer.account_id,
+  }
+}
+
+// Says of each document whether it's neither on file nor earlier in the batch.
+fn first_sightings(batch: [Identity], known: Set<Identity>) -> List<Bool> {
+  claim result.size == batch.size
+  claim every at in 0..batch.size {
+    result[at] == not (known.has(batch[at]) or batch[..at].has(batch[at]))
+  }
+
+  var is_first = List<Bool>(), seen = Set<Identity>()
+  for done, identity in batch {
+    invariant is_first.size == done
+    invariant every each: Identity { seen.has(each) == batch[..done].has(each) }
+    invariant every at in 0..done {
+      is_first[at] == not (known.has(batch[at]) or batch[..at].has(batch[at]))
+    }
+
+    is_first.push(not known.has(identity) and not seen.has(identity))
+    seen.add(identity)
+  }
+
+  is_first
+}
+
+fn on_file(edit tx: Tx, file: File, documents: [NewDocument]) -> Map<Identity, Filed> {
+  sellers = documents.map(document => document.identity.seller_tax_id)
+  keys = documents.map(document => document.identity.number_key)
+  found = tx.all<Filed>("""
+    select * from {file.documents()}
+    where (seller_tax_id, number_key) in (select * from unnest({sellers}::text[], {keys}::text[]))
+    """)
+  Map.of(found, filed => (filed.identity, filed))
+}
+
+fn check_quota(edit tx: Tx, file: File, adding: Int) {
+  count = row.required(tx.one<Int>("select count(*) from {file.documents()}"))
+  if count + adding > max_documents {
+    fail error.conflict("a client can have {max_documents} documents", code: "too_many_documents")
+  }
+}

@@ -1,0 +1,45 @@
+// The documents that a client has submitted.
+import json { Json }
+import sql { Row }
+import time { Date, YearMonth }
+import server/db { Page, Tx }
+import server/http
+import server/verbs { Verbs }
+import ./access { Viewer }
+import ./api { Paging }
+import ./months { Month }
+import ./tax_ids { TaxId }
+
+pub fn add_routes(edit router: http.Router<Text>) {
+  router.query("GET /clients/:client/documents", list_documents)
+}
+
+pub type Money = Decimal(2)
+
+// What a document says, apart from the seller and the number that identify it.
+pub data Details is Json, Row {
+  issued_on: Date,
+  covers_from: YearMonth,
+  covers_to: YearMonth,
+  gross: Money,
+  currency: Text,
+}
+
+pub data Document is Json, Row {
+  id: Int,
+  seller_tax_id: TaxId,
+  number: Text,
+  details: Details,
+  received_at: Moment,
+}
+
+data Filter is http.Query { issued_in: Month? = none }
+
+fn list_documents(viewer: Viewer, edit tx: Tx, filter: Filter, paging: Paging) -> Page<Document> {
+  var rows = viewer.file.documents()
+  if filter.issued_in is some(month) {
+    rows = rows.where("issued_on between {month.first_day()} and {month.last_day()}")
+  }
+
+  tx.page<Document>(rows, "id", paging.page())
+}

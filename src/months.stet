@@ -1,0 +1,19 @@
+// The office's calendar.
+import json { Json }
+import time { Date, YearMonth }
+import tzdata
+
+// The range catches a slip in the year, such as 0207.
+pub type Month = YearMonth where 2000 <= it.year <= 2099, "must be in the years 2000 to 2099"
+
+// A run of months, with both ends.
+pub data Span is Json { first: YearMonth, last: YearMonth }
+
+pub fn Span.has(self, month: YearMonth) -> Bool { @first <= month <= @last }
+
+pub fn today() -> Date { date_in_poland(Clock.now()) }
+
+fn date_in_poland(moment: Moment) -> Date {
+  poland = tzdata.load("Europe/Warsaw") else panic("the zone is built in")
+  poland.to_local(moment).date
+}
