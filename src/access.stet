@@ -8,7 +8,7 @@ import sql { Row }
 import time { YearMonth }
 import server/auth
 import server/db { Tx }
-import server/http { MaybeStaff, Staff }
+import server/http { MaybeStaff, SignedIn, Staff }
 import server/owned
 import server/tables
 import server/verbs
@@ -81,6 +81,17 @@ pub Viewer is verbs.Caller<Text> {
   }
 }
 
+// Only a bookkeeper says what a client's list requires. Not even a partner may.
+pub check Bookkeeper { pub readonly file: File, pub readonly account_id: Int }
+
+pub Bookkeeper is verbs.Caller<Text> {
+  checks = ["bookkeeper"]
+  fn admit(take by: SignedIn<Text>, given: InClient, edit tx: Tx) -> Bookkeeper {
+    if by.role != Int(Role.bookkeeper) { fail error.forbidden("only a bookkeeper may do that") }
+    Bookkeeper { file: open_file(edit tx, given.client), account_id: account_id_of(by.id) }
+  }
+}
+
 fn account_id_of(caller: Str) -> Int { caller.to_int() else panic("sign_in gives a row's id") }
 
 // In a change, this locks the file until the commit, so that all of its writes take turns.
@@ -119,3 +130,15 @@ Documents is tables.OfTenant {
 pub fn File.documents(self) -> sql.Rows<Documents> { Documents.readable(@tenant) }
 
 pub fn Viewer.documents_to_add(self) -> sql.Writable<Documents> { Documents.writable(@file.tenant) }
+
+pub type Numberings {}
+
+Numberings is tables.OfTenant {
+  Tenant = Clients
+  name = "numbering"
+  tenant_column = "client_id"
+}
+
+pub fn File.numberings(self) -> sql.Rows<Numberings> { Numberings.readable(@tenant) }
+
+pub fn Bookkeeper.numberings(self) -> sql.Writable<Numberings> { Numberings.writable(@file.tenant) }

@@ -11,6 +11,7 @@ import ./access { File, Viewer }
 import ./api
 import ./documents { Details, Money }
 import ./months { Month }
+import ./numberings { Numbering }
 import ./numbers { Number }
 import ./tax_ids { TaxId }
 
@@ -44,7 +45,16 @@ data Batch is Json { documents: BatchItems }
 // Two submissions are of one document if they agree on this.
 data Identity is Row { seller_tax_id: Text, number_key: Text }
 
-data NewDocument is Row { identity: Identity, number: Text, details: Details, submitted_by: Int }
+data NewDocument is Row {
+  identity: Identity,
+  number: Text,
+  numbering_id: Int? = none,  // Only a sales invoice has this, a series and a position.
+  series: Text? = none,
+  position: Int? = none,
+  details: Details,
+  submitted_by: Int,
+}
+
 data Filed is Row { id: Int, identity: Identity, details: Details }
 
 // A conflict is a duplicate whose details differ. The ones on file stand.
@@ -54,10 +64,14 @@ data Result is Json { outcome: Outcome, document_id: Int }
 data Receipt is Json { results: List<Result> }
 
 fn submit(viewer: Viewer, edit tx: Tx, batch: Batch) -> Receipt {
-  today = months.today()
+  (today, known_numberings) = (months.today(), numberings.load(edit tx, viewer.file))
   var documents = List<NewDocument>()
   for at, submitted in batch.documents {
-    documents.push(checked(submitted, "documents[{at}]", viewer, today))
+    path = "documents[{at}]"
+    var document = checked(submitted, path, viewer, today)
+    is_sale = submitted.seller_tax_id == viewer.file.client.tax_id
+    if is_sale { document.place_in(known_numberings, path) }
+    documents.push(document)
   }
 
   is_first = first_sightings(
@@ -107,6 +121,15 @@ fn checked(submitted: Submitted, path: Str, viewer: Viewer, today: Date) -> NewD
     details: Details { issued_on, covers_from, covers_to, gross, currency },
     submitted_by: viewer.account_id,
   }
+}
+
+// A sales invoice that fitted no numbering would escape the search for gaps, so it's refused.
+fn NewDocument.place_in(edit self, known: [Numbering], path: Str) {
+  (id, place) = numberings.place_of(known, @number)
+    else fail api.bad_field("{path}.number", "doesn't fit any of the client's numberings")
+  @numbering_id = id
+  @series = place.series
+  @position = place.position
 }
 
 // Says of each document whether it's neither on file nor earlier in the batch.

@@ -54,5 +54,22 @@ pub Migrations is db.Schema {
         create unique index counted_once on document (client_id, seller_tax_id, number_key)
         """,
     ),
+    db.step(
+      "create_numbering",
+      """
+        create table numbering (
+          id bigserial primary key,
+          client_id bigint not null references client,
+          pattern text not null,
+          unique (client_id, id),
+          unique (client_id, pattern));
+        alter table document
+          add numbering_id bigint,
+          add series text,
+          add position bigint,
+          add foreign key (client_id, numbering_id) references numbering (client_id, id),
+          add check ((series is null) = (position is null))
+        """,
+    ),
   ]
 }

@@ -29,6 +29,8 @@ pub data Document is Json, Row {
   id: Int,
   seller_tax_id: TaxId,
   number: Text,
+  series: Text?,  // A sales invoice has this and a position.
+  position: Int?,
   details: Details,
   received_at: Moment,
 }

@@ -14,12 +14,14 @@ import ./batches
 import ./clients
 import ./database
 import ./documents
+import ./numberings
 
 fn add_routes(edit router: http.Router<Text>) {
   accounts.add_routes(edit router)
   clients.add_routes(edit router)
   batches.add_routes(edit router)
   documents.add_routes(edit router)
+  numberings.add_routes(edit router)
   router.health("/healthz", () => true)
 }
 

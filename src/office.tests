@@ -39,14 +39,16 @@ pub fn add_bookkeeper(name: Str) -> TestClient {
 }
 
 // A client whose books the office has kept since November 2026.
-pub data Business { path: Text, owner: TestClient, bookkeeper: TestClient }
+pub data Business { path: Text, tax_id: Text, owner: TestClient, bookkeeper: TestClient }
 
 pub fn add_client(name: Str) -> Business {
-  details = json.object().put("name", name).put("tax_id", "DE{name}").put("first_month", "2026-11")
+  tax_id = "DE{name}"
+  details = json.object().put("name", name).put("tax_id", tax_id).put("first_month", "2026-11")
   id = created(partner().post("/clients", details.finish()))
   account = json.object().put("name", name).put("role", "client").put("client_id", id)
   Business {
     path: "/clients/{id}",
+    tax_id,
     owner: sign_in(name, created(partner().post("/accounts", account.finish()))),
     bookkeeper: add_bookkeeper("Bookkeeper"),
   }
@@ -77,4 +79,12 @@ pub fn Paper.covering(self, first: Str, last: Str) -> Paper {
 
 pub fn Business.submit(self, papers: [Paper]) -> Reply {
   @owner.post("{@path}/batches", json.object().put("documents", papers).finish())
+}
+
+pub fn Business.add_numbering(self, pattern: Str) -> Int {
+  created(@bookkeeper.post("{@path}/numberings", json.object().put("pattern", pattern).finish()))
+}
+
+pub fn Business.invoice(self, number: Str, issued_on: Str) -> Paper {
+  Paper { seller_tax_id: @tax_id, number, issued_on }
 }
