@@ -142,3 +142,15 @@ Numberings is tables.OfTenant {
 pub fn File.numberings(self) -> sql.Rows<Numberings> { Numberings.readable(@tenant) }
 
 pub fn Bookkeeper.numberings(self) -> sql.Writable<Numberings> { Numberings.writable(@file.tenant) }
+
+pub type Suppliers {}
+
+Suppliers is tables.OfTenant {
+  Tenant = Clients
+  name = "supplier"
+  tenant_column = "client_id"
+}
+
+pub fn File.suppliers(self) -> sql.Rows<Suppliers> { Suppliers.readable(@tenant) }
+
+pub fn Bookkeeper.suppliers(self) -> sql.Writable<Suppliers> { Suppliers.writable(@file.tenant) }

@@ -71,5 +71,20 @@ pub Migrations is db.Schema {
           add check ((series is null) = (position is null))
         """,
     ),
+    db.step(
+      "create_supplier",
+      """
+        create table supplier (
+          id bigserial primary key,
+          client_id bigint not null references client,
+          name text not null,
+          tax_id text not null,
+          first_month text not null,
+          last_month text,
+          every_months int not null,
+          is_required boolean not null,
+          unique (client_id, id))
+        """,
+    ),
   ]
 }

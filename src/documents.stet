@@ -35,10 +35,12 @@ pub data Document is Json, Row {
   received_at: Moment,
 }
 
-data Filter is http.Query { issued_in: Month? = none }
+// `id` may be repeated, as to read all of a line's proposals.
+data Filter is http.Query { issued_in: Month? = none, id: List<Int> = [] }
 
 fn list_documents(viewer: Viewer, edit tx: Tx, filter: Filter, paging: Paging) -> Page<Document> {
   var rows = viewer.file.documents()
+  if not filter.id.is_empty() { rows = rows.where("id = any({filter.id})") }
   if filter.issued_in is some(month) {
     rows = rows.where("issued_on between {month.first_day()} and {month.last_day()}")
   }

@@ -14,7 +14,9 @@ import ./batches
 import ./clients
 import ./database
 import ./documents
+import ./lists
 import ./numberings
+import ./suppliers
 
 fn add_routes(edit router: http.Router<Text>) {
   accounts.add_routes(edit router)
@@ -22,6 +24,8 @@ fn add_routes(edit router: http.Router<Text>) {
   batches.add_routes(edit router)
   documents.add_routes(edit router)
   numberings.add_routes(edit router)
+  suppliers.add_routes(edit router)
+  lists.add_routes(edit router)
   router.health("/healthz", () => true)
 }
 

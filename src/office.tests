@@ -6,6 +6,7 @@ import server/db { Schema }
 import server/scenarios { Reply, TestClient, as_user }
 import server/test_db
 import ./database
+import ./lists { RequestList }
 import ./main
 
 const admin_token: Str = "the admin's token for tests"
@@ -87,4 +88,26 @@ pub fn Business.add_numbering(self, pattern: Str) -> Int {
 
 pub fn Business.invoice(self, number: Str, issued_on: Str) -> Paper {
   Paper { seller_tax_id: @tax_id, number, issued_on }
+}
+
+// Adds the power company under this name, with a bill due each month.
+pub fn Business.add_supplier(self, name: Str, is_required: Bool = true) -> Int {
+  body = json.object()
+    .put("name", name)
+    .put("tax_id", power_company)
+    .put("first_month", "2026-11")
+    .put("is_required", is_required)
+  created(@bookkeeper.post("{@path}/suppliers", body.finish()))
+}
+
+pub fn Business.list(self, month: Str) -> RequestList {
+  json.decode<RequestList>(@read("/months/{month}").body)
+}
+
+// Returns each of a month's lines in brief, as in "Bill from Power: proposed [1]".
+pub fn Business.lines(self, month: Str) -> List<Text> {
+  @list(month).lines.map(line => {
+    proposals = if line.proposals.is_empty() { "" } else { " {line.proposals}" }
+    "{line.description}: {line.status}{proposals}"
+  })
 }

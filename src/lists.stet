@@ -1,0 +1,47 @@
+// A month's request list.
+import error
+import json { Json }
+import time { YearMonth }
+import server/db { Tx }
+import server/http
+import server/verbs { Verbs }
+import ./access { File, Viewer }
+import ./loading
+import ./months { Month }
+import ./rules/books { Books }
+import ./rules/lines { Line, Status }
+
+pub fn add_routes(edit router: http.Router<Text>) {
+  router.query("GET /clients/:client/months/:month", show_list)
+}
+
+pub data LineView is Json {
+  id: Text,
+  description: Text,
+  is_required: Bool,
+  status: Status,
+  proposals: List<Int>,
+}
+
+pub fn view_of(line: Line) -> LineView {
+  LineView {
+    id: line.need.id(),
+    description: line.need.description(),
+    is_required: line.is_required,
+    status: line.status(),
+    proposals: line.proposals,
+  }
+}
+
+pub data RequestList is Json { month: YearMonth, lines: List<LineView> }
+
+fn show_list(viewer: Viewer, edit tx: Tx, month: Month) -> RequestList {
+  books = books_for(edit tx, viewer.file, month)
+  RequestList { month, lines: books.lines(month).map(view_of) }
+}
+
+// Fails with 404 for a month before the office took the client on.
+pub fn books_for(edit tx: Tx, file: File, month: YearMonth) -> Books {
+  if month < file.client.first_month { fail error.not_found("that's before the first month") }
+  loading.load_books(edit tx, file)
+}

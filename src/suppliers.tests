@@ -1,0 +1,43 @@
+import keys
+import server/scenarios
+import ./office { Paper, bill, with_server }
+
+with scenarios
+with keys.Keys, KeyChecks = office.secrets()
+
+test "a supplier's bill is requested each month, and proposed for each month that it covers" {
+  with_server(() => {
+    bakery = office.add_client("Bakery")
+    _ = bakery.add_supplier("Power")
+    expect bakery.lines("2026-12") == ["Bill from Power: missing"]
+
+    _ = bakery.submit([
+      bill("1", "2027-02-03").covering("2026-12", "2027-01"),
+      Paper { ..bill("2", "2026-11-05"), seller_tax_id: "DE123" },
+    ])
+    for month in ["2026-12", "2027-01"] {
+      expect bakery.lines(month) == ["Bill from Power: proposed [1]"]
+    }
+
+    for month in ["2026-11", "2027-02"] {
+      expect bakery.lines(month) == ["Bill from Power: missing"]
+    }
+
+    expect bakery.read("/documents?id=1").int_at("items.size") == 1
+    expect bakery.read("/months/2026-10").status() == 404
+  })
+}
+
+test "a supplier's bills stop after its last month" {
+  with_server(() => {
+    bakery = office.add_client("Bakery")
+    path = "{bakery.path}/suppliers/{bakery.add_supplier("Power")}"
+    expect bakery.owner.patch(path, `{"last_month":"2026-12"}`).status() == 403
+    expect bakery.bookkeeper.patch(path, `{}`).status() == 400
+    expect bakery.bookkeeper.patch(path, `{"last_month":"2026-12"}`).status() == 204
+    expect bakery.lines("2026-12").size == 1 and bakery.lines("2027-01").is_empty()
+
+    expect bakery.bookkeeper.patch(path, `{"last_month":null}`).status() == 204
+    expect bakery.lines("2027-01").size == 1
+  })
+}
