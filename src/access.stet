@@ -154,3 +154,15 @@ Suppliers is tables.OfTenant {
 pub fn File.suppliers(self) -> sql.Rows<Suppliers> { Suppliers.readable(@tenant) }
 
 pub fn Bookkeeper.suppliers(self) -> sql.Writable<Suppliers> { Suppliers.writable(@file.tenant) }
+
+pub type Decisions {}
+
+Decisions is tables.OfTenant {
+  Tenant = Clients
+  name = "decision"
+  tenant_column = "client_id"
+}
+
+pub fn File.decisions(self) -> sql.Rows<Decisions> { Decisions.readable(@tenant) }
+
+pub fn Bookkeeper.decisions(self) -> sql.Writable<Decisions> { Decisions.writable(@file.tenant) }

@@ -6,6 +6,7 @@ import unicode
 import server/owned
 
 pub type Name = Text where is_filled_in(it, 200), "must have 1 to 200 characters"
+pub type Reason = Text where is_filled_in(it, 1000), "must have 1 to 1000 characters"
 
 fn is_filled_in(text: Str, most: Int) -> Bool {
   not unicode.trim(text).is_empty() and text.char_count() <= most

@@ -1,5 +1,6 @@
 // The tables. `stet test` checks every statement in the program against them.
 import server/db
+import server/db_rules
 import server/idempotency_sql
 
 pub type Migrations {}
@@ -85,6 +86,31 @@ pub Migrations is db.Schema {
           is_required boolean not null,
           unique (client_id, id))
         """,
+    ),
+    db.step(
+      "create_decision",
+      """
+        create table decision (
+          id bigserial primary key,
+          client_id bigint not null references client,
+          supplier_id bigint,
+          month text not null,
+          verdict text not null,
+          document_id bigint check ((verdict = 'excused') = (document_id is null)),
+          reason text check (verdict <> 'excused' or reason is not null),
+          decided_by bigint not null references account,
+          decided_at timestamptz not null default now(),
+          foreign key (client_id, supplier_id) references supplier (client_id, id),
+          foreign key (client_id, document_id) references document (client_id, id));
+        create index decision_by_client on decision (client_id, id);
+        create unique index bill_matched_once on decision (client_id, document_id)
+          where verdict = 'matched' and supplier_id is not null
+        """,
+    ),
+    db_rules.on_insert(
+      "decided_by_bookkeeper",
+      "decision",
+      "exists (select 1 from account where id = new.decided_by and role = 'bookkeeper')",
     ),
   ]
 }

@@ -9,7 +9,7 @@ import ./access { File, Viewer }
 import ./loading
 import ./months { Month }
 import ./rules/books { Books }
-import ./rules/lines { Line, Status }
+import ./rules/lines { Decision, Line, Status }
 
 pub fn add_routes(edit router: http.Router<Text>) {
   router.query("GET /clients/:client/months/:month", show_list)
@@ -21,6 +21,7 @@ pub data LineView is Json {
   is_required: Bool,
   status: Status,
   proposals: List<Int>,
+  decision: Decision?,
 }
 
 pub fn view_of(line: Line) -> LineView {
@@ -30,6 +31,7 @@ pub fn view_of(line: Line) -> LineView {
     is_required: line.is_required,
     status: line.status(),
     proposals: line.proposals,
+    decision: line.decision(),
   }
 }
 

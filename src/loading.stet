@@ -3,32 +3,57 @@ import sql { Row }
 import time { YearMonth }
 import server/db { Tx }
 import ./access { File }
+import ./decisions { Subject, Verdict }
 import ./months { Span }
 import ./rules/bills { Bill, Schedule, Supplier }
 import ./rules/books { Books }
+import ./rules/lines { Decision }
 import ./suppliers { SupplierRow }
 
+data DecisionRow is Row { subject: Subject, month: YearMonth, verdict: Verdict, decision: Decision }
+
 pub fn load_books(edit tx: Tx, file: File) -> Books {
-  Books { first_month: file.client.first_month, suppliers: load_suppliers(edit tx, file) }
+  decided = tx.all<DecisionRow>("select * from {file.decisions()} order by id")
+  Books { first_month: file.client.first_month, suppliers: load_suppliers(edit tx, file, decided) }
 }
 
 data BillRow is Row { id: Int, seller_tax_id: Text, covers_from: YearMonth, covers_to: YearMonth }
 
-fn load_suppliers(edit tx: Tx, file: File) -> List<Supplier> {
-  rows = tx.all<BillRow>("""
+fn load_suppliers(edit tx: Tx, file: File, decided: [DecisionRow]) -> List<Supplier> {
+  bill_rows = tx.all<BillRow>("""
     select id, seller_tax_id, covers_from, covers_to from {file.documents()}
     where seller_tax_id in (select supplier.tax_id from {file.suppliers()}) order by id
     """)
-  by_seller = rows.group_by(row => row.seller_tax_id)
+  by_seller = bill_rows.group_by(row => row.seller_tax_id)
+
+  var matches = Map<Int, (Int, Decision)>(), excuses = Map<Int, List<bills.Excuse>>()
+  for DecisionRow { subject, month, verdict, decision } in decided {
+    supplier_id = subject.supplier_id else continue
+    match verdict {
+      :matched => matches[document_of(decision)] = (supplier_id, decision)
+      :excused => excuses.get_or_insert(supplier_id, []).push(bills.Excuse { month, decision })
+    }
+  }
 
   tx.all<SupplierRow>("select * from {file.suppliers()} order by id").map(supplier => {
     SupplierRow { id, name, tax_id, is_required, first_month, last_month, every_months } = supplier
-    bills = (by_seller.get("{tax_id}") else []).map(row => Bill {
-      document_id: row.id,
-      covers: Span { first: row.covers_from, last: row.covers_to },
+    own = (by_seller.get("{tax_id}") else []).filter_map(row => {
+      matched = matches.get(row.id)
+
+      // A seller may be listed twice, and its bill then counts for only one of the two.
+      if matched is some((matched_to, _)) and matched_to != id { return none }
+      Bill {
+        document_id: row.id,
+        covers: Span { first: row.covers_from, last: row.covers_to },
+        confirmation: matched.map(((_, decision)) => decision),
+      }
     })
 
     schedule = Schedule { first_month, last_month, every_months }
-    Supplier { id, name, is_required, schedule, bills }
+    Supplier { id, name, is_required, schedule, bills: own, excuses: excuses.get(id) else [] }
   })
+}
+
+fn document_of(decision: Decision) -> Int {
+  decision.document_id else panic("the table lets only an excuse have no document")
 }

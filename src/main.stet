@@ -13,6 +13,7 @@ import ./accounts
 import ./batches
 import ./clients
 import ./database
+import ./decisions
 import ./documents
 import ./lists
 import ./numberings
@@ -26,6 +27,7 @@ fn add_routes(edit router: http.Router<Text>) {
   numberings.add_routes(edit router)
   suppliers.add_routes(edit router)
   lists.add_routes(edit router)
+  decisions.add_routes(edit router)
   router.health("/healthz", () => true)
 }
 

@@ -111,3 +111,13 @@ pub fn Business.lines(self, month: Str) -> List<Text> {
     "{line.description}: {line.status}{proposals}"
   })
 }
+
+pub fn Business.confirm(self, month: Str, line: Str, document_id: Int) -> Reply {
+  proposal = json.object().put("line", line).put("document_id", document_id).finish()
+  @bookkeeper.post("{@path}/months/{month}/matches", `{"proposals":[` + proposal + "]}")
+}
+
+pub fn Business.excuse(self, month: Str, line: Str, reason: Str = "Explained") -> Reply {
+  body = json.object().put("line", line).put("reason", reason).finish()
+  @bookkeeper.post("{@path}/months/{month}/excuses", body)
+}

@@ -1,7 +1,7 @@
 // The bills that a client's recurring suppliers are expected to send.
 import time { YearMonth }
 import ../months { Span }
-import ./lines { Line }
+import ./lines { Decision, Line }
 
 pub type Interval = Int where 1 <= it <= 120
 
@@ -13,16 +13,37 @@ pub fn Schedule.is_due(self, month: YearMonth) -> Bool {
   @first_month.months_until(month) % @every_months == 0
 }
 
-pub data Bill { document_id: Int, covers: Span }
+// A confirmation belongs to the bill and not to a month, so it counts in all that the bill covers.
+pub data Bill { document_id: Int, covers: Span, confirmation: Decision? }
 
-pub data Supplier { id: Int, name: Text, is_required: Bool, schedule: Schedule, bills: List<Bill> }
+pub data Excuse { month: YearMonth, decision: Decision }
+
+pub data Supplier {
+  id: Int,
+  name: Text,
+  is_required: Bool,
+  schedule: Schedule,
+  bills: List<Bill>,
+  excuses: List<Excuse>,
+}
 
 // Returns none in a month when no bill is due.
 pub fn Supplier.line(self, month: YearMonth) -> Line? {
   if not @schedule.is_due(month) { return none }
-  Line {
-    need: :bill(@id, @name),
-    is_required: @is_required,
-    proposals: @bills.filter(bill => bill.covers.has(month)).map(bill => bill.document_id),
+  var line = Line { need: :bill(@id, @name), is_required: @is_required, resolution: :open }
+
+  for bill in @bills {
+    if not bill.covers.has(month) { continue }
+    if bill.confirmation is some(decision) {
+      return Line { ..line, resolution: :matched(decision), proposals: [] }
+    }
+
+    line.proposals.push(bill.document_id)
   }
+
+  if @excuses.first_where(excuse => excuse.month == month) is some(excuse) {
+    line.resolution = :excused(excuse.decision)
+  }
+
+  line
 }

@@ -1,18 +1,43 @@
 // The lines of a month's request list. Nothing in this folder reads the database or the clock.
+import json { Json }
+import sql { Row }
 
 // What a line asks for.
 pub type Need = bill(supplier_id: Int, name: Text)
 
+// A bookkeeper's confirmation of a document, or excuse with a reason.
+pub data Decision is Json, Row {
+  id: Int,
+  document_id: Int?,
+  reason: Text?,
+  decided_by: Int,
+  decided_at: Moment,
+}
+
+pub type Resolution = open | matched(Decision) | excused(Decision)
+
 pub data Line {
   need: Need,
   is_required: Bool = true,
+  resolution: Resolution,
   proposals: List<Int> = [],  // the ids of documents that seem to be what's asked for
 }
 
-pub type Status = missing | proposed
+pub type Status = missing | proposed | matched | excused
 
 pub fn Line.status(self) -> Status {
-  if @proposals.is_empty() { :missing } else { :proposed }
+  match @resolution {
+    :open => if @proposals.is_empty() { :missing } else { :proposed }
+    :matched(_) => :matched
+    :excused(_) => :excused
+  }
+}
+
+pub fn Line.decision(self) -> Decision? {
+  match @resolution {
+    :open => none
+    :matched(decision) | :excused(decision) => decision
+  }
 }
 
 // Lines aren't stored, so a line is known by what it asks for.

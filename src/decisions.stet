@@ -1,0 +1,92 @@
+// Bookkeepers confirm the proposed matches, and excuse lines.
+import error
+import json { Json }
+import sql { Row }
+import time { YearMonth }
+import server/db { Tx }
+import server/http { Created }
+import server/row
+import server/verbs { Verbs }
+import ./access { Bookkeeper }
+import ./api { Added, Reason }
+import ./lists
+import ./months { Month }
+import ./rules/lines { Need }
+
+pub fn add_routes(edit router: http.Router<Text>) {
+  router.change("POST /clients/:client/months/:month/matches", confirm)
+  router.change("POST /clients/:client/months/:month/excuses", excuse)
+}
+
+pub type Verdict = matched | excused
+pub Verdict is Row
+
+// What a decision is about. Each kind of line fills in its own columns.
+pub data Subject is Row { supplier_id: Int? = none }
+
+fn subject_of(need: Need) -> Subject {
+  match need {
+    :bill(supplier_id, _) => Subject { supplier_id }
+  }
+}
+
+data NewDecision is Row {
+  subject: Subject,
+  month: YearMonth,  // whose list it was made on
+  verdict: Verdict,
+  document_id: Int? = none,
+  reason: Text? = none,
+  decided_by: Int,
+}
+
+data Proposal is Json { line: Text, document_id: Int }
+type ProposalList = List<Proposal> where 1 <= it.size <= 500, "must have 1 to 500 proposals"
+data Proposals is Json { proposals: ProposalList }
+
+// Confirms all of them or none. Unique indexes refuse two that clash with each other.
+fn confirm(bookkeeper: Bookkeeper, edit tx: Tx, month: Month, chosen: Proposals) {
+  lines = lists.books_for(edit tx, bookkeeper.file, month).lines(month)
+  by_id = Map.of(lines, line => (line.need.id(), line))
+
+  var decisions = List<NewDecision>()
+  for at, proposal in chosen.proposals {
+    line = by_id.get(proposal.line) else fail not_proposed(at)
+    if not line.proposals.has(proposal.document_id) { fail not_proposed(at) }
+    decisions.push(NewDecision {
+      subject: subject_of(line.need),
+      month,
+      verdict: :matched,
+      document_id: proposal.document_id,
+      decided_by: bookkeeper.account_id,
+    })
+  }
+
+  _ = tx.insert_all(bookkeeper.decisions(), decisions)
+}
+
+fn not_proposed(at: Int) -> error.Error {
+  error.with_field(
+    error.conflict("isn't on the month's list as it is now", code: "not_proposed"),
+    "proposals[{at}]",
+  )
+}
+
+data NewExcuse is Json { line: Text, reason: Reason }
+
+fn excuse(bookkeeper: Bookkeeper, edit tx: Tx, month: Month, new: NewExcuse) -> Created<Added> {
+  lines = lists.books_for(edit tx, bookkeeper.file, month).lines(month)
+  line = lines.first_where(line => line.need.id() == new.line and line.resolution == :open)
+    else fail error.conflict("the month's list has no such open line", code: "not_open")
+
+  tx.insert(bookkeeper.decisions(), NewDecision {
+    subject: subject_of(line.need),
+    month,
+    verdict: :excused,
+    reason: new.reason,
+    decided_by: bookkeeper.account_id,
+  })
+
+  // The file is locked, so the latest is the one just added.
+  latest = tx.one<Added>("select id from {bookkeeper.decisions()} order by id desc limit 1")
+  Created(row.required(latest))
+}

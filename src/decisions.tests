@@ -1,0 +1,77 @@
+import keys
+import tasks
+import server/scenarios
+import ./office { Business, bill, partner, with_server }
+
+with scenarios
+with keys.Keys, KeyChecks = office.secrets()
+
+fn bakery_with_power() -> Business {
+  bakery = office.add_client("Bakery")
+  _ = bakery.add_supplier("Power")
+  bakery
+}
+
+test "a bill for two months is confirmed once, and satisfies both and no other" {
+  with_server(() => {
+    bakery = bakery_with_power()
+    _ = bakery.submit([bill("1", "2027-02-03").covering("2026-12", "2027-01")])
+    expect bakery.confirm("2026-11", "supplier-1", 1).text_at("code") == "not_proposed"
+    expect bakery.confirm("2027-01", "supplier-1", 1).status() == 204
+
+    for month in ["2026-12", "2027-01"] {
+      expect bakery.lines(month) == ["Bill from Power: matched"]
+    }
+
+    for month in ["2026-11", "2027-02"] {
+      expect bakery.lines(month) == ["Bill from Power: missing"]
+    }
+
+    expect bakery.read("/months/2026-12").int_at("lines.0.decision.document_id") == 1
+  })
+}
+
+test "an excuse is for one month, has a reason, and gives way to a match" {
+  with_server(() => {
+    bakery = bakery_with_power()
+    expect bakery.excuse("2026-12", "supplier-1", reason: " ").status() == 400
+    expect bakery.excuse("2026-12", "supplier-1", reason: "Shut for repairs").status() == 201
+    expect bakery.excuse("2026-12", "supplier-1").text_at("code") == "not_open"
+    expect bakery.read("/months/2026-12").text_at("lines.0.decision.reason") == "Shut for repairs"
+    expect bakery.lines("2027-01") == ["Bill from Power: missing"]
+
+    _ = bakery.submit([bill("1", "2026-12-30")])
+    expect bakery.lines("2026-12") == ["Bill from Power: excused [1]"]
+    expect bakery.confirm("2026-12", "supplier-1", 1).status() == 204
+    expect bakery.lines("2026-12") == ["Bill from Power: matched"]
+  })
+}
+
+test "neither a client nor a partner may confirm or excuse" {
+  with_server(() => {
+    bakery = bakery_with_power()
+    _ = bakery.submit([bill("1", "2026-12-30")])
+    for other in [bakery.owner, partner()] {
+      as_other = Business { ..bakery, bookkeeper: other }
+      expect as_other.confirm("2026-12", "supplier-1", 1).status() == 403
+      expect as_other.excuse("2026-12", "supplier-1").status() == 403
+    }
+  })
+}
+
+test "one bill can't stand for two meters, in one request or in two at once" {
+  with_server(() => {
+    bakery = bakery_with_power()
+    _ = bakery.add_supplier("Second meter")
+    _ = bakery.submit([bill("1", "2026-12-30")])
+
+    both =
+      `{"proposals":[{"line":"supplier-1","document_id":1},{"line":"supplier-2","document_id":1}]}`
+    expect bakery.bookkeeper.post("{bakery.path}/months/2026-12/matches", both).status() == 409
+
+    statuses = tasks.map_index(2, i => bakery.confirm("2026-12", "supplier-{i + 1}", 1).status())
+    expect statuses.sorted() == [204, 409]
+    expect bakery.list("2026-12").lines.map(line => "{line.status}").sorted()
+      == ["matched", "missing"]
+  })
+}
