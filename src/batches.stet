@@ -51,6 +51,7 @@ data NewDocument is Row {
   numbering_id: Int? = none,  // Only a sales invoice has this, a series and a position.
   series: Text? = none,
   position: Int? = none,
+  fills_gap: Bool = false,
   details: Details,
   submitted_by: Int,
 }
@@ -85,6 +86,7 @@ fn submit(viewer: Viewer, edit tx: Tx, batch: Batch) -> Receipt {
   }
 
   check_quota(edit tx, viewer.file, fresh.size)
+  mark_gap_fillers(edit tx, viewer.file, edit fresh)
   _ = tx.insert_all(viewer.documents_to_add(), fresh)
 
   filed = on_file(edit tx, viewer.file, documents)
@@ -162,6 +164,25 @@ fn on_file(edit tx: Tx, file: File, documents: [NewDocument]) -> Map<Identity, F
     where (seller_tax_id, number_key) in (select * from unnest({sellers}::text[], {keys}::text[]))
     """)
   Map.of(found, filed => (filed.identity, filed))
+}
+
+data Ends is Row { series: Text?, lowest: Int?, highest: Int? }
+
+// A new invoice fills a gap if its series already has a number on each side of it.
+fn mark_gap_fillers(edit tx: Tx, file: File, edit fresh: List<NewDocument>) {
+  names = fresh.filter_map(document => document.series)
+  found = tx.all<Ends>("""
+    select series, min(position) as lowest, max(position) as highest from {file.documents()}
+    where series = any({names}) group by series
+    """)
+  by_series = Map.of(found, ends => (ends.series, (ends.lowest, ends.highest)))
+
+  for edit document in fresh {
+    position = document.position else continue
+    if by_series.get(document.series) is some((some(lowest), some(highest))) {
+      document.fills_gap = lowest < position < highest
+    }
+  }
 }
 
 fn check_quota(edit tx: Tx, file: File, adding: Int) {

@@ -112,5 +112,19 @@ pub Migrations is db.Schema {
       "decision",
       "exists (select 1 from account where id = new.decided_by and role = 'bookkeeper')",
     ),
+    db.step(
+      "track_gaps",
+      """
+        alter table document add fills_gap boolean not null default false;
+        create index document_by_series on document (client_id, series, position);
+        alter table decision
+          add series text,
+          add first_number bigint,
+          add last_number bigint check (last_number >= first_number),
+          add check (num_nulls(series, first_number, last_number) in (0, 3));
+        create unique index gap_filled_once on decision (client_id, document_id)
+          where verdict = 'matched' and series is not null
+        """,
+    ),
   ]
 }

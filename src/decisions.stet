@@ -11,7 +11,8 @@ import ./access { Bookkeeper }
 import ./api { Added, Reason }
 import ./lists
 import ./months { Month }
-import ./rules/lines { Need }
+import ./patterns { Position }
+import ./rules/lines { Need, Range }
 
 pub fn add_routes(edit router: http.Router<Text>) {
   router.change("POST /clients/:client/months/:month/matches", confirm)
@@ -22,11 +23,21 @@ pub type Verdict = matched | excused
 pub Verdict is Row
 
 // What a decision is about. Each kind of line fills in its own columns.
-pub data Subject is Row { supplier_id: Int? = none }
+pub data Subject is Row {
+  supplier_id: Int? = none,
+  series: Text? = none,
+  first_number: Position? = none,
+  last_number: Position? = none,
+}
 
 fn subject_of(need: Need) -> Subject {
   match need {
     :bill(supplier_id, _) => Subject { supplier_id }
+    :numbers(series, range) => Subject {
+      series,
+      first_number: range.first,
+      last_number: range.last,
+    }
   }
 }
 
@@ -71,7 +82,8 @@ fn not_proposed(at: Int) -> error.Error {
   )
 }
 
-data NewExcuse is Json { line: Text, reason: Reason }
+// With `numbers`, it excuses only that part of a gap.
+data NewExcuse is Json { line: Text, reason: Reason, numbers: Range? }
 
 fn excuse(bookkeeper: Bookkeeper, edit tx: Tx, month: Month, new: NewExcuse) -> Created<Added> {
   lines = lists.books_for(edit tx, bookkeeper.file, month).lines(month)
@@ -79,7 +91,7 @@ fn excuse(bookkeeper: Bookkeeper, edit tx: Tx, month: Month, new: NewExcuse) -> 
     else fail error.conflict("the month's list has no such open line", code: "not_open")
 
   tx.insert(bookkeeper.decisions(), NewDecision {
-    subject: subject_of(line.need),
+    subject: subject_of(narrowed(line.need, new.numbers)),
     month,
     verdict: :excused,
     reason: new.reason,
@@ -89,4 +101,13 @@ fn excuse(bookkeeper: Bookkeeper, edit tx: Tx, month: Month, new: NewExcuse) -> 
   // The file is locked, so the latest is the one just added.
   latest = tx.one<Added>("select id from {bookkeeper.decisions()} order by id desc limit 1")
   Created(row.required(latest))
+}
+
+fn narrowed(need: Need, numbers: Range?) -> Need {
+  part = numbers else return need
+  if need is :numbers(series, gap) and gap.has(part.first) and gap.has(part.last) {
+    return :numbers(series, part)
+  }
+
+  fail api.bad_field("numbers", "must be within the line's own")
 }

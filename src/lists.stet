@@ -9,7 +9,7 @@ import ./access { File, Viewer }
 import ./loading
 import ./months { Month }
 import ./rules/books { Books }
-import ./rules/lines { Decision, Line, Status }
+import ./rules/lines { Decision, Line, Range, Status }
 
 pub fn add_routes(edit router: http.Router<Text>) {
   router.query("GET /clients/:client/months/:month", show_list)
@@ -18,6 +18,7 @@ pub fn add_routes(edit router: http.Router<Text>) {
 pub data LineView is Json {
   id: Text,
   description: Text,
+  numbers: Range?,
   is_required: Bool,
   status: Status,
   proposals: List<Int>,
@@ -28,6 +29,7 @@ pub fn view_of(line: Line) -> LineView {
   LineView {
     id: line.need.id(),
     description: line.need.description(),
+    numbers: if line.need is :numbers(_, range) { range } else { none },
     is_required: line.is_required,
     status: line.status(),
     proposals: line.proposals,

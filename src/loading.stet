@@ -1,20 +1,26 @@
 // Reads a client's books from the database, in the shape that the rules take.
 import sql { Row }
-import time { YearMonth }
+import time { Date, YearMonth }
 import server/db { Tx }
 import ./access { File }
 import ./decisions { Subject, Verdict }
 import ./months { Span }
+import ./patterns { Position }
 import ./rules/bills { Bill, Schedule, Supplier }
 import ./rules/books { Books }
-import ./rules/lines { Decision }
+import ./rules/gaps { Invoice, Series }
+import ./rules/lines { Decision, Range }
 import ./suppliers { SupplierRow }
 
 data DecisionRow is Row { subject: Subject, month: YearMonth, verdict: Verdict, decision: Decision }
 
 pub fn load_books(edit tx: Tx, file: File) -> Books {
   decided = tx.all<DecisionRow>("select * from {file.decisions()} order by id")
-  Books { first_month: file.client.first_month, suppliers: load_suppliers(edit tx, file, decided) }
+  Books {
+    first_month: file.client.first_month,
+    suppliers: load_suppliers(edit tx, file, decided),
+    series: load_series(edit tx, file, decided),
+  }
 }
 
 data BillRow is Row { id: Int, seller_tax_id: Text, covers_from: YearMonth, covers_to: YearMonth }
@@ -52,6 +58,48 @@ fn load_suppliers(edit tx: Tx, file: File, decided: [DecisionRow]) -> List<Suppl
     schedule = Schedule { first_month, last_month, every_months }
     Supplier { id, name, is_required, schedule, bills: own, excuses: excuses.get(id) else [] }
   })
+}
+
+data SaleRow is Row {
+  id: Int,
+  series: Text?,
+  position: Position?,
+  issued_on: Date,
+  fills_gap: Bool,
+}
+
+fn load_series(edit tx: Tx, file: File, decided: [DecisionRow]) -> List<Series> {
+  var matches = Map<Int, Decision>(), excuses = Map<Text, List<gaps.Excuse>>()
+  for DecisionRow { subject, verdict, decision, .. } in decided {
+    Subject { series: some(name), first_number: some(first), last_number: some(last), .. } =
+      subject else continue
+    match verdict {
+      :matched => matches[document_of(decision)] = decision
+      :excused => {
+        excuse = gaps.Excuse { numbers: Range { first, last }, decision }
+        excuses.get_or_insert(name, []).push(excuse)
+      }
+    }
+  }
+
+  sales = tx.all<SaleRow>("""
+    select id, series, position, issued_on, fills_gap from {file.documents()}
+    where series is not null order by series, position
+    """)
+
+  var by_series = Map<Text, List<Invoice>>()
+  for sale in sales {
+    (some(name), some(position)) = (sale.series, sale.position) else panic("a sale has its place")
+    by_series.get_or_insert(name, []).push(Invoice {
+      document_id: sale.id,
+      position,
+      month: sale.issued_on.year_month(),
+      fills_gap: sale.fills_gap,
+      confirmation: matches.get(sale.id),
+    })
+  }
+
+  by_series.map((name, invoices) => Series { name, invoices, excuses: excuses.get(name) else [] })
 }
 
 fn document_of(decision: Decision) -> Int {

@@ -121,3 +121,18 @@ pub fn Business.excuse(self, month: Str, line: Str, reason: Str = "Explained") -
   body = json.object().put("line", line).put("reason", reason).finish()
   @bookkeeper.post("{@path}/months/{month}/excuses", body)
 }
+
+// Adds a client who numbers its invoices FV/1, FV/2 and so on.
+pub fn add_seller(name: Str) -> Business {
+  business = add_client(name)
+  _ = business.add_numbering(`FV/{n}`)
+  business
+}
+
+// Submits a batch of sales invoices, each with its position and its date.
+pub fn Business.sell(self, sales: [(Int, Str)]) {
+  papers = sales.map(((position, issued_on)) => @invoice("FV/{position}", issued_on))
+  expect @submit(papers).status() == 200
+}
+
+pub fn gap(first: Int, last: Int) -> Text { "numbers-{first}-{last}-" + `FV/{n}` }

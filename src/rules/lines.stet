@@ -1,9 +1,15 @@
 // The lines of a month's request list. Nothing in this folder reads the database or the clock.
 import json { Json }
 import sql { Row }
+import ../patterns { Position }
+
+// A run of a series' numbers, with both ends.
+pub data Range is Json { first: Position, last: Position } where first <= last
+
+pub fn Range.has(self, position: Int) -> Bool { @first <= position <= @last }
 
 // What a line asks for.
-pub type Need = bill(supplier_id: Int, name: Text)
+pub type Need = bill(supplier_id: Int, name: Text) | numbers(series: Text, range: Range)
 
 // A bookkeeper's confirmation of a document, or excuse with a reason.
 pub data Decision is Json, Row {
@@ -44,11 +50,17 @@ pub fn Line.decision(self) -> Decision? {
 pub fn Need.id(self) -> Text {
   match self {
     :bill(supplier_id, _) => "supplier-{supplier_id}"
+    :numbers(series, range) => "numbers-{range.first}-{range.last}-{series}"
   }
 }
 
 pub fn Need.description(self) -> Text {
   match self {
     :bill(_, name) => "Bill from {name}"
+    :numbers(series, range) => {
+      first = patterns.number_at(series, range.first)
+      if range.first == range.last { return "Sales invoice {first}" }
+      "Sales invoices {first} to {patterns.number_at(series, range.last)}"
+    }
   }
 }

@@ -1,0 +1,73 @@
+import keys
+import server/scenarios { Reply }
+import ./office { Business, with_server }
+
+with scenarios
+with keys.Keys, KeyChecks = office.secrets()
+
+fn excuse_part(business: Business, month: Str, line: Str, first: Int, last: Int) -> Reply {
+  body = json.object()
+    .put("line", line)
+    .put("reason", "Canceled")
+    .object("numbers", json.object().put("first", first).put("last", last))
+  business.bookkeeper.post("{business.path}/months/{month}/excuses", body.finish())
+}
+
+test "a gap is requested until each of its numbers is confirmed or explained" {
+  with_server(() => {
+    bakery = office.add_seller("Bakery")
+    bakery.sell([(14, "2027-01-20"), (9, "2027-01-04"), (10, "2027-01-05")])
+    expect bakery.lines("2027-01") == ["Sales invoices FV/11 to FV/13: missing"]
+
+    bakery.sell([(11, "2027-01-06"), (15, "2027-01-21")])
+    expect excuse_part(bakery, "2027-01", office.gap(12, 13), 11, 12).status() == 400
+    expect excuse_part(bakery, "2027-01", office.gap(12, 13), 13, 13).status() == 201
+    expect bakery.lines("2027-01") == [
+      "Sales invoice FV/11: proposed [4]",
+      "Sales invoice FV/12: missing",
+      "Sales invoice FV/13: excused",
+    ]
+
+    expect bakery.confirm("2027-01", office.gap(11, 11), 4).status() == 204
+    expect bakery.excuse("2027-01", office.gap(12, 13)).text_at("code") == "not_open"
+    expect bakery.excuse("2027-01", office.gap(12, 12)).status() == 201
+    expect bakery.list("2027-01").lines.map(line => line.status) == [:matched, :excused, :excused]
+  })
+}
+
+test "a gap between two months is on both lists, and one excuse settles both" {
+  with_server(() => {
+    bakery = office.add_seller("Bakery")
+    bakery.sell([(1, "2026-12-30"), (3, "2027-01-02")])
+    expect bakery.lines("2026-11").is_empty() and bakery.lines("2027-02").is_empty()
+    expect bakery.lines("2026-12") == ["Sales invoice FV/2: missing"]
+    expect bakery.excuse("2026-12", office.gap(2, 2)).status() == 201
+    expect bakery.lines("2027-01") == ["Sales invoice FV/2: excused"]
+  })
+}
+
+test "a gap is found whatever the dates, and however wide it is" {
+  with_server(() => {
+    bakery = office.add_seller("Bakery")
+    bakery.sell([(1, "2026-03-01"), (3, "2026-04-01")])
+    bakery.sell([(4, "2027-02-01"), (999_999_999_999_999, "2027-01-01")])
+    expect bakery.lines("2026-11") == ["Sales invoice FV/2: missing"]
+    for month in ["2027-01", "2027-02"] {
+      expect bakery.lines(month) == ["Sales invoices FV/5 to FV/999999999999998: missing"]
+    }
+  })
+}
+
+test "numbering that starts again each month has no gap between the months" {
+  with_server(() => {
+    bakery = office.add_client("Bakery")
+    _ = bakery.add_numbering(`{n}/{MM}/{YY}`)
+    _ = bakery.submit([
+      bakery.invoice("7/12/26", "2026-12-30"),
+      bakery.invoice("1/1/27", "2027-01-02"),
+      bakery.invoice("3/01/27", "2027-01-03"),
+    ])
+    expect bakery.lines("2026-12").is_empty()
+    expect bakery.lines("2027-01") == ["Sales invoice 2/01/27: missing"]
+  })
+}
