@@ -9,7 +9,7 @@ import server/row
 import server/verbs { Verbs }
 import ./access { File, Viewer }
 import ./api
-import ./documents { Details, Money }
+import ./documents { Details, Kind, Money }
 import ./months { Month }
 import ./numberings { Numbering }
 import ./numbers { Number }
@@ -22,6 +22,7 @@ pub fn add_routes(edit router: http.Router<Text>) {
 }
 
 // A request list is worked out from all of a client's documents, so they have to fit in memory.
+// Each advance that a final invoice names counts as one more.
 const max_documents = 100_000
 
 type Gross = Money where -1_000_000_000_000 < it < 1_000_000_000_000
@@ -29,9 +30,13 @@ type Gross = Money where -1_000_000_000_000 < it < 1_000_000_000_000
 type Currency = Text
   where it.size == 3 and it.bytes.all(byte => byte is 'A'..='Z'), "must be three capital letters"
 
+type Settled = List<Number> where it.size <= 100, "must have at most 100 numbers"
+
 data Submitted is Json {
   seller_tax_id: TaxId,
   number: Number,
+  kind: Kind = :invoice,
+  settles: Settled = [],
   issued_on: Date,
   covers_from: Month?,
   covers_to: Month?,
@@ -85,7 +90,7 @@ fn submit(viewer: Viewer, edit tx: Tx, batch: Batch) -> Receipt {
     if is_first[at] { fresh.push(document) }
   }
 
-  check_quota(edit tx, viewer.file, fresh.size)
+  check_quota(edit tx, viewer.file, fresh)
   mark_gap_fillers(edit tx, viewer.file, edit fresh)
   _ = tx.insert_all(viewer.documents_to_add(), fresh)
 
@@ -105,7 +110,7 @@ fn submit(viewer: Viewer, edit tx: Tx, batch: Batch) -> Receipt {
 
 // `path` says where the document is in the request, for an error.
 fn checked(submitted: Submitted, path: Str, viewer: Viewer, today: Date) -> NewDocument {
-  Submitted { seller_tax_id, number, issued_on, gross, currency, .. } = submitted
+  Submitted { seller_tax_id, number, kind, issued_on, gross, currency, .. } = submitted
   if issued_on.year < 2000 or issued_on > today {
     fail api.bad_field("{path}.issued_on", "must be from the year 2000 up to today")
   }
@@ -117,10 +122,15 @@ fn checked(submitted: Submitted, path: Str, viewer: Viewer, today: Date) -> NewD
       fail api.bad_field("{path}.covers_to", "must come with covers_from, and not be before it")
   }
 
+  settles = Set.of(submitted.settles.map(advance => numbers.key(advance))).keys().sorted()
+  if (kind == :final) == settles.is_empty() {
+    fail api.bad_field("{path}.settles", "is needed for a final invoice, and for no other")
+  }
+
   NewDocument {
     identity: Identity { seller_tax_id: "{seller_tax_id}", number_key: numbers.key(number) },
     number,
-    details: Details { issued_on, covers_from, covers_to, gross, currency },
+    details: Details { kind, settles, issued_on, covers_from, covers_to, gross, currency },
     submitted_by: viewer.account_id,
   }
 }
@@ -185,9 +195,11 @@ fn mark_gap_fillers(edit tx: Tx, file: File, edit fresh: List<NewDocument>) {
   }
 }
 
-fn check_quota(edit tx: Tx, file: File, adding: Int) {
-  count = row.required(tx.one<Int>("select count(*) from {file.documents()}"))
-  if count + adding > max_documents {
+fn check_quota(edit tx: Tx, file: File, fresh: [NewDocument]) {
+  count = row.required(tx.one<Int>("""
+    select coalesce(sum(1 + cardinality(settles)), 0) from {file.documents()}
+    """))
+  if count + fresh.sum(document => 1 + document.details.settles.size) > max_documents {
     fail error.conflict("a client can have {max_documents} documents", code: "too_many_documents")
   }
 }

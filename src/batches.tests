@@ -52,6 +52,8 @@ test "one bad document refuses the batch, and is named" {
       (bill("//", "2027-01-01"), "number"),
       (good.covering("2027-02", "2027-01"), "covers_to"),
       (Paper { ..good, covers_from: "2027-01" }, "covers_to"),
+      (good.settling([]), "settles"),
+      (Paper { ..good, settles: ["A/1"] }, "settles"),
     ] {
       reply = bakery.submit([good, bad])
       expect reply.status() == 400 and reply.text_at("field") == "documents[1].{field}"

@@ -126,5 +126,20 @@ pub Migrations is db.Schema {
           where verdict = 'matched' and series is not null
         """,
     ),
+    db.step(
+      "track_advances",
+      """
+        alter table document
+          add kind text not null default 'invoice',
+          add settles text[] not null default array[]::text[];
+        alter table decision
+          add advance_id bigint,
+          add is_for_good boolean not null default false,
+          add foreign key (client_id, advance_id) references document (client_id, id),
+          add check (num_nonnulls(supplier_id, series, advance_id) = 1);
+        create unique index advance_settled_once on decision (client_id, advance_id)
+          where verdict = 'matched'
+        """,
+    ),
   ]
 }

@@ -28,6 +28,7 @@ pub data Subject is Row {
   series: Text? = none,
   first_number: Position? = none,
   last_number: Position? = none,
+  advance_id: Int? = none,
 }
 
 fn subject_of(need: Need) -> Subject {
@@ -38,6 +39,7 @@ fn subject_of(need: Need) -> Subject {
       first_number: range.first,
       last_number: range.last,
     }
+    :final_invoice(advance_id, _) => Subject { advance_id }
   }
 }
 
@@ -47,6 +49,7 @@ data NewDecision is Row {
   verdict: Verdict,
   document_id: Int? = none,
   reason: Text? = none,
+  is_for_good: Bool = false,
   decided_by: Int,
 }
 
@@ -82,19 +85,28 @@ fn not_proposed(at: Int) -> error.Error {
   )
 }
 
-// With `numbers`, it excuses only that part of a gap.
-data NewExcuse is Json { line: Text, reason: Reason, numbers: Range? }
+data NewExcuse is Json {
+  line: Text,
+  reason: Reason,
+  numbers: Range?,            // to excuse only part of a gap
+  is_for_good: Bool = false,  // for an advance that will never have a final invoice
+}
 
 fn excuse(bookkeeper: Bookkeeper, edit tx: Tx, month: Month, new: NewExcuse) -> Created<Added> {
   lines = lists.books_for(edit tx, bookkeeper.file, month).lines(month)
   line = lines.first_where(line => line.need.id() == new.line and line.resolution == :open)
     else fail error.conflict("the month's list has no such open line", code: "not_open")
 
+  if new.is_for_good and line.need is not :final_invoice(_, _) {
+    fail api.bad_field("is_for_good", "is only for an advance")
+  }
+
   tx.insert(bookkeeper.decisions(), NewDecision {
     subject: subject_of(narrowed(line.need, new.numbers)),
     month,
     verdict: :excused,
     reason: new.reason,
+    is_for_good: new.is_for_good,
     decided_by: bookkeeper.account_id,
   })
 

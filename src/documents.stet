@@ -16,8 +16,13 @@ pub fn add_routes(edit router: http.Router<Text>) {
 
 pub type Money = Decimal(2)
 
+pub type Kind = invoice | advance | final
+pub Kind is Row
+
 // What a document says, apart from the seller and the number that identify it.
 pub data Details is Json, Row {
+  kind: Kind,
+  settles: List<Text>,  // the keys of the numbers of a final invoice's advances, in order
   issued_on: Date,
   covers_from: YearMonth,
   covers_to: YearMonth,

@@ -1,6 +1,6 @@
 import keys
 import server/scenarios { Reply }
-import ./office { Business, with_server }
+import ./office { Business, Paper, bill, with_server }
 
 with scenarios
 with keys.Keys, KeyChecks = office.secrets()
@@ -69,5 +69,61 @@ test "numbering that starts again each month has no gap between the months" {
     ])
     expect bakery.lines("2026-12").is_empty()
     expect bakery.lines("2027-01") == ["Sales invoice 2/01/27: missing"]
+  })
+}
+
+fn statuses(business: Business, month: Str) -> List<Status> {
+  business.list(month).lines.map(line => line.status)
+}
+
+test "an advance is requested each month until its seller's final invoice is confirmed" {
+  with_server(() => {
+    bakery = office.add_client("Bakery")
+    _ = bakery.submit([
+      bill("Z/1", "2026-12-10").as_advance(),
+      bill("Z/2", "2027-01-10").as_advance(),
+    ])
+    expect bakery.lines("2026-11").is_empty()
+    expect bakery.lines("2026-12") == ["Final invoice for advance Z/1 from PL5260250995: missing"]
+
+    final = bill("K/1", "2027-02-01").settling(["z-01", "Z/2"])
+    _ = bakery.submit([Paper { ..final, seller_tax_id: "DE123" }])
+    expect statuses(bakery, "2027-03") == [:missing, :missing]
+
+    _ = bakery.submit([final])
+    expect bakery.confirm("2026-12", "advance-1", 4).status() == 204
+    expect statuses(bakery, "2026-12") == [:matched]
+    expect statuses(bakery, "2027-02") == [:matched, :proposed]
+    expect statuses(bakery, "2027-03") == [:proposed]
+  })
+}
+
+test "an advance is excused for one month, or for good" {
+  with_server(() => {
+    bakery = office.add_client("Bakery")
+    _ = bakery.submit([bill("Z/1", "2025-06-10").as_advance()])
+    expect bakery.excuse("2026-12", "advance-1").status() == 201
+    expect ["2026-11", "2026-12", "2027-01"].flat_map(month => statuses(bakery, month))
+      == [:missing, :excused, :missing]
+
+    for_good = `{"line":"advance-1","reason":"Order canceled","is_for_good":true}`
+    expect bakery.bookkeeper.post("{bakery.path}/months/2027-01/excuses", for_good).status() == 201
+    expect statuses(bakery, "2026-11") == [:excused] and statuses(bakery, "2027-01") == [:excused]
+    expect bakery.lines("2027-02").is_empty()
+  })
+}
+
+test "a client's own final invoice may fill a gap too, and each match is confirmed" {
+  with_server(() => {
+    bakery = office.add_seller("Bakery")
+    _ = bakery.submit([
+      bakery.invoice("FV/1", "2027-01-04").as_advance(),
+      bakery.invoice("FV/3", "2027-01-20"),
+    ])
+    _ = bakery.submit([bakery.invoice("FV/2", "2027-01-10").settling(["FV/1"])])
+    expect bakery.confirm("2027-01", office.gap(2, 2), 3).status() == 204
+    expect statuses(bakery, "2027-01") == [:matched, :proposed]
+    expect bakery.confirm("2027-01", "advance-1", 3).status() == 204
+    expect statuses(bakery, "2027-01") == [:matched, :matched]
   })
 }

@@ -6,13 +6,20 @@ import ./access { File }
 import ./decisions { Subject, Verdict }
 import ./months { Span }
 import ./patterns { Position }
+import ./rules/advances { Advance, Settlement }
 import ./rules/bills { Bill, Schedule, Supplier }
 import ./rules/books { Books }
 import ./rules/gaps { Invoice, Series }
 import ./rules/lines { Decision, Range }
 import ./suppliers { SupplierRow }
 
-data DecisionRow is Row { subject: Subject, month: YearMonth, verdict: Verdict, decision: Decision }
+data DecisionRow is Row {
+  subject: Subject,
+  month: YearMonth,
+  verdict: Verdict,
+  is_for_good: Bool,
+  decision: Decision,
+}
 
 pub fn load_books(edit tx: Tx, file: File) -> Books {
   decided = tx.all<DecisionRow>("select * from {file.decisions()} order by id")
@@ -20,6 +27,7 @@ pub fn load_books(edit tx: Tx, file: File) -> Books {
     first_month: file.client.first_month,
     suppliers: load_suppliers(edit tx, file, decided),
     series: load_series(edit tx, file, decided),
+    advances: load_advances(edit tx, file, decided),
   }
 }
 
@@ -33,7 +41,7 @@ fn load_suppliers(edit tx: Tx, file: File, decided: [DecisionRow]) -> List<Suppl
   by_seller = bill_rows.group_by(row => row.seller_tax_id)
 
   var matches = Map<Int, (Int, Decision)>(), excuses = Map<Int, List<bills.Excuse>>()
-  for DecisionRow { subject, month, verdict, decision } in decided {
+  for DecisionRow { subject, month, verdict, decision, .. } in decided {
     supplier_id = subject.supplier_id else continue
     match verdict {
       :matched => matches[document_of(decision)] = (supplier_id, decision)
@@ -100,6 +108,59 @@ fn load_series(edit tx: Tx, file: File, decided: [DecisionRow]) -> List<Series> 
   }
 
   by_series.map((name, invoices) => Series { name, invoices, excuses: excuses.get(name) else [] })
+}
+
+data AdvanceRow is Row {
+  id: Int,
+  seller_tax_id: Text,
+  number: Text,
+  number_key: Text,
+  issued_on: Date,
+}
+
+data FinalRow is Row { id: Int, seller_tax_id: Text, settles: List<Text>, issued_on: Date }
+
+fn load_advances(edit tx: Tx, file: File, decided: [DecisionRow]) -> List<Advance> {
+  finals = tx.all<FinalRow>("""
+    select id, seller_tax_id, settles, issued_on from {file.documents()}
+    where kind = 'final' order by id
+    """)
+  final_months = Map.of(finals, final => (final.id, final.issued_on.year_month()))
+
+  var naming = Map<(Text, Text), List<Int>>()
+  for final in finals {
+    for key in final.settles {
+      naming.get_or_insert((final.seller_tax_id, key), []).push(final.id)
+    }
+  }
+
+  var settlements = Map<Int, Settlement>(), excuses = Map<Int, List<advances.Excuse>>()
+  for DecisionRow { subject, month, verdict, is_for_good, decision } in decided {
+    advance_id = subject.advance_id else continue
+    match verdict {
+      :matched => {
+        issued = final_months.get(document_of(decision)) else panic("a matched final is on file")
+        settlements[advance_id] = Settlement { through: max(month, issued), decision }
+      }
+      :excused => {
+        excuse = advances.Excuse { month, is_for_good, decision }
+        excuses.get_or_insert(advance_id, []).push(excuse)
+      }
+    }
+  }
+
+  rows = tx.all<AdvanceRow>("""
+    select id, seller_tax_id, number, number_key, issued_on from {file.documents()}
+    where kind = 'advance' order by id
+    """)
+  rows.map(row => Advance {
+    document_id: row.id,
+    label: "{row.number} from {row.seller_tax_id}",
+    month: row.issued_on.year_month(),
+    finals: naming.get((row.seller_tax_id, row.number_key)) else [],
+    settlement: settlements.get(row.id),
+    excuses: excuses.get(row.id) else [],
+  })
 }
 
 fn document_of(decision: Decision) -> Int {

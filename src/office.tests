@@ -63,6 +63,8 @@ pub data Paper is Json {
   seller_tax_id: Text,
   number: Text,
   issued_on: Text,
+  kind: Text = "invoice",
+  settles: List<Text> = [],
   gross: Int = 123,
   covers_from: Text? = none,
   covers_to: Text? = none,
@@ -76,6 +78,12 @@ pub fn bill(number: Str, issued_on: Str) -> Paper {
 
 pub fn Paper.covering(self, first: Str, last: Str) -> Paper {
   Paper { ..self, covers_from: first, covers_to: last }
+}
+
+pub fn Paper.as_advance(self) -> Paper { Paper { ..self, kind: "advance" } }
+
+pub fn Paper.settling(self, take settles: List<Text>) -> Paper {
+  Paper { ..self, kind: "final", settles }
 }
 
 pub fn Business.submit(self, papers: [Paper]) -> Reply {

@@ -9,7 +9,10 @@ pub data Range is Json { first: Position, last: Position } where first <= last
 pub fn Range.has(self, position: Int) -> Bool { @first <= position <= @last }
 
 // What a line asks for.
-pub type Need = bill(supplier_id: Int, name: Text) | numbers(series: Text, range: Range)
+pub type Need =
+  | bill(supplier_id: Int, name: Text)
+  | numbers(series: Text, range: Range)
+  | final_invoice(advance_id: Int, label: Text)
 
 // A bookkeeper's confirmation of a document, or excuse with a reason.
 pub data Decision is Json, Row {
@@ -51,6 +54,7 @@ pub fn Need.id(self) -> Text {
   match self {
     :bill(supplier_id, _) => "supplier-{supplier_id}"
     :numbers(series, range) => "numbers-{range.first}-{range.last}-{series}"
+    :final_invoice(advance_id, _) => "advance-{advance_id}"
   }
 }
 
@@ -62,5 +66,6 @@ pub fn Need.description(self) -> Text {
       if range.first == range.last { return "Sales invoice {first}" }
       "Sales invoices {first} to {patterns.number_at(series, range.last)}"
     }
+    :final_invoice(_, label) => "Final invoice for advance {label}"
   }
 }

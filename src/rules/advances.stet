@@ -1,0 +1,39 @@
+// Advance invoices, each of which is requested every month until it has its final invoice.
+import time { YearMonth }
+import ./lines { Decision, Line }
+
+// `through` is the last month whose list shows the match.
+pub data Settlement { through: YearMonth, decision: Decision }
+
+pub data Excuse { month: YearMonth, is_for_good: Bool, decision: Decision }
+
+fn Excuse.is_shown_in(self, month: YearMonth) -> Bool {
+  month == @month or (@is_for_good and month < @month)
+}
+
+pub data Advance {
+  document_id: Int,
+  label: Text,
+  month: YearMonth,
+  finals: List<Int>,  // the ids of the final invoices that name it
+  settlement: Settlement?,
+  excuses: List<Excuse>,
+}
+
+// Returns none before the advance's month, and once a bookkeeper has put an end to it.
+pub fn Advance.line(self, month: YearMonth) -> Line? {
+  if month < @month { return none }
+  if @settlement is some(settled) and month <= settled.through {
+    return Line { need: @need(), resolution: :matched(settled.decision) }
+  }
+
+  if @excuses.first_where(excuse => excuse.is_shown_in(month)) is some(excuse) {
+    proposals: List<Int> = if @settlement is none { @finals } else { [] }
+    return Line { need: @need(), resolution: :excused(excuse.decision), proposals }
+  }
+
+  if @settlement is not none or @excuses.any(excuse => excuse.is_for_good) { return none }
+  Line { need: @need(), resolution: :open, proposals: @finals }
+}
+
+fn Advance.need(self) -> lines.Need { :final_invoice(@document_id, @label) }
