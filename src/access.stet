@@ -81,6 +81,17 @@ pub Viewer is verbs.Caller<Text> {
   }
 }
 
+// A bookkeeper or a partner, at the file of the client in the path.
+pub check OfficeStaff { pub readonly file: File, pub readonly account_id: Int }
+
+pub OfficeStaff is verbs.Caller<Text> {
+  checks = ["staff"]
+  fn admit(take by: MaybeStaff<Text>, given: InClient, edit tx: Tx) -> OfficeStaff {
+    if by.staff is none { fail error.forbidden("only the office's staff may do that") }
+    OfficeStaff { file: open_file(edit tx, given.client), account_id: account_id_of(by.caller.id) }
+  }
+}
+
 // Only a bookkeeper says what a client's list requires. Not even a partner may.
 pub check Bookkeeper { pub readonly file: File, pub readonly account_id: Int }
 
@@ -166,3 +177,15 @@ Decisions is tables.OfTenant {
 pub fn File.decisions(self) -> sql.Rows<Decisions> { Decisions.readable(@tenant) }
 
 pub fn Bookkeeper.decisions(self) -> sql.Writable<Decisions> { Decisions.writable(@file.tenant) }
+
+pub type Closings {}
+
+Closings is tables.OfTenant {
+  Tenant = Clients
+  name = "closing"
+  tenant_column = "client_id"
+}
+
+pub fn File.closings(self) -> sql.Rows<Closings> { Closings.readable(@tenant) }
+
+pub fn OfficeStaff.closings(self) -> sql.Writable<Closings> { Closings.writable(@file.tenant) }

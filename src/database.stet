@@ -141,5 +141,16 @@ pub Migrations is db.Schema {
           where verdict = 'matched'
         """,
     ),
+    db.step(
+      "create_closing",
+      """
+        create table closing (
+          client_id bigint not null references client,
+          month text not null,
+          closed_by bigint not null references account,
+          closed_at timestamptz not null default now(),
+          primary key (client_id, month))
+        """,
+    ),
   ]
 }

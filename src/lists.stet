@@ -8,7 +8,7 @@ import server/verbs { Verbs }
 import ./access { File, Viewer }
 import ./loading
 import ./months { Month }
-import ./rules/books { Books }
+import ./rules/books { Books, State }
 import ./rules/lines { Decision, Line, Range, Status }
 
 pub fn add_routes(edit router: http.Router<Text>) {
@@ -37,11 +37,12 @@ pub fn view_of(line: Line) -> LineView {
   }
 }
 
-pub data RequestList is Json { month: YearMonth, lines: List<LineView> }
+pub data RequestList is Json { month: YearMonth, state: State, lines: List<LineView> }
 
 fn show_list(viewer: Viewer, edit tx: Tx, month: Month) -> RequestList {
   books = books_for(edit tx, viewer.file, month)
-  RequestList { month, lines: books.lines(month).map(view_of) }
+  state = books.state(month, months.current())
+  RequestList { month, state, lines: books.lines(month).map(view_of) }
 }
 
 // Fails with 404 for a month before the office took the client on.

@@ -3,11 +3,12 @@ import sql { Row }
 import time { Date, YearMonth }
 import server/db { Tx }
 import ./access { File }
+import ./closings
 import ./decisions { Subject, Verdict }
 import ./months { Span }
 import ./patterns { Position }
 import ./rules/advances { Advance, Settlement }
-import ./rules/bills { Bill, Schedule, Supplier }
+import ./rules/bills { Bill, Supplier }
 import ./rules/books { Books }
 import ./rules/gaps { Invoice, Series }
 import ./rules/lines { Decision, Range }
@@ -25,6 +26,7 @@ pub fn load_books(edit tx: Tx, file: File) -> Books {
   decided = tx.all<DecisionRow>("select * from {file.decisions()} order by id")
   Books {
     first_month: file.client.first_month,
+    closed_months: closings.closed_months(edit tx, file),
     suppliers: load_suppliers(edit tx, file, decided),
     series: load_series(edit tx, file, decided),
     advances: load_advances(edit tx, file, decided),
@@ -50,7 +52,7 @@ fn load_suppliers(edit tx: Tx, file: File, decided: [DecisionRow]) -> List<Suppl
   }
 
   tx.all<SupplierRow>("select * from {file.suppliers()} order by id").map(supplier => {
-    SupplierRow { id, name, tax_id, is_required, first_month, last_month, every_months } = supplier
+    SupplierRow { id, name, tax_id, is_required, .. } = supplier
     own = (by_seller.get("{tax_id}") else []).filter_map(row => {
       matched = matches.get(row.id)
 
@@ -63,7 +65,7 @@ fn load_suppliers(edit tx: Tx, file: File, decided: [DecisionRow]) -> List<Suppl
       }
     })
 
-    schedule = Schedule { first_month, last_month, every_months }
+    schedule = supplier.schedule()
     Supplier { id, name, is_required, schedule, bills: own, excuses: excuses.get(id) else [] }
   })
 }

@@ -12,6 +12,7 @@ import ./access { Role }
 import ./accounts
 import ./batches
 import ./clients
+import ./closings
 import ./database
 import ./decisions
 import ./documents
@@ -28,6 +29,7 @@ fn add_routes(edit router: http.Router<Text>) {
   suppliers.add_routes(edit router)
   lists.add_routes(edit router)
   decisions.add_routes(edit router)
+  closings.add_routes(edit router)
   router.health("/healthz", () => true)
 }
 

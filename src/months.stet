@@ -13,6 +13,8 @@ pub fn Span.has(self, month: YearMonth) -> Bool { @first <= month <= @last }
 
 pub fn today() -> Date { date_in_poland(Clock.now()) }
 
+pub fn current() -> YearMonth { today().year_month() }
+
 fn date_in_poland(moment: Moment) -> Date {
   poland = tzdata.load("Europe/Warsaw") else panic("the zone is built in")
   poland.to_local(moment).date

@@ -144,3 +144,7 @@ pub fn Business.sell(self, sales: [(Int, Str)]) {
 }
 
 pub fn gap(first: Int, last: Int) -> Text { "numbers-{first}-{last}-" + `FV/{n}` }
+
+pub fn Business.close(self, month: Str) -> Reply {
+  @bookkeeper.post("{@path}/months/{month}/close", "")
+}

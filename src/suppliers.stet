@@ -8,10 +8,11 @@ import server/db { Page, Tx }
 import server/http { Created }
 import server/row
 import server/verbs { Verbs }
-import ./access { Bookkeeper, Viewer }
+import ./access { Bookkeeper, File, Viewer }
 import ./api { Added, Name, Paging }
+import ./closings
 import ./months { Month }
-import ./rules/bills { Interval }
+import ./rules/bills { Interval, Schedule }
 import ./tax_ids { TaxId }
 
 pub fn add_routes(edit router: http.Router<Text>) {
@@ -33,6 +34,14 @@ fn add_supplier(bookkeeper: Bookkeeper, edit tx: Tx, new: NewSupplier) -> Create
     fail api.bad_field("tax_id", "is the client's own")
   }
 
+  schedule = Schedule {
+    first_month: new.first_month,
+    last_month: none,
+    every_months: new.every_months,
+  }
+
+  keep_closed_lists(edit tx, bookkeeper.file, month => schedule.is_due(month))
+
   Created(row.required(tx.execute_one<Added>("""
     insert into {bookkeeper.suppliers()} (name, tax_id, first_month, every_months, is_required)
     values ({new.name}, {new.tax_id}, {new.first_month}, {new.every_months}, {new.is_required})
@@ -50,6 +59,10 @@ pub data SupplierRow is Json, Row {
   is_required: Bool,
 }
 
+pub fn SupplierRow.schedule(self) -> Schedule {
+  Schedule { first_month: @first_month, last_month: @last_month, every_months: @every_months }
+}
+
 fn list_suppliers(viewer: Viewer, edit tx: Tx, paging: Paging) -> Page<SupplierRow> {
   tx.page<SupplierRow>(viewer.file.suppliers(), "id", paging.page())
 }
@@ -59,5 +72,14 @@ data Ending is Json { last_month: Month?? }
 
 fn set_last_month(bookkeeper: Bookkeeper, edit tx: Tx, id: Int, ending: Ending) {
   last_month = error.check_field("last_month", ending.last_month, "is needed")
+  before = error.found(tx.find<SupplierRow>(bookkeeper.suppliers(), id)).schedule()
+  after = Schedule { ..before, last_month }
+  keep_closed_lists(edit tx, bookkeeper.file, month => before.is_due(month) != after.is_due(month))
   tx.must_change("update {bookkeeper.suppliers()} set last_month = {last_month} where id = {id}")
+}
+
+fn keep_closed_lists(edit tx: Tx, file: File, would_change: fn(YearMonth) -> Bool) {
+  if closings.closed_months(edit tx, file).any(month => would_change(month)) {
+    fail error.conflict("that would change a closed month's list", code: "month_closed")
+  }
 }

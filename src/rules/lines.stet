@@ -32,6 +32,8 @@ pub data Line {
   proposals: List<Int> = [],  // the ids of documents that seem to be what's asked for
 }
 
+pub fn Line.blocks(self) -> Bool { @is_required and @resolution is :open }
+
 pub type Status = missing | proposed | matched | excused
 
 pub fn Line.status(self) -> Status {

@@ -1,0 +1,33 @@
+// Closes a month, which from then on counts as reported.
+import error
+import time { YearMonth }
+import server/db { Tx }
+import server/http
+import server/verbs { Verbs }
+import ./access { File, OfficeStaff }
+import ./lists
+import ./months { Month }
+
+pub fn add_routes(edit router: http.Router<Text>) {
+  router.change("POST /clients/:client/months/:month/close", close)
+}
+
+fn close(staff: OfficeStaff, edit tx: Tx, month: Month) {
+  books = lists.books_for(edit tx, staff.file, month)
+  match books.state(month, months.current()) {
+    :closed => fail error.conflict("the month is closed already", code: "already_closed")
+    :in_progress => fail error.conflict("the month hasn't ended", code: "not_ended")
+    :blocked => fail error.conflict("a required line is still open", code: "blocked")
+    :ready => record_closing(edit tx, staff, month)
+  }
+}
+
+fn record_closing(edit tx: Tx, staff: OfficeStaff, month: YearMonth) {
+  tx.execute(
+    "insert into {staff.closings()} (month, closed_by) values ({month}, {staff.account_id})"
+  )
+}
+
+pub fn closed_months(edit tx: Tx, file: File) -> List<YearMonth> {
+  tx.all<YearMonth>("select month from {file.closings()} order by month")
+}
