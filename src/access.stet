@@ -142,6 +142,12 @@ pub fn File.documents(self) -> sql.Rows<Documents> { Documents.readable(@tenant)
 
 pub fn Viewer.documents_to_add(self) -> sql.Writable<Documents> { Documents.writable(@file.tenant) }
 
+pub fn OfficeStaff.documents(self) -> sql.Writable<Documents> { Documents.writable(@file.tenant) }
+
+pub fn all_documents(staff: Staff<Text>) -> sql.Rows<Documents> {
+  Documents.whole().for_staff(staff).read_only()
+}
+
 pub type Numberings {}
 
 Numberings is tables.OfTenant {

@@ -2,14 +2,16 @@
 import error
 import json { Json }
 import sql { Row }
-import time { Date }
+import time { Date, YearMonth }
 import server/db { Tx }
 import server/http
 import server/row
 import server/verbs { Verbs }
 import ./access { File, Viewer }
 import ./api
+import ./closings
 import ./documents { Details, Kind, Money }
+import ./late
 import ./months { Month }
 import ./numberings { Numbering }
 import ./numbers { Number }
@@ -57,6 +59,7 @@ data NewDocument is Row {
   series: Text? = none,
   position: Int? = none,
   fills_gap: Bool = false,
+  late_for: List<YearMonth> = [],
   details: Details,
   submitted_by: Int,
 }
@@ -92,6 +95,7 @@ fn submit(viewer: Viewer, edit tx: Tx, batch: Batch) -> Receipt {
 
   check_quota(edit tx, viewer.file, fresh)
   mark_gap_fillers(edit tx, viewer.file, edit fresh)
+  mark_late(edit tx, viewer.file, edit fresh)
   _ = tx.insert_all(viewer.documents_to_add(), fresh)
 
   filed = on_file(edit tx, viewer.file, documents)
@@ -192,6 +196,13 @@ fn mark_gap_fillers(edit tx: Tx, file: File, edit fresh: List<NewDocument>) {
     if by_series.get(document.series) is some((some(lowest), some(highest))) {
       document.fills_gap = lowest < position < highest
     }
+  }
+}
+
+fn mark_late(edit tx: Tx, file: File, edit fresh: List<NewDocument>) {
+  closed = closings.closed_months(edit tx, file)
+  for edit document in fresh {
+    document.late_for = late.months_affected(document.details, closed)
   }
 }
 

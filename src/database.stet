@@ -152,5 +152,16 @@ pub Migrations is db.Schema {
           primary key (client_id, month))
         """,
     ),
+    db.step(
+      "track_late_documents",
+      """
+        alter table document
+          add late_for text[] not null default array[]::text[],
+          add review_note text,
+          add reviewed_by bigint references account,
+          add reviewed_at timestamptz;
+        create index late_documents on document (id) where cardinality(late_for) > 0
+        """,
+    ),
   ]
 }

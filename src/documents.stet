@@ -38,6 +38,7 @@ pub data Document is Json, Row {
   position: Int?,
   details: Details,
   received_at: Moment,
+  late_for: List<YearMonth>,  // the months that it belongs to which were closed when it came
 }
 
 // `id` may be repeated, as to read all of a line's proposals.

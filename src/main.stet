@@ -16,6 +16,7 @@ import ./closings
 import ./database
 import ./decisions
 import ./documents
+import ./late
 import ./lists
 import ./numberings
 import ./suppliers
@@ -30,6 +31,7 @@ fn add_routes(edit router: http.Router<Text>) {
   lists.add_routes(edit router)
   decisions.add_routes(edit router)
   closings.add_routes(edit router)
+  late.add_routes(edit router)
   router.health("/healthz", () => true)
 }
 

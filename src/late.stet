@@ -1,0 +1,66 @@
+// Late documents, which arrived after a month that they belong to was closed. Each stays on the
+// office's list until someone notes what was done about it.
+import error
+import json { Json }
+import sql { Row }
+import time { YearMonth }
+import server/db { Page, Tx }
+import server/http { Staff }
+import server/verbs { Verbs }
+import ./access { OfficeStaff }
+import ./api { Paging, Reason }
+import ./documents { Details, Document }
+import ./months { Month }
+
+pub fn add_routes(edit router: http.Router<Text>) {
+  router.read("GET /late-documents", list_late)
+  router.change("POST /clients/:client/documents/:id/review", review)
+}
+
+// A document belongs to the month that it was issued in, and to each that it covers.
+pub fn months_affected(details: Details, closed_months: [YearMonth]) -> List<YearMonth> {
+  claim every month in result { closed_months.has(month) }
+  claim every month in closed_months {
+    is_issued_in = details.issued_on.year == month.year and details.issued_on.month == month.month
+    result.has(month) == (is_issued_in or details.covers_from <= month <= details.covers_to)
+  }
+
+  covers = months.Span { first: details.covers_from, last: details.covers_to }
+  closed_months.filter(month => month == details.issued_on.year_month() or covers.has(month))
+}
+
+data LateDocument is Json, Row {
+  client_id: Int,
+  client_name: Text,
+  document: Document,
+  review_note: Text?,
+  reviewed_by: Int?,
+  reviewed_at: Moment?,
+}
+
+data Filter is http.Query { reviewed: Bool = false, client_id: Int? = none, month: Month? = none }
+
+fn list_late(staff: Staff<Text>, filter: Filter, paging: Paging) -> Page<LateDocument> {
+  var rows: sql.Rows<LateDocument> = """
+    select document.*, client.name as client_name
+    from {access.all_documents(staff)} join {access.clients(staff)} on client.id = document.client_id
+    where cardinality(late_for) > 0 and (reviewed_at is not null) = {filter.reviewed}
+    """
+  if filter.client_id is some(id) { rows = rows.where("client_id = {id}") }
+  if filter.month is some(month) { rows = rows.where("{month} = any(late_for)") }
+  db.page<LateDocument>(rows, "id", paging.page())
+}
+
+data Review is Json { note: Reason }
+
+fn review(staff: OfficeStaff, edit tx: Tx, id: Int, given: Review) {
+  _ = error.found(tx.find<Document>(staff.documents(), id))
+  changed = tx.execute_and_count("""
+    update {staff.documents()}
+    set review_note = {given.note}, reviewed_by = {staff.account_id}, reviewed_at = now()
+    where id = {id} and cardinality(late_for) > 0 and reviewed_at is null
+    """)
+  if changed == 0 {
+    fail error.conflict("it isn't waiting for a review", code: "not_waiting")
+  }
+}
