@@ -61,6 +61,12 @@ fn file_of(take client: Client) -> File {
   File { tenant: owned.any_tenant<Clients>("{client.id}"), client }
 }
 
+// Staff may read every client's file. These are in the order of their ids.
+pub fn files_after(staff: Staff<Text>, edit tx: Tx, after: Int, limit: Int) -> List<File> {
+  tx.all<Client>("select * from {clients(staff)} where id > {after} order by id limit {limit}")
+    .map(client => file_of(client))
+}
+
 data InClient { client: Int }
 
 // Someone who may read the file of the client in the path: its own people, or the office's.

@@ -19,6 +19,7 @@ import ./documents
 import ./late
 import ./lists
 import ./numberings
+import ./overview
 import ./suppliers
 
 fn add_routes(edit router: http.Router<Text>) {
@@ -32,6 +33,7 @@ fn add_routes(edit router: http.Router<Text>) {
   decisions.add_routes(edit router)
   closings.add_routes(edit router)
   late.add_routes(edit router)
+  overview.add_routes(edit router)
   router.health("/healthz", () => true)
 }
 

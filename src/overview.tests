@@ -1,0 +1,65 @@
+import keys
+import server/scenarios
+import ./office { bill, partner, with_server }
+
+with scenarios
+with keys.Keys, KeyChecks = office.secrets()
+
+fn overview(query: Str = "") -> Overview {
+  json.decode<Overview>(partner().get("/overview{query}").body)
+}
+
+fn in_brief(client: ClientView) -> List<Text> {
+  client.months.map(view => {
+    "{view.month} {view.state} [{view.blockers.map(line => line.description).join(", ")}]"
+  })
+}
+
+test "a partner sees which months can close, and what blocks the others" {
+  with_server(() => {
+    bakery = office.add_client("Bakery")
+    _ = bakery.add_supplier("Power")
+    _ = bakery.add_supplier("Now and then", is_required: false)
+    _ = bakery.submit([bill("1", "2027-01-05").covering("2026-11", "2026-12")])
+    _ = bakery.confirm("2026-11", "supplier-1", 1)
+    _ = bakery.close("2026-11")
+
+    expect in_brief(overview().items[0]) == [
+      "2026-12 ready []",
+      "2027-01 blocked [Bill from Power]",
+      "2027-02 blocked [Bill from Power]",
+      "2027-03 in_progress [Bill from Power]",
+    ]
+    expect in_brief(overview("?month=2026-11").items[0]) == ["2026-11 closed []"]
+    expect overview("?month=2026-10").items[0].months.is_empty()
+    expect bakery.owner.get("/overview").status() == 403
+  })
+}
+
+test "a gap that shows up after its month has closed is still requested" {
+  with_server(() => {
+    bakery = office.add_seller("Bakery")
+    bakery.sell([(1, "2026-11-05")])
+    expect bakery.close("2026-11").status() == 204
+    bakery.sell([(3, "2026-11-20")])
+
+    expect in_brief(overview().items[0])[0] == "2026-11 closed [Sales invoice FV/2]"
+    expect overview().items[0].late_documents == 1
+    expect bakery.excuse("2026-11", office.gap(2, 2)).status() == 201
+    expect in_brief(overview().items[0])[0] == "2026-12 ready []"
+  })
+}
+
+test "the overview comes in pages, and counts the blockers that it doesn't show" {
+  with_server(() => {
+    sellers = ["Bakery", "Garage", "Florist"].map(name => office.add_seller(name))
+    sellers[2].sell(List.filled_by(26, i => (2 * i, "2026-11-05")))
+
+    first = overview("?limit=2")
+    expect first.items.map(client => client.name) == ["Bakery", "Garage"] and first.next == 2
+    last = overview("?limit=2&after=2")
+    expect last.items.size == 1 and last.next is none
+    november = last.items[0].months[0]
+    expect november.blocker_count == 25 and november.blockers.size == 20
+  })
+}
