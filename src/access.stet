@@ -184,11 +184,21 @@ Decisions is tables.OfTenant {
   Tenant = Clients
   name = "decision"
   tenant_column = "client_id"
+  shown_if = "undone_at is null"
 }
 
 pub fn File.decisions(self) -> sql.Rows<Decisions> { Decisions.readable(@tenant) }
 
 pub fn Bookkeeper.decisions(self) -> sql.Writable<Decisions> { Decisions.writable(@file.tenant) }
+
+pub fn OfficeStaff.decisions_ever_made(self) -> sql.Rows<Decisions> {
+  Decisions.readable(@file.tenant, hidden: :included)
+}
+
+// A partner may close a month, and this is the only change to decisions that it takes.
+pub fn OfficeStaff.make_final(self, ids: [Int]) -> sql.Statement {
+  "update {Decisions.writable(@file.tenant)} set is_final = true where id = any({ids})"
+}
 
 pub type Closings {}
 

@@ -7,6 +7,7 @@ import server/verbs { Verbs }
 import ./access { File, OfficeStaff }
 import ./lists
 import ./months { Month }
+import ./rules/books { Books }
 
 pub fn add_routes(edit router: http.Router<Text>) {
   router.change("POST /clients/:client/months/:month/close", close)
@@ -18,11 +19,13 @@ fn close(staff: OfficeStaff, edit tx: Tx, month: Month) {
     :closed => fail error.conflict("the month is closed already", code: "already_closed")
     :in_progress => fail error.conflict("the month hasn't ended", code: "not_ended")
     :blocked => fail error.conflict("a required line is still open", code: "blocked")
-    :ready => record_closing(edit tx, staff, month)
+    :ready => record_closing(edit tx, staff, books, month)
   }
 }
 
-fn record_closing(edit tx: Tx, staff: OfficeStaff, month: YearMonth) {
+fn record_closing(edit tx: Tx, staff: OfficeStaff, books: Books, month: YearMonth) {
+  relied_on = books.lines(month).filter_map(line => line.decision()?.id)
+  tx.execute(staff.make_final(relied_on))
   tx.execute(
     "insert into {staff.closings()} (month, closed_by) values ({month}, {staff.account_id})"
   )

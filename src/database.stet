@@ -163,5 +163,21 @@ pub Migrations is db.Schema {
         create index late_documents on document (id) where cardinality(late_for) > 0
         """,
     ),
+    db.step(
+      "undo_decisions",
+      """
+        alter table decision
+          add is_final boolean not null default false,
+          add undone_by bigint references account,
+          add undone_at timestamptz;
+        drop index bill_matched_once, gap_filled_once, advance_settled_once;
+        create unique index bill_matched_once on decision (client_id, document_id)
+          where verdict = 'matched' and supplier_id is not null and undone_at is null;
+        create unique index gap_filled_once on decision (client_id, document_id)
+          where verdict = 'matched' and series is not null and undone_at is null;
+        create unique index advance_settled_once on decision (client_id, advance_id)
+          where verdict = 'matched' and undone_at is null
+        """,
+    ),
   ]
 }

@@ -1,25 +1,28 @@
-// Bookkeepers confirm the proposed matches, and excuse lines.
+// Bookkeepers confirm or reject the proposed matches, excuse lines, and undo their mistakes.
 import error
 import json { Json }
 import sql { Row }
 import time { YearMonth }
-import server/db { Tx }
+import server/db { Page, Tx }
 import server/http { Created }
 import server/row
 import server/verbs { Verbs }
-import ./access { Bookkeeper }
-import ./api { Added, Reason }
+import ./access { Bookkeeper, OfficeStaff }
+import ./api { Added, Paging, Reason }
 import ./lists
 import ./months { Month }
 import ./patterns { Position }
-import ./rules/lines { Need, Range }
+import ./rules/lines { Decision, Need, Range }
 
 pub fn add_routes(edit router: http.Router<Text>) {
   router.change("POST /clients/:client/months/:month/matches", confirm)
+  router.change("POST /clients/:client/months/:month/rejections", reject)
   router.change("POST /clients/:client/months/:month/excuses", excuse)
+  router.query("GET /clients/:client/decisions", list_decisions)
+  router.change("DELETE /clients/:client/decisions/:id", undo)
 }
 
-pub type Verdict = matched | excused
+pub type Verdict = matched | rejected | excused
 pub Verdict is Row
 
 // What a decision is about. Each kind of line fills in its own columns.
@@ -57,8 +60,17 @@ data Proposal is Json { line: Text, document_id: Int }
 type ProposalList = List<Proposal> where 1 <= it.size <= 500, "must have 1 to 500 proposals"
 data Proposals is Json { proposals: ProposalList }
 
-// Confirms all of them or none. Unique indexes refuse two that clash with each other.
 fn confirm(bookkeeper: Bookkeeper, edit tx: Tx, month: Month, chosen: Proposals) {
+  decide(bookkeeper, edit tx, month, chosen, :matched)
+}
+
+// The document stays on file, and is no longer proposed for that line in any month.
+fn reject(bookkeeper: Bookkeeper, edit tx: Tx, month: Month, chosen: Proposals) {
+  decide(bookkeeper, edit tx, month, chosen, :rejected)
+}
+
+// Decides all of them or none. Unique indexes refuse two matches that clash with each other.
+fn decide(bookkeeper: Bookkeeper, edit tx: Tx, month: Month, chosen: Proposals, verdict: Verdict) {
   lines = lists.books_for(edit tx, bookkeeper.file, month).lines(month)
   by_id = Map.of(lines, line => (line.need.id(), line))
 
@@ -66,10 +78,19 @@ fn confirm(bookkeeper: Bookkeeper, edit tx: Tx, month: Month, chosen: Proposals)
   for at, proposal in chosen.proposals {
     line = by_id.get(proposal.line) else fail not_proposed(at)
     if not line.proposals.has(proposal.document_id) { fail not_proposed(at) }
+
+    // The right invoice could never take its place, since it would count as a repeat.
+    if verdict == :rejected and line.need is :numbers(_, _) {
+      fail error.conflict(
+        "a sales invoice can't be rejected for its own number",
+        code: "own_number",
+      )
+    }
+
     decisions.push(NewDecision {
       subject: subject_of(line.need),
       month,
-      verdict: :matched,
+      verdict,
       document_id: proposal.document_id,
       decided_by: bookkeeper.account_id,
     })
@@ -122,4 +143,30 @@ fn narrowed(need: Need, numbers: Range?) -> Need {
   }
 
   fail api.bad_field("numbers", "must be within the line's own")
+}
+
+data Entry is Json, Row {
+  decision: Decision,
+  verdict: Verdict,
+  subject: Subject,
+  month: YearMonth,
+  is_for_good: Bool,
+  is_final: Bool,
+  undone_by: Int?,
+  undone_at: Moment?,
+}
+
+fn list_decisions(staff: OfficeStaff, edit tx: Tx, paging: Paging) -> Page<Entry> {
+  tx.page<Entry>(staff.decisions_ever_made(), "id", paging.page())
+}
+
+fn undo(bookkeeper: Bookkeeper, edit tx: Tx, id: Int) {
+  if error.found(tx.find<Entry>(bookkeeper.decisions(), id)).is_final {
+    fail error.conflict("a month was closed on that decision", code: "month_closed")
+  }
+
+  tx.must_change("""
+    update {bookkeeper.decisions()} set undone_by = {bookkeeper.account_id}, undone_at = now()
+    where id = {id}
+    """)
 }

@@ -47,13 +47,15 @@ test "an excuse is for one month, has a reason, and gives way to a match" {
   })
 }
 
-test "neither a client nor a partner may confirm or excuse" {
+test "neither a client nor a partner may make a decision, or undo one" {
   with_server(() => {
     bakery = bakery_with_power()
     _ = bakery.submit([bill("1", "2026-12-30")])
     for other in [bakery.owner, partner()] {
       as_other = Business { ..bakery, bookkeeper: other }
       expect as_other.confirm("2026-12", "supplier-1", 1).status() == 403
+      expect as_other.reject("2026-12", "supplier-1", 1).status() == 403
+      expect as_other.undo(1).status() == 403
       expect as_other.excuse("2026-12", "supplier-1").status() == 403
     }
   })
@@ -73,5 +75,46 @@ test "one bill can't stand for two meters, in one request or in two at once" {
     expect statuses.sorted() == [204, 409]
     expect bakery.list("2026-12").lines.map(line => "{line.status}").sorted()
       == ["matched", "missing"]
+  })
+}
+
+test "a rejected document leaves its line missing, until the rejection is undone" {
+  with_server(() => {
+    bakery = bakery_with_power()
+    _ = bakery.submit([
+      bill("Z/1", "2026-11-05").as_advance(),
+      bill("K/1", "2026-12-30").settling(["Z/1"]),
+    ])
+    expect bakery.reject("2026-12", "supplier-1", 2).status() == 204
+    expect bakery.list("2026-12").lines.map(line => line.status) == [:missing, :proposed]
+    expect bakery.reject("2026-12", "advance-1", 2).status() == 204
+    expect bakery.undo(1).status() == 204
+    expect bakery.list("2026-12").lines.map(line => line.status) == [:proposed, :missing]
+  })
+}
+
+test "a sales invoice can't be rejected for its own number" {
+  with_server(() => {
+    bakery = office.add_seller("Bakery")
+    bakery.sell([(1, "2027-01-04"), (3, "2027-01-06")])
+    bakery.sell([(2, "2027-01-05")])
+    expect bakery.reject("2027-01", office.gap(2, 2), 3).text_at("code") == "own_number"
+  })
+}
+
+test "a decision can be undone until a month closes on it, and stays on record" {
+  with_server(() => {
+    bakery = bakery_with_power()
+    _ = bakery.submit([bill("1", "2027-02-03").covering("2026-12", "2027-01")])
+    expect bakery.confirm("2027-01", "supplier-1", 1).status() == 204
+    expect bakery.undo(1).status() == 204 and bakery.undo(1).status() == 404
+    expect bakery.close("2026-12").text_at("code") == "blocked"
+
+    expect bakery.confirm("2027-01", "supplier-1", 1).status() == 204
+    expect bakery.close("2026-12").status() == 204
+    expect bakery.undo(2).text_at("code") == "month_closed"
+
+    record = partner().get("{bakery.path}/decisions")
+    expect record.int_at("items.size") == 2 and record.int_at("items.0.undone_by") == 3
   })
 }

@@ -43,10 +43,12 @@ fn load_suppliers(edit tx: Tx, file: File, decided: [DecisionRow]) -> List<Suppl
   by_seller = bill_rows.group_by(row => row.seller_tax_id)
 
   var matches = Map<Int, (Int, Decision)>(), excuses = Map<Int, List<bills.Excuse>>()
+  var rejections = Set<(Int, Int)>()
   for DecisionRow { subject, month, verdict, decision, .. } in decided {
     supplier_id = subject.supplier_id else continue
     match verdict {
       :matched => matches[document_of(decision)] = (supplier_id, decision)
+      :rejected => rejections.add((supplier_id, document_of(decision)))
       :excused => excuses.get_or_insert(supplier_id, []).push(bills.Excuse { month, decision })
     }
   }
@@ -54,6 +56,7 @@ fn load_suppliers(edit tx: Tx, file: File, decided: [DecisionRow]) -> List<Suppl
   tx.all<SupplierRow>("select * from {file.suppliers()} order by id").map(supplier => {
     SupplierRow { id, name, tax_id, is_required, .. } = supplier
     own = (by_seller.get("{tax_id}") else []).filter_map(row => {
+      if rejections.has((id, row.id)) { return none }
       matched = matches.get(row.id)
 
       // A seller may be listed twice, and its bill then counts for only one of the two.
@@ -85,6 +88,7 @@ fn load_series(edit tx: Tx, file: File, decided: [DecisionRow]) -> List<Series> 
       subject else continue
     match verdict {
       :matched => matches[document_of(decision)] = decision
+      :rejected => panic("an invoice is never rejected for its own number")
       :excused => {
         excuse = gaps.Excuse { numbers: Range { first, last }, decision }
         excuses.get_or_insert(name, []).push(excuse)
@@ -137,6 +141,7 @@ fn load_advances(edit tx: Tx, file: File, decided: [DecisionRow]) -> List<Advanc
   }
 
   var settlements = Map<Int, Settlement>(), excuses = Map<Int, List<advances.Excuse>>()
+  var rejections = Set<(Int, Int)>()
   for DecisionRow { subject, month, verdict, is_for_good, decision } in decided {
     advance_id = subject.advance_id else continue
     match verdict {
@@ -144,6 +149,7 @@ fn load_advances(edit tx: Tx, file: File, decided: [DecisionRow]) -> List<Advanc
         issued = final_months.get(document_of(decision)) else panic("a matched final is on file")
         settlements[advance_id] = Settlement { through: max(month, issued), decision }
       }
+      :rejected => rejections.add((advance_id, document_of(decision)))
       :excused => {
         excuse = advances.Excuse { month, is_for_good, decision }
         excuses.get_or_insert(advance_id, []).push(excuse)
@@ -159,7 +165,9 @@ fn load_advances(edit tx: Tx, file: File, decided: [DecisionRow]) -> List<Advanc
     document_id: row.id,
     label: "{row.number} from {row.seller_tax_id}",
     month: row.issued_on.year_month(),
-    finals: naming.get((row.seller_tax_id, row.number_key)) else [],
+    finals: (naming.get((row.seller_tax_id, row.number_key)) else []).filter(
+      final_id => not rejections.has((row.id, final_id))
+    ),
     settlement: settlements.get(row.id),
     excuses: excuses.get(row.id) else [],
   })

@@ -121,8 +121,20 @@ pub fn Business.lines(self, month: Str) -> List<Text> {
 }
 
 pub fn Business.confirm(self, month: Str, line: Str, document_id: Int) -> Reply {
+  @decide("{month}/matches", line, document_id)
+}
+
+pub fn Business.reject(self, month: Str, line: Str, document_id: Int) -> Reply {
+  @decide("{month}/rejections", line, document_id)
+}
+
+pub fn Business.undo(self, decision_id: Int) -> Reply {
+  @bookkeeper.delete("{@path}/decisions/{decision_id}")
+}
+
+fn Business.decide(self, path: Str, line: Str, document_id: Int) -> Reply {
   proposal = json.object().put("line", line).put("document_id", document_id).finish()
-  @bookkeeper.post("{@path}/months/{month}/matches", `{"proposals":[` + proposal + "]}")
+  @bookkeeper.post("{@path}/months/{path}", `{"proposals":[` + proposal + "]}")
 }
 
 pub fn Business.excuse(self, month: Str, line: Str, reason: Str = "Explained") -> Reply {
