@@ -142,13 +142,20 @@ Documents is tables.OfTenant {
   Tenant = Clients
   name = "document"
   tenant_column = "client_id"
+  shown_if = "withdrawn_at is null"
 }
 
 pub fn File.documents(self) -> sql.Rows<Documents> { Documents.readable(@tenant) }
 
+pub fn File.withdrawn_documents(self) -> sql.Rows<Documents> {
+  Documents.readable(@tenant, hidden: :included).where("withdrawn_at is not null")
+}
+
 pub fn Viewer.documents_to_add(self) -> sql.Writable<Documents> { Documents.writable(@file.tenant) }
 
 pub fn OfficeStaff.documents(self) -> sql.Writable<Documents> { Documents.writable(@file.tenant) }
+
+pub fn Bookkeeper.documents(self) -> sql.Writable<Documents> { Documents.writable(@file.tenant) }
 
 pub fn all_documents(staff: Staff<Text>) -> sql.Rows<Documents> {
   Documents.whole().for_staff(staff).read_only()
@@ -185,6 +192,7 @@ Decisions is tables.OfTenant {
   name = "decision"
   tenant_column = "client_id"
   shown_if = "undone_at is null"
+  outlives = ["document_id", "advance_id"]  // The record stays when a document is withdrawn.
 }
 
 pub fn File.decisions(self) -> sql.Rows<Decisions> { Decisions.readable(@tenant) }

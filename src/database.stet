@@ -179,5 +179,17 @@ pub Migrations is db.Schema {
           where verdict = 'matched' and undone_at is null
         """,
     ),
+    db.step(
+      "withdraw_documents",
+      """
+        alter table document
+          add withdrawn_by bigint references account,
+          add withdrawn_at timestamptz,
+          add withdrawal_reason text;
+        drop index counted_once;
+        create unique index counted_once on document (client_id, seller_tax_id, number_key)
+          where withdrawn_at is null
+        """,
+    ),
   ]
 }

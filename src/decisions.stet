@@ -81,10 +81,7 @@ fn decide(bookkeeper: Bookkeeper, edit tx: Tx, month: Month, chosen: Proposals, 
 
     // The right invoice could never take its place, since it would count as a repeat.
     if verdict == :rejected and line.need is :numbers(_, _) {
-      fail error.conflict(
-        "a sales invoice can't be rejected for its own number",
-        code: "own_number",
-      )
+      fail error.conflict("withdraw the invoice if it's wrong", code: "own_number")
     }
 
     decisions.push(NewDecision {

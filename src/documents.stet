@@ -39,13 +39,19 @@ pub data Document is Json, Row {
   details: Details,
   received_at: Moment,
   late_for: List<YearMonth>,  // the months that it belongs to which were closed when it came
+  withdrawal_reason: Text?,
 }
 
 // `id` may be repeated, as to read all of a line's proposals.
-data Filter is http.Query { issued_in: Month? = none, id: List<Int> = [] }
+data Filter is http.Query { issued_in: Month? = none, id: List<Int> = [], withdrawn: Bool = false }
 
 fn list_documents(viewer: Viewer, edit tx: Tx, filter: Filter, paging: Paging) -> Page<Document> {
-  var rows = viewer.file.documents()
+  var rows = if filter.withdrawn {
+    viewer.file.withdrawn_documents()
+  } else {
+    viewer.file.documents()
+  }
+
   if not filter.id.is_empty() { rows = rows.where("id = any({filter.id})") }
   if filter.issued_in is some(month) {
     rows = rows.where("issued_on between {month.first_day()} and {month.last_day()}")

@@ -21,6 +21,7 @@ import ./lists
 import ./numberings
 import ./overview
 import ./suppliers
+import ./withdrawals
 
 fn add_routes(edit router: http.Router<Text>) {
   accounts.add_routes(edit router)
@@ -34,6 +35,7 @@ fn add_routes(edit router: http.Router<Text>) {
   closings.add_routes(edit router)
   late.add_routes(edit router)
   overview.add_routes(edit router)
+  withdrawals.add_routes(edit router)
   router.health("/healthz", () => true)
 }
 

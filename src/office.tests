@@ -160,3 +160,7 @@ pub fn gap(first: Int, last: Int) -> Text { "numbers-{first}-{last}-" + `FV/{n}`
 pub fn Business.close(self, month: Str) -> Reply {
   @bookkeeper.post("{@path}/months/{month}/close", "")
 }
+
+pub fn Business.withdraw(self, document_id: Int) -> Reply {
+  @bookkeeper.post("{@path}/documents/{document_id}/withdraw", `{"reason":"Mistyped"}`)
+}

@@ -1,0 +1,63 @@
+// A bookkeeper withdraws a document whose details are wrong, so that it can be submitted afresh.
+import error
+import json { Json }
+import server/db { Tx }
+import server/http
+import server/verbs { Verbs }
+import ./access { Bookkeeper, File }
+import ./api { Reason }
+import ./closings
+import ./documents { Document }
+import ./late
+
+pub fn add_routes(edit router: http.Router<Text>) {
+  router.change("POST /clients/:client/documents/:id/withdraw", withdraw)
+}
+
+data Withdrawal is Json { reason: Reason }
+
+fn withdraw(bookkeeper: Bookkeeper, edit tx: Tx, id: Int, given: Withdrawal) {
+  document = error.found(tx.find<Document>(bookkeeper.documents(), id))
+  if was_reported(edit tx, bookkeeper.file, document) {
+    fail error.conflict("a month was reported with that document", code: "month_closed")
+  }
+
+  decision = tx.one<Int>("""
+    select id from {bookkeeper.decisions()}
+    where advance_id = {id} or (document_id = {id} and verdict = 'matched') order by id limit 1
+    """)
+  if decision is some(decision_id) {
+    fail error.conflict("decision {decision_id} rests on that document", code: "decided")
+  }
+
+  // It lets go of its numbering, so that a wrong pattern can be removed.
+  tx.must_change("""
+    update {bookkeeper.documents()}
+    set withdrawn_by = {bookkeeper.account_id}, withdrawn_at = now(),
+      withdrawal_reason = {given.reason}, numbering_id = null
+    where id = {id}
+    """)
+
+  if document.series is some(series) { undo_stranded_excuses(bookkeeper, edit tx, series) }
+}
+
+// It was if it came before one of its months closed, or came late and has been reviewed.
+fn was_reported(edit tx: Tx, file: File, document: Document) -> Bool {
+  affected = late.months_affected(document.details, closings.closed_months(edit tx, file))
+  reviewed = tx.one<Int>("""
+    select id from {file.documents()} where id = {document.id} and reviewed_at is not null
+    """)
+  reviewed is not none or affected.any(month => not document.late_for.has(month))
+}
+
+// Say that 9000 was typed for 90, and the gap below it was excused. Once 9000 is withdrawn, that
+// excuse would hide every real gap to come. So it ends, even if a month was closed on it.
+fn undo_stranded_excuses(bookkeeper: Bookkeeper, edit tx: Tx, series: Str) {
+  left = bookkeeper.file.documents().where("series = {series}")
+  tx.execute("""
+    update {bookkeeper.decisions()} set undone_by = {bookkeeper.account_id}, undone_at = now()
+    where series = {series} and verdict = 'excused' and not (
+      exists (select 1 from {left} where document.position <= decision.first_number)
+      and exists (select 1 from {left} where document.position >= decision.last_number))
+    """)
+}
