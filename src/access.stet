@@ -62,8 +62,8 @@ fn file_of(take client: Client) -> File {
 }
 
 // Staff may read every client's file. These are in the order of their ids.
-pub fn files_after(staff: Staff<Text>, edit tx: Tx, after: Int, limit: Int) -> List<File> {
-  tx.all<Client>("select * from {clients(staff)} where id > {after} order by id limit {limit}")
+pub fn files_after(staff: Staff<Text>, after: Int, limit: Int) -> List<File> {
+  db.all<Client>("select * from {clients(staff)} where id > {after} order by id limit {limit}")
     .map(client => file_of(client))
 }
 

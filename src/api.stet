@@ -3,6 +3,7 @@ import error
 import json { Json }
 import sql { Row }
 import unicode
+import server/http
 import server/owned
 
 pub type Name = Text where is_filled_in(it, 200), "must have 1 to 200 characters"
@@ -20,3 +21,6 @@ pub data Added is Json, Row { id: Int }
 pub fn bad_field(field: Str, take reason: error.Sentence) -> error.Error {
   error.with_field(error.bad_request(reason), field)
 }
+
+// For the routes that load a whole file. At a client's quota, that outgrows the usual limits.
+pub const whole_file = http.Options { cpu: 5s, memory: 512 << 20, time_limit: 60s }

@@ -18,7 +18,7 @@ import ./numbers { Number }
 import ./tax_ids { TaxId }
 
 pub fn add_routes(edit router: http.Router<Text>) {
-  router.with(http.Options { max_body: 2_000_000 }, large => {
+  router.with(http.Options { max_body: 2_000_000, cpu: 5s }, large => {
     large.change("POST /clients/:client/batches", submit)
   })
 }
@@ -173,9 +173,13 @@ fn first_sightings(batch: [Identity], known: Set<Identity>) -> List<Bool> {
 fn on_file(edit tx: Tx, file: File, documents: [NewDocument]) -> Map<Identity, Filed> {
   sellers = documents.map(document => document.identity.seller_tax_id)
   keys = documents.map(document => document.identity.number_key)
+
+  // The limit makes Postgres look each one up by the index, where a join would scan the file.
   found = tx.all<Filed>("""
-    select * from {file.documents()}
-    where (seller_tax_id, number_key) in (select * from unnest({sellers}::text[], {keys}::text[]))
+    select filed.* from unnest({sellers}::text[], {keys}::text[]) as wanted (seller, key),
+      lateral (
+        select * from {file.documents()}
+        where seller_tax_id = wanted.seller and number_key = wanted.key limit 1) filed
     """)
   Map.of(found, filed => (filed.identity, filed))
 }

@@ -5,26 +5,30 @@ import server/db { Tx }
 import server/http
 import server/verbs { Verbs }
 import ./access { File, OfficeStaff }
+import ./api
 import ./lists
 import ./months { Month }
-import ./rules/books { Books }
+import ./rules/books { Sheet }
 
 pub fn add_routes(edit router: http.Router<Text>) {
-  router.change("POST /clients/:client/months/:month/close", close)
+  router.with(api.whole_file, group => {
+    group.change("POST /clients/:client/months/:month/close", close)
+  })
 }
 
 fn close(staff: OfficeStaff, edit tx: Tx, month: Month) {
   books = lists.books_for(edit tx, staff.file, month)
-  match books.state(month, months.current()) {
+  sheet = books.sheet(month, months.current())
+  match sheet.state {
     :closed => fail error.conflict("the month is closed already", code: "already_closed")
     :in_progress => fail error.conflict("the month hasn't ended", code: "not_ended")
     :blocked => fail error.conflict("a required line is still open", code: "blocked")
-    :ready => record_closing(edit tx, staff, books, month)
+    :ready => record_closing(edit tx, staff, month, sheet)
   }
 }
 
-fn record_closing(edit tx: Tx, staff: OfficeStaff, books: Books, month: YearMonth) {
-  relied_on = books.lines(month).filter_map(line => line.decision()?.id)
+fn record_closing(edit tx: Tx, staff: OfficeStaff, month: YearMonth, sheet: Sheet) {
+  relied_on = sheet.lines.filter_map(line => line.decision()?.id)
   tx.execute(staff.make_final(relied_on))
   tx.execute(
     "insert into {staff.closings()} (month, closed_by) values ({month}, {staff.account_id})"

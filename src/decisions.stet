@@ -15,9 +15,12 @@ import ./patterns { Position }
 import ./rules/lines { Decision, Need, Range }
 
 pub fn add_routes(edit router: http.Router<Text>) {
-  router.change("POST /clients/:client/months/:month/matches", confirm)
-  router.change("POST /clients/:client/months/:month/rejections", reject)
-  router.change("POST /clients/:client/months/:month/excuses", excuse)
+  router.with(api.whole_file, group => {
+    group.change("POST /clients/:client/months/:month/matches", confirm)
+    group.change("POST /clients/:client/months/:month/rejections", reject)
+    group.change("POST /clients/:client/months/:month/excuses", excuse)
+  })
+
   router.query("GET /clients/:client/decisions", list_decisions)
   router.change("DELETE /clients/:client/decisions/:id", undo)
 }

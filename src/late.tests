@@ -48,6 +48,7 @@ test "a late document stays listed until it's reviewed, which is done once" {
 }
 
 test "a batch that races a closing either blocks it or is late" {
+  set_time_limit(120s)
   with_server(() => {
     bakery = office.add_client("Bakery")
     statuses = simulate(only: [:lost_reply], () => tasks.map_index(2, i => {

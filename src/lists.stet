@@ -6,13 +6,14 @@ import server/db { Tx }
 import server/http
 import server/verbs { Verbs }
 import ./access { File, Viewer }
+import ./api
 import ./loading
 import ./months { Month }
 import ./rules/books { Books, State }
 import ./rules/lines { Decision, Line, Range, Status }
 
 pub fn add_routes(edit router: http.Router<Text>) {
-  router.query("GET /clients/:client/months/:month", show_list)
+  router.with(api.whole_file, group => group.query("GET /clients/:client/months/:month", show_list))
 }
 
 pub data LineView is Json {
@@ -41,8 +42,8 @@ pub data RequestList is Json { month: YearMonth, state: State, lines: List<LineV
 
 fn show_list(viewer: Viewer, edit tx: Tx, month: Month) -> RequestList {
   books = books_for(edit tx, viewer.file, month)
-  state = books.state(month, months.current())
-  RequestList { month, state, lines: books.lines(month).map(view_of) }
+  sheet = books.sheet(month, months.current())
+  RequestList { month, state: sheet.state, lines: sheet.lines.map(view_of) }
 }
 
 // Fails with 404 for a month before the office took the client on.

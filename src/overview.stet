@@ -1,17 +1,25 @@
 // The partners' view of the whole office: which months can close, and what blocks the others.
+import error
 import json { Json }
+import tasks
 import time { YearMonth }
 import server/db { Tx }
 import server/http { Staff }
 import server/row
 import server/verbs { Verbs }
 import ./access { File }
+import ./api
 import ./lists { LineView }
 import ./loading
 import ./months { Month }
-import ./rules/books { Books, State }
+import ./rules/books { Books, Sheet, State }
 
-pub fn add_routes(edit router: http.Router<Text>) { router.query("GET /overview", show_overview) }
+pub fn add_routes(edit router: http.Router<Text>) {
+  router.with(api.whole_file, group => group.read("GET /overview", show_overview))
+}
+
+// A page ends early after this long, so that a few huge files can't put it out of reach.
+const page_time = 2s
 
 // The month's own list has the rest.
 const blockers_shown = 20
@@ -29,19 +37,22 @@ data Overview is Json { items: List<ClientView>, next: Int? }
 type PageSize = Int where 1 <= it <= 50
 data Wanted is http.Query { month: Month? = none, after: Int = 0, limit: PageSize = 50 }
 
-fn show_overview(staff: Staff<Text>, edit tx: Tx, wanted: Wanted) -> Overview {
-  current = months.current()
+fn show_overview(staff: Staff<Text>, wanted: Wanted) -> Overview {
+  (current, started) = (months.current(), Clock.monotonic())
   var items = List<ClientView>()
-  for file in access.files_after(staff, edit tx, wanted.after, wanted.limit + 1) {
-    if items.last() is some(last) and items.size == wanted.limit {
-      return Overview { items, next: last.client_id }
-    }
+  for file in access.files_after(staff, wanted.after, wanted.limit + 1) {
+    is_full = items.size == wanted.limit or Clock.monotonic() - started > page_time
+    if is_full and items.last() is some(last) { return Overview { items, next: last.client_id } }
 
-    books = loading.load_books(edit tx, file)
+    // Each client has a snapshot of its own, so no connection is held while its lists are made.
+    (books, late_documents) = db.snapshot(tx => {
+      (loading.load_books(edit tx, file), count_unreviewed(edit tx, file))
+    })
+
     items.push(ClientView {
       client_id: file.client.id,
       name: file.client.name,
-      late_documents: count_unreviewed(edit tx, file),
+      late_documents,
       months: months_to_show(books, wanted.month, current),
     })
   }
@@ -55,19 +66,27 @@ fn months_to_show(books: Books, only: YearMonth?, current: YearMonth) -> List<Mo
     return if month < books.first_month { [] } else { [view_of(books, month, current)] }
   }
 
-  books.first_month.through(current)
-    .map(month => view_of(books, month, current))
-    .filter(view => view.state != :closed or view.blocker_count > 0)
+  var views = List<MonthView>()
+  for month in books.first_month.through(current) {
+    if not tasks.yield_now() { fail error.unavailable("the overview ran out of time") }
+    view = view_of(books, month, current)
+    if view.state != :closed or view.blocker_count > 0 { views.push(view) }
+  }
+
+  views
 }
 
 fn view_of(books: Books, month: YearMonth, current: YearMonth) -> MonthView {
-  blockers = books.lines(month).filter(line => line.blocks())
-  MonthView {
-    month,
-    state: books.state(month, current),
-    blocker_count: blockers.size,
-    blockers: blockers.first_items(blockers_shown).map(lists.view_of),
+  Sheet { state, lines } = books.sheet(month, current)
+  var view = MonthView { month, state, blocker_count: 0, blockers: [] }
+
+  for line in lines {
+    if not line.blocks() { continue }
+    view.blocker_count += 1
+    if view.blockers.size < blockers_shown { view.blockers.push(lists.view_of(line)) }
   }
+
+  view
 }
 
 fn count_unreviewed(edit tx: Tx, file: File) -> Int {

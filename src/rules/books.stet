@@ -21,8 +21,16 @@ pub fn Books.lines(self, month: YearMonth) -> List<Line> {
 
 pub type State = in_progress | blocked | ready | closed
 
-pub fn Books.state(self, month: YearMonth, current: YearMonth) -> State {
+// A month's request list, and how the month stands.
+pub data Sheet { state: State, lines: List<Line> }
+
+pub fn Books.sheet(self, month: YearMonth, current: YearMonth) -> Sheet {
+  lines = @lines(month)
+  Sheet { state: @state(month, current, lines.any(line => line.blocks())), lines }
+}
+
+fn Books.state(self, month: YearMonth, current: YearMonth, has_blocker: Bool) -> State {
   if @closed_months.has(month) { return :closed }
   if month >= current { return :in_progress }
-  if @lines(month).any(line => line.blocks()) { :blocked } else { :ready }
+  if has_blocker { :blocked } else { :ready }
 }
