@@ -8,7 +8,7 @@ import ./access { File, OfficeStaff }
 import ./api
 import ./lists
 import ./months { Month }
-import ./rules/books { Sheet }
+import ./rules/books { Books, Sheet }
 
 pub fn add_routes(edit router: http.Router<Text>) {
   router.with(api.whole_file, group => {
@@ -17,6 +17,11 @@ pub fn add_routes(edit router: http.Router<Text>) {
 }
 
 fn close(staff: OfficeStaff, edit tx: Tx, month: Month) {
+  claim before record_closing(_, _, closed, sheet) {
+    sheet.state == :ready
+      and any Books.sheet(_, asked, _) returned made { asked == closed and made == sheet }
+  }
+
   books = lists.books_for(edit tx, staff.file, month)
   sheet = books.sheet(month, months.current())
   match sheet.state {

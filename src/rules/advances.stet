@@ -20,8 +20,17 @@ pub data Advance {
   excuses: List<Excuse>,
 }
 
+pub spec fn Advance.is_outstanding(self, month: YearMonth) -> Bool {
+  @month <= month
+    and @settlement is none
+    and not any excuse in @excuses { excuse.is_for_good or excuse.month == month }
+}
+
 // Returns none before the advance's month, and once a bookkeeper has put an end to it.
 pub fn Advance.line(self, month: YearMonth) -> Line? {
+  claim (result is some(line) and line.is_required and line.resolution is :open)
+    == @is_outstanding(month)
+
   if month < @month { return none }
   if @settlement is some(settled) and month <= settled.through {
     return Line { need: @need(), resolution: :matched(settled.decision) }

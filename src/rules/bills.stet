@@ -8,6 +8,10 @@ pub type Interval = Int where 1 <= it <= 120
 pub data Schedule { first_month: YearMonth, last_month: YearMonth?, every_months: Interval }
 
 pub fn Schedule.is_due(self, month: YearMonth) -> Bool {
+  spec elapsed = (month.year - @first_month.year) * 12 + month.month - @first_month.month
+  spec has_ended = @last_month is some(last) and month > last
+  claim result == (elapsed >= 0 and elapsed % @every_months == 0 and not has_ended)
+
   if month < @first_month { return false }
   if @last_month is some(last) and month > last { return false }
   @first_month.months_until(month) % @every_months == 0
@@ -27,8 +31,27 @@ pub data Supplier {
   excuses: List<Excuse>,
 }
 
+spec fn Bill.is_for(self, month: YearMonth) -> Bool { @covers.first <= month <= @covers.last }
+
+pub spec fn Supplier.is_matched(self, month: YearMonth) -> Bool {
+  any bill in @bills { bill.is_for(month) and bill.confirmation is not none }
+}
+
+pub spec fn Supplier.is_excused(self, month: YearMonth) -> Bool {
+  any excuse in @excuses { excuse.month == month }
+}
+
 // Returns none in a month when no bill is due.
 pub fn Supplier.line(self, month: YearMonth) -> Line? {
+  claim (result is not none) == @schedule.is_due(month)
+  claim if result is some(line) { line.is_required == @is_required }
+
+  // A confirmed bill satisfies each month that it covers, and no other.
+  claim if result is some(line) { (line.resolution is :matched(_)) == @is_matched(month) }
+  claim if result is some(line) {
+    (line.resolution is :open) == not (@is_matched(month) or @is_excused(month))
+  }
+
   if not @schedule.is_due(month) { return none }
   var line = Line { need: :bill(@id, @name), is_required: @is_required, resolution: :open }
 

@@ -25,6 +25,29 @@ pub type State = in_progress | blocked | ready | closed
 pub data Sheet { state: State, lines: List<Line> }
 
 pub fn Books.sheet(self, month: YearMonth, current: YearMonth) -> Sheet {
+  claim (result.state == :ready)
+    == (month < current and not @closed_months.has(month) and result.lines.all(line => {
+      not line.is_required or line.resolution is :matched(_) | :excused(_)
+    }))
+
+  // The same from the client's side: when a month is ready, nothing is owed for it.
+  claim if result.state == :ready {
+    every supplier in @suppliers {
+      is_owed = supplier.is_required and supplier.schedule.is_due(month)
+      not is_owed or supplier.is_matched(month) or supplier.is_excused(month)
+    }
+  }
+
+  claim if result.state == :ready {
+    every series in @series {
+      every number: Int { not series.owes(number, month, @first_month) }
+    }
+  }
+
+  claim if result.state == :ready {
+    every advance in @advances { not advance.is_outstanding(month) }
+  }
+
   lines = @lines(month)
   Sheet { state: @state(month, current, lines.any(line => line.blocks())), lines }
 }

@@ -17,10 +17,84 @@ pub data Excuse { numbers: Range, decision: Decision }
 pub data Series { name: Text, invoices: List<Invoice>, excuses: List<Excuse> }
   where every at in 1..invoices.size { invoices[at - 1].position < invoices[at].position }
 
+pub spec fn Series.is_excused(self, number: Int) -> Bool {
+  any excuse in @excuses { excuse.numbers.first <= number <= excuse.numbers.last }
+}
+
+// Whether the line is an open request for that number.
+pub spec fn requests(line: Line, series: Text, number: Int) -> Bool {
+  line.is_required
+    and line.resolution is :open
+    and line.need is :numbers(name, range)
+    and name == series
+    and range.first <= number <= range.last
+}
+
+// Whether the number is missing right after the invoice at `at`, and could be from that month.
+spec fn Series.lacks(self, at: Int, number: Int, month: YearMonth, first_month: YearMonth) -> Bool {
+  if not 0 <= at < @invoices.size - 1 { return false }
+  (one, other) = (@invoices[at], @invoices[at + 1])
+  (earlier, later) = if one.month <= other.month { (one, other) } else { (other, one) }
+  one.position < number < other.position
+    and earlier.month <= month
+    and (month <= later.month or month == first_month)
+}
+
+// Whether the invoice at `at` is that month's, and fills a gap but hasn't been confirmed.
+spec fn Series.awaits(
+  self,
+  at: Int,
+  number: Int,
+  month: YearMonth,
+  first_month: YearMonth,
+) -> Bool {
+  if not 0 <= at < @invoices.size { return false }
+  invoice = @invoices[at]
+  invoice.position == number
+    and invoice.fills_gap
+    and invoice.confirmation is none
+    and (invoice.month == month or (invoice.month < month and month == first_month))
+}
+
+pub spec fn Series.owes(self, number: Int, month: YearMonth, first_month: YearMonth) -> Bool {
+  not @is_excused(number) and any at in 0..@invoices.size {
+    @lacks(at, number, month, first_month) or @awaits(at, number, month, first_month)
+  }
+}
+
 // `first_month` is the first that the office keeps for the client.
 pub fn Series.lines(self, month: YearMonth, first_month: YearMonth) -> List<Line> {
+  claim every number: Int {
+    if @owes(number, month, first_month) {
+      any line in result { requests(line, @name, number) }
+    }
+  }
+
+  // Nobody is asked for a number that's been excused.
+  claim every number: Int {
+    if @is_excused(number) {
+      not any line in result { requests(line, @name, number) }
+    }
+  }
+
   var found = List<Line>()
   for at, invoice in @invoices {
+    invariant every number: Int {
+      if @is_excused(number) {
+        not any line in found { requests(line, @name, number) }
+      }
+    }
+
+    invariant every done in 0..at {
+      every number: Int {
+        is_owed =
+          @lacks(done, number, month, first_month) or @awaits(done, number, month, first_month)
+        if is_owed and not @is_excused(number) {
+          any line in found { requests(line, @name, number) }
+        }
+      }
+    }
+
     previous = @invoices[max(at - 1, 0)]
     next = @invoices[min(at + 1, @invoices.size - 1)]
     is_after_previous = is_between(month, previous, invoice, first_month)
@@ -36,6 +110,35 @@ pub fn Series.lines(self, month: YearMonth, first_month: YearMonth) -> List<Line
   }
 
   found
+}
+
+// No gap falls between the lists. Whatever the invoices' dates, a number that's missing between any
+// two of them is owed in one of the office's months, unless it's excused.
+pub proof fn every_gap_is_owed(
+  series: Series,
+  below: Int,
+  above: Int,
+  number: Int,
+  first_month: YearMonth,
+) {
+  require 0 <= below < above < series.invoices.size
+  require series.invoices[below].position < number < series.invoices[above].position
+  require not series.is_excused(number)
+  require every invoice in series.invoices { invoice.position != number }
+  claim any month: YearMonth {
+    month >= first_month and series.owes(number, month, first_month)
+  }
+
+  decreases above - below
+
+  if series.invoices[below + 1].position < number {
+    every_gap_is_owed(series, below + 1, above, number, first_month)
+  } else {
+    issued = series.invoices[below].month
+    month = if issued < first_month { first_month } else { issued }
+    prove series.lacks(below, number, month, first_month)
+    prove series.owes(number, month, first_month)
+  }
 }
 
 // A missing invoice could be from any month between its neighbors', so it's on all of their lists.
@@ -55,8 +158,19 @@ fn Series.filled_line(self, invoice: Invoice) -> Line {
 
 // Splits a gap into the runs that are excused and the runs that are still open.
 fn Series.gap_lines(self, gap: Range) -> List<Line> {
+  claim every number: Int {
+    (any line in result { requests(line, @name, number) })
+      == (gap.first <= number <= gap.last and not @is_excused(number))
+  }
+
   var found = List<Line>(), first: Int = gap.first
   while first <= gap.last {
+    invariant gap.first <= first <= gap.last + 1
+    invariant every number: Int {
+      (any line in found { requests(line, @name, number) })
+        == (gap.first <= number < first and not @is_excused(number))
+    }
+
     (resolution, last) = @run_from(first, gap.last)
     found.push(Line { need: :numbers(@name, Range { first, last }), resolution })
     first = last + 1
@@ -67,6 +181,10 @@ fn Series.gap_lines(self, gap: Range) -> List<Line> {
 
 // Says whether `first` is excused, and how far that stays the same, up to `limit`.
 fn Series.run_from(self, first: Int, limit: Int) -> (Resolution, Int) {
+  require first <= limit
+  claim first <= result.1 <= limit
+  claim every number in first..=result.1 { (result.0 is :open) == not @is_excused(number) }
+
   var last = limit
   for excuse in @excuses {
     if excuse.numbers.has(first) {
