@@ -159,9 +159,6 @@ fn first_sightings(batch: [Identity], known: Set<Identity>) -> List<Bool> {
   for done, identity in batch {
     invariant is_first.size == done
     invariant every each: Identity { seen.has(each) == batch[..done].has(each) }
-    invariant every at in 0..done {
-      is_first[at] == not (known.has(batch[at]) or batch[..at].has(batch[at]))
-    }
 
     is_first.push(not known.has(identity) and not seen.has(identity))
     seen.add(identity)

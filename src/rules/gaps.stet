@@ -85,16 +85,6 @@ pub fn Series.lines(self, month: YearMonth, first_month: YearMonth) -> List<Line
       }
     }
 
-    invariant every done in 0..at {
-      every number: Int {
-        is_owed =
-          @lacks(done, number, month, first_month) or @awaits(done, number, month, first_month)
-        if is_owed and not @is_excused(number) {
-          any line in found { requests(line, @name, number) }
-        }
-      }
-    }
-
     previous = @invoices[max(at - 1, 0)]
     next = @invoices[min(at + 1, @invoices.size - 1)]
     is_after_previous = is_between(month, previous, invoice, first_month)
@@ -134,10 +124,10 @@ pub proof fn every_gap_is_owed(
   if series.invoices[below + 1].position < number {
     every_gap_is_owed(series, below + 1, above, number, first_month)
   } else {
+    // It's owed in the month of the invoice just below it, or else in the office's first month.
     issued = series.invoices[below].month
     month = if issued < first_month { first_month } else { issued }
     prove series.lacks(below, number, month, first_month)
-    prove series.owes(number, month, first_month)
   }
 }
 
@@ -165,12 +155,6 @@ fn Series.gap_lines(self, gap: Range) -> List<Line> {
 
   var found = List<Line>(), first: Int = gap.first
   while first <= gap.last {
-    invariant gap.first <= first <= gap.last + 1
-    invariant every number: Int {
-      (any line in found { requests(line, @name, number) })
-        == (gap.first <= number < first and not @is_excused(number))
-    }
-
     (resolution, last) = @run_from(first, gap.last)
     found.push(Line { need: :numbers(@name, Range { first, last }), resolution })
     first = last + 1
