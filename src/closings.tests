@@ -59,10 +59,10 @@ test "a month doesn't close past a supplier that's being added at the same time"
   with_server(() => {
     bakery = office.add_client("Bakery")
     gas = `{"name":"Gas","tax_id":"DE1234","first_month":"2027-01"}`
-    statuses = tasks.map_index(2, i => {
+    statuses = simulate(only: [], () => tasks.map_index(2, i => {
       if i == 0 { return bakery.close("2027-01").status() }
       bakery.bookkeeper.post("{bakery.path}/suppliers", gas).status()
-    })
+    }))
 
     expect statuses == [204, 409] or statuses == [409, 201]
   })
