@@ -118,3 +118,13 @@ test "a decision can be undone until a month closes on it, and stays on record" 
     expect record.int_at("items.size") == 2 and record.int_at("items.0.undone_by") == 3
   })
 }
+
+test "an excuse that's sent again under its idempotency key gets its first reply" {
+  with_server(() => {
+    plain = bakery_with_power()
+    bakery = Business { ..plain, bookkeeper: plain.bookkeeper.with_header("idempotency-key", "k") }
+    _ = simulate(only: [:lost_reply], () => bakery.excuse("2026-12", "supplier-1"))
+    expect bakery.excuse("2026-12", "supplier-1").status() == 201
+    expect partner().get("{bakery.path}/decisions").int_at("items.size") == 1
+  })
+}

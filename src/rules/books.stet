@@ -14,6 +14,19 @@ pub data Books {
 }
 
 pub fn Books.lines(self, month: YearMonth) -> List<Line> {
+  // No line is left off the list.
+  claim every supplier in @suppliers {
+    if supplier.line(month) is some(line) { result.has(line) }
+  }
+
+  claim every series in @series {
+    every line in series.lines(month, @first_month) { result.has(line) }
+  }
+
+  claim every advance in @advances {
+    if advance.line(month) is some(line) { result.has(line) }
+  }
+
   @suppliers.filter_map(supplier => supplier.line(month))
     + @series.flat_map(series => series.lines(month, @first_month))
     + @advances.filter_map(advance => advance.line(month))
