@@ -1,3 +1,78 @@
 # Clients' Missing Paperwork
 
-An accounting office's HTTP service, on Postgres. SPEC.md says what it's for.
+An accounting office's HTTP service, on Postgres. It builds each client's monthly list of expected documents from recurring suppliers, gaps in sales invoice numbers and advances that lack a final invoice. Clients submit documents in batches, bookkeepers confirm the proposed matches or excuse lines, and partners see which months can close. NOTES.md has the open questions and the finer rules.
+
+## Running it
+`stet build` writes the program to tmp/main. It needs Postgres 14 or later, and makes its own tables. ADMIN_TOKEN signs in the first partner.
+
+    export ADMIN_TOKEN=$(openssl rand -hex 16)
+    DATABASE_URL=postgres://app@localhost/paperwork tmp/main &
+
+It listens on 127.0.0.1:8080, unless HOST or PORT says otherwise. On an empty database, this takes a month from its first request to its close:
+
+    api() { curl -s "127.0.0.1:8080$2" -H "Authorization: Bearer $1" ${3:+--json "$3"}; echo; }
+    token() { api $ADMIN_TOKEN /accounts/$1/token '{}' | cut -d'"' -f4; }
+
+    api $ADMIN_TOKEN /clients '{"name":"Piekarnia","tax_id":"123-456-32-18","first_month":"2026-11"}'
+    api $ADMIN_TOKEN /accounts '{"name":"Basia","role":"bookkeeper"}'
+    api $ADMIN_TOKEN /accounts '{"name":"Ola","role":"client","client_id":1}'
+    BASIA=$(token 2) OLA=$(token 3)
+
+    api $BASIA /clients/1/suppliers '{"name":"Power","tax_id":"5260250995","first_month":"2026-11"}'
+    api $BASIA /clients/1/numberings '{"pattern":"FV/{n}/{YYYY}"}'
+    api $OLA /clients/1/batches '{"documents":[
+      {"seller_tax_id":"5260250995","number":"E/77","issued_on":"2026-12-28","gross":812.40,
+       "covers_from":"2026-11","covers_to":"2026-12"},
+      {"seller_tax_id":"1234563218","number":"FV/41/2026","issued_on":"2026-11-03","gross":250},
+      {"seller_tax_id":"1234563218","number":"FV/43/2026","issued_on":"2026-11-09","gross":990}]}'
+    api $OLA /clients/1/months/2026-11
+
+    api $BASIA /clients/1/months/2026-11/matches '{"proposals":[{"line":"supplier-1","document_id":1}]}'
+    api $BASIA /clients/1/months/2026-11/excuses '{"line":"numbers-42-42-FV/{n}/2026","reason":"Canceled"}'
+    api $ADMIN_TOKEN /clients/1/months/2026-11/close '{}'
+    api $ADMIN_TOKEN /overview
+
+## Routes
+Staff are bookkeepers and partners, and `…` is `/clients/:client`. A `?` marks what's optional. A list with a `next` goes on at `?after=`, and a write may carry an `Idempotency-Key`.
+
+| Route | Who | Body or query |
+|-|-|-|
+| `POST`, `GET /accounts` | partner | `name`, `role` (client, bookkeeper or partner), `client_id?` |
+| `POST`, `DELETE /accounts/:id/token` | partner | |
+| `POST`, `GET /clients` | staff | `name`, `tax_id`, `first_month` |
+| `GET …`, `…/suppliers`, `…/numberings` | client, staff | |
+| `POST …/suppliers` | bookkeeper | `name`, `tax_id`, `first_month`, `every_months?`, `is_required?` |
+| `PATCH …/suppliers/:id` | bookkeeper | `last_month`, or null |
+| `POST …/numberings`, `DELETE …/numberings/:id` | bookkeeper | `pattern`, with `{n}` and any of `{MM}`, `{YYYY}` and `{YY}` |
+| `POST …/batches` | client, staff | `documents`, as below |
+| `GET …/documents` | client, staff | `issued_in?`, `id?` (repeatable), `withdrawn?` |
+| `POST …/documents/:id/withdraw` | bookkeeper | `reason` |
+| `GET …/months/:month` | client, staff | |
+| `POST …/months/:month/matches`, `/rejections` | bookkeeper | `proposals`, each a `line` and a `document_id` |
+| `POST …/months/:month/excuses` | bookkeeper | `line`, `reason`, `numbers?` (`first` and `last`, for part of a gap), `is_for_good?` (for an advance) |
+| `GET …/decisions` | staff | |
+| `DELETE …/decisions/:id` | bookkeeper | |
+| `POST …/months/:month/close` | staff | |
+| `GET /overview` | staff | `month?` |
+| `GET /late-documents` | staff | `client_id?`, `month?`, `reviewed?` |
+| `POST …/documents/:id/review` | staff | `note` |
+| `GET /healthz` | anyone | |
+
+A document has `seller_tax_id` (the client's own for a sale), `number`, `issued_on` and `gross`. It may have `currency` (PLN), `covers_from` with `covers_to` (its month of issue), and a `kind` of invoice, advance or final. A final invoice lists its advances' numbers in `settles`. The reply says of each whether it was `added`, a `duplicate`, or a `conflict` with the details on file.
+
+A line is `missing`, `proposed`, `matched` or `excused`. A month is `in_progress`, `blocked`, `ready` or `closed`.
+
+## What's proved, and what's tested
+**Proved,** of a client's books as they've been loaded:
+- A number that's missing between two invoices of a series is an open line in at least one of the office's months, whatever the dates, unless it's excused. An invoice that fills a gap is an open line in its own month until it's confirmed or excused.
+- A supplier has a line in just the months when its bill is due. That line is matched just when a confirmed bill covers the month, so a bill for two months satisfies both.
+- An advance is an open line in every month from its own, unless it has a confirmed final invoice or is excused for that month or for good.
+- The close route records a closing only for a month that's ready. A month is ready just when it's before the current one, isn't closed, and has every required line matched or excused. None of the above is then open in it.
+- A batch's document is picked as new just when its seller and number are neither among those found on file nor earlier in the batch.
+- The months that a document is late for are exactly those of the closed months that it was issued in or covers.
+
+**Checked by the database on every write:** a client has one live document for each seller and number, only a bookkeeper's account makes a decision, and a bill is matched to at most one recurring supplier.
+
+**Only tested:** everything between those rules and the database or the wire. That includes loading the books, today's date, saving a batch, telling that two spellings are one number or tax id, placing an invoice in its series, noticing that it fills a gap, proposing matches, undoing and withdrawing, the overview and the late list, who may call what, and requests that race. The tests compare the server with a plain model, try each route as another client, race two real copies, and fill a client to its quota.
+
+The rules are in src/rules/, the tables in src/database.stet, and who may do what in src/access.stet.
