@@ -124,9 +124,10 @@ pub proof fn every_gap_is_owed(
   if series.invoices[below + 1].position < number {
     every_gap_is_owed(series, below + 1, above, number, first_month)
   } else {
-    // It's owed in the month of the invoice just below it, or else in the office's first month.
     issued = series.invoices[below].month
     month = if issued < first_month { first_month } else { issued }
+
+    // It's owed in the month of the invoice just below it, or else in the office's first month.
     prove series.lacks(below, number, month, first_month)
   }
 }
