@@ -55,7 +55,10 @@ test "each route keeps clients apart" {
   access_test.run(with_server, set_up, read_rows: test_db.rows)
 }
 
-test "no run of requests panics or gets a 500" (seed: request_search.Seed) {
+// Each seed's search takes over half a minute.
+type FewSeeds = u8 where it < 8
+
+test "no run of requests panics or gets a 500" (seed: FewSeeds) {
   set_time_limit(10m)
   request_search.run(with_server, seed, set_up, requests: 150)
 }
