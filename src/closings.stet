@@ -8,7 +8,7 @@ import ./access { File, OfficeStaff }
 import ./api
 import ./lists
 import ./months { Month }
-import ./rules/books { Books, Sheet }
+import ./rules/books { Books }
 
 pub fn add_routes(edit router: http.Router<Text>) {
   router.with(api.whole_file, group => {
@@ -17,23 +17,20 @@ pub fn add_routes(edit router: http.Router<Text>) {
 }
 
 fn close(staff: OfficeStaff, edit tx: Tx, month: Month) {
-  claim before record_closing(_, _, closed, sheet) {
-    sheet.state == :ready
-      and any Books.sheet(_, asked, _) returned made { asked == closed and made == sheet }
+  claim before record_closing(_, _, closed, _) {
+    any Books.sheet(_, asked, _) returned sheet { asked == closed and sheet.state == :ready }
   }
 
   books = lists.books_for(edit tx, staff.file, month)
-  sheet = books.sheet(month, months.current())
-  match sheet.state {
+  match books.sheet(month, months.current()).state {
     :closed => fail error.conflict("the month is closed already", code: "already_closed")
     :in_progress => fail error.conflict("the month hasn't ended", code: "not_ended")
     :blocked => fail error.conflict("a required line is still open", code: "blocked")
-    :ready => record_closing(edit tx, staff, month, sheet)
+    :ready => record_closing(edit tx, staff, month, books.relied_on(month))
   }
 }
 
-fn record_closing(edit tx: Tx, staff: OfficeStaff, month: YearMonth, sheet: Sheet) {
-  relied_on = sheet.lines.filter_map(line => line.decision()?.id)
+fn record_closing(edit tx: Tx, staff: OfficeStaff, month: YearMonth, relied_on: [Int]) {
   tx.execute(staff.make_final(relied_on))
   tx.execute(
     "insert into {staff.closings()} (month, closed_by) values ({month}, {staff.account_id})"

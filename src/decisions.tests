@@ -119,6 +119,55 @@ test "a decision can be undone until a month closes on it, and stays on record" 
   })
 }
 
+fn bakery_with_advance(issued_on: Str) -> Business {
+  bakery = office.add_client("Bakery")
+  _ = bakery.submit([bill("Z/1", issued_on).as_advance(), bill("K/1", issued_on).settling(["Z/1"])])
+  bakery
+}
+
+test "what ended an advance can't be undone once a later month has closed without its line" {
+  is_matched = each(true, false)
+  with_server(() => {
+    bakery = bakery_with_advance("2026-11-05")
+    if is_matched {
+      expect bakery.confirm("2026-11", "advance-1", 2).status() == 204
+    } else {
+      expect bakery.excuse_for_good("2026-11", "advance-1").status() == 201
+    }
+
+    expect bakery.close("2026-12").status() == 204
+    refusal = bakery.undo(1)
+    expect refusal.status() == 409 and refusal.text_at("code") == "month_closed"
+    expect bakery.lines("2026-12").is_empty()
+  })
+}
+
+test "a closing leaves an advance's other decisions free to be undone" {
+  with_server(() => {
+    bakery = bakery_with_advance("2026-12-05")
+    expect bakery.excuse("2026-12", "advance-1").status() == 201
+    expect bakery.confirm("2026-12", "advance-1", 2).status() == 204
+    expect bakery.close("2026-11").status() == 204
+    expect bakery.undo(2).status() == 204
+
+    expect bakery.confirm("2026-12", "advance-1", 2).status() == 204
+    expect bakery.close("2027-01").status() == 204
+    expect bakery.undo(1).status() == 204 and bakery.undo(3).status() == 409
+  })
+}
+
+test "an undo and a closing that race never both succeed" {
+  with_server(() => {
+    bakery = bakery_with_advance("2026-11-05")
+    expect bakery.confirm("2026-11", "advance-1", 2).status() == 204
+    statuses = simulate(only: [], () => tasks.map_index(2, i => {
+      if i == 0 { bakery.close("2026-12").status() } else { bakery.undo(1).status() }
+    }))
+
+    expect statuses.sorted() == [204, 409]
+  })
+}
+
 test "an excuse that's sent again under its idempotency key gets its first reply" {
   with_server(() => {
     plain = bakery_with_power()

@@ -106,8 +106,7 @@ test "an advance is excused for one month, or for good" {
     expect ["2026-11", "2026-12", "2027-01"].flat_map(month => statuses(bakery, month))
       == [:missing, :excused, :missing]
 
-    for_good = `{"line":"advance-1","reason":"Order canceled","is_for_good":true}`
-    expect bakery.bookkeeper.post("{bakery.path}/months/2027-01/excuses", for_good).status() == 201
+    expect bakery.excuse_for_good("2027-01", "advance-1").status() == 201
     expect statuses(bakery, "2026-11") == [:excused] and statuses(bakery, "2027-01") == [:excused]
     expect bakery.lines("2027-02").is_empty()
   })

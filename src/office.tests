@@ -142,6 +142,11 @@ pub fn Business.excuse(self, month: Str, line: Str, reason: Str = "Explained") -
   @bookkeeper.post("{@path}/months/{month}/excuses", body)
 }
 
+pub fn Business.excuse_for_good(self, month: Str, line: Str) -> Reply {
+  body = json.object().put("line", line).put("reason", "Order canceled").put("is_for_good", true)
+  @bookkeeper.post("{@path}/months/{month}/excuses", body.finish())
+}
+
 // Adds a client who numbers its invoices FV/1, FV/2 and so on.
 pub fn add_seller(name: Str) -> Business {
   business = add_client(name)

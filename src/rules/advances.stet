@@ -41,8 +41,17 @@ pub fn Advance.line(self, month: YearMonth) -> Line? {
     return Line { need: @need(), resolution: :excused(excuse.decision), proposals }
   }
 
-  if @settlement is not none or @excuses.any(excuse => excuse.is_for_good) { return none }
+  if @ended_by() is not none { return none }
   Line { need: @need(), resolution: :open, proposals: @finals }
+}
+
+fn Advance.ended_by(self) -> Decision? {
+  @settlement?.decision else @excuses.first_where(excuse => excuse.is_for_good)?.decision
+}
+
+// Returns the decision without which the advance would be on the month's list, if it isn't on it.
+pub fn Advance.kept_off_list_by(self, month: YearMonth) -> Decision? {
+  if @month <= month and @line(month) is none { @ended_by() } else { none }
 }
 
 fn Advance.need(self) -> lines.Need { :final_invoice(@document_id, @label) }

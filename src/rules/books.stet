@@ -32,6 +32,13 @@ pub fn Books.lines(self, month: YearMonth) -> List<Line> {
     + @advances.filter_map(advance => advance.line(month))
 }
 
+// Returns the ids of the decisions that a month would close on. Not all are on its list, since an
+// advance that was ended in an earlier month has no line.
+pub fn Books.relied_on(self, month: YearMonth) -> List<Int> {
+  @lines(month).filter_map(line => line.decision()?.id)
+    + @advances.filter_map(advance => advance.kept_off_list_by(month)?.id)
+}
+
 pub type State = in_progress | blocked | ready | closed
 
 // A month's request list, and how the month stands.
