@@ -191,5 +191,18 @@ pub Migrations is db.Schema {
           where withdrawn_at is null
         """,
     ),
+    // Closings used to overlook a decision that had ended an advance in an earlier month.
+    db.step(
+      "keep_ended_advances",
+      """
+        update decision set is_final = true
+        where not is_final and undone_at is null and (verdict = 'matched' or is_for_good)
+          and exists (
+            select 1 from document advance join closing using (client_id)
+            where advance.id = decision.advance_id
+              and closing.month >= to_char(advance.issued_on, 'YYYY-MM')
+              and closing.closed_at >= decision.decided_at)
+        """,
+    ),
   ]
 }

@@ -3,6 +3,7 @@ import keys
 import sql
 import server/scenarios
 import server/test_db
+import ./main
 import ./office { bill, with_server }
 
 with scenarios
@@ -36,5 +37,34 @@ test "the database refuses a second copy of a document" {
     for key in ["1", "3"] {
       expect is_refused("update document set number_key = {key} where id = 2") == (key == "1")
     }
+  })
+}
+
+// December was closed an hour ago. Each decision is about the advance that has its id.
+const closed_by_an_older_build: Sql = """
+  insert into client (name, tax_id, first_month) values ('Bakery', 'DE123', '2026-11');
+  insert into account (name, role) values ('Basia', 'bookkeeper');
+  insert into closing (client_id, month, closed_by) values (1, '2026-12', 2);
+  insert into document (client_id, seller_tax_id, number, number_key, kind, issued_on,
+      covers_from, covers_to, gross, currency, submitted_by)
+    select 1, 'DE456', n, n, case n when 7 then 'final' else 'advance' end,
+      case n when 6 then date '2027-01-05' else date '2026-11-05' end,
+      '2026-11', '2026-11', 1, 'PLN', 2
+    from generate_series(1, 7) n;
+  insert into decision (client_id, month, reason, decided_by,
+      advance_id, verdict, document_id, is_for_good, decided_at)
+    select 1, '2026-11', 'Canceled', 2, * from (values
+      (1, 'matched', 7, false, now() - interval '1 day'),
+      (2, 'excused', null, true, now() - interval '1 day'),
+      (3, 'excused', null, false, now() - interval '1 day'),
+      (4, 'rejected', 7, false, now() - interval '1 day'),
+      (5, 'matched', 7, false, now() + interval '1 minute'),
+      (6, 'matched', 7, false, now() - interval '1 day')) made
+  """
+
+test "an upgrade keeps the decisions that months have already closed on, and no others" {
+  test_db.run(main.main, Migrations.steps[..15], inserts: [closed_by_an_older_build], () => {
+    final = test_db.rows("select id from decision where is_final order by id")
+    expect final.filter_map(row => row[0]) == ["1", "2"]
   })
 }
