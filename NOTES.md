@@ -6,6 +6,7 @@
 - **Which month has a gap between a January and a February invoice?** Nobody can tell, so it blocks both.
 - **Does an advance block every month until its final invoice comes?** Taken as yes. A bookkeeper excuses it for one month, or for good.
 - **May a partner confirm or excuse?** Taken as no, since the spec names bookkeepers. A partner who keeps books has a second account.
+- **May a number be written in another script's numerals?** Taken as no. A document's identity ignores those, and marks such as Thai vowels, so FV/٧ and FV/٨ would count as one. Such a number is refused, and the client retypes it with 0 to 9 and plain letters. Accepting it would take a migration of the stored keys.
 
 ## Rules that must always hold
 1. Every gap inside my invoice numbering is requested until it's filled or explained.

@@ -50,6 +50,7 @@ test "one bad document refuses the batch, and is named" {
       (bill("2", "2027-03-02"), "issued_on"),
       (bill("2", "0207-01-01"), "issued_on"),
       (bill("//", "2027-01-01"), "number"),
+      (bill("FV/٧", "2027-01-01"), "number"),
       (good.covering("2027-02", "2027-01"), "covers_to"),
       (Paper { ..good, covers_from: "2027-01" }, "covers_to"),
       (good.settling([]), "settles"),

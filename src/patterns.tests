@@ -31,3 +31,21 @@ test "a place's number has that place" (position: Position, prefix: Text) {
   expect found.position == position
   expect pattern.place_of(number_at(found.series, position)) == found
 }
+
+type Small = Int where 0 <= it <= 13
+
+// If two keys had one place, a series would have two invoices at one position.
+test "two numbers have one place just when they have one key" (one: [Small; 3], other: [Small; 3]) {
+  patterns = [`{n}/{MM}/{YY}`, `{MM}/{n}/{YY}`, `{n}/01/{YY}`, `{n}/{YY}/{MM}`]
+  (pattern, other_pattern) = (patterns[each(0..4)], patterns[each(0..4)])
+  number = "{one[0]}/{one[1]}/{one[2]}"
+  found = place(pattern, number) else return
+
+  for changed in 0..=3 {
+    parts = List.filled_by(3, at => if at == changed { other[at] } else { one[at] })
+    retyped = parts.map(part => "0{part}").join("-")
+    is_same_key = numbers.key(retyped) == numbers.key(number)
+    expect (place(pattern, retyped) == found) == is_same_key
+    expect is_same_key or place(other_pattern, retyped) != found
+  }
+}

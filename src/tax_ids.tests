@@ -17,3 +17,10 @@ test "a mistyped id is refused" {
 test "an id reads back as itself" (text: Text) {
   if TaxId.read(each(text, "DE{text}")) is some(id) { expect TaxId.read("{id}") == id }
 }
+
+test "two sellers keep different ids" (one: u32, other: u32) {
+  (country, other_country) = (each("DE", "DK"), each("DE", "DK"))
+  expect (spelled("{country} 0-{one}") == spelled("{other_country.lower_ascii()}0.{other}"))
+    == (country == other_country and one == other)
+  expect spelled("{country}10{one}") != spelled("{country}010{one}")
+}
