@@ -41,6 +41,10 @@ pub spec fn Supplier.is_excused(self, month: YearMonth) -> Bool {
   any excuse in @excuses { excuse.month == month }
 }
 
+pub spec fn Supplier.owes(self, month: YearMonth) -> Bool {
+  @is_required and @schedule.is_due(month) and not @is_matched(month) and not @is_excused(month)
+}
+
 // Returns none in a month when no bill is due.
 pub fn Supplier.line(self, month: YearMonth) -> Line? {
   claim (result is not none) == @schedule.is_due(month)

@@ -27,6 +27,13 @@ pub fn Books.lines(self, month: YearMonth) -> List<Line> {
     if advance.line(month) is some(line) { result.has(line) }
   }
 
+  // And it has no others.
+  claim every line in result {
+    (any supplier in @suppliers { supplier.line(month) == line })
+      or (any series in @series { series.lines(month, @first_month).has(line) })
+      or (any advance in @advances { advance.line(month) == line })
+  }
+
   @suppliers.filter_map(supplier => supplier.line(month))
     + @series.flat_map(series => series.lines(month, @first_month))
     + @advances.filter_map(advance => advance.line(month))
@@ -52,10 +59,7 @@ pub fn Books.sheet(self, month: YearMonth, current: YearMonth) -> Sheet {
 
   // The same from the client's side: when a month is ready, nothing is owed for it.
   claim if result.state == :ready {
-    every supplier in @suppliers {
-      is_owed = supplier.is_required and supplier.schedule.is_due(month)
-      not is_owed or supplier.is_matched(month) or supplier.is_excused(month)
-    }
+    every supplier in @suppliers { not supplier.owes(month) }
   }
 
   claim if result.state == :ready {
@@ -66,6 +70,15 @@ pub fn Books.sheet(self, month: YearMonth, current: YearMonth) -> Sheet {
 
   claim if result.state == :ready {
     every advance in @advances { not advance.is_outstanding(month) }
+  }
+
+  // A month is only held up by something that's owed.
+  claim if result.state == :blocked {
+    (any supplier in @suppliers { supplier.owes(month) })
+      or (any series in @series {
+        any number: Int { series.owes(number, month, @first_month) }
+      })
+      or (any advance in @advances { advance.is_outstanding(month) })
   }
 
   lines = @lines(month)

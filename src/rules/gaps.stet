@@ -21,13 +21,13 @@ pub spec fn Series.is_excused(self, number: Int) -> Bool {
   any excuse in @excuses { excuse.numbers.first <= number <= excuse.numbers.last }
 }
 
+spec fn mentions(line: Line, series: Text, number: Int) -> Bool {
+  line.need is :numbers(name, range) and name == series and range.first <= number <= range.last
+}
+
 // Whether the line is an open request for that number.
 pub spec fn requests(line: Line, series: Text, number: Int) -> Bool {
-  line.is_required
-    and line.resolution is :open
-    and line.need is :numbers(name, range)
-    and name == series
-    and range.first <= number <= range.last
+  line.is_required and line.resolution is :open and mentions(line, series, number)
 }
 
 // Whether the number is missing right after the invoice at `at`, and could be from that month.
@@ -40,7 +40,19 @@ spec fn Series.lacks(self, at: Int, number: Int, month: YearMonth, first_month: 
     and (month <= later.month or month == first_month)
 }
 
-// Whether the invoice at `at` is that month's, and fills a gap but hasn't been confirmed.
+// Whether the invoice at `at` fills a gap that's on that month's list. That runs from the earliest
+// to the latest of its own month and its neighbors'.
+spec fn Series.fills(self, at: Int, month: YearMonth, first_month: YearMonth) -> Bool {
+  if not 0 <= at < @invoices.size { return false }
+  previous = @invoices[max(at - 1, 0)].month
+  own = @invoices[at].month
+  next = @invoices[min(at + 1, @invoices.size - 1)].month
+  @invoices[at].fills_gap
+    and (previous <= month or own <= month or next <= month)
+    and (month <= previous or month <= own or month <= next or month == first_month)
+}
+
+// Whether the invoice at `at` has that number, and fills a gap but hasn't been confirmed.
 spec fn Series.awaits(
   self,
   at: Int,
@@ -48,12 +60,9 @@ spec fn Series.awaits(
   month: YearMonth,
   first_month: YearMonth,
 ) -> Bool {
-  if not 0 <= at < @invoices.size { return false }
-  invoice = @invoices[at]
-  invoice.position == number
-    and invoice.fills_gap
-    and invoice.confirmation is none
-    and (invoice.month == month or (invoice.month < month and month == first_month))
+  @fills(at, month, first_month)
+    and @invoices[at].position == number
+    and @invoices[at].confirmation is none
 }
 
 pub spec fn Series.owes(self, number: Int, month: YearMonth, first_month: YearMonth) -> Bool {
@@ -67,6 +76,19 @@ pub fn Series.lines(self, month: YearMonth, first_month: YearMonth) -> List<Line
   claim every number: Int {
     if @owes(number, month, first_month) {
       any line in result { requests(line, @name, number) }
+    }
+  }
+
+  // Nothing else is requested.
+  claim every line in result {
+    every number: Int {
+      if requests(line, @name, number) { @owes(number, month, first_month) }
+    }
+  }
+
+  claim every line in result {
+    if line.resolution is :open {
+      line.need is :numbers(_, range) and @owes(range.first, month, first_month)
     }
   }
 
@@ -130,6 +152,33 @@ pub proof fn every_gap_is_owed(
     // It's owed in the month of the invoice just below it, or else in the office's first month.
     prove series.lacks(below, number, month, first_month)
   }
+}
+
+// A client isn't asked for an invoice that's on file, unless it fills a gap and isn't confirmed
+// yet.
+pub proof fn number_on_file_is_left_alone(
+  series: Series,
+  at: Int,
+  month: YearMonth,
+  first_month: YearMonth,
+) {
+  require 0 <= at < series.invoices.size
+  require not series.invoices[at].fills_gap or series.invoices[at].confirmation is not none
+  claim not any line in series.lines(month, first_month) {
+    requests(line, series.name, series.invoices[at].position)
+  }
+}
+
+// Nor is it asked for a number below its lowest invoice, or above its highest.
+pub proof fn number_outside_is_left_alone(
+  series: Series,
+  number: Int,
+  month: YearMonth,
+  first_month: YearMonth,
+) {
+  require (every invoice in series.invoices { number < invoice.position })
+    or (every invoice in series.invoices { number > invoice.position })
+  claim not any line in series.lines(month, first_month) { requests(line, series.name, number) }
 }
 
 // A missing invoice could be from any month between its neighbors', so it's on all of their lists.
