@@ -56,6 +56,15 @@ pub fn Supplier.line(self, month: YearMonth) -> Line? {
     (line.resolution is :open) == not (@is_matched(month) or @is_excused(month))
   }
 
+  // The line shows the decision that settled it.
+  claim if result is some(line) and line.resolution is :matched(decision) {
+    any bill in @bills { bill.is_for(month) and bill.confirmation == decision }
+  }
+
+  claim if result is some(line) and line.resolution is :excused(decision) {
+    any excuse in @excuses { excuse.month == month and excuse.decision == decision }
+  }
+
   if not @schedule.is_due(month) { return none }
   var line = Line { need: :bill(@id, @name), is_required: @is_required, resolution: :open }
 

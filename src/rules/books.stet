@@ -3,7 +3,9 @@ import time { YearMonth }
 import ./advances { Advance }
 import ./bills { Supplier }
 import ./gaps { Series }
-import ./lines { Line }
+import ./lines { Decision, Line }
+
+part finality
 
 pub data Books {
   first_month: YearMonth,
@@ -42,6 +44,18 @@ pub fn Books.lines(self, month: YearMonth) -> List<Line> {
 // Returns the ids of the decisions that a month would close on. Not all are on its list, since an
 // advance that was ended in an earlier month has no line.
 pub fn Books.relied_on(self, month: YearMonth) -> List<Int> {
+  claim every supplier in @suppliers {
+    if supplier.line(month) is some(line) { line.rests_on(result) }
+  }
+
+  claim every series in @series {
+    every line in series.lines(month, @first_month) { line.rests_on(result) }
+  }
+
+  claim every advance in @advances {
+    if advance.kept_off_list_by(month) is some(decision) { result.has(decision.id) }
+  }
+
   @lines(month).filter_map(line => line.decision()?.id)
     + @advances.filter_map(advance => advance.kept_off_list_by(month)?.id)
 }

@@ -21,7 +21,15 @@ pub spec fn Series.is_excused(self, number: Int) -> Bool {
   any excuse in @excuses { excuse.numbers.first <= number <= excuse.numbers.last }
 }
 
-spec fn mentions(line: Line, series: Text, number: Int) -> Bool {
+// Whether it's open, or else has the decision of an excuse for that number.
+pub spec fn Series.explains(self, number: Int, resolution: Resolution) -> Bool {
+  resolution is :open or any excuse in @excuses {
+    excuse.numbers.first <= number <= excuse.numbers.last
+      and resolution == :excused(excuse.decision)
+  }
+}
+
+pub spec fn mentions(line: Line, series: Text, number: Int) -> Bool {
   line.need is :numbers(name, range) and name == series and range.first <= number <= range.last
 }
 
@@ -31,7 +39,13 @@ pub spec fn requests(line: Line, series: Text, number: Int) -> Bool {
 }
 
 // Whether the number is missing right after the invoice at `at`, and could be from that month.
-spec fn Series.lacks(self, at: Int, number: Int, month: YearMonth, first_month: YearMonth) -> Bool {
+pub spec fn Series.lacks(
+  self,
+  at: Int,
+  number: Int,
+  month: YearMonth,
+  first_month: YearMonth,
+) -> Bool {
   if not 0 <= at < @invoices.size - 1 { return false }
   (one, other) = (@invoices[at], @invoices[at + 1])
   (earlier, later) = if one.month <= other.month { (one, other) } else { (other, one) }
@@ -42,7 +56,7 @@ spec fn Series.lacks(self, at: Int, number: Int, month: YearMonth, first_month: 
 
 // Whether the invoice at `at` fills a gap that's on that month's list. That runs from the earliest
 // to the latest of its own month and its neighbors'.
-spec fn Series.fills(self, at: Int, month: YearMonth, first_month: YearMonth) -> Bool {
+pub spec fn Series.fills(self, at: Int, month: YearMonth, first_month: YearMonth) -> Bool {
   if not 0 <= at < @invoices.size { return false }
   previous = @invoices[max(at - 1, 0)].month
   own = @invoices[at].month
@@ -53,7 +67,7 @@ spec fn Series.fills(self, at: Int, month: YearMonth, first_month: YearMonth) ->
 }
 
 // Whether the invoice at `at` has that number, and fills a gap but hasn't been confirmed.
-spec fn Series.awaits(
+pub spec fn Series.awaits(
   self,
   at: Int,
   number: Int,
@@ -89,6 +103,23 @@ pub fn Series.lines(self, month: YearMonth, first_month: YearMonth) -> List<Line
   claim every line in result {
     if line.resolution is :open {
       line.need is :numbers(_, range) and @owes(range.first, month, first_month)
+    }
+  }
+
+  // A number that's been settled is listed with the decision that settled it.
+  claim every at in 0..@invoices.size {
+    every number: Int {
+      if @lacks(at, number, month, first_month) or @awaits(at, number, month, first_month) {
+        any line in result {
+          mentions(line, @name, number) and @explains(number, line.resolution)
+        }
+      }
+    }
+  }
+
+  claim every at, invoice in @invoices {
+    if @fills(at, month, first_month) and invoice.confirmation is some(decision) {
+      any line in result { line.resolution == :matched(decision) }
     }
   }
 
@@ -203,6 +234,12 @@ fn Series.gap_lines(self, gap: Range) -> List<Line> {
       == (gap.first <= number <= gap.last and not @is_excused(number))
   }
 
+  claim every number in gap.first..=gap.last {
+    any line in result {
+      mentions(line, @name, number) and @explains(number, line.resolution)
+    }
+  }
+
   var found = List<Line>(), first: Int = gap.first
   while first <= gap.last {
     (resolution, last) = @run_from(first, gap.last)
@@ -218,6 +255,7 @@ fn Series.run_from(self, first: Int, limit: Int) -> (Resolution, Int) {
   require first <= limit
   claim first <= result.1 <= limit
   claim every number in first..=result.1 { (result.0 is :open) == not @is_excused(number) }
+  claim every number in first..=result.1 { @explains(number, result.0) }
 
   var last = limit
   for excuse in @excuses {

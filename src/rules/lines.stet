@@ -51,6 +51,14 @@ pub fn Line.decision(self) -> Decision? {
   }
 }
 
+// Whether its decision, if it has one, is among those.
+pub spec fn Line.rests_on(self, decision_ids: [Int]) -> Bool {
+  match @resolution {
+    :open => true
+    :matched(decision) | :excused(decision) => decision_ids.has(decision.id)
+  }
+}
+
 // Lines aren't stored, so a line is known by what it asks for.
 pub fn Need.id(self) -> Text {
   match self {
