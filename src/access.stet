@@ -58,6 +58,8 @@ pub data Client is Json, Row { id: Int, name: Text, tax_id: TaxId, first_month: 
 pub check File { pub readonly client: Client, tenant: owned.TenantOf<Clients> }
 
 fn file_of(take client: Client) -> File {
+  claim if succeeds { result.tenant.id == "{result.client.id}" }
+
   File { tenant: owned.any_tenant<Clients>("{client.id}"), client }
 }
 
@@ -113,6 +115,8 @@ fn account_id_of(caller: Str) -> Int { caller.to_int() else panic("sign_in gives
 
 // In a change, this locks the file until the commit, so that all of its writes take turns.
 fn open_file(edit tx: Tx, client_id: Int) -> File {
+  claim if succeeds { Tx.lock returned _ }
+
   file = file_of(error.found(tx.find<Client>(Clients.rows(), client_id)))
   tx.lock(file.tenant)
   file

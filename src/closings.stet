@@ -7,6 +7,7 @@ import server/verbs { Verbs }
 import ./access { File, OfficeStaff }
 import ./api
 import ./lists
+import ./loading
 import ./months { Month }
 import ./rules/books { Books }
 
@@ -17,9 +18,27 @@ pub fn add_routes(edit router: http.Router<Text>) {
 }
 
 fn close(staff: OfficeStaff, edit tx: Tx, month: Month) {
-  claim before record_closing(_, _, closed, _) {
-    any Books.sheet(_, asked, _) returned sheet { asked == closed and sheet.state == :ready }
+  // It's the month and the client that were asked for, and that client's own books are ready for it
+  // as of today.
+  claim before record_closing(_, closer, closed, relied_on) {
+    identical(closer, staff)
+      and closed == month
+      and any loading.load_books(_, file) returned books {
+        identical(file, staff.file)
+          and relied_on == books.relied_on(closed)
+          and any months.current() returned current { books.sheet(closed, current).state == :ready }
+      }
   }
+
+  // Whatever the books say, the month has ended by the clock, and is one that the office keeps.
+  claim before record_closing(_, _, closed, _) {
+    closed >= staff.file.client.first_month
+      and any Clock.now() returned now { closed < months.month_at(now) }
+  }
+
+  // A month that's ready does close, and success is never reported without a closing.
+  claim after Books.sheet(_, _, _) returned sheet { sheet.state != :ready or record_closing called }
+  claim if succeeds { record_closing returned _ }
 
   books = lists.books_for(edit tx, staff.file, month)
   match books.sheet(month, months.current()).state {
@@ -31,6 +50,8 @@ fn close(staff: OfficeStaff, edit tx: Tx, month: Month) {
 }
 
 fn record_closing(edit tx: Tx, staff: OfficeStaff, month: YearMonth, relied_on: [Int]) {
+  claim if succeeds { OfficeStaff.make_final(ids: relied_on) called }
+
   tx.execute(staff.make_final(relied_on))
   tx.execute(
     "insert into {staff.closings()} (month, closed_by) values ({month}, {staff.account_id})"

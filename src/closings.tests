@@ -1,6 +1,7 @@
 import json
 import keys
 import tasks
+import time
 import server/scenarios
 import ./office { bill, partner, with_server }
 
@@ -35,6 +36,26 @@ test "a month can't close before it has ended" {
     expect bakery.close("2027-03").text_at("code") == "not_ended"
     expect bakery.close("2026-10").status() == 404
     expect bakery.close("2027-02").status() == 204
+  })
+}
+
+test "a month can close from midnight in Poland" {
+  with_server(() => {
+    bakery = office.add_client("Bakery")
+    midnight = time.parse("2027-04-01T00:00:00+02:00") else panic("that's a timestamp")
+    scenarios.move_clock(midnight - 1m - Clock.now())
+    expect bakery.close("2027-03").text_at("code") == "not_ended"
+    scenarios.move_clock(1m)
+    expect bakery.close("2027-03").status() == 204
+  })
+}
+
+test "one client's paperwork neither blocks nor closes another's month" {
+  with_server(() => {
+    (bakery, garage) = (office.add_client("Bakery"), office.add_client("Garage"))
+    _ = bakery.add_supplier("Power")
+    expect garage.close("2027-01").status() == 204
+    expect bakery.close("2027-01").text_at("code") == "blocked"
   })
 }
 

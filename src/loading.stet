@@ -23,6 +23,13 @@ data DecisionRow is Row {
 }
 
 pub fn load_books(edit tx: Tx, file: File) -> Books {
+  // Each table that it reads is that client's.
+  claim before File.documents(source) { identical(source, file) }
+  claim before File.suppliers(source) { identical(source, file) }
+  claim before File.decisions(source) { identical(source, file) }
+  claim before File.closings(source) { identical(source, file) }
+  claim if succeeds { result.first_month == file.client.first_month }
+
   decided = tx.all<DecisionRow>("select * from {file.decisions()} order by id")
   Books {
     first_month: file.client.first_month,

@@ -23,6 +23,15 @@ import ./overview
 import ./suppliers
 import ./withdrawals
 
+// No other route can close a month, so the claims on that one cover every closing.
+claim never uses access.OfficeStaff.closings except [closings.record_closing]
+claim never uses closings.record_closing except [closings.close]
+
+// A closing follows the lock on its client's file, in the same transaction.
+claim before closings.close(staff, _, _) inside db.change {
+  any access.open_file(_, _) returned file { identical(file, staff.file) }
+}
+
 fn add_routes(edit router: http.Router<Text>) {
   accounts.add_routes(edit router)
   clients.add_routes(edit router)

@@ -13,7 +13,16 @@ pub fn Span.has(self, month: YearMonth) -> Bool { @first <= month <= @last }
 
 pub fn today() -> Date { date_in_poland(Clock.now()) }
 
-pub fn current() -> YearMonth { today().year_month() }
+pub fn current() -> YearMonth {
+  claim any Clock.now() returned now { result == month_at(now) }
+
+  today().year_month()
+}
+
+pub spec fn month_at(moment: Moment) -> YearMonth {
+  date = date_in_poland(moment)
+  YearMonth { year: date.year, month: date.month }
+}
 
 fn date_in_poland(moment: Moment) -> Date {
   poland = tzdata.load("Europe/Warsaw") else panic("the zone is built in")
