@@ -1,9 +1,11 @@
-// The whole server against a plain model, which is written from SPEC.md and NOTES.md. It looks at
-// one number at a time, and shares no code with the server.
+// Takes drawn actions on both the whole server and the plain model in model.tests, and compares
+// their answers and their lists after each.
+import json { Json }
 import keys
-import server/scenarios
+import server/scenarios { Reply }
 import ./lists { LineView }
-import ./office { Business, bill, partner, with_server }
+import ./model { Item, Kind, Model, Number, Paper, Row, Seller, Series, Supplier, Verdict }
+import ./office { Business, partner, with_server }
 
 with scenarios
 with keys.Keys, KeyChecks = office.secrets()
@@ -14,176 +16,196 @@ type Kept = Int where 1 <= it <= 3
 type SaleNumber = Int where 1 <= it <= 6
 type PurchaseNumber = Int where 1 <= it <= 2
 
-const month_names: [Str; 4] = ["2026-10", "2026-11", "2026-12", "2027-01"]
+const month_names: [Str; 6] = ["2026-10", "2026-11", "2026-12", "2027-01", "2027-02", "2027-03"]
+
+type Sent =
+  | sale(Series, SaleNumber, Issued)
+  | bill(PurchaseNumber, issued: Issued, covers: [Issued; 2])
+  | advance(Seller, PurchaseNumber, Issued)
+  | final(Seller, PurchaseNumber, Issued)
 
 type Action =
-  | sell(SaleNumber, Issued)
-  | send_bill(PurchaseNumber, Issued, Issued)
-  | send_advance(PurchaseNumber, Issued)
-  | send_final(PurchaseNumber, Issued)
+  | send(Sent)
+  | send_batch([Sent; 3])
   | confirm_all(Kept)
   | excuse_all(Kept)
   | close(Kept)
 
 type Actions = List<Action> where it.size <= 14
 
-type Item = power | sale(Int) | advance(Int)
-data Months { first: Int, last: Int }
+fn fv(position: Int) -> Number { Number { series: :fv, position } }
 
-data Model {
-  sales: Map<Int, Int> = Map(),  // each number's month
-  fillers: Set<Int> = Set(),
-  bills: Map<Int, Months> = Map(),
-  advances: Map<Int, Int> = Map(),
-  finals: Set<Int> = Set(),
-  settled: Set<(Item, Int)> = Set(),  // with each month in which it's matched or excused
-  closed: Set<Int> = Set(),
-  documents: Int = 0,
-  late: Int = 0,
-}
+fn Sent.paper(self) -> Paper {
+  match self {
+    :sale(series, position, issued) => paper(:client, Number { series, position }, :invoice, issued)
+    :bill(position, issued, [one, other]) => Paper {
+      ..paper(:power, Number { series: :kor, position }, :invoice, issued),
+      covers_from: min(one, other),
+      covers_to: max(one, other),
+    }
+    :advance(seller, position, issued) => paper(seller, fv(position), :advance, issued)
 
-fn Model.file(edit self, first: Int, last: Int) {
-  @documents += 1
-  if @closed.any(month => first <= month <= last) { @late += 1 }
-}
-
-fn Model.is_inside(self, number: Int) -> Bool {
-  @sales.any((each, _) => each < number) and @sales.any((each, _) => each > number)
-}
-
-fn Model.asks_for_sale(self, number: Int, month: Int) -> Bool {
-  if not @fillers.has(number) and (@sales.has(number) or not @is_inside(number)) { return false }
-  below = @sales.keys().filter(each => each < number).max() else panic("it's inside")
-  above = @sales.keys().filter(each => each > number).min() else panic("it's inside")
-  near = [below, number, above].filter_map(each => @sales.get(each).map(issued => max(issued, 1)))
-  near.any(each => each <= month) and near.any(each => each >= month)
-}
-
-// Returns what blocks the month, and whether a document has come for each.
-fn Model.open(self, month: Int) -> List<(Item, Bool)> {
-  var asked: List<(Item, Bool)> = [
-    (:power, @bills.any((_, each) => each.first <= month <= each.last)),
-  ]
-  for number in 1..=6 {
-    if @asks_for_sale(number, month) { asked.push((:sale(number), @sales.has(number))) }
+    // FV/4 settles FV/1, and FV/5 settles both advances.
+    :final(seller, count, issued) =>
+      paper(seller, fv(3 + count), :final(List.filled_by(count, at => fv(at + 1))), issued)
   }
-
-  for number, issued in @advances {
-    if issued <= month { asked.push((:advance(number), @finals.has(number))) }
-  }
-
-  asked.filter(((item, _)) => not @settled.has((item, month)))
 }
 
-fn Model.settle(edit self, item: Item, first: Int, last: Int) {
-  for month in first..=last { @settled.add((item, month)) }
+fn paper(seller: Seller, number: Number, take kind: Kind, issued: Int) -> Paper {
+  Paper { seller, number, kind, issued, covers_from: issued, covers_to: issued }
 }
 
-fn Model.apply(edit self, action: Action) {
+// ## Acting on both
+
+data Pair { business: Business, model: Model = Model {} }
+
+fn Pair.act(edit self, action: Action) {
   match action {
-    :sell(number, issued) => if not @sales.has(number) {
-      if @is_inside(number) { @fillers.add(number) }
-      @sales[number] = issued
-      @file(issued, issued)
+    :send(sent) => @submit([sent.paper()])
+    :send_batch(batch) => @submit(batch.map(sent => sent.paper()))
+    :confirm_all(month) => for row in @model.rows(month) {
+      if row.proposals.first() is some(id) { @decide(month, row.item, :matched(id)) }
     }
-    :send_bill(number, one, other) => if not @bills.has(number) {
-      @bills[number] = Months { first: min(one, other), last: max(one, other) }
-      @file(min(one, other), max(one, other))
+    :excuse_all(month) => while @model.rows(month).first_where(row => row.blocks()) is some(row) {
+      @decide(month, row.item, :excused)
     }
-    :send_advance(number, issued) => if not @advances.has(number) {
-      @advances[number] = issued
-      @file(issued, issued)
-    }
-    :send_final(number, issued) => if not @finals.has(number) {
-      @finals.add(number)
-      @file(issued, issued)
-    }
-    :confirm_all(month) => for (item, has_come) in @open(month) {
-      if not has_come { continue }
-      covers = @bills.values().first_where(each => each.first <= month <= each.last)
-      if item == :power and covers is some(both) {
-        @settle(item, both.first, both.last)
-      } else {
-        @settle(item, 1, 3)
-      }
-    }
-    :excuse_all(month) => for (item, _) in @open(month) {
-      if item is :sale(_) { @settle(item, 1, 3) } else { @settle(item, month, month) }
-    }
-    :close(month) => if @open(month).is_empty() { @closed.add(month) }
+    :close(month) => expect refusal(@business.close(month_names[month])) == @model.close(month)
   }
 }
 
-fn day_in(month: Issued) -> Text { "{month_names[month]}-15" }
-
-fn from_builder(number: Str, issued: Issued) -> office.Paper {
-  office.Paper { ..bill(number, day_in(issued)), seller_tax_id: "DE123" }
+fn refusal(reply: Reply) -> Text? {
+  if reply.status() is 201 | 204 { none } else { reply.text_at("code") }
 }
 
-fn open_lines(business: Business, month: Kept) -> List<LineView> {
-  business.list(month_names[month]).lines.filter(line => line.status is :missing | :proposed)
-}
-
-fn send(business: Business, action: Action) {
-  match action {
-    :sell(number, issued) => business.sell([(number, day_in(issued))])
-    :send_bill(number, one, other) => {
-      (first, last) = (month_names[min(one, other)], month_names[max(one, other)])
-      _ = business.submit([bill("{number}", day_in(one)).covering(first, last)])
-    }
-    :send_advance(number, issued) => {
-      _ = business.submit([from_builder("Z/{number}", issued).as_advance()])
-    }
-    :send_final(number, issued) => {
-      _ = business.submit([from_builder("K/{number}", issued).settling(["Z/{number}"])])
-    }
-    :confirm_all(month) => for line in open_lines(business, month) {
-      document_id = line.proposals.first() else continue
-      expect business.confirm(month_names[month], line.id, document_id).status() == 204
-    }
-    :excuse_all(month) => for line in open_lines(business, month) {
-      expect business.excuse(month_names[month], line.id).status() == 201
-    }
-    :close(month) => _ = business.close(month_names[month])
+fn Pair.tax_id(self, seller: Seller) -> Text {
+  match seller {
+    :client => @business.tax_id
+    :power => office.power_company
+    :builder => "DE123"
   }
 }
+
+fn spelled(number: Number) -> Text { "{number.series}/{number.position}" }
+
+data Result is Json { outcome: Text, document_id: Int }
+
+fn Pair.submit(edit self, batch: [Paper]) {
+  reply = @business.submit(batch.map(each => {
+    plain = office.Paper {
+      seller_tax_id: @tax_id(each.seller),
+      number: spelled(each.number),
+      issued_on: "{month_names[each.issued]}-15",
+    }
+
+    is_usual = each.covers_from == each.issued and each.covers_to == each.issued
+    (first, last) = (month_names[each.covers_from], month_names[each.covers_to])
+    dated = if is_usual { plain } else { plain.covering(first, last) }
+    match each.kind {
+      :invoice => dated
+      :advance => dated.as_advance()
+      :final(named) => dated.settling(named.map(spelled))
+    }
+  }))
+
+  results = json.decode<List<Result>>(reply.json_at("results"))
+  expect results.map(each => (each.outcome, each.document_id)) == @model.submit(batch)
+}
+
+// Decides the whole line that has the item.
+fn Pair.decide(edit self, month: Int, item: Item, verdict: Verdict) {
+  name = month_names[month]
+  line = @line_with(month, item)
+  reply = match verdict {
+    :matched(id) => @business.confirm(name, line.id, id)
+    :excused => @business.excuse(name, line.id)
+  }
+
+  expect refusal(reply) == @model.decide(month, items_of(line), verdict)
+}
+
+fn Pair.line_with(self, month: Int, item: Item) -> LineView {
+  @business.list(month_names[month]).lines.first_where(line => items_of(line).has(item))
+    else panic("the server's list lacks one of the model's items")
+}
+
+fn Pair.add_supplier(edit self, supplier: Supplier) {
+  body = json.object()
+    .put("name", supplier.seller.name)
+    .put("tax_id", @tax_id(supplier.seller))
+    .put("first_month", month_names[supplier.first])
+    .put("every_months", supplier.every_months)
+    .put("is_required", supplier.is_required)
+  reply = @business.bookkeeper.post("{@business.path}/suppliers", body.finish())
+  expect refusal(reply) is none
+  @model.suppliers.push(supplier)
+}
+
+// ## Comparing them
 
 fn items_of(line: LineView) -> List<Item> {
   if line.numbers is some(run) {
-    return List.filled_by(run.last - run.first + 1, at => Item.sale(run.first + at))
+    series: Series = if line.id.contains("KOR") { :kor } else { :fv }
+    return List.filled_by(run.last - run.first + 1, at => {
+      Item.sale(Number { series, position: run.first + at })
+    })
   }
 
-  for number in 1..=2 {
-    if line.description.contains("Z/{number}") { return [:advance(number)] }
-  }
-
-  [:power]
+  (kind, digits) = line.id.cut('-')
+  id = digits?.to_int() else panic("a line's id ends with a number")
+  if kind == "supplier" { [:bill(id)] } else { [:advance(id)] }
 }
+
+fn rows_of(lines: [LineView]) -> List<Row> {
+  lines.flat_map(line => items_of(line).map(item => Row {
+    item,
+    is_required: line.is_required,
+    status: model.Status.from_name(line.status.name) else panic("the model has each status"),
+    proposals: line.proposals,
+    decision_id: line.decision?.id,
+  }))
+}
+
+data Filed is Json { id: Int, late_for: List<Text> }
+data Late is Json { document: Filed }
+
+fn as_filed(document: model.Document) -> Filed {
+  Filed { id: document.id, late_for: document.late_for.map(month => "{month_names[month]}") }
+}
+
+fn Pair.compare_lists(self) {
+  for month in 1..=3 {
+    list = @business.list(month_names[month])
+    expect rows_of(list.lines) == @model.rows(month)
+    expect list.state.name == @model.state(month)
+  }
+}
+
+fn Pair.compare_documents(self) {
+  filed = json.decode<List<Filed>>(@business.read("/documents").json_at("items"))
+  expect filed == @model.documents.map(as_filed)
+
+  late = json.decode<List<Late>>(partner().get("/late-documents").json_at("items"))
+  expect late.map(each => each.document) == filed.filter(each => not each.late_for.is_empty())
+}
+
+// The power company has a second meter, whose bill is optional and comes every other month.
+const usual_suppliers = [
+  Supplier { seller: :power, first: 1, every_months: 1, is_required: true },
+  Supplier { seller: :power, first: 1, every_months: 2, is_required: false },
+]
 
 fn compare(actions: [Action]) {
   with_server(() => {
-    bakery = office.add_seller("Bakery")
-    _ = bakery.add_supplier("Power")
-    var model = Model {}
+    var pair = Pair { business: office.add_seller("Bakery") }
+    _ = pair.business.add_numbering(`KOR/{n}`)
+    for supplier in usual_suppliers { pair.add_supplier(supplier) }
+
     for action in actions {
-      send(bakery, action)
-      model.apply(action)
-
-      for month in 1..=3 {
-        listed = open_lines(bakery, month)
-          .flat_map(line => items_of(line).map(item => (item, line.status == :proposed)))
-        expect listed == model.open(month)
-      }
+      pair.act(action)
+      pair.compare_lists()
     }
 
-    for month in 1..=3 {
-      unclosed = if model.open(month).is_empty() { "ready" } else { "blocked" }
-      expect "{bakery.list(month_names[month]).state}"
-        == if model.closed.has(month) { "closed" } else { unclosed }
-    }
-
-    expect bakery.read("/documents").int_at("items.size") == model.documents
-    expect partner().get("/late-documents").int_at("items.size") == model.late
+    pair.compare_documents()
   })
 }
 
@@ -194,6 +216,11 @@ test "the server agrees with a plain model" (actions: Actions) {
 
 test "the server agrees with a plain model after a month has closed" (actions: Actions) {
   set_time_limit(5m)
-  start: List<Action> = [:sell(2, 1), :sell(5, 3), :excuse_all(2), :close(2)]
+  start: List<Action> = [
+    :send(:sale(:fv, 2, 1)),
+    :send(:sale(:fv, 5, 3)),
+    :excuse_all(2),
+    :close(2),
+  ]
   compare(start + actions)
 }

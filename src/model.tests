@@ -1,0 +1,202 @@
+// A plain model of one client's file, which is written from SPEC.md and NOTES.md. It looks at one
+// number at a time, and shares no code with the server. main.tests compares the two.
+
+// Month 0 is before the client's first.
+pub const first_month = 1
+pub const current_month = 5
+
+pub type Seller = client | power | builder
+pub type Series = fv | kor
+pub data Number { series: Series, position: Int }
+pub type Kind = invoice | advance | final(List<Number>)
+
+pub data Paper {
+  seller: Seller,
+  number: Number,
+  kind: Kind,
+  issued: Int,
+  covers_from: Int,
+  covers_to: Int,
+}
+
+fn Paper.covers(self, month: Int) -> Bool { @covers_from <= month <= @covers_to }
+fn Paper.belongs_to(self, month: Int) -> Bool { @issued == month or @covers(month) }
+
+pub data Document { id: Int, paper: Paper, fills_gap: Bool, late_for: List<Int> }
+
+pub data Supplier { seller: Seller, first: Int, every_months: Int, is_required: Bool }
+
+pub type Item = bill(supplier_id: Int) | sale(Number) | advance(document_id: Int)
+pub type Verdict = matched(document_id: Int) | excused
+
+pub data Decision { id: Int, items: List<Item>, month: Int, verdict: Verdict }
+
+pub type Status = missing | proposed | matched | excused
+
+pub data Row {
+  item: Item,
+  is_required: Bool = true,
+  status: Status,
+  proposals: List<Int>,
+  decision_id: Int?,
+}
+
+pub fn Row.is_open(self) -> Bool { @status is :missing | :proposed }
+pub fn Row.blocks(self) -> Bool { @is_required and @is_open() }
+
+pub data Model {
+  suppliers: List<Supplier> = [],
+  documents: List<Document> = [],
+  decisions: List<Decision> = [],
+  closed: List<Int> = [],
+  last_document_id: Int = 0,
+  last_decision_id: Int = 0,
+}
+
+// ## A month's list
+
+pub fn Model.rows(self, month: Int) -> List<Row> {
+  var rows = List<Row?>()
+  for at, supplier in @suppliers { rows.push(@bill_row(at + 1, supplier, month)) }
+  for series in Series.all {
+    for position in 0..=(@positions(series).max() else 0) {
+      rows.push(@sale_row(Number { series, position }, month))
+    }
+  }
+
+  for document in @documents { rows.push(@advance_row(document, month)) }
+
+  rows.filter_map(row => row)
+}
+
+fn Model.is_blocked(self, month: Int) -> Bool { @rows(month).any(row => row.blocks()) }
+
+pub fn Model.state(self, month: Int) -> Str {
+  if @closed.has(month) { return "closed" }
+  if month == current_month { return "in_progress" }
+  if @is_blocked(month) { "blocked" } else { "ready" }
+}
+
+fn Model.decided(self, item: Item, is_wanted: fn(Decision) -> Bool) -> Decision? {
+  @decisions.first_where(decision => decision.items.has(item) and is_wanted(decision))
+}
+
+fn Model.match_of(self, item: Item, document: Document) -> Decision? {
+  @decided(item, decision => decision.verdict == :matched(document.id))
+}
+
+// `candidates` are the documents that could be what's asked for.
+fn Model.row(self, item: Item, candidates: [Document], excuse: Decision?) -> Row {
+  if candidates.filter_map(document => @match_of(item, document)).first() is some(decision) {
+    return Row { item, status: :matched, proposals: [], decision_id: decision.id }
+  }
+
+  proposals = candidates.map(document => document.id)
+  unexcused: Status = if proposals.is_empty() { :missing } else { :proposed }
+  status: Status = if excuse is none { unexcused } else { :excused }
+  Row { item, status, proposals, decision_id: excuse?.id }
+}
+
+fn Model.bill_row(self, id: Int, supplier: Supplier, month: Int) -> Row? {
+  if month < supplier.first { return none }
+  if (month - supplier.first) % supplier.every_months != 0 { return none }
+
+  var bills = @documents.filter(each => each.paper.seller == supplier.seller and each.paper.covers(month))
+  for other in 1..=@suppliers.size {
+    if other != id { bills.retain(bill => @match_of(:bill(other), bill) is none) }
+  }
+
+  excuse = @decided(:bill(id), decision => decision.verdict == :excused and decision.month == month)
+  Row { ..@row(:bill(id), bills, excuse), is_required: supplier.is_required }
+}
+
+fn Model.on_file(self, seller: Seller, number: Number) -> Document? {
+  @documents.first_where(each => each.paper.seller == seller and each.paper.number == number)
+}
+
+fn Model.positions(self, series: Series) -> List<Int> {
+  @documents.filter(each => each.paper.seller == :client and each.paper.number.series == series)
+    .map(each => each.paper.number.position)
+}
+
+// Returns the nearest sales invoice on each side of the number, where there is one.
+fn Model.neighbors(self, number: Number) -> List<Document> {
+  below = @positions(number.series).filter(each => each < number.position).max()
+  above = @positions(number.series).filter(each => each > number.position).min()
+  [below, above].filter_map(each => @on_file(:client, Number { ..number, position: try each }))
+}
+
+fn Model.sale_row(self, number: Number, month: Int) -> Row? {
+  own = [@on_file(:client, number)].filter_map(each => each)
+  is_asked = if own is [invoice] { invoice.fills_gap } else { @neighbors(number).size == 2 }
+  if not is_asked { return none }
+
+  near = (own + @neighbors(number)).map(each => max(each.paper.issued, first_month))
+  if near.all(each => each < month) or near.all(each => each > month) { return none }
+  @row(:sale(number), own, @decided(:sale(number), decision => decision.verdict == :excused))
+}
+
+fn Model.advance_row(self, advance: Document, month: Int) -> Row? {
+  Paper { seller, number, kind, issued, .. } = advance.paper
+  if kind != :advance or month < issued { return none }
+
+  item = Item.advance(advance.id)
+  finals = @documents.filter(each => {
+    each.paper.seller == seller and each.paper.kind is :final(named) and named.has(number)
+  })
+  excuse = @decided(item, decision => decision.verdict == :excused and decision.month == month)
+
+  for final in finals {
+    matched = @match_of(item, final) else continue
+    if month <= max(matched.month, final.paper.issued) { return @row(item, finals, none) }
+    return if excuse is none { none } else { @row(item, [], excuse) }
+  }
+
+  @row(item, finals, excuse)
+}
+
+// ## Changes
+// One that can be refused returns the refusal's code, or none if it's done.
+
+// Returns each paper's outcome, and the id of the document that it counts as.
+pub fn Model.submit(edit self, batch: [Paper]) -> List<(Text, Int)> {
+  earlier = copy self
+  var results = List<(Text, Int)>()
+  for paper in batch {
+    if @on_file(paper.seller, paper.number) is some(filed) {
+      results.push((if filed.paper == paper { "duplicate" } else { "conflict" }, filed.id))
+      continue
+    }
+
+    @last_document_id += 1
+    results.push(("added", @last_document_id))
+    @documents.push(Document {
+      id: @last_document_id,
+      paper,
+      fills_gap: paper.seller == :client and earlier.neighbors(paper.number).size == 2,
+      late_for: @closed.filter(month => paper.belongs_to(month)).sorted(),
+    })
+  }
+
+  results
+}
+
+pub fn Model.decide(edit self, month: Int, take items: List<Item>, verdict: Verdict) -> Text? {
+  row = @rows(month).first_where(row => row.item == items[0]) else panic("it's on the list")
+  match verdict {
+    :matched(id) => if not row.proposals.has(id) { return "not_proposed" }
+    :excused => if not row.is_open() { return "not_open" }
+  }
+
+  @last_decision_id += 1
+  @decisions.push(Decision { id: @last_decision_id, items, month, verdict })
+  none
+}
+
+pub fn Model.close(edit self, month: Int) -> Text? {
+  if @closed.has(month) { return "already_closed" }
+  if @is_blocked(month) { return "blocked" }
+
+  @closed.push(month)
+  none
+}
