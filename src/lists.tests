@@ -1,17 +1,9 @@
 import keys
-import server/scenarios { Reply }
+import server/scenarios
 import ./office { Business, Paper, bill, with_server }
 
 with scenarios
 with keys.Keys, KeyChecks = office.secrets()
-
-fn excuse_part(business: Business, month: Str, line: Str, first: Int, last: Int) -> Reply {
-  body = json.object()
-    .put("line", line)
-    .put("reason", "Canceled")
-    .object("numbers", json.object().put("first", first).put("last", last))
-  business.bookkeeper.post("{business.path}/months/{month}/excuses", body.finish())
-}
 
 test "a gap is requested until each of its numbers is confirmed or explained" {
   with_server(() => {
@@ -20,8 +12,8 @@ test "a gap is requested until each of its numbers is confirmed or explained" {
     expect bakery.lines("2027-01") == ["Sales invoices FV/11 to FV/13: missing"]
 
     bakery.sell([(11, "2027-01-06"), (15, "2027-01-21")])
-    expect excuse_part(bakery, "2027-01", office.gap(12, 13), 11, 12).status() == 400
-    expect excuse_part(bakery, "2027-01", office.gap(12, 13), 13, 13).status() == 201
+    expect bakery.excuse_part("2027-01", office.gap(12, 13), 11, 12).status() == 400
+    expect bakery.excuse_part("2027-01", office.gap(12, 13), 13, 13).status() == 201
     expect bakery.lines("2027-01") == [
       "Sales invoice FV/11: proposed [4]",
       "Sales invoice FV/12: missing",

@@ -3,7 +3,7 @@
 import json { Json }
 import keys
 import server/scenarios { Reply }
-import ./lists { LineView }
+import ./lists { LineView, RequestList }
 import ./model { Item, Kind, Model, Number, Paper, Row, Seller, Series, Supplier, Verdict }
 import ./office { Business, partner, with_server }
 
@@ -24,12 +24,29 @@ type Sent =
   | advance(Seller, PurchaseNumber, Issued)
   | final(Seller, PurchaseNumber, Issued)
 
+// Chooses among whatever there is by then, so that few actions miss.
+type Pick = Int where 0 <= it <= 11
+
+fn picked<T: Copy>(choices: [T], pick: Pick) -> T? {
+  if choices.is_empty() { none } else { choices[pick % choices.size] }
+}
+
 type Action =
   | send(Sent)
   | send_batch([Sent; 3])
   | confirm_all(Kept)
   | excuse_all(Kept)
+  | confirm(Kept, Pick)
+  | reject(Kept, Pick)
+  | excuse(Kept, Pick)
+  | excuse_part(Kept, gap: Pick, ends: [Pick; 2])
+  | excuse_for_good(Kept, Pick)
+  | undo(Pick)
+  | undo_all
   | close(Kept)
+  | settle_and_close(Kept)
+
+fn Action.changes_documents(self) -> Bool { self is :send(_) | :send_batch(_) }
 
 type Actions = List<Action> where it.size <= 14
 
@@ -69,12 +86,44 @@ fn Pair.act(edit self, action: Action) {
     :excuse_all(month) => while @model.rows(month).first_where(row => row.blocks()) is some(row) {
       @decide(month, row.item, :excused)
     }
+    :confirm(month, pick) => if picked(@proposals(month), pick) is some((item, id)) {
+      @decide(month, item, :matched(id))
+    }
+    :reject(month, pick) => if picked(@proposals(month), pick) is some((item, id)) {
+      @decide(month, item, :rejected(id))
+      if item is not :sale(_) { @decide(month, item, :matched(id)) }  // which both have to refuse
+    }
+    :excuse(month, pick) => if picked(@model.rows(month), pick) is some(row) {
+      @decide(month, row.item, :excused)
+    }
+    :excuse_part(month, pick, ends) => {
+      open = @model.rows(month).filter(row => row.item is :sale(_) and row.is_open())
+      if picked(open, pick) is some(row) { @excuse_part(month, row.item, ends) }
+    }
+    :excuse_for_good(month, pick) => {
+      advances = @model.rows(month).filter(row => row.item is :advance(_))
+      if picked(advances, pick) is some(row) { @decide(month, row.item, :excused_for_good) }
+    }
+    :undo(pick) => @undo(@model.last_decision_id - pick % max(@model.last_decision_id, 1))
+    :undo_all => for decision in copy @model.decisions { @undo(decision.id) }
     :close(month) => expect refusal(@business.close(month_names[month])) == @model.close(month)
+    :settle_and_close(month) => {
+      for step in [Action.confirm_all(month), :excuse_all(month), :close(month)] { @act(step) }
+    }
   }
 }
 
+fn Pair.proposals(self, month: Int) -> List<(Item, Int)> {
+  @model.rows(month).flat_map(row => row.proposals.map(id => (row.item, id)))
+}
+
 fn refusal(reply: Reply) -> Text? {
-  if reply.status() is 201 | 204 { none } else { reply.text_at("code") }
+  match reply.status() {
+    201 | 204 => none
+    404 => "not_found"
+    409 => reply.text_at("code")
+    else => reply.body
+  }
 }
 
 fn Pair.tax_id(self, seller: Seller) -> Text {
@@ -117,11 +166,24 @@ fn Pair.decide(edit self, month: Int, item: Item, verdict: Verdict) {
   line = @line_with(month, item)
   reply = match verdict {
     :matched(id) => @business.confirm(name, line.id, id)
+    :rejected(id) => @business.reject(name, line.id, id)
     :excused => @business.excuse(name, line.id)
+    :excused_for_good => @business.excuse_for_good(name, line.id)
   }
 
   expect refusal(reply) == @model.decide(month, items_of(line), verdict)
 }
+
+fn Pair.excuse_part(edit self, month: Int, item: Item, ends: [Pick; 2]) {
+  line = @line_with(month, item)
+  (items, start) = (items_of(line), line.numbers?.first else panic("it's a gap"))
+  (one, other) = (ends[0] % items.size, ends[1] % items.size)
+  (first, last) = (min(one, other), max(one, other))
+  reply = @business.excuse_part(month_names[month], line.id, start + first, start + last)
+  expect refusal(reply) == @model.decide(month, items[first..last + 1], :excused)
+}
+
+fn Pair.undo(edit self, id: Int) { expect refusal(@business.undo(id)) == @model.undo(id) }
 
 fn Pair.line_with(self, month: Int, item: Item) -> LineView {
   @business.list(month_names[month]).lines.first_where(line => items_of(line).has(item))
@@ -172,11 +234,22 @@ fn as_filed(document: model.Document) -> Filed {
   Filed { id: document.id, late_for: document.late_for.map(month => "{month_names[month]}") }
 }
 
-fn Pair.compare_lists(self) {
-  for month in 1..=3 {
+// Returns the server's lists.
+fn Pair.compare_lists(self) -> List<RequestList> {
+  [1, 2, 3].map(month => {
     list = @business.list(month_names[month])
     expect rows_of(list.lines) == @model.rows(month)
     expect list.state.name == @model.state(month)
+    list
+  })
+}
+
+// Only a change of documents can open a line in a closed month. This doesn't ask the model, which
+// could share a mistake with the server.
+fn expect_nothing_reopened(at_last_document: [RequestList], now: [RequestList]) {
+  for at, list in now {
+    has_closed_since = list.state == :closed and at_last_document[at].state != :closed
+    expect not (has_closed_since and rows_of(list.lines).any(row => row.blocks()))
   }
 }
 
@@ -200,9 +273,12 @@ fn compare(actions: [Action]) {
     _ = pair.business.add_numbering(`KOR/{n}`)
     for supplier in usual_suppliers { pair.add_supplier(supplier) }
 
+    var at_last_document = pair.compare_lists()
     for action in actions {
       pair.act(action)
-      pair.compare_lists()
+      lists = pair.compare_lists()
+      if action.changes_documents() { at_last_document = lists }
+      expect_nothing_reopened(at_last_document, lists)
     }
 
     pair.compare_documents()
@@ -223,4 +299,15 @@ test "the server agrees with a plain model after a month has closed" (actions: A
     :close(2),
   ]
   compare(start + actions)
+}
+
+// A drawn list is often short, so these runs have a fixed length, and start with each kind of line.
+test "the server agrees with a plain model on a busy file" (actions: [Action; 20]) {
+  set_time_limit(5m)
+  start: List<Action> = [
+    :send_batch([:advance(:builder, 1, 1), :advance(:builder, 2, 0), :final(:builder, 1, 1)]),
+    :send_batch([:sale(:fv, 1, 1), :sale(:fv, 6, 3), :bill(1, 2, [1, 2])]),
+    :send_batch([:sale(:kor, 2, 2), :sale(:kor, 5, 2), :sale(:fv, 3, 2)]),
+  ]
+  compare(start + actions + [Action.undo_all])
 }

@@ -27,7 +27,7 @@ pub data Document { id: Int, paper: Paper, fills_gap: Bool, late_for: List<Int> 
 pub data Supplier { seller: Seller, first: Int, every_months: Int, is_required: Bool }
 
 pub type Item = bill(supplier_id: Int) | sale(Number) | advance(document_id: Int)
-pub type Verdict = matched(document_id: Int) | excused
+pub type Verdict = matched(document_id: Int) | rejected(document_id: Int) | excused | excused_for_good
 
 pub data Decision { id: Int, items: List<Item>, month: Int, verdict: Verdict }
 
@@ -49,6 +49,7 @@ pub data Model {
   documents: List<Document> = [],
   decisions: List<Decision> = [],
   closed: List<Int> = [],
+  final_decisions: Set<Int> = Set(),
   last_document_id: Int = 0,
   last_decision_id: Int = 0,
 }
@@ -92,6 +93,7 @@ fn Model.row(self, item: Item, candidates: [Document], excuse: Decision?) -> Row
   }
 
   proposals = candidates.map(document => document.id)
+    .filter(id => @decided(item, decision => decision.verdict == :rejected(id)) is none)
   unexcused: Status = if proposals.is_empty() { :missing } else { :proposed }
   status: Status = if excuse is none { unexcused } else { :excused }
   Row { item, status, proposals, decision_id: excuse?.id }
@@ -144,7 +146,9 @@ fn Model.advance_row(self, advance: Document, month: Int) -> Row? {
   finals = @documents.filter(each => {
     each.paper.seller == seller and each.paper.kind is :final(named) and named.has(number)
   })
-  excuse = @decided(item, decision => decision.verdict == :excused and decision.month == month)
+  for_good = @decided(item, decision => decision.verdict == :excused_for_good)
+  var excuse = @decided(item, decision => decision.verdict == :excused and decision.month == month)
+  if excuse is none and for_good is some(decision) and month <= decision.month { excuse = decision }
 
   for final in finals {
     matched = @match_of(item, final) else continue
@@ -152,7 +156,7 @@ fn Model.advance_row(self, advance: Document, month: Int) -> Row? {
     return if excuse is none { none } else { @row(item, [], excuse) }
   }
 
-  @row(item, finals, excuse)
+  if excuse is none and for_good is not none { none } else { @row(item, finals, excuse) }
 }
 
 // ## Changes
@@ -184,9 +188,11 @@ pub fn Model.submit(edit self, batch: [Paper]) -> List<(Text, Int)> {
 pub fn Model.decide(edit self, month: Int, take items: List<Item>, verdict: Verdict) -> Text? {
   row = @rows(month).first_where(row => row.item == items[0]) else panic("it's on the list")
   match verdict {
-    :matched(id) => if not row.proposals.has(id) { return "not_proposed" }
-    :excused => if not row.is_open() { return "not_open" }
+    :matched(id) | :rejected(id) => if not row.proposals.has(id) { return "not_proposed" }
+    :excused | :excused_for_good => if not row.is_open() { return "not_open" }
   }
+
+  if verdict is :rejected(_) and row.item is :sale(_) { return "own_number" }
 
   @last_decision_id += 1
   @decisions.push(Decision { id: @last_decision_id, items, month, verdict })
@@ -198,5 +204,27 @@ pub fn Model.close(edit self, month: Int) -> Text? {
   if @is_blocked(month) { return "blocked" }
 
   @closed.push(month)
+  @final_decisions.extend(@closed_on(month))
+  none
+}
+
+// A month closes on the decisions that its list shows, and on any other that it can't do without.
+// This finds those by trying to undo each, oldest first.
+fn Model.closed_on(self, month: Int) -> List<Int> {
+  shown = @rows(month).filter_map(row => row.decision_id)
+  var least = copy self
+  for decision in @decisions {
+    without = Model { ..least, decisions: least.decisions.filter(each => each != decision) }
+    if not shown.has(decision.id) and not without.is_blocked(month) { least = without }
+  }
+
+  least.decisions.map(decision => decision.id)
+}
+
+pub fn Model.undo(edit self, id: Int) -> Text? {
+  at = @decisions.find_where(decision => decision.id == id) else return "not_found"
+  if @final_decisions.has(id) { return "month_closed" }
+
+  _ = @decisions.remove(at)
   none
 }

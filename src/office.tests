@@ -142,6 +142,14 @@ pub fn Business.excuse(self, month: Str, line: Str, reason: Str = "Explained") -
   @bookkeeper.post("{@path}/months/{month}/excuses", body)
 }
 
+pub fn Business.excuse_part(self, month: Str, line: Str, first: Int, last: Int) -> Reply {
+  body = json.object()
+    .put("line", line)
+    .put("reason", "Canceled")
+    .object("numbers", json.object().put("first", first).put("last", last))
+  @bookkeeper.post("{@path}/months/{month}/excuses", body.finish())
+}
+
 pub fn Business.excuse_for_good(self, month: Str, line: Str) -> Reply {
   body = json.object().put("line", line).put("reason", "Order canceled").put("is_for_good", true)
   @bookkeeper.post("{@path}/months/{month}/excuses", body.finish())
