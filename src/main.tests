@@ -13,6 +13,7 @@ with keys.Keys, KeyChecks = office.secrets()
 // There are few of each, so that steps often meet. Month 0 is before the client's first.
 type Issued = Int where 0 <= it <= 3
 type Kept = Int where 1 <= it <= 3
+type Interval = Int where 1 <= it <= 3
 type SaleNumber = Int where 1 <= it <= 6
 type PurchaseNumber = Int where 1 <= it <= 2
 
@@ -31,6 +32,9 @@ fn picked<T: Copy>(choices: [T], pick: Pick) -> T? {
   if choices.is_empty() { none } else { choices[pick % choices.size] }
 }
 
+// Counts back from the latest id, so it may choose something that's been undone or withdrawn.
+fn picked_id(latest: Int, pick: Pick) -> Int { latest - pick % max(latest, 1) }
+
 type Action =
   | send(Sent)
   | send_batch([Sent; 3])
@@ -43,10 +47,14 @@ type Action =
   | excuse_for_good(Kept, Pick)
   | undo(Pick)
   | undo_all
+  | withdraw(Pick)
+  | review(Pick)
+  | add_supplier(is_builder: Bool, first: Issued, every_months: Interval, is_required: Bool)
+  | set_last_month(Pick, Issued?)
   | close(Kept)
   | settle_and_close(Kept)
 
-fn Action.changes_documents(self) -> Bool { self is :send(_) | :send_batch(_) }
+fn Action.changes_documents(self) -> Bool { self is :send(_) | :send_batch(_) | :withdraw(_) }
 
 type Actions = List<Action> where it.size <= 14
 
@@ -104,8 +112,22 @@ fn Pair.act(edit self, action: Action) {
       advances = @model.rows(month).filter(row => row.item is :advance(_))
       if picked(advances, pick) is some(row) { @decide(month, row.item, :excused_for_good) }
     }
-    :undo(pick) => @undo(@model.last_decision_id - pick % max(@model.last_decision_id, 1))
+    :undo(pick) => @undo(picked_id(@model.last_decision_id, pick))
     :undo_all => for decision in copy @model.decisions { @undo(decision.id) }
+    :withdraw(pick) => {
+      id = picked_id(@model.last_document_id, pick)
+      expect refusal(@business.withdraw(id)) == @model.withdraw(id)
+    }
+    :review(pick) => {
+      id = picked_id(@model.last_document_id, pick)
+      reply = partner().post("{@business.path}/documents/{id}/review", `{"note":"Corrected"}`)
+      expect refusal(reply) == @model.review(id)
+    }
+    :add_supplier(is_builder, first, every_months, is_required) => {
+      seller: Seller = if is_builder { :builder } else { :power }
+      @add_supplier(Supplier { seller, first, every_months, is_required })
+    }
+    :set_last_month(pick, last) => @set_last_month(picked_id(@model.suppliers.size, pick), last)
     :close(month) => expect refusal(@business.close(month_names[month])) == @model.close(month)
     :settle_and_close(month) => {
       for step in [Action.confirm_all(month), :excuse_all(month), :close(month)] { @act(step) }
@@ -198,8 +220,16 @@ fn Pair.add_supplier(edit self, supplier: Supplier) {
     .put("every_months", supplier.every_months)
     .put("is_required", supplier.is_required)
   reply = @business.bookkeeper.post("{@business.path}/suppliers", body.finish())
-  expect refusal(reply) is none
-  @model.suppliers.push(supplier)
+  expect refusal(reply) == @model.set_suppliers(@model.suppliers + [supplier])
+}
+
+fn Pair.set_last_month(edit self, id: Int, last: Issued?) {
+  var suppliers = @model.suppliers
+  suppliers[id - 1].last = last
+  month = if last is some(at) { json.quote(month_names[at]) } else { "null" }
+  reply =
+    @business.bookkeeper.patch("{@business.path}/suppliers/{id}", `{"last_month":` + month + "}")
+  expect refusal(reply) == @model.set_suppliers(suppliers)
 }
 
 // ## Comparing them
@@ -258,7 +288,8 @@ fn Pair.compare_documents(self) {
   expect filed == @model.documents.map(as_filed)
 
   late = json.decode<List<Late>>(partner().get("/late-documents").json_at("items"))
-  expect late.map(each => each.document) == filed.filter(each => not each.late_for.is_empty())
+  expect late.map(each => each.document)
+    == @model.documents.filter(each => each.awaits_review()).map(as_filed)
 }
 
 // The power company has a second meter, whose bill is optional and comes every other month.

@@ -22,9 +22,11 @@ pub data Paper {
 fn Paper.covers(self, month: Int) -> Bool { @covers_from <= month <= @covers_to }
 fn Paper.belongs_to(self, month: Int) -> Bool { @issued == month or @covers(month) }
 
-pub data Document { id: Int, paper: Paper, fills_gap: Bool, late_for: List<Int> }
+pub data Document { id: Int, paper: Paper, fills_gap: Bool, late_for: List<Int>, is_reviewed: Bool = false, is_reported: Bool = false }
 
-pub data Supplier { seller: Seller, first: Int, every_months: Int, is_required: Bool }
+pub fn Document.awaits_review(self) -> Bool { not @late_for.is_empty() and not @is_reviewed }
+
+pub data Supplier { seller: Seller, first: Int, last: Int? = none, every_months: Int, is_required: Bool }
 
 pub type Item = bill(supplier_id: Int) | sale(Number) | advance(document_id: Int)
 pub type Verdict = matched(document_id: Int) | rejected(document_id: Int) | excused | excused_for_good
@@ -100,7 +102,7 @@ fn Model.row(self, item: Item, candidates: [Document], excuse: Decision?) -> Row
 }
 
 fn Model.bill_row(self, id: Int, supplier: Supplier, month: Int) -> Row? {
-  if month < supplier.first { return none }
+  if month < supplier.first or month > (supplier.last else month) { return none }
   if (month - supplier.first) % supplier.every_months != 0 { return none }
 
   var bills = @documents.filter(each => each.paper.seller == supplier.seller and each.paper.covers(month))
@@ -205,6 +207,10 @@ pub fn Model.close(edit self, month: Int) -> Text? {
 
   @closed.push(month)
   @final_decisions.extend(@closed_on(month))
+  for edit document in @documents {
+    if document.paper.belongs_to(month) { document.is_reported = true }
+  }
+
   none
 }
 
@@ -226,5 +232,38 @@ pub fn Model.undo(edit self, id: Int) -> Text? {
   if @final_decisions.has(id) { return "month_closed" }
 
   _ = @decisions.remove(at)
+  none
+}
+
+pub fn Model.withdraw(edit self, id: Int) -> Text? {
+  at = @documents.find_where(document => document.id == id) else return "not_found"
+  if @documents[at].is_reported { return "month_closed" }
+  if @decisions.any(each => each.verdict == :matched(id) or each.items.has(:advance(id))) {
+    return "decided"
+  }
+
+  _ = @documents.remove(at)
+  @decisions = @decisions.filter(decision => not decision.items.any(item => @is_past_an_end(item)))
+  none
+}
+
+fn Model.is_past_an_end(self, item: Item) -> Bool {
+  item is :sale(number) and @on_file(:client, number) is none and @neighbors(number).size < 2
+}
+
+pub fn Model.review(edit self, id: Int) -> Text? {
+  edit document = @documents.first_where(each => each.id == id) else return "not_found"
+  if not document.awaits_review() { return "not_waiting" }
+
+  document.is_reviewed = true
+  document.is_reported = true
+  none
+}
+
+pub fn Model.set_suppliers(edit self, take suppliers: List<Supplier>) -> Text? {
+  changed = Model { ..self, suppliers }
+  if @closed.any(month => changed.rows(month) != @rows(month)) { return "month_closed" }
+
+  self = changed
   none
 }
