@@ -292,6 +292,25 @@ fn Pair.compare_documents(self) {
     == @model.documents.filter(each => each.awaits_review()).map(as_filed)
 }
 
+data MonthView is Json { month: Text, state: Text, blocker_count: Int, blockers: List<LineView> }
+data ClientView is Json { late_documents: Int, months: List<MonthView> }
+
+fn Pair.compare_overview(self) {
+  shown = json.decode<ClientView>(partner().get("/overview").json_at("items.0"))
+  expect shown.late_documents == @model.documents.count(document => document.awaits_review())
+
+  months = @model.months_needing_work()
+  expect shown.months.map(view => view.month) == months.map(month => "{month_names[month]}")
+  for at, view in shown.months {
+    expect view.state == @model.state(months[at])
+    blockers = @model.rows(months[at]).filter(row => row.blocks())
+    listed = rows_of(view.blockers)
+    expect view.blockers.size == min(view.blocker_count, 20)
+    expect listed
+      == if view.blocker_count > 20 { blockers.first_items(listed.size) } else { blockers[..] }
+  }
+}
+
 // The power company has a second meter, whose bill is optional and comes every other month.
 const usual_suppliers = [
   Supplier { seller: :power, first: 1, every_months: 1, is_required: true },
@@ -307,6 +326,7 @@ fn compare(actions: [Action]) {
     var at_last_document = pair.compare_lists()
     for action in actions {
       pair.act(action)
+      pair.compare_overview()
       lists = pair.compare_lists()
       if action.changes_documents() { at_last_document = lists }
       expect_nothing_reopened(at_last_document, lists)

@@ -80,6 +80,11 @@ pub fn Model.state(self, month: Int) -> Str {
   if @is_blocked(month) { "blocked" } else { "ready" }
 }
 
+pub fn Model.months_needing_work(self) -> List<Int> {
+  List.filled_by(current_month, at => first_month + at)
+    .filter(month => not @closed.has(month) or @is_blocked(month))
+}
+
 fn Model.decided(self, item: Item, is_wanted: fn(Decision) -> Bool) -> Decision? {
   @decisions.first_where(decision => decision.items.has(item) and is_wanted(decision))
 }
