@@ -204,5 +204,16 @@ pub Migrations is db.Schema {
               and closing.closed_at >= decision.decided_at)
         """,
     ),
+    // A gap's excuse is let off, since withdrawing the invoice at a series' end may undo it.
+    db.step(
+      "keep_final_decisions",
+      """
+        alter table decision add constraint final_decision_stands check (
+          not is_final or undone_at is null or (verdict = 'excused' and series is not null))
+        """,
+    ),
+    db_rules.on_update("closing_never_changes", "closing", "false"),
+    db_rules.on_delete("closing_never_ends", "closing", "false"),
+    db_rules.on_update("late_document_stays_late", "document", "new.late_for = old.late_for"),
   ]
 }

@@ -40,6 +40,24 @@ test "the database refuses a second copy of a document" {
   })
 }
 
+test "the database refuses to take back a closing, what it rests on, or a document's lateness" {
+  with_server(() => {
+    bakery = office.add_client("Bakery")
+    _ = bakery.add_supplier("Power")
+    for month in ["2026-12", "2027-01"] { _ = bakery.excuse(month, "supplier-1") }
+    _ = bakery.close("2026-12")
+    _ = bakery.submit([bill("1", "2026-12-05"), bill("2", "2027-01-05")])
+
+    // Each statement is fine on the second row or month, which the closing didn't touch.
+    for (id, month) in [(1, "2026-12"), (2, "2027-01")] {
+      expect is_refused("delete from closing where month = {month}") == (id == 1)
+      expect is_refused("update closing set month = '2026-11' where month = {month}") == (id == 1)
+      expect is_refused("update decision set undone_at = now() where id = {id}") == (id == 1)
+      expect is_refused("update document set late_for = default where id = {id}") == (id == 1)
+    }
+  })
+}
+
 // December was closed an hour ago. Each decision is about the advance that has its id.
 const closed_by_an_older_build: Sql = """
   insert into client (name, tax_id, first_month) values ('Bakery', 'DE123', '2026-11');
