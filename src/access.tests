@@ -3,6 +3,7 @@ import server/access_test { Customer }
 import server/request_search
 import server/scenarios
 import server/test_db
+import server/two_worlds
 import ./office { Paper, bill, partner, with_server }
 
 with scenarios
@@ -53,6 +54,30 @@ fn set_up(name: Str) -> Customer {
 test "each route keeps clients apart" {
   set_time_limit(10m)
   access_test.run(with_server, set_up, read_rows: test_db.rows)
+}
+
+// Ids come from counters that all clients share, so both worlds add as many rows.
+test "no reply to one client depends on what another's documents say" {
+  set_time_limit(5m)
+  two_worlds.run(with_server, worlds => {
+    (bakery, garage) = (office.add_seller("Bakery"), office.add_seller("Garage"))
+    _ = garage.add_supplier("Power")
+    garage.sell([(1, "2027-01-04"), (3, "2027-01-06")])
+    _ = garage.submit([bill("Z/1", "2027-01-05").as_advance()])
+
+    // These would settle each of the garage's lines, if they were its own.
+    alike: List<Paper> = [bill("E/1", "2027-01-05"), bill("K/1", "2027-01-07").settling(["Z/1"])]
+    sales = [bakery.invoice("FV/2", "2027-01-05"), bakery.invoice("FV/9", "2027-01-09")]
+    _ = worlds.secretly_either(
+      owner: bakery.owner,
+      outsiders: [garage.owner, scenarios.anonymous()],
+      () => bakery.submit(alike + sales),
+      () => bakery.submit(List.filled_by(4, at => bill("X/{at}", "2026-11-05"))),
+    )
+
+    _ = garage.submit(alike + [garage.invoice("FV/4", "2027-01-08")])
+    worlds.also_get(["{garage.path}/months/2027-01", "{bakery.path}/months/2027-01"])
+  })
 }
 
 // Each seed's search takes over half a minute.

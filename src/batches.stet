@@ -73,6 +73,15 @@ data Result is Json { outcome: Outcome, document_id: Int }
 data Receipt is Json { results: List<Result> }
 
 fn submit(viewer: Viewer, edit tx: Tx, batch: Batch) -> Receipt {
+  // Each document is saved as late for just those of its months that this client has closed.
+  claim before save(_, submitter, saved) {
+    any closings.closed_months(_, file) returned closed {
+      identical(file, submitter.file) and every document in saved {
+        document.late_for == late.months_affected(document.details, closed)
+      }
+    }
+  }
+
   (today, known_numberings) = (months.today(), numberings.load(edit tx, viewer.file))
   var documents = List<NewDocument>()
   for at, submitted in batch.documents {
@@ -96,7 +105,7 @@ fn submit(viewer: Viewer, edit tx: Tx, batch: Batch) -> Receipt {
   check_quota(edit tx, viewer.file, fresh)
   mark_gap_fillers(edit tx, viewer.file, edit fresh)
   mark_late(edit tx, viewer.file, edit fresh)
-  _ = tx.insert_all(viewer.documents_to_add(), fresh)
+  save(edit tx, viewer, fresh)
 
   filed = on_file(edit tx, viewer.file, documents)
   var results = List<Result>()
@@ -110,6 +119,10 @@ fn submit(viewer: Viewer, edit tx: Tx, batch: Batch) -> Receipt {
   }
 
   Receipt { results }
+}
+
+fn save(edit tx: Tx, viewer: Viewer, fresh: [NewDocument]) {
+  _ = tx.insert_all(viewer.documents_to_add(), fresh)
 }
 
 // `path` says where the document is in the request, for an error.
@@ -202,7 +215,9 @@ fn mark_gap_fillers(edit tx: Tx, file: File, edit fresh: List<NewDocument>) {
 
 fn mark_late(edit tx: Tx, file: File, edit fresh: List<NewDocument>) {
   closed = closings.closed_months(edit tx, file)
-  for edit document in fresh {
+  for at, edit document in fresh {
+    invariant every done in fresh[..at] { done.late_for == late.months_affected(done.details, closed) }
+
     document.late_for = late.months_affected(document.details, closed)
   }
 }

@@ -27,6 +27,10 @@ import ./withdrawals
 claim never uses access.OfficeStaff.closings except [closings.record_closing]
 claim never uses closings.record_closing except [closings.close]
 
+// Nor can a client write documents in any other way than by a batch.
+claim never uses access.Viewer.documents_to_add except [batches.save]
+claim never uses batches.save except [batches.submit]
+
 // A closing follows the lock on its client's file, in the same transaction.
 claim before closings.close(staff, _, _) inside db.change {
   any access.open_file(_, _) returned file { identical(file, staff.file) }
