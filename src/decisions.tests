@@ -93,6 +93,19 @@ test "a rejected document leaves its line missing, until the rejection is undone
   })
 }
 
+test "a final invoice that's rejected for one advance is still proposed for another" {
+  with_server(() => {
+    bakery = office.add_client("Bakery")
+    _ = bakery.submit([
+      bill("Z/1", "2026-11-05").as_advance(),
+      bill("Z/2", "2026-11-06").as_advance(),
+      bill("K/1", "2026-12-30").settling(["Z/1", "Z/2"]),
+    ])
+    expect bakery.reject("2026-12", "advance-1", 3).status() == 204
+    expect bakery.list("2026-12").lines.map(line => line.status) == [:missing, :proposed]
+  })
+}
+
 test "a sales invoice can't be rejected for its own number" {
   with_server(() => {
     bakery = office.add_seller("Bakery")

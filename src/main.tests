@@ -359,6 +359,7 @@ test "the server agrees with a plain model on a busy file" (actions: [Action; 20
     :send_batch([:advance(:builder, 1, 1), :advance(:builder, 2, 0), :final(:builder, 1, 1)]),
     :send_batch([:sale(:fv, 1, 1), :sale(:fv, 6, 3), :bill(1, 2, [1, 2])]),
     :send_batch([:sale(:kor, 2, 2), :sale(:kor, 5, 2), :sale(:fv, 3, 2)]),
+    :send(:final(:builder, 2, 2)),
   ]
   compare(start + actions + [Action.undo_all])
 }
