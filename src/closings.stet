@@ -51,6 +51,7 @@ fn close(staff: OfficeStaff, edit tx: Tx, month: Month) {
 
 fn record_closing(edit tx: Tx, staff: OfficeStaff, month: YearMonth, relied_on: [Int]) {
   claim if succeeds { OfficeStaff.make_final(ids: relied_on) called }
+  claim before OfficeStaff.make_final(_, ids) { ids == relied_on }
 
   tx.execute(staff.make_final(relied_on))
   tx.execute(
