@@ -15,6 +15,7 @@
 4. A month closes only when every required line is matched or excused, and only a bookkeeper can do either.
 5. A document that arrives for a month already reported is always shown to the partners.
 6. No client sees or changes another client's paperwork.
+7. A decision that a month closed on can't be undone. The one exception is a gap's excuse that a withdrawal leaves past its series' end, as below.
 
 ## Other rules
 - Days and months are Poland's. A month can close only once it has ended, and months may close in any order.
@@ -27,8 +28,9 @@
 - Any of a supplier's documents that covers the month is proposed as its bill. Only a proposed document can be confirmed, and an optional supplier's line blocks nothing.
 - A document that arrives for an excused line is proposed, and the line stays excused until it's confirmed.
 - A client sees the reasons that bookkeepers give for excusing its lines and withdrawing its documents.
-- A closed month stays closed. If later documents open a gap or bring an advance in it, that line is requested, and the overview shows the month again until it's settled.
-- Suppliers can't be changed in a way that adds or removes a line in a closed month, and a decision that a month closed on can't be undone.
+- A closed month stays closed. If a later document or a withdrawal opens a line in it, that line is requested, and the overview shows the month again until it's settled.
+- Suppliers can't be changed in a way that adds or removes a line in a closed month.
+- A month closes on the decisions that its list shows, and on each match or excuse for good that keeps an advance off that list. A decision that's made afterward can be undone, until another month closes on it.
 - A document can't be withdrawn if a month closed with it, if it was reviewed as late, or while it's matched or is an advance with a decision.
 - Withdrawing the invoice at a series' end undoes each excuse that then reaches past the end, even in a closed month.
 - A batch has up to 1,000 documents and 2 MB, and a request decides up to 500 proposals. A client has up to 100,000 documents, where each advance that a final invoice names counts as one more. Nothing is archived yet.

@@ -63,16 +63,33 @@ A document has `seller_tax_id` (the client's own for a sale), `number`, `issued_
 A line is `missing`, `proposed`, `matched` or `excused`. A month is `in_progress`, `blocked`, `ready` or `closed`.
 
 ## What's proved, and what's tested
+The numbers in brackets are those of the rules in NOTES.md.
+
 **Proved,** of a client's books as they've been loaded:
-- A number that's missing between two invoices of a series is an open line in at least one of the office's months, whatever the dates, unless it's excused. An invoice that fills a gap is an open line in its own month until it's confirmed or excused.
-- A supplier has a line in just the months when its bill is due. That line is matched just when a confirmed bill covers the month, so a bill for two months satisfies both.
+- [1] A number that's missing between two invoices of a series is an open line in at least one of the office's months, whatever the dates, unless it's excused. An invoice that fills a gap is an open line in its own month and its neighbors', until it's confirmed or excused.
+- [1] A series requests nothing else: no other number that's on file, none below its lowest invoice or above its highest, and none that's excused.
+- [3] A supplier has a line in just the months when its bill is due. That line is matched just when a confirmed bill covers the month, so a bill for two months satisfies both.
 - An advance is an open line in every month from its own, unless it has a confirmed final invoice or is excused for that month or for good.
-- The close route records a closing only for a month that's ready. A month is ready just when it's before the current one, isn't closed, and has every required line matched or excused. None of the above is then open in it.
-- A batch's document is picked as new just when its seller and number are neither among those found on file nor earlier in the batch.
-- The months that a document is late for are exactly those of the closed months that it was issued in or covers.
+- [4] A month is ready just when it's before the current one, isn't closed, and has every required line matched or excused. No required bill, number or final invoice is then owed in it, and it's blocked only if one is.
+- [7] If the decisions that a month closed on stay, nothing becomes owed in it, whichever others are made or undone. That supposes the same suppliers, sales invoices and advances.
 
-**Checked by the database on every write:** a client has one live document for each seller and number, only a bookkeeper's account makes a decision, and a bill is matched to at most one recurring supplier.
+**Proved,** of the routes, up to the SQL that they send:
+- [4] Only the close route gets the closings table to write to. It closes a month only if that's ready in the books that it loaded from the same client's file, after opening that file with a lock in the same transaction. The month has ended by a reading of the clock in that request. If a month is ready, the route does go on to record its closing.
+- [7] A closing asks for just the decisions that the month closes on to be made final. That it counts no more among them than it needs is only tested.
+- [2] A batch's document is picked as new just when its seller and its number's key are neither among those found on file nor earlier in the batch. Finding those on file, and saving just the new ones, is only tested.
+- [5] A batch marks each document that it saves as late for exactly those of the client's closed months that it was issued in or covers.
 
-**Only tested:** everything between those rules and the database or the wire. That includes loading the books, today's date, saving a batch, telling that two spellings are one number or tax id, placing an invoice in its series, noticing that it fills a gap, proposing matches, undoing and withdrawing, the overview and the late list, who may call what, and requests that race. The tests compare the server with a plain model, try each route as another client, race two real copies, and fill a client to its quota.
+**Checked by the database on every write:**
+- [2] A client has one live document for each seller and key, and a bill is matched to at most one recurring supplier.
+- [4] Only a bookkeeper's account makes a decision, and a closing is never changed or deleted.
+- [5] The months that a document is late for never change.
+- [7] A final decision isn't undone, unless it's a gap's excuse. For those, only the route refuses.
+
+**Only tested:** everything between those rules and the database or the wire.
+- Loading and saving, noticing that an invoice fills a gap, proposing and rejecting matches, excusing, undoing, withdrawing, changing suppliers, the late list and the overview. Drawn runs of all of those are compared with the plain model in src/model.tests.
+- [2] That spellings of one number or tax id have one key, that different ones have different keys, and placing an invoice in its series.
+- Turning the clock's time into Poland's date, and finding the client that a path names.
+- [6] Who may call what. Each route is tried as another client, and a client's replies are compared in two worlds that differ in what another's documents say. Ids come from shared counters, so a client can tell how many rows the rest of the office has added.
+- Requests that race, also between two real copies, and a client at its quota.
 
 The rules are in src/rules/, the tables in src/database.stet, and who may do what in src/access.stet.
