@@ -132,6 +132,7 @@ pub fn Series.lines(self, month: YearMonth, first_month: YearMonth) -> List<Line
 
   var found = List<Line>()
   for at, invoice in @invoices {
+    // No line so far asks for an excused number.
     invariant every number: Int {
       if @is_excused(number) {
         not any line in found { requests(line, @name, number) }
