@@ -216,7 +216,9 @@ fn mark_gap_fillers(edit tx: Tx, file: File, edit fresh: List<NewDocument>) {
 fn mark_late(edit tx: Tx, file: File, edit fresh: List<NewDocument>) {
   closed = closings.closed_months(edit tx, file)
   for at, edit document in fresh {
-    invariant every done in fresh[..at] { done.late_for == late.months_affected(done.details, closed) }
+    invariant every done in fresh[..at] {
+      done.late_for == late.months_affected(done.details, closed)
+    }
 
     document.late_for = late.months_affected(document.details, closed)
   }

@@ -22,14 +22,32 @@ pub data Paper {
 fn Paper.covers(self, month: Int) -> Bool { @covers_from <= month <= @covers_to }
 fn Paper.belongs_to(self, month: Int) -> Bool { @issued == month or @covers(month) }
 
-pub data Document { id: Int, paper: Paper, fills_gap: Bool, late_for: List<Int>, is_reviewed: Bool = false, is_reported: Bool = false }
+pub data Document {
+  id: Int,
+  paper: Paper,
+  fills_gap: Bool,
+  late_for: List<Int>,
+  is_reviewed: Bool = false,
+  is_reported: Bool = false,
+}
 
 pub fn Document.awaits_review(self) -> Bool { not @late_for.is_empty() and not @is_reviewed }
 
-pub data Supplier { seller: Seller, first: Int, last: Int? = none, every_months: Int, is_required: Bool }
+pub data Supplier {
+  seller: Seller,
+  first: Int,
+  last: Int? = none,
+  every_months: Int,
+  is_required: Bool,
+}
 
 pub type Item = bill(supplier_id: Int) | sale(Number) | advance(document_id: Int)
-pub type Verdict = matched(document_id: Int) | rejected(document_id: Int) | excused | excused_for_good
+
+pub type Verdict =
+  | matched(document_id: Int)
+  | rejected(document_id: Int)
+  | excused
+  | excused_for_good
 
 pub data Decision { id: Int, items: List<Item>, month: Int, verdict: Verdict }
 
@@ -81,7 +99,8 @@ pub fn Model.state(self, month: Int) -> Str {
 }
 
 pub fn Model.months_needing_work(self) -> List<Int> {
-  List.filled_by(current_month, at => first_month + at)
+  List
+    .filled_by(current_month, at => first_month + at)
     .filter(month => not @closed.has(month) or @is_blocked(month))
 }
 
@@ -99,7 +118,8 @@ fn Model.row(self, item: Item, candidates: [Document], excuse: Decision?) -> Row
     return Row { item, status: :matched, proposals: [], decision_id: decision.id }
   }
 
-  proposals = candidates.map(document => document.id)
+  proposals = candidates
+    .map(document => document.id)
     .filter(id => @decided(item, decision => decision.verdict == :rejected(id)) is none)
   unexcused: Status = if proposals.is_empty() { :missing } else { :proposed }
   status: Status = if excuse is none { unexcused } else { :excused }
@@ -110,7 +130,8 @@ fn Model.bill_row(self, id: Int, supplier: Supplier, month: Int) -> Row? {
   if month < supplier.first or month > (supplier.last else month) { return none }
   if (month - supplier.first) % supplier.every_months != 0 { return none }
 
-  var bills = @documents.filter(each => each.paper.seller == supplier.seller and each.paper.covers(month))
+  var bills =
+    @documents.filter(each => each.paper.seller == supplier.seller and each.paper.covers(month))
   for other in 1..=@suppliers.size {
     if other != id { bills.retain(bill => @match_of(:bill(other), bill) is none) }
   }
@@ -124,7 +145,8 @@ fn Model.on_file(self, seller: Seller, number: Number) -> Document? {
 }
 
 fn Model.positions(self, series: Series) -> List<Int> {
-  @documents.filter(each => each.paper.seller == :client and each.paper.number.series == series)
+  @documents
+    .filter(each => each.paper.seller == :client and each.paper.number.series == series)
     .map(each => each.paper.number.position)
 }
 
@@ -153,6 +175,7 @@ fn Model.advance_row(self, advance: Document, month: Int) -> Row? {
   finals = @documents.filter(each => {
     each.paper.seller == seller and each.paper.kind is :final(named) and named.has(number)
   })
+
   for_good = @decided(item, decision => decision.verdict == :excused_for_good)
   var excuse = @decided(item, decision => decision.verdict == :excused and decision.month == month)
   if excuse is none and for_good is some(decision) and month <= decision.month { excuse = decision }
