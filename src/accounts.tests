@@ -1,4 +1,5 @@
 import keys
+import tasks
 import server/scenarios { anonymous }
 import ./office { add_bookkeeper, partner, with_server }
 
@@ -25,5 +26,19 @@ test "a token ends when it's replaced or revoked" {
     expect first.get("/accounts").status() == 401 and second.get("/accounts").status() == 200
     expect partner().delete("/accounts/{id}/token").status() == 204
     expect second.get("/accounts").status() == 401
+  })
+}
+
+test "a request that's held open past its token's end can't get a new token" {
+  with_server(() => {
+    id = office.created(partner().post("/accounts", `{"name":"Piotr","role":"partner"}`))
+    (piotr, path) = (office.sign_in("Piotr", id), "/accounts/{id}/token")
+    statuses = tasks.map_index(2, i => {
+      if i == 0 { return piotr.with_slow_body(2s).post(path, `{ }`).status() }
+      scenarios.wait(1s)
+      partner().delete(path).status()
+    })
+
+    expect statuses == [401, 204]
   })
 }
