@@ -6,6 +6,11 @@ import ./office { add_bookkeeper, partner, with_server }
 with scenarios
 with Keys, keys.KeyChecks = office.secrets()
 
+fn add_partner(name: Str) -> scenarios.TestClient {
+  body = json.object().put("name", name).put("role", "partner").finish()
+  office.sign_in(name, office.created(partner().post("/accounts", body)))
+}
+
 test "only a partner manages accounts" {
   with_server(() => {
     basia = add_bookkeeper("Basia")
@@ -40,5 +45,44 @@ test "a request that's held open past its token's end can't get a new token" {
     })
 
     expect statuses == [401, 204]
+  })
+}
+
+test "a token that has been revoked or replaced changes no account, even in a request under way" {
+  (method, path, body) = each(
+    ("POST", "/accounts", `{"name":"Back door","role":"partner"}`),
+    ("POST", "/accounts/2/token", `{ }`),
+    ("POST", "/accounts/3/token", `{ }`),
+    ("DELETE", "/accounts/3/token", `{ }`),
+  )
+
+  // Piotr's account is 2. If another's token ends, his request goes through.
+  (ending, ended) = (each("DELETE", "POST"), each(2, 3))
+
+  with_server(() => {
+    piotr = add_partner("Piotr")
+    _ = add_bookkeeper("Basia")
+    statuses = tasks.map_index(2, i => {
+      if i == 0 {
+        return piotr.with_slow_body(2s).call(method, path, body).status()
+      }
+
+      scenarios.wait(1s)
+      partner().call(ending, "/accounts/{ended}/token", "").status()
+    })
+
+    success = if method == "POST" { 201 } else { 204 }
+    expect statuses[0] == if ended == 2 { 401 } else { success }
+  })
+}
+
+test "of two partners who revoke each other at once, just one succeeds" {
+  with_server(() => {
+    partners = [add_partner("Piotr"), add_partner("Anna")]
+    statuses = simulate(only: [], () => tasks.map_index(2, i => {
+      partners[i].with_slow_body(1s).call("DELETE", "/accounts/{3 - i}/token", `{ }`).status()
+    }))
+
+    expect statuses.sorted() == [204, 401]
   })
 }
