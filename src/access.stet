@@ -22,33 +22,57 @@ pub Role is Json
 pub Role is Row
 
 // The first migration adds this account, which is a partner's.
-const admin_id: Str = "1"
+const admin_id = 1
+
+// Whose token a request came with. The admin's has no hash.
+pub type Credential { account_id: Int, token_hash: [u8; 32]? }
+
+fn Credential.account(self) -> Text { "{@account_id}" }
 
 data TokenOwner is Row { id: Int, role: Role }
 
 // The admin's token is a setting. Every other is stored, as its hash.
-pub fn sign_in(request: http.SignInRequest, admin_token: keys.Key) -> auth.SignIn<Text> {
+pub fn sign_in(request: http.SignInRequest, admin_token: keys.Key) -> auth.SignIn<Credential> {
   proof = auth.verify_key("ADMIN_TOKEN", request.bearer(), admin_token) catch e {
     return auth.key_unavailable(e)
   }
 
   if proof is not none {
-    return auth.by_proof_lookup(proof, _ => :found(copy admin_id, Int(Role.partner)))
+    admin = Credential { account_id: admin_id, token_hash: none }
+    return auth.by_proof_lookup_with_id(
+      proof,
+      _ => :found(admin, Int(Role.partner)),
+      Credential.account,
+    )
   }
 
-  auth.by_hash(request.bearer(), hash => {
+  auth.by_hash_with_id(request.bearer(), hash => {
     owner = Accounts.whole().find_by_token<TokenOwner>("token_hash", hash) else return :unknown
-    :found("{owner.id}", Int(owner.role))
-  })
+    :found(Credential { account_id: owner.id, token_hash: hash }, Int(owner.role))
+  }, Credential.account)
 }
 
-pub check Partner { pub readonly staff: Staff<Text> }
+pub check Partner { pub readonly staff: Staff<Credential> }
 
-pub Partner is verbs.Caller<Text> {
+pub Partner is verbs.Caller<Credential> {
   checks = ["partner"]
   role = Int(Role.partner)
-  fn admit(take by: Staff<Text>, _given: (), edit _tx: verbs.NoDatabase) -> Partner {
+  fn admit(take by: Staff<Credential>, _given: (), edit tx: Tx) -> Partner {
+    hold_token(edit tx, by.id)
     Partner { staff: by }
+  }
+}
+
+type Office {}
+Office is auth.TenantKind { name = "office" }
+
+// A token may have ended since its request signed in, and a partner could then issue itself
+// another. So changes to accounts take turns, and each looks its token up again.
+fn hold_token(edit tx: Tx, credential: Credential) {
+  tx.lock(owned.any_tenant<Office>("accounts"))
+  hash = credential.token_hash else return
+  if tx.one<Int>("select id from {Accounts.rows()} where token_hash = {hash}") is none {
+    fail error.new(401, code: "token_ended")
   }
 }
 
@@ -64,7 +88,7 @@ fn file_of(take client: Client) -> File {
 }
 
 // Staff may read every client's file. These are in the order of their ids.
-pub fn files_after(staff: Staff<Text>, after: Int, limit: Int) -> List<File> {
+pub fn files_after(staff: Staff<Credential>, after: Int, limit: Int) -> List<File> {
   db.all<Client>("select * from {clients(staff)} where id > {after} order by id limit {limit}")
     .map(client => file_of(client))
 }
@@ -74,10 +98,10 @@ data InClient { client: Int }
 // Someone who may read the file of the client in the path: its own people, or the office's.
 pub check Viewer { pub readonly file: File, pub readonly account_id: Int }
 
-pub Viewer is verbs.Caller<Text> {
+pub Viewer is verbs.Caller<Credential> {
   checks = ["own client or staff"]
-  fn admit(take by: MaybeStaff<Text>, given: InClient, edit tx: Tx) -> Viewer {
-    account_id = account_id_of(by.caller.id)
+  fn admit(take by: MaybeStaff<Credential>, given: InClient, edit tx: Tx) -> Viewer {
+    account_id = by.caller.id.account_id
     if by.staff is none {
       own = tx.one<Int>("""
         select id from {Accounts.rows()} where id = {account_id} and client_id = {given.client}
@@ -92,26 +116,24 @@ pub Viewer is verbs.Caller<Text> {
 // A bookkeeper or a partner, at the file of the client in the path.
 pub check OfficeStaff { pub readonly file: File, pub readonly account_id: Int }
 
-pub OfficeStaff is verbs.Caller<Text> {
+pub OfficeStaff is verbs.Caller<Credential> {
   checks = ["staff"]
-  fn admit(take by: MaybeStaff<Text>, given: InClient, edit tx: Tx) -> OfficeStaff {
+  fn admit(take by: MaybeStaff<Credential>, given: InClient, edit tx: Tx) -> OfficeStaff {
     if by.staff is none { fail error.forbidden("only the office's staff may do that") }
-    OfficeStaff { file: open_file(edit tx, given.client), account_id: account_id_of(by.caller.id) }
+    OfficeStaff { file: open_file(edit tx, given.client), account_id: by.caller.id.account_id }
   }
 }
 
 // Only a bookkeeper says what a client's list requires. Not even a partner may.
 pub check Bookkeeper { pub readonly file: File, pub readonly account_id: Int }
 
-pub Bookkeeper is verbs.Caller<Text> {
+pub Bookkeeper is verbs.Caller<Credential> {
   checks = ["bookkeeper"]
-  fn admit(take by: SignedIn<Text>, given: InClient, edit tx: Tx) -> Bookkeeper {
+  fn admit(take by: SignedIn<Credential>, given: InClient, edit tx: Tx) -> Bookkeeper {
     if by.role != Int(Role.bookkeeper) { fail error.forbidden("only a bookkeeper may do that") }
-    Bookkeeper { file: open_file(edit tx, given.client), account_id: account_id_of(by.id) }
+    Bookkeeper { file: open_file(edit tx, given.client), account_id: by.id.account_id }
   }
 }
-
-fn account_id_of(caller: Str) -> Int { caller.to_int() else panic("sign_in gives a row's id") }
 
 // In a change, this locks the file until the commit, so that all of its writes take turns.
 fn open_file(edit tx: Tx, client_id: Int) -> File {
@@ -138,7 +160,7 @@ Clients is tables.Shared {
 
 pub Clients is auth.TenantKind { name = "client" }
 
-pub fn clients(_staff: Staff<Text>) -> sql.Writable<Clients, sql.Everyone> { Clients.rows() }
+pub fn clients(_staff: Staff<Credential>) -> sql.Writable<Clients, sql.Everyone> { Clients.rows() }
 
 pub type Documents {}
 
@@ -161,7 +183,7 @@ pub fn OfficeStaff.documents(self) -> sql.Writable<Documents> { Documents.writab
 
 pub fn Bookkeeper.documents(self) -> sql.Writable<Documents> { Documents.writable(@file.tenant) }
 
-pub fn all_documents(staff: Staff<Text>) -> sql.Rows<Documents> {
+pub fn all_documents(staff: Staff<Credential>) -> sql.Rows<Documents> {
   Documents.whole().for_staff(staff).read_only()
 }
 

@@ -7,7 +7,7 @@ import server/db { Tx }
 import server/http
 import server/row
 import server/verbs { Verbs }
-import ./access { File, Viewer }
+import ./access { Credential, File, Viewer }
 import ./api
 import ./closings
 import ./documents { Details, Kind, Money }
@@ -17,7 +17,7 @@ import ./numberings { Numbering }
 import ./numbers { Number }
 import ./tax_ids { TaxId }
 
-pub fn add_routes(edit router: http.Router<Text>) {
+pub fn add_routes(edit router: http.Router<Credential>) {
   router.with(http.Options { max_body: 2_000_000, cpu: 5s }, large => {
     large.change("POST /clients/:client/batches", submit)
   })

@@ -4,12 +4,12 @@ import json { Json }
 import server/db { Page, Tx }
 import server/http { Created, Staff }
 import server/verbs { Verbs }
-import ./access { Client, Viewer }
+import ./access { Client, Credential, Viewer }
 import ./api { Added, Name, Paging }
 import ./months { Month }
 import ./tax_ids { TaxId }
 
-pub fn add_routes(edit router: http.Router<Text>) {
+pub fn add_routes(edit router: http.Router<Credential>) {
   router.change("POST /clients", add_client)
   router.read("GET /clients", list_clients)
   router.query("GET /clients/:client", show_client)
@@ -17,7 +17,7 @@ pub fn add_routes(edit router: http.Router<Text>) {
 
 data NewClient is Json { name: Name, tax_id: TaxId, first_month: Month }
 
-fn add_client(staff: Staff<Text>, edit tx: Tx, new: NewClient) -> Created<Added> {
+fn add_client(staff: Staff<Credential>, edit tx: Tx, new: NewClient) -> Created<Added> {
   added = tx.execute_one<Added>("""
     insert into {access.clients(staff)} (name, tax_id, first_month)
     values ({new.name}, {new.tax_id}, {new.first_month})
@@ -26,7 +26,7 @@ fn add_client(staff: Staff<Text>, edit tx: Tx, new: NewClient) -> Created<Added>
   Created(added else fail error.conflict("a client has that tax id already", code: "tax_id_taken"))
 }
 
-fn list_clients(staff: Staff<Text>, paging: Paging) -> Page<Client> {
+fn list_clients(staff: Staff<Credential>, paging: Paging) -> Page<Client> {
   db.page<Client>(access.clients(staff), "id", paging.page())
 }
 

@@ -4,14 +4,14 @@ import time { YearMonth }
 import server/db { Tx }
 import server/http
 import server/verbs { Verbs }
-import ./access { File, OfficeStaff }
+import ./access { Credential, File, OfficeStaff }
 import ./api
 import ./lists
 import ./loading
 import ./months { Month }
 import ./rules/books { Books }
 
-pub fn add_routes(edit router: http.Router<Text>) {
+pub fn add_routes(edit router: http.Router<Credential>) {
   router.with(api.whole_file, group => {
     group.change("POST /clients/:client/months/:month/close", close)
   })

@@ -7,14 +7,14 @@ import server/db { Page, Tx }
 import server/http { Created }
 import server/row
 import server/verbs { Verbs }
-import ./access { Bookkeeper, OfficeStaff }
+import ./access { Bookkeeper, Credential, OfficeStaff }
 import ./api { Added, Paging, Reason }
 import ./lists
 import ./months { Month }
 import ./patterns { Position }
 import ./rules/lines { Decision, Need, Range }
 
-pub fn add_routes(edit router: http.Router<Text>) {
+pub fn add_routes(edit router: http.Router<Credential>) {
   router.with(api.whole_file, group => {
     group.change("POST /clients/:client/months/:month/matches", confirm)
     group.change("POST /clients/:client/months/:month/rejections", reject)

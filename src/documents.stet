@@ -5,12 +5,12 @@ import time { Date, YearMonth }
 import server/db { Page, Tx }
 import server/http
 import server/verbs { Verbs }
-import ./access { Viewer }
+import ./access { Credential, Viewer }
 import ./api { Paging }
 import ./months { Month }
 import ./tax_ids { TaxId }
 
-pub fn add_routes(edit router: http.Router<Text>) {
+pub fn add_routes(edit router: http.Router<Credential>) {
   router.query("GET /clients/:client/documents", list_documents)
 }
 

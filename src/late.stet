@@ -7,12 +7,12 @@ import time { YearMonth }
 import server/db { Page, Tx }
 import server/http { Staff }
 import server/verbs { Verbs }
-import ./access { OfficeStaff }
+import ./access { Credential, OfficeStaff }
 import ./api { Paging, Reason }
 import ./documents { Details, Document }
 import ./months { Month }
 
-pub fn add_routes(edit router: http.Router<Text>) {
+pub fn add_routes(edit router: http.Router<Credential>) {
   router.read("GET /late-documents", list_late)
   router.change("POST /clients/:client/documents/:id/review", review)
 }
@@ -40,7 +40,7 @@ data LateDocument is Json, Row {
 
 data Filter is http.Query { reviewed: Bool = false, client_id: Int? = none, month: Month? = none }
 
-fn list_late(staff: Staff<Text>, filter: Filter, paging: Paging) -> Page<LateDocument> {
+fn list_late(staff: Staff<Credential>, filter: Filter, paging: Paging) -> Page<LateDocument> {
   var rows: sql.Rows<LateDocument> = """
     select document.*, client.name as client_name
     from {access.all_documents(staff)} join {access.clients(staff)} on client.id = document.client_id

@@ -5,14 +5,14 @@ import time { YearMonth }
 import server/db { Tx }
 import server/http
 import server/verbs { Verbs }
-import ./access { File, Viewer }
+import ./access { Credential, File, Viewer }
 import ./api
 import ./loading
 import ./months { Month }
 import ./rules/books { Books, State }
 import ./rules/lines { Decision, Line, Range, Status }
 
-pub fn add_routes(edit router: http.Router<Text>) {
+pub fn add_routes(edit router: http.Router<Credential>) {
   router.with(api.whole_file, group => group.query("GET /clients/:client/months/:month", show_list))
 }
 

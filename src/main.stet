@@ -8,7 +8,7 @@ import system
 import server/config
 import server/db { Db, Tx }
 import server/http
-import ./access { Role }
+import ./access { Credential, Role }
 import ./accounts
 import ./batches
 import ./clients
@@ -36,7 +36,7 @@ claim before closings.close(staff, _, _) inside db.change {
   any access.open_file(_, _) returned file { identical(file, staff.file) }
 }
 
-fn add_routes(edit router: http.Router<Text>) {
+fn add_routes(edit router: http.Router<Credential>) {
   accounts.add_routes(edit router)
   clients.add_routes(edit router)
   batches.add_routes(edit router)

@@ -5,11 +5,11 @@ import sql { Row }
 import server/db { Tx }
 import server/http { Created }
 import server/verbs { Verbs }
-import ./access { Bookkeeper, File, Viewer }
+import ./access { Bookkeeper, Credential, File, Viewer }
 import ./api { Added }
 import ./patterns { Pattern, Place }
 
-pub fn add_routes(edit router: http.Router<Text>) {
+pub fn add_routes(edit router: http.Router<Credential>) {
   router.change("POST /clients/:client/numberings", add_numbering)
   router.query("GET /clients/:client/numberings", list_numberings)
   router.change("DELETE /clients/:client/numberings/:id", remove_numbering)

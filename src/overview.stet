@@ -7,14 +7,14 @@ import server/db { Tx }
 import server/http { Staff }
 import server/row
 import server/verbs { Verbs }
-import ./access { File }
+import ./access { Credential, File }
 import ./api
 import ./lists { LineView }
 import ./loading
 import ./months { Month }
 import ./rules/books { Books, Sheet, State }
 
-pub fn add_routes(edit router: http.Router<Text>) {
+pub fn add_routes(edit router: http.Router<Credential>) {
   router.with(api.whole_file, group => group.read("GET /overview", show_overview))
 }
 
@@ -37,7 +37,7 @@ data Overview is Json { items: List<ClientView>, next: Int? }
 type PageSize = Int where 1 <= it <= 50
 data Wanted is http.Query { month: Month? = none, after: Int = 0, limit: PageSize = 50 }
 
-fn show_overview(staff: Staff<Text>, wanted: Wanted) -> Overview {
+fn show_overview(staff: Staff<Credential>, wanted: Wanted) -> Overview {
   (current, started) = (months.current(), Clock.monotonic())
   var items = List<ClientView>()
   for file in access.files_after(staff, wanted.after, wanted.limit + 1) {

@@ -8,14 +8,14 @@ import server/db { Page, Tx }
 import server/http { Created }
 import server/row
 import server/verbs { Verbs }
-import ./access { Bookkeeper, File, Viewer }
+import ./access { Bookkeeper, Credential, File, Viewer }
 import ./api { Added, Name, Paging }
 import ./closings
 import ./months { Month }
 import ./rules/bills { Interval, Schedule }
 import ./tax_ids { TaxId }
 
-pub fn add_routes(edit router: http.Router<Text>) {
+pub fn add_routes(edit router: http.Router<Credential>) {
   router.change("POST /clients/:client/suppliers", add_supplier)
   router.query("GET /clients/:client/suppliers", list_suppliers)
   router.change("PATCH /clients/:client/suppliers/:id", set_last_month)

@@ -4,13 +4,13 @@ import json { Json }
 import server/db { Tx }
 import server/http
 import server/verbs { Verbs }
-import ./access { Bookkeeper, File }
+import ./access { Bookkeeper, Credential, File }
 import ./api { Reason }
 import ./closings
 import ./documents { Document }
 import ./late
 
-pub fn add_routes(edit router: http.Router<Text>) {
+pub fn add_routes(edit router: http.Router<Credential>) {
   router.change("POST /clients/:client/documents/:id/withdraw", withdraw)
 }
 
