@@ -86,3 +86,10 @@ test "of two partners who revoke each other at once, just one succeeds" {
     expect statuses.sorted() == [204, 401]
   })
 }
+
+test "the admin's token is a setting, which no request can revoke or replace" {
+  with_server(() => {
+    expect partner().delete("/accounts/1/token").status() == 409
+    expect partner().post("/accounts/1/token", "").status() == 409
+  })
+}
