@@ -87,6 +87,20 @@ test "of two partners who revoke each other at once, just one succeeds" {
   })
 }
 
+test "any account's token stops working just when ending it succeeds" {
+  (method, id) = (each("DELETE", "POST"), each(1..=4))
+  with_server(() => {
+    bakery = office.add_client("Bakery")
+    holders = [partner(), bakery.owner, bakery.bookkeeper, add_partner("Piotr")]
+    has_ended = holders[3].call(method, "/accounts/{id}/token", "").status() is 201 | 204
+    for at, holder in holders {
+      expect holder.get(bakery.path).status() == if has_ended and at + 1 == id { 401 } else { 200 }
+    }
+
+    expect has_ended or id == 1
+  })
+}
+
 test "the admin's token is a setting, which no request can revoke or replace" {
   with_server(() => {
     expect partner().delete("/accounts/1/token").status() == 409
