@@ -22,7 +22,7 @@ pub Role is Json
 pub Role is Row
 
 // The first migration adds this account, which is a partner's.
-const admin_id = 1
+pub const admin_id = 1
 
 // Whose token a request came with. The admin's has no hash.
 pub type Credential { account_id: Int, token_hash: [u8; 32]? }

@@ -1,4 +1,5 @@
 // Partners add accounts, and hand out their tokens.
+import error
 import json { Json }
 import sql { Row }
 import server/auth
@@ -43,6 +44,7 @@ fn list_accounts(partner: Partner, paging: Paging) -> Page<Account> {
 
 // The account's last token stops working.
 fn replace_token(partner: Partner, edit tx: Tx, id: Int) -> http.Response {
+  refuse_admin(id)
   token = auth.new_token()
   tx.must_change("update {partner.accounts()} set token_hash = {token.hash} where id = {id}")
   http.json_with_token(201, "token", token)
@@ -50,5 +52,12 @@ fn replace_token(partner: Partner, edit tx: Tx, id: Int) -> http.Response {
 
 // The account itself stays, since it's on record as having made its decisions.
 fn revoke_token(partner: Partner, edit tx: Tx, id: Int) {
+  refuse_admin(id)
   tx.must_change("update {partner.accounts()} set token_hash = null where id = {id}")
+}
+
+fn refuse_admin(id: Int) {
+  if id == access.admin_id {
+    fail error.conflict("change ADMIN_TOKEN and restart instead", code: "admin_token")
+  }
 }

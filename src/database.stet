@@ -215,5 +215,13 @@ pub Migrations is db.Schema {
     db_rules.on_update("closing_never_changes", "closing", "false"),
     db_rules.on_delete("closing_never_ends", "closing", "false"),
     db_rules.on_update("late_document_stays_late", "document", "new.late_for = old.late_for"),
+    db.step(
+      "admin_has_no_stored_token",
+      """
+        update account set token_hash = null where id = 1;
+        alter table account add constraint admin_has_no_stored_token
+          check (id <> 1 or token_hash is null)
+        """,
+    ),
   ]
 }

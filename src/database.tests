@@ -86,3 +86,15 @@ test "an upgrade keeps the decisions that months have already closed on, and no 
     expect final.filter_map(row => row[0]) == ["1", "2"]
   })
 }
+
+test "an upgrade ends a token that was stored for the admin, and no other" {
+  with_tokens: Sql = """
+    insert into account (name, role) values ('Piotr', 'partner');
+    update account set token_hash = sha256(name::bytea)
+    """
+  test_db.run(main.main, Migrations.steps[..20], inserts: [with_tokens], () => {
+    expect ["admin", "Piotr"].map(
+      token => office.with_token(token, token).get("/accounts").status()
+    ) == [401, 200]
+  })
+}
