@@ -21,6 +21,20 @@ test "a document counts once, in one batch or two, and however it's typed" {
   })
 }
 
+test "a tax id that's copied with its label is refused, wherever it's entered" {
+  with_server(() => {
+    bakery = office.add_client("Bakery")
+    power = bill("E/7", "2027-01-05")
+    reply = bakery.submit([power, Paper { ..power, seller_tax_id: "NIP 526-025-09-95" }])
+    expect reply.status() == 400 and reply.text_at("field") == "documents[1].seller_tax_id"
+
+    business = `{"name":"Power","tax_id":"NIP 526-025-09-95","first_month":"2026-11"}`
+    for path in ["/clients", "{bakery.path}/suppliers"] {
+      expect bakery.bookkeeper.post(path, business).text_at("field") == "tax_id"
+    }
+  })
+}
+
 test "a repeat with other details is a conflict, and changes nothing" {
   with_server(() => {
     bakery = office.add_client("Bakery")
