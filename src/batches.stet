@@ -128,6 +128,12 @@ fn save(edit tx: Tx, viewer: Viewer, fresh: [NewDocument]) {
 // `path` says where the document is in the request, for an error.
 fn checked(submitted: Submitted, path: Str, viewer: Viewer, today: Date) -> NewDocument {
   Submitted { seller_tax_id, number, kind, issued_on, gross, currency, .. } = submitted
+
+  // A client's own id can't be changed, so it's accepted even if it was stored with a label.
+  if seller_tax_id.has_label() and seller_tax_id != viewer.file.client.tax_id {
+    fail api.bad_field("{path}.seller_tax_id", "must have no label, such as NIP or VAT")
+  }
+
   if issued_on.year < 2000 or issued_on > today {
     fail api.bad_field("{path}.issued_on", "must be from the year 2000 up to today")
   }

@@ -7,7 +7,7 @@ import server/verbs { Verbs }
 import ./access { Client, Credential, Viewer }
 import ./api { Added, Name, Paging }
 import ./months { Month }
-import ./tax_ids { TaxId }
+import ./tax_ids { EnteredTaxId }
 
 pub fn add_routes(edit router: http.Router<Credential>) {
   router.change("POST /clients", add_client)
@@ -15,7 +15,7 @@ pub fn add_routes(edit router: http.Router<Credential>) {
   router.query("GET /clients/:client", show_client)
 }
 
-data NewClient is Json { name: Name, tax_id: TaxId, first_month: Month }
+data NewClient is Json { name: Name, tax_id: EnteredTaxId, first_month: Month }
 
 fn add_client(staff: Staff<Credential>, edit tx: Tx, new: NewClient) -> Created<Added> {
   added = tx.execute_one<Added>("""

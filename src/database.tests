@@ -98,3 +98,21 @@ test "an upgrade ends a token that was stored for the admin, and no other" {
     ) == [401, 200]
   })
 }
+
+test "a client whose tax id was stored with a label can still submit its sales" {
+  labeled: Sql =
+    "insert into client (name, tax_id, first_month) values ('Bakery', 'NIP1234563218', '2026-11')"
+  test_db.run(main.main, Migrations.steps, inserts: [labeled], () => {
+    basia = office.add_bookkeeper("Basia")
+    bakery = office.Business {
+      path: "/clients/1",
+      tax_id: "NIP 1234563218",
+      owner: basia,
+      bookkeeper: basia,
+    }
+
+    _ = bakery.add_numbering(`FV/{n}`)
+    bakery.sell([(1, "2027-01-04"), (3, "2027-01-05")])
+    expect bakery.lines("2027-01") == ["Sales invoice FV/2: missing"]
+  })
+}

@@ -13,7 +13,7 @@ import ./api { Added, Name, Paging }
 import ./closings
 import ./months { Month }
 import ./rules/bills { Interval, Schedule }
-import ./tax_ids { TaxId }
+import ./tax_ids { EnteredTaxId, TaxId }
 
 pub fn add_routes(edit router: http.Router<Credential>) {
   router.change("POST /clients/:client/suppliers", add_supplier)
@@ -23,7 +23,7 @@ pub fn add_routes(edit router: http.Router<Credential>) {
 
 data NewSupplier is Json {
   name: Name,
-  tax_id: TaxId,
+  tax_id: EnteredTaxId,
   first_month: Month,
   every_months: Interval = 1,
   is_required: Bool = true,

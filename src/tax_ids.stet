@@ -25,6 +25,20 @@ pub TaxId is FromText {
   }
 }
 
+// A label that's copied along with an id, as in NIP 5260250995, reads as a foreign country. Stored
+// ids may have one and still have to load, so it's only refused in requests.
+pub type EnteredTaxId = TaxId where not it.has_label(), "must have no label, such as NIP or VAT"
+
+const labels: [Str; 4] = ["NIP", "VAT", "TAX", "USTID"]
+
+pub fn TaxId.has_label(self) -> Bool {
+  letters = @code.bytes.find_where(byte => byte.is_digit()) else @code.size
+
+  // Some countries' own numbers are a letter and ten digits.
+  labels.any(label => @code.starts_with(label))
+    or (letters > 3 and is_valid_nip(@code.bytes[letters..]))
+}
+
 const nip_weights = [6, 5, 7, 2, 3, 4, 5, 6, 7]
 
 // The last of a NIP's ten digits checks the others, which catches a slip in typing it.

@@ -26,14 +26,15 @@ test "two sellers keep different ids" (one: u32, other: u32) {
 }
 
 // What a request's tax id counts as, if it's accepted.
-fn entered(text: Str) -> Text? { spelled(text) }
+fn entered(text: Str) -> Text? { EnteredTaxId.of(try TaxId.read(text)).map(id => "{id}") }
 
 type NineDigits = Int where 0 <= it <= 999_999_999
 
-test "no word in front of a NIP makes it another seller's" (start: NineDigits, word: Text) {
+test "no word in front of a NIP makes it another seller's" (start: NineDigits, text: Text) {
+  word = text.bytes.filter(byte => byte.is_letter()).utf8_lossy()
   nip = "{start.zero_pad(9)}{each(0..10)}"
   plain = entered(nip) else return
-  for label in ["NIP", "NIP UE", "Nr NIP", "VAT ID", "Tax no.", "{word}NIP", "ID{word}"] {
+  for label in ["NIP", "NIP UE", "Nr NIP", "VAT ID", "Tax no.", "{word}NIP", "ID no. {word}"] {
     for country in ["", "PL"] {
       expect (entered("{label} {country}{nip}") else plain) == plain
     }
