@@ -15,6 +15,10 @@ test "a number is refused if its key would leave out a numeral or a letter's mar
   expect Number.of(each("FV/٧", "FV/٨", "कि/1", "का/1", "二〇一", "FV/❶")) is none
 }
 
+test "a number is refused if a character that can't be seen would split it" {
+  expect Number.of(each("FV/1\u{ad}23", "F\u{200b}V/123")) is none
+}
+
 test "an accent that's on no letter, or that joins its letter, is accepted" {
   expect Number.of(each("FV´7", "FV\u{fe0f}/7", "ło\u{301}dź/7", "ＦＶ/７", "СЧ-7")) is not none
 }
