@@ -92,3 +92,22 @@ test "no script's letter or numeral drops out of an accepted number's key" {
     if Number.of("FV/{char}") is some(number) { expect key(number) != "FV" }
   }
 }
+
+test "no invisible character changes an accepted number's key" {
+  for code in 0..0xe1000 {
+    char = Char.of(u32(code)) else continue
+    is_control = (code < 32 or 127 <= code < 160) and not char.is_space()
+    if not is_control and not unicode.is_default_ignorable(char) { continue }
+
+    plain = "FV/123"
+    for at in 0..=plain.size {
+      pasted = Number.of("{plain[..at]}{char}{plain[at..]}") else continue
+      expect key(pasted) == plain
+    }
+  }
+}
+
+test "an invisible character that changes nothing is accepted" {
+  expect Number.of(each("\u{feff}FV/123", "FV/\u{200b}123", "\u{202a}FV/123\u{202c}", "FV/1\t23\n"))
+    is not none
+}
