@@ -4,7 +4,8 @@ import unicode
 pub type Number = Text
   where it.char_count() <= 100 and not groups(it).is_empty(),
     "must have a letter or a digit, and at most 100 characters",
-    fits_key(it), "must be written with letters and the digits 0 to 9, with no loose accents"
+    fits_key(it), "must be written with letters and the digits 0 to 9, with no loose accents",
+    looks_like_its_key(it), "must have no invisible characters"
 
 // Two numbers are the same if they have the same key.
 pub fn key(number: Str) -> Text { groups(number).join("/") }
@@ -37,6 +38,18 @@ fn fits_key(number: Str) -> Bool {
   }
 
   true
+}
+
+// A key takes a soft hyphen or the like for a separator, so a number that was pasted with one would
+// differ from the same number typed.
+fn looks_like_its_key(number: Str) -> Bool {
+  var visible = ""
+  for char in number.chars {
+    is_control = unicode.category(char) == :control and not char.is_space()
+    if not is_control and not unicode.is_default_ignorable(char) { visible.push_char(char) }
+  }
+
+  visible == number or key(visible) == key(number)
 }
 
 // Returns a number's runs of letters, in upper case, and of digits, without leading zeros.
