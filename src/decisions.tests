@@ -190,3 +190,20 @@ test "an excuse that's sent again under its idempotency key gets its first reply
     expect partner().get("{bakery.path}/decisions").int_at("items.size") == 1
   })
 }
+
+fn Business.decide_all(self, route: Str, proposals: [Proposal]) -> Int {
+  body = json.object().put("proposals", proposals).finish()
+  @bookkeeper.post("{@path}/months/2026-12/{route}", body).status()
+}
+
+test "one request can't give both meters' bills to one meter" {
+  with_server(() => {
+    bakery = bakery_with_power()
+    _ = bakery.add_supplier("Second meter")
+    _ = bakery.submit([bill("1", "2026-12-30"), bill("2", "2026-12-30")])
+
+    both = [1, 2].map(document_id => Proposal { line: "supplier-1", document_id })
+    expect bakery.decide_all("matches", both) == 409
+    expect bakery.lines("2026-12")[1] == "Bill from Second meter: proposed [1, 2]"
+  })
+}
