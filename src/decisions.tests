@@ -1,6 +1,7 @@
 import keys
 import tasks
 import server/scenarios
+import server/test_db
 import ./office { Business, bill, partner, with_server }
 
 with scenarios
@@ -205,5 +206,47 @@ test "one request can't give both meters' bills to one meter" {
     both = [1, 2].map(document_id => Proposal { line: "supplier-1", document_id })
     expect bakery.decide_all("matches", both) == 409
     expect bakery.lines("2026-12")[1] == "Bill from Second meter: proposed [1, 2]"
+  })
+}
+
+// Returns December's lines after these requests, or none if one was refused, and then undoes them.
+fn Business.try_out(self, route: Str, requests: [List<Proposal>]) -> List<Text>? {
+  statuses = requests.map(proposals => @decide_all(route, proposals))
+  expect statuses.all(status => status is 204 | 409)
+  after = @lines("2026-12")
+
+  for row in test_db.rows("select id from decision where undone_at is null") {
+    expect @undo(row[0]?.to_int() else panic("it's an id")).status() == 204
+  }
+
+  if statuses.has(409) { none } else { after }
+}
+
+test "any two proposals come to the same in one request as in two" {
+  set_time_limit(5m)
+  route = each("matches", "rejections")
+  with_server(() => {
+    bakery = office.add_seller("Bakery")
+    for name in ["Power", "Second meter"] { _ = bakery.add_supplier(name) }
+    for position in [1, 3, 2] { bakery.sell([(position, "2026-12-04")]) }
+    for number in ["1", "2"] {
+      _ = bakery.submit([
+        bill(number, "2026-12-30"),
+        bill("Z/{number}", "2026-11-05").as_advance(),
+        bill("K/{number}", "2027-01-05").settling(["Z/1", "Z/2"]),
+      ])
+    }
+
+    offered = bakery.list("2026-12").lines.flat_map(line => {
+      line.proposals.map(document_id => Proposal { line: line.id, document_id })
+    })
+
+    expect offered.size == 9
+
+    for at, one in offered {
+      for other in offered[at..] {
+        expect bakery.try_out(route, [[one, other]]) == bakery.try_out(route, [[one], [other]])
+      }
+    }
   })
 }
