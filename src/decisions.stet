@@ -72,20 +72,23 @@ fn reject(bookkeeper: Bookkeeper, edit tx: Tx, month: Month, chosen: Proposals) 
   decide(bookkeeper, edit tx, month, chosen, :rejected)
 }
 
-// Decides all of them or none. Unique indexes refuse two matches that clash with each other.
+// Decides all of them or none, as if one at a time. A unique index refuses one bill for two lines.
 fn decide(bookkeeper: Bookkeeper, edit tx: Tx, month: Month, chosen: Proposals, verdict: Verdict) {
   lines = lists.books_for(edit tx, bookkeeper.file, month).lines(month)
-  by_id = Map.of(lines, line => (line.need.id(), line))
+  var by_id = Map.of(lines, line => (line.need.id(), line))
 
   var decisions = List<NewDecision>()
   for at, proposal in chosen.proposals {
-    line = by_id.get(proposal.line) else fail not_proposed(at)
+    edit line = by_id.get(proposal.line) else fail not_proposed(at)
     if not line.proposals.has(proposal.document_id) { fail not_proposed(at) }
 
     // The right invoice could never take its place, since it would count as a repeat.
     if verdict == :rejected and line.need is :numbers(_, _) {
       fail error.conflict("withdraw the invoice if it's wrong", code: "own_number")
     }
+
+    // A match ends all of the line's proposals, and a rejection just its own.
+    line.proposals.retain(id => verdict == :rejected and id != proposal.document_id)
 
     decisions.push(NewDecision {
       subject: subject_of(line.need),
