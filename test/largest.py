@@ -109,12 +109,26 @@ def main():
     fill(staff, path, [paper(POWER, f"K/{n}", kind="final", settles=named) for n in range(BATCH)])
     blockers.append(0)
 
+    # Each bill is proposed for each of the seller's meters, which is too much for one request.
+    path = add_client(staff, "Meters")
+    for _ in range(1000):
+        call(staff, "POST", path + "/suppliers", supplier, 201)
+    for batch in range(10):
+        bills = [paper(POWER, f"{batch}/{n}") for n in range(BATCH)]
+        call(staff, "POST", path + "/batches", {"documents": bills})
+    blockers.append("too_large")
+
+    # That hides no other client from the partners.
+    add_client(staff, "Bakery")
+    blockers.append(0)
+
     clients, after = [], 0
     while after is not None:
         page = call(ADMIN, "GET", f"/overview?after={after}")
         clients += page["items"]
         after = page.get("next")
-    assert [client["months"][1]["blocker_count"] for client in clients] == blockers
+    shown = [client.get("problem") or client["months"][1]["blocker_count"] for client in clients]
+    assert shown == blockers, shown
 
     with open(f"/proc/{server.pid}/status") as status:
         print(next(line for line in status if line.startswith("VmHWM")), end="")
