@@ -1,5 +1,7 @@
 import keys
+import sim
 import server/scenarios
+import server/test_db
 import ./office { bill, partner, with_server }
 
 with scenarios
@@ -61,5 +63,37 @@ test "the overview comes in pages, and counts the blockers that it doesn't show"
     expect last.items.size == 1 and last.next is none
     november = last.items[0].months[0]
     expect november.blocker_count == 25 and november.blockers.size == 20
+  })
+}
+
+// Running out of memory or time stops the work as a panic does. test/largest.py has such a file.
+test "a file that can't be worked out hides no other client, wherever it is in a page" {
+  (broken, limit) = (each(1..=3), each(1, 2, 50))
+  with_server(() => {
+    for name in ["Bakery", "Garage", "Florist"] {
+      office.add_seller(name).sell([(1, "2026-11-04"), (3, "2026-11-05")])
+    }
+
+    sim.allow_panics(1)
+    with db.Pool = db.new_pool(), db.Db = test_db.of_scene() {
+      _ = db.execute("update document set position = 1 where client_id = {broken}")
+    }
+
+    var shown = List<Text>(), next: Int? = 0
+    while next is some(after) {
+      reply = partner().get("/overview?limit={limit}&after={after}")
+      expect reply.status() == 200
+      page = json.parse(reply.body)
+      for client in page.at("items").items() {
+        shown.push(
+          client.at("problem").opt_text() else client.at("months").item(0).at("state").text()
+        )
+      }
+
+      next = page.at("next").opt_int()
+    }
+
+    expect shown
+      == List<Text>.filled_by(3, at => if at + 1 == broken { "failed" } else { "blocked" })
   })
 }
