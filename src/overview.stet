@@ -3,7 +3,7 @@ import error
 import json { Json }
 import tasks
 import time { YearMonth }
-import server/db { Tx }
+import server/db
 import server/http { Staff }
 import server/row
 import server/verbs { Verbs }
@@ -21,6 +21,9 @@ pub fn add_routes(edit router: http.Router<Credential>) {
 // A page ends early after this long, so that a few huge files can't put it out of reach.
 const page_time = 2s
 
+// For one client's file. With page_time, it leaves the request time to answer.
+const file_limits = tasks.Limits { cpu: :total(20s), memory: 512 << 20 }
+
 // The month's own list has the rest.
 const blockers_shown = 20
 
@@ -31,7 +34,16 @@ data MonthView is Json {
   blockers: List<LineView>,
 }
 
-data ClientView is Json { client_id: Int, name: Text, late_documents: Int, months: List<MonthView> }
+type Problem = too_large | failed
+
+data ClientView is Json {
+  client_id: Int,
+  name: Text,
+  late_documents: Int,
+  months: List<MonthView> = [],
+  problem: Problem? = none,  // why its months couldn't be worked out
+}
+
 data Overview is Json { items: List<ClientView>, next: Int? }
 
 type PageSize = Int where 1 <= it <= 50
@@ -44,20 +56,36 @@ fn show_overview(staff: Staff<Credential>, wanted: Wanted) -> Overview {
     is_full = items.size == wanted.limit or Clock.monotonic() - started > page_time
     if is_full and items.last() is some(last) { return Overview { items, next: last.client_id } }
 
-    // Each client has a snapshot of its own, so no connection is held while its lists are made.
-    (books, late_documents) = db.snapshot(tx => {
-      (loading.load_books(edit tx, file), count_unreviewed(edit tx, file))
-    })
-
-    items.push(ClientView {
-      client_id: file.client.id,
-      name: file.client.name,
-      late_documents,
-      months: months_to_show(books, wanted.month, current),
-    })
+    items.push(client_view(file, wanted.month, current))
   }
 
   Overview { items, next: none }
+}
+
+// A file is worked out in isolation, so that whatever stops it leaves the other clients on show.
+fn client_view(file: File, only: YearMonth?, current: YearMonth) -> ClientView {
+  var view = ClientView {
+    client_id: file.client.id,
+    name: file.client.name,
+    late_documents: count_unreviewed(file),
+  }
+
+  view.months = tasks.isolated(limits: file_limits, () => {
+    // No connection is held while the lists are made.
+    books = db.snapshot(tx => loading.load_books(edit tx, file))
+    months_to_show(books, only, current)
+  }) catch tasks.StopReport(report) {
+    view.problem = match report.reason {
+      :memory | :cpu => :too_large
+      :panic => :failed
+      :canceled | :shutdown => fail error.unavailable("the overview was stopped")
+    }
+
+    Log.line("the overview left out the months of client {file.client.id}: {report}")
+    return view
+  }
+
+  view
 }
 
 // A closed month is left out, unless it's asked for, or later documents have opened a line in it.
@@ -89,8 +117,8 @@ fn view_of(books: Books, month: YearMonth, current: YearMonth) -> MonthView {
   view
 }
 
-fn count_unreviewed(edit tx: Tx, file: File) -> Int {
-  row.required(tx.one<Int>("""
+fn count_unreviewed(file: File) -> Int {
+  row.required(db.one<Int>("""
     select count(*) from {file.documents()} where cardinality(late_for) > 0 and reviewed_at is null
     """))
 }
