@@ -137,7 +137,9 @@ pub Bookkeeper is verbs.Caller<Credential> {
 
 // In a change, this locks the file until the commit, so that all of its writes take turns.
 fn open_file(edit tx: Tx, client_id: Int) -> File {
-  claim if succeeds { Tx.lock returned _ }
+  claim if succeeds {
+    any Tx.lock<Clients>(_, locked) returned _ { locked.id == "{result.client.id}" }
+  }
 
   file = file_of(error.found(tx.find<Client>(Clients.rows(), client_id)))
   tx.lock(file.tenant)

@@ -31,9 +31,26 @@ claim never uses closings.record_closing except [closings.close]
 claim never uses access.Viewer.documents_to_add except [batches.save]
 claim never uses batches.save except [batches.submit]
 
-// A closing follows the lock on its client's file, in the same transaction.
+// A closing follows the lock on its client's file, in the same transaction. So does each write that
+// could open a line or bring a document, which therefore comes wholly before it or wholly after.
 claim before closings.close(staff, _, _) inside db.change {
   any access.open_file(_, _) returned file { identical(file, staff.file) }
+}
+
+claim before batches.submit(viewer, _, _) inside db.change {
+  any access.open_file(_, _) returned file { identical(file, viewer.file) }
+}
+
+claim before access.Bookkeeper.decisions(bookkeeper) inside db.change {
+  any access.open_file(_, _) returned file { identical(file, bookkeeper.file) }
+}
+
+claim before access.Bookkeeper.documents(bookkeeper) inside db.change {
+  any access.open_file(_, _) returned file { identical(file, bookkeeper.file) }
+}
+
+claim before access.Bookkeeper.suppliers(bookkeeper) inside db.change {
+  any access.open_file(_, _) returned file { identical(file, bookkeeper.file) }
 }
 
 fn add_routes(edit router: http.Router<Credential>) {

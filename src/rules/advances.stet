@@ -30,6 +30,7 @@ pub spec fn Advance.is_outstanding(self, month: YearMonth) -> Bool {
 pub fn Advance.line(self, month: YearMonth) -> Line? {
   claim (result is some(line) and line.is_required and line.resolution is :open)
     == @is_outstanding(month)
+  claim if result is some(line) { line.need == :final_invoice(@document_id, @label) }
 
   if month < @month { return none }
   if @settlement is some(settled) and month <= settled.through {

@@ -48,7 +48,9 @@ pub spec fn Supplier.owes(self, month: YearMonth) -> Bool {
 // Returns none in a month when no bill is due.
 pub fn Supplier.line(self, month: YearMonth) -> Line? {
   claim (result is not none) == @schedule.is_due(month)
-  claim if result is some(line) { line.is_required == @is_required }
+  claim if result is some(line) {
+    line.need == :bill(@id, @name) and line.is_required == @is_required
+  }
 
   // A confirmed bill satisfies each month that it covers, and no other.
   claim if result is some(line) { (line.resolution is :matched(_)) == @is_matched(month) }

@@ -66,6 +66,9 @@ pub type State = in_progress | blocked | ready | closed
 pub data Sheet { state: State, lines: List<Line> }
 
 pub fn Books.sheet(self, month: YearMonth, current: YearMonth) -> Sheet {
+  claim result.lines == @lines(month)
+  claim (result.state == :closed) == @closed_months.has(month)
+  claim (result.state == :in_progress) == (month >= current and not @closed_months.has(month))
   claim (result.state == :ready)
     == (month < current and not @closed_months.has(month) and result.lines.all(line => {
       not line.is_required or line.resolution is :matched(_) | :excused(_)
