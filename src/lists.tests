@@ -64,6 +64,30 @@ test "numbering that starts again each month has no gap between the months" {
   })
 }
 
+// The next two are open questions in NOTES.md.
+test "an excuse keeps all of its numbers when invoices turn up among them" {
+  with_server(() => {
+    bakery = office.add_seller("Bakery")
+    bakery.sell([(89, "2027-01-05"), (9000, "2027-01-06")])
+    _ = bakery.excuse("2027-01", office.gap(90, 8999))
+    expect bakery.close("2027-01").status() == 204
+
+    bakery.sell([(91, "2027-02-01"), (93, "2027-02-02")])
+    expect bakery.lines("2027-02").has("Sales invoice FV/92: excused")
+    expect bakery.withdraw(2).status() == 409 and bakery.undo(1).status() == 409
+  })
+}
+
+test "numbers that fit different patterns have no gap between them" {
+  with_server(() => {
+    bakery = office.add_client("Bakery")
+    for pattern in [`FV/{MM}/{n}`, `FV/{n}/{YYYY}`] { _ = bakery.add_numbering(pattern) }
+    sales = [10, 14].map(position => bakery.invoice("FV/{position}/2027", "2027-01-05"))
+    expect bakery.submit(sales).status() == 200
+    expect bakery.lines("2027-01").is_empty()
+  })
+}
+
 fn statuses(business: Business, month: Str) -> List<Status> {
   business.list(month).lines.map(line => line.status)
 }

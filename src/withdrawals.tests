@@ -66,6 +66,20 @@ test "the excuse for a mistyped number's gap doesn't hide later gaps" {
   })
 }
 
+// This is an open question in NOTES.md.
+test "correcting a series' last invoice requests the gap below it again, even in a closed month" {
+  with_server(() => {
+    bakery = office.add_seller("Bakery")
+    bakery.sell([(87, "2027-01-04"), (89, "2027-02-01")])
+    _ = bakery.excuse("2027-01", office.gap(88, 88))
+    expect bakery.close("2027-01").status() == 204 and bakery.withdraw(2).status() == 204
+
+    bakery.sell([(89, "2027-02-02")])
+    expect bakery.lines("2027-01") == ["Sales invoice FV/88: missing"]
+    expect bakery.excuse("2027-01", office.gap(88, 88)).status() == 201
+  })
+}
+
 test "a wrong pattern can be removed once its invoices are withdrawn" {
   with_server(() => {
     bakery = office.add_seller("Bakery")
