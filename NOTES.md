@@ -1,31 +1,43 @@
 # Notes
 
 ## Open questions about the spec
+- **Does any client's count run on from month to month?** Taken as no: a pattern's `{MM}` or year starts a new series. So between FV/15/07/2026 and FV/18/08/2026 nothing is requested, and both months can close. If a client numbers that way, rule 1 fails for it at each month's end, and a numbering needs a setting for when its count restarts.
+- **Should an excuse end when invoices turn up among its numbers?** Taken as no. If 9000 is typed for 90, and its month closes with 90 to 8999 excused, every later gap in that run shows as excused, and nothing can undo that. Withdraw a mistyped invoice instead of excusing its gap. The alternative lets a client's batch open a line in a closed month that a bookkeeper had settled.
+- **May two of a client's patterns fit one number?** Taken as yes, and the older wins. With `FV/{MM}/{n}` and then `FV/{n}/{YYYY}`, FV/10/2027 and FV/14/2027 are in different series, and have no gap. Refusing the second pattern would leave no way past a wrong one that's in use.
+- **May a withdrawal open a line in a closed month?** Taken as yes, and the overview shows it. It can make a gap, and correcting a series' last invoice undoes the excuse just below it, which has to be given again. The alternative is to refuse such a withdrawal, and keep the mistake.
+- **What else belongs on the partners' late list?** It has live documents that were issued in or cover a closed month. It leaves out one that a bookkeeper withdrew unreviewed, an earlier month's advance that opens a line in a closed one, and a repeat with another amount, which only its sender hears of. Listing repeats would mean storing them.
 - **Is a closed month the same as a reported one?** Taken as yes: closing is final, and whatever arrives for the month afterward is a late document.
 - **Is anything missing before the lowest invoice number?** The spec says gaps *inside* the numbering, so only numbers between two known invoices are requested. A series whose first or last invoice was never sent shows no gap.
 - **Which month has a gap between a January and a February invoice?** Nobody can tell, so it blocks both.
 - **Does an advance block every month until its final invoice comes?** Taken as yes. A bookkeeper excuses it for one month, or for good.
 - **May a partner confirm or excuse?** Taken as no, since the spec names bookkeepers. A partner who keeps books has a second account.
 - **May a number be written in another script's numerals?** Taken as no. A document's identity ignores those, and marks such as Thai vowels, so FV/٧ and FV/٨ would count as one. Such a number is refused, and the client retypes it with 0 to 9 and plain letters. Accepting it would take a migration of the stored keys.
+- **Is 12 345 the same number as 12345?** Taken as no, since 1/23 and 12/3 have to differ. A document that's sent both ways counts twice.
+- **May a client see how busy the office is?** Taken as yes. Ids come from shared counters, so they show how many rows others have added. Hiding that would change every id.
+- **Could a client flood the service?** Taken as no, so only its documents have a quota, and its requests have no rate limit.
 
 ## Rules that must always hold
 1. Every gap inside my invoice numbering is requested until it's filled or explained.
 2. A document that I submit twice counts once.
 3. A bill that covers two months satisfies both.
 4. A month closes only when every required line is matched or excused, and only a bookkeeper can do either.
-5. A document that arrives for a month already reported is always shown to the partners.
+5. A document that arrives for a month already reported is always shown to the partners. Once it's withdrawn, it's only among its client's withdrawn documents.
 6. No client sees or changes another client's paperwork.
 7. A decision that a month closed on can't be undone. The one exception is a gap's excuse that a withdrawal leaves past its series' end, as below.
+8. Once a token has been revoked or replaced, it starts no request and changes no account. Any other request that's already under way may finish.
+9. No client's file keeps the partners from seeing the others.
 
 ## Other rules
 - Days and months are Poland's. A month can close only once it has ended, and months may close in any order.
-- A document is known by its seller and number. Case, separators and leading zeros don't count, so FV/007/2027 is fv 7-2027. If a supplier reuses its numbers each year, add the year when submitting.
+- A document is known by its seller and number. Case, the choice of separator and leading zeros don't count, so FV/007/2027 is fv 7-2027. A number is refused if an invisible character would make it another. If a supplier reuses its numbers each year, add the year when submitting.
 - A repeat whose details differ changes nothing. To correct a document, a bookkeeper withdraws it and it's submitted again.
-- One invalid document refuses its whole batch. An issue date is from the year 2000 up to today, and a NIP has to pass its checksum. A foreign tax id begins with its country's two letters.
+- One invalid document refuses its whole batch. An issue date is from the year 2000 up to today, and a NIP has to pass its checksum. A foreign tax id begins with its country's two letters, and isn't otherwise checked.
+- A tax id is refused if it begins with NIP, VAT, TAX or USt-Id, or is a NIP behind four or more letters. One that's stored with such a label stays a different seller, and only a client's own is still accepted.
 - A sales invoice has to fit one of the client's numberings, and the oldest that fits is used. A pattern can't have two numbers side by side, so 20270001 is numbered by plain `{n}`, and its jump at a new year is excused.
 - A run of missing numbers is one line, whose id changes when the run does. A gap from before the client's first month is on that first month's list.
 - A sales invoice needs confirming only if it fills a gap that an earlier batch left.
 - Any of a supplier's documents that covers the month is proposed as its bill. Only a proposed document can be confirmed, and an optional supplier's line blocks nothing.
+- A request's proposals are decided as if one at a time, so it can confirm only one for each line.
 - A document that arrives for an excused line is proposed, and the line stays excused until it's confirmed.
 - A client sees the reasons that bookkeepers give for excusing its lines and withdrawing its documents.
 - A closed month stays closed. If a later document or a withdrawal opens a line in it, that line is requested, and the overview shows the month again until it's settled.
@@ -35,3 +47,4 @@
 - Withdrawing the invoice at a series' end undoes each excuse that then reaches past the end, even in a closed month.
 - A batch has up to 1,000 documents and 2 MB, and a request decides up to 500 proposals. A client has up to 100,000 documents, where each advance that a final invoice names counts as one more. Nothing is archived yet.
 - The overview shows each month's first 20 blockers and their count. Its page has up to 50 clients, and fewer if they're very large.
+- A file that takes over 512 MB or 20 s of CPU to work out is `too_large` in the overview, and its own lists may fail too. That takes millions of proposals, as from 1,000 meters of one seller and 10,000 unconfirmed bills, or thousands of excuses among 100,000 gaps.

@@ -3,7 +3,7 @@
 An accounting office's HTTP service, on Postgres. It builds each client's monthly list of expected documents from recurring suppliers, gaps in sales invoice numbers and advances that lack a final invoice. Clients submit documents in batches, bookkeepers confirm the proposed matches or excuse lines, and partners see which months can close. NOTES.md has the open questions and the finer rules.
 
 ## Running it
-`stet build` writes the program to tmp/main. It needs Postgres 14 or later, and makes its own tables. ADMIN_TOKEN signs in the first partner.
+`stet build` writes the program to tmp/main. It needs Postgres 14 or later, and makes its own tables. ADMIN_TOKEN signs in the first partner, whose token only that setting can change.
 
     export ADMIN_TOKEN=$(openssl rand -hex 16)
     DATABASE_URL=postgres://app@localhost/paperwork tmp/main &
@@ -60,7 +60,7 @@ Staff are bookkeepers and partners, and `…` is `/clients/:client`. A `?` marks
 
 A document has `seller_tax_id` (the client's own for a sale), `number`, `issued_on` and `gross`. It may have `currency` (PLN), `covers_from` with `covers_to` (its month of issue), and a `kind` of invoice, advance or final. A final invoice lists its advances' numbers in `settles`. The reply says of each whether it was `added`, a `duplicate`, or a `conflict` with the details on file.
 
-A line is `missing`, `proposed`, `matched` or `excused`. A month is `in_progress`, `blocked`, `ready` or `closed`.
+A line is `missing`, `proposed`, `matched` or `excused`. A month is `in_progress`, `blocked`, `ready` or `closed`. If the overview can't work out a client's months, it shows none, and a `problem` of `too_large` or `failed`.
 
 ## What's proved, and what's tested
 The numbers in brackets are those of the rules in NOTES.md.
@@ -70,11 +70,13 @@ The numbers in brackets are those of the rules in NOTES.md.
 - [1] A series requests nothing else: no other number that's on file, none below its lowest invoice or above its highest, and none that's excused.
 - [3] A supplier has a line in just the months when its bill is due. That line is matched just when a confirmed bill covers the month, so a bill for two months satisfies both.
 - An advance is an open line in every month from its own, unless it has a confirmed final invoice or is excused for that month or for good.
+- A month's list has all of those lines and no others, even once it's closed.
 - [4] A month is ready just when it's before the current one, isn't closed, and has every required line matched or excused. No required bill, number or final invoice is then owed in it, and it's blocked only if one is.
 - [7] If the decisions that a month closed on stay, nothing becomes owed in it, whichever others are made or undone. That supposes the same suppliers, sales invoices and advances.
 
 **Proved,** of the routes, up to the SQL that they send:
 - [4] Only the close route gets the closings table to write to. It closes a month only if that's ready in the books that it loaded from the same client's file, after opening that file with a lock in the same transaction. The month has ended by a reading of the clock in that request. If a month is ready, the route does go on to record its closing.
+- [4, 5] A batch takes that same client's lock first, and so does a bookkeeper's change to its decisions, documents or suppliers.
 - [7] A closing asks for just the decisions that the month closes on to be made final. That it counts no more among them than it needs is only tested.
 - [2] A batch's document is picked as new just when its seller and its number's key are neither among those found on file nor earlier in the batch. Finding those on file, and saving just the new ones, is only tested.
 - [5] A batch marks each document that it saves as late for exactly those of the client's closed months that it was issued in or covers.
@@ -84,12 +86,15 @@ The numbers in brackets are those of the rules in NOTES.md.
 - [4] Only a bookkeeper's account makes a decision, and a closing is never changed or deleted.
 - [5] The months that a document is late for never change.
 - [7] A final decision isn't undone, unless it's a gap's excuse. For those, only the route refuses.
+- [8] The first partner has no stored token.
 
 **Only tested:** everything between those rules and the database or the wire.
 - Loading and saving, noticing that an invoice fills a gap, proposing and rejecting matches, excusing, undoing, withdrawing, changing suppliers, the late list and the overview. Drawn runs of all of those are compared with the plain model in src/model.tests.
 - [2] That spellings of one number or tax id have one key, that different ones have different keys, and placing an invoice in its series.
 - Turning the clock's time into Poland's date, and finding the client that a path names.
-- [6] Who may call what. Each route is tried as another client, and a client's replies are compared in two worlds that differ in what another's documents say. Ids come from shared counters, so a client can tell how many rows the rest of the office has added.
+- [6] Who may call what. Each route is tried as another client, and a client's replies are compared in two worlds that differ in what another's documents say.
+- [8] Ending a token, even while its request is under way.
+- [9] The overview beside a file that panics or runs out of memory. Its limit on CPU time has no test.
 - Requests that race, also between two real copies, and a client at its quota.
 
 The rules are in src/rules/, the tables in src/database.stet, and who may do what in src/access.stet.
