@@ -7,12 +7,14 @@ import subprocess
 import time
 import urllib.error
 import urllib.request
+from concurrent.futures import ThreadPoolExecutor
 
 URL = os.environ["URL"]
 ADMIN = "a-token-for-this-script-alone"
 QUOTA, BATCH = 100_000, 1000
 POWER = "5260250995"
 FIRST_MONTH, MONTH = "2016-01", "2016-02"  # so that the overview has over ten years of open months
+SUPPLIER = {"name": "Power", "tax_id": POWER, "first_month": FIRST_MONTH}
 
 
 def call(token, method, path, body=None, status=200):
@@ -79,48 +81,58 @@ def work_on(staff, path, line_count):
     return line_count - len(proposals) - 1
 
 
+def gaps(staff, path):
+    """Every other number is missing, and each gap could be from any of ten years' months."""
+    dates = [FIRST_MONTH + "-01", "2026-01-01"]
+    fill(staff, path, [paper("DEGaps", f"FV/{2 * n}", issued_on=dates[n % 2]) for n in range(QUOTA)])
+    return work_on(staff, path, QUOTA - 1)
+
+
+def fillers(staff, path):
+    """The two ends come first, so all that follow the first batch fill a gap."""
+    fill(staff, path, [paper("DEFillers", f"FV/{n}") for n in [QUOTA, *range(1, QUOTA)]])
+    return work_on(staff, path, QUOTA - BATCH)
+
+
+def advances(staff, path):
+    """Advances with the longest numbers, which are also all proposed as a supplier's bill."""
+    call(staff, "POST", path + "/suppliers", SUPPLIER, 201)
+    fill(staff, path, [paper(POWER, f"{n}".rjust(100, "Ż"), kind="advance") for n in range(QUOTA)])
+    return work_on(staff, path, QUOTA + 1)
+
+
+def finals(staff, path):
+    """One batch that's near the largest body, and uses the whole quota by the advances it names."""
+    named = [f"ZALICZKA/{n}/2016" for n in range(QUOTA // BATCH - 1)]
+    fill(staff, path, [paper(POWER, f"K/{n}", kind="final", settles=named) for n in range(BATCH)])
+    return 0
+
+
+def meters(staff, path):
+    """Each bill is proposed for each of the seller's meters, which is too much for one request."""
+    for _ in range(1000):
+        call(staff, "POST", path + "/suppliers", SUPPLIER, 201)
+    for batch in range(10):
+        bills = [paper(POWER, f"{batch}/{n}") for n in range(BATCH)]
+        call(staff, "POST", path + "/batches", {"documents": bills})
+    return "too_large"
+
+
+def bakery(staff, path):
+    """An empty file, which the one before it mustn't hide from the partners."""
+    return 0
+
+
 def main():
     wait_until_up()
     account = call(ADMIN, "POST", "/accounts", {"name": "Basia", "role": "bookkeeper"}, 201)
     staff = call(ADMIN, "POST", f"/accounts/{account['id']}/token", {}, 201)["token"]
-    blockers = []
 
-    # Every other number is missing, and each gap could be from any of ten years' months.
-    path = add_client(staff, "Gaps")
-    dates = [FIRST_MONTH + "-01", "2026-01-01"]
-    fill(staff, path, [paper("DEGaps", f"FV/{2 * n}", issued_on=dates[n % 2]) for n in range(QUOTA)])
-    blockers.append(work_on(staff, path, QUOTA - 1))
-
-    # The two ends come first, so all that follow the first batch fill a gap.
-    path = add_client(staff, "Fillers")
-    fill(staff, path, [paper("DEFillers", f"FV/{n}") for n in [QUOTA, *range(1, QUOTA)]])
-    blockers.append(work_on(staff, path, QUOTA - BATCH))
-
-    # Advances with the longest numbers, which are also all proposed as a supplier's bill.
-    path = add_client(staff, "Advances")
-    supplier = {"name": "Power", "tax_id": POWER, "first_month": FIRST_MONTH}
-    call(staff, "POST", path + "/suppliers", supplier, 201)
-    fill(staff, path, [paper(POWER, f"{n}".rjust(100, "Ż"), kind="advance") for n in range(QUOTA)])
-    blockers.append(work_on(staff, path, QUOTA + 1))
-
-    # One batch that's near the largest body, and uses the whole quota by the advances that it names.
-    path = add_client(staff, "Finals")
-    named = [f"ZALICZKA/{n}/2016" for n in range(QUOTA // BATCH - 1)]
-    fill(staff, path, [paper(POWER, f"K/{n}", kind="final", settles=named) for n in range(BATCH)])
-    blockers.append(0)
-
-    # Each bill is proposed for each of the seller's meters, which is too much for one request.
-    path = add_client(staff, "Meters")
-    for _ in range(1000):
-        call(staff, "POST", path + "/suppliers", supplier, 201)
-    for batch in range(10):
-        bills = [paper(POWER, f"{batch}/{n}") for n in range(BATCH)]
-        call(staff, "POST", path + "/batches", {"documents": bills})
-    blockers.append("too_large")
-
-    # That hides no other client from the partners.
-    add_client(staff, "Bakery")
-    blockers.append(0)
+    # Each fills a client of its name, and returns what the overview should say of MONTH.
+    shapes = [gaps, fillers, advances, finals, meters, bakery]
+    paths = [add_client(staff, shape.__name__) for shape in shapes]
+    with ThreadPoolExecutor(len(shapes)) as pool:
+        blockers = list(pool.map(lambda shape, path: shape(staff, path), shapes, paths))
 
     clients, after = [], 0
     while after is not None:
