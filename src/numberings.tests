@@ -1,6 +1,6 @@
 import keys
 import server/scenarios
-import ./office { partner, with_server }
+import ./office { dated, partner, with_server }
 
 with scenarios
 with keys.Keys, KeyChecks = office.secrets()
@@ -33,5 +33,26 @@ test "a bookkeeper adds a numbering, and can remove it until it's used" {
     expect bakery.bookkeeper.delete("{path}/{used}").status() == 409
     expect bakery.bookkeeper.delete("{path}/{unused}").status() == 204
     expect bakery.read("/numberings").body == `{"items":[{"id":1,"pattern":"{n}"}]}`
+  })
+}
+
+test "a count that runs on across months has its gaps requested" {
+  with_server(() => {
+    bakery = office.add_client("Bakery", first_month: "2026-07")
+    _ = bakery.add_numbering(dated, restarts: "yearly")
+    _ = bakery.sell_dated(["FV/15/07/2026", "FV/18/08/2026"])
+    for month in ["2026-07", "2026-08"] {
+      expect bakery.line_ids(month) == [`numbers-16-17-FV/{n}/{MM}/2026 missing`]
+    }
+
+    _ = bakery.sell_dated(["FV/16/07/2026"])
+    for month in ["2026-07", "2026-08"] {
+      expect bakery.line_ids(month)
+        == [`numbers-16-16-FV/{n}/{MM}/2026 proposed`, `numbers-17-17-FV/{n}/{MM}/2026 missing`]
+    }
+
+    refusal = bakery.sell_dated(["FV/15/08/2026"])
+    expect refusal.status() == 400 and refusal.text_at("field") == "documents[0].number"
+    expect bakery.sell_dated(["FV/15/07/2026"]).text_at("results.0.outcome") == "duplicate"
   })
 }

@@ -39,12 +39,12 @@ pub fn add_bookkeeper(name: Str) -> TestClient {
   sign_in(name, created(partner().post("/accounts", body)))
 }
 
-// A client whose books the office has kept since November 2026.
+// A client whose books the office keeps.
 pub data Business { path: Text, tax_id: Text, owner: TestClient, bookkeeper: TestClient }
 
-pub fn add_client(name: Str) -> Business {
+pub fn add_client(name: Str, first_month: Str = "2026-11") -> Business {
   tax_id = "DE{name}"
-  details = json.object().put("name", name).put("tax_id", tax_id).put("first_month", "2026-11")
+  details = json.object().put("name", name).put("tax_id", tax_id).put("first_month", first_month)
   id = created(partner().post("/clients", details.finish()))
   account = json.object().put("name", name).put("role", "client").put("client_id", id)
   Business {
@@ -90,8 +90,10 @@ pub fn Business.submit(self, papers: [Paper]) -> Reply {
   @owner.post("{@path}/batches", json.object().put("documents", papers).finish())
 }
 
-pub fn Business.add_numbering(self, pattern: Str) -> Int {
-  created(@bookkeeper.post("{@path}/numberings", json.object().put("pattern", pattern).finish()))
+data NewNumbering is Json { pattern: Text, restarts: Text? }
+
+pub fn Business.add_numbering(self, pattern: Str, restarts: Str? = none) -> Int {
+  created(@bookkeeper.post("{@path}/numberings", json.encode(NewNumbering { pattern, restarts })))
 }
 
 pub fn Business.invoice(self, number: Str, issued_on: Str) -> Paper {
@@ -118,6 +120,11 @@ pub fn Business.lines(self, month: Str) -> List<Text> {
     proposals = if line.proposals.is_empty() { "" } else { " {line.proposals}" }
     "{line.description}: {line.status}{proposals}"
   })
+}
+
+// Returns just the id and the status of each, as in "supplier-1 missing".
+pub fn Business.line_ids(self, month: Str) -> List<Text> {
+  @list(month).lines.map(line => "{line.id} {line.status}")
 }
 
 pub fn Business.confirm(self, month: Str, line: Str, document_id: Int) -> Reply {
@@ -166,6 +173,16 @@ pub fn add_seller(name: Str) -> Business {
 pub fn Business.sell(self, sales: [(Int, Str)]) {
   papers = sales.map(((position, issued_on)) => @invoice("FV/{position}", issued_on))
   expect @submit(papers).status() == 200
+}
+
+pub const dated: Str = `FV/{n}/{MM}/{YYYY}`
+
+// Submits a batch of numbers that fit `dated`, each issued in the month that it names.
+pub fn Business.sell_dated(self, numbers: [Str]) -> Reply {
+  @submit(numbers.map(number => {
+    parts = number.split('/').list()
+    @invoice(number, "{parts[3]}-{parts[2]}-15")
+  }))
 }
 
 pub fn gap(first: Int, last: Int) -> Text { "numbers-{first}-{last}-" + `FV/{n}` }
