@@ -4,7 +4,9 @@ import json { Json }
 import keys
 import server/scenarios { Reply }
 import ./lists { LineView, RequestList }
-import ./model { Item, Kind, Model, Number, Paper, Row, Seller, Series, Supplier, Verdict }
+import ./model {
+  Item, Kind, Model, Number, Paper, Restarts, Row, Seller, Series, Supplier, Verdict,
+}
 import ./office { Business, partner, with_server }
 
 with scenarios
@@ -19,8 +21,14 @@ type PurchaseNumber = Int where 1 <= it <= 2
 
 const month_names: [Str; 6] = ["2026-10", "2026-11", "2026-12", "2027-01", "2027-02", "2027-03"]
 
+type Prefix = fv | kor
+
+// Its number names a month, which needn't be the one that it was issued in.
+data DatedSale { position: SaleNumber, named: Issued, issued: Issued }
+
 type Sent =
-  | sale(Series, SaleNumber, Issued)
+  | sale(Prefix, SaleNumber, Issued)
+  | dated_sale(DatedSale)
   | bill(PurchaseNumber, issued: Issued, covers: [Issued; 2])
   | advance(Seller, PurchaseNumber, Issued)
   | final(Seller, PurchaseNumber, Issued)
@@ -62,7 +70,11 @@ fn fv(position: Int) -> Number { Number { series: :fv, position } }
 
 fn Sent.paper(self) -> Paper {
   match self {
-    :sale(series, position, issued) => paper(:client, Number { series, position }, :invoice, issued)
+    :sale(:fv, position, issued) => paper(:client, fv(position), :invoice, issued)
+    :sale(:kor, position, issued) =>
+      paper(:client, Number { series: :kor, position }, :invoice, issued)
+    :dated_sale(DatedSale { position, named, issued }) =>
+      paper(:client, Number { series: :of_month(named), position }, :invoice, issued)
     :bill(position, issued, [one, other]) => Paper {
       ..paper(:power, Number { series: :kor, position }, :invoice, issued),
       covers_from: min(one, other),
@@ -82,7 +94,7 @@ fn paper(seller: Seller, number: Number, take kind: Kind, issued: Int) -> Paper 
 
 // ## Acting on both
 
-data Pair { business: Business, model: Model = Model {} }
+data Pair { business: Business, model: Model }
 
 fn Pair.act(edit self, action: Action) {
   match action {
@@ -156,7 +168,14 @@ fn Pair.tax_id(self, seller: Seller) -> Text {
   }
 }
 
-fn spelled(number: Number) -> Text { "{number.series}/{number.position}" }
+fn spelled(number: Number) -> Text {
+  if number.series is :of_month(month) { return "MS/{month_names[month]}/{number.position}" }
+  "{number.series}/{number.position}"
+}
+
+fn word_for(restarts: Restarts) -> Text {
+  if restarts == :endless { "never" } else { restarts.name }
+}
 
 data Result is Json { outcome: Text, document_id: Int }
 
@@ -177,6 +196,11 @@ fn Pair.submit(edit self, batch: [Paper]) {
       :final(named) => dated.settling(named.map(spelled))
     }
   }))
+
+  if @model.first_invalid(batch) is some(at) {
+    expect reply.status() == 400 and reply.text_at("field") == "documents[{at}].number"
+    return
+  }
 
   results = json.decode<List<Result>>(reply.json_at("results"))
   expect results.map(each => (each.outcome, each.document_id)) == @model.submit(batch)
@@ -234,9 +258,22 @@ fn Pair.set_last_month(edit self, id: Int, last: Issued?) {
 
 // ## Comparing them
 
+fn series_named(name: Str) -> Series {
+  match name {
+    `FV/{n}` => :fv
+    `KOR/{n}` => :kor
+    `MS/{YYYY}-{MM}/{n}` => :of_all_time
+    `MS/2026-{MM}/{n}` => :of_year(2026)
+    `MS/2027-{MM}/{n}` => :of_year(2027)
+    else => :of_month(
+      month_names.find_where(month => name == "MS/{month}/" + `{n}`) else panic("no such series")
+    )
+  }
+}
+
 fn items_of(line: LineView) -> List<Item> {
   if line.numbers is some(run) {
-    series: Series = if line.id.contains("KOR") { :kor } else { :fv }
+    series = series_named(line.id.trim_prefix("numbers-{run.first}-{run.last}-"))
     return List.filled_by(run.last - run.first + 1, at => {
       Item.sale(Number { series, position: run.first + at })
     })
@@ -317,10 +354,11 @@ const usual_suppliers = [
   Supplier { seller: :power, first: 1, every_months: 2, is_required: false },
 ]
 
-fn compare(actions: [Action]) {
+fn compare(actions: [Action], restarts: Restarts = :monthly) {
   with_server(() => {
-    var pair = Pair { business: office.add_seller("Bakery") }
+    var pair = Pair { business: office.add_seller("Bakery"), model: Model { restarts } }
     _ = pair.business.add_numbering(`KOR/{n}`)
+    _ = pair.business.add_numbering(`MS/{YYYY}-{MM}/{n}`, restarts: word_for(restarts))
     for supplier in usual_suppliers { pair.add_supplier(supplier) }
 
     var at_last_document = pair.compare_lists()
@@ -362,4 +400,10 @@ test "the server agrees with a plain model on a busy file" (actions: [Action; 20
     :send(:final(:builder, 2, 2)),
   ]
   compare(start + actions + [Action.undo_all])
+}
+
+test "the server agrees with a plain model on dated numbers" (steps: [(DatedSale, Action); 8]) {
+  set_time_limit(5m)
+  actions = steps.flat_map(((sale, action)) => [Action.send(:dated_sale(sale)), action])
+  compare(actions, each(Restarts.all))
 }

@@ -1,12 +1,23 @@
 // A plain model of one client's file, which is written from SPEC.md and NOTES.md. It looks at one
 // number at a time, and shares no code with the server. main.tests compares the two.
 
-// Month 0 is before the client's first.
+// Month 0 is October 2026, which is before the client's first.
 pub const first_month = 1
 pub const current_month = 5
 
+fn year_of(month: Int) -> Int {
+  if month < 3 { 2026 } else { 2027 }
+}
+
 pub type Seller = client | power | builder
-pub type Series = fv | kor
+pub type Restarts = monthly | yearly | endless
+
+// A dated number is written with its month. It may count in that month, its year or all time.
+pub type Series = fv | kor | of_month(Int) | of_year(Int) | of_all_time
+
+const all_series: List<Series> = [Series.fv, :kor, :of_year(2026), :of_year(2027), :of_all_time]
+  + List.filled_by(current_month, month => Series.of_month(month))
+
 pub data Number { series: Series, position: Int }
 pub type Kind = invoice | advance | final(List<Number>)
 
@@ -65,6 +76,7 @@ pub fn Row.is_open(self) -> Bool { @status is :missing | :proposed }
 pub fn Row.blocks(self) -> Bool { @is_required and @is_open() }
 
 pub data Model {
+  restarts: Restarts,  // for the dated numbers
   suppliers: List<Supplier> = [],
   documents: List<Document> = [],
   decisions: List<Decision> = [],
@@ -79,7 +91,7 @@ pub data Model {
 pub fn Model.rows(self, month: Int) -> List<Row> {
   var rows = List<Row?>()
   for at, supplier in @suppliers { rows.push(@bill_row(at + 1, supplier, month)) }
-  for series in Series.all {
+  for series in all_series {
     for position in 0..=(@positions(series).max() else 0) {
       rows.push(@sale_row(Number { series, position }, month))
     }
@@ -144,21 +156,39 @@ fn Model.on_file(self, seller: Seller, number: Number) -> Document? {
   @documents.first_where(each => each.paper.seller == seller and each.paper.number == number)
 }
 
+// Returns the number that a sales invoice counts as.
+fn Model.count_of(self, paper: Paper) -> Number? {
+  if paper.seller != :client { return none }
+  :of_month(month) = paper.number.series else return paper.number
+  series: Series = match @restarts {
+    :monthly => :of_month(month)
+    :yearly => :of_year(year_of(month))
+    :endless => :of_all_time
+  }
+
+  Number { ..paper.number, series }
+}
+
+fn Model.sale(self, number: Number) -> Document? {
+  @documents.first_where(each => @count_of(each.paper) == number)
+}
+
 fn Model.positions(self, series: Series) -> List<Int> {
   @documents
-    .filter(each => each.paper.seller == :client and each.paper.number.series == series)
-    .map(each => each.paper.number.position)
+    .filter_map(each => @count_of(each.paper))
+    .filter(number => number.series == series)
+    .map(number => number.position)
 }
 
 // Returns the nearest sales invoice on each side of the number, where there is one.
 fn Model.neighbors(self, number: Number) -> List<Document> {
   below = @positions(number.series).filter(each => each < number.position).max()
   above = @positions(number.series).filter(each => each > number.position).min()
-  [below, above].filter_map(each => @on_file(:client, Number { ..number, position: try each }))
+  [below, above].filter_map(each => @sale(Number { ..number, position: try each }))
 }
 
 fn Model.sale_row(self, number: Number, month: Int) -> Row? {
-  own = [@on_file(:client, number)].filter_map(each => each)
+  own = [@sale(number)].filter_map(each => each)
   is_asked = if own is [invoice] { invoice.fills_gap } else { @neighbors(number).size == 2 }
   if not is_asked { return none }
 
@@ -192,6 +222,17 @@ fn Model.advance_row(self, advance: Document, month: Int) -> Row? {
 // ## Changes
 // One that can be refused returns the refusal's code, or none if it's done.
 
+// Returns the index of the first paper that has another number's count, which refuses its batch.
+pub fn Model.first_invalid(self, batch: [Paper]) -> Int? {
+  for at, paper in batch {
+    count = @count_of(paper) else continue
+    others = @documents.map(each => each.paper) + batch[..at]
+    if others.any(other => @count_of(other) == count and other.number != paper.number) { return at }
+  }
+
+  none
+}
+
 // Returns each paper's outcome, and the id of the document that it counts as.
 pub fn Model.submit(edit self, batch: [Paper]) -> List<(Text, Int)> {
   earlier = copy self
@@ -207,7 +248,7 @@ pub fn Model.submit(edit self, batch: [Paper]) -> List<(Text, Int)> {
     @documents.push(Document {
       id: @last_document_id,
       paper,
-      fills_gap: paper.seller == :client and earlier.neighbors(paper.number).size == 2,
+      fills_gap: @count_of(paper) is some(count) and earlier.neighbors(count).size == 2,
       late_for: @closed.filter(month => paper.belongs_to(month)).sorted(),
     })
   }
@@ -276,7 +317,7 @@ pub fn Model.withdraw(edit self, id: Int) -> Text? {
 }
 
 fn Model.is_past_an_end(self, item: Item) -> Bool {
-  item is :sale(number) and @on_file(:client, number) is none and @neighbors(number).size < 2
+  item is :sale(number) and @sale(number) is none and @neighbors(number).size < 2
 }
 
 pub fn Model.review(edit self, id: Int) -> Text? {
