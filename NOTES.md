@@ -1,7 +1,6 @@
 # Notes
 
 ## Open questions about the spec
-- **Does any client's count run on from month to month?** Taken as no: a pattern's `{MM}` or year starts a new series. So between FV/15/07/2026 and FV/18/08/2026 nothing is requested, and both months can close. If a client numbers that way, rule 1 fails for it at each month's end, and a numbering needs a setting for when its count restarts.
 - **Should an excuse end when invoices turn up among its numbers?** Taken as no. If 9000 is typed for 90, and its month closes with 90 to 8999 excused, every later gap in that run shows as excused, and nothing can undo that. Withdraw a mistyped invoice instead of excusing its gap. The alternative lets a client's batch open a line in a closed month that a bookkeeper had settled.
 - **May two of a client's patterns fit one number?** Taken as yes, and the older wins. With `FV/{MM}/{n}` and then `FV/{n}/{YYYY}`, FV/10/2027 and FV/14/2027 are in different series, and have no gap. Refusing the second pattern would leave no way past a wrong one that's in use.
 - **May a withdrawal open a line in a closed month?** Taken as yes, and the overview shows it. It can make a gap, and correcting a series' last invoice undoes the excuse just below it, which has to be given again. The alternative is to refuse such a withdrawal, and keep the mistake.
@@ -17,7 +16,7 @@
 - **Could a client flood the service?** Taken as no, so only its documents have a quota, and its requests have no rate limit.
 
 ## Rules that must always hold
-1. Every gap inside my invoice numbering is requested until it's filled or explained.
+1. Every number missing inside my numbering is requested until it's filled or explained, across months if my count runs on.
 2. A document that I submit twice counts once.
 3. A bill that covers two months satisfies both.
 4. A month closes only when every required line is matched or excused, and only a bookkeeper can do either.
@@ -34,6 +33,8 @@
 - One invalid document refuses its whole batch. An issue date is from the year 2000 up to today, and a NIP has to pass its checksum. A foreign tax id begins with its country's two letters, and isn't otherwise checked.
 - A tax id is refused if it begins with NIP, VAT, TAX or USt-Id, or is a NIP behind four or more letters. One that's stored with such a label stays a different seller, and only a client's own is still accepted.
 - A sales invoice has to fit one of the client's numberings, and the oldest that fits is used. A pattern can't have two numbers side by side, so 20270001 is numbered by plain `{n}`, and its jump at a new year is excused.
+- A series is named by its pattern, with just the date parts that restart its count filled in, as in `FV/{n}/{MM}/2026` for a yearly one.
+- A different number whose count is already in its series, on file or earlier in the batch, is an invalid document. Withdrawing an invoice frees its count.
 - A run of missing numbers is one line, whose id changes when the run does. A gap from before the client's first month is on that first month's list.
 - A sales invoice needs confirming only if it fills a gap that an earlier batch left.
 - Any of a supplier's documents that covers the month is proposed as its bill. Only a proposed document can be confirmed, and an optional supplier's line blocks nothing.

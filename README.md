@@ -43,7 +43,7 @@ Staff are bookkeepers and partners, and `…` is `/clients/:client`. A `?` marks
 | `GET …`, `…/suppliers`, `…/numberings` | client, staff | |
 | `POST …/suppliers` | bookkeeper | `name`, `tax_id`, `first_month`, `every_months?`, `is_required?` |
 | `PATCH …/suppliers/:id` | bookkeeper | `last_month`, or null |
-| `POST …/numberings`, `DELETE …/numberings/:id` | bookkeeper | `pattern`, with `{n}` and any of `{MM}`, `{YYYY}` and `{YY}` |
+| `POST …/numberings`, `DELETE …/numberings/:id` | bookkeeper | `pattern`, with `{n}` and any of `{MM}`, `{YYYY}` and `{YY}`, and `restarts?` |
 | `POST …/batches` | client, staff | `documents`, as below |
 | `GET …/documents` | client, staff | `issued_in?`, `id?` (repeatable), `withdrawn?` |
 | `POST …/documents/:id/withdraw` | bookkeeper | `reason` |
@@ -59,6 +59,8 @@ Staff are bookkeepers and partners, and `…` is `/clients/:client`. A `?` marks
 | `GET /healthz` | anyone | |
 
 A document has `seller_tax_id` (the client's own for a sale), `number`, `issued_on` and `gross`. It may have `currency` (PLN), `covers_from` with `covers_to` (its month of issue), and a `kind` of invoice, advance or final. A final invoice lists its advances' numbers in `settles`. The reply says of each whether it was `added`, a `duplicate`, or a `conflict` with the details on file.
+
+A numbering's count `restarts` `monthly`, which needs `{MM}`, `yearly`, which needs a year, or `never`. The default is the first of those that its pattern allows.
 
 A line is `missing`, `proposed`, `matched` or `excused`. A month is `in_progress`, `blocked`, `ready` or `closed`. If the overview can't work out a client's months, it shows none, and a `problem` of `too_large` or `failed`.
 
@@ -82,6 +84,7 @@ The numbers in brackets are those of the rules in NOTES.md.
 - [5] A batch marks each document that it saves as late for exactly those of the client's closed months that it was issued in or covers.
 
 **Checked by the database on every write:**
+- [1] A series has one live invoice for each count.
 - [2] A client has one live document for each seller and key, and a bill is matched to at most one recurring supplier.
 - [4] Only a bookkeeper's account makes a decision, and a closing is never changed or deleted.
 - [5] The months that a document is late for never change.

@@ -97,9 +97,18 @@ fn submit(viewer: Viewer, edit tx: Tx, batch: Batch) -> Receipt {
     Set.of(on_file(edit tx, viewer.file, documents).keys()),
   )
 
-  var fresh = List<NewDocument>()
+  var fresh = List<NewDocument>(), taken = counts_on_file(edit tx, viewer.file, documents)
   for at, document in documents {
-    if is_first[at] { fresh.push(document) }
+    if not is_first[at] { continue }
+    if document.count() is some(count) {
+      if taken.has(count) {
+        fail api.bad_field("documents[{at}].number", "has the count of another in its series")
+      }
+
+      taken.add(count)
+    }
+
+    fresh.push(document)
   }
 
   check_quota(edit tx, viewer.file, fresh)
@@ -198,6 +207,22 @@ fn on_file(edit tx: Tx, file: File, documents: [NewDocument]) -> Map<Identity, F
         where seller_tax_id = wanted.seller and number_key = wanted.key limit 1) filed
     """)
   Map.of(found, filed => (filed.identity, filed))
+}
+
+// Where a count runs on, FV/15/07/2026 and FV/15/08/2026 are two numbers with one of these.
+data Count is Row { series: Text, position: Int }
+
+fn NewDocument.count(self) -> Count? { Count { series: try @series, position: try @position } }
+
+fn counts_on_file(edit tx: Tx, file: File, documents: [NewDocument]) -> Set<Count> {
+  counts = documents.filter_map(document => document.count())
+  (names, positions) = (counts.map(count => count.series), counts.map(count => count.position))
+  Set.of(tx.all<Count>("""
+    select wanted.* from unnest({names}::text[], {positions}::bigint[]) as wanted (series, position),
+      lateral (
+        select 1 from {file.documents()}
+        where series = wanted.series and position = wanted.position limit 1) filed
+    """))
 }
 
 data Ends is Row { series: Text?, lowest: Int?, highest: Int? }

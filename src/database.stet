@@ -223,5 +223,25 @@ pub Migrations is db.Schema {
           check (id <> 1 or token_hash is null)
         """,
     ),
+    // An older build would put an invoice in a series of its own, where no gap is found.
+    db.step(
+      "restart_counts",
+      """
+        alter table numbering add restarts text;
+        update numbering set restarts = case
+          when pattern like '%\{MM}%' then 'monthly'
+          when pattern like '%\{YYYY}%' or pattern like '%\{YY}%' then 'yearly'
+          else 'never' end;
+        alter table numbering alter restarts set not null
+        """,
+    ).block_rollback(),
+    db.step(
+      "one_invoice_per_count",
+      """
+        create unique index one_invoice_per_count on document (client_id, series, position)
+          where withdrawn_at is null and series is not null;
+        drop index document_by_series
+        """,
+    ),
   ]
 }

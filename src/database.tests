@@ -40,6 +40,15 @@ test "the database refuses a second copy of a document" {
   })
 }
 
+test "the database refuses a second invoice with one count" {
+  with_server(() => {
+    office.add_seller("Bakery").sell([(1, "2027-01-05"), (2, "2027-01-05")])
+    for count in [1, 3] {
+      expect is_refused("update document set position = {count} where id = 2") == (count == 1)
+    }
+  })
+}
+
 test "the database refuses to take back a closing, what it rests on, or a document's lateness" {
   with_server(() => {
     bakery = office.add_client("Bakery")
@@ -96,6 +105,20 @@ test "an upgrade ends a token that was stored for the admin, and no other" {
     expect ["admin", "Piotr"].map(
       token => office.with_token(token, token).get("/accounts").status()
     ) == [401, 200]
+  })
+}
+
+test "an upgrade has each numbering restart as it did" {
+  numbered: Sql = """
+    insert into client (name, tax_id, first_month) values ('Bakery', 'DE123', '2026-11');
+    insert into numbering (client_id, pattern) values
+      (1, '\{n}/\{MM}/\{YYYY}'), (1, '\{n}/\{MM}'), (1, '\{n}/\{YYYY}'), (1, 'MM/\{n}/\{YY}'),
+      (1, 'YYYY/\{n}')
+    """
+  test_db.run(main.main, Migrations.steps[..21], inserts: [numbered], () => {
+    listed = office.partner().get("/clients/1/numberings")
+    expect List.filled_by(5, at => listed.text_at("items.{at}.restarts"))
+      == ["monthly", "monthly", "yearly", "yearly", "never"]
   })
 }
 

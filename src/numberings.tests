@@ -1,4 +1,5 @@
 import keys
+import tasks
 import server/scenarios
 import ./office { dated, partner, with_server }
 
@@ -32,7 +33,8 @@ test "a bookkeeper adds a numbering, and can remove it until it's used" {
     _ = bakery.submit([bakery.invoice("1", "2027-01-05")])
     expect bakery.bookkeeper.delete("{path}/{used}").status() == 409
     expect bakery.bookkeeper.delete("{path}/{unused}").status() == 204
-    expect bakery.read("/numberings").body == `{"items":[{"id":1,"pattern":"{n}"}]}`
+    expect bakery.read("/numberings").body
+      == `{"items":[{"id":1,"pattern":"{n}","restarts":"never"}]}`
   })
 }
 
@@ -54,5 +56,48 @@ test "a count that runs on across months has its gaps requested" {
     refusal = bakery.sell_dated(["FV/15/08/2026"])
     expect refusal.status() == 400 and refusal.text_at("field") == "documents[0].number"
     expect bakery.sell_dated(["FV/15/07/2026"]).text_at("results.0.outcome") == "duplicate"
+  })
+}
+
+test "a count can restart on any date part that its pattern has, and by default on the shortest" {
+  with_server(() => {
+    bakery = office.add_client("Bakery")
+    for at, (pattern, allowed) in [
+      (dated, [true, true, true]),
+      (`{n}/{MM}`, [true, false, true]),
+      (`KA/{n}/{YYYY}`, [false, true, true]),
+      (`KA/{n}/{YY}`, [false, true, true]),
+      (`{n}`, [false, false, true]),
+    ] {
+      for choice, restarts in Restarts.all {
+        body = json.object().put("pattern", "{restarts}/{pattern}").put("restarts", restarts)
+        reply = bakery.bookkeeper.post("{bakery.path}/numberings", body.finish())
+        expect reply.status() == if allowed[choice] { 201 } else { 400 }
+        expect allowed[choice] or reply.text_at("field") == "restarts"
+      }
+
+      _ = bakery.add_numbering(pattern)
+      listed = json.decode<Listed>(bakery.read("/numberings").body)
+      expect listed.items.last()?.restarts
+        == [Restarts.monthly, :monthly, :yearly, :yearly, :never][at]
+    }
+  })
+}
+
+test "of two numbers with one count, the second is refused, in one batch or in two at once" {
+  with_server(() => {
+    bakery = office.add_client("Bakery")
+    _ = bakery.add_numbering(dated, restarts: "never")
+    rivals: List<Str> = ["FV/7/12/2026", "FV/7/01/2027"]
+    expect bakery.sell_dated([rivals[0], rivals[0], rivals[1]]).text_at("field")
+      == "documents[2].number"
+    expect bakery.read("/documents").int_at("items.size") == 0
+
+    statuses = tasks.map_index(2, at => bakery.sell_dated([rivals[at]]).status())
+    expect statuses.sorted() == [200, 400]
+
+    // A withdrawal frees the count.
+    expect bakery.withdraw(1).status() == 204
+    expect bakery.sell_dated(["FV/7/02/2027"]).status() == 200
   })
 }

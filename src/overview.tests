@@ -76,7 +76,13 @@ test "a file that can't be worked out hides no other client, wherever it is in a
 
     sim.allow_panics(1)
     with db.Pool = db.new_pool(), db.Db = test_db.of_scene() {
-      _ = db.execute("update document set position = 1 where client_id = {broken}")
+      // No route lets an invoice be rejected for its own number.
+      _ = db.execute("""
+        insert into decision
+          (client_id, document_id, series, first_number, last_number, month, verdict, decided_by)
+        select client_id, id, series, position, position, '2026-11', 'rejected', 3
+        from document where client_id = {broken}
+        """)
     }
 
     var shown = List<Text>(), next: Int? = 0

@@ -1,11 +1,18 @@
 // The patterns of a client's sales invoice numbers, such as FV/{n}/{MM}/{YYYY}. A pattern says
-// which part of a number counts up. The other parts name the series that it counts in.
+// which part of a number counts up. The parts that restart the count name the series that it's in.
+import json { Json }
+import sql { Row }
 import ./numbers
 
 // Up to 15 digits, which every JSON reader keeps exact.
 pub type Position = Int where 0 <= it <= 999_999_999_999_999
 
-// A series is named by its pattern with the date filled in, as in FV/{n}/03/2027.
+pub type Restarts = monthly | yearly | never
+pub Restarts is Json
+pub Restarts is Row
+
+// A series is named by its pattern, with the date parts that restart its count filled in. So a
+// monthly one is like FV/{n}/03/2027, and a yearly one like FV/{n}/{MM}/2027.
 pub data Place { series: Text, position: Position }
 
 const counter: Str = `{n}`
@@ -15,6 +22,12 @@ table Field  | placeholder: Str | least: Int | most: Int           | digits: Int
   month      | `{MM}`           | 1          | 12                  | 2
   year       | `{YYYY}`         | 2000       | 2099                | 4
   short_year | `{YY}`           | 0          | 99                  | 2
+}
+
+table restarts_count(restarts: Restarts, field: Field) -> Bool {
+  :monthly            | :month               => true
+  :monthly or :yearly | :year or :short_year => true
+  _                   | _                    => false
 }
 
 // Each part stands for one of a number's groups.
@@ -38,7 +51,7 @@ pub Pattern is FromText {
     var sample: Text = text
     for field in Field.all { sample = sample.replace(field.placeholder, "{field.most}") }
 
-    if pattern.place_of(sample) is none { none } else { pattern }
+    if pattern.place_of(sample, :never) is none { none } else { pattern }
   }
 }
 
@@ -56,8 +69,23 @@ fn parts_of(text: Str) -> List<Part>? {
   }
 }
 
+fn Pattern.has(self, field: Field) -> Bool { @parts.has(:field(field)) }
+
+// A count can only restart on a date part that its numbers show.
+pub fn Pattern.allows(self, restarts: Restarts) -> Bool {
+  match restarts {
+    :monthly => @has(:month)
+    :yearly => @has(:year) or @has(:short_year)
+    :never => true
+  }
+}
+
+pub fn Pattern.default_restarts(self) -> Restarts {
+  if @allows(:monthly) { :monthly } else if @allows(:yearly) { :yearly } else { :never }
+}
+
 // Returns none if the number doesn't fit the pattern.
-pub fn Pattern.place_of(self, number: Str) -> Place? {
+pub fn Pattern.place_of(self, number: Str, restarts: Restarts) -> Place? {
   groups = numbers.groups(number)
   if groups.size != @parts.size { return none }
 
@@ -70,7 +98,7 @@ pub fn Pattern.place_of(self, number: Str) -> Place? {
         if not field.least <= value <= field.most { return none }
         if field == :position {
           position = Position.of(value)
-        } else {
+        } else if restarts_count(restarts, field) {
           series = series.replace(field.placeholder, value.zero_pad(field.digits))
         }
       }

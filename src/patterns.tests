@@ -1,5 +1,6 @@
-fn place(pattern: Str, number: Str) -> Place? {
-  (Pattern.read(pattern) else panic("that's a pattern")).place_of(number)
+fn place(pattern: Str, number: Str, restarts: Restarts? = none) -> Place? {
+  read = Pattern.read(pattern) else panic("that's a pattern")
+  read.place_of(number, restarts else read.default_restarts())
 }
 
 const monthly: Str = `FV/{n}/{MM}/{YYYY}`
@@ -9,6 +10,12 @@ test "a number has one place, however it's typed" {
     == Place { series: `FV/{n}/03/2027`, position: 12 }
   expect place(`{YY}-A{n}`, "07/a/5") == Place { series: `07-A{n}`, position: 5 }
   expect place(`{n}`, "20270001") == Place { series: `{n}`, position: 20270001 }
+}
+
+test "a series' name has just the date parts that restart its count" {
+  expect Restarts.all.filter_map(restarts => place(monthly, "FV/12/03/2027", restarts)?.series)
+    == [`FV/{n}/03/2027`, `FV/{n}/{MM}/2027`, `FV/{n}/{MM}/{YYYY}`]
+  expect place(`{n}/{MM}/{YY}`, "12/3/27", :yearly)?.series == `{n}/{MM}/27`
 }
 
 test "a number of another shape has no place" {
@@ -27,14 +34,14 @@ test "a pattern that no number could fit is refused" {
 
 test "a place's number has that place" (position: Position, prefix: Text) {
   pattern = Pattern.read(prefix + `/{n}/{YYYY}`) else return
-  found = pattern.place_of("{prefix}/{position}/2027") else return
+  found = pattern.place_of("{prefix}/{position}/2027", :yearly) else return
   expect found.position == position
-  expect pattern.place_of(number_at(found.series, position)) == found
+  expect pattern.place_of(number_at(found.series, position), :yearly) == found
 }
 
 type Small = Int where 0 <= it <= 13
 
-// If two keys had one place, a series would have two invoices at one position.
+// If two keys had one place, the second would be refused, though each date part restarts the count.
 test "two numbers have one place just when they have one key" (one: [Small; 3], other: [Small; 3]) {
   patterns = [`{n}/{MM}/{YY}`, `{MM}/{n}/{YY}`, `{n}/01/{YY}`, `{n}/{YY}/{MM}`]
   (pattern, other_pattern) = (patterns[each(0..4)], patterns[each(0..4)])
