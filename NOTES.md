@@ -35,13 +35,14 @@
 - A sales invoice has to fit one of the client's numberings, and the oldest that fits is used. A pattern can't have two numbers side by side, so 20270001 is numbered by plain `{n}`, and its jump at a new year is excused.
 - A series is named by its pattern, with just the date parts that restart its count filled in, as in `FV/{n}/{MM}/2026` for a yearly one.
 - A different number whose count is already in its series, on file or earlier in the batch, is an invalid document. Withdrawing an invoice frees its count.
+- A change of `restarts` regroups the numbering's invoices, even in closed months. It gets 409 while a decision on its numbers stands, or if two invoices would share a count. Setting the value that it has is no change. The invoices that needed confirming still do, and no others.
 - A run of missing numbers is one line, whose id changes when the run does. A gap from before the client's first month is on that first month's list.
 - A sales invoice needs confirming only if it fills a gap that an earlier batch left.
 - Any of a supplier's documents that covers the month is proposed as its bill. Only a proposed document can be confirmed, and an optional supplier's line blocks nothing.
 - A request's proposals are decided as if one at a time, so it can confirm only one for each line.
 - A document that arrives for an excused line is proposed, and the line stays excused until it's confirmed.
 - A client sees the reasons that bookkeepers give for excusing its lines and withdrawing its documents.
-- A closed month stays closed. If a later document or a withdrawal opens a line in it, that line is requested, and the overview shows the month again until it's settled.
+- A closed month stays closed. If a later document, a withdrawal or a change of `restarts` opens a line in it, that line is requested, and the overview shows the month again until it's settled.
 - Suppliers can't be changed in a way that adds or removes a line in a closed month.
 - A month closes on the decisions that its list shows, and on each match or excuse for good that keeps an advance off that list. A decision that's made afterward can be undone, until another month closes on it.
 - A document can't be withdrawn if a month closed with it, if it was reviewed as late, or while it's matched or is an advance with a decision.

@@ -44,6 +44,7 @@ Staff are bookkeepers and partners, and `…` is `/clients/:client`. A `?` marks
 | `POST …/suppliers` | bookkeeper | `name`, `tax_id`, `first_month`, `every_months?`, `is_required?` |
 | `PATCH …/suppliers/:id` | bookkeeper | `last_month`, or null |
 | `POST …/numberings`, `DELETE …/numberings/:id` | bookkeeper | `pattern`, with `{n}` and any of `{MM}`, `{YYYY}` and `{YY}`, and `restarts?` |
+| `PATCH …/numberings/:id` | bookkeeper | `restarts` |
 | `POST …/batches` | client, staff | `documents`, as below |
 | `GET …/documents` | client, staff | `issued_in?`, `id?` (repeatable), `withdrawn?` |
 | `POST …/documents/:id/withdraw` | bookkeeper | `reason` |
@@ -78,7 +79,7 @@ The numbers in brackets are those of the rules in NOTES.md.
 
 **Proved,** of the routes, up to the SQL that they send:
 - [4] Only the close route gets the closings table to write to. It closes a month only if that's ready in the books that it loaded from the same client's file, after opening that file with a lock in the same transaction. The month has ended by a reading of the clock in that request. If a month is ready, the route does go on to record its closing.
-- [4, 5] A batch takes that same client's lock first, and so does a bookkeeper's change to its decisions, documents or suppliers.
+- [4, 5] A batch takes that same client's lock first, and so does a bookkeeper's change to its decisions, documents, numberings or suppliers.
 - [7] A closing asks for just the decisions that the month closes on to be made final. That it counts no more among them than it needs is only tested.
 - [2] A batch's document is picked as new just when its seller and its number's key are neither among those found on file nor earlier in the batch. Finding those on file, and saving just the new ones, is only tested.
 - [5] A batch marks each document that it saves as late for exactly those of the client's closed months that it was issued in or covers.
@@ -92,7 +93,7 @@ The numbers in brackets are those of the rules in NOTES.md.
 - [8] The first partner has no stored token.
 
 **Only tested:** everything between those rules and the database or the wire.
-- Loading and saving, noticing that an invoice fills a gap, proposing and rejecting matches, excusing, undoing, withdrawing, changing suppliers, the late list and the overview. Drawn runs of all of those are compared with the plain model in src/model.tests.
+- Loading and saving, noticing that an invoice fills a gap, proposing and rejecting matches, excusing, undoing, withdrawing, changing suppliers and `restarts`, the late list and the overview. Drawn runs of all of those are compared with the plain model in src/model.tests.
 - [2] That spellings of one number or tax id have one key, that different ones have different keys, and placing an invoice in its series.
 - Turning the clock's time into Poland's date, and finding the client that a path names.
 - [6] Who may call what. Each route is tried as another client, and a client's replies are compared in two worlds that differ in what another's documents say.

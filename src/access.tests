@@ -12,7 +12,7 @@ with keys.Keys, KeyChecks = office.secrets()
 // Takes a client through every kind of line and decision.
 fn set_up(name: Str) -> Customer {
   business = office.add_seller(name)
-  _ = business.add_numbering(name + `/{n}`)
+  _ = business.set_restarts(business.add_numbering(name + `/{n}/{YY}`), "never")
   line = "supplier-{business.add_supplier("{name}'s power")}"
   business.sell([(1, "2026-12-04"), (4, "2027-01-05")])
   business.sell([(2, "2026-12-05")])

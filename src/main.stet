@@ -49,6 +49,10 @@ claim before access.Bookkeeper.documents(bookkeeper) inside db.change {
   any access.open_file(_, _) returned file { identical(file, bookkeeper.file) }
 }
 
+claim before access.Bookkeeper.numberings(bookkeeper) inside db.change {
+  any access.open_file(_, _) returned file { identical(file, bookkeeper.file) }
+}
+
 claim before access.Bookkeeper.suppliers(bookkeeper) inside db.change {
   any access.open_file(_, _) returned file { identical(file, bookkeeper.file) }
 }

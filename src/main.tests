@@ -59,10 +59,13 @@ type Action =
   | review(Pick)
   | add_supplier(is_builder: Bool, first: Issued, every_months: Interval, is_required: Bool)
   | set_last_month(Pick, Issued?)
+  | set_restarts(Restarts)
   | close(Kept)
   | settle_and_close(Kept)
 
-fn Action.changes_documents(self) -> Bool { self is :send(_) | :send_batch(_) | :withdraw(_) }
+fn Action.changes_documents(self) -> Bool {
+  self is :send(_) | :send_batch(_) | :withdraw(_) | :set_restarts(_)
+}
 
 type Actions = List<Action> where it.size <= 14
 
@@ -93,6 +96,8 @@ fn paper(seller: Seller, number: Number, take kind: Kind, issued: Int) -> Paper 
 }
 
 // ## Acting on both
+
+const dated_numbering_id = 3
 
 data Pair { business: Business, model: Model }
 
@@ -140,6 +145,10 @@ fn Pair.act(edit self, action: Action) {
       @add_supplier(Supplier { seller, first, every_months, is_required })
     }
     :set_last_month(pick, last) => @set_last_month(picked_id(@model.suppliers.size, pick), last)
+    :set_restarts(restarts) => {
+      reply = @business.set_restarts(dated_numbering_id, word_for(restarts))
+      expect refusal(reply) == @model.set_restarts(restarts)
+    }
     :close(month) => expect refusal(@business.close(month_names[month])) == @model.close(month)
     :settle_and_close(month) => {
       for step in [Action.confirm_all(month), :excuse_all(month), :close(month)] { @act(step) }
@@ -311,8 +320,8 @@ fn Pair.compare_lists(self) -> List<RequestList> {
   })
 }
 
-// Only a change of documents can open a line in a closed month. This doesn't ask the model, which
-// could share a mistake with the server.
+// Only a change of documents, or of their series, can open a line in a closed month. This doesn't
+// ask the model, which could share a mistake with the server.
 fn expect_nothing_reopened(at_last_document: [RequestList], now: [RequestList]) {
   for at, list in now {
     has_closed_since = list.state == :closed and at_last_document[at].state != :closed
@@ -358,7 +367,8 @@ fn compare(actions: [Action], restarts: Restarts = :monthly) {
   with_server(() => {
     var pair = Pair { business: office.add_seller("Bakery"), model: Model { restarts } }
     _ = pair.business.add_numbering(`KOR/{n}`)
-    _ = pair.business.add_numbering(`MS/{YYYY}-{MM}/{n}`, restarts: word_for(restarts))
+    expect pair.business.add_numbering(`MS/{YYYY}-{MM}/{n}`, word_for(restarts))
+      == dated_numbering_id
     for supplier in usual_suppliers { pair.add_supplier(supplier) }
 
     var at_last_document = pair.compare_lists()

@@ -336,3 +336,17 @@ pub fn Model.set_suppliers(edit self, take suppliers: List<Supplier>) -> Text? {
   self = changed
   none
 }
+
+pub fn Model.set_restarts(edit self, restarts: Restarts) -> Text? {
+  if restarts == @restarts { return none }
+  items = @decisions.flat_map(decision => decision.items)
+  if items.any(item => item is :sale(number) and number.series is not :fv | :kor) {
+    return "decided"
+  }
+
+  changed = Model { ..self, restarts }
+  if changed.first_invalid(@documents.map(each => each.paper)) is not none { return "count_shared" }
+
+  self = changed
+  none
+}

@@ -13,6 +13,9 @@ pub fn add_routes(edit router: http.Router<Credential>) {
   router.change("POST /clients/:client/numberings", add_numbering)
   router.query("GET /clients/:client/numberings", list_numberings)
   router.change("DELETE /clients/:client/numberings/:id", remove_numbering)
+  router.with(api.whole_file, group => {
+    group.change("PATCH /clients/:client/numberings/:id", set_restarts)
+  })
 }
 
 data NewNumbering is Json { pattern: Pattern, restarts: Restarts? }
@@ -48,6 +51,49 @@ fn remove_numbering(bookkeeper: Bookkeeper, edit tx: Tx, id: Int) {
   }
 
   tx.must_change("delete from {bookkeeper.numberings()} where id = {id}")
+}
+
+data Restarting is Json { restarts: Restarts }
+
+fn set_restarts(bookkeeper: Bookkeeper, edit tx: Tx, id: Int, given: Restarting) {
+  before = error.found(tx.find<Numbering>(bookkeeper.numberings(), id))
+  check_restarts(before.pattern, given.restarts)
+  if given.restarts == before.restarts { return }
+
+  // A decision names its numbers by their series, which is about to go.
+  invoices = bookkeeper.file.documents().where("numbering_id = {id}")
+  decision = tx.one<Int>("""
+    select id from {bookkeeper.file.decisions()}
+    where series in (select document.series from {invoices}) order by id limit 1
+    """)
+  if decision is some(decision_id) {
+    fail error.conflict("decision {decision_id} is about its numbers", code: "decided")
+  }
+
+  sales = tx.all<Sale>("select id, number from {invoices} order by id")
+  for series, ids in grouped(sales, before.pattern, given.restarts) {
+    tx.execute("update {bookkeeper.documents()} set series = {series} where id = any({ids})")
+  }
+
+  tx.must_change("update {bookkeeper.numberings()} set restarts = {given.restarts} where id = {id}")
+}
+
+data Sale is Row { id: Int, number: Text }
+
+// Returns the ids of each series' invoices.
+fn grouped(sales: [Sale], pattern: Pattern, restarts: Restarts) -> Map<Text, List<Int>> {
+  var by_series = Map<Text, List<Int>>(), holders = Map<Place, Int>()
+  for Sale { id, number } in sales {
+    place = pattern.place_of(number, restarts) else panic("an invoice fits its own numbering")
+    if holders.get(place) is some(other) {
+      fail error.conflict("documents {other} and {id} would share a count", code: "count_shared")
+    }
+
+    holders[place] = id
+    by_series.get_or_insert(place.series, []).push(id)
+  }
+
+  by_series
 }
 
 pub fn load(edit tx: Tx, file: File) -> List<Numbering> {

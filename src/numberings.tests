@@ -1,7 +1,7 @@
 import keys
 import tasks
 import server/scenarios
-import ./office { dated, partner, with_server }
+import ./office { Business, dated, partner, with_server }
 
 with scenarios
 with keys.Keys, KeyChecks = office.secrets()
@@ -99,5 +99,44 @@ test "of two numbers with one count, the second is refused, in one batch or in t
     // A withdrawal frees the count.
     expect bakery.withdraw(1).status() == 204
     expect bakery.sell_dated(["FV/7/02/2027"]).status() == 200
+  })
+}
+
+test "a bookkeeper's change of restarts regroups just that numbering, even in a closed month" {
+  with_server(() => {
+    bakery = office.add_seller("Bakery")
+    id = bakery.add_numbering(dated)
+    _ = bakery.sell_dated(["FV/1/12/2026", "FV/3/01/2027"])
+    bakery.sell([(1, "2027-02-01"), (3, "2027-02-02")])
+    expect bakery.excuse("2027-02", office.gap(2, 2)).status() == 201
+    expect bakery.close("2026-12").status() == 204
+
+    for other in [bakery.owner, partner()] {
+      expect Business { ..bakery, bookkeeper: other }.set_restarts(id, "never").status() == 403
+    }
+
+    expect bakery.set_restarts(1, "yearly").text_at("field") == "restarts"
+    expect bakery.set_restarts(id + 1, "never").status() == 404
+    expect bakery.set_restarts(id, "never").status() == 204
+
+    expect bakery.read("/numberings").text_at("items.1.restarts") == "never"
+    expect bakery.read("/documents").text_at("items.0.series") == dated
+    expect bakery.list("2026-12").state == :closed
+    expect bakery.line_ids("2026-12") == ["numbers-2-2-{dated} missing"]
+    expect bakery.lines("2027-02") == ["Sales invoice FV/2: excused"]
+  })
+}
+
+test "a batch and a change of restarts that race never leave two invoices with one count" {
+  with_server(() => {
+    bakery = office.add_client("Bakery")
+    id = bakery.add_numbering(dated)
+    _ = bakery.sell_dated(["FV/1/11/2026"])
+    statuses = simulate(only: [], () => tasks.map_index(2, i => {
+      if i == 0 { return bakery.set_restarts(id, "yearly").status() }
+      bakery.sell_dated(["FV/1/12/2026"]).status()
+    }))
+
+    expect statuses == [204, 400] or statuses == [409, 200]
   })
 }

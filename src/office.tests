@@ -96,6 +96,11 @@ pub fn Business.add_numbering(self, pattern: Str, restarts: Str? = none) -> Int 
   created(@bookkeeper.post("{@path}/numberings", json.encode(NewNumbering { pattern, restarts })))
 }
 
+pub fn Business.set_restarts(self, numbering_id: Int, restarts: Str) -> Reply {
+  body = json.object().put("restarts", restarts).finish()
+  @bookkeeper.patch("{@path}/numberings/{numbering_id}", body)
+}
+
 pub fn Business.invoice(self, number: Str, issued_on: Str) -> Paper {
   Paper { seller_tax_id: @tax_id, number, issued_on }
 }
