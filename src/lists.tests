@@ -1,6 +1,6 @@
 import keys
 import server/scenarios
-import ./office { Business, Paper, bill, with_server }
+import ./office { Business, Paper, bill, dated, with_server }
 
 with scenarios
 with keys.Keys, KeyChecks = office.secrets()
@@ -61,6 +61,41 @@ test "numbering that starts again each month has no gap between the months" {
     ])
     expect bakery.lines("2026-12").is_empty()
     expect bakery.lines("2027-01") == ["Sales invoice 2/01/27: missing"]
+  })
+}
+
+test "a monthly count is requested from 1" {
+  with_server(() => {
+    bakery = office.add_client("Bakery", first_month: "2026-07")
+    id = bakery.add_numbering(dated, restarts: "monthly")
+    _ = bakery.sell_dated(["FV/4/11/2026", "FV/5/11/2026"])
+    expect bakery.line_ids("2026-11") == [`numbers-1-3-FV/{n}/11/2026 missing`]
+    expect bakery.close("2026-11").status() == 409
+    expect bakery.lines("2026-10").is_empty()
+
+    _ = bakery.sell_dated(["FV/2/11/2026"])
+    expect statuses(bakery, "2026-11") == [:missing, :proposed, :missing]
+
+    _ = bakery.sell_dated(["FV/1/12/2026", "FV/2/12/2026"])
+    expect bakery.lines("2026-12").is_empty()
+    refusal = bakery.set_restarts(id, "yearly")
+    expect refusal.status() == 409 and refusal.text_at("code") == "count_shared"
+  })
+}
+
+test "a yearly count is requested from 1, and from January, if the office had the books by then" {
+  with_server(() => {
+    bakery = office.add_client("Bakery", first_month: "2025-11")
+    _ = bakery.add_numbering(`FV/{n}/{YYYY}`)
+    _ = bakery.submit([
+      bakery.invoice("FV/40/2025", "2025-12-20"),
+      bakery.invoice("FV/3/2026", "2026-02-10"),
+    ])
+    for month in ["2026-01", "2026-02"] {
+      expect bakery.line_ids(month) == [`numbers-1-2-FV/{n}/2026 missing`]
+    }
+
+    for month in ["2025-11", "2025-12", "2026-03"] { expect bakery.lines(month).is_empty() }
   })
 }
 

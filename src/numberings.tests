@@ -127,6 +127,28 @@ test "a bookkeeper's change of restarts regroups just that numbering, even in a 
   })
 }
 
+test "restarts can't change while a decision on the numbers stands" {
+  with_server(() => {
+    bakery = office.add_client("Bakery", first_month: "2026-07")
+    id = bakery.add_numbering(dated)
+    expect bakery.read("/numberings").text_at("items.0.restarts") == "monthly"
+    _ = bakery.sell_dated(["FV/15/07/2026", "FV/18/08/2026"])
+    expect bakery.line_ids("2026-07") == [`numbers-1-14-FV/{n}/07/2026 missing`]
+    expect bakery.line_ids("2026-08") == [`numbers-1-17-FV/{n}/08/2026 missing`]
+
+    excuse = office.created(bakery.excuse("2026-07", `numbers-1-14-FV/{n}/07/2026`))
+    refusal = bakery.set_restarts(id, "yearly")
+    expect refusal.status() == 409 and refusal.text_at("code") == "decided"
+    expect bakery.set_restarts(id, "monthly").status() == 204
+
+    expect bakery.undo(excuse).status() == 204
+    expect bakery.set_restarts(id, "yearly").status() == 204
+    for month in ["2026-07", "2026-08"] {
+      expect bakery.line_ids(month) == [`numbers-16-17-FV/{n}/{MM}/2026 missing`]
+    }
+  })
+}
+
 test "a batch and a change of restarts that race never leave two invoices with one count" {
   with_server(() => {
     bakery = office.add_client("Bakery")

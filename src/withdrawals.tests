@@ -66,6 +66,23 @@ test "the excuse for a mistyped number's gap doesn't hide later gaps" {
   })
 }
 
+test "the excuse for a series' first numbers stays until its last invoice is withdrawn" {
+  with_server(() => {
+    bakery = office.add_client("Bakery", first_month: "2026-07")
+    _ = bakery.add_numbering(office.dated, restarts: "monthly")
+    _ = bakery.sell_dated(["FV/4/11/2026", "FV/5/11/2026"])
+    expect bakery.excuse("2026-11", `numbers-1-3-FV/{n}/11/2026`).status() == 201
+
+    expect bakery.withdraw(1).status() == 204
+    expect bakery.line_ids("2026-11")
+      == [`numbers-1-3-FV/{n}/11/2026 excused`, `numbers-4-4-FV/{n}/11/2026 missing`]
+
+    expect bakery.withdraw(2).status() == 204
+    expect bakery.lines("2026-11").is_empty()
+    expect partner().get("{bakery.path}/decisions").text_at("items.0.undone_at") != ""
+  })
+}
+
 // This is an open question in NOTES.md.
 test "correcting a series' last invoice requests the gap below it again, even in a closed month" {
   with_server(() => {
