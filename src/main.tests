@@ -16,7 +16,7 @@ with keys.Keys, KeyChecks = office.secrets()
 type Issued = Int where 0 <= it <= 3
 type Kept = Int where 1 <= it <= 3
 type Interval = Int where 1 <= it <= 3
-type SaleNumber = Int where 1 <= it <= 6
+type SaleNumber = Int where 0 <= it <= 6
 type PurchaseNumber = Int where 1 <= it <= 2
 
 const month_names: [Str; 6] = ["2026-10", "2026-11", "2026-12", "2027-01", "2027-02", "2027-03"]

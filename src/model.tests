@@ -180,11 +180,23 @@ fn Model.positions(self, series: Series) -> List<Int> {
     .map(number => number.position)
 }
 
-// Returns the nearest sales invoice on each side of the number, where there is one.
-fn Model.neighbors(self, number: Number) -> List<Document> {
+// Returns the month in which a series began, if that was in the office's time.
+fn start_of(series: Series) -> Int? {
+  match series {
+    :of_month(month) if month >= first_month => month
+    :of_year(2027) => 3
+    else => none
+  }
+}
+
+// Returns the month of the nearest sales invoice on each side of the number, where there is one. A
+// series' start counts as a number 0.
+fn Model.neighbors(self, number: Number) -> List<Int> {
   below = @positions(number.series).filter(each => each < number.position).max()
   above = @positions(number.series).filter(each => each > number.position).min()
-  [below, above].filter_map(each => @sale(Number { ..number, position: try each }))
+  start = if below is none and number.position > 0 { start_of(number.series) } else { none }
+  issued = [below, above].map(each => @sale(Number { ..number, position: try each })?.paper.issued)
+  (issued + [start]).filter_map(month => month)
 }
 
 fn Model.sale_row(self, number: Number, month: Int) -> Row? {
@@ -192,7 +204,8 @@ fn Model.sale_row(self, number: Number, month: Int) -> Row? {
   is_asked = if own is [invoice] { invoice.fills_gap } else { @neighbors(number).size == 2 }
   if not is_asked { return none }
 
-  near = (own + @neighbors(number)).map(each => max(each.paper.issued, first_month))
+  issued = own.map(invoice => invoice.paper.issued) + @neighbors(number)
+  near = issued.map(each => max(each, first_month))
   if near.all(each => each < month) or near.all(each => each > month) { return none }
   @row(:sale(number), own, @decided(:sale(number), decision => decision.verdict == :excused))
 }
