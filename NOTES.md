@@ -6,7 +6,6 @@
 - **May a withdrawal open a line in a closed month?** Taken as yes, and the overview shows it. It can make a gap, and correcting a series' last invoice undoes the excuse just below it, which has to be given again. The alternative is to refuse such a withdrawal, and keep the mistake.
 - **What else belongs on the partners' late list?** It has live documents that were issued in or cover a closed month. It leaves out one that a bookkeeper withdrew unreviewed, an earlier month's advance that opens a line in a closed one, and a repeat with another amount, which only its sender hears of. Listing repeats would mean storing them.
 - **Is a closed month the same as a reported one?** Taken as yes: closing is final, and whatever arrives for the month afterward is a late document.
-- **Is anything missing before the lowest invoice number?** The spec says gaps *inside* the numbering, so only numbers between two known invoices are requested. A series whose first or last invoice was never sent shows no gap.
 - **Which month has a gap between a January and a February invoice?** Nobody can tell, so it blocks both.
 - **Does an advance block every month until its final invoice comes?** Taken as yes. A bookkeeper excuses it for one month, or for good.
 - **May a partner confirm or excuse?** Taken as no, since the spec names bookkeepers. A partner who keeps books has a second account.
@@ -16,7 +15,7 @@
 - **Could a client flood the service?** Taken as no, so only its documents have a quota, and its requests have no rate limit.
 
 ## Rules that must always hold
-1. Every number missing inside my numbering is requested until it's filled or explained, across months if my count runs on.
+1. Every number missing inside my numbering is requested until it's filled or explained, across months if my count runs on, and from 1 if it began in the office's time.
 2. A document that I submit twice counts once.
 3. A bill that covers two months satisfies both.
 4. A month closes only when every required line is matched or excused, and only a bookkeeper can do either.
@@ -34,6 +33,7 @@
 - A tax id is refused if it begins with NIP, VAT, TAX or USt-Id, or is a NIP behind four or more letters. One that's stored with such a label stays a different seller, and only a client's own is still accepted.
 - A sales invoice has to fit one of the client's numberings, and the oldest that fits is used. A pattern can't have two numbers side by side, so 20270001 is numbered by plain `{n}`, and its jump at a new year is excused.
 - A series is named by its pattern, with just the date parts that restart its count filled in, as in `FV/{n}/{MM}/2026` for a yearly one.
+- A series is requested from 1 if it restarts, its pattern has a year, and its month or year begins in or after the client's first month. `{YY}` means 20YY, and gives way to `{YYYY}`. Every rule on gaps, confirming and withdrawing then treats it as if it had a number 0, issued in the first month of that period, unless it has a real one. Any other series is requested from its lowest invoice, and one with no invoices requests nothing.
 - A different number whose count is already in its series, on file or earlier in the batch, is an invalid document. Withdrawing an invoice frees its count.
 - A change of `restarts` regroups the numbering's invoices, even in closed months. It gets 409 while a decision on its numbers stands, or if two invoices would share a count. Setting the value that it has is no change. The invoices that needed confirming still do, and no others.
 - A run of missing numbers is one line, whose id changes when the run does. A gap from before the client's first month is on that first month's list.

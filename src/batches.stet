@@ -112,7 +112,7 @@ fn submit(viewer: Viewer, edit tx: Tx, batch: Batch) -> Receipt {
   }
 
   check_quota(edit tx, viewer.file, fresh)
-  mark_gap_fillers(edit tx, viewer.file, edit fresh)
+  mark_gap_fillers(edit tx, viewer.file, known_numberings, edit fresh)
   mark_late(edit tx, viewer.file, edit fresh)
   save(edit tx, viewer, fresh)
 
@@ -228,7 +228,7 @@ fn counts_on_file(edit tx: Tx, file: File, documents: [NewDocument]) -> Set<Coun
 data Ends is Row { series: Text?, lowest: Int?, highest: Int? }
 
 // A new invoice fills a gap if its series already has a number on each side of it.
-fn mark_gap_fillers(edit tx: Tx, file: File, edit fresh: List<NewDocument>) {
+fn mark_gap_fillers(edit tx: Tx, file: File, known: [Numbering], edit fresh: List<NewDocument>) {
   names = fresh.filter_map(document => document.series)
   found = tx.all<Ends>("""
     select series, min(position) as lowest, max(position) as highest from {file.documents()}
@@ -239,7 +239,8 @@ fn mark_gap_fillers(edit tx: Tx, file: File, edit fresh: List<NewDocument>) {
   for edit document in fresh {
     position = document.position else continue
     if by_series.get(document.series) is some((some(lowest), some(highest))) {
-      document.fills_gap = lowest < position < highest
+      is_from_one = numberings.start_of(known, document.number, file) is not none
+      document.fills_gap = (if is_from_one { 0 } else { lowest }) < position < highest
     }
   }
 }

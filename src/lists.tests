@@ -59,7 +59,7 @@ test "numbering that starts again each month has no gap between the months" {
       bakery.invoice("1/1/27", "2027-01-02"),
       bakery.invoice("3/01/27", "2027-01-03"),
     ])
-    expect bakery.lines("2026-12").is_empty()
+    expect bakery.lines("2026-12") == ["Sales invoices 1/12/26 to 6/12/26: missing"]
     expect bakery.lines("2027-01") == ["Sales invoice 2/01/27: missing"]
   })
 }
@@ -99,7 +99,7 @@ test "a yearly count is requested from 1, and from January, if the office had th
   })
 }
 
-// The next two are open questions in NOTES.md.
+// This is an open question in NOTES.md.
 test "an excuse keeps all of its numbers when invoices turn up among them" {
   with_server(() => {
     bakery = office.add_seller("Bakery")
@@ -113,13 +113,15 @@ test "an excuse keeps all of its numbers when invoices turn up among them" {
   })
 }
 
-test "numbers that fit different patterns have no gap between them" {
+test "two patterns that fit one number can split a series" {
   with_server(() => {
     bakery = office.add_client("Bakery")
     for pattern in [`FV/{MM}/{n}`, `FV/{n}/{YYYY}`] { _ = bakery.add_numbering(pattern) }
     sales = [10, 14].map(position => bakery.invoice("FV/{position}/2027", "2027-01-05"))
     expect bakery.submit(sales).status() == 200
-    expect bakery.lines("2027-01").is_empty()
+
+    // FV/10/2027 went to the older pattern, so the other series lacks a 10.
+    expect bakery.lines("2027-01") == ["Sales invoices FV/1/2027 to FV/13/2027: missing"]
   })
 }
 

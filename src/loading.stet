@@ -6,6 +6,7 @@ import ./access { File }
 import ./closings
 import ./decisions { Subject, Verdict }
 import ./months { Span }
+import ./numberings
 import ./patterns { Position }
 import ./rules/advances { Advance, Settlement }
 import ./rules/bills { Bill, Supplier }
@@ -25,6 +26,7 @@ data DecisionRow is Row {
 pub fn load_books(edit tx: Tx, file: File) -> Books {
   // Each table that it reads is that client's.
   claim before File.documents(source) { identical(source, file) }
+  claim before File.numberings(source) { identical(source, file) }
   claim before File.suppliers(source) { identical(source, file) }
   claim before File.decisions(source) { identical(source, file) }
   claim before File.closings(source) { identical(source, file) }
@@ -82,6 +84,7 @@ fn load_suppliers(edit tx: Tx, file: File, decided: [DecisionRow]) -> List<Suppl
 
 data SaleRow is Row {
   id: Int,
+  number: Text,
   series: Text?,
   position: Position?,
   issued_on: Date,
@@ -104,13 +107,15 @@ fn load_series(edit tx: Tx, file: File, decided: [DecisionRow]) -> List<Series> 
   }
 
   sales = tx.all<SaleRow>("""
-    select id, series, position, issued_on, fills_gap from {file.documents()}
+    select id, number, series, position, issued_on, fills_gap from {file.documents()}
     where series is not null order by series, position
     """)
 
-  var by_series = Map<Text, List<Invoice>>()
+  known = numberings.load(edit tx, file)
+  var by_series = Map<Text, List<Invoice>>(), starts = Map<Text, YearMonth?>()
   for sale in sales {
     (some(name), some(position)) = (sale.series, sale.position) else panic("a sale has its place")
+    if not starts.has(name) { starts[name] = numberings.start_of(known, sale.number, file) }
     by_series.get_or_insert(name, []).push(Invoice {
       document_id: sale.id,
       position,
@@ -120,7 +125,10 @@ fn load_series(edit tx: Tx, file: File, decided: [DecisionRow]) -> List<Series> 
     })
   }
 
-  by_series.map((name, invoices) => Series { name, invoices, excuses: excuses.get(name) else [] })
+  by_series.map((name, invoices) => {
+    series = Series { name, invoices, excuses: excuses.get(name) else [] }
+    if starts.get(name) is some(some(start)) { series.counted_from(start) } else { series }
+  })
 }
 
 data AdvanceRow is Row {

@@ -2,6 +2,7 @@
 import error
 import json { Json }
 import sql { Row }
+import time { YearMonth }
 import server/db { Tx }
 import server/http { Created }
 import server/verbs { Verbs }
@@ -108,4 +109,10 @@ pub fn place_of(numberings: [Numbering], number: Str) -> (Int, Place)? {
   }
 
   none
+}
+
+// Returns the month in which a sales invoice's series began, if it's one that is requested from 1.
+pub fn start_of(numberings: [Numbering], number: Str, file: File) -> YearMonth? {
+  (_, place) = place_of(numberings, number) else panic("a sales invoice fits a numbering")
+  place.start(file.client.first_month)
 }

@@ -2,6 +2,7 @@
 // which part of a number counts up. The parts that restart the count name the series that it's in.
 import json { Json }
 import sql { Row }
+import time { YearMonth }
 import ./numbers
 
 // Up to 15 digits, which every JSON reader keeps exact.
@@ -13,7 +14,18 @@ pub Restarts is Row
 
 // A series is named by its pattern, with the date parts that restart its count filled in. So a
 // monthly one is like FV/{n}/03/2027, and a yearly one like FV/{n}/{MM}/2027.
-pub data Place { series: Text, position: Position }
+pub data Place {
+  series: Text,
+  position: Position,
+  period: YearMonth? = none,  // the first month of the series' month or year, if it names a year
+}
+
+// Returns the month in which the series' count began, if the office had the client's books by then.
+// Such a series is requested from 1, as if it had a number 0 from that month.
+pub fn Place.start(self, first_month: YearMonth) -> YearMonth? {
+  period = try @period
+  if period >= first_month { period } else { none }
+}
 
 const counter: Str = `{n}`
 
@@ -90,6 +102,7 @@ pub fn Pattern.place_of(self, number: Str, restarts: Restarts) -> Place? {
   if groups.size != @parts.size { return none }
 
   var series = copy @text, position: Position? = none
+  var year: Int? = none, month = 1
   for at, part in @parts {
     match part {
       :fixed(group) => if group != groups[at] { return none }
@@ -100,12 +113,16 @@ pub fn Pattern.place_of(self, number: Str, restarts: Restarts) -> Place? {
           position = Position.of(value)
         } else if restarts_count(restarts, field) {
           series = series.replace(field.placeholder, value.zero_pad(field.digits))
+          if field == :month { month = value }
+          if field == :year { year = value }
+          if field == :short_year { year = year else (2000 + value) }
         }
       }
     }
   }
 
-  Place { series, position: try position }
+  period = year.map(named => YearMonth { year: named, month })
+  Place { series, position: try position, period }
 }
 
 pub fn number_at(series: Str, position: Int) -> Text { series.replace(counter, "{position}") }

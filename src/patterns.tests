@@ -7,8 +7,9 @@ const monthly: Str = `FV/{n}/{MM}/{YYYY}`
 
 test "a number has one place, however it's typed" {
   expect place(monthly, each("FV/12/03/2027", "fv 0012-3-2027"))
-    == Place { series: `FV/{n}/03/2027`, position: 12 }
-  expect place(`{YY}-A{n}`, "07/a/5") == Place { series: `07-A{n}`, position: 5 }
+    == Place { series: `FV/{n}/03/2027`, position: 12, period: YearMonth { year: 2027, month: 3 } }
+  expect place(`{YY}-A{n}`, "07/a/5")
+    == Place { series: `07-A{n}`, position: 5, period: YearMonth { year: 2007, month: 1 } }
   expect place(`{n}`, "20270001") == Place { series: `{n}`, position: 20270001 }
 }
 
@@ -16,6 +17,23 @@ test "a series' name has just the date parts that restart its count" {
   expect Restarts.all.filter_map(restarts => place(monthly, "FV/12/03/2027", restarts)?.series)
     == [`FV/{n}/03/2027`, `FV/{n}/{MM}/2027`, `FV/{n}/{MM}/{YYYY}`]
   expect place(`{n}/{MM}/{YY}`, "12/3/27", :yearly)?.series == `{n}/{MM}/27`
+}
+
+fn start(pattern: Str, number: Str, restarts: Restarts, first_month: Str) -> Text? {
+  first = YearMonth.parse(first_month) else panic("that's a month")
+  place(pattern, number, restarts)?.start(first).map(month => "{month}")
+}
+
+test "a series has a start if it restarts, names its year, and begins in the office's time" {
+  expect start(monthly, "FV/4/03/2027", :monthly, "2027-03") == "2027-03"
+  expect start(monthly, "FV/4/03/2027", :monthly, "2027-04") is none
+  expect start(monthly, "FV/4/03/2027", :yearly, "2027-01") == "2027-01"
+  expect start(monthly, "FV/4/03/2027", :yearly, "2027-02") is none
+  expect start(monthly, "FV/4/03/2027", :never, "2000-01") is none
+  expect start(`{n}/{MM}`, "4/03", :monthly, "2000-01") is none
+  expect start(`{YY}/{MM}/{n}`, "99/12/4", :monthly, "2027-01") == "2099-12"
+  expect start(`{n}/{YY}/{YYYY}`, "4/26/2027", :yearly, "2000-01") == "2027-01"
+  expect start(`{n}/{YYYY}/{YY}`, "4/2027/26", :yearly, "2000-01") == "2027-01"
 }
 
 test "a number of another shape has no place" {

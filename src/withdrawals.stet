@@ -9,6 +9,7 @@ import ./api { Reason }
 import ./closings
 import ./documents { Document }
 import ./late
+import ./numberings
 
 pub fn add_routes(edit router: http.Router<Credential>) {
   router.change("POST /clients/:client/documents/:id/withdraw", withdraw)
@@ -38,7 +39,11 @@ fn withdraw(bookkeeper: Bookkeeper, edit tx: Tx, id: Int, given: Withdrawal) {
     where id = {id}
     """)
 
-  if document.series is some(series) { undo_stranded_excuses(bookkeeper, edit tx, series) }
+  if document.series is some(series) {
+    known = numberings.load(edit tx, bookkeeper.file)
+    is_from_one = numberings.start_of(known, document.number, bookkeeper.file) is not none
+    undo_stranded_excuses(bookkeeper, edit tx, series, is_from_one)
+  }
 }
 
 // It was if it came before one of its months closed, or came late and has been reviewed.
@@ -52,12 +57,13 @@ fn was_reported(edit tx: Tx, file: File, document: Document) -> Bool {
 
 // Say that 9000 was typed for 90, and the gap below it was excused. Once 9000 is withdrawn, that
 // excuse would hide every real gap to come. So it ends, even if a month was closed on it.
-fn undo_stranded_excuses(bookkeeper: Bookkeeper, edit tx: Tx, series: Str) {
+fn undo_stranded_excuses(bookkeeper: Bookkeeper, edit tx: Tx, series: Str, is_from_one: Bool) {
   left = bookkeeper.file.documents().where("series = {series}")
   tx.execute("""
     update {bookkeeper.decisions()} set undone_by = {bookkeeper.account_id}, undone_at = now()
     where series = {series} and verdict = 'excused' and not (
-      exists (select 1 from {left} where document.position <= decision.first_number)
+      ({is_from_one}
+        or exists (select 1 from {left} where document.position <= decision.first_number))
       and exists (select 1 from {left} where document.position >= decision.last_number))
     """)
 }

@@ -5,7 +5,7 @@ import ../patterns { Position }
 import ./lines { Decision, Line, Range, Resolution }
 
 pub data Invoice {
-  document_id: Int,
+  document_id: Int?,  // The number 0 that stands for a series' start has none.
   position: Position,
   month: YearMonth,
   fills_gap: Bool,  // Its number was being requested when it came, so it needs confirming.
@@ -16,6 +16,39 @@ pub data Excuse { numbers: Range, decision: Decision }
 
 pub data Series { name: Text, invoices: List<Invoice>, excuses: List<Excuse> }
   where every at in 1..invoices.size { invoices[at - 1].position < invoices[at].position }
+
+// Gives a series that began in the month `start` a number 0 from then, unless it has a real one.
+pub fn Series.counted_from(take self, start: YearMonth) -> Series {
+  // Each number below the lowest invoice is owed, from the start up to that invoice's month.
+  claim every number: Int {
+    every first_month: YearMonth {
+      if (old self).invoices.first() is some(lowest)
+          and 1 <= number < lowest.position
+          and not (old self).is_excused(number) {
+        result.owes(number, start, first_month) and result.owes(number, lowest.month, first_month)
+      }
+    }
+  }
+
+  // All that it can gain is that 0, which is never requested itself.
+  claim result.name == (old self).name and result.excuses == (old self).excuses
+  claim result.invoices == (old self).invoices
+    or (not (old self).invoices.is_empty()
+      and result.invoices[1..] == (old self).invoices
+      and result.invoices[0].position == 0
+      and not result.invoices[0].fills_gap)
+
+  if @invoices.is_empty() or @invoices[0].position == 0 { return self }
+  zero = Invoice {
+    document_id: none,
+    position: 0,
+    month: start,
+    fills_gap: false,
+    confirmation: none,
+  }
+
+  Series { ..self, invoices: [zero] + @invoices }
+}
 
 pub spec fn Series.is_excused(self, number: Int) -> Bool {
   any excuse in @excuses { excuse.numbers.first <= number <= excuse.numbers.last }
@@ -225,7 +258,8 @@ fn Series.filled_line(self, invoice: Invoice) -> Line {
   if invoice.confirmation is some(decision) { return Line { need, resolution: :matched(decision) } }
 
   (resolution, _) = @run_from(invoice.position, invoice.position)
-  Line { need, resolution, proposals: [invoice.document_id] }
+  document_id = invoice.document_id else panic("only a real invoice fills a gap")
+  Line { need, resolution, proposals: [document_id] }
 }
 
 // Splits a gap into the runs that are excused and the runs that are still open.
