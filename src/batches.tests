@@ -1,7 +1,7 @@
 import keys
 import tasks
 import server/scenarios
-import ./office { Paper, bill, with_server }
+import ./office { Paper, bill, partner, with_server }
 
 with scenarios
 with keys.Keys, KeyChecks = office.secrets()
@@ -94,5 +94,64 @@ test "a batch that's sent again after a lost reply counts once" {
     _ = simulate(only: [:lost_reply], () => bakery.submit(batch))
     expect bakery.submit(batch).status() == 200
     expect bakery.read("/documents").int_at("items.size") == 2
+  })
+}
+
+test "a new invoice ends the excuse that has its number, even if a month closed on that" {
+  with_server(() => {
+    bakery = office.add_client("Bakery", first_month: "2026-07")
+    _ = bakery.add_numbering(`FV/{n}/{YYYY}`)
+    eighth = bakery.invoice("FV/8/2026", "2026-10-05")
+    _ = bakery.submit([eighth, bakery.invoice("FV/90/2026", "2026-10-06")])
+    expect bakery.excuse("2026-10", `numbers-9-89-FV/{n}/2026`).status() == 201
+    expect bakery.close("2026-10").status() == 204
+
+    later = [10, 13].map(position => bakery.invoice("FV/{position}/2026", "2026-11-05"))
+    expect outcomes(bakery.submit([eighth])) == [(:duplicate, 1)]
+    expect bakery.submit(later + [bakery.invoice("KOR/1", "2026-11-05")]).status() == 400
+    expect bakery.line_ids("2026-10") == [`numbers-9-89-FV/{n}/2026 excused`]
+
+    expect outcomes(bakery.submit(later)) == [(:added, 3), (:added, 4)]
+    lines: List<Text> = [
+      `numbers-9-9-FV/{n}/2026 missing`,
+      `numbers-10-10-FV/{n}/2026 proposed`,
+      `numbers-11-12-FV/{n}/2026 missing`,
+      `numbers-13-13-FV/{n}/2026 proposed`,
+      `numbers-14-89-FV/{n}/2026 missing`,
+    ]
+    expect bakery.line_ids("2026-11") == lines and bakery.list("2026-11").state == :blocked
+    expect bakery.line_ids("2026-10") == lines[..2] + lines[3..]
+
+    october = json.parse(partner().get("/overview").json_at("items.0.months.3"))
+    expect october.at("month").text() == "2026-10" and october.at("state").text() == "closed"
+    expect october.at("blocker_count").int() == 4
+
+    // Withdrawing the invoices doesn't bring it back.
+    expect bakery.withdraw(3).status() == 204 and bakery.withdraw(4).status() == 204
+    expect bakery.line_ids("2026-10") == [`numbers-9-89-FV/{n}/2026 missing`]
+    record = partner().get("{bakery.path}/decisions")
+    expect record.text_at("items.0.undone_at") != ""
+    expect record.int_at("items.0.ended_by_document_id") == 3
+  })
+}
+
+test "a new invoice ends no excuse for one number, and none that lacks its number" {
+  with_server(() => {
+    bakery = office.add_client("Bakery", first_month: "2026-07")
+    _ = bakery.add_numbering(`FV/{n}/{YYYY}`)
+    _ = bakery.submit([1, 9].map(position => bakery.invoice("FV/{position}/2026", "2026-10-05")))
+    for (first, last) in [(2, 4), (5, 5), (6, 8)] {
+      line = "numbers-{first}-8-" + `FV/{n}/2026`
+      expect bakery.excuse_part("2026-10", line, first, last).status() == 201
+    }
+
+    _ = bakery.submit([3, 5].map(position => bakery.invoice("FV/{position}/2026", "2026-10-05")))
+    expect bakery.lines("2026-10") == [
+      "Sales invoice FV/2/2026: missing",
+      "Sales invoice FV/3/2026: proposed [3]",
+      "Sales invoice FV/4/2026: missing",
+      "Sales invoice FV/5/2026: excused [4]",
+      "Sales invoices FV/6/2026 to FV/8/2026: excused",
+    ]
   })
 }

@@ -99,20 +99,6 @@ test "a yearly count is requested from 1, and from January, if the office had th
   })
 }
 
-// This is an open question in NOTES.md.
-test "an excuse keeps all of its numbers when invoices turn up among them" {
-  with_server(() => {
-    bakery = office.add_seller("Bakery")
-    bakery.sell([(89, "2027-01-05"), (9000, "2027-01-06")])
-    _ = bakery.excuse("2027-01", office.gap(90, 8999))
-    expect bakery.close("2027-01").status() == 204
-
-    bakery.sell([(91, "2027-02-01"), (93, "2027-02-02")])
-    expect bakery.lines("2027-02").has("Sales invoice FV/92: excused")
-    expect bakery.withdraw(2).status() == 409 and bakery.undo(1).status() == 409
-  })
-}
-
 test "two patterns that fit one number can split a series" {
   with_server(() => {
     bakery = office.add_client("Bakery")
