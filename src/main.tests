@@ -1,5 +1,6 @@
 // Takes drawn actions on both the whole server and the plain model in model.tests, and compares
 // their answers and their lists after each.
+import arrays
 import json { Json }
 import keys
 import server/scenarios { Reply }
@@ -329,6 +330,27 @@ fn expect_nothing_reopened(at_last_document: [RequestList], now: [RequestList]) 
   }
 }
 
+// An excuse that an invoice has turned up in covers nothing else. This doesn't ask the model
+// either.
+fn expect_no_gap_hidden(lists: [RequestList]) {
+  excused = lists.flat_map(list => rows_of(list.lines)).filter(row => row.status == :excused)
+  for filled in excused.filter(row => row.item is :sale(_) and not row.proposals.is_empty()) {
+    expect excused.all(row => row.decision_id != filled.decision_id or row.item == filled.item)
+  }
+}
+
+data Made is Json { id: Int }
+data Entry is Json { decision: Made, undone_at: Moment?, ended_by_document_id: Int? }
+
+fn Pair.compare_decisions(self) {
+  entries = json.decode<List<Entry>>(partner().get("{@business.path}/decisions").json_at("items"))
+  expect entries.filter(entry => entry.undone_at is none).map(entry => entry.decision.id)
+    == @model.decisions.map(decision => decision.id)
+  for entry in entries {
+    expect entry.ended_by_document_id == @model.ended_by.get(entry.decision.id)
+  }
+}
+
 fn Pair.compare_documents(self) {
   filed = json.decode<List<Filed>>(@business.read("/documents").json_at("items"))
   expect filed == @model.documents.map(as_filed)
@@ -378,9 +400,11 @@ fn compare(actions: [Action], restarts: Restarts = :monthly) {
       lists = pair.compare_lists()
       if action.changes_documents() { at_last_document = lists }
       expect_nothing_reopened(at_last_document, lists)
+      expect_no_gap_hidden(lists)
     }
 
     pair.compare_documents()
+    pair.compare_decisions()
   })
 }
 
@@ -416,4 +440,22 @@ test "the server agrees with a plain model on dated numbers" (steps: [(DatedSale
   set_time_limit(5m)
   actions = steps.flat_map(((sale, action)) => [Action.send(:dated_sale(sale)), action])
   compare(actions, each(Restarts.all))
+}
+
+test "the server agrees with a plain model when invoices turn up among excused numbers" (
+  part: [Pick; 2],
+  batch: [(Prefix, SaleNumber, Issued); 3],
+  actions: [Action; 4],
+) {
+  set_time_limit(5m)
+  start: List<Action> = [
+    :send_batch([:sale(:fv, 0, 1), :sale(:fv, 6, 2), :sale(:kor, 0, 1)]),
+    :send(:sale(:kor, 6, 1)),
+    :excuse_part(1, 0, part),
+    :settle_and_close(1),
+    :send_batch(
+      arrays.map(batch, ((prefix, position, issued)) => Sent.sale(prefix, position, issued))
+    ),
+  ]
+  compare(start + actions)
 }

@@ -82,6 +82,7 @@ pub data Model {
   decisions: List<Decision> = [],
   closed: List<Int> = [],
   final_decisions: Set<Int> = Set(),
+  ended_by: Map<Int, Int> = Map(),  // the id of the document that ended each such excuse
   last_document_id: Int = 0,
   last_decision_id: Int = 0,
 }
@@ -264,6 +265,11 @@ pub fn Model.submit(edit self, batch: [Paper]) -> List<(Text, Int)> {
       fills_gap: @count_of(paper) is some(count) and earlier.neighbors(count).size == 2,
       late_for: @closed.filter(month => paper.belongs_to(month)).sorted(),
     })
+
+    count = @count_of(paper) else continue
+    at = @decisions.find_where(each => each.items.size >= 2 and each.items.has(:sale(count)))
+      else continue
+    @ended_by[@decisions.remove(at).id] = @last_document_id
   }
 
   results
