@@ -1,7 +1,6 @@
 # Notes
 
 ## Open questions about the spec
-- **Should an excuse end when invoices turn up among its numbers?** Taken as no. If 9000 is typed for 90, and its month closes with 90 to 8999 excused, every later gap in that run shows as excused, and nothing can undo that. Withdraw a mistyped invoice instead of excusing its gap. The alternative lets a client's batch open a line in a closed month that a bookkeeper had settled.
 - **May two of a client's patterns fit one number?** Taken as yes, and the older wins. With `FV/{MM}/{n}` and then `FV/{n}/{YYYY}`, FV/10/2027 and FV/14/2027 are in different series, and have no gap. Refusing the second pattern would leave no way past a wrong one that's in use.
 - **May a withdrawal open a line in a closed month?** Taken as yes, and the overview shows it. It can make a gap, and correcting a series' last invoice undoes the excuse just below it, which has to be given again. The alternative is to refuse such a withdrawal, and keep the mistake.
 - **What else belongs on the partners' late list?** It has live documents that were issued in or cover a closed month. It leaves out one that a bookkeeper withdrew unreviewed, an earlier month's advance that opens a line in a closed one, and a repeat with another amount, which only its sender hears of. Listing repeats would mean storing them.
@@ -21,9 +20,10 @@
 4. A month closes only when every required line is matched or excused, and only a bookkeeper can do either.
 5. A document that arrives for a month already reported is always shown to the partners. Once it's withdrawn, it's only among its client's withdrawn documents.
 6. No client sees or changes another client's paperwork.
-7. A decision that a month closed on can't be undone. The one exception is a gap's excuse that a withdrawal leaves past its series' end, as below.
+7. A closed month stays closed, and a decision that it closed on can't be undone. The two exceptions are a gap's excuse that a withdrawal leaves past its series' end, and one that a new invoice ends, as below.
 8. Once a token has been revoked or replaced, it starts no request and changes no account. Any other request that's already under way may finish.
 9. No client's file keeps the partners from seeing the others.
+10. An excuse never hides a gap that a later invoice among its numbers reveals.
 
 ## Other rules
 - Days and months are Poland's. A month can close only once it has ended, and months may close in any order.
@@ -40,9 +40,11 @@
 - A sales invoice needs confirming only if it fills a gap that an earlier batch left.
 - Any of a supplier's documents that covers the month is proposed as its bill. Only a proposed document can be confirmed, and an optional supplier's line blocks nothing.
 - A request's proposals are decided as if one at a time, so it can confirm only one for each line.
-- A document that arrives for an excused line is proposed, and the line stays excused until it's confirmed.
+- A new invoice whose number is within an excuse for two or more numbers ends that whole excuse, even if a month closed on it. Its numbers are requested again, and the invoice needs confirming. A repeat or a refused batch ends nothing, and withdrawing the invoice doesn't bring the excuse back.
+- The list of decisions gives such an excuse an `undone_at`, no `undone_by`, and as `ended_by_document_id` the batch's first invoice among its numbers.
+- A document that arrives for any other excused line is proposed, and the line stays excused until it's confirmed.
 - A client sees the reasons that bookkeepers give for excusing its lines and withdrawing its documents.
-- A closed month stays closed. If a later document, a withdrawal or a change of `restarts` opens a line in it, that line is requested, and the overview shows the month again until it's settled.
+- If a later document, a withdrawal or a change of `restarts` opens a line in a closed month, that line is requested, and the overview shows the month again until it's settled.
 - Suppliers can't be changed in a way that adds or removes a line in a closed month.
 - A month closes on the decisions that its list shows, and on each match or excuse for good that keeps an advance off that list. A decision that's made afterward can be undone, until another month closes on it.
 - A document can't be withdrawn if a month closed with it, if it was reviewed as late, or while it's matched or is an advance with a decision.

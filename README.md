@@ -90,12 +90,13 @@ The numbers in brackets are those of the rules in NOTES.md.
 - [2] A client has one live document for each seller and key, and a bill is matched to at most one recurring supplier.
 - [4] Only a bookkeeper's account makes a decision, and a closing is never changed or deleted.
 - [5] The months that a document is late for never change.
-- [7] A final decision isn't undone, unless it's a gap's excuse. For those, only the route refuses.
+- [7] A final decision isn't undone, unless it's a gap's excuse. For those, only the route refuses. An invoice is only recorded as ending an excuse for two or more numbers.
 - [8] The first partner has no stored token.
 
 **Only tested:** everything between those rules and the database or the wire.
 - Loading and saving, noticing that an invoice fills a gap, proposing and rejecting matches, excusing, undoing, withdrawing, changing suppliers and `restarts`, the late list and the overview. Drawn runs of all of those are compared with the plain model in src/model.tests.
 - [2] That spellings of one number or tax id have one key, that different ones have different keys, and placing an invoice in its series.
+- [10] That a new invoice ends the excuse that has its number, and no other. Each of those drawn runs checks that too.
 - Turning the clock's time into Poland's date, and finding the client that a path names.
 - [6] Who may call what. Each route is tried as another client, and a client's replies are compared in two worlds that differ in what another's documents say.
 - [8] Ending a token, even while its request is under way.

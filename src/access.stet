@@ -220,7 +220,9 @@ Decisions is tables.OfTenant {
   name = "decision"
   tenant_column = "client_id"
   shown_if = "undone_at is null"
-  outlives = ["document_id", "advance_id"]  // The record stays when a document is withdrawn.
+
+  // The record stays when a document is withdrawn.
+  outlives = ["document_id", "advance_id", "ended_by_document_id"]
 }
 
 pub fn File.decisions(self) -> sql.Rows<Decisions> { Decisions.readable(@tenant) }
@@ -234,6 +236,14 @@ pub fn OfficeStaff.decisions_ever_made(self) -> sql.Rows<Decisions> {
 // A partner may close a month, and this is the only change to decisions that it takes.
 pub fn OfficeStaff.make_final(self, ids: [Int]) -> sql.Statement {
   "update {Decisions.writable(@file.tenant)} set is_final = true where id = any({ids})"
+}
+
+// A client's batch may end an excuse, and this is the only change to decisions that it takes.
+pub fn Viewer.end_excuse(self, id: Int, document_id: Int) -> sql.Statement {
+  """
+    update {Decisions.writable(@file.tenant)}
+    set undone_at = now(), ended_by_document_id = {document_id} where id = {id}
+    """
 }
 
 pub type Closings {}

@@ -117,6 +117,8 @@ fn submit(viewer: Viewer, edit tx: Tx, batch: Batch) -> Receipt {
   save(edit tx, viewer, fresh)
 
   filed = on_file(edit tx, viewer.file, documents)
+  end_excuses(edit tx, viewer, fresh, filed)
+
   var results = List<Result>()
   for at, document in documents {
     kept = filed.get(document.identity) else panic("it was on file, or has just been added")
@@ -241,6 +243,34 @@ fn mark_gap_fillers(edit tx: Tx, file: File, known: [Numbering], edit fresh: Lis
     if by_series.get(document.series) is some((some(lowest), some(highest))) {
       is_from_one = numberings.start_of(known, document.number, file) is not none
       document.fills_gap = (if is_from_one { 0 } else { lowest }) < position < highest
+    }
+  }
+}
+
+data ExcusedRun is Row { id: Int, series: Text?, first_number: Int?, last_number: Int? }
+
+// Say that 90 was typed for 9, and 9 to 89 were excused. That would hide every real gap to come, so
+// the first new invoice among an excuse's numbers ends it, even if a month was closed on it.
+fn end_excuses(edit tx: Tx, viewer: Viewer, fresh: [NewDocument], filed: Map<Identity, Filed>) {
+  var arrivals = Map<Text, List<(Int, Int)>>()
+  for document in fresh {
+    Count { series, position } = document.count() else continue
+    saved = filed.get(document.identity) else panic("it has just been added")
+    arrivals.get_or_insert(series, []).push((position, saved.id))
+  }
+
+  runs = tx.all<ExcusedRun>("""
+    select id, series, first_number, last_number from {viewer.file.decisions()}
+    where verdict = 'excused' and series = any({arrivals.keys()}) and first_number < last_number
+    order by id
+    """)
+  for run in runs {
+    ExcusedRun { id, series: some(series), first_number: some(first), last_number: some(last) } =
+      run else panic("a gap's excuse has its numbers")
+    in_series = arrivals.get(series) else panic("only those series were asked for")
+    if in_series.first_where(((position, _)) => first <= position <= last)
+        is some((_, document_id)) {
+      tx.execute(viewer.end_excuse(id, document_id))
     }
   }
 }

@@ -155,3 +155,27 @@ test "a new invoice ends no excuse for one number, and none that lacks its numbe
     ]
   })
 }
+
+test "an excuse and an invoice among its numbers that race leave no gap hidden" {
+  with_server(() => {
+    bakery = office.add_seller("Bakery")
+    bakery.sell([(1, "2027-01-04"), (5, "2027-01-05")])
+    statuses = simulate(only: [], () => tasks.map_index(2, i => {
+      if i == 0 { return bakery.excuse("2027-01", office.gap(2, 4)).status() }
+      bakery.submit([bakery.invoice("FV/3", "2027-01-05")]).status()
+    }))
+
+    expect statuses == [201, 200] or statuses == [409, 200]
+    expect bakery.list("2027-01").lines.map(line => line.status) == [:missing, :proposed, :missing]
+  })
+}
+
+test "an invoice ends no other client's excuse" {
+  with_server(() => {
+    (bakery, garage) = (office.add_seller("Bakery"), office.add_seller("Garage"))
+    garage.sell([(1, "2027-01-04"), (5, "2027-01-05")])
+    expect garage.excuse("2027-01", office.gap(2, 4)).status() == 201
+    bakery.sell([(3, "2027-01-05")])
+    expect garage.lines("2027-01") == ["Sales invoices FV/2 to FV/4: excused"]
+  })
+}

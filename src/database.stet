@@ -204,7 +204,7 @@ pub Migrations is db.Schema {
               and closing.closed_at >= decision.decided_at)
         """,
     ),
-    // A gap's excuse is let off, since withdrawing the invoice at a series' end may undo it.
+    // A gap's excuse is let off, since a withdrawal or a new invoice may undo it.
     db.step(
       "keep_final_decisions",
       """
@@ -241,6 +241,18 @@ pub Migrations is db.Schema {
         create unique index one_invoice_per_count on document (client_id, series, position)
           where withdrawn_at is null and series is not null;
         drop index document_by_series
+        """,
+    ),
+    db.step(
+      "end_excuses",
+      """
+        alter table decision
+          add ended_by_document_id bigint,
+          add foreign key (client_id, ended_by_document_id) references document (client_id, id),
+          add constraint only_a_run_is_ended check (
+            ended_by_document_id is null or (
+              verdict = 'excused' and series is not null and first_number < last_number
+                and undone_at is not null))
         """,
     ),
   ]

@@ -67,6 +67,20 @@ test "the database refuses to take back a closing, what it rests on, or a docume
   })
 }
 
+test "the database lets an invoice end only an excuse for several numbers" {
+  with_server(() => {
+    bakery = office.add_seller("Bakery")
+    _ = bakery.add_supplier("Power")
+    bakery.sell([(1, "2027-01-04"), (3, "2027-01-05"), (6, "2027-01-06")])
+    for at, line in ["supplier-1", office.gap(2, 2), office.gap(4, 5)] {
+      id = office.created(bakery.excuse("2027-01", line))
+      expect is_refused(
+        "update decision set undone_at = now(), ended_by_document_id = 1 where id = {id}"
+      ) == (at < 2)
+    }
+  })
+}
+
 // December was closed an hour ago. Each decision is about the advance that has its id.
 const closed_by_an_older_build: Sql = """
   insert into client (name, tax_id, first_month) values ('Bakery', 'DE123', '2026-11');

@@ -157,6 +157,7 @@ data Entry is Json, Row {
   is_final: Bool,
   undone_by: Int?,
   undone_at: Moment?,
+  ended_by_document_id: Int?,  // the invoice that turned up among an excuse's numbers
 }
 
 fn list_decisions(staff: OfficeStaff, edit tx: Tx, paging: Paging) -> Page<Entry> {
