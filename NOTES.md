@@ -1,6 +1,7 @@
 # Notes
 
 ## Open questions about the spec
+- **Should an excuse end if its invoice came before that rule did?** Taken as yes, since rule 10 says never. The upgrade ends each excuse that has both a live invoice and a missing number among its numbers, even if a month closed on it. The alternative leaves those gaps hidden until the next invoice comes.
 - **May two of a client's patterns fit one number?** Taken as yes, and the older wins. With `FV/{MM}/{n}` and then `FV/{n}/{YYYY}`, FV/10/2027 and FV/14/2027 are in different series, and have no gap. Refusing the second pattern would leave no way past a wrong one that's in use.
 - **May a withdrawal open a line in a closed month?** Taken as yes, and the overview shows it. It can make a gap, and correcting a series' last invoice undoes the excuse just below it, which has to be given again. The alternative is to refuse such a withdrawal, and keep the mistake.
 - **What else belongs on the partners' late list?** It has live documents that were issued in or cover a closed month. It leaves out one that a bookkeeper withdrew unreviewed, an earlier month's advance that opens a line in a closed one, and a repeat with another amount, which only its sender hears of. Listing repeats would mean storing them.

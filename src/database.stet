@@ -255,5 +255,21 @@ pub Migrations is db.Schema {
                 and undone_at is not null))
         """,
     ),
+    // Excuses used to outlast the invoices that turned up among their numbers.
+    db.step(
+      "end_excuses_that_hide_gaps",
+      """
+        update decision set undone_at = now(), ended_by_document_id = hiding.document_id
+        from (
+          select excuse.id, min(invoice.id) as document_id
+          from decision excuse join document invoice using (client_id, series)
+          where excuse.verdict = 'excused' and excuse.undone_at is null
+            and invoice.withdrawn_at is null
+            and invoice.position between excuse.first_number and excuse.last_number
+          group by excuse.id
+          having count(*) < excuse.last_number - excuse.first_number + 1) hiding
+        where decision.id = hiding.id
+        """,
+    ),
   ]
 }

@@ -136,6 +136,34 @@ test "an upgrade has each numbering restart as it did" {
   })
 }
 
+// Documents 3 and up came after the excuses, and 8 was withdrawn. 9 is another client's.
+const excused_by_an_older_build: Sql = """
+  insert into client (name, tax_id, first_month)
+    values ('Bakery', 'DE123', '2026-11'), ('Garage', 'DE456', '2026-11');
+  insert into account (name, role) values ('Basia', 'bookkeeper');
+  insert into numbering (client_id, pattern) values (1, '\{n}'), (2, '\{n}');
+  insert into document (client_id, numbering_id, seller_tax_id, number, number_key, series,
+      position, issued_on, covers_from, covers_to, gross, currency, submitted_by, withdrawn_at)
+    select client, client, 'DE123', n, n, '\{n}', n, '2026-11-05', '2026-11', '2026-11', 1, 'PLN', 2,
+      case n when 20 then now() end
+    from (values (1, 1), (1, 30), (1, 7), (1, 4), (1, 10), (1, 11), (1, 12), (1, 20), (2, 21))
+      sent (client, n);
+  insert into decision (client_id, month, verdict, reason, decided_by, is_final, series,
+      first_number, last_number)
+    select 1, '2026-11', 'excused', 'Canceled', 2, true, '\{n}', *
+    from (values (2, 9), (10, 10), (11, 12), (13, 29)) run
+  """
+
+test "an upgrade ends each excuse that's already hiding a gap beside an invoice, and no other" {
+  test_db.run(main.main, Migrations.steps[..21], inserts: [excused_by_an_older_build], () => {
+    ended =
+      test_db.rows("select id, ended_by_document_id from decision where undone_at is not null")
+    expect ended.map(row => row.filter_map(cell => cell).join(" by ")) == ["1 by 3"]
+    expect office.partner().get("/clients/1/months/2026-11").text_at("lines.0.id")
+      == `numbers-2-3-{n}`
+  })
+}
+
 test "a client whose tax id was stored with a label can still submit its sales" {
   labeled: Sql =
     "insert into client (name, tax_id, first_month) values ('Bakery', 'NIP1234563218', '2026-11')"
