@@ -100,7 +100,7 @@ The numbers in brackets are those of the rules in NOTES.md.
 - Turning the clock's time into Poland's date, and finding the client that a path names.
 - [6] Who may call what. Each route is tried as another client, and a client's replies are compared in two worlds that differ in what another's documents say.
 - [8] Ending a token, even while its request is under way.
-- [9] The overview beside a file that panics or runs out of memory. Its limit on CPU time has no test.
+- [9] The overview beside a file that panics, or runs out of memory or CPU time. That last test counts steps in place of seconds.
 - Requests that race, also between two real copies, and a client at its quota.
 
 The rules are in src/rules/, the tables in src/database.stet, and who may do what in src/access.stet.

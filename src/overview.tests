@@ -66,7 +66,23 @@ test "the overview comes in pages, and counts the blockers that it doesn't show"
   })
 }
 
-// Running out of memory or time stops the work as a panic does. test/largest.py has such a file.
+// Reads every page, and returns each client's problem, or else the state of its first month.
+fn first_months(limit: Int) -> List<Text> {
+  var shown = List<Text>(), next: Int? = 0
+  while next is some(after) {
+    page = overview("?limit={limit}&after={after}")
+    for client in page.items {
+      expect (client.problem is none) != client.months.is_empty()
+      shown.push(client.problem?.name else client.months[0].state.name)
+    }
+
+    next = page.next
+  }
+
+  shown
+}
+
+// Running out of memory stops the work as a panic does. test/largest.py has such a file.
 test "a file that can't be worked out hides no other client, wherever it is in a page" {
   (broken, limit) = (each(1..=3), each(1, 2, 50))
   with_server(() => {
@@ -85,21 +101,40 @@ test "a file that can't be worked out hides no other client, wherever it is in a
         """)
     }
 
-    var shown = List<Text>(), next: Int? = 0
-    while next is some(after) {
-      reply = partner().get("/overview?limit={limit}&after={after}")
-      expect reply.status() == 200
-      page = json.parse(reply.body)
-      for client in page.at("items").items() {
-        shown.push(
-          client.at("problem").opt_text() else client.at("months").item(0).at("state").text()
-        )
-      }
+    expect first_months(limit)
+      == List<Text>.filled_by(3, at => if at + 1 == broken { "failed" } else { "blocked" })
+  })
+}
 
-      next = page.at("next").opt_int()
+// In a test, CPU time is counted in calls and loop passes. Each of the garage's gaps is held
+// against each of its excuses in over 300 months, which takes little memory.
+test "a file that takes too much CPU time hides no other client" {
+  set_time_limit(5m)
+  with_server(() => {
+    for (name, first_month) in [
+      ("Bakery", "2026-11"),
+      ("Garage", "2000-01"),
+      ("Florist", "2026-11"),
+    ] {
+      business = office.add_client(name, first_month)
+      _ = business.add_numbering(`FV/{n}`)
+      business.sell([(1, "2026-11-04"), (3, "2026-11-05")])
+      if name == "Garage" {
+        dates: List<Str> = ["2000-01-05", "2027-03-01"]
+        business.sell(List.filled_by(1000, at => (10_000 + 2 * at, dates[at % 2])))
+      }
     }
 
-    expect shown
-      == List<Text>.filled_by(3, at => if at + 1 == broken { "failed" } else { "blocked" })
+    with db.Pool = db.new_pool(), db.Db = test_db.of_scene() {
+      _ = db.execute("""
+        insert into decision
+          (client_id, series, first_number, last_number, month, verdict, reason, decided_by)
+        select 2, 'FV/\{n}', n, n, '2026-11', 'excused', 'Canceled', 3
+        from generate_series(4, 3003) n
+        """)
+    }
+
+    sim.allow_panics(1)
+    expect first_months(50) == ["blocked", "too_large", "blocked"]
   })
 }
