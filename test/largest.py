@@ -94,6 +94,23 @@ def fillers(staff, path):
     return work_on(staff, path, QUOTA - BATCH)
 
 
+def regrouped(staff, path):
+    """Monthly series from ten years, which then become one. That leaves one gap, and the batch
+    that fills the quota lands in its excuse."""
+    numbering = call(staff, "POST", path + "/numberings", {"pattern": "FS/{n}/{MM}/{YYYY}"}, 201)
+    numbers = [f"FS/{n}/{n % 12 + 1}/{2016 + n % 10}" for n in range(QUOTA + 1)]
+    papers = [paper("DERegrouped", number) for number in numbers]
+    for at in range(BATCH + 2, QUOTA + 1, BATCH):
+        call(staff, "POST", path + "/batches", {"documents": papers[at : at + BATCH]})
+    call(staff, "POST", path + "/batches", {"documents": papers[:1]})
+    call(staff, "PATCH", f"{path}/numberings/{numbering['id']}", {"restarts": "never"}, 204)
+
+    excuse = {"line": f"numbers-1-{BATCH + 1}-FS/{{n}}/{{MM}}/{{YYYY}}", "reason": "Lost"}
+    call(staff, "POST", f"{path}/months/{MONTH}/excuses", excuse, 201)
+    fill(staff, path, papers[1 : BATCH + 1])
+    return work_on(staff, path, BATCH + 1)
+
+
 def advances(staff, path):
     """Advances with the longest numbers, which are also all proposed as a supplier's bill."""
     call(staff, "POST", path + "/suppliers", SUPPLIER, 201)
@@ -129,7 +146,7 @@ def main():
     staff = call(ADMIN, "POST", f"/accounts/{account['id']}/token", {}, 201)["token"]
 
     # Each fills a client of its name, and returns what the overview should say of MONTH.
-    shapes = [gaps, fillers, advances, finals, meters, bakery]
+    shapes = [gaps, fillers, regrouped, advances, finals, meters, bakery]
     paths = [add_client(staff, shape.__name__) for shape in shapes]
     with ThreadPoolExecutor(len(shapes)) as pool:
         blockers = list(pool.map(lambda shape, path: shape(staff, path), shapes, paths))
