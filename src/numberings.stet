@@ -72,18 +72,20 @@ fn set_restarts(bookkeeper: Bookkeeper, edit tx: Tx, id: Int, given: Restarting)
   }
 
   sales = tx.all<Sale>("select id, number from {invoices} order by id")
-  for series, ids in grouped(sales, before.pattern, given.restarts) {
-    tx.execute("update {bookkeeper.documents()} set series = {series} where id = any({ids})")
-  }
+  names = json.encode(series_by_id(sales, before.pattern, given.restarts))
 
+  // The subquery makes Postgres read the JSON once, and not for each row.
+  tx.execute("""
+    update {bookkeeper.documents()} set series = (select {names}::text::jsonb) ->> id::text
+    where numbering_id = {id}
+    """)
   tx.must_change("update {bookkeeper.numberings()} set restarts = {given.restarts} where id = {id}")
 }
 
 data Sale is Row { id: Int, number: Text }
 
-// Returns the ids of each series' invoices.
-fn grouped(sales: [Sale], pattern: Pattern, restarts: Restarts) -> Map<Text, List<Int>> {
-  var by_series = Map<Text, List<Int>>(), holders = Map<Place, Int>()
+fn series_by_id(sales: [Sale], pattern: Pattern, restarts: Restarts) -> Map<Text, Text> {
+  var names = Map<Text, Text>(), holders = Map<Place, Int>()
   for Sale { id, number } in sales {
     place = pattern.place_of(number, restarts) else panic("an invoice fits its own numbering")
     if holders.get(place) is some(other) {
@@ -91,10 +93,10 @@ fn grouped(sales: [Sale], pattern: Pattern, restarts: Restarts) -> Map<Text, Lis
     }
 
     holders[place] = id
-    by_series.get_or_insert(place.series, []).push(id)
+    names["{id}"] = place.series
   }
 
-  by_series
+  names
 }
 
 pub fn load(edit tx: Tx, file: File) -> List<Numbering> {
