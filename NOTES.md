@@ -2,17 +2,6 @@
 
 ## Open questions about the spec
 - **Should an excuse end if its invoice came before that rule did?** Taken as yes, since rule 10 says never. The upgrade ends each excuse that has both a live invoice and a missing number among its numbers, even if a month closed on it. The alternative leaves those gaps hidden until the next invoice comes.
-- **May two of a client's patterns fit one number?** Taken as yes, and the older wins. With `FV/{MM}/{n}` and then `FV/{n}/{YYYY}`, FV/10/2027 and FV/14/2027 are in different series, and have no gap. Refusing the second pattern would leave no way past a wrong one that's in use.
-- **May a withdrawal open a line in a closed month?** Taken as yes, and the overview shows it. It can make a gap, and correcting a series' last invoice undoes the excuse just below it, which has to be given again. The alternative is to refuse such a withdrawal, and keep the mistake.
-- **What else belongs on the partners' late list?** It has live documents that were issued in or cover a closed month. It leaves out one that a bookkeeper withdrew unreviewed, an earlier month's advance that opens a line in a closed one, and a repeat with another amount, which only its sender hears of. Listing repeats would mean storing them.
-- **Is a closed month the same as a reported one?** Taken as yes: closing is final, and whatever arrives for the month afterward is a late document.
-- **Which month has a gap between a January and a February invoice?** Nobody can tell, so it blocks both.
-- **Does an advance block every month until its final invoice comes?** Taken as yes. A bookkeeper excuses it for one month, or for good.
-- **May a partner confirm or excuse?** Taken as no, since the spec names bookkeepers. A partner who keeps books has a second account.
-- **May a number be written in another script's numerals?** Taken as no. A document's identity ignores those, and marks such as Thai vowels, so FV/٧ and FV/٨ would count as one. Such a number is refused, and the client retypes it with 0 to 9 and plain letters. Accepting it would take a migration of the stored keys.
-- **Is 12 345 the same number as 12345?** Taken as no, since 1/23 and 12/3 have to differ. A document that's sent both ways counts twice.
-- **May a client see how busy the office is?** Taken as yes. Ids come from shared counters, so they show how many rows others have added. Hiding that would change every id.
-- **Could a client flood the service?** Taken as no, so only its documents have a quota, and its requests have no rate limit.
 
 ## Rules that must always hold
 1. Every number missing inside my numbering is requested until it's filled or explained, across months if my count runs on, and from 1 if it began in the office's time.
@@ -27,8 +16,9 @@
 10. An excuse never hides a gap that a later invoice among its numbers reveals.
 
 ## Other rules
-- Days and months are Poland's. A month can close only once it has ended, and months may close in any order.
-- A document is known by its seller and number. Case, the choice of separator and leading zeros don't count, so FV/007/2027 is fv 7-2027. A number is refused if an invisible character would make it another. If a supplier reuses its numbers each year, add the year when submitting.
+- Days and months are Poland's. A month can close only once it has ended, and months may close in any order. A closed month counts as reported, and whatever arrives for it afterward is a late document.
+- A partner can't confirm or excuse, so one who keeps books has a second account.
+- A document is known by its seller and number. Case, the choice of separator and leading zeros don't count, so FV/007/2027 is fv 7-2027. Where a separator is does count, so 12 345 isn't 12345. A number is refused if it has another script's numerals or a mark such as a Thai vowel, or if an invisible character would make it another. If a supplier reuses its numbers each year, add the year when submitting.
 - A repeat whose details differ changes nothing. To correct a document, a bookkeeper withdraws it and it's submitted again.
 - One invalid document refuses its whole batch. An issue date is from the year 2000 up to today, and a NIP has to pass its checksum. A foreign tax id begins with its country's two letters, and isn't otherwise checked.
 - A tax id is refused if it begins with NIP, VAT, TAX or USt-Id, or is a NIP behind four or more letters. One that's stored with such a label stays a different seller, and only a client's own is still accepted.
@@ -37,19 +27,22 @@
 - A series is requested from 1 if it restarts, its pattern has a year, and its month or year begins in or after the client's first month. `{YY}` means 20YY, and gives way to `{YYYY}`. Every rule on gaps, confirming and withdrawing then treats it as if it had a number 0, issued in the first month of that period, unless it has a real one. Any other series is requested from its lowest invoice, and one with no invoices requests nothing.
 - A different number whose count is already in its series, on file or earlier in the batch, is an invalid document. Withdrawing an invoice frees its count.
 - A change of `restarts` regroups the numbering's invoices, even in closed months. It gets 409 while a decision on its numbers stands, or if two invoices would share a count. Setting the value that it has is no change. The invoices that needed confirming still do, and no others.
-- A run of missing numbers is one line, whose id changes when the run does. A gap from before the client's first month is on that first month's list.
+- A run of missing numbers is one line, whose id changes when the run does. A gap is on the list of each month from one neighbor's to the other's, and blocks them all. One from before the client's first month is on that first month's list.
 - A sales invoice needs confirming only if it fills a gap that an earlier batch left.
 - Any of a supplier's documents that covers the month is proposed as its bill. Only a proposed document can be confirmed, and an optional supplier's line blocks nothing.
 - A request's proposals are decided as if one at a time, so it can confirm only one for each line.
 - A new invoice whose number is within an excuse for two or more numbers ends that whole excuse, even if a month closed on it. Its numbers are requested again, and the invoice needs confirming. A repeat or a refused batch ends nothing, and withdrawing the invoice doesn't bring the excuse back.
 - The list of decisions gives such an excuse an `undone_at`, no `undone_by`, and as `ended_by_document_id` the batch's first invoice among its numbers.
 - A document that arrives for any other excused line is proposed, and the line stays excused until it's confirmed.
+- An advance blocks every month until its final invoice is confirmed, unless it's excused for that month or for good.
 - A client sees the reasons that bookkeepers give for excusing its lines and withdrawing its documents.
 - If a later document, a withdrawal or a change of `restarts` opens a line in a closed month, that line is requested, and the overview shows the month again until it's settled.
+- The partners' late list has the live documents that were issued in or cover a closed month, and came after it closed. It leaves out an earlier month's advance that opens a line in a closed one, and a repeat with another amount, which only its sender hears of.
 - Suppliers can't be changed in a way that adds or removes a line in a closed month.
 - A month closes on the decisions that its list shows, and on each match or excuse for good that keeps an advance off that list. A decision that's made afterward can be undone, until another month closes on it.
 - A document can't be withdrawn if a month closed with it, if it was reviewed as late, or while it's matched or is an advance with a decision.
-- Withdrawing the invoice at a series' end undoes each excuse that then reaches past the end, even in a closed month.
-- A batch has up to 1,000 documents and 2 MB, and a request decides up to 500 proposals. A client has up to 100,000 documents, where each advance that a final invoice names counts as one more. Nothing is archived yet.
+- Withdrawing the invoice at a series' end undoes each excuse that then reaches past the end, even in a closed month. So after that invoice is corrected, the excuse has to be given again.
+- A batch has up to 1,000 documents and 2 MB, and a request decides up to 500 proposals. A client has up to 100,000 documents, where each advance that a final invoice names counts as one more. Nothing is archived yet, and requests have no rate limit.
+- Ids come from counters that all clients share, so they show how busy the office is.
 - The overview shows each month's first 20 blockers and their count. Its page has up to 50 clients, and fewer if they're very large.
 - A file that takes over 512 MB or 20 s of CPU to work out is `too_large` in the overview, and its own lists may fail too. That takes millions of proposals, as from 1,000 meters of one seller and 10,000 unconfirmed bills, or thousands of excuses among 100,000 gaps.

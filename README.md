@@ -1,6 +1,6 @@
 # Clients' Missing Paperwork
 
-An accounting office's HTTP service, on Postgres. It builds each client's monthly list of expected documents from recurring suppliers, gaps in sales invoice numbers and advances that lack a final invoice. Clients submit documents in batches, bookkeepers confirm the proposed matches or excuse lines, and partners see which months can close. NOTES.md has the open questions and the finer rules.
+An accounting office's HTTP service, on Postgres. It builds each client's monthly list of expected documents from recurring suppliers, gaps in sales invoice numbers and advances that lack a final invoice. Clients submit documents in batches, bookkeepers confirm the proposed matches or excuse lines, and partners see which months can close. NOTES.md has any open questions, and the finer rules.
 
 ## Running it
 `stet build` writes the program to tmp/main. It needs Postgres 14 or later, and makes its own tables. ADMIN_TOKEN signs in the first partner, whose token only that setting can change.
@@ -65,6 +65,11 @@ A numbering's count `restarts` `monthly`, which needs `{MM}`, `yearly`, which ne
 
 A line is `missing`, `proposed`, `matched` or `excused`. A month is `in_progress`, `blocked`, `ready` or `closed`. If the overview can't work out a client's months, it shows none, and a `problem` of `too_large` or `failed`.
 
+## Limits of the search for gaps
+- Two patterns that fit one number can split a series, since the oldest that fits wins. With `FV/{MM}/{n}` and then `FV/{n}/{YYYY}`, FV/10/2027 and FV/14/2027 are in different series.
+- Nothing above a series' highest invoice is requested, so a month can close without its last invoices.
+- `restarts` can't change once a month has closed on a decision about its numbers. Nobody can undo that decision, and only an excuse may still end, by a withdrawal or a new invoice.
+
 ## What's proved, and what's tested
 The numbers in brackets are those of the rules in NOTES.md.
 
@@ -76,10 +81,11 @@ The numbers in brackets are those of the rules in NOTES.md.
 - An advance is an open line in every month from its own, unless it has a confirmed final invoice or is excused for that month or for good.
 - A month's list has all of those lines and no others, even once it's closed.
 - [4] A month is ready just when it's before the current one, isn't closed, and has every required line matched or excused. No required bill, number or final invoice is then owed in it, and it's blocked only if one is.
-- [7] If the decisions that a month closed on stay, nothing becomes owed in it, whichever others are made or undone. That supposes the same suppliers, sales invoices and advances.
+- [7] If the decisions that a month closed on stay, nothing becomes owed in it, whichever others are made or undone. That supposes the same suppliers, series of sales invoices and advances.
 
 **Proved,** of the routes, up to the SQL that they send:
 - [4] Only the close route gets the closings table to write to. It closes a month only if that's ready in the books that it loaded from the same client's file, after opening that file with a lock in the same transaction. The month has ended by a reading of the clock in that request. If a month is ready, the route does go on to record its closing.
+- [7, 10] Only a batch asks for an excuse to be ended by an invoice.
 - [4, 5] A batch takes that same client's lock first, and so does a bookkeeper's change to its decisions, documents, numberings or suppliers.
 - [7] A closing asks for just the decisions that the month closes on to be made final. That it counts no more among them than it needs is only tested.
 - [2] A batch's document is picked as new just when its seller and its number's key are neither among those found on file nor earlier in the batch. Finding those on file, and saving just the new ones, is only tested.
@@ -95,12 +101,13 @@ The numbers in brackets are those of the rules in NOTES.md.
 
 **Only tested:** everything between those rules and the database or the wire.
 - Loading and saving, noticing that an invoice fills a gap, proposing and rejecting matches, excusing, undoing, withdrawing, changing suppliers and `restarts`, the late list and the overview. Drawn runs of all of those are compared with the plain model in src/model.tests.
-- [2] That spellings of one number or tax id have one key, that different ones have different keys, and placing an invoice in its series.
+- [2] That spellings of one number or tax id have one key, that different ones have different keys, placing an invoice in its series, and refusing a second with its count.
 - [10] That a new invoice ends the excuse that has its number, and no other. Each of those drawn runs checks that too.
 - Turning the clock's time into Poland's date, and finding the client that a path names.
 - [6] Who may call what. Each route is tried as another client, and a client's replies are compared in two worlds that differ in what another's documents say.
 - [8] Ending a token, even while its request is under way.
 - [9] The overview beside a file that panics, or runs out of memory or CPU time. That last test counts steps in place of seconds.
+- Upgrading an older build's data.
 - Requests that race, also between two real copies, and a client at its quota.
 
 The rules are in src/rules/, the tables in src/database.stet, and who may do what in src/access.stet.

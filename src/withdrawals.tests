@@ -83,7 +83,6 @@ test "the excuse for a series' first numbers stays until its last invoice is wit
   })
 }
 
-// This is an open question in NOTES.md.
 test "correcting a series' last invoice requests the gap below it again, even in a closed month" {
   with_server(() => {
     bakery = office.add_seller("Bakery")
