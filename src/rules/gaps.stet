@@ -10,7 +10,7 @@ pub data Invoice {
   month: YearMonth,
   fills_gap: Bool,  // Its number was being requested when it came, so it needs confirming.
   confirmation: Decision?,
-}
+} where not fills_gap or document_id is not none
 
 pub data Excuse { numbers: Range, decision: Decision }
 
