@@ -72,11 +72,11 @@ fn set_restarts(bookkeeper: Bookkeeper, edit tx: Tx, id: Int, given: Restarting)
   }
 
   sales = tx.all<Sale>("select id, number from {invoices} order by id")
-  names = json.encode(series_by_id(sales, before.pattern, given.restarts))
+  names = json.encode(series_by_number(sales, before.pattern, given.restarts))
 
   // The subquery makes Postgres read the JSON once, and not for each row.
   tx.execute("""
-    update {bookkeeper.documents()} set series = (select {names}::text::jsonb) ->> id::text
+    update {bookkeeper.documents()} set series = (select {names}::text::jsonb) ->> number
     where numbering_id = {id}
     """)
   tx.must_change("update {bookkeeper.numberings()} set restarts = {given.restarts} where id = {id}")
@@ -84,7 +84,7 @@ fn set_restarts(bookkeeper: Bookkeeper, edit tx: Tx, id: Int, given: Restarting)
 
 data Sale is Row { id: Int, number: Text }
 
-fn series_by_id(sales: [Sale], pattern: Pattern, restarts: Restarts) -> Map<Text, Text> {
+fn series_by_number(sales: [Sale], pattern: Pattern, restarts: Restarts) -> Map<Text, Text> {
   var names = Map<Text, Text>(), holders = Map<Place, Int>()
   for Sale { id, number } in sales {
     place = pattern.place_of(number, restarts) else panic("an invoice fits its own numbering")
@@ -93,7 +93,7 @@ fn series_by_id(sales: [Sale], pattern: Pattern, restarts: Restarts) -> Map<Text
     }
 
     holders[place] = id
-    names["{id}"] = place.series
+    names[number] = place.series
   }
 
   names
