@@ -75,7 +75,7 @@ The numbers in brackets are those of the rules in NOTES.md.
 
 **Proved,** of a client's books as they've been loaded:
 - [1] A number that's missing between two invoices of a series is an open line in at least one of the office's months, whatever the dates, unless it's excused. An invoice that fills a gap is an open line in its own month and its neighbors', until it's confirmed or excused.
-- [1] If a series is counted from a starting month, each number from 1 up to its lowest invoice is an open line in that month and in the invoice's, unless it's excused. Which series are, and from when, is only tested.
+- [1] If a series is counted from a starting month, each number from 1 that's below its lowest invoice is an open line in that month and in the invoice's, unless it's excused. Which series are, and from when, is only tested.
 - [1] A series requests nothing else: no other number that's on file, none above its highest invoice, none below its lowest unless it's counted from 1, and none that's excused.
 - [3] A supplier has a line in just the months when its bill is due. That line is matched just when a confirmed bill covers the month, so a bill for two months satisfies both.
 - An advance is an open line in every month from its own, unless it has a confirmed final invoice or is excused for that month or for good.
