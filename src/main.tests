@@ -1,6 +1,5 @@
 // Takes drawn actions on both the whole server and the plain model in model.tests, and compares
 // their answers and their lists after each.
-import arrays
 import json { Json }
 import keys
 import server/scenarios { Reply }
@@ -442,9 +441,13 @@ test "the server agrees with a plain model on dated numbers" (steps: [(DatedSale
   compare(actions, each(Restarts.all))
 }
 
+data PlainSale { prefix: Prefix, position: SaleNumber, issued: Issued }
+
+fn PlainSale.sent(self) -> Sent { :sale(@prefix, @position, @issued) }
+
 test "the server agrees with a plain model when invoices turn up among excused numbers" (
   part: [Pick; 2],
-  batch: [(Prefix, SaleNumber, Issued); 3],
+  batch: [PlainSale; 3],
   actions: [Action; 4],
 ) {
   set_time_limit(5m)
@@ -453,9 +456,7 @@ test "the server agrees with a plain model when invoices turn up among excused n
     :send(:sale(:kor, 6, 1)),
     :excuse_part(1, 0, part),
     :settle_and_close(1),
-    :send_batch(
-      arrays.map(batch, ((prefix, position, issued)) => Sent.sale(prefix, position, issued))
-    ),
+    :send_batch([batch[0].sent(), batch[1].sent(), batch[2].sent()]),
   ]
   compare(start + actions)
 }
