@@ -135,6 +135,9 @@ pub Bookkeeper is verbs.Caller<Credential> {
   }
 }
 
+// A bookkeeper may do whatever the client's own people may.
+pub fn Bookkeeper.as_viewer(self) -> Viewer { Viewer { file: @file, account_id: @account_id } }
+
 // In a change, this locks the file until the commit, so that all of its writes take turns.
 fn open_file(edit tx: Tx, client_id: Int) -> File {
   claim if succeeds {
@@ -188,6 +191,19 @@ pub fn Bookkeeper.documents(self) -> sql.Writable<Documents> { Documents.writabl
 pub fn all_documents(staff: Staff<Credential>) -> sql.Rows<Documents> {
   Documents.whole().for_staff(staff).read_only()
 }
+
+pub type Amendments {}
+
+Amendments is tables.OfTenant {
+  Tenant = Clients
+  name = "amendment"
+  tenant_column = "client_id"
+  outlives = ["document_id"]
+}
+
+pub fn File.amendments(self) -> sql.Rows<Amendments> { Amendments.readable(@tenant) }
+
+pub fn Bookkeeper.amendments(self) -> sql.Writable<Amendments> { Amendments.writable(@file.tenant) }
 
 pub type Numberings {}
 

@@ -1,5 +1,6 @@
 // Takes in a batch of documents, and counts each once.
 import error
+import format { Flat }
 import json { Json }
 import sql { Row }
 import time { Date, YearMonth }
@@ -10,17 +11,17 @@ import server/verbs { Verbs }
 import ./access { Credential, File, Viewer }
 import ./api
 import ./closings
-import ./documents { Details, Kind, Money }
+import ./documents { Details, Kind, Money, Version }
 import ./late
 import ./months { Month }
 import ./numberings { Numbering }
 import ./numbers { Number }
 import ./tax_ids { TaxId }
 
+pub const limits = http.Options { max_body: 2_000_000, cpu: 5s }
+
 pub fn add_routes(edit router: http.Router<Credential>) {
-  router.with(http.Options { max_body: 2_000_000, cpu: 5s }, large => {
-    large.change("POST /clients/:client/batches", submit)
-  })
+  router.with(limits, large => large.change("POST /clients/:client/batches", submit))
 }
 
 // A request list is worked out from all of a client's documents, so they have to fit in memory.
@@ -34,7 +35,7 @@ type Currency = Text
 
 type Settled = List<Number> where it.size <= 100, "must have at most 100 numbers"
 
-data Submitted is Json {
+pub data Submitted is Json {
   seller_tax_id: TaxId,
   number: Number,
   kind: Kind = :invoice,
@@ -50,9 +51,9 @@ type BatchItems = List<Submitted> where 1 <= it.size <= 1000, "must have 1 to 10
 data Batch is Json { documents: BatchItems }
 
 // Two submissions are of one document if they agree on this.
-data Identity is Row { seller_tax_id: Text, number_key: Text }
+pub data Identity is Row { seller_tax_id: Text, number_key: Text }
 
-data NewDocument is Row {
+pub data NewDocument is Row {
   identity: Identity,
   number: Text,
   numbering_id: Int? = none,  // Only a sales invoice has this, a series and a position.
@@ -62,6 +63,10 @@ data NewDocument is Row {
   late_for: List<YearMonth> = [],
   details: Details,
   submitted_by: Int,
+}
+
+pub fn NewDocument.version(self) -> Version {
+  Version { seller_tax_id: @identity.seller_tax_id, number: @number, details: Flat(@details) }
 }
 
 data Filed is Row { id: Int, identity: Identity, details: Details }
@@ -111,7 +116,7 @@ fn submit(viewer: Viewer, edit tx: Tx, batch: Batch) -> Receipt {
     fresh.push(document)
   }
 
-  check_quota(edit tx, viewer.file, fresh)
+  check_quota(edit tx, viewer.file, fresh.sum(document => 1 + document.details.settles.size))
   mark_gap_fillers(edit tx, viewer.file, known_numberings, edit fresh)
   mark_late(edit tx, viewer.file, edit fresh)
   save(edit tx, viewer, fresh)
@@ -137,7 +142,7 @@ fn save(edit tx: Tx, viewer: Viewer, fresh: [NewDocument]) {
 }
 
 // `path` says where the document is in the request, for an error.
-fn checked(submitted: Submitted, path: Str, viewer: Viewer, today: Date) -> NewDocument {
+pub fn checked(submitted: Submitted, path: Str, viewer: Viewer, today: Date) -> NewDocument {
   Submitted { seller_tax_id, number, kind, issued_on, gross, currency, .. } = submitted
 
   // A client's own id can't be changed, so it's accepted even if it was stored with a label.
@@ -286,11 +291,11 @@ fn mark_late(edit tx: Tx, file: File, edit fresh: List<NewDocument>) {
   }
 }
 
-fn check_quota(edit tx: Tx, file: File, fresh: [NewDocument]) {
+pub fn check_quota(edit tx: Tx, file: File, added: Int) {
   count = row.required(tx.one<Int>("""
     select coalesce(sum(1 + cardinality(settles)), 0) from {file.documents()}
     """))
-  if count + fresh.sum(document => 1 + document.details.settles.size) > max_documents {
+  if count + added > max_documents {
     fail error.conflict("a client can have {max_documents} documents", code: "too_many_documents")
   }
 }

@@ -271,5 +271,54 @@ pub Migrations is db.Schema {
         where decision.id = hiding.id
         """,
     ),
+    db.step(
+      "create_amendment",
+      """
+        create table amendment (
+          id bigserial primary key,
+          client_id bigint not null references client,
+          document_id bigint not null,
+          before jsonb not null,
+          after jsonb not null,
+          reason text not null,
+          amended_by bigint not null references account,
+          amended_at timestamptz not null default now(),
+          late_for text[] not null,
+          unique (client_id, id),
+          foreign key (client_id, document_id) references document (client_id, id));
+        create index amendment_by_document on amendment (document_id, id)
+        """,
+    ).block_rollback(),
+    db_rules.on_delete("amendment_is_never_lost", "amendment", "false"),
+    db_rules.on_update(
+      "amendment_never_changes",
+      "amendment",
+      """
+        (new.document_id, new.before, new.after, new.reason, new.amended_by, new.amended_at,
+            new.late_for)
+          = (old.document_id, old.before, old.after, old.reason, old.amended_by, old.amended_at,
+            old.late_for)
+        """,
+    ),
+    db_rules.on_update(
+      "document_changes_by_amendment",
+      "document",
+      """
+        (new.seller_tax_id, new.number, new.kind, new.settles, new.issued_on, new.covers_from,
+            new.covers_to, new.gross, new.currency)
+          = (old.seller_tax_id, old.number, old.kind, old.settles, old.issued_on, old.covers_from,
+            old.covers_to, old.gross, old.currency)
+        or (
+          select before = jsonb_build_object(
+              'seller_tax_id', old.seller_tax_id, 'number', old.number, 'kind', old.kind,
+              'settles', old.settles, 'issued_on', old.issued_on, 'covers_from', old.covers_from,
+              'covers_to', old.covers_to, 'gross', old.gross, 'currency', old.currency)
+            and after = jsonb_build_object(
+              'seller_tax_id', new.seller_tax_id, 'number', new.number, 'kind', new.kind,
+              'settles', new.settles, 'issued_on', new.issued_on, 'covers_from', new.covers_from,
+              'covers_to', new.covers_to, 'gross', new.gross, 'currency', new.currency)
+          from amendment where document_id = new.id order by id desc limit 1)
+        """,
+    ),
   ]
 }

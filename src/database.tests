@@ -81,6 +81,24 @@ test "the database lets an invoice end only an excuse for several numbers" {
   })
 }
 
+test "the database refuses to lose an amendment, or to change a document without one" {
+  with_server(() => {
+    bakery = office.add_client("Bakery")
+    _ = bakery.submit([bill("1", "2027-01-05"), bill("2", "2027-01-05")])
+    expect bakery.amend(1, bill("1", "2027-01-06")).status() == 201
+
+    expect is_refused("delete from amendment")
+    expect is_refused("update amendment set before = after")
+    expect is_refused("update amendment set late_for = array['2027-01']")
+    expect not is_refused("update amendment set reason = reason")
+    for id in [1, 2] {
+      expect is_refused("update document set gross = 7 where id = {id}")
+      expect is_refused("update document set issued_on = '2027-01-07' where id = {id}")
+      expect not is_refused("update document set fills_gap = true where id = {id}")
+    }
+  })
+}
+
 // December was closed an hour ago. Each decision is about the advance that has its id.
 const closed_by_an_older_build: Sql = """
   insert into client (name, tax_id, first_month) values ('Bakery', 'DE123', '2026-11');

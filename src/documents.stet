@@ -1,4 +1,5 @@
 // The documents that a client has submitted.
+import format { Flat }
 import json { Json }
 import sql { Row }
 import time { Date, YearMonth }
@@ -29,6 +30,9 @@ pub data Details is Json, Row {
   gross: Money,
   currency: Text,
 }
+
+// All that a document says, in the shape that it's submitted in.
+pub data Version is Json { seller_tax_id: Text, number: Text, details: Flat<Details> }
 
 pub data Document is Json, Row {
   id: Int,

@@ -10,6 +10,7 @@ import server/db { Db, Tx }
 import server/http
 import ./access { Credential, Role }
 import ./accounts
+import ./amendments
 import ./batches
 import ./clients
 import ./closings
@@ -71,6 +72,7 @@ fn add_routes(edit router: http.Router<Credential>) {
   late.add_routes(edit router)
   overview.add_routes(edit router)
   withdrawals.add_routes(edit router)
+  amendments.add_routes(edit router)
   router.health("/healthz", () => true)
 }
 

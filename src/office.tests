@@ -66,6 +66,7 @@ pub data Paper is Json {
   kind: Text = "invoice",
   settles: List<Text> = [],
   gross: Int = 123,
+  currency: Text? = none,
   covers_from: Text? = none,
   covers_to: Text? = none,
 }
@@ -106,11 +107,16 @@ pub fn Business.invoice(self, number: Str, issued_on: Str) -> Paper {
 }
 
 // Adds the power company under this name, with a bill due each month.
-pub fn Business.add_supplier(self, name: Str, is_required: Bool = true) -> Int {
+pub fn Business.add_supplier(
+  self,
+  name: Str,
+  is_required: Bool = true,
+  first_month: Str = "2026-11",
+) -> Int {
   body = json.object()
     .put("name", name)
     .put("tax_id", power_company)
-    .put("first_month", "2026-11")
+    .put("first_month", first_month)
     .put("is_required", is_required)
   created(@bookkeeper.post("{@path}/suppliers", body.finish()))
 }
@@ -198,4 +204,32 @@ pub fn Business.close(self, month: Str) -> Reply {
 
 pub fn Business.withdraw(self, document_id: Int) -> Reply {
   @bookkeeper.post("{@path}/documents/{document_id}/withdraw", `{"reason":"Mistyped"}`)
+}
+
+data NewAmendment is Json { reason: Text, document: Paper }
+
+pub fn Business.amend(self, document_id: Int, document: Paper, reason: Str = "Mistyped") -> Reply {
+  body = json.encode(NewAmendment { reason, document })
+  @bookkeeper.post("{@path}/documents/{document_id}/amendments", body)
+}
+
+// Adds a client from October 2026, who numbers its invoices FV/1/2026, FV/2/2026 and so on.
+pub fn add_from_october(name: Str) -> Business {
+  business = add_client(name, first_month: "2026-10")
+  _ = business.add_numbering(`FV/{n}/{YYYY}`)
+  business
+}
+
+pub fn Business.sale(self, position: Int, issued_on: Str = "2026-10-10") -> Paper {
+  Paper { ..@invoice("FV/{position}/2026", issued_on), gross: 100 }
+}
+
+pub fn gap_in_2026(first: Int, last: Int) -> Text { gap(first, last) + "/2026" }
+
+// Returns the overview's first month with its count of blockers, as in "2026-10 closed 1".
+pub fn first_in_overview() -> Text {
+  reply = partner().get("/overview")
+  ["month", "state", "blocker_count"]
+    .map(name => reply.text_at("items.0.months.0.{name}"))
+    .join(" ")
 }

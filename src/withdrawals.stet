@@ -23,13 +23,7 @@ fn withdraw(bookkeeper: Bookkeeper, edit tx: Tx, id: Int, given: Withdrawal) {
     fail error.conflict("a month was reported with that document", code: "month_closed")
   }
 
-  decision = tx.one<Int>("""
-    select id from {bookkeeper.decisions()}
-    where advance_id = {id} or (document_id = {id} and verdict = 'matched') order by id limit 1
-    """)
-  if decision is some(decision_id) {
-    fail error.conflict("decision {decision_id} rests on that document", code: "decided")
-  }
+  check_undecided(edit tx, bookkeeper.file, id)
 
   // It lets go of its numbering, so that a wrong pattern can be removed.
   tx.must_change("""
@@ -43,6 +37,17 @@ fn withdraw(bookkeeper: Bookkeeper, edit tx: Tx, id: Int, given: Withdrawal) {
     known = numberings.load(edit tx, bookkeeper.file)
     is_from_one = numberings.start_of(known, document.number, bookkeeper.file) is not none
     undo_stranded_excuses(bookkeeper, edit tx, series, is_from_one)
+  }
+}
+
+// Fails while the document is matched, or is an advance with a decision.
+pub fn check_undecided(edit tx: Tx, file: File, id: Int) {
+  decision = tx.one<Int>("""
+    select id from {file.decisions()}
+    where advance_id = {id} or (document_id = {id} and verdict = 'matched') order by id limit 1
+    """)
+  if decision is some(decision_id) {
+    fail error.conflict("decision {decision_id} rests on that document", code: "decided")
   }
 }
 
