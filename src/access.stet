@@ -254,7 +254,7 @@ pub fn OfficeStaff.make_final(self, ids: [Int]) -> sql.Statement {
   "update {Decisions.writable(@file.tenant)} set is_final = true where id = any({ids})"
 }
 
-// A client's batch may end an excuse, and this is the only change to decisions that it takes.
+// A new invoice may end an excuse, and this is the only change to decisions that a batch takes.
 pub fn Viewer.end_excuse(self, id: Int, document_id: Int) -> sql.Statement {
   """
     update {Decisions.writable(@file.tenant)}

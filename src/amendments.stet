@@ -7,13 +7,14 @@ import server/db { Page, Tx }
 import server/http { Created }
 import server/row
 import server/verbs { Verbs }
-import ./access { Bookkeeper, Credential, Viewer }
+import ./access { Bookkeeper, Credential, File, Viewer }
 import ./api { Added, Paging, Reason }
-import ./batches { NewDocument, Submitted }
+import ./batches { Identity, NewDocument, Submitted }
 import ./closings
 import ./documents { Details, Version }
 import ./late
 import ./months
+import ./numberings
 import ./withdrawals
 
 pub fn add_routes(edit router: http.Router<Credential>) {
@@ -30,25 +31,61 @@ data Stored is Row { id: Int, document: NewDocument }
 
 fn amend(bookkeeper: Bookkeeper, edit tx: Tx, id: Int, given: NewAmendment) -> Created<Added> {
   (file, viewer) = (bookkeeper.file, bookkeeper.as_viewer())
+  known = numberings.load(edit tx, file)
   stored = error.found(tx.find<Stored>(bookkeeper.documents(), id))
   before = stored.document
 
-  sent = batches.checked(given.document, "document", viewer, months.today())
-  if sent.identity != before.identity { fail api.bad_field("document", "can't be renumbered") }
-  if sent.details == before.details {
+  var sent = batches.checked(given.document, "document", viewer, months.today())
+  if given.document.seller_tax_id == file.client.tax_id { sent.place_in(known, "document") }
+
+  is_renumbered = sent.identity != before.identity
+  if not is_renumbered and sent.details == before.details {
     fail api.bad_field("document", "must differ from what's on file in more than spelling")
   }
 
-  if not keeps_decisions_true(before.details, sent.details) {
+  check_not_taken(edit tx, file, id, sent)
+  if is_renumbered or not keeps_decisions_true(before.details, sent.details) {
     withdrawals.check_undecided(edit tx, file, id)
   }
 
   batches.check_quota(edit tx, file, sent.details.settles.size - before.details.settles.size)
 
-  after = NewDocument { ..before, number: sent.number, details: sent.details }
-  added = record(bookkeeper, edit tx, stored, after, given.reason)
+  added = record(bookkeeper, edit tx, stored, sent, given.reason)
+  var after = NewDocument {
+    ..sent,
+    fills_gap: before.fills_gap,
+    late_for: before.late_for,
+    submitted_by: before.submitted_by,
+  }
+
+  // For gaps, a new seller or number counts as withdrawing the old and then submitting the new.
+  if is_renumbered {
+    others = file.documents().where("id <> {id}")
+    if before.series is some(series) {
+      withdrawals.undo_stranded_excuses(bookkeeper, edit tx, others, series, before.number)
+    }
+
+    var arrival: List<NewDocument> = [sent]
+    batches.mark_gap_fillers(edit tx, file, others, known, edit arrival)
+    after.fills_gap = arrival[0].fills_gap
+    batches.end_excuses(edit tx, viewer, arrival, _ => id)
+  }
+
   tx.save(bookkeeper.documents(), stored, Stored { id, document: after })
   Created(added)
+}
+
+fn check_not_taken(edit tx: Tx, file: File, id: Int, sent: NewDocument) {
+  Identity { seller_tax_id, number_key } = sent.identity
+  holder = tx.one<Int>("""
+    select id from {file.documents()}
+    where id <> {id} and (seller_tax_id = {seller_tax_id} and number_key = {number_key}
+      or series = {sent.series} and position = {sent.position})
+    limit 1
+    """)
+  if holder is some(other) {
+    fail error.conflict("document {other} has that number or its count", code: "taken")
+  }
 }
 
 // No decision rests on a document's amount, or on a month that it doesn't cover.

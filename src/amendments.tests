@@ -33,6 +33,8 @@ test "a bill's months can change until it's confirmed, and then only grow" {
     for refused in [
       power.covering("2026-11", "2026-11"),
       power.covering("2026-09", "2026-09"),
+      Paper { ..october, number: "E/2" },
+      Paper { ..october, seller_tax_id: "DE123" },
       Paper { ..october, issued_on: "2026-11-04" },
       october.as_advance(),
     ] {
@@ -45,6 +47,91 @@ test "a bill's months can change until it's confirmed, and then only grow" {
     expect bakery.amend(1, Paper { ..both, gross: 7, currency: "EUR" }).status() == 201
     for month in ["2026-10", "2026-11"] { expect bakery.line_ids(month) == ["supplier-1 matched"] }
     expect late_for(bakery) == ["[]", "[2026-10]", "[2026-10]"]
+  })
+}
+
+// FV/90/2026 was typed for FV/9/2026, and October closed on an excuse for the gap below it.
+fn add_with_false_gap() -> Business {
+  bakery = office.add_from_october("Bakery")
+  _ = bakery.submit([bakery.sale(8), bakery.sale(90)])
+  expect bakery.excuse("2026-10", office.gap_in_2026(9, 89)).status() == 201
+  expect bakery.close("2026-10").status() == 204
+  bakery
+}
+
+test "a new number takes away a false gap and its excuse, even in a closed month" {
+  with_server(() => {
+    bakery = add_with_false_gap()
+    expect bakery.amend(2, bakery.sale(9)).status() == 201
+    expect bakery.lines("2026-10").is_empty()
+    excuse = partner().get("{bakery.path}/decisions")
+    expect excuse.text_at("items.0.undone_at") != "" and not excuse.contains("ended_by_document_id")
+
+    expect bakery.submit([bakery.sale(90, "2026-12-05")]).text_at("results.0.outcome") == "added"
+    for month in ["2026-10", "2026-11", "2026-12"] {
+      expect bakery.line_ids(month) == ["{office.gap_in_2026(10, 89)} missing"]
+    }
+  })
+}
+
+test "a new number can't be another's, and needs confirming if it fills a gap" {
+  with_server(() => {
+    bakery = add_with_false_gap()
+    _ = bakery.submit([10, 13].map(position => bakery.sale(position, "2026-11-12")))
+    taken = bakery.amend(2, bakery.sale(10))
+    expect taken.status() == 409 and taken.text_at("code") == "taken"
+
+    expect bakery.amend(2, bakery.sale(9)).status() == 201
+    lines: List<Text> = [
+      "Sales invoice FV/9/2026: proposed [2]",
+      "Sales invoice FV/10/2026: proposed [3]",
+      "Sales invoices FV/11/2026 to FV/12/2026: missing",
+      "Sales invoice FV/13/2026: proposed [4]",
+    ]
+    expect bakery.lines("2026-10") == lines[..2] and bakery.lines("2026-11") == lines
+  })
+}
+
+test "a document that becomes a sale ends the excuse that has its number, and can leave again" {
+  with_server(() => {
+    bakery = add_with_false_gap()
+    purchase = bill("FV/20/2026", "2026-10-10")
+    _ = bakery.submit([purchase])
+    expect bakery.amend(3, bakery.sale(20)).status() == 201
+    expect bakery.list("2026-10").lines.map(line => line.status) == [:missing, :proposed, :missing]
+    expect partner().get("{bakery.path}/decisions").int_at("items.0.ended_by_document_id") == 3
+
+    expect bakery.amend(3, purchase).status() == 201
+    expect bakery.line_ids("2026-10") == ["{office.gap_in_2026(9, 89)} missing"]
+  })
+}
+
+test "a new number may keep its own count, but not take another's" {
+  with_server(() => {
+    bakery = office.add_client("Bakery")
+    _ = bakery.add_numbering(office.dated, restarts: "yearly")
+    _ = bakery.sell_dated(["FV/15/11/2026", "FV/16/11/2026"])
+    expect bakery.amend(1, bakery.invoice("FV/16/12/2026", "2026-12-15")).text_at("code") == "taken"
+    expect bakery.amend(1, bakery.invoice("FV/15/12/2026", "2026-12-15")).status() == 201
+  })
+}
+
+test "two amendments and a batch that race for one number leave it with one document" {
+  with_server(() => {
+    bakery = office.add_from_october("Bakery")
+    _ = bakery.submit([bakery.sale(1), bakery.sale(2)])
+    has_won = simulate(only: [], () => tasks.map_index(3, id => {
+      if id == 0 {
+        return bakery.submit([bakery.sale(3)]).text_at("results.0.outcome") == "added"
+      }
+
+      reply = bakery.amend(id, bakery.sale(3))
+      expect reply.status() == 201 or reply.text_at("code") == "taken"
+      reply.status() == 201
+    }))
+
+    expect has_won.count(each => each) == 1
+    expect bakery.read("/documents").int_at("items.size") == if has_won[0] { 3 } else { 2 }
   })
 }
 
@@ -104,6 +191,7 @@ test "only a bookkeeper amends, with a valid document that says something new" {
 
     for (bad, field) in [
       (Paper { ..sale, issued_on: "2099-01-01" }, "document.issued_on"),
+      (Paper { ..sale, number: "KOR/1" }, "document.number"),
       (Paper { ..sale, number: "fv-001-2026" }, "document"),
       (sale, "document"),
     ] {

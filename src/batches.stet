@@ -8,7 +8,7 @@ import server/db { Tx }
 import server/http
 import server/row
 import server/verbs { Verbs }
-import ./access { Credential, File, Viewer }
+import ./access { Credential, Documents, File, Viewer }
 import ./api
 import ./closings
 import ./documents { Details, Kind, Money, Version }
@@ -117,12 +117,14 @@ fn submit(viewer: Viewer, edit tx: Tx, batch: Batch) -> Receipt {
   }
 
   check_quota(edit tx, viewer.file, fresh.sum(document => 1 + document.details.settles.size))
-  mark_gap_fillers(edit tx, viewer.file, known_numberings, edit fresh)
+  mark_gap_fillers(edit tx, viewer.file, viewer.file.documents(), known_numberings, edit fresh)
   mark_late(edit tx, viewer.file, edit fresh)
   save(edit tx, viewer, fresh)
 
   filed = on_file(edit tx, viewer.file, documents)
-  end_excuses(edit tx, viewer, fresh, filed)
+  end_excuses(edit tx, viewer, fresh, document => {
+    filed.get(document.identity)?.id else panic("it has just been added")
+  })
 
   var results = List<Result>()
   for at, document in documents {
@@ -175,7 +177,7 @@ pub fn checked(submitted: Submitted, path: Str, viewer: Viewer, today: Date) -> 
 }
 
 // A sales invoice that fitted no numbering would escape the search for gaps, so it's refused.
-fn NewDocument.place_in(edit self, known: [Numbering], path: Str) {
+pub fn NewDocument.place_in(edit self, known: [Numbering], path: Str) {
   (id, place) = numberings.place_of(known, @number)
     else fail api.bad_field("{path}.number", "doesn't fit any of the client's numberings")
   @numbering_id = id
@@ -234,11 +236,17 @@ fn counts_on_file(edit tx: Tx, file: File, documents: [NewDocument]) -> Set<Coun
 
 data Ends is Row { series: Text?, lowest: Int?, highest: Int? }
 
-// A new invoice fills a gap if its series already has a number on each side of it.
-fn mark_gap_fillers(edit tx: Tx, file: File, known: [Numbering], edit fresh: List<NewDocument>) {
+// A new invoice fills a gap if its series has a number on each side of it, among the `others`.
+pub fn mark_gap_fillers(
+  edit tx: Tx,
+  file: File,
+  others: sql.Rows<Documents>,
+  known: [Numbering],
+  edit fresh: List<NewDocument>,
+) {
   names = fresh.filter_map(document => document.series)
   found = tx.all<Ends>("""
-    select series, min(position) as lowest, max(position) as highest from {file.documents()}
+    select series, min(position) as lowest, max(position) as highest from {others}
     where series = any({names}) group by series
     """)
   by_series = Map.of(found, ends => (ends.series, (ends.lowest, ends.highest)))
@@ -256,12 +264,16 @@ data ExcusedRun is Row { id: Int, series: Text?, first_number: Int?, last_number
 
 // Say that 90 was typed for 9, and 9 to 89 were excused. That would hide every real gap to come, so
 // the first new invoice among an excuse's numbers ends it, even if a month was closed on it.
-fn end_excuses(edit tx: Tx, viewer: Viewer, fresh: [NewDocument], filed: Map<Identity, Filed>) {
+pub fn end_excuses(
+  edit tx: Tx,
+  viewer: Viewer,
+  fresh: [NewDocument],
+  id_of: fn(NewDocument) -> Int,
+) {
   var arrivals = Map<Text, List<(Int, Int)>>()
   for document in fresh {
     Count { series, position } = document.count() else continue
-    saved = filed.get(document.identity) else panic("it has just been added")
-    arrivals.get_or_insert(series, []).push((position, saved.id))
+    arrivals.get_or_insert(series, []).push((position, id_of(document)))
   }
 
   runs = tx.all<ExcusedRun>("""

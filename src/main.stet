@@ -28,10 +28,11 @@ import ./withdrawals
 claim never uses access.OfficeStaff.closings except [closings.record_closing]
 claim never uses closings.record_closing except [closings.close]
 
-// Nor can a client write documents, or end an excuse, in any other way than by a batch.
+// Nor can a client write documents in any other way than by a batch. Only that or an amendment has
+// an invoice end an excuse.
 claim never uses access.Viewer.documents_to_add except [batches.save]
 claim never uses batches.save except [batches.submit]
-claim never uses access.Viewer.end_excuse except [batches.submit]
+claim never uses access.Viewer.end_excuse except [batches.submit, amendments.amend]
 
 // A closing follows the lock on its client's file, in the same transaction. So does each write that
 // could open a line or bring a document, which therefore comes wholly before it or wholly after.

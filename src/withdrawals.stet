@@ -1,10 +1,11 @@
 // A bookkeeper withdraws a document whose details are wrong, so that it can be submitted afresh.
 import error
 import json { Json }
+import sql
 import server/db { Tx }
 import server/http
 import server/verbs { Verbs }
-import ./access { Bookkeeper, Credential, File }
+import ./access { Bookkeeper, Credential, Documents, File }
 import ./api { Reason }
 import ./closings
 import ./documents { Document }
@@ -34,9 +35,7 @@ fn withdraw(bookkeeper: Bookkeeper, edit tx: Tx, id: Int, given: Withdrawal) {
     """)
 
   if document.series is some(series) {
-    known = numberings.load(edit tx, bookkeeper.file)
-    is_from_one = numberings.start_of(known, document.number, bookkeeper.file) is not none
-    undo_stranded_excuses(bookkeeper, edit tx, series, is_from_one)
+    undo_stranded_excuses(bookkeeper, edit tx, bookkeeper.file.documents(), series, document.number)
   }
 }
 
@@ -62,8 +61,16 @@ fn was_reported(edit tx: Tx, file: File, document: Document) -> Bool {
 
 // Say that 9000 was typed for 90, and the gap below it was excused. Once 9000 is withdrawn, that
 // excuse would hide every real gap to come. So it ends, even if a month was closed on it.
-fn undo_stranded_excuses(bookkeeper: Bookkeeper, edit tx: Tx, series: Str, is_from_one: Bool) {
-  left = bookkeeper.file.documents().where("series = {series}")
+pub fn undo_stranded_excuses(
+  bookkeeper: Bookkeeper,
+  edit tx: Tx,
+  others: sql.Rows<Documents>,
+  series: Str,
+  number: Str,
+) {
+  known = numberings.load(edit tx, bookkeeper.file)
+  is_from_one = numberings.start_of(known, number, bookkeeper.file) is not none
+  left = others.where("series = {series}")
   tx.execute("""
     update {bookkeeper.decisions()} set undone_by = {bookkeeper.account_id}, undone_at = now()
     where series = {series} and verdict = 'excused' and not (
