@@ -205,6 +205,14 @@ pub fn File.amendments(self) -> sql.Rows<Amendments> { Amendments.readable(@tena
 
 pub fn Bookkeeper.amendments(self) -> sql.Writable<Amendments> { Amendments.writable(@file.tenant) }
 
+pub fn OfficeStaff.amendments(self) -> sql.Writable<Amendments> {
+  Amendments.writable(@file.tenant)
+}
+
+pub fn all_amendments(staff: Staff<Credential>) -> sql.Rows<Amendments> {
+  Amendments.whole().for_staff(staff).read_only()
+}
+
 pub type Numberings {}
 
 Numberings is tables.OfTenant {

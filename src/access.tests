@@ -43,6 +43,8 @@ fn set_up(name: Str) -> Customer {
       "/clients",
       "/overview",
       "/late-documents",
+      "/late-amendments",
+      "POST /clients/:client/amendments/*",
       "/clients/:client/decisions/*",
       "POST PATCH DELETE /clients/:client/numberings/*",
       "POST PATCH /clients/:client/suppliers/*",

@@ -147,6 +147,7 @@ test "an excuse outlasts a new amount or date, and each version is on record" {
     expect bakery.amend(2, cheaper).status() == 201 and bakery.lines("2026-10") == excused
     expect bakery.amend(2, Paper { ..cheaper, issued_on: "2026-11-02" }).status() == 201
     expect bakery.lines("2026-10") == excused and bakery.lines("2026-11") == excused
+    expect bakery.withdraw(2).text_at("code") == "month_closed"
 
     [first, second] = amendments(bakery) else panic("there are two")
     expect second.before == first.after and late_for(bakery) == ["[2026-10]", "[2026-10]"]

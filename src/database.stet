@@ -320,5 +320,15 @@ pub Migrations is db.Schema {
           from amendment where document_id = new.id order by id desc limit 1)
         """,
     ),
+    db.step(
+      "review_amendments",
+      """
+        alter table amendment
+          add review_note text,
+          add reviewed_by bigint references account,
+          add reviewed_at timestamptz;
+        create index late_amendments on amendment (id) where cardinality(late_for) > 0
+        """,
+    ),
   ]
 }

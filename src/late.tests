@@ -47,6 +47,70 @@ test "a late document stays listed until it's reviewed, which is done once" {
   })
 }
 
+fn late_amendments(query: Str = "") -> List<Text> {
+  reply = partner().get("/late-amendments{query}")
+  json.decode<List<LateAmendment>>(reply.json_at("items")).map(each => {
+    Amendment { before, after, late_for, .. } = each.amendment
+    dates = [before, after].map(version => version.value.details.value.issued_on)
+    "{each.client_name} {dates[0]} to {dates[1]}: {late_for}"
+  })
+}
+
+test "an amendment is late for each closed month of either version" {
+  with_server(() => {
+    (bakery, garage) = (office.add_client("Bakery"), office.add_client("Garage"))
+    for business in [bakery, garage] { _ = business.submit([bill("1", "2026-12-05")]) }
+    for month in ["2026-11", "2026-12"] { expect bakery.close(month).status() == 204 }
+
+    expect garage.amend(2, bill("1", "2026-11-05")).status() == 201
+    for version in [
+      bill("1", "2027-01-05"),
+      bill("1", "2027-01-06"),
+      bill("1", "2027-01-07").covering("2026-10", "2026-11"),
+      bill("1", "2026-12-08"),
+    ] {
+      expect bakery.amend(1, version).status() == 201
+    }
+
+    expect late_amendments() == [
+      "Bakery 2026-12-05 to 2027-01-05: [2026-12]",
+      "Bakery 2027-01-06 to 2027-01-07: [2026-11]",
+      "Bakery 2027-01-07 to 2026-12-08: [2026-11, 2026-12]",
+    ]
+    expect ["month=2026-11", "client_id=1", "client_id=2", "limit=1"].map(
+      query => late_amendments("?{query}").size
+    ) == [2, 3, 0, 1]
+    expect late().is_empty() and bakery.owner.get("/late-amendments").status() == 403
+
+    overview = partner().get("/overview")
+    expect [0, 1].map(at => overview.int_at("items.{at}.late_amendments")) == [3, 0]
+  })
+}
+
+test "a late amendment stays listed until it's reviewed, and keeps its document on file" {
+  with_server(() => {
+    (bakery, garage) = (office.add_client("Bakery"), office.add_client("Garage"))
+    _ = bakery.close("2026-12")
+    _ = bakery.submit([bill("1", "2026-12-05"), bill("2", "2027-01-05")])
+    for id in [1, 2] { _ = bakery.amend(id, bill("{id}", "2027-01-06")) }
+    expect bakery.withdraw(1).text_at("code") == "month_closed"
+    expect bakery.withdraw(2).status() == 204
+
+    (path, note) = ("{bakery.path}/amendments", `{"note":"Correction filed"}`)
+    expect bakery.owner.post("{path}/1/review", note).status() == 403
+    expect partner().post("{garage.path}/amendments/1/review", note).status() == 404
+    expect [1, 1, 2, 3].map(id => partner().post("{path}/{id}/review", note).status())
+      == [204, 409, 409, 404]
+    expect late_amendments().is_empty()
+    expect partner().get("/late-amendments?reviewed=true").text_at("items.0.review_note")
+      == "Correction filed"
+    expect not bakery.read("/amendments").contains("Correction filed")
+
+    // The document's own lateness is another matter.
+    expect late() == ["Bakery 1: [2026-12]"]
+  })
+}
+
 test "a batch that races a closing either blocks it or is late" {
   set_time_limit(120s)
   with_server(() => {

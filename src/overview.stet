@@ -40,6 +40,7 @@ data ClientView is Json {
   client_id: Int,
   name: Text,
   late_documents: Int,
+  late_amendments: Int,
   months: List<MonthView> = [],
   problem: Problem? = none,  // why its months couldn't be worked out
 }
@@ -67,7 +68,8 @@ fn client_view(file: File, only: YearMonth?, current: YearMonth) -> ClientView {
   var view = ClientView {
     client_id: file.client.id,
     name: file.client.name,
-    late_documents: count_unreviewed(file),
+    late_documents: count_late_documents(file),
+    late_amendments: count_late_amendments(file),
   }
 
   view.months = tasks.isolated(limits: file_limits, () => {
@@ -117,8 +119,15 @@ fn view_of(books: Books, month: YearMonth, current: YearMonth) -> MonthView {
   view
 }
 
-fn count_unreviewed(file: File) -> Int {
+// Only those that are waiting for a review are counted.
+fn count_late_documents(file: File) -> Int {
   row.required(db.one<Int>("""
     select count(*) from {file.documents()} where cardinality(late_for) > 0 and reviewed_at is null
+    """))
+}
+
+fn count_late_amendments(file: File) -> Int {
+  row.required(db.one<Int>("""
+    select count(*) from {file.amendments()} where cardinality(late_for) > 0 and reviewed_at is null
     """))
 }

@@ -50,13 +50,20 @@ pub fn check_undecided(edit tx: Tx, file: File, id: Int) {
   }
 }
 
-// It was if it came before one of its months closed, or came late and has been reviewed.
+// It was if it came before one of its months closed, came late and has been reviewed, or has a late
+// amendment.
 fn was_reported(edit tx: Tx, file: File, document: Document) -> Bool {
   affected = late.months_affected(document.details, closings.closed_months(edit tx, file))
   reviewed = tx.one<Int>("""
     select id from {file.documents()} where id = {document.id} and reviewed_at is not null
     """)
-  reviewed is not none or affected.any(month => not document.late_for.has(month))
+  amended = tx.one<Int>("""
+    select id from {file.amendments()}
+    where document_id = {document.id} and cardinality(late_for) > 0 limit 1
+    """)
+  reviewed is not none
+    or amended is not none
+    or affected.any(month => not document.late_for.has(month))
 }
 
 // Say that 9000 was typed for 90, and the gap below it was excused. Once 9000 is withdrawn, that
