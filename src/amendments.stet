@@ -108,9 +108,10 @@ fn record(
   closed = closings.closed_months(edit tx, bookkeeper.file)
   late_for = months_amended(before.details, after.details, closed)
   row.required(tx.execute_one<Added>("""
-    insert into {bookkeeper.amendments()} (document_id, before, after, reason, amended_by, late_for)
-    values ({id}, {AsText(before.version())}, {AsText(after.version())}, {reason},
-      {bookkeeper.account_id}, {late_for}::text[])
+    insert into {bookkeeper.amendments()}
+      (document_id, before, before_key, after, reason, amended_by, late_for)
+    values ({id}, {AsText(before.version())}, {before.version_key()}, {AsText(after.version())},
+      {reason}, {bookkeeper.account_id}, {late_for}::text[])
     returning id
     """))
 }
@@ -118,6 +119,21 @@ fn record(
 fn months_amended(before: Details, after: Details, closed: [YearMonth]) -> List<YearMonth> {
   affected = late.months_affected(before, closed) + late.months_affected(after, closed)
   closed.filter(month => affected.has(month))
+}
+
+data Earlier is Row { key: Text, document_id: Int }
+
+// Returns the oldest live document that once had each of those versions, by the version's key.
+pub fn earlier_versions(edit tx: Tx, file: File, keys: [Text]) -> Map<Text, Int> {
+  found = tx.all<Earlier>("""
+    select wanted.key, amended.document_id from unnest({keys}::text[]) as wanted (key),
+      lateral (
+        select document_id from {file.amendments()}
+        where before_key = wanted.key
+          and exists (select 1 from {file.documents()} where document.id = amendment.document_id)
+        order by document_id limit 1) amended
+    """)
+  Map.of(found, earlier => (earlier.key, earlier.document_id))
 }
 
 pub data Amendment is Json, Row {

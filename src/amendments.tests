@@ -67,7 +67,8 @@ test "a new number takes away a false gap and its excuse, even in a closed month
     excuse = partner().get("{bakery.path}/decisions")
     expect excuse.text_at("items.0.undone_at") != "" and not excuse.contains("ended_by_document_id")
 
-    expect bakery.submit([bakery.sale(90, "2026-12-05")]).text_at("results.0.outcome") == "added"
+    expect bakery.send([bakery.sale(90)]) == ["duplicate 2"] and bakery.lines("2026-10").is_empty()
+    expect bakery.send([bakery.sale(90, "2026-12-05")]) == ["added 3"]
     for month in ["2026-10", "2026-11", "2026-12"] {
       expect bakery.line_ids(month) == ["{office.gap_in_2026(10, 89)} missing"]
     }
@@ -113,6 +114,53 @@ test "a new number may keep its own count, but not take another's" {
     _ = bakery.sell_dated(["FV/15/11/2026", "FV/16/11/2026"])
     expect bakery.amend(1, bakery.invoice("FV/16/12/2026", "2026-12-15")).text_at("code") == "taken"
     expect bakery.amend(1, bakery.invoice("FV/15/12/2026", "2026-12-15")).status() == 201
+  })
+}
+
+test "an earlier version is a duplicate, whatever else has its number, while its document is live" {
+  with_server(() => {
+    bakery = office.add_client("Bakery")
+    (slip, real) = (bill("E/90", "2027-01-05"), bill("E/90", "2027-02-05"))
+    _ = bakery.submit([slip])
+    _ = bakery.amend(1, bill("E/9", "2027-01-05"))
+
+    retyped = Paper { ..slip, number: "e-090", seller_tax_id: "PL 526-025-09-95" }
+    expect bakery.send([slip, real, retyped]) == ["duplicate 1", "added 2", "duplicate 1"]
+    expect bakery.send([Paper { ..slip, seller_tax_id: "DE123" }]) == ["added 3"]
+    expect office.add_client("Garage").send([slip]) == ["added 4"]
+    expect bakery.withdraw(1).status() == 204 and bakery.withdraw(2).status() == 204
+    expect bakery.send([slip]) == ["added 5"]
+  })
+}
+
+test "of the documents that a submission equals, a present version wins, and then the oldest" {
+  with_server(() => {
+    bakery = office.add_client("Bakery")
+    [first, second, shared] =
+      ["1", "2", "3"].map(number => bill(number, "2027-01-05")) else panic("there are three")
+    _ = bakery.submit([first, second])
+    for version in [shared, second] { expect bakery.amend(2, version).status() == 201 }
+    for version in [shared, first] { expect bakery.amend(1, version).status() == 201 }
+    expect bakery.send([shared]) == ["duplicate 1"]
+
+    expect bakery.amend(2, shared).status() == 201
+    expect bakery.send([shared]) == ["duplicate 2"]
+  })
+}
+
+test "an earlier version doesn't refuse its batch for its count, or for a numbering that's gone" {
+  with_server(() => {
+    bakery = office.add_seller("Bakery")
+    _ = bakery.add_numbering(office.dated, restarts: "yearly")
+    versions = ["FV/15", "FV/15/11/2026", "FV/15/12/2026"].map(
+      number => bakery.invoice(number, "2026-12-15")
+    )
+    _ = bakery.submit(versions[..1])
+    for version in versions[1..] { expect bakery.amend(1, version).status() == 201 }
+    expect bakery.bookkeeper.delete("{bakery.path}/numberings/1").status() == 204
+
+    expect bakery.send(versions) == ["duplicate 1", "duplicate 1", "duplicate 1"]
+    expect bakery.submit([Paper { ..versions[0], gross: 7 }]).status() == 400
   })
 }
 

@@ -1,7 +1,9 @@
 // Takes in a batch of documents, and counts each once.
+import codec
 import error
 import format { Flat }
 import json { Json }
+import sha256
 import sql { Row }
 import time { Date, YearMonth }
 import server/db { Tx }
@@ -9,6 +11,7 @@ import server/http
 import server/row
 import server/verbs { Verbs }
 import ./access { Credential, Documents, File, Viewer }
+import ./amendments
 import ./api
 import ./closings
 import ./documents { Details, Kind, Money, Version }
@@ -69,6 +72,15 @@ pub fn NewDocument.version(self) -> Version {
   Version { seller_tax_id: @identity.seller_tax_id, number: @number, details: Flat(@details) }
 }
 
+// Two submissions are one version of a document if they have the same key, however they're spelled.
+// Keys are stored, so this can't change. None of the parts has a space or a comma.
+pub fn NewDocument.version_key(self) -> Text {
+  Details { kind, settles, issued_on, covers_from, covers_to, gross, currency } = @details
+  identity = "{@identity.seller_tax_id} {@identity.number_key}"
+  details = "{kind} {settles.join(",")} {issued_on} {covers_from} {covers_to} {gross} {currency}"
+  codec.hex(sha256.sha256("{identity} {details}"))
+}
+
 data Filed is Row { id: Int, identity: Identity, details: Details }
 
 // A conflict is a duplicate whose details differ. The ones on file stand.
@@ -93,12 +105,26 @@ fn submit(viewer: Viewer, edit tx: Tx, batch: Batch) -> Receipt {
     path = "documents[{at}]"
     var document = checked(submitted, path, viewer, today)
     is_sale = submitted.seller_tax_id == viewer.file.client.tax_id
-    if is_sale { document.place_in(known_numberings, path) }
+    if is_sale {
+      document.place_in(known_numberings, path) catch e {
+        // An earlier version is a duplicate even if its numbering has been removed.
+        if amendments.earlier_versions(edit tx, viewer.file, [document.version_key()]).is_empty() {
+          fail e
+        }
+      }
+    }
+
     documents.push(document)
   }
 
+  keys = documents.map(document => document.version_key())
+  earlier = amendments.earlier_versions(edit tx, viewer.file, keys)
   is_first = first_sightings(
-    documents.map(document => document.identity),
+    List<Identity?>.filled_by(keys.size, at => if earlier.has(keys[at]) {
+      none
+    } else {
+      documents[at].identity
+    }),
     Set.of(on_file(edit tx, viewer.file, documents).keys()),
   )
 
@@ -128,12 +154,18 @@ fn submit(viewer: Viewer, edit tx: Tx, batch: Batch) -> Receipt {
 
   var results = List<Result>()
   for at, document in documents {
-    kept = filed.get(document.identity) else panic("it was on file, or has just been added")
-    repeat: Outcome = if kept.details == document.details { :duplicate } else { :conflict }
-    results.push(Result {
-      outcome: if is_first[at] { :added } else { repeat },
-      document_id: kept.id,
-    })
+    kept = filed.get(document.identity)
+    if kept is some(same) and same.details == document.details {
+      results.push(Result {
+        outcome: if is_first[at] { :added } else { :duplicate },
+        document_id: same.id,
+      })
+    } else if earlier.get(keys[at]) is some(document_id) {
+      results.push(Result { outcome: :duplicate, document_id })
+    } else {
+      other = kept else panic("it was on file, or has just been added")
+      results.push(Result { outcome: :conflict, document_id: other.id })
+    }
   }
 
   Receipt { results }
@@ -185,20 +217,24 @@ pub fn NewDocument.place_in(edit self, known: [Numbering], path: Str) {
   @position = place.position
 }
 
-// Says of each document whether it's neither on file nor earlier in the batch.
-fn first_sightings(batch: [Identity], known: Set<Identity>) -> List<Bool> {
+// Says of each document whether it's neither on file nor earlier in the batch. A none stands for an
+// earlier version of an amended one, which is never new and keeps no other from being so.
+fn first_sightings(batch: [Identity?], known: Set<Identity>) -> List<Bool> {
   claim result.size == batch.size
   claim every at in 0..batch.size {
-    result[at] == not (known.has(batch[at]) or batch[..at].has(batch[at]))
+    result[at]
+      == (batch[at] is some(identity)
+        and not known.has(identity)
+        and not batch[..at].has(batch[at]))
   }
 
   var is_first = List<Bool>(), seen = Set<Identity>()
-  for done, identity in batch {
+  for done, sent in batch {
     invariant is_first.size == done
-    invariant every each: Identity { seen.has(each) == batch[..done].has(each) }
+    invariant every each: Identity { seen.has(each) == batch[..done].has(some(each)) }
 
-    is_first.push(not known.has(identity) and not seen.has(identity))
-    seen.add(identity)
+    is_first.push(sent is some(identity) and not known.has(identity) and not seen.has(identity))
+    if sent is some(identity) { seen.add(identity) }
   }
 
   is_first

@@ -279,6 +279,7 @@ pub Migrations is db.Schema {
           client_id bigint not null references client,
           document_id bigint not null,
           before jsonb not null,
+          before_key text not null,
           after jsonb not null,
           reason text not null,
           amended_by bigint not null references account,
@@ -286,7 +287,8 @@ pub Migrations is db.Schema {
           late_for text[] not null,
           unique (client_id, id),
           foreign key (client_id, document_id) references document (client_id, id));
-        create index amendment_by_document on amendment (document_id, id)
+        create index amendment_by_document on amendment (document_id, id);
+        create index earlier_versions on amendment (client_id, before_key, document_id)
         """,
     ).block_rollback(),
     db_rules.on_delete("amendment_is_never_lost", "amendment", "false"),
@@ -294,10 +296,10 @@ pub Migrations is db.Schema {
       "amendment_never_changes",
       "amendment",
       """
-        (new.document_id, new.before, new.after, new.reason, new.amended_by, new.amended_at,
-            new.late_for)
-          = (old.document_id, old.before, old.after, old.reason, old.amended_by, old.amended_at,
-            old.late_for)
+        (new.document_id, new.before, new.before_key, new.after, new.reason, new.amended_by,
+            new.amended_at, new.late_for)
+          = (old.document_id, old.before, old.before_key, old.after, old.reason, old.amended_by,
+            old.amended_at, old.late_for)
         """,
     ),
     db_rules.on_update(

@@ -91,6 +91,14 @@ pub fn Business.submit(self, papers: [Paper]) -> Reply {
   @owner.post("{@path}/batches", json.object().put("documents", papers).finish())
 }
 
+// Submits a batch, and returns each result in brief, as in "duplicate 2".
+pub fn Business.send(self, papers: [Paper]) -> List<Text> {
+  reply = @submit(papers)
+  List.filled_by(papers.size, at => {
+    "{reply.text_at("results.{at}.outcome")} {reply.int_at("results.{at}.document_id")}"
+  })
+}
+
 data NewNumbering is Json { pattern: Text, restarts: Text? }
 
 pub fn Business.add_numbering(self, pattern: Str, restarts: Str? = none) -> Int {
