@@ -43,6 +43,23 @@ fn picked<T: Copy>(choices: [T], pick: Pick) -> T? {
 // Counts back from the latest id, so it may choose something that's been undone or withdrawn.
 fn picked_id(latest: Int, pick: Pick) -> Int { latest - pick % max(latest, 1) }
 
+// What's different in another version of a document.
+type Change = gross | issued(Issued) | covers([Issued; 2]) | position(SaleNumber) | all(Sent)
+
+fn Change.applied_to(self, before: Paper) -> Paper {
+  match self {
+    :gross => Paper { ..before, gross: if before.gross == 7 { 123 } else { 7 } }
+    :issued(issued) => Paper { ..before, issued }
+    :covers([one, other]) => Paper {
+      ..before,
+      covers_from: min(one, other),
+      covers_to: max(one, other),
+    }
+    :position(position) => Paper { ..before, number: Number { ..before.number, position } }
+    :all(sent) => sent.paper()
+  }
+}
+
 type Action =
   | send(Sent)
   | send_batch([Sent; 3])
@@ -57,6 +74,9 @@ type Action =
   | undo_all
   | withdraw(Pick)
   | review(Pick)
+  | amend(Pick, Change)
+  | resend_earlier(Pick, along_with: Change)
+  | review_amendment(Pick)
   | add_supplier(is_builder: Bool, first: Issued, every_months: Interval, is_required: Bool)
   | set_last_month(Pick, Issued?)
   | set_restarts(Restarts)
@@ -64,7 +84,12 @@ type Action =
   | settle_and_close(Kept)
 
 fn Action.changes_documents(self) -> Bool {
-  self is :send(_) | :send_batch(_) | :withdraw(_) | :set_restarts(_)
+  self is :send(_)
+    | :send_batch(_)
+    | :withdraw(_)
+    | :set_restarts(_)
+    | :amend(_, _)
+    | :resend_earlier(_, _)
 }
 
 type Actions = List<Action> where it.size <= 14
@@ -140,6 +165,17 @@ fn Pair.act(edit self, action: Action) {
       reply = partner().post("{@business.path}/documents/{id}/review", `{"note":"Corrected"}`)
       expect refusal(reply) == @model.review(id)
     }
+    :amend(pick, change) => if picked(@model.documents, pick) is some(document) {
+      @amend(document.id, change.applied_to(document.paper))
+    }
+    :resend_earlier(pick, change) => if picked(@model.amendments, pick) is some(amendment) {
+      @submit([amendment.before, change.applied_to(amendment.before), amendment.before])
+    }
+    :review_amendment(pick) => {
+      id = picked_id(@model.amendments.size, pick)
+      reply = partner().post("{@business.path}/amendments/{id}/review", `{"note":"Corrected"}`)
+      expect refusal(reply) == @model.review_amendment(id)
+    }
     :add_supplier(is_builder, first, every_months, is_required) => {
       seller: Seller = if is_builder { :builder } else { :power }
       @add_supplier(Supplier { seller, first, every_months, is_required })
@@ -163,6 +199,7 @@ fn Pair.proposals(self, month: Int) -> List<(Item, Int)> {
 fn refusal(reply: Reply) -> Text? {
   match reply.status() {
     201 | 204 => none
+    400 if reply.text_at("field") == "document" => "unchanged"
     404 => "not_found"
     409 => reply.text_at("code")
     else => reply.body
@@ -188,24 +225,30 @@ fn word_for(restarts: Restarts) -> Text {
 
 data Result is Json { outcome: Text, document_id: Int }
 
+fn Pair.written(self, paper: Paper) -> office.Paper {
+  plain = office.Paper {
+    seller_tax_id: @tax_id(paper.seller),
+    number: spelled(paper.number),
+    issued_on: "{month_names[paper.issued]}-15",
+    gross: paper.gross,
+  }
+
+  is_usual = paper.covers_from == paper.issued and paper.covers_to == paper.issued
+  (first, last) = (month_names[paper.covers_from], month_names[paper.covers_to])
+  dated = if is_usual { plain } else { plain.covering(first, last) }
+  match paper.kind {
+    :invoice => dated
+    :advance => dated.as_advance()
+    :final(named) => dated.settling(named.map(spelled))
+  }
+}
+
+fn Pair.amend(edit self, id: Int, after: Paper) {
+  expect refusal(@business.amend(id, @written(after))) == @model.amend(id, after)
+}
+
 fn Pair.submit(edit self, batch: [Paper]) {
-  reply = @business.submit(batch.map(each => {
-    plain = office.Paper {
-      seller_tax_id: @tax_id(each.seller),
-      number: spelled(each.number),
-      issued_on: "{month_names[each.issued]}-15",
-    }
-
-    is_usual = each.covers_from == each.issued and each.covers_to == each.issued
-    (first, last) = (month_names[each.covers_from], month_names[each.covers_to])
-    dated = if is_usual { plain } else { plain.covering(first, last) }
-    match each.kind {
-      :invoice => dated
-      :advance => dated.as_advance()
-      :final(named) => dated.settling(named.map(spelled))
-    }
-  }))
-
+  reply = @business.submit(batch.map(paper => @written(paper)))
   if @model.first_invalid(batch) is some(at) {
     expect reply.status() == 400 and reply.text_at("field") == "documents[{at}].number"
     return
@@ -338,6 +381,15 @@ fn expect_no_gap_hidden(lists: [RequestList]) {
   }
 }
 
+// An amendment leaves each matched line matched. Nor does this ask the model.
+fn expect_matches_kept(before: [RequestList], after: [RequestList]) {
+  for at, list in before {
+    for line in list.lines.filter(line => line.status == :matched and line.numbers is none) {
+      expect after[at].lines.any(now => now.id == line.id and now.status == :matched)
+    }
+  }
+}
+
 data Made is Json { id: Int }
 data Entry is Json { decision: Made, undone_at: Moment?, ended_by_document_id: Int? }
 
@@ -359,12 +411,38 @@ fn Pair.compare_documents(self) {
     == @model.documents.filter(each => each.awaits_review()).map(as_filed)
 }
 
+data Version is Json { number: Text, issued_on: Text, covers_to: Text, gross: F64 }
+data Amended is Json { document_id: Int, before: Version, after: Version, late_for: List<Text> }
+data LateAmended is Json { amendment: Amended }
+
+fn as_amended(amendment: model.Amendment) -> Amended {
+  [before, after] = [amendment.before, amendment.after].map(paper => Version {
+    number: spelled(paper.number),
+    issued_on: "{month_names[paper.issued]}-15",
+    covers_to: month_names[paper.covers_to],
+    gross: F64(paper.gross),
+  }) else panic("there are two")
+
+  late_for = amendment.late_for.map(month => "{month_names[month]}")
+  Amended { document_id: amendment.document_id, before, after, late_for }
+}
+
+fn Pair.compare_amendments(self) {
+  made = json.decode<List<Amended>>(@business.read("/amendments").json_at("items"))
+  expect made == @model.amendments.map(as_amended)
+
+  late = json.decode<List<LateAmended>>(partner().get("/late-amendments").json_at("items"))
+  expect late.map(each => each.amendment)
+    == @model.amendments.filter(each => each.awaits_review()).map(as_amended)
+}
+
 data MonthView is Json { month: Text, state: Text, blocker_count: Int, blockers: List<LineView> }
-data ClientView is Json { late_documents: Int, months: List<MonthView> }
+data ClientView is Json { late_documents: Int, late_amendments: Int, months: List<MonthView> }
 
 fn Pair.compare_overview(self) {
   shown = json.decode<ClientView>(partner().get("/overview").json_at("items.0"))
   expect shown.late_documents == @model.documents.count(document => document.awaits_review())
+  expect shown.late_amendments == @model.amendments.count(amendment => amendment.awaits_review())
 
   months = @model.months_needing_work()
   expect shown.months.map(view => view.month) == months.map(month => "{month_names[month]}")
@@ -393,6 +471,7 @@ fn compare(actions: [Action], restarts: Restarts = :monthly) {
     for supplier in usual_suppliers { pair.add_supplier(supplier) }
 
     var at_last_document = pair.compare_lists()
+    var previous = copy at_last_document
     for action in actions {
       pair.act(action)
       pair.compare_overview()
@@ -400,9 +479,12 @@ fn compare(actions: [Action], restarts: Restarts = :monthly) {
       if action.changes_documents() { at_last_document = lists }
       expect_nothing_reopened(at_last_document, lists)
       expect_no_gap_hidden(lists)
+      if action is :amend(_, _) { expect_matches_kept(previous, lists) }
+      previous = lists
     }
 
     pair.compare_documents()
+    pair.compare_amendments()
     pair.compare_decisions()
   })
 }
@@ -459,4 +541,24 @@ test "the server agrees with a plain model when invoices turn up among excused n
     :send_batch([batch[0].sent(), batch[1].sent(), batch[2].sent()]),
   ]
   compare(start + actions)
+}
+
+data Correction { document: Pick, change: Change, resent: Pick, along_with: Change, then: Action }
+
+test "the server agrees with a plain model when documents are amended" (steps: [Correction; 6]) {
+  set_time_limit(5m)
+  start: List<Action> = [
+    :send_batch([:sale(:fv, 0, 1), :sale(:fv, 3, 2), :sale(:fv, 6, 2)]),
+    :send_batch([:bill(1, 1, [1, 1]), :advance(:builder, 1, 2), :final(:builder, 1, 3)]),
+    :send(:dated_sale(DatedSale { position: 3, named: 3, issued: 3 })),
+    :settle_and_close(1),
+    :excuse_all(2),
+    :excuse_all(3),
+  ]
+  actions = steps.flat_map(step => [
+    Action.amend(step.document, step.change),
+    :resend_earlier(step.resent, step.along_with),
+    step.then,
+  ])
+  compare(start + actions, each(Restarts.monthly, Restarts.yearly))
 }

@@ -28,6 +28,7 @@ pub data Paper {
   issued: Int,
   covers_from: Int,
   covers_to: Int,
+  gross: Int = 123,
 }
 
 fn Paper.covers(self, month: Int) -> Bool { @covers_from <= month <= @covers_to }
@@ -43,6 +44,17 @@ pub data Document {
 }
 
 pub fn Document.awaits_review(self) -> Bool { not @late_for.is_empty() and not @is_reviewed }
+
+pub data Amendment {
+  id: Int,
+  document_id: Int,
+  before: Paper,
+  after: Paper,
+  late_for: List<Int>,
+  is_reviewed: Bool = false,
+}
+
+pub fn Amendment.awaits_review(self) -> Bool { not @late_for.is_empty() and not @is_reviewed }
 
 pub data Supplier {
   seller: Seller,
@@ -79,6 +91,7 @@ pub data Model {
   restarts: Restarts,  // for the dated numbers
   suppliers: List<Supplier> = [],
   documents: List<Document> = [],
+  amendments: List<Amendment> = [],
   decisions: List<Decision> = [],
   closed: List<Int> = [],
   final_decisions: Set<Int> = Set(),
@@ -236,11 +249,21 @@ fn Model.advance_row(self, advance: Document, month: Int) -> Row? {
 // ## Changes
 // One that can be refused returns the refusal's code, or none if it's done.
 
+// Returns the oldest live document that once said just that, unless one says it now.
+fn Model.once_said(self, paper: Paper) -> Int? {
+  if @documents.any(each => each.paper == paper) { return none }
+  @documents
+    .map(each => each.id)
+    .first_where(id => @amendments.any(each => each.document_id == id and each.before == paper))
+}
+
 // Returns the index of the first paper that has another number's count, which refuses its batch.
 pub fn Model.first_invalid(self, batch: [Paper]) -> Int? {
   for at, paper in batch {
+    if @once_said(paper) is not none { continue }
     count = @count_of(paper) else continue
-    others = @documents.map(each => each.paper) + batch[..at]
+    others =
+      @documents.map(each => each.paper) + batch[..at].filter(each => @once_said(each) is none)
     if others.any(other => @count_of(other) == count and other.number != paper.number) { return at }
   }
 
@@ -252,6 +275,11 @@ pub fn Model.submit(edit self, batch: [Paper]) -> List<(Text, Int)> {
   earlier = copy self
   var results = List<(Text, Int)>()
   for paper in batch {
+    if @once_said(paper) is some(id) {
+      results.push(("duplicate", id))
+      continue
+    }
+
     if @on_file(paper.seller, paper.number) is some(filed) {
       results.push((if filed.paper == paper { "duplicate" } else { "conflict" }, filed.id))
       continue
@@ -262,17 +290,71 @@ pub fn Model.submit(edit self, batch: [Paper]) -> List<(Text, Int)> {
     @documents.push(Document {
       id: @last_document_id,
       paper,
-      fills_gap: @count_of(paper) is some(count) and earlier.neighbors(count).size == 2,
+      fills_gap: earlier.has_gap_for(paper),
       late_for: @closed.filter(month => paper.belongs_to(month)).sorted(),
     })
 
-    count = @count_of(paper) else continue
-    at = @decisions.find_where(each => each.items.size >= 2 and each.items.has(:sale(count)))
-      else continue
-    @ended_by[@decisions.remove(at).id] = @last_document_id
+    @end_excuse(paper, @last_document_id)
   }
 
   results
+}
+
+fn Model.has_gap_for(self, paper: Paper) -> Bool {
+  @count_of(paper) is some(count) and @neighbors(count).size == 2
+}
+
+fn Model.end_excuse(edit self, paper: Paper, document_id: Int) {
+  count = @count_of(paper) else return
+  at = @decisions.find_where(each => each.items.size >= 2 and each.items.has(:sale(count)))
+    else return
+  @ended_by[@decisions.remove(at).id] = document_id
+}
+
+pub fn Model.amend(edit self, id: Int, after: Paper) -> Text? {
+  at = @documents.find_where(document => document.id == id) else return "not_found"
+  var document = copy @documents[at]
+  before = copy document.paper
+  if after == before { return "unchanged" }
+
+  holders = [
+    @on_file(after.seller, after.number),
+    @count_of(after).map(count => @sale(count)) else none,
+  ]
+  if holders.any(holder => holder is some(other) and other.id != id) { return "taken" }
+
+  allowed = Paper {
+    ..before,
+    gross: after.gross,
+    covers_from: min(before.covers_from, after.covers_from),
+    covers_to: max(before.covers_to, after.covers_to),
+  }
+
+  if @is_decided(id) and after != allowed { return "decided" }
+
+  late_for = @closed.filter(month => before.belongs_to(month) or after.belongs_to(month)).sorted()
+  @amendments.push(Amendment { id: @amendments.size + 1, document_id: id, before, after, late_for })
+  if not late_for.is_empty() { document.is_reported = true }
+
+  document.paper = after
+  if (after.seller, after.number) == (before.seller, before.number) {
+    @documents[at] = document
+  } else {
+    @take_off_file(at)
+    document.fills_gap = @has_gap_for(after)
+    @documents.insert(at, document)
+    @end_excuse(after, id)
+  }
+
+  none
+}
+
+pub fn Model.review_amendment(edit self, id: Int) -> Text? {
+  edit amendment = @amendments.first_where(each => each.id == id) else return "not_found"
+  if not amendment.awaits_review() { return "not_waiting" }
+
+  amendment.is_reviewed = true
+  none
 }
 
 pub fn Model.decide(edit self, month: Int, take items: List<Item>, verdict: Verdict) -> Text? {
@@ -326,13 +408,19 @@ pub fn Model.undo(edit self, id: Int) -> Text? {
 pub fn Model.withdraw(edit self, id: Int) -> Text? {
   at = @documents.find_where(document => document.id == id) else return "not_found"
   if @documents[at].is_reported { return "month_closed" }
-  if @decisions.any(each => each.verdict == :matched(id) or each.items.has(:advance(id))) {
-    return "decided"
-  }
+  if @is_decided(id) { return "decided" }
 
+  @take_off_file(at)
+  none
+}
+
+fn Model.is_decided(self, id: Int) -> Bool {
+  @decisions.any(each => each.verdict == :matched(id) or each.items.has(:advance(id)))
+}
+
+fn Model.take_off_file(edit self, at: Int) {
   _ = @documents.remove(at)
   @decisions = @decisions.filter(decision => not decision.items.any(item => @is_past_an_end(item)))
-  none
 }
 
 fn Model.is_past_an_end(self, item: Item) -> Bool {
