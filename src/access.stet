@@ -213,6 +213,20 @@ pub fn all_amendments(staff: Staff<Credential>) -> sql.Rows<Amendments> {
   Amendments.whole().for_staff(staff).read_only()
 }
 
+pub type Conflicts {}
+
+Conflicts is tables.OfTenant {
+  Tenant = Clients
+  name = "conflict"
+  tenant_column = "client_id"
+  shown_if = "ended_at is null"
+  outlives = ["document_id"]
+}
+
+pub fn File.conflicts(self) -> sql.Rows<Conflicts> { Conflicts.readable(@tenant) }
+
+pub fn Viewer.conflicts(self) -> sql.Writable<Conflicts> { Conflicts.writable(@file.tenant) }
+
 pub type Numberings {}
 
 Numberings is tables.OfTenant {

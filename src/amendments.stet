@@ -11,6 +11,7 @@ import ./access { Bookkeeper, Credential, File, Viewer }
 import ./api { Added, Paging, Reason }
 import ./batches { Identity, NewDocument, Submitted }
 import ./closings
+import ./conflicts
 import ./documents { Details, Version }
 import ./late
 import ./months
@@ -48,6 +49,7 @@ fn amend(bookkeeper: Bookkeeper, edit tx: Tx, id: Int, given: NewAmendment) -> C
     withdrawals.check_undecided(edit tx, file, id)
   }
 
+  conflicts.end(edit tx, viewer, [sent])
   batches.check_quota(edit tx, file, sent.details.settles.size - before.details.settles.size)
 
   added = record(bookkeeper, edit tx, stored, sent, given.reason)

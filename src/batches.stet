@@ -14,6 +14,7 @@ import ./access { Credential, Documents, File, Viewer }
 import ./amendments
 import ./api
 import ./closings
+import ./conflicts { NewConflict }
 import ./documents { Details, Kind, Money, Version }
 import ./late
 import ./months { Month }
@@ -28,7 +29,7 @@ pub fn add_routes(edit router: http.Router<Credential>) {
 }
 
 // A request list is worked out from all of a client's documents, so they have to fit in memory.
-// Each advance that a final invoice names counts as one more.
+// Each advance that a final invoice names counts as one more, and so does each standing conflict.
 const max_documents = 100_000
 
 type Gross = Money where -1_000_000_000_000 < it < 1_000_000_000_000
@@ -81,12 +82,12 @@ pub fn NewDocument.version_key(self) -> Text {
   codec.hex(sha256.sha256("{identity} {details}"))
 }
 
-data Filed is Row { id: Int, identity: Identity, details: Details }
+pub data Filed is Row { id: Int, identity: Identity, details: Details }
 
 // A conflict is a duplicate whose details differ. The ones on file stand.
 type Outcome = added | duplicate | conflict
 
-data Result is Json { outcome: Outcome, document_id: Int }
+data Result is Json { outcome: Outcome, document_id: Int, conflict_id: Int? = none }
 data Receipt is Json { results: List<Result> }
 
 fn submit(viewer: Viewer, edit tx: Tx, batch: Batch) -> Receipt {
@@ -142,6 +143,7 @@ fn submit(viewer: Viewer, edit tx: Tx, batch: Batch) -> Receipt {
     fresh.push(document)
   }
 
+  conflicts.end(edit tx, viewer, fresh)
   check_quota(edit tx, viewer.file, fresh.sum(document => 1 + document.details.settles.size))
   mark_gap_fillers(edit tx, viewer.file, viewer.file.documents(), known_numberings, edit fresh)
   mark_late(edit tx, viewer.file, edit fresh)
@@ -152,21 +154,23 @@ fn submit(viewer: Viewer, edit tx: Tx, batch: Batch) -> Receipt {
     filed.get(document.identity)?.id else panic("it has just been added")
   })
 
-  var results = List<Result>()
+  var results = List<Result>(), found = List<NewConflict>()
   for at, document in documents {
     kept = filed.get(document.identity)
     if kept is some(same) and same.details == document.details {
-      results.push(Result {
-        outcome: if is_first[at] { :added } else { :duplicate },
-        document_id: same.id,
-      })
+      outcome: Outcome = if is_first[at] { :added } else { :duplicate }
+      results.push(Result { outcome, document_id: same.id })
     } else if earlier.get(keys[at]) is some(document_id) {
       results.push(Result { outcome: :duplicate, document_id })
     } else {
       other = kept else panic("it was on file, or has just been added")
       results.push(Result { outcome: :conflict, document_id: other.id })
+      found.push(conflicts.between(document, other))
     }
   }
+
+  conflict_ids = conflicts.keep(edit tx, viewer, found)
+  for at, edit result in results { result.conflict_id = conflict_ids.get(keys[at]) }
 
   Receipt { results }
 }
@@ -341,7 +345,8 @@ fn mark_late(edit tx: Tx, file: File, edit fresh: List<NewDocument>) {
 
 pub fn check_quota(edit tx: Tx, file: File, added: Int) {
   count = row.required(tx.one<Int>("""
-    select coalesce(sum(1 + cardinality(settles)), 0) from {file.documents()}
+    select coalesce(sum(1 + cardinality(settles)), 0) + (select count(*) from {file.conflicts()})
+    from {file.documents()}
     """))
   if count + added > max_documents {
     fail error.conflict("a client can have {max_documents} documents", code: "too_many_documents")

@@ -332,5 +332,48 @@ pub Migrations is db.Schema {
         create index late_amendments on amendment (id) where cardinality(late_for) > 0
         """,
     ),
+    // An older build would close a month over a conflict.
+    db.step(
+      "create_conflict",
+      """
+        create table conflict (
+          id bigserial primary key,
+          client_id bigint not null references client,
+          version_key text not null,
+          seller_tax_id text not null,
+          number text not null,
+          number_key text not null,
+          kind text not null,
+          settles text[] not null,
+          issued_on date not null,
+          covers_from text not null,
+          covers_to text not null,
+          gross numeric(14, 2) not null,
+          currency text not null,
+          document_id bigint not null,
+          filed_issued_on date not null,
+          filed_covers_from text not null,
+          filed_covers_to text not null,
+          ended_at timestamptz,
+          unique (client_id, id),
+          foreign key (client_id, document_id) references document (client_id, id));
+        create unique index one_conflict_per_version on conflict (client_id, version_key)
+          where ended_at is null
+        """,
+    ).block_rollback(),
+    db_rules.on_delete("conflict_is_never_lost", "conflict", "false"),
+    db_rules.on_update(
+      "conflict_ends_once_on_file",
+      "conflict",
+      """
+        new.ended_at is not null and exists (
+          select 1 from document
+          where withdrawn_at is null
+            and (client_id, seller_tax_id, number_key, kind, settles, issued_on, covers_from,
+                covers_to, gross, currency)
+              = (old.client_id, old.seller_tax_id, old.number_key, old.kind, old.settles,
+                old.issued_on, old.covers_from, old.covers_to, old.gross, old.currency))
+        """,
+    ),
   ]
 }

@@ -99,6 +99,28 @@ test "the database refuses to lose an amendment, or to change a document without
   })
 }
 
+test "the database refuses to end a conflict whose version isn't on file, or to keep it twice" {
+  with_server(() => {
+    bakery = office.add_client("Bakery")
+    _ = bakery.submit(["2027-01-05", "2027-01-06", "2027-01-07"].map(day => bill("1", day)))
+    expect bakery.amend(1, bill("1", "2027-01-06")).status() == 201
+
+    expect is_refused("delete from conflict")
+    expect is_refused("update conflict set ended_at = null where id = 1")
+    for id in [1, 2] {
+      expect is_refused("update conflict set ended_at = now() where id = {id}") == (id == 2)
+      expect is_refused("""
+        insert into conflict
+        select 10 + id, client_id, version_key, seller_tax_id, number, number_key, kind, settles,
+          issued_on, covers_from, covers_to, gross, currency, document_id, filed_issued_on,
+          filed_covers_from, filed_covers_to, null
+        from conflict where id = {id}
+        """)
+        == (id == 2)
+    }
+  })
+}
+
 // December was closed an hour ago. Each decision is about the advance that has its id.
 const closed_by_an_older_build: Sql = """
   insert into client (name, tax_id, first_month) values ('Bakery', 'DE123', '2026-11');

@@ -1,0 +1,67 @@
+// A conflict is a repeat whose details differ from those on file. It changes no document, and it
+// stands until the version that was sent is on file.
+import sql { Row }
+import time { Date, YearMonth }
+import server/db { Tx }
+import ./access { File, Viewer }
+import ./batches { Filed, Identity, NewDocument }
+import ./documents { Details }
+
+pub data NewConflict is Row {
+  version_key: Text,
+  identity: Identity,
+  number: Text,
+  details: Details,
+
+  // The document on file, and its months at the time.
+  document_id: Int,
+  filed_issued_on: Date,
+  filed_covers_from: YearMonth,
+  filed_covers_to: YearMonth,
+}
+
+pub fn between(sent: NewDocument, filed: Filed) -> NewConflict {
+  NewConflict {
+    version_key: sent.version_key(),
+    identity: sent.identity,
+    number: sent.number,
+    details: sent.details,
+    document_id: filed.id,
+    filed_issued_on: filed.details.issued_on,
+    filed_covers_from: filed.details.covers_from,
+    filed_covers_to: filed.details.covers_to,
+  }
+}
+
+// Saves those that don't stand already, and returns the id of each by its version's key.
+pub fn keep(edit tx: Tx, viewer: Viewer, found: [NewConflict]) -> Map<Text, Int> {
+  if found.is_empty() { return Map() }
+  keys = found.map(conflict => conflict.version_key)
+
+  var seen = Set.of(standing(edit tx, viewer.file, keys).keys()), fresh = List<NewConflict>()
+  for conflict in found {
+    if not seen.has(conflict.version_key) { fresh.push(conflict) }
+    seen.add(conflict.version_key)
+  }
+
+  batches.check_quota(edit tx, viewer.file, fresh.size)
+  _ = tx.insert_all(viewer.conflicts(), fresh)
+  standing(edit tx, viewer.file, keys)
+}
+
+// Ends the conflicts over the versions that this transaction puts on file.
+pub fn end(edit tx: Tx, viewer: Viewer, arrivals: [NewDocument]) {
+  ids = standing(edit tx, viewer.file, arrivals.map(document => document.version_key())).values()
+  if ids.is_empty() { return }
+  tx.execute("update {viewer.conflicts()} set ended_at = now() where id = any({ids})")
+}
+
+data Standing is Row { key: Text, id: Int }
+
+fn standing(edit tx: Tx, file: File, keys: [Text]) -> Map<Text, Int> {
+  found = tx.all<Standing>("""
+    select wanted.key, kept.id from unnest({keys}::text[]) as wanted (key),
+      lateral (select id from {file.conflicts()} where version_key = wanted.key limit 1) kept
+    """)
+  Map.of(found, kept => (kept.key, kept.id))
+}
