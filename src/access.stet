@@ -225,6 +225,10 @@ Conflicts is tables.OfTenant {
 
 pub fn File.conflicts(self) -> sql.Rows<Conflicts> { Conflicts.readable(@tenant) }
 
+pub fn File.conflicts_ever_kept(self) -> sql.Rows<Conflicts> {
+  Conflicts.readable(@tenant, hidden: :included)
+}
+
 pub fn Viewer.conflicts(self) -> sql.Writable<Conflicts> { Conflicts.writable(@file.tenant) }
 
 pub type Numberings {}
@@ -259,8 +263,8 @@ Decisions is tables.OfTenant {
   tenant_column = "client_id"
   shown_if = "undone_at is null"
 
-  // The record stays when a document is withdrawn.
-  outlives = ["document_id", "advance_id", "ended_by_document_id"]
+  // The record stays when a document is withdrawn, or a conflict ends.
+  outlives = ["document_id", "advance_id", "ended_by_document_id", "conflict_id"]
 }
 
 pub fn File.decisions(self) -> sql.Rows<Decisions> { Decisions.readable(@tenant) }

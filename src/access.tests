@@ -29,6 +29,7 @@ fn set_up(name: Str) -> Customer {
   _ = business.reject("2027-01", line, receipt.int_at("results.1.document_id"))
   cheaper = Paper { ..bill("{name}/1", "2026-11-05").covering("2026-11", "2026-12"), gross: 7 }
   _ = business.amend(receipt.int_at("results.0.document_id"), cheaper, reason: "{name} slipped")
+  _ = business.submit([bill("{name}/1", "2027-01-08")])
   _ = business.undo(office.created(business.excuse("2027-02", line)))
   _ = business.withdraw(receipt.int_at("results.3.document_id"))
   for path in ["/months/2027-01", "/documents?issued_in=2027-01", "/suppliers?limit=1"] {

@@ -1,11 +1,12 @@
 // A conflict is a repeat whose details differ from those on file. It changes no document, and it
 // stands until the version that was sent is on file.
+import format { Flat }
 import sql { Row }
 import time { Date, YearMonth }
 import server/db { Tx }
 import ./access { File, Viewer }
 import ./batches { Filed, Identity, NewDocument }
-import ./documents { Details }
+import ./documents { Details, Version }
 
 pub data NewConflict is Row {
   version_key: Text,
@@ -64,4 +65,20 @@ fn standing(edit tx: Tx, file: File, keys: [Text]) -> Map<Text, Int> {
       lateral (select id from {file.conflicts()} where version_key = wanted.key limit 1) kept
     """)
   Map.of(found, kept => (kept.key, kept.id))
+}
+
+data Sent is Row { id: Int, seller_tax_id: Text, number: Text, details: Details }
+
+// One may have ended since its id was read, so this finds those too.
+pub fn sent_versions(edit tx: Tx, file: File, ids: [Int]) -> Map<Int, Version> {
+  if ids.is_empty() { return Map() }
+
+  var versions = Map<Int, Version>()
+  for Sent { id, seller_tax_id, number, details } in take tx.all<Sent>(
+    "select * from {file.conflicts_ever_kept()} where id = any({ids})"
+  ) {
+    versions[id] = Version { seller_tax_id, number, details: Flat(details) }
+  }
+
+  versions
 }

@@ -2,7 +2,7 @@ import keys
 import tasks
 import server/scenarios
 import server/test_db
-import ./office { Business, Paper, bill, with_server }
+import ./office { Business, Paper, bill, partner, with_server }
 
 with scenarios
 with keys.Keys, KeyChecks = office.secrets()
@@ -14,6 +14,109 @@ fn conflict_id(business: Business, paper: Paper) -> Int {
 }
 
 fn costing(paper: Paper, gross: Int) -> Paper { Paper { ..paper, gross } }
+
+test "a conflict blocks a closed month until an amendment puts it on file, which the partners see" {
+  with_server(() => {
+    bakery = office.add_from_october("Bakery")
+    (sale, dearer) = (bakery.sale(1), costing(bakery.sale(1), 9000))
+    _ = bakery.submit([sale])
+    expect bakery.close("2026-10").status() == 204
+
+    expect conflict_id(bakery, dearer) == 1 and conflict_id(bakery, dearer) == 1
+    expect bakery.line_ids("2026-10") == ["conflict-1 missing"]
+    expect office.first_in_overview() == "2026-10 closed 1"
+    october = bakery.read("/months/2026-10")
+    expect october.text_at("lines.0.description")
+      == "Conflicting version of FV/1/2026 from DEBAKERY"
+    expect october.int_at("lines.0.document_id") == 1
+    expect october.json_at("lines.0.sent.gross") == "9000.00"
+    expect partner().get("/overview").json_at("items.0.months.0.blockers")
+      == october.json_at("lines")
+
+    // What was sent is a whole document, so it can be given as the amendment.
+    body = `{"reason":"Resent","document":` + october.json_at("lines.0.sent") + "}"
+    expect bakery.bookkeeper.post("{bakery.path}/documents/1/amendments", body).status() == 201
+    expect bakery.lines("2026-10").is_empty()
+
+    late = partner().get("/late-amendments?client_id=1")
+    expect late.int_at("items.size") == 1
+    expect ["before.gross", "after.gross", "late_for"].map(
+      name => late.json_at("items.0.amendment.{name}")
+    ) == ["100.00", "9000.00", `["2026-10"]`]
+    overview = partner().get("/overview")
+    expect overview.int_at("items.0.late_amendments") == 1
+      and overview.int_at("items.0.late_documents") == 0
+    expect bakery.send([sale, dearer]) == ["duplicate 1", "duplicate 1"]
+
+    for status in [204, 409] {
+      expect partner().post("{bakery.path}/amendments/1/review", `{"note":"Seen"}`).status()
+        == status
+      expect partner().get("/overview").int_at("items.0.late_amendments") == 0
+    }
+  })
+}
+
+test "a conflict is excused in all of its months at once, and outlasts a withdrawal" {
+  with_server(() => {
+    bakery = office.add_from_october("Bakery")
+    (original, later) = (bill("X/1", "2026-10-10"), bill("X/1", "2026-11-02"))
+    _ = bakery.submit([original])
+    expect conflict_id(bakery, later) == 1
+    for month in ["2026-10", "2026-11"] {
+      expect bakery.line_ids(month) == ["conflict-1 missing"]
+      expect bakery.close(month).text_at("code") == "blocked"
+    }
+
+    expect bakery.excuse("2026-11", "conflict-1").status() == 201
+    expect conflict_id(bakery, later) == 1
+    for month in ["2026-10", "2026-11"] { expect bakery.list(month).state == :ready }
+
+    expect conflict_id(bakery, costing(original, 7)) == 2
+    expect bakery.list("2026-10").state == :blocked and bakery.list("2026-11").state == :ready
+    expect bakery.withdraw(1).status() == 204
+    expect bakery.line_ids("2026-10") == ["conflict-1 excused", "conflict-2 missing"]
+
+    expect bakery.send([costing(original, 7)]) == ["added 2"]
+    expect bakery.line_ids("2026-10") == ["conflict-1 excused"]
+    expect bakery.list("2026-10").state == :ready
+  })
+}
+
+test "a conflict's excuse can be undone until one of its months closes, and nothing else settles it" {
+  with_server(() => {
+    bakery = office.add_client("Bakery")
+    power = bill("E/7", "2027-02-05")
+    _ = bakery.submit([power.covering("2026-11", "2026-11"), power.covering("2026-12", "2026-12")])
+    expect bakery.confirm("2026-11", "conflict-1", 1).text_at("code") == "not_proposed"
+    expect bakery.excuse_for_good("2026-11", "conflict-1").status() == 400
+    expect bakery.excuse("2027-01", "conflict-1").text_at("code") == "not_open"
+
+    // Its months stay as they were when a third version is put on file.
+    expect bakery.amend(1, bill("E/7", "2027-01-05")).status() == 201
+    expect bakery.undo(office.created(bakery.excuse("2026-11", "conflict-1"))).status() == 204
+    expect ["2026-11", "2026-12", "2027-01", "2027-02"].map(month => bakery.list(month).state)
+      == [:blocked, :blocked, :ready, :blocked]
+
+    excuse = office.created(bakery.excuse("2026-11", "conflict-1"))
+    expect bakery.close("2026-12").status() == 204
+    expect bakery.undo(excuse).text_at("code") == "month_closed"
+    expect partner().get("{bakery.path}/decisions").int_at("items.1.subject.conflict_id") == 1
+  })
+}
+
+test "a conflict that races a closing blocks it, or is shown in the closed month" {
+  with_server(() => {
+    bakery = office.add_from_october("Bakery")
+    _ = bakery.submit([bakery.sale(1)])
+    statuses = simulate(only: [], () => tasks.map_index(2, i => {
+      if i == 0 { return bakery.close("2026-10").status() }
+      bakery.submit([costing(bakery.sale(1), 7)]).status()
+    }))
+
+    expect (statuses == [409, 200] and office.first_in_overview() == "2026-10 blocked 1")
+      or (statuses == [204, 200] and office.first_in_overview() == "2026-10 closed 1")
+  })
+}
 
 test "a version has one conflict, in one batch or several at once, and however it's typed" {
   with_server(() => {
@@ -50,7 +153,7 @@ test "a refused batch leaves no conflict" {
     bakery = office.add_from_october("Bakery")
     _ = bakery.submit([bakery.sale(1)])
     expect bakery.submit([costing(bakery.sale(1), 7), bakery.sale(2, "2099-01-01")]).status() == 400
-    expect test_db.rows("select id from conflict").is_empty()
+    expect test_db.rows("select id from conflict").is_empty() and bakery.lines("2026-10").is_empty()
   })
 }
 

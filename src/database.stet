@@ -375,5 +375,18 @@ pub Migrations is db.Schema {
                 old.issued_on, old.covers_from, old.covers_to, old.gross, old.currency))
         """,
     ),
+    // decision_check4 is the name that Postgres gave to the check in track_advances.
+    db.step(
+      "excuse_conflicts",
+      """
+        alter table decision
+          add conflict_id bigint,
+          add constraint conflict_is_only_excused check (conflict_id is null or verdict = 'excused'),
+          add foreign key (client_id, conflict_id) references conflict (client_id, id),
+          drop constraint decision_check4,
+          add constraint decision_check4
+            check (num_nonnulls(supplier_id, series, advance_id, conflict_id) = 1)
+        """,
+    ),
   ]
 }

@@ -31,6 +31,21 @@ test "the database refuses a decision that isn't a bookkeeper's" {
   })
 }
 
+test "the database has each decision be about one thing, and a conflict's be an excuse" {
+  with_server(() => {
+    bakery = office.add_client("Bakery")
+    _ = bakery.add_supplier("Power")
+    _ = bakery.submit([bill("1", "2027-01-05"), bill("1", "2027-01-06")])
+    _ = bakery.excuse("2027-01", "conflict-1")
+
+    expect is_refused("update decision set supplier_id = 1")
+    expect is_refused("update decision set conflict_id = null")
+    expect is_refused("update decision set verdict = 'matched', document_id = 1")
+    expect not is_refused("update decision set conflict_id = null, supplier_id = 1")
+    expect is_refused("update decision set first_number = 1")
+  })
+}
+
 test "the database refuses a second copy of a document" {
   with_server(() => {
     _ = office.add_client("Bakery").submit([bill("1", "2027-01-05"), bill("2", "2027-01-05")])

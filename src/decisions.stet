@@ -35,6 +35,7 @@ pub data Subject is Row {
   first_number: Position? = none,
   last_number: Position? = none,
   advance_id: Int? = none,
+  conflict_id: Int? = none,
 }
 
 fn subject_of(need: Need) -> Subject {
@@ -46,6 +47,7 @@ fn subject_of(need: Need) -> Subject {
       last_number: range.last,
     }
     :final_invoice(advance_id, _) => Subject { advance_id }
+    :conflict(conflict_id, _, _) => Subject { conflict_id }
   }
 }
 

@@ -7,6 +7,8 @@ import server/http
 import server/verbs { Verbs }
 import ./access { Credential, File, Viewer }
 import ./api
+import ./conflicts
+import ./documents { Version }
 import ./loading
 import ./months { Month }
 import ./rules/books { Books, State }
@@ -24,10 +26,13 @@ pub data LineView is Json {
   status: Status,
   proposals: List<Int>,
   decision: Decision?,
+  conflict_id: Int? = none,  // Only a conflict has this, the document's id and what was sent.
+  document_id: Int? = none,
+  sent: Version? = none,
 }
 
 pub fn view_of(line: Line) -> LineView {
-  LineView {
+  view = LineView {
     id: line.need.id(),
     description: line.need.description(),
     numbers: if line.need is :numbers(_, range) { range } else { none },
@@ -36,6 +41,19 @@ pub fn view_of(line: Line) -> LineView {
     proposals: line.proposals,
     decision: line.decision(),
   }
+
+  :conflict(conflict_id, document_id, _) = line.need else return view
+  LineView { ..view, conflict_id, document_id }
+}
+
+// The books leave out what was sent, since a conflict counts as one document however large it is.
+pub fn with_sent(edit tx: Tx, file: File, take views: List<LineView>) -> List<LineView> {
+  var sent = conflicts.sent_versions(edit tx, file, views.filter_map(view => view.conflict_id))
+  for edit view in views {
+    if view.conflict_id is some(id) { view.sent = sent.swap_remove(id) }
+  }
+
+  views
 }
 
 pub data RequestList is Json { month: YearMonth, state: State, lines: List<LineView> }
@@ -43,7 +61,8 @@ pub data RequestList is Json { month: YearMonth, state: State, lines: List<LineV
 fn show_list(viewer: Viewer, edit tx: Tx, month: Month) -> RequestList {
   books = books_for(edit tx, viewer.file, month)
   sheet = books.sheet(month, months.current())
-  RequestList { month, state: sheet.state, lines: sheet.lines.map(view_of) }
+  lines = with_sent(edit tx, viewer.file, sheet.lines.map(view_of))
+  RequestList { month, state: sheet.state, lines }
 }
 
 // Fails with 404 for a month before the office took the client on.

@@ -11,6 +11,7 @@ import ./patterns { Position }
 import ./rules/advances { Advance, Settlement }
 import ./rules/bills { Bill, Supplier }
 import ./rules/books { Books }
+import ./rules/conflicts { Conflict, Dates }
 import ./rules/gaps { Invoice, Series }
 import ./rules/lines { Decision, Range }
 import ./suppliers { SupplierRow }
@@ -29,6 +30,7 @@ pub fn load_books(edit tx: Tx, file: File) -> Books {
   claim before File.numberings(source) { identical(source, file) }
   claim before File.suppliers(source) { identical(source, file) }
   claim before File.decisions(source) { identical(source, file) }
+  claim before File.conflicts(source) { identical(source, file) }
   claim before File.closings(source) { identical(source, file) }
   claim if succeeds { result.first_month == file.client.first_month }
 
@@ -39,6 +41,7 @@ pub fn load_books(edit tx: Tx, file: File) -> Books {
     suppliers: load_suppliers(edit tx, file, decided),
     series: load_series(edit tx, file, decided),
     advances: load_advances(edit tx, file, decided),
+    conflicts: load_conflicts(edit tx, file, decided),
   }
 }
 
@@ -186,6 +189,44 @@ fn load_advances(edit tx: Tx, file: File, decided: [DecisionRow]) -> List<Advanc
     settlement: settlements.get(row.id),
     excuses: excuses.get(row.id) else [],
   })
+}
+
+data ConflictRow is Row {
+  id: Int,
+  document_id: Int,
+  seller_tax_id: Text,
+  number: Text,
+  issued_on: Date,
+  covers_from: YearMonth,
+  covers_to: YearMonth,
+  filed_issued_on: Date,
+  filed_covers_from: YearMonth,
+  filed_covers_to: YearMonth,
+}
+
+fn load_conflicts(edit tx: Tx, file: File, decided: [DecisionRow]) -> List<Conflict> {
+  var excuses = Map<Int, Decision>()
+  for DecisionRow { subject, decision, .. } in decided {
+    if subject.conflict_id is some(id) { excuses[id] = decision }
+  }
+
+  rows = tx.all<ConflictRow>("""
+    select id, document_id, seller_tax_id, number, issued_on, covers_from, covers_to,
+      filed_issued_on, filed_covers_from, filed_covers_to
+    from {file.conflicts()} order by id
+    """)
+  rows.map(row => Conflict {
+    id: row.id,
+    document_id: row.document_id,
+    label: "{row.number} from {row.seller_tax_id}",
+    sent: dates_of(row.issued_on, row.covers_from, row.covers_to),
+    filed: dates_of(row.filed_issued_on, row.filed_covers_from, row.filed_covers_to),
+    excuse: excuses.get(row.id),
+  })
+}
+
+fn dates_of(issued_on: Date, first: YearMonth, last: YearMonth) -> Dates {
+  Dates { issued_in: issued_on.year_month(), covers: Span { first, last } }
 }
 
 fn document_of(decision: Decision) -> Int {

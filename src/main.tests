@@ -77,6 +77,9 @@ type Action =
   | amend(Pick, Change)
   | resend_earlier(Pick, along_with: Change)
   | review_amendment(Pick)
+  | send_changed(Pick, Change)
+  | resend_conflict(Pick)
+  | amend_as_sent(conflict: Pick)
   | add_supplier(is_builder: Bool, first: Issued, every_months: Interval, is_required: Bool)
   | set_last_month(Pick, Issued?)
   | set_restarts(Restarts)
@@ -90,6 +93,9 @@ fn Action.changes_documents(self) -> Bool {
     | :set_restarts(_)
     | :amend(_, _)
     | :resend_earlier(_, _)
+    | :send_changed(_, _)
+    | :resend_conflict(_)
+    | :amend_as_sent(_)
 }
 
 type Actions = List<Action> where it.size <= 14
@@ -176,6 +182,16 @@ fn Pair.act(edit self, action: Action) {
       reply = partner().post("{@business.path}/amendments/{id}/review", `{"note":"Corrected"}`)
       expect refusal(reply) == @model.review_amendment(id)
     }
+    :send_changed(pick, change) => if picked(@model.documents, pick) is some(document) {
+      @submit([change.applied_to(document.paper)])
+    }
+    :resend_conflict(pick) => if picked(@model.conflicts, pick) is some(conflict) {
+      @submit([conflict.sent])
+    }
+    :amend_as_sent(pick) => if picked(@model.conflicts, pick) is some(conflict) {
+      holder = @model.on_file(conflict.sent.seller, conflict.sent.number)
+      @amend(holder?.id else @model.last_document_id, conflict.sent)
+    }
     :add_supplier(is_builder, first, every_months, is_required) => {
       seller: Seller = if is_builder { :builder } else { :power }
       @add_supplier(Supplier { seller, first, every_months, is_required })
@@ -223,7 +239,7 @@ fn word_for(restarts: Restarts) -> Text {
   if restarts == :endless { "never" } else { restarts.name }
 }
 
-data Result is Json { outcome: Text, document_id: Int }
+data Result is Json { outcome: Text, document_id: Int, conflict_id: Int? }
 
 fn Pair.written(self, paper: Paper) -> office.Paper {
   plain = office.Paper {
@@ -255,7 +271,8 @@ fn Pair.submit(edit self, batch: [Paper]) {
   }
 
   results = json.decode<List<Result>>(reply.json_at("results"))
-  expect results.map(each => (each.outcome, each.document_id)) == @model.submit(batch)
+  expect results.map(each => (each.outcome, each.document_id, each.conflict_id))
+    == @model.submit(batch)
 }
 
 // Decides the whole line that has the item.
@@ -333,7 +350,11 @@ fn items_of(line: LineView) -> List<Item> {
 
   (kind, digits) = line.id.cut('-')
   id = digits?.to_int() else panic("a line's id ends with a number")
-  if kind == "supplier" { [:bill(id)] } else { [:advance(id)] }
+  match kind {
+    "supplier" => [:bill(id)]
+    "conflict" => [:conflict(id)]
+    else => [:advance(id)]
+  }
 }
 
 fn rows_of(lines: [LineView]) -> List<Row> {
@@ -479,7 +500,7 @@ fn compare(actions: [Action], restarts: Restarts = :monthly) {
       if action.changes_documents() { at_last_document = lists }
       expect_nothing_reopened(at_last_document, lists)
       expect_no_gap_hidden(lists)
-      if action is :amend(_, _) { expect_matches_kept(previous, lists) }
+      if action is :amend(_, _) | :amend_as_sent(_) { expect_matches_kept(previous, lists) }
       previous = lists
     }
 
@@ -561,4 +582,22 @@ test "the server agrees with a plain model when documents are amended" (steps: [
     step.then,
   ])
   compare(start + actions, each(Restarts.monthly, Restarts.yearly))
+}
+
+data Dispute { document: Pick, change: Change, then: Action, conflict: Pick, is_amended: Bool }
+
+test "the server agrees with a plain model when versions conflict" (steps: [Dispute; 6]) {
+  set_time_limit(5m)
+  start: List<Action> = [
+    :send_batch([:sale(:fv, 1, 1), :bill(1, 2, [1, 1]), :advance(:builder, 1, 3)]),
+    :settle_and_close(1),
+    :send_changed(2, :issued(2)),
+    :withdraw(0),
+  ]
+  actions = steps.flat_map(step => [
+    Action.send_changed(step.document, step.change),
+    step.then,
+    if step.is_amended { :amend_as_sent(step.conflict) } else { :resend_conflict(step.conflict) },
+  ])
+  compare(start + actions)
 }

@@ -56,6 +56,8 @@ pub data Amendment {
 
 pub fn Amendment.awaits_review(self) -> Bool { not @late_for.is_empty() and not @is_reviewed }
 
+pub data Conflict { id: Int, sent: Paper, filed: Paper }
+
 pub data Supplier {
   seller: Seller,
   first: Int,
@@ -64,7 +66,11 @@ pub data Supplier {
   is_required: Bool,
 }
 
-pub type Item = bill(supplier_id: Int) | sale(Number) | advance(document_id: Int)
+pub type Item =
+  | bill(supplier_id: Int)
+  | sale(Number)
+  | advance(document_id: Int)
+  | conflict(id: Int)
 
 pub type Verdict =
   | matched(document_id: Int)
@@ -92,12 +98,14 @@ pub data Model {
   suppliers: List<Supplier> = [],
   documents: List<Document> = [],
   amendments: List<Amendment> = [],
+  conflicts: List<Conflict> = [],
   decisions: List<Decision> = [],
   closed: List<Int> = [],
   final_decisions: Set<Int> = Set(),
   ended_by: Map<Int, Int> = Map(),  // the id of the document that ended each such excuse
   last_document_id: Int = 0,
   last_decision_id: Int = 0,
+  last_conflict_id: Int = 0,
 }
 
 // ## A month's list
@@ -112,6 +120,7 @@ pub fn Model.rows(self, month: Int) -> List<Row> {
   }
 
   for document in @documents { rows.push(@advance_row(document, month)) }
+  for conflict in @conflicts { rows.push(@conflict_row(conflict, month)) }
 
   rows.filter_map(row => row)
 }
@@ -166,7 +175,7 @@ fn Model.bill_row(self, id: Int, supplier: Supplier, month: Int) -> Row? {
   Row { ..@row(:bill(id), bills, excuse), is_required: supplier.is_required }
 }
 
-fn Model.on_file(self, seller: Seller, number: Number) -> Document? {
+pub fn Model.on_file(self, seller: Seller, number: Number) -> Document? {
   @documents.first_where(each => each.paper.seller == seller and each.paper.number == number)
 }
 
@@ -246,6 +255,12 @@ fn Model.advance_row(self, advance: Document, month: Int) -> Row? {
   if excuse is none and for_good is not none { none } else { @row(item, finals, excuse) }
 }
 
+fn Model.conflict_row(self, conflict: Conflict, month: Int) -> Row? {
+  if not conflict.sent.belongs_to(month) and not conflict.filed.belongs_to(month) { return none }
+  item = Item.conflict(conflict.id)
+  @row(item, [], @decided(item, decision => decision.verdict == :excused))
+}
+
 // ## Changes
 // One that can be refused returns the refusal's code, or none if it's done.
 
@@ -270,23 +285,29 @@ pub fn Model.first_invalid(self, batch: [Paper]) -> Int? {
   none
 }
 
-// Returns each paper's outcome, and the id of the document that it counts as.
-pub fn Model.submit(edit self, batch: [Paper]) -> List<(Text, Int)> {
+// Returns each paper's outcome, the id of the document that it counts as, and that of any conflict.
+pub fn Model.submit(edit self, batch: [Paper]) -> List<(Text, Int, Int?)> {
   earlier = copy self
-  var results = List<(Text, Int)>()
+  var results = List<(Text, Int, Int?)>()
   for paper in batch {
     if @once_said(paper) is some(id) {
-      results.push(("duplicate", id))
+      results.push(("duplicate", id, none))
       continue
     }
 
     if @on_file(paper.seller, paper.number) is some(filed) {
-      results.push((if filed.paper == paper { "duplicate" } else { "conflict" }, filed.id))
+      if filed.paper == paper {
+        results.push(("duplicate", filed.id, none))
+      } else {
+        results.push(("conflict", filed.id, @keep_conflict(paper, filed.paper)))
+      }
+
       continue
     }
 
     @last_document_id += 1
-    results.push(("added", @last_document_id))
+    results.push(("added", @last_document_id, none))
+    @conflicts.retain(conflict => conflict.sent != paper)
     @documents.push(Document {
       id: @last_document_id,
       paper,
@@ -298,6 +319,13 @@ pub fn Model.submit(edit self, batch: [Paper]) -> List<(Text, Int)> {
   }
 
   results
+}
+
+fn Model.keep_conflict(edit self, sent: Paper, filed: Paper) -> Int {
+  if @conflicts.first_where(conflict => conflict.sent == sent) is some(same) { return same.id }
+  @last_conflict_id += 1
+  @conflicts.push(Conflict { id: @last_conflict_id, sent, filed })
+  @last_conflict_id
 }
 
 fn Model.has_gap_for(self, paper: Paper) -> Bool {
@@ -337,6 +365,7 @@ pub fn Model.amend(edit self, id: Int, after: Paper) -> Text? {
   if not late_for.is_empty() { document.is_reported = true }
 
   document.paper = after
+  @conflicts.retain(conflict => conflict.sent != after)
   if (after.seller, after.number) == (before.seller, before.number) {
     @documents[at] = document
   } else {

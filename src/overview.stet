@@ -75,7 +75,13 @@ fn client_view(file: File, only: YearMonth?, current: YearMonth) -> ClientView {
   view.months = tasks.isolated(limits: file_limits, () => {
     // No connection is held while the lists are made.
     books = db.snapshot(tx => loading.load_books(edit tx, file))
-    months_to_show(books, only, current)
+    var views = months_to_show(books, only, current)
+    for edit month in views {
+      if month.blockers.all(line => line.conflict_id is none) { continue }
+      month.blockers = db.snapshot(tx => lists.with_sent(edit tx, file, month.blockers))
+    }
+
+    views
   }) catch tasks.StopReport(report) {
     view.problem = match report.reason {
       :memory | :cpu => :too_large

@@ -2,6 +2,7 @@
 import time { YearMonth }
 import ./advances { Advance }
 import ./bills { Supplier }
+import ./conflicts { Conflict }
 import ./gaps { Series }
 import ./lines { Decision, Line }
 
@@ -13,6 +14,7 @@ pub data Books {
   suppliers: List<Supplier>,
   series: List<Series>,
   advances: List<Advance>,
+  conflicts: List<Conflict>,
 }
 
 pub fn Books.lines(self, month: YearMonth) -> List<Line> {
@@ -29,16 +31,22 @@ pub fn Books.lines(self, month: YearMonth) -> List<Line> {
     if advance.line(month) is some(line) { result.has(line) }
   }
 
+  claim every conflict in @conflicts {
+    if conflict.line(month) is some(line) { result.has(line) }
+  }
+
   // And it has no others.
   claim every line in result {
     (any supplier in @suppliers { supplier.line(month) == line })
       or (any series in @series { series.lines(month, @first_month).has(line) })
       or (any advance in @advances { advance.line(month) == line })
+      or (any conflict in @conflicts { conflict.line(month) == line })
   }
 
   @suppliers.filter_map(supplier => supplier.line(month))
     + @series.flat_map(series => series.lines(month, @first_month))
     + @advances.filter_map(advance => advance.line(month))
+    + @conflicts.filter_map(conflict => conflict.line(month))
 }
 
 // Returns the ids of the decisions that a month would close on. Not all are on its list, since an
@@ -54,6 +62,10 @@ pub fn Books.relied_on(self, month: YearMonth) -> List<Int> {
 
   claim every advance in @advances {
     if advance.kept_off_list_by(month) is some(decision) { result.has(decision.id) }
+  }
+
+  claim every conflict in @conflicts {
+    if conflict.line(month) is some(line) { line.rests_on(result) }
   }
 
   @lines(month).filter_map(line => line.decision()?.id)
@@ -89,6 +101,10 @@ pub fn Books.sheet(self, month: YearMonth, current: YearMonth) -> Sheet {
     every advance in @advances { not advance.is_outstanding(month) }
   }
 
+  claim if result.state == :ready {
+    every conflict in @conflicts { not conflict.is_unsettled(month) }
+  }
+
   // A month is only held up by something that's owed.
   claim if result.state == :blocked {
     (any supplier in @suppliers { supplier.owes(month) })
@@ -96,6 +112,7 @@ pub fn Books.sheet(self, month: YearMonth, current: YearMonth) -> Sheet {
         any number: Int { series.owes(number, month, @first_month) }
       })
       or (any advance in @advances { advance.is_outstanding(month) })
+      or (any conflict in @conflicts { conflict.is_unsettled(month) })
   }
 
   lines = @lines(month)

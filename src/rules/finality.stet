@@ -20,6 +20,7 @@ pub proof fn undoing_never_reopens(
   }
 
   claim every advance in later.advances { not advance.is_outstanding(month) }
+  claim every conflict in later.conflicts { not conflict.is_unsettled(month) }
 
   kept = closed.relied_on(month)
   prove every at, supplier in later.suppliers { not supplier.owes(month) } by {
@@ -35,19 +36,27 @@ pub proof fn undoing_never_reopens(
   prove every at, advance in later.advances { not advance.is_outstanding(month) } by {
     advance_stays_settled(closed.advances[at], advance, month, kept)
   }
+
+  prove every at, conflict in later.conflicts { not conflict.is_unsettled(month) } by {
+    conflict_stays_settled(closed.conflicts[at], conflict, month, kept)
+  }
 }
 
-// Whether `later` has the same suppliers, invoices and advances, and each decision that's in
-// `kept`.
+// Whether `later` has the same suppliers, invoices, advances and conflicts, and each decision
+// that's in `kept`.
 spec fn keeps_decisions(closed: Books, later: Books, kept: [Int]) -> Bool {
   later.suppliers.size == closed.suppliers.size
     and later.series.size == closed.series.size
     and later.advances.size == closed.advances.size
+    and later.conflicts.size == closed.conflicts.size
     and (every at, supplier in closed.suppliers {
       supplier_keeps(supplier, later.suppliers[at], kept)
     })
     and (every at, series in closed.series { series_keeps(series, later.series[at], kept) })
     and (every at, advance in closed.advances { advance_keeps(advance, later.advances[at], kept) })
+    and (every at, conflict in closed.conflicts {
+      conflict_keeps(conflict, later.conflicts[at], kept)
+    })
 }
 
 spec fn is_kept(decision: Decision?, kept: [Int]) -> Bool {
@@ -87,6 +96,12 @@ spec fn advance_keeps(closed: Advance, later: Advance, kept: [Int]) -> Bool {
     })
 }
 
+spec fn conflict_keeps(closed: Conflict, later: Conflict, kept: [Int]) -> Bool {
+  later.sent == closed.sent
+    and later.filed == closed.filed
+    and (not is_kept(closed.excuse, kept) or later.excuse == closed.excuse)
+}
+
 proof fn supplier_stays_settled(closed: Supplier, later: Supplier, month: YearMonth, kept: [Int]) {
   require not closed.owes(month) and supplier_keeps(closed, later, kept)
   require if closed.line(month) is some(line) { line.rests_on(kept) }
@@ -111,4 +126,10 @@ proof fn advance_stays_settled(closed: Advance, later: Advance, month: YearMonth
   require if closed.line(month) is some(line) { line.rests_on(kept) }
   require if closed.kept_off_list_by(month) is some(decision) { kept.has(decision.id) }
   claim not later.is_outstanding(month)
+}
+
+proof fn conflict_stays_settled(closed: Conflict, later: Conflict, month: YearMonth, kept: [Int]) {
+  require not closed.is_unsettled(month) and conflict_keeps(closed, later, kept)
+  require if closed.line(month) is some(line) { line.rests_on(kept) }
+  claim not later.is_unsettled(month)
 }

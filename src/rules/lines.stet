@@ -13,6 +13,7 @@ pub type Need =
   | bill(supplier_id: Int, name: Text)
   | numbers(series: Text, range: Range)
   | final_invoice(advance_id: Int, label: Text)
+  | conflict(conflict_id: Int, document_id: Int, label: Text)
 
 // A bookkeeper's confirmation of a document, or excuse with a reason.
 pub data Decision is Json, Row {
@@ -65,6 +66,7 @@ pub fn Need.id(self) -> Text {
     :bill(supplier_id, _) => "supplier-{supplier_id}"
     :numbers(series, range) => "numbers-{range.first}-{range.last}-{series}"
     :final_invoice(advance_id, _) => "advance-{advance_id}"
+    :conflict(conflict_id, _, _) => "conflict-{conflict_id}"
   }
 }
 
@@ -77,5 +79,6 @@ pub fn Need.description(self) -> Text {
       "Sales invoices {first} to {patterns.number_at(series, range.last)}"
     }
     :final_invoice(_, label) => "Final invoice for advance {label}"
+    :conflict(_, _, label) => "Conflicting version of {label}"
   }
 }
