@@ -56,10 +56,15 @@ def paper(seller, number, **more):
     return {"seller_tax_id": seller, "number": number, "issued_on": MONTH + "-10", "gross": 1, **more}
 
 
-def fill(staff, path, papers):
+def amend(staff, path, document_id, document, status=201):
+    body = {"reason": "Ż" * 1000, "document": document}
+    return call(staff, "POST", f"{path}/documents/{document_id}/amendments", body, status)
+
+
+def fill(staff, path, papers, outcome="added"):
     for at in range(0, len(papers), BATCH):
         receipt = call(staff, "POST", path + "/batches", {"documents": papers[at : at + BATCH]})
-        assert all(result["outcome"] == "added" for result in receipt["results"])
+        assert all(result["outcome"] == outcome for result in receipt["results"])
     refusal = call(staff, "POST", path + "/batches", {"documents": [paper(POWER, "more")]}, 409)
     assert refusal["code"] == "too_many_documents"
 
@@ -91,7 +96,12 @@ def gaps(staff, path):
 def fillers(staff, path):
     """The two ends come first, so all that follow the first batch fill a gap."""
     fill(staff, path, [paper("DEFillers", f"FV/{n}") for n in [QUOTA, *range(1, QUOTA)]])
-    return work_on(staff, path, QUOTA - BATCH)
+
+    # The highest takes a new number, which leaves its old one missing.
+    highest = call(staff, "GET", path + "/documents?limit=1")["items"][0]["id"]
+    assert amend(staff, path, highest, paper("DEFillers", "FV/2"), 409)["code"] == "taken"
+    amend(staff, path, highest, paper("DEFillers", f"FV/{QUOTA + 1}"))
+    return work_on(staff, path, QUOTA - BATCH + 1)
 
 
 def regrouped(staff, path):
@@ -125,6 +135,32 @@ def finals(staff, path):
     return 0
 
 
+def conflicts(staff, path):
+    """One document, and conflicts over it that cover ten years. An amendment ends one of them."""
+    number = "Ż" * 100
+    [first] = call(staff, "POST", path + "/batches", {"documents": [paper(POWER, number)]})["results"]
+    covers = {"covers_from": FIRST_MONTH, "covers_to": "2026-01"}
+    versions = [paper(POWER, number, gross=n, **covers) for n in range(QUOTA - 1)]
+    fill(staff, path, versions, "conflict")
+    amend(staff, path, first["document_id"], versions[-1])
+    return work_on(staff, path, QUOTA - 2)
+
+
+def amended(staff, path):
+    """A full page of late amendments to the largest document, whose versions are then resent."""
+    named = [f"{n}".rjust(100, "Ż") for n in range(100)]
+    versions = [paper(POWER, "K/1", kind="final", settles=named, gross=n) for n in range(101)]
+    [first] = call(staff, "POST", path + "/batches", {"documents": versions[:1]})["results"]
+    call(staff, "POST", f"{path}/months/{MONTH}/close", {}, 204)
+    for version in versions[1:]:
+        amend(staff, path, first["document_id"], version)
+    for listed in [path + "/amendments", "/late-amendments"]:
+        assert len(call(staff, "GET", listed + "?limit=100")["items"]) == 100
+    receipt = call(staff, "POST", path + "/batches", {"documents": versions[:30]})
+    assert all(result["outcome"] == "duplicate" for result in receipt["results"])
+    return 0
+
+
 def meters(staff, path):
     """Each bill is proposed for each of the seller's meters, which is too much for one request."""
     for _ in range(1000):
@@ -146,7 +182,7 @@ def main():
     staff = call(ADMIN, "POST", f"/accounts/{account['id']}/token", {}, 201)["token"]
 
     # Each fills a client of its name, and returns what the overview should say of MONTH.
-    shapes = [gaps, fillers, regrouped, advances, finals, meters, bakery]
+    shapes = [gaps, fillers, regrouped, advances, finals, conflicts, amended, meters, bakery]
     paths = [add_client(staff, shape.__name__) for shape in shapes]
     with ThreadPoolExecutor(len(shapes)) as pool:
         blockers = list(pool.map(lambda shape, path: shape(staff, path), shapes, paths))
