@@ -302,24 +302,30 @@ pub Migrations is db.Schema {
             old.amended_at, old.late_for)
         """,
     ),
-    db_rules.on_update(
+    // A step from db_rules would run for every update, and slow the regrouping of a full file.
+    db.step(
       "document_changes_by_amendment",
-      "document",
       """
-        (new.seller_tax_id, new.number, new.kind, new.settles, new.issued_on, new.covers_from,
-            new.covers_to, new.gross, new.currency)
-          = (old.seller_tax_id, old.number, old.kind, old.settles, old.issued_on, old.covers_from,
-            old.covers_to, old.gross, old.currency)
-        or (
-          select before = jsonb_build_object(
-              'seller_tax_id', old.seller_tax_id, 'number', old.number, 'kind', old.kind,
-              'settles', old.settles, 'issued_on', old.issued_on, 'covers_from', old.covers_from,
-              'covers_to', old.covers_to, 'gross', old.gross, 'currency', old.currency)
-            and after = jsonb_build_object(
-              'seller_tax_id', new.seller_tax_id, 'number', new.number, 'kind', new.kind,
-              'settles', new.settles, 'issued_on', new.issued_on, 'covers_from', new.covers_from,
-              'covers_to', new.covers_to, 'gross', new.gross, 'currency', new.currency)
-          from amendment where document_id = new.id order by id desc limit 1)
+        create function check_amended() returns trigger language plpgsql as $$
+        begin
+          if (
+            select before = jsonb_build_object(
+                'seller_tax_id', old.seller_tax_id, 'number', old.number, 'kind', old.kind,
+                'settles', old.settles, 'issued_on', old.issued_on, 'covers_from', old.covers_from,
+                'covers_to', old.covers_to, 'gross', old.gross, 'currency', old.currency)
+              and after = jsonb_build_object(
+                'seller_tax_id', new.seller_tax_id, 'number', new.number, 'kind', new.kind,
+                'settles', new.settles, 'issued_on', new.issued_on, 'covers_from', new.covers_from,
+                'covers_to', new.covers_to, 'gross', new.gross, 'currency', new.currency)
+            from amendment where document_id = new.id order by id desc limit 1) is not true
+          then raise 'a document only changes as its latest amendment says';
+          end if;
+          return null;
+        end $$;
+        create trigger document_changes_by_amendment
+          after update of seller_tax_id, number, kind, settles, issued_on, covers_from, covers_to,
+            gross, currency
+          on document for each row execute function check_amended()
         """,
     ),
     db.step(
