@@ -15,7 +15,7 @@ import ./conflicts
 import ./documents { Details, Version }
 import ./late
 import ./months
-import ./numberings
+import ./numberings { Numbering }
 import ./withdrawals
 
 pub fn add_routes(edit router: http.Router<Credential>) {
@@ -31,11 +31,33 @@ data NewAmendment is Json { reason: Reason, document: Submitted }
 data Stored is Row { id: Int, document: NewDocument }
 
 fn amend(bookkeeper: Bookkeeper, edit tx: Tx, id: Int, given: NewAmendment) -> Created<Added> {
+  // Both versions are on record first, as late for just those of their months that have closed.
+  claim before put_on_file(_, _, stored, sent, _) {
+    any closings.closed_months(_, file) returned closed {
+      identical(file, bookkeeper.file) and any record(_, _, before, after, _, late_for) returned _ {
+        before == stored
+          and after == sent
+          and late_for == months_amended(stored.document.details, sent.details, closed)
+      }
+    }
+  }
+
+  // A document only changes its seller or number, or leaves a month, if it's undecided.
+  claim before put_on_file(_, _, stored, sent, _) {
+    (sent.identity == stored.document.identity
+        and keeps_decisions_true(stored.document.details, sent.details))
+      or any withdrawals.check_undecided(_, file, checked_id) returned _ {
+        identical(file, bookkeeper.file) and checked_id == id
+      }
+  }
+
+  claim if succeeds { put_on_file returned _ }
+
   (file, viewer) = (bookkeeper.file, bookkeeper.as_viewer())
-  known = numberings.load(edit tx, file)
   stored = error.found(tx.find<Stored>(bookkeeper.documents(), id))
   before = stored.document
 
+  known = numberings.load(edit tx, file)
   var sent = batches.checked(given.document, "document", viewer, months.today())
   if given.document.seller_tax_id == file.client.tax_id { sent.place_in(known, "document") }
 
@@ -52,7 +74,20 @@ fn amend(bookkeeper: Bookkeeper, edit tx: Tx, id: Int, given: NewAmendment) -> C
   conflicts.end(edit tx, viewer, [sent])
   batches.check_quota(edit tx, file, sent.details.settles.size - before.details.settles.size)
 
-  added = record(bookkeeper, edit tx, stored, sent, given.reason)
+  late_for = months_amended(before.details, sent.details, closings.closed_months(edit tx, file))
+  added = record(bookkeeper, edit tx, stored, sent, given.reason, late_for)
+  put_on_file(bookkeeper, edit tx, stored, sent, known)
+  Created(added)
+}
+
+fn put_on_file(
+  bookkeeper: Bookkeeper,
+  edit tx: Tx,
+  stored: Stored,
+  sent: NewDocument,
+  known: [Numbering],
+) {
+  Stored { id, document: before } = stored
   var after = NewDocument {
     ..sent,
     fills_gap: before.fills_gap,
@@ -61,20 +96,19 @@ fn amend(bookkeeper: Bookkeeper, edit tx: Tx, id: Int, given: NewAmendment) -> C
   }
 
   // For gaps, a new seller or number counts as withdrawing the old and then submitting the new.
-  if is_renumbered {
-    others = file.documents().where("id <> {id}")
+  if sent.identity != before.identity {
+    others = bookkeeper.file.documents().where("id <> {id}")
     if before.series is some(series) {
       withdrawals.undo_stranded_excuses(bookkeeper, edit tx, others, series, before.number)
     }
 
     var arrival: List<NewDocument> = [sent]
-    batches.mark_gap_fillers(edit tx, file, others, known, edit arrival)
+    batches.mark_gap_fillers(edit tx, bookkeeper.file, others, known, edit arrival)
     after.fills_gap = arrival[0].fills_gap
-    batches.end_excuses(edit tx, viewer, arrival, _ => id)
+    batches.end_excuses(edit tx, bookkeeper.as_viewer(), arrival, _ => id)
   }
 
   tx.save(bookkeeper.documents(), stored, Stored { id, document: after })
-  Created(added)
 }
 
 fn check_not_taken(edit tx: Tx, file: File, id: Int, sent: NewDocument) {
@@ -92,6 +126,22 @@ fn check_not_taken(edit tx: Tx, file: File, id: Int, sent: NewDocument) {
 
 // No decision rests on a document's amount, or on a month that it doesn't cover.
 fn keeps_decisions_true(before: Details, after: Details) -> Bool {
+  claim result
+    == (after == Details {
+      ..before,
+      gross: after.gross,
+      currency: after.currency,
+      covers_from: min(before.covers_from, after.covers_from),
+      covers_to: max(before.covers_to, after.covers_to),
+    })
+
+  // No month loses its bill.
+  claim every month: YearMonth {
+    if result and before.covers_from <= month <= before.covers_to {
+      after.covers_from <= month <= after.covers_to
+    }
+  }
+
   after.kind == before.kind
     and after.settles == before.settles
     and after.issued_on == before.issued_on
@@ -105,10 +155,9 @@ fn record(
   stored: Stored,
   after: NewDocument,
   reason: Str,
+  late_for: [YearMonth],
 ) -> Added {
   Stored { id, document: before } = stored
-  closed = closings.closed_months(edit tx, bookkeeper.file)
-  late_for = months_amended(before.details, after.details, closed)
   row.required(tx.execute_one<Added>("""
     insert into {bookkeeper.amendments()}
       (document_id, before, before_key, after, reason, amended_by, late_for)
@@ -119,8 +168,18 @@ fn record(
 }
 
 fn months_amended(before: Details, after: Details, closed: [YearMonth]) -> List<YearMonth> {
+  claim every month: YearMonth {
+    result.has(month)
+      == (closed.has(month) and (belongs_to(before, month) or belongs_to(after, month)))
+  }
+
   affected = late.months_affected(before, closed) + late.months_affected(after, closed)
   closed.filter(month => affected.has(month))
+}
+
+spec fn belongs_to(details: Details, month: YearMonth) -> Bool {
+  (details.issued_on.year == month.year and details.issued_on.month == month.month)
+    or details.covers_from <= month <= details.covers_to
 }
 
 data Earlier is Row { key: Text, document_id: Int }

@@ -14,6 +14,7 @@ import ./amendments
 import ./batches
 import ./clients
 import ./closings
+import ./conflicts
 import ./database
 import ./decisions
 import ./documents
@@ -34,6 +35,14 @@ claim never uses access.Viewer.documents_to_add except [batches.save]
 claim never uses batches.save except [batches.submit]
 claim never uses access.Viewer.end_excuse except [batches.submit, amendments.amend]
 
+// The claims on an amendment cover every one, and only it or a batch can end a conflict.
+claim never uses access.Bookkeeper.amendments except [amendments.record]
+claim never uses amendments.record except [amendments.amend]
+claim never uses amendments.put_on_file except [amendments.amend]
+claim never uses access.Viewer.conflicts except [conflicts.keep, conflicts.end]
+claim never uses conflicts.keep except [batches.submit]
+claim never uses conflicts.end except [batches.submit, amendments.amend]
+
 // A closing follows the lock on its client's file, in the same transaction. So does each write that
 // could open a line or bring a document, which therefore comes wholly before it or wholly after.
 claim before closings.close(staff, _, _) inside db.change {
@@ -42,6 +51,10 @@ claim before closings.close(staff, _, _) inside db.change {
 
 claim before batches.submit(viewer, _, _) inside db.change {
   any access.open_file(_, _) returned file { identical(file, viewer.file) }
+}
+
+claim before amendments.amend(bookkeeper, _, _, _) inside db.change {
+  any access.open_file(_, _) returned file { identical(file, bookkeeper.file) }
 }
 
 claim before access.Bookkeeper.decisions(bookkeeper) inside db.change {
