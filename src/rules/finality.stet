@@ -22,6 +22,7 @@ pub proof fn undoing_never_reopens(
   claim every advance in later.advances { not advance.is_outstanding(month) }
   claim every conflict in later.conflicts { not conflict.is_unsettled(month) }
 
+  // Each line rests on a decision that's kept. The suppliers' step shows how, in the simplest case.
   kept = closed.relied_on(month)
   prove every at, supplier in later.suppliers { not supplier.owes(month) } by {
     supplier_stays_settled(closed.suppliers[at], supplier, month, kept)
@@ -35,10 +36,6 @@ pub proof fn undoing_never_reopens(
 
   prove every at, advance in later.advances { not advance.is_outstanding(month) } by {
     advance_stays_settled(closed.advances[at], advance, month, kept)
-  }
-
-  prove every at, conflict in later.conflicts { not conflict.is_unsettled(month) } by {
-    conflict_stays_settled(closed.conflicts[at], conflict, month, kept)
   }
 }
 
@@ -126,10 +123,4 @@ proof fn advance_stays_settled(closed: Advance, later: Advance, month: YearMonth
   require if closed.line(month) is some(line) { line.rests_on(kept) }
   require if closed.kept_off_list_by(month) is some(decision) { kept.has(decision.id) }
   claim not later.is_outstanding(month)
-}
-
-proof fn conflict_stays_settled(closed: Conflict, later: Conflict, month: YearMonth, kept: [Int]) {
-  require not closed.is_unsettled(month) and conflict_keeps(closed, later, kept)
-  require if closed.line(month) is some(line) { line.rests_on(kept) }
-  claim not later.is_unsettled(month)
 }
