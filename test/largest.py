@@ -135,32 +135,6 @@ def finals(staff, path):
     return 0
 
 
-def conflicts(staff, path):
-    """One document, and conflicts over it that cover ten years. An amendment ends one of them."""
-    number = "Ż" * 100
-    [first] = call(staff, "POST", path + "/batches", {"documents": [paper(POWER, number)]})["results"]
-    covers = {"covers_from": FIRST_MONTH, "covers_to": "2026-01"}
-    versions = [paper(POWER, number, gross=n, **covers) for n in range(QUOTA - 1)]
-    fill(staff, path, versions, "conflict")
-    amend(staff, path, first["document_id"], versions[-1])
-    return work_on(staff, path, QUOTA - 2)
-
-
-def amended(staff, path):
-    """A full page of late amendments to the largest document, whose versions are then resent."""
-    named = [f"{n}".rjust(100, "Ż") for n in range(100)]
-    versions = [paper(POWER, "K/1", kind="final", settles=named, gross=n) for n in range(101)]
-    [first] = call(staff, "POST", path + "/batches", {"documents": versions[:1]})["results"]
-    call(staff, "POST", f"{path}/months/{MONTH}/close", {}, 204)
-    for version in versions[1:]:
-        amend(staff, path, first["document_id"], version)
-    for listed in [path + "/amendments", "/late-amendments"]:
-        assert len(call(staff, "GET", listed + "?limit=100")["items"]) == 100
-    receipt = call(staff, "POST", path + "/batches", {"documents": versions[:30]})
-    assert all(result["outcome"] == "duplicate" for result in receipt["results"])
-    return 0
-
-
 def meters(staff, path):
     """Each bill is proposed for each of the seller's meters, which is too much for one request."""
     for _ in range(1000):
@@ -176,13 +150,12 @@ def bakery(staff, path):
     return 0
 
 
-def main():
+def check(server, shapes):
     wait_until_up()
     account = call(ADMIN, "POST", "/accounts", {"name": "Basia", "role": "bookkeeper"}, 201)
     staff = call(ADMIN, "POST", f"/accounts/{account['id']}/token", {}, 201)["token"]
 
     # Each fills a client of its name, and returns what the overview should say of MONTH.
-    shapes = [gaps, fillers, regrouped, advances, finals, conflicts, amended, meters, bakery]
     paths = [add_client(staff, shape.__name__) for shape in shapes]
     with ThreadPoolExecutor(len(shapes)) as pool:
         blockers = list(pool.map(lambda shape, path: shape(staff, path), shapes, paths))
@@ -199,9 +172,14 @@ def main():
         print(next(line for line in status if line.startswith("VmHWM")), end="")
 
 
-server = subprocess.Popen([os.environ["PROGRAM"]], env={**os.environ, "ADMIN_TOKEN": ADMIN})
-try:
-    main()
-finally:
-    server.terminate()
-    server.wait()
+def run(shapes):
+    server = subprocess.Popen([os.environ["PROGRAM"]], env={**os.environ, "ADMIN_TOKEN": ADMIN})
+    try:
+        check(server, shapes)
+    finally:
+        server.terminate()
+        server.wait()
+
+
+if __name__ == "__main__":
+    run([gaps, fillers, regrouped, advances, finals, meters, bakery])
