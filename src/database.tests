@@ -236,3 +236,25 @@ test "a client whose tax id was stored with a label can still submit its sales" 
     expect bakery.lines("2027-01") == ["Sales invoice FV/2: missing"]
   })
 }
+
+test "a document that an older build stored can be amended, even with a label in its seller" {
+  stored: Sql = """
+    insert into client (name, tax_id, first_month) values ('Bakery', 'DE123', '2026-11');
+    insert into document (client_id, seller_tax_id, number, number_key, issued_on, covers_from,
+        covers_to, gross, currency, submitted_by)
+      values (1, 'NIP5260250995', 'E/1', 'E/1', '2027-01-05', '2027-01', '2027-01', 7.5, 'PLN', 1)
+    """
+  test_db.run(main.main, Migrations.steps[..25], inserts: [stored], () => {
+    basia = office.add_bookkeeper("Basia")
+    bakery = office.Business {
+      path: "/clients/1",
+      tax_id: "DE123",
+      owner: basia,
+      bookkeeper: basia,
+    }
+
+    expect bakery.amend(1, bill("E/1", "2027-01-05")).status() == 201
+    expect bakery.read("/amendments").text_at("items.0.before.seller_tax_id") == "NIP5260250995"
+    expect bakery.send([bill("E/1", "2027-01-05")]) == ["duplicate 1"]
+  })
+}
