@@ -57,4 +57,4 @@
 - A batch has up to 1,000 documents and 2 MB, and a request decides up to 500 proposals. A client has up to 100,000 documents, where each advance that a final invoice names counts as one more, and so does each conflict whose line stands. Nothing is archived yet, and requests have no rate limit.
 - Ids come from counters that all clients share, so they show how busy the office is.
 - The overview shows each month's first 20 blockers and their count. Its page has up to 50 clients, and fewer if they're very large.
-- A file that takes over 512 MB or 20 s of CPU to work out is `too_large` in the overview, and its own lists may fail too. That takes millions of proposals, as from 1,000 meters of one seller and 10,000 unconfirmed bills, or thousands of excuses among 100,000 gaps.
+- A file that takes over 512 MB or 20 s of CPU to work out is `too_large` in the overview, and its own lists may fail too. That takes millions of proposals, as from 1,000 meters of one seller and 10,000 unconfirmed bills, or thousands of excuses among 100,000 gaps. A month's own list also fails with over 50,000 or so conflicts that each name 100 advances.

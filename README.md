@@ -1,6 +1,6 @@
 # Clients' Missing Paperwork
 
-An accounting office's HTTP service, on Postgres. It builds each client's monthly list of expected documents from recurring suppliers, gaps in sales invoice numbers and advances that lack a final invoice. Clients submit documents in batches, bookkeepers confirm the proposed matches or excuse lines, and partners see which months can close. NOTES.md has any open questions, and the finer rules.
+An accounting office's HTTP service, on Postgres. It builds each client's monthly list of expected documents from recurring suppliers, gaps in sales invoice numbers and advances that lack a final invoice. Clients submit documents in batches, bookkeepers confirm the proposed matches, excuse lines or amend documents, and partners see which months can close. NOTES.md has any open questions, and the finer rules.
 
 ## Running it
 `stet build` writes the program to tmp/main. It needs Postgres 14 or later, and makes its own tables. ADMIN_TOKEN signs in the first partner, whose token only that setting can change.
@@ -48,6 +48,8 @@ Staff are bookkeepers and partners, and `…` is `/clients/:client`. A `?` marks
 | `POST …/batches` | client, staff | `documents`, as below |
 | `GET …/documents` | client, staff | `issued_in?`, `id?` (repeatable), `withdrawn?` |
 | `POST …/documents/:id/withdraw` | bookkeeper | `reason` |
+| `POST …/documents/:id/amendments` | bookkeeper | `reason`, and the whole `document` |
+| `GET …/amendments` | client, staff | |
 | `GET …/months/:month` | client, staff | |
 | `POST …/months/:month/matches`, `/rejections` | bookkeeper | `proposals`, each a `line` and a `document_id` |
 | `POST …/months/:month/excuses` | bookkeeper | `line`, `reason`, `numbers?` (`first` and `last`, for part of a gap), `is_for_good?` (for an advance) |
@@ -55,11 +57,15 @@ Staff are bookkeepers and partners, and `…` is `/clients/:client`. A `?` marks
 | `DELETE …/decisions/:id` | bookkeeper | |
 | `POST …/months/:month/close` | staff | |
 | `GET /overview` | staff | `month?` |
-| `GET /late-documents` | staff | `client_id?`, `month?`, `reviewed?` |
-| `POST …/documents/:id/review` | staff | `note` |
+| `GET /late-documents`, `/late-amendments` | staff | `client_id?`, `month?`, `reviewed?` |
+| `POST …/documents/:id/review`, `…/amendments/:id/review` | staff | `note` |
 | `GET /healthz` | anyone | |
 
 A document has `seller_tax_id` (the client's own for a sale), `number`, `issued_on` and `gross`. It may have `currency` (PLN), `covers_from` with `covers_to` (its month of issue), and a `kind` of invoice, advance or final. A final invoice lists its advances' numbers in `settles`. The reply says of each whether it was `added`, a `duplicate`, or a `conflict` with the details on file.
+
+A conflict has a `conflict_id`, and is a required line, such as `conflict-7`, with the `document_id` and what was `sent`. A bookkeeper excuses it, or puts that version on file.
+
+An amendment has `id`, `document_id`, `before`, `after`, `reason`, `amended_by`, `amended_at` and `late_for`. Like `sent`, `before` and `after` are shaped as a submitted document is, so each can be given as an amendment's `document`. An item of `/late-amendments` has its record under `amendment`, and the overview counts each client's unreviewed `late_documents` and `late_amendments`.
 
 A numbering's count `restarts` `monthly`, which needs `{MM}`, `yearly`, which needs a year, or `never`. The default is the first of those that its pattern allows.
 
@@ -68,7 +74,8 @@ A line is `missing`, `proposed`, `matched` or `excused`. A month is `in_progress
 ## Limits of the search for gaps
 - Two patterns that fit one number can split a series, since the oldest that fits wins. With `FV/{MM}/{n}` and then `FV/{n}/{YYYY}`, FV/10/2027 and FV/14/2027 are in different series.
 - Nothing above a series' highest invoice is requested, so a month can close without its last invoices.
-- `restarts` can't change once a month has closed on a decision about its numbers. Nobody can undo that decision, and only an excuse may still end, by a withdrawal or a new invoice.
+- `restarts` can't change once a month has closed on a decision about its numbers. Nobody can undo that decision, and only an excuse may still end, by a withdrawal, a new invoice or an amended number.
+- A real invoice that's identical to an earlier version of a live document looks like a repeat, and is counted as a `duplicate` of that one. To file it, submit it with another gross, and then amend it.
 
 ## What's proved, and what's tested
 The numbers in brackets are those of the rules in NOTES.md.
@@ -79,30 +86,36 @@ The numbers in brackets are those of the rules in NOTES.md.
 - [1] A series requests nothing else: no other number that's on file, none above its highest invoice, none below its lowest unless it's counted from 1, and none that's excused.
 - [3] A supplier has a line in just the months when its bill is due. That line is matched just when a confirmed bill covers the month, so a bill for two months satisfies both.
 - An advance is an open line in every month from its own, unless it has a confirmed final invoice or is excused for that month or for good.
+- [12] A conflict is a required line in just the months that either of its two versions was issued in or covers. It's open in all of them until it's excused.
 - A month's list has all of those lines and no others, even once it's closed.
-- [4] A month is ready just when it's before the current one, isn't closed, and has every required line matched or excused. No required bill, number or final invoice is then owed in it, and it's blocked only if one is.
-- [7] If the decisions that a month closed on stay, nothing becomes owed in it, whichever others are made or undone. That supposes the same suppliers, series of sales invoices and advances.
+- [4, 12] A month is ready just when it's before the current one, isn't closed, and has every required line matched or excused. No required bill, number or final invoice is then owed in it, and no conflict in it is unexcused. It's blocked only by one of those.
+- [7] If the decisions that a month closed on stay, nothing becomes owed in it, whichever others are made or undone. That supposes the same suppliers, series of sales invoices, advances and conflicts.
 
 **Proved,** of the routes, up to the SQL that they send:
 - [4] Only the close route gets the closings table to write to. It closes a month only if that's ready in the books that it loaded from the same client's file, after opening that file with a lock in the same transaction. The month has ended by a reading of the clock in that request. If a month is ready, the route does go on to record its closing.
-- [7, 10] Only a batch asks for an excuse to be ended by an invoice.
-- [4, 5] A batch takes that same client's lock first, and so does a bookkeeper's change to its decisions, documents, numberings or suppliers.
+- [7, 10, 12] Only a batch or an amendment asks for an excuse to be ended by an invoice, or gets the conflicts table to write to.
+- [4, 5] A batch takes that same client's lock first, and so does an amendment, or a bookkeeper's change to its decisions, documents, numberings or suppliers.
 - [7] A closing asks for just the decisions that the month closes on to be made final. That it counts no more among them than it needs is only tested.
-- [2] A batch's document is picked as new just when its seller and its number's key are neither among those found on file nor earlier in the batch. Finding those on file, and saving just the new ones, is only tested.
+- [2] A batch's document is picked as new just when it isn't marked as an earlier version, and its seller and its number's key are neither among those found on file nor on an unmarked document earlier in the batch. Finding those on file, marking earlier versions, and saving just the new ones, is only tested.
 - [5] A batch marks each document that it saves as late for exactly those of the client's closed months that it was issued in or covers.
+- [11] Before an amendment changes a document, it asks for both versions to be recorded, as late for exactly those of the client's closed months that either was issued in or covers. Listing it for the partners is only tested.
+- [13] An amendment that does more than respell the number, change the gross or the currency, or cover more months, first has to pass the check that no match or advance's decision rests on the document. Finding those decisions is only tested.
 
 **Checked by the database on every write:**
 - [1] A series has one live invoice for each count.
-- [2] A client has one live document for each seller and key, and a bill is matched to at most one recurring supplier.
+- [2, 13] A client has one live document for each seller and key, and a bill is matched to at most one recurring supplier.
 - [4] Only a bookkeeper's account makes a decision, and a closing is never changed or deleted.
 - [5] The months that a document is late for never change.
 - [7] A final decision isn't undone, unless it's a gap's excuse. For those, only the route refuses. An invoice is only recorded as ending an excuse for two or more numbers.
 - [8] The first partner has no stored token.
+- [11] A document's seller, number and details only change from its latest amendment's `before` to its `after`. An amendment is never deleted, and its versions, reason, author, time and `late_for` never change.
+- [12] A version has one standing conflict. That's never deleted, and only ends if a live document has that version. Its only decision is an excuse.
 
 **Only tested:** everything between those rules and the database or the wire.
-- Loading and saving, noticing that an invoice fills a gap, proposing and rejecting matches, excusing, undoing, withdrawing, changing suppliers and `restarts`, the late list and the overview. Drawn runs of all of those are compared with the plain model in src/model.tests.
+- Loading and saving, noticing that an invoice fills a gap, proposing and rejecting matches, excusing, undoing, withdrawing, amending, resending earlier versions, keeping and ending conflicts, changing suppliers and `restarts`, the late lists and the overview. Drawn runs of all of those are compared with the plain model in src/model.tests.
 - [2] That spellings of one number or tax id have one key, that different ones have different keys, placing an invoice in its series, and refusing a second with its count.
 - [10] That a new invoice ends the excuse that has its number, and no other. Each of those drawn runs checks that too.
+- [13] That no amendment in those runs takes a match away from a bill's or an advance's line.
 - Turning the clock's time into Poland's date, and finding the client that a path names.
 - [6] Who may call what. Each route is tried as another client, and a client's replies are compared in two worlds that differ in what another's documents say.
 - [8] Ending a token, even while its request is under way.
