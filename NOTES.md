@@ -1,8 +1,9 @@
 # Notes
 
 ## Open questions about the spec
-- **Should a conflict follow its document into other months?** Taken as no: "the one then on file" is the one that it first met. Its months and its `document_id` stay if that document is amended, or is withdrawn and replaced, even when the version is then sent again. The alternative would also block the months of whatever is on file now.
-- **Should a conflict that's wholly before the client's first month be shown?** Taken as no, since none of its months has a list. It's still kept, and counts toward the quota. The alternative puts it on the first month's list, as with a gap.
+- **Where is a gap requested if it's wholly after the client's last month?** Taken as on the last month's list, which it blocks, or brings back to the overview if that's closed. Rule 1 says that it's requested somewhere, and no later month has a list. The alternative drops it, and needs an exception to rule 1.
+- **Is a series that begins after the last month requested from 1?** Taken as no, since it didn't begin in the office's time. So a final invoice FV/7/12/2026 from a client who left in November doesn't request December's first six. Gaps between such a series' invoices are still requested.
+- **May the last month be set before a month that's closed?** Taken as yes. That month then has no list, but it stays closed: its decisions stay final, and what arrives for it is late. The alternative refuses the change with 409.
 
 ## Rules that must always hold
 1. Every number missing inside my numbering is requested until it's filled or explained, across months if my count runs on, and from 1 if it began in the office's time.
@@ -18,12 +19,17 @@
 11. No document of a closed month changes without the partners being shown what it said before and after, and no earlier version is ever lost or altered.
 12. A month never closes over a conflict that's neither on file nor excused.
 13. Amending never makes a document count twice, or takes a confirmed bill away from a month.
+14. Setting, moving or clearing a client's last month never changes or removes a document or a decision.
+15. Only a partner can change a client's last month.
 
 ## Other rules
 - Days and months are Poland's. A month can close only once it has ended, and months may close in any order. A closed month counts as reported, and whatever arrives for it afterward is a late document.
+- The office's time runs from a client's first month to its last, if it has one. No other month has a list: reading, deciding in or closing it gets 404, and the overview leaves it out. A last month may be in the future, but not before the first.
+- A client with a last month stays in the overview, and its accounts keep working. What it sends is filed as usual, whatever its dates, so a later bill or final invoice can settle one of its months. An advance that's issued after the last month is on no list.
 - A partner can't confirm or excuse, so one who keeps books has a second account.
 - A document is known by its seller and number. Case, the choice of separator and leading zeros don't count, so FV/007/2027 is fv 7-2027. Where a separator is does count, so 12 345 isn't 12345. A number is refused if it has another script's numerals or a mark such as a Thai vowel, or if an invisible character would make it another. If a supplier reuses its numbers each year, add the year when submitting.
 - A repeat whose details differ is a conflict, and changes no document. It's a required line in each month, even a closed one, that it or the version then on file was issued in or covers. One excuse settles it in all of them.
+- A conflict keeps its months and its `document_id` if that document is amended, or is withdrawn and replaced, even when the version is then sent again. One that's wholly outside the office's time is on no list, but it's kept, and counts toward the quota.
 - While a conflict's line stands, excused or not, that version gets the same `conflict_id`. The line goes for good once the version is on file, by an amendment or a later batch, and nothing else removes it. Its excuse stays among the decisions.
 - To correct a document, a bookkeeper amends it, or withdraws it so that it can be submitted again. An amendment gives the whole document, which is checked as in a batch, quota included. The document keeps its id and its `late_for`, and every list follows the new details, even a closed month's.
 - An amendment that changes nothing but spelling gets 400, though a new spelling is saved along with a real change. Another live document's seller and number, or its count, gets 409 `taken`, which comes before `decided`.
@@ -35,10 +41,10 @@
 - A tax id is refused if it begins with NIP, VAT, TAX or USt-Id, or is a NIP behind four or more letters. One that's stored with such a label stays a different seller, and only a client's own is still accepted.
 - A sales invoice has to fit one of the client's numberings, and the oldest that fits is used. A pattern can't have two numbers side by side, so 20270001 is numbered by plain `{n}`, and its jump at a new year is excused.
 - A series is named by its pattern, with just the date parts that restart its count filled in, as in `FV/{n}/{MM}/2026` for a yearly one.
-- A series is requested from 1 if it restarts, its pattern has a year, and its month or year begins in or after the client's first month. `{YY}` means 20YY, and gives way to `{YYYY}`. Every rule on gaps, confirming and withdrawing then treats it as if it had a number 0, issued in the first month of that period, unless it has a real one. Any other series is requested from its lowest invoice, and one with no invoices requests nothing.
+- A series is requested from 1 if it restarts, its pattern has a year, and its month or year begins in the office's time. `{YY}` means 20YY, and gives way to `{YYYY}`. Every rule on gaps, confirming and withdrawing then treats it as if it had a number 0, issued in the first month of that period, unless it has a real one. Any other series is requested from its lowest invoice, and one with no invoices requests nothing.
 - A different number whose count is already in its series, on file or earlier in the batch, is an invalid document. Withdrawing an invoice frees its count.
 - A change of `restarts` regroups the numbering's invoices, even in closed months. It gets 409 while a decision on its numbers stands, or if two invoices would share a count. Setting the value that it has is no change. The invoices that needed confirming still do, and no others.
-- A run of missing numbers is one line, whose id changes when the run does. A gap is on the list of each month from one neighbor's to the other's, and blocks them all. One from before the client's first month is on that first month's list.
+- A run of missing numbers is one line, whose id changes when the run does. A gap is on the list of each month from one neighbor's to the other's, and blocks them all. One from before the client's first month is on that first month's list, and one from after its last month is on the last's. So is an invoice that fills such a gap.
 - A sales invoice needs confirming only if it fills a gap that an earlier batch left.
 - Any of a supplier's documents that covers the month is proposed as its bill. Only a proposed document can be confirmed, and an optional supplier's line blocks nothing.
 - A request's proposals are decided as if one at a time, so it can confirm only one for each line.
@@ -48,12 +54,12 @@
 - A document that arrives for any other excused line is proposed, and the line stays excused until it's confirmed.
 - An advance blocks every month until its final invoice is confirmed, unless it's excused for that month or for good.
 - A client sees the reasons that bookkeepers give for excusing its lines and withdrawing its documents.
-- If a later document, a conflict, an amendment, a withdrawal or a change of `restarts` opens a line in a closed month, that line is requested, and the overview shows the month again until it's settled.
+- If a later document, a conflict, an amendment, a withdrawal, or a change of `restarts` or of the client's last month opens a line in a closed month, that line is requested, and the overview shows the month again until it's settled.
 - The partners' late list has the live documents that were issued in or cover a closed month, and came after it closed. It leaves out an earlier month's advance that opens a line in a closed one, and a conflict, which is a line instead.
 - Suppliers can't be changed in a way that adds or removes a line in a closed month.
 - A month closes on the decisions that its list shows, and on each match or excuse for good that keeps an advance off that list. A decision that's made afterward can be undone, until another month closes on it.
 - A document can't be withdrawn if a month closed with it, if it was reviewed as late, if it has a late amendment, or while it's matched or is an advance with a decision.
-- Withdrawing the invoice at a series' end undoes each excuse that then reaches past the end, even in a closed month. So after that invoice is submitted again, or its number is amended, the excuse has to be given again.
+- Withdrawing the invoice at a series' end undoes each excuse that then reaches past the end, even in a closed month. So after that invoice is submitted again, or its number is amended, the excuse has to be given again. The client's last month makes no difference to which excuses those are.
 - A batch has up to 1,000 documents and 2 MB, and a request decides up to 500 proposals. A client has up to 100,000 documents, where each advance that a final invoice names counts as one more, and so does each conflict whose line stands. Nothing is archived yet, and requests have no rate limit.
 - Ids come from counters that all clients share, so they show how busy the office is.
 - The overview shows each month's first 20 blockers and their count. Its page has up to 50 clients, and fewer if they're very large.
