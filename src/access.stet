@@ -12,6 +12,7 @@ import server/http { MaybeStaff, SignedIn, Staff }
 import server/owned
 import server/tables
 import server/verbs
+import ./api { Added }
 import ./tax_ids { TaxId }
 
 // ## Callers
@@ -76,7 +77,13 @@ fn hold_token(edit tx: Tx, credential: Credential) {
   }
 }
 
-pub data Client is Json, Row { id: Int, name: Text, tax_id: TaxId, first_month: YearMonth }
+pub data Client is Json, Row {
+  id: Int,
+  name: Text,
+  tax_id: TaxId,
+  first_month: YearMonth,
+  last_month: YearMonth?,
+}
 
 // The right to read one client's paperwork.
 pub check File { pub readonly client: Client, tenant: owned.TenantOf<Clients> }
@@ -138,6 +145,17 @@ pub Bookkeeper is verbs.Caller<Credential> {
 // A bookkeeper may do whatever the client's own people may.
 pub fn Bookkeeper.as_viewer(self) -> Viewer { Viewer { file: @file, account_id: @account_id } }
 
+// A partner, at the file of the client in the path.
+pub check PartnerAtFile { pub readonly file: File }
+
+pub PartnerAtFile is verbs.Caller<Credential> {
+  checks = ["partner"]
+  fn admit(take by: SignedIn<Credential>, given: InClient, edit tx: Tx) -> PartnerAtFile {
+    if by.role != Int(Role.partner) { fail error.forbidden("only a partner may do that") }
+    PartnerAtFile { file: open_file(edit tx, given.client) }
+  }
+}
+
 // In a change, this locks the file until the commit, so that all of its writes take turns.
 fn open_file(edit tx: Tx, client_id: Int) -> File {
   claim if succeeds {
@@ -165,7 +183,25 @@ Clients is tables.Shared {
 
 pub Clients is auth.TenantKind { name = "client" }
 
-pub fn clients(_staff: Staff<Credential>) -> sql.Writable<Clients, sql.Everyone> { Clients.rows() }
+pub fn clients(_staff: Staff<Credential>) -> sql.Rows<Clients> { Clients.rows().read_only() }
+
+// Staff get no client's row to write to, so that a bookkeeper can't change a last month.
+pub fn add_client(
+  _staff: Staff<Credential>,
+  name: Str,
+  tax_id: TaxId,
+  first_month: YearMonth,
+) -> sql.Statement<sql.Returning<Added>> {
+  """
+    insert into {Clients.rows()} (name, tax_id, first_month)
+    values ({name}, {tax_id}, {first_month}) on conflict (tax_id) do nothing returning id
+    """
+}
+
+// This is the only change that a client's row takes, and the only one that this caller can make.
+pub fn PartnerAtFile.set_last_month(self, last_month: YearMonth?) -> sql.Statement {
+  "update {Clients.rows()} set last_month = {last_month} where id = {@file.client.id}"
+}
 
 pub type Documents {}
 

@@ -32,6 +32,7 @@ fn set_up(name: Str) -> Customer {
   _ = business.submit([bill("{name}/1", "2027-01-08")])
   _ = business.undo(office.created(business.excuse("2027-02", line)))
   _ = business.withdraw(receipt.int_at("results.3.document_id"))
+  business.set_last_month("2027-06")
   for path in ["/months/2027-01", "/documents?issued_in=2027-01", "/suppliers?limit=1"] {
     _ = business.read(path)
   }
@@ -42,6 +43,7 @@ fn set_up(name: Str) -> Customer {
     staff_only: [
       "/accounts/*",
       "/clients",
+      "PATCH /clients/:client",
       "/overview",
       "/late-documents",
       "/late-amendments",
@@ -52,7 +54,12 @@ fn set_up(name: Str) -> Customer {
       "POST /clients/:client/documents/*",
       "POST /clients/:client/months/*",
     ],
+    refused: [(business.bookkeeper, "PATCH /clients/:client")],
     never_changes: [
+      (
+        [business.owner, business.bookkeeper],
+        "select id, last_month from client where last_month is not null",
+      ),
       ([business.owner, partner()], "select id, verdict, undone_at from decision"),
       ([business.owner, partner()], "select id, before, after from amendment"),
     ],

@@ -4,7 +4,7 @@ import json { Json }
 import server/db { Page, Tx }
 import server/http { Created, Staff }
 import server/verbs { Verbs }
-import ./access { Client, Credential, Viewer }
+import ./access { Client, Credential, PartnerAtFile, Viewer }
 import ./api { Added, Name, Paging }
 import ./months { Month }
 import ./tax_ids { EnteredTaxId }
@@ -13,16 +13,13 @@ pub fn add_routes(edit router: http.Router<Credential>) {
   router.change("POST /clients", add_client)
   router.read("GET /clients", list_clients)
   router.query("GET /clients/:client", show_client)
+  router.change("PATCH /clients/:client", set_last_month)
 }
 
 data NewClient is Json { name: Name, tax_id: EnteredTaxId, first_month: Month }
 
 fn add_client(staff: Staff<Credential>, edit tx: Tx, new: NewClient) -> Created<Added> {
-  added = tx.execute_one<Added>("""
-    insert into {access.clients(staff)} (name, tax_id, first_month)
-    values ({new.name}, {new.tax_id}, {new.first_month})
-    on conflict (tax_id) do nothing returning id
-    """)
+  added = tx.execute_one<Added>(access.add_client(staff, new.name, new.tax_id, new.first_month))
   Created(added else fail error.conflict("a client has that tax id already", code: "tax_id_taken"))
 }
 
@@ -31,3 +28,15 @@ fn list_clients(staff: Staff<Credential>, paging: Paging) -> Page<Client> {
 }
 
 fn show_client(viewer: Viewer, edit _tx: Tx) -> Client { viewer.file.client }
+
+// Null means that the office's work goes on.
+data Ending is Json { last_month: Month?? }
+
+fn set_last_month(partner: PartnerAtFile, edit tx: Tx, ending: Ending) {
+  last_month = error.check_field("last_month", ending.last_month, "is needed")
+  if last_month is some(last) and last < partner.file.client.first_month {
+    fail api.bad_field("last_month", "can't be before the client's first month")
+  }
+
+  tx.must_change(partner.set_last_month(last_month))
+}

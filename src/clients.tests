@@ -41,3 +41,41 @@ test "a client's account names a client, and no other account does" {
     }
   })
 }
+
+test "a client shows its last month while it's set, which may move either way" {
+  with_server(() => {
+    (bakery, garage) = (office.add_client("Bakery"), office.add_client("Garage"))
+    for month in ["2026-12", "2027-06", "2026-11", "2026-11"] {
+      bakery.set_last_month(month)
+      expect bakery.read("").text_at("last_month") == month
+      expect partner().get("/clients").text_at("items.0.last_month") == month
+      expect not garage.read("").contains("last_month")
+    }
+
+    for _ in 0..2 {
+      bakery.set_last_month(none)
+      expect not bakery.read("").contains("last_month")
+      expect not partner().get("/clients").contains("last_month")
+    }
+  })
+}
+
+test "only a partner sets a last month, and none before the first" {
+  with_server(() => {
+    bakery = office.add_from_october("Bakery")
+    november = `{"last_month":"2026-11"}`
+    for caller in [bakery.bookkeeper, bakery.owner] {
+      expect caller.patch(bakery.path, november).status() == 403
+    }
+
+    for body in [`{"last_month":"2026-09"}`, `{"last_month":"2026-13"}`, `{}`] {
+      reply = partner().patch(bakery.path, body)
+      expect reply.status() == 400 and reply.text_at("field") == "last_month"
+    }
+
+    expect partner().patch("/clients/99", november).status() == 404
+    expect not bakery.read("").contains("last_month")
+
+    for _ in 0..2 { bakery.set_last_month("2026-10") }
+  })
+}

@@ -394,5 +394,12 @@ pub Migrations is db.Schema {
             check (num_nonnulls(supplier_id, series, advance_id, conflict_id) = 1)
         """,
     ),
+    db.step(
+      "end_clients",
+      """
+        alter table client
+          add last_month text constraint ends_after_it_begins check (last_month >= first_month)
+        """,
+    ),
   ]
 }

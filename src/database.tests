@@ -136,6 +136,14 @@ test "the database refuses to end a conflict whose version isn't on file, or to 
   })
 }
 
+test "the database refuses a client's last month that's before its first" {
+  with_server(() => {
+    _ = office.add_client("Bakery")
+    expect is_refused("update client set last_month = '2026-10'")
+    expect not is_refused("update client set last_month = '2026-11'")
+  })
+}
+
 // December was closed an hour ago. Each decision is about the advance that has its id.
 const closed_by_an_older_build: Sql = """
   insert into client (name, tax_id, first_month) values ('Bakery', 'DE123', '2026-11');

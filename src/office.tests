@@ -58,6 +58,12 @@ pub fn add_client(name: Str, first_month: Str = "2026-11") -> Business {
 // Reads a path below the client's, as the client.
 pub fn Business.read(self, path: Str) -> Reply { @owner.get("{@path}{path}") }
 
+// A partner does this, and it has to succeed. None clears it.
+pub fn Business.set_last_month(self, month: Str?) {
+  value = if month is some(last) { json.quote(last) } else { "null" }
+  expect partner().patch(@path, `{"last_month":` + value + "}").status() == 204
+}
+
 // A document as a client submits it.
 pub data Paper is Json {
   seller_tax_id: Text,
