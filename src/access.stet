@@ -13,6 +13,7 @@ import server/owned
 import server/tables
 import server/verbs
 import ./api { Added }
+import ./months { Term }
 import ./tax_ids { TaxId }
 
 // ## Callers
@@ -84,6 +85,8 @@ pub data Client is Json, Row {
   first_month: YearMonth,
   last_month: YearMonth?,
 }
+
+pub fn Client.term(self) -> Term { Term { first: @first_month, last: @last_month } }
 
 // The right to read one client's paperwork.
 pub check File { pub readonly client: Client, tenant: owned.TenantOf<Clients> }

@@ -294,7 +294,7 @@ pub fn mark_gap_fillers(
   for edit document in fresh {
     position = document.position else continue
     if by_series.get(document.series) is some((some(lowest), some(highest))) {
-      is_from_one = numberings.start_of(known, document.number, file) is not none
+      is_from_one = numberings.start_of(known, document.number, file.client.term()) is not none
       document.fills_gap = (if is_from_one { 0 } else { lowest }) < position < highest
     }
   }

@@ -1,6 +1,6 @@
 import keys
 import server/scenarios
-import ./office { partner, with_server }
+import ./office { gap_in_2026, partner, with_server }
 
 with scenarios
 with keys.Keys, KeyChecks = office.secrets()
@@ -77,5 +77,74 @@ test "only a partner sets a last month, and none before the first" {
     expect not bakery.read("").contains("last_month")
 
     for _ in 0..2 { bakery.set_last_month("2026-10") }
+  })
+}
+
+// ## Gaps after the last month
+
+test "a gap after the last month blocks that month, whether it came before or after that was set" {
+  is_set_first = each(true, false)
+  with_server(() => {
+    bakery = office.add_from_october("Bakery")
+    if is_set_first { bakery.set_last_month("2026-11") }
+    _ = bakery.submit([bakery.sale(1, "2026-12-04"), bakery.sale(4, "2027-01-05")])
+    if not is_set_first { bakery.set_last_month("2026-11") }
+
+    expect bakery.lines("2026-10").is_empty()
+    expect bakery.line_ids("2026-11") == ["{gap_in_2026(2, 3)} missing"]
+    expect bakery.close("2026-11").text_at("code") == "blocked"
+
+    expect bakery.send([bakery.sale(2, "2026-12-10")]) == ["added 3"]
+    excuse = office.created(bakery.excuse("2026-11", gap_in_2026(3, 3)))
+    expect bakery.close("2026-11").text_at("code") == "blocked"
+    expect bakery.confirm("2026-11", gap_in_2026(2, 2), 3).status() == 204
+    expect bakery.close("2026-11").status() == 204
+    expect bakery.undo(excuse).text_at("code") == "month_closed"
+  })
+}
+
+test "a later gap follows the last month, even into one that's closed" {
+  with_server(() => {
+    bakery = office.add_from_october("Bakery")
+    expect bakery.close("2026-10").status() == 204
+    _ = bakery.submit([bakery.sale(1, "2026-12-04"), bakery.sale(3, "2026-12-05")])
+
+    bakery.set_last_month("2026-10")
+    expect office.first_in_overview() == "2026-10 closed 1"
+    bakery.set_last_month("2026-11")
+    expect office.first_in_overview() == "2026-11 blocked 1"
+    bakery.set_last_month(none)
+    expect office.first_in_overview() == "2026-11 ready 0"
+  })
+}
+
+test "a series that begins after the last month has gaps, but isn't requested from 1" {
+  with_server(() => {
+    bakery = office.add_client("Bakery")
+    _ = bakery.add_numbering(office.dated)
+    bakery.set_last_month("2026-11")
+    _ = bakery.sell_dated(["FV/2/11/2026", "FV/7/12/2026"])
+    _ = bakery.sell_dated(["FV/5/12/2026"])
+    (first, sixth) = ("Sales invoice FV/1/11/2026: missing", "Sales invoice FV/6/12/2026: missing")
+    expect bakery.lines("2026-11") == [first, sixth]
+
+    bakery.set_last_month("2026-12")
+    expect bakery.lines("2026-11") == [first]
+    expect bakery.lines("2026-12")
+      == ["Sales invoices FV/1/12/2026 to FV/4/12/2026: missing", sixth]
+  })
+}
+
+test "a withdrawal undoes no excuse because its series begins after the last month" {
+  with_server(() => {
+    bakery = office.add_client("Bakery")
+    _ = bakery.add_numbering(office.dated)
+    _ = bakery.sell_dated(["FV/3/12/2026", "FV/4/12/2026"])
+    expect bakery.excuse("2026-12", office.gap(1, 2) + "/12/2026").status() == 201
+
+    bakery.set_last_month("2026-11")
+    expect bakery.withdraw(2).status() == 204
+    bakery.set_last_month(none)
+    expect bakery.lines("2026-12") == ["Sales invoices FV/1/12/2026 to FV/2/12/2026: excused"]
   })
 }

@@ -32,11 +32,13 @@ pub fn load_books(edit tx: Tx, file: File) -> Books {
   claim before File.decisions(source) { identical(source, file) }
   claim before File.conflicts(source) { identical(source, file) }
   claim before File.closings(source) { identical(source, file) }
-  claim if succeeds { result.first_month == file.client.first_month }
+  claim if succeeds {
+    result.term.first == file.client.first_month and result.term.last == file.client.last_month
+  }
 
   decided = tx.all<DecisionRow>("select * from {file.decisions()} order by id")
   Books {
-    first_month: file.client.first_month,
+    term: file.client.term(),
     closed_months: closings.closed_months(edit tx, file),
     suppliers: load_suppliers(edit tx, file, decided),
     series: load_series(edit tx, file, decided),
@@ -114,11 +116,11 @@ fn load_series(edit tx: Tx, file: File, decided: [DecisionRow]) -> List<Series> 
     where series is not null order by series, position
     """)
 
-  known = numberings.load(edit tx, file)
+  (known, term) = (numberings.load(edit tx, file), file.client.term())
   var by_series = Map<Text, List<Invoice>>(), starts = Map<Text, YearMonth?>()
   for sale in sales {
     (some(name), some(position)) = (sale.series, sale.position) else panic("a sale has its place")
-    if not starts.has(name) { starts[name] = numberings.start_of(known, sale.number, file) }
+    if not starts.has(name) { starts[name] = numberings.start_of(known, sale.number, term) }
     by_series.get_or_insert(name, []).push(Invoice {
       document_id: sale.id,
       position,

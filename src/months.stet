@@ -11,6 +11,11 @@ pub data Span is Json { first: YearMonth, last: YearMonth }
 
 pub fn Span.has(self, month: YearMonth) -> Bool { @first <= month <= @last }
 
+// The office's time with a client, with both ends. It has no last month unless the client leaves.
+pub data Term { first: YearMonth, last: YearMonth? } where first <= (last else first)
+
+pub fn Term.has(self, month: YearMonth) -> Bool { @first <= month <= (@last else month) }
+
 pub fn today() -> Date { date_in_poland(Clock.now()) }
 
 pub fn current() -> YearMonth {

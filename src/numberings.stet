@@ -8,6 +8,7 @@ import server/http { Created }
 import server/verbs { Verbs }
 import ./access { Bookkeeper, Credential, File, Viewer }
 import ./api { Added }
+import ./months { Term }
 import ./patterns { Pattern, Place, Restarts }
 
 pub fn add_routes(edit router: http.Router<Credential>) {
@@ -114,7 +115,7 @@ pub fn place_of(numberings: [Numbering], number: Str) -> (Int, Place)? {
 }
 
 // Returns the month in which a sales invoice's series began, if it's one that is requested from 1.
-pub fn start_of(numberings: [Numbering], number: Str, file: File) -> YearMonth? {
+pub fn start_of(numberings: [Numbering], number: Str, term: Term) -> YearMonth? {
   (_, place) = place_of(numberings, number) else panic("a sales invoice fits a numbering")
-  place.start(file.client.first_month)
+  place.start(term)
 }

@@ -3,6 +3,7 @@
 import json { Json }
 import sql { Row }
 import time { YearMonth }
+import ./months { Term }
 import ./numbers
 
 // Up to 15 digits, which every JSON reader keeps exact.
@@ -20,11 +21,11 @@ pub data Place {
   period: YearMonth? = none,  // the first month of the series' month or year, if it names a year
 }
 
-// Returns the month in which the series' count began, if the office had the client's books by then.
+// Returns the month in which the series' count began, if the office had the client's books then.
 // Such a series is requested from 1, as if it had a number 0 from that month.
-pub fn Place.start(self, first_month: YearMonth) -> YearMonth? {
+pub fn Place.start(self, term: Term) -> YearMonth? {
   period = try @period
-  if period >= first_month { period } else { none }
+  if term.has(period) { period } else { none }
 }
 
 const counter: Str = `{n}`

@@ -21,7 +21,7 @@ test "a series' name has just the date parts that restart its count" {
 
 fn start(pattern: Str, number: Str, restarts: Restarts, first_month: Str) -> Text? {
   first = YearMonth.parse(first_month) else panic("that's a month")
-  place(pattern, number, restarts)?.start(first).map(month => "{month}")
+  place(pattern, number, restarts)?.start(Term { first, last: none }).map(month => "{month}")
 }
 
 test "a series has a start if it restarts, names its year, and begins in the office's time" {

@@ -10,6 +10,7 @@ import ./api { Reason }
 import ./closings
 import ./documents { Document }
 import ./late
+import ./months { Term }
 import ./numberings
 
 pub fn add_routes(edit router: http.Router<Credential>) {
@@ -75,8 +76,10 @@ pub fn undo_stranded_excuses(
   series: Str,
   number: Str,
 ) {
+  // A last month may be moved again, so no excuse is lost on account of it.
+  endless = Term { first: bookkeeper.file.client.first_month, last: none }
   known = numberings.load(edit tx, bookkeeper.file)
-  is_from_one = numberings.start_of(known, number, bookkeeper.file) is not none
+  is_from_one = numberings.start_of(known, number, endless) is not none
   left = others.where("series = {series}")
   tx.execute("""
     update {bookkeeper.decisions()} set undone_by = {bookkeeper.account_id}, undone_at = now()

@@ -1,5 +1,6 @@
 // All that's known of one client, from which each month's request list is worked out.
 import time { YearMonth }
+import ../months { Term }
 import ./advances { Advance }
 import ./bills { Supplier }
 import ./conflicts { Conflict }
@@ -9,7 +10,7 @@ import ./lines { Decision, Line }
 part finality
 
 pub data Books {
-  first_month: YearMonth,
+  term: Term,
   closed_months: List<YearMonth>,
   suppliers: List<Supplier>,
   series: List<Series>,
@@ -24,7 +25,7 @@ pub fn Books.lines(self, month: YearMonth) -> List<Line> {
   }
 
   claim every series in @series {
-    every line in series.lines(month, @first_month) { result.has(line) }
+    every line in series.lines(month, @term) { result.has(line) }
   }
 
   claim every advance in @advances {
@@ -38,13 +39,13 @@ pub fn Books.lines(self, month: YearMonth) -> List<Line> {
   // And it has no others.
   claim every line in result {
     (any supplier in @suppliers { supplier.line(month) == line })
-      or (any series in @series { series.lines(month, @first_month).has(line) })
+      or (any series in @series { series.lines(month, @term).has(line) })
       or (any advance in @advances { advance.line(month) == line })
       or (any conflict in @conflicts { conflict.line(month) == line })
   }
 
   @suppliers.filter_map(supplier => supplier.line(month))
-    + @series.flat_map(series => series.lines(month, @first_month))
+    + @series.flat_map(series => series.lines(month, @term))
     + @advances.filter_map(advance => advance.line(month))
     + @conflicts.filter_map(conflict => conflict.line(month))
 }
@@ -57,7 +58,7 @@ pub fn Books.relied_on(self, month: YearMonth) -> List<Int> {
   }
 
   claim every series in @series {
-    every line in series.lines(month, @first_month) { line.rests_on(result) }
+    every line in series.lines(month, @term) { line.rests_on(result) }
   }
 
   claim every advance in @advances {
@@ -93,7 +94,7 @@ pub fn Books.sheet(self, month: YearMonth, current: YearMonth) -> Sheet {
 
   claim if result.state == :ready {
     every series in @series {
-      every number: Int { not series.owes(number, month, @first_month) }
+      every number: Int { not series.owes(number, month, @term) }
     }
   }
 
@@ -109,7 +110,7 @@ pub fn Books.sheet(self, month: YearMonth, current: YearMonth) -> Sheet {
   claim if result.state == :blocked {
     (any supplier in @suppliers { supplier.owes(month) })
       or (any series in @series {
-        any number: Int { series.owes(number, month, @first_month) }
+        any number: Int { series.owes(number, month, @term) }
       })
       or (any advance in @advances { advance.is_outstanding(month) })
       or (any conflict in @conflicts { conflict.is_unsettled(month) })

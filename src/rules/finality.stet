@@ -12,11 +12,11 @@ pub proof fn undoing_never_reopens(
   require keeps_decisions(closed, later, closed.relied_on(month))
 
   // The closing worked out each of these lists, so none is too large for memory.
-  require every series in closed.series { series.lines(month, closed.first_month) returns _ }
+  require every series in closed.series { series.lines(month, closed.term) returns _ }
 
   claim every supplier in later.suppliers { not supplier.owes(month) }
   claim every series in later.series {
-    every number: Int { not series.owes(number, month, closed.first_month) }
+    every number: Int { not series.owes(number, month, closed.term) }
   }
 
   claim every advance in later.advances { not advance.is_outstanding(month) }
@@ -29,9 +29,9 @@ pub proof fn undoing_never_reopens(
   }
 
   prove every at, series in later.series {
-    every number: Int { not series.owes(number, month, closed.first_month) }
+    every number: Int { not series.owes(number, month, closed.term) }
   } by {
-    series_stays_settled(closed.series[at], series, month, closed.first_month, kept)
+    series_stays_settled(closed.series[at], series, month, closed.term, kept)
   }
 
   prove every at, advance in later.advances { not advance.is_outstanding(month) } by {
@@ -109,13 +109,13 @@ proof fn series_stays_settled(
   closed: Series,
   later: Series,
   month: YearMonth,
-  first_month: YearMonth,
+  term: Term,
   kept: [Int],
 ) {
-  require every number: Int { not closed.owes(number, month, first_month) }
+  require every number: Int { not closed.owes(number, month, term) }
   require series_keeps(closed, later, kept)
-  require every line in closed.lines(month, first_month) { line.rests_on(kept) }
-  claim every number: Int { not later.owes(number, month, first_month) }
+  require every line in closed.lines(month, term) { line.rests_on(kept) }
+  claim every number: Int { not later.owes(number, month, term) }
 }
 
 proof fn advance_stays_settled(closed: Advance, later: Advance, month: YearMonth, kept: [Int]) {

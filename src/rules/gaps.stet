@@ -1,6 +1,7 @@
 // The gaps in a series of sales invoice numbers. A run of missing numbers is one line, so a slip
 // such as 9000 for 90 doesn't make thousands.
 import time { YearMonth }
+import ../months { Term }
 import ../patterns { Position }
 import ./lines { Decision, Line, Range, Resolution }
 
@@ -21,11 +22,11 @@ pub data Series { name: Text, invoices: List<Invoice>, excuses: List<Excuse> }
 pub fn Series.counted_from(take self, start: YearMonth) -> Series {
   // Each number below the lowest invoice is owed, from the start up to that invoice's month.
   claim every number: Int {
-    every first_month: YearMonth {
+    every term: Term {
       if (old self).invoices.first() is some(lowest)
           and 1 <= number < lowest.position
           and not (old self).is_excused(number) {
-        result.owes(number, start, first_month) and result.owes(number, lowest.month, first_month)
+        result.owes(number, start, term) and result.owes(number, lowest.month, term)
       }
     }
   }
@@ -72,56 +73,43 @@ pub spec fn requests(line: Line, series: Text, number: Int) -> Bool {
 }
 
 // Whether the number is missing right after the invoice at `at`, and could be from that month.
-pub spec fn Series.lacks(
-  self,
-  at: Int,
-  number: Int,
-  month: YearMonth,
-  first_month: YearMonth,
-) -> Bool {
+pub spec fn Series.lacks(self, at: Int, number: Int, month: YearMonth, term: Term) -> Bool {
   if not 0 <= at < @invoices.size - 1 { return false }
   (one, other) = (@invoices[at], @invoices[at + 1])
   (earlier, later) = if one.month <= other.month { (one, other) } else { (other, one) }
   one.position < number < other.position
-    and earlier.month <= month
-    and (month <= later.month or month == first_month)
+    and (earlier.month <= month or month == term.last)
+    and (month <= later.month or month == term.first)
 }
 
 // Whether the invoice at `at` fills a gap that's on that month's list. That runs from the earliest
 // to the latest of its own month and its neighbors'.
-pub spec fn Series.fills(self, at: Int, month: YearMonth, first_month: YearMonth) -> Bool {
+pub spec fn Series.fills(self, at: Int, month: YearMonth, term: Term) -> Bool {
   if not 0 <= at < @invoices.size { return false }
   previous = @invoices[max(at - 1, 0)].month
   own = @invoices[at].month
   next = @invoices[min(at + 1, @invoices.size - 1)].month
   @invoices[at].fills_gap
-    and (previous <= month or own <= month or next <= month)
-    and (month <= previous or month <= own or month <= next or month == first_month)
+    and (previous <= month or own <= month or next <= month or month == term.last)
+    and (month <= previous or month <= own or month <= next or month == term.first)
 }
 
 // Whether the invoice at `at` has that number, and fills a gap but hasn't been confirmed.
-pub spec fn Series.awaits(
-  self,
-  at: Int,
-  number: Int,
-  month: YearMonth,
-  first_month: YearMonth,
-) -> Bool {
-  @fills(at, month, first_month)
+pub spec fn Series.awaits(self, at: Int, number: Int, month: YearMonth, term: Term) -> Bool {
+  @fills(at, month, term)
     and @invoices[at].position == number
     and @invoices[at].confirmation is none
 }
 
-pub spec fn Series.owes(self, number: Int, month: YearMonth, first_month: YearMonth) -> Bool {
+pub spec fn Series.owes(self, number: Int, month: YearMonth, term: Term) -> Bool {
   not @is_excused(number) and any at in 0..@invoices.size {
-    @lacks(at, number, month, first_month) or @awaits(at, number, month, first_month)
+    @lacks(at, number, month, term) or @awaits(at, number, month, term)
   }
 }
 
-// `first_month` is the first that the office keeps for the client.
-pub fn Series.lines(self, month: YearMonth, first_month: YearMonth) -> List<Line> {
+pub fn Series.lines(self, month: YearMonth, term: Term) -> List<Line> {
   claim every number: Int {
-    if @owes(number, month, first_month) {
+    if @owes(number, month, term) {
       any line in result { requests(line, @name, number) }
     }
   }
@@ -129,20 +117,20 @@ pub fn Series.lines(self, month: YearMonth, first_month: YearMonth) -> List<Line
   // Nothing else is requested.
   claim every line in result {
     every number: Int {
-      if requests(line, @name, number) { @owes(number, month, first_month) }
+      if requests(line, @name, number) { @owes(number, month, term) }
     }
   }
 
   claim every line in result {
     if line.resolution is :open {
-      line.need is :numbers(_, range) and @owes(range.first, month, first_month)
+      line.need is :numbers(_, range) and @owes(range.first, month, term)
     }
   }
 
   // A number that's been settled is listed with the decision that settled it.
   claim every at in 0..@invoices.size {
     every number: Int {
-      if @lacks(at, number, month, first_month) or @awaits(at, number, month, first_month) {
+      if @lacks(at, number, month, term) or @awaits(at, number, month, term) {
         any line in result {
           mentions(line, @name, number) and @explains(number, line.resolution)
         }
@@ -151,7 +139,7 @@ pub fn Series.lines(self, month: YearMonth, first_month: YearMonth) -> List<Line
   }
 
   claim every at, invoice in @invoices {
-    if @fills(at, month, first_month) and invoice.confirmation is some(decision) {
+    if @fills(at, month, term) and invoice.confirmation is some(decision) {
       any line in result { line.resolution == :matched(decision) }
     }
   }
@@ -174,8 +162,8 @@ pub fn Series.lines(self, month: YearMonth, first_month: YearMonth) -> List<Line
 
     previous = @invoices[max(at - 1, 0)]
     next = @invoices[min(at + 1, @invoices.size - 1)]
-    is_after_previous = is_between(month, previous, invoice, first_month)
-    is_before_next = is_between(month, invoice, next, first_month)
+    is_after_previous = is_between(month, previous, invoice, term)
+    is_before_next = is_between(month, invoice, next, term)
 
     if invoice.fills_gap and (is_after_previous or is_before_next) {
       found.push(@filled_line(invoice))
@@ -191,45 +179,33 @@ pub fn Series.lines(self, month: YearMonth, first_month: YearMonth) -> List<Line
 
 // No gap falls between the lists. Whatever the invoices' dates, a number that's missing between any
 // two of them is owed in one of the office's months, unless it's excused.
-pub proof fn every_gap_is_owed(
-  series: Series,
-  below: Int,
-  above: Int,
-  number: Int,
-  first_month: YearMonth,
-) {
+pub proof fn every_gap_is_owed(series: Series, below: Int, above: Int, number: Int, term: Term) {
   require 0 <= below < above < series.invoices.size
   require series.invoices[below].position < number < series.invoices[above].position
   require not series.is_excused(number)
   require every invoice in series.invoices { invoice.position != number }
-  claim any month: YearMonth {
-    month >= first_month and series.owes(number, month, first_month)
-  }
+  claim any month: YearMonth { term.has(month) and series.owes(number, month, term) }
 
   decreases above - below
 
   if series.invoices[below + 1].position < number {
-    every_gap_is_owed(series, below + 1, above, number, first_month)
+    every_gap_is_owed(series, below + 1, above, number, term)
   } else {
-    issued = series.invoices[below].month
-    month = if issued < first_month { first_month } else { issued }
+    earliest = max(series.invoices[below].month, term.first)
+    month = min(earliest, term.last else earliest)
 
-    // It's owed in the month of the invoice just below it, or else in the office's first month.
-    prove series.lacks(below, number, month, first_month)
+    // It's owed in the month of the invoice just below it, or else in the nearest that the office
+    // keeps.
+    prove series.lacks(below, number, month, term)
   }
 }
 
 // A client isn't asked for an invoice that's on file, unless it fills a gap and isn't confirmed
 // yet.
-pub proof fn number_on_file_is_left_alone(
-  series: Series,
-  at: Int,
-  month: YearMonth,
-  first_month: YearMonth,
-) {
+pub proof fn number_on_file_is_left_alone(series: Series, at: Int, month: YearMonth, term: Term) {
   require 0 <= at < series.invoices.size
   require not series.invoices[at].fills_gap or series.invoices[at].confirmation is not none
-  claim not any line in series.lines(month, first_month) {
+  claim not any line in series.lines(month, term) {
     requests(line, series.name, series.invoices[at].position)
   }
 }
@@ -239,18 +215,18 @@ pub proof fn number_outside_is_left_alone(
   series: Series,
   number: Int,
   month: YearMonth,
-  first_month: YearMonth,
+  term: Term,
 ) {
   require (every invoice in series.invoices { number < invoice.position })
     or (every invoice in series.invoices { number > invoice.position })
-  claim not any line in series.lines(month, first_month) { requests(line, series.name, number) }
+  claim not any line in series.lines(month, term) { requests(line, series.name, number) }
 }
 
 // A missing invoice could be from any month between its neighbors', so it's on all of their lists.
-// If those are from before the office's time, it's on the first list.
-fn is_between(month: YearMonth, one: Invoice, other: Invoice, first_month: YearMonth) -> Bool {
-  (one.month <= month or other.month <= month)
-    and (month <= one.month or month <= other.month or month == first_month)
+// If those are from before the office's time, it's on the first list, and if after, on the last.
+fn is_between(month: YearMonth, one: Invoice, other: Invoice, term: Term) -> Bool {
+  (one.month <= month or other.month <= month or month == term.last)
+    and (month <= one.month or month <= other.month or month == term.first)
 }
 
 fn Series.filled_line(self, invoice: Invoice) -> Line {
