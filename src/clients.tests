@@ -1,6 +1,7 @@
+import json { Json }
 import keys
 import server/scenarios
-import ./office { gap_in_2026, partner, with_server }
+import ./office { Business, Paper, bill, gap_in_2026, partner, with_server }
 
 with scenarios
 with keys.Keys, KeyChecks = office.secrets()
@@ -77,6 +78,133 @@ test "only a partner sets a last month, and none before the first" {
     expect not bakery.read("").contains("last_month")
 
     for _ in 0..2 { bakery.set_last_month("2026-10") }
+    expect months_shown() == ["2026-10 ready"]
+  })
+}
+
+// ## Months after the last
+
+data MonthView is Json { month: Text, state: Text }
+
+// Returns the first client's months in the overview, as in "2026-10 blocked".
+fn months_shown(query: Str = "") -> List<Text> {
+  months = partner().get("/overview{query}").json_at("items.0.months")
+  json.decode<List<MonthView>>(months).map(view => "{view.month} {view.state}")
+}
+
+// A supplier bills it monthly from October.
+fn add_billed_client() -> Business {
+  bakery = office.add_from_october("Bakery")
+  _ = bakery.add_supplier("Power", first_month: "2026-10")
+  bakery
+}
+
+test "a month after the last has no list, and isn't in the overview" {
+  with_server(() => {
+    bakery = add_billed_client()
+    _ = bakery.submit([bill("E/1", "2026-12-04")])
+    bakery.set_last_month("2026-11")
+    expect months_shown() == ["2026-10 blocked", "2026-11 blocked"]
+    expect months_shown("?month=2026-11") == ["2026-11 blocked"]
+    expect months_shown("?month=2026-12").is_empty()
+
+    for reply in [
+      bakery.read("/months/2026-12"),
+      bakery.close("2026-12"),
+      bakery.excuse("2026-12", "supplier-1"),
+      bakery.confirm("2026-12", "supplier-1", 1),
+      bakery.reject("2026-12", "supplier-1", 1),
+    ] {
+      expect reply.status() == 404
+    }
+  })
+}
+
+test "a client who has left still sends paperwork, and stays in the overview once it's settled" {
+  with_server(() => {
+    bakery = add_billed_client()
+    bakery.set_last_month("2026-11")
+    expect bakery.send([bill("E/1", "2026-12-04").covering("2026-10", "2026-11")]) == ["added 1"]
+    expect bakery.confirm("2026-10", "supplier-1", 1).status() == 204
+    for month in ["2026-10", "2026-11"] { expect bakery.close(month).status() == 204 }
+    expect months_shown().is_empty()
+
+    _ = bakery.submit([Paper { ..bill("X/1", "2026-11-20"), seller_tax_id: "DE123" }])
+    expect bakery.read("/documents?id=2").json_at("items.0.late_for") == `["2026-11"]`
+    expect partner().get("/overview").int_at("items.0.late_documents") == 1
+  })
+}
+
+test "a final invoice from after the last month settles its advance" {
+  with_server(() => {
+    bakery = office.add_from_october("Bakery")
+    _ = bakery.submit([bill("Z/1", "2026-10-05").as_advance()])
+    bakery.set_last_month("2026-11")
+    expect months_shown() == ["2026-10 blocked", "2026-11 blocked"]
+
+    _ = bakery.submit([bill("K/1", "2026-12-10").settling(["Z/1"])])
+    for month in ["2026-10", "2026-11"] { expect bakery.line_ids(month) == ["advance-1 proposed"] }
+    expect bakery.confirm("2026-11", "advance-1", 2).status() == 204
+    expect months_shown() == ["2026-10 ready", "2026-11 ready"]
+  })
+}
+
+// The tests' clock is in March, where the ticket's is in January.
+test "a month comes back with its decisions when the last month moves past it" {
+  with_server(() => {
+    bakery = add_billed_client()
+    excuse = office.created(bakery.excuse("2026-12", "supplier-1"))
+    bakery.set_last_month("2026-11")
+    expect bakery.read("/months/2026-12").status() == 404
+    decisions = partner().get("{bakery.path}/decisions")
+    expect decisions.int_at("items.0.decision.id") == excuse and not decisions.contains("undone_at")
+
+    bakery.set_last_month("2026-12")
+    expect bakery.list("2026-12").state == :ready
+    expect bakery.line_ids("2026-12") == ["supplier-1 excused"]
+    expect bakery.read("/months/2027-01").status() == 404
+
+    bakery.set_last_month(none)
+    expect months_shown() == [
+      "2026-10 blocked",
+      "2026-11 blocked",
+      "2026-12 ready",
+      "2027-01 blocked",
+      "2027-02 blocked",
+      "2027-03 in_progress",
+    ]
+  })
+}
+
+test "a last month in the future adds no month to the overview" {
+  with_server(() => {
+    bakery = office.add_from_october("Bakery")
+    before = months_shown()
+    bakery.set_last_month("2027-06")
+    expect months_shown() == before and before.size == 6
+    expect bakery.list("2027-06").state == :in_progress
+    expect bakery.read("/months/2027-07").status() == 404
+  })
+}
+
+test "a closed month after the last stays closed, and what arrives for it is late" {
+  with_server(() => {
+    bakery = add_billed_client()
+    excuse = office.created(bakery.excuse("2026-12", "supplier-1"))
+    expect bakery.close("2026-12").status() == 204
+    bakery.set_last_month("2026-11")
+    expect bakery.read("/months/2026-12").status() == 404
+    expect bakery.undo(excuse).text_at("code") == "month_closed"
+
+    _ = bakery.submit([bill("E/1", "2026-12-04")])
+    expect bakery.amend(1, bill("E/1", "2026-12-05")).status() == 201
+    for list in ["documents", "amendments"] {
+      expect partner().get("/late-{list}?month=2026-12").int_at("items.size") == 1
+      expect partner().get("/overview").int_at("items.0.late_{list}") == 1
+    }
+
+    bakery.set_last_month(none)
+    expect bakery.list("2026-12").state == :closed
   })
 }
 

@@ -32,7 +32,7 @@ fn close(staff: OfficeStaff, edit tx: Tx, month: Month) {
 
   // Whatever the books say, the month has ended by the clock, and is one that the office keeps.
   claim before record_closing(_, _, closed, _) {
-    closed >= staff.file.client.first_month
+    staff.file.client.first_month <= closed <= (staff.file.client.last_month else closed)
       and any Clock.now() returned now { closed < months.month_at(now) }
   }
 

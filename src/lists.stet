@@ -65,8 +65,12 @@ fn show_list(viewer: Viewer, edit tx: Tx, month: Month) -> RequestList {
   RequestList { month, state: sheet.state, lines }
 }
 
-// Fails with 404 for a month before the office took the client on.
+// Fails with 404 for a month before the office took the client on, or after its work ended.
 pub fn books_for(edit tx: Tx, file: File, month: YearMonth) -> Books {
   if month < file.client.first_month { fail error.not_found("that's before the first month") }
+  if file.client.last_month is some(last) and month > last {
+    fail error.not_found("that's after the last month")
+  }
+
   loading.load_books(edit tx, file)
 }

@@ -99,11 +99,11 @@ fn client_view(file: File, only: YearMonth?, current: YearMonth) -> ClientView {
 // A closed month is left out, unless it's asked for, or later documents have opened a line in it.
 fn months_to_show(books: Books, only: YearMonth?, current: YearMonth) -> List<MonthView> {
   if only is some(month) {
-    return if month < books.term.first { [] } else { [view_of(books, month, current)] }
+    return if books.term.has(month) { [view_of(books, month, current)] } else { [] }
   }
 
   var views = List<MonthView>()
-  for month in books.term.first.through(current) {
+  for month in books.term.first.through(min(current, books.term.last else current)) {
     if not tasks.yield_now() { fail error.unavailable("the overview ran out of time") }
     view = view_of(books, month, current)
     if view.state != :closed or view.blocker_count > 0 { views.push(view) }
