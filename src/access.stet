@@ -165,9 +165,11 @@ fn open_file(edit tx: Tx, client_id: Int) -> File {
     any Tx.lock<Clients>(_, locked) returned _ { locked.id == "{result.client.id}" }
   }
 
-  file = file_of(error.found(tx.find<Client>(Clients.rows(), client_id)))
-  tx.lock(file.tenant)
-  file
+  // The client is read second, since its last month may change during the wait for the lock. Its id
+  // is restated because a proof can't see what a statement finds.
+  tx.lock(owned.any_tenant<Clients>("{client_id}"))
+  found = error.found(tx.find<Client>(Clients.rows(), client_id))
+  file_of(Client { ..found, id: client_id })
 }
 
 // ## Tables

@@ -1,6 +1,8 @@
 import json { Json }
 import keys
+import tasks
 import server/scenarios
+import server/test_db
 import ./office { Business, Paper, bill, gap_in_2026, partner, with_server }
 
 with scenarios
@@ -205,6 +207,26 @@ test "a closed month after the last stays closed, and what arrives for it is lat
 
     bakery.set_last_month(none)
     expect bakery.list("2026-12").state == :closed
+  })
+}
+
+test "no month closes after a change that leaves it out has been answered, even in a race" {
+  changer = each(0..5)
+  with_server(() => {
+    bakery = office.add_from_october("Bakery")
+    months: List<Str> = ["2026-11", "2026-12", "2027-01", "2027-02"]
+    var answers = simulate(only: [], () => tasks.map_index(5, i => {
+      if i != changer {
+        return bakery.close(months[if i < changer { i } else { i - 1 }]).status()
+      }
+
+      bakery.set_last_month("2026-10")
+      test_db.rows("select month from closing").size
+    }))
+
+    closed_by_then = answers.remove(changer)
+    expect answers.sorted()
+      == List.filled(closed_by_then, 204) + List.filled(4 - closed_by_then, 404)
   })
 }
 
