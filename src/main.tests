@@ -3,6 +3,7 @@
 import json { Json }
 import keys
 import server/scenarios { Reply }
+import server/test_db
 import ./lists { LineView, RequestList }
 import ./model {
   Item, Kind, Model, Number, Paper, Restarts, Row, Seller, Series, Supplier, Verdict,
@@ -82,15 +83,17 @@ type Action =
   | amend_as_sent(conflict: Pick)
   | add_supplier(is_builder: Bool, first: Issued, every_months: Interval, is_required: Bool)
   | set_last_month(Pick, Issued?)
+  | set_clients_last_month(Issued?)
   | set_restarts(Restarts)
   | close(Kept)
   | settle_and_close(Kept)
 
-fn Action.changes_documents(self) -> Bool {
+fn Action.may_reopen_a_month(self) -> Bool {
   self is :send(_)
     | :send_batch(_)
     | :withdraw(_)
     | :set_restarts(_)
+    | :set_clients_last_month(_)
     | :amend(_, _)
     | :resend_earlier(_, _)
     | :send_changed(_, _)
@@ -197,6 +200,7 @@ fn Pair.act(edit self, action: Action) {
       @add_supplier(Supplier { seller, first, every_months, is_required })
     }
     :set_last_month(pick, last) => @set_last_month(picked_id(@model.suppliers.size, pick), last)
+    :set_clients_last_month(last) => @set_clients_last_month(last)
     :set_restarts(restarts) => {
       reply = @business.set_restarts(dated_numbering_id, word_for(restarts))
       expect refusal(reply) == @model.set_restarts(restarts)
@@ -216,6 +220,7 @@ fn refusal(reply: Reply) -> Text? {
   match reply.status() {
     201 | 204 => none
     400 if reply.text_at("field") == "document" => "unchanged"
+    400 if reply.text_at("field") == "last_month" => "too_early"
     404 => "not_found"
     409 => reply.text_at("code")
     else => reply.body
@@ -319,10 +324,25 @@ fn Pair.add_supplier(edit self, supplier: Supplier) {
 fn Pair.set_last_month(edit self, id: Int, last: Issued?) {
   var suppliers = @model.suppliers
   suppliers[id - 1].last = last
-  month = if last is some(at) { json.quote(month_names[at]) } else { "null" }
-  reply =
-    @business.bookkeeper.patch("{@business.path}/suppliers/{id}", `{"last_month":` + month + "}")
+  reply = @business.bookkeeper.patch("{@business.path}/suppliers/{id}", ending(last))
   expect refusal(reply) == @model.set_suppliers(suppliers)
+}
+
+fn ending(last: Issued?) -> Text {
+  month = if last is some(at) { json.quote(month_names[at]) } else { "null" }
+  `{"last_month":` + month + "}"
+}
+
+// No document or decision changes. That part doesn't ask the model.
+fn Pair.set_clients_last_month(edit self, last: Issued?) {
+  before = stored_paperwork()
+  expect refusal(partner().patch(@business.path, ending(last))) == @model.set_last_month(last)
+  expect stored_paperwork() == before
+}
+
+fn stored_paperwork() -> List<List<Text?>> {
+  test_db.rows("select * from document order by id")
+    + test_db.rows("select * from decision order by id")
 }
 
 // ## Comparing them
@@ -376,7 +396,12 @@ fn as_filed(document: model.Document) -> Filed {
 
 // Returns the server's lists.
 fn Pair.compare_lists(self) -> List<RequestList> {
-  [1, 2, 3].map(month => {
+  [1, 2, 3].filter_map(month => {
+    if not @model.has_list(month) {
+      expect @business.read("/months/{month_names[month]}").status() == 404
+      return none
+    }
+
     list = @business.list(month_names[month])
     expect rows_of(list.lines) == @model.rows(month)
     expect list.state.name == @model.state(month)
@@ -384,8 +409,8 @@ fn Pair.compare_lists(self) -> List<RequestList> {
   })
 }
 
-// Only a change of documents, or of their series, can open a line in a closed month. This doesn't
-// ask the model, which could share a mistake with the server.
+// Only a change of documents, of their series or of the client's last month can open a line in a
+// closed month. This doesn't ask the model, which could share a mistake with the server.
 fn expect_nothing_reopened(at_last_document: [RequestList], now: [RequestList]) {
   for at, list in now {
     has_closed_since = list.state == :closed and at_last_document[at].state != :closed
@@ -409,6 +434,14 @@ fn expect_matches_kept(before: [RequestList], after: [RequestList]) {
       expect after[at].lines.any(now => now.id == line.id and now.status == :matched)
     }
   }
+}
+
+// Leaves out the dated series, since a last month decides which of those are requested from 1.
+fn numbers_requested(lists: [RequestList]) -> Set<Item> {
+  open = lists.flat_map(list => rows_of(list.lines)).filter(row => row.blocks())
+  Set.of(
+    open.map(row => row.item).filter(item => item is :sale(number) and number.series is :fv | :kor)
+  )
 }
 
 data Made is Json { id: Int }
@@ -497,10 +530,14 @@ fn compare(actions: [Action], restarts: Restarts = :monthly) {
       pair.act(action)
       pair.compare_overview()
       lists = pair.compare_lists()
-      if action.changes_documents() { at_last_document = lists }
+      if action.may_reopen_a_month() { at_last_document = lists }
       expect_nothing_reopened(at_last_document, lists)
       expect_no_gap_hidden(lists)
       if action is :amend(_, _) | :amend_as_sent(_) { expect_matches_kept(previous, lists) }
+      if action is :set_clients_last_month(_) {
+        expect numbers_requested(lists) == numbers_requested(previous)
+      }
+
       previous = lists
     }
 
@@ -600,4 +637,24 @@ test "the server agrees with a plain model when versions conflict" (steps: [Disp
     if step.is_amended { :amend_as_sent(step.conflict) } else { :resend_conflict(step.conflict) },
   ])
   compare(start + actions)
+}
+
+data Departure { last: Issued?, sale: DatedSale, then: [Action; 2] }
+
+test "the server agrees with a plain model when the client's last month moves" (
+  steps: [Departure; 5],
+) {
+  set_time_limit(5m)
+  start: List<Action> = [
+    :send_batch([:sale(:fv, 0, 1), :sale(:fv, 2, 2), :sale(:fv, 6, 3)]),
+    :send_batch([:sale(:kor, 1, 3), :sale(:kor, 5, 3), :bill(1, 3, [2, 3])]),
+    :send_batch([:sale(:kor, 3, 3), :advance(:builder, 1, 1), :final(:builder, 1, 3)]),
+  ]
+  actions = steps.flat_map(step => [
+    Action.set_clients_last_month(step.last),
+    :send(:dated_sale(step.sale)),
+    step.then[0],
+    step.then[1],
+  ])
+  compare(start + actions + [Action.undo_all], each(Restarts.monthly, Restarts.yearly))
 }

@@ -95,6 +95,7 @@ pub fn Row.blocks(self) -> Bool { @is_required and @is_open() }
 
 pub data Model {
   restarts: Restarts,  // for the dated numbers
+  last_month: Int? = none,
   suppliers: List<Supplier> = [],
   documents: List<Document> = [],
   amendments: List<Amendment> = [],
@@ -110,7 +111,20 @@ pub data Model {
 
 // ## A month's list
 
+pub fn Model.has_list(self, month: Int) -> Bool {
+  month >= first_month and not (@last_month is some(last) and month > last)
+}
+
+// Returns the month itself if it has a list, or else the nearest that does.
+fn Model.nearest_listed(self, month: Int) -> Int {
+  if @last_month is some(last) and month > last { last } else { max(month, first_month) }
+}
+
+fn Model.without_last_month(self) -> Model { Model { ..self, last_month: none } }
+
 pub fn Model.rows(self, month: Int) -> List<Row> {
+  if not @has_list(month) { return [] }
+
   var rows = List<Row?>()
   for at, supplier in @suppliers { rows.push(@bill_row(at + 1, supplier, month)) }
   for series in all_series {
@@ -136,7 +150,7 @@ pub fn Model.state(self, month: Int) -> Str {
 pub fn Model.months_needing_work(self) -> List<Int> {
   List
     .filled_by(current_month, at => first_month + at)
-    .filter(month => not @closed.has(month) or @is_blocked(month))
+    .filter(month => @has_list(month) and (not @closed.has(month) or @is_blocked(month)))
 }
 
 fn Model.decided(self, item: Item, is_wanted: fn(Decision) -> Bool) -> Decision? {
@@ -204,10 +218,10 @@ fn Model.positions(self, series: Series) -> List<Int> {
 }
 
 // Returns the month in which a series began, if that was in the office's time.
-fn start_of(series: Series) -> Int? {
+fn Model.start_of(self, series: Series) -> Int? {
   match series {
-    :of_month(month) if month >= first_month => month
-    :of_year(2027) => 3
+    :of_month(month) if @has_list(month) => month
+    :of_year(2027) if @has_list(3) => 3
     else => none
   }
 }
@@ -217,7 +231,7 @@ fn start_of(series: Series) -> Int? {
 fn Model.neighbors(self, number: Number) -> List<Int> {
   below = @positions(number.series).filter(each => each < number.position).max()
   above = @positions(number.series).filter(each => each > number.position).min()
-  start = if below is none and number.position > 0 { start_of(number.series) } else { none }
+  start = if below is none and number.position > 0 { @start_of(number.series) } else { none }
   issued = [below, above].map(each => @sale(Number { ..number, position: try each })?.paper.issued)
   (issued + [start]).filter_map(month => month)
 }
@@ -228,7 +242,7 @@ fn Model.sale_row(self, number: Number, month: Int) -> Row? {
   if not is_asked { return none }
 
   issued = own.map(invoice => invoice.paper.issued) + @neighbors(number)
-  near = issued.map(each => max(each, first_month))
+  near = issued.map(each => @nearest_listed(each))
   if near.all(each => each < month) or near.all(each => each > month) { return none }
   @row(:sale(number), own, @decided(:sale(number), decision => decision.verdict == :excused))
 }
@@ -401,6 +415,7 @@ pub fn Model.decide(edit self, month: Int, take items: List<Item>, verdict: Verd
 }
 
 pub fn Model.close(edit self, month: Int) -> Text? {
+  if not @has_list(month) { return "not_found" }
   if @closed.has(month) { return "already_closed" }
   if @is_blocked(month) { return "blocked" }
 
@@ -449,7 +464,8 @@ fn Model.is_decided(self, id: Int) -> Bool {
 
 fn Model.take_off_file(edit self, at: Int) {
   _ = @documents.remove(at)
-  @decisions = @decisions.filter(decision => not decision.items.any(item => @is_past_an_end(item)))
+  endless = @without_last_month()
+  @decisions.retain(decision => not decision.items.any(item => endless.is_past_an_end(item)))
 }
 
 fn Model.is_past_an_end(self, item: Item) -> Bool {
@@ -467,9 +483,17 @@ pub fn Model.review(edit self, id: Int) -> Text? {
 
 pub fn Model.set_suppliers(edit self, take suppliers: List<Supplier>) -> Text? {
   changed = Model { ..self, suppliers }
-  if @closed.any(month => changed.rows(month) != @rows(month)) { return "month_closed" }
+  (before, after) = (@without_last_month(), changed.without_last_month())
+  if @closed.any(month => after.rows(month) != before.rows(month)) { return "month_closed" }
 
   self = changed
+  none
+}
+
+pub fn Model.set_last_month(edit self, month: Int?) -> Text? {
+  if month is some(last) and last < first_month { return "too_early" }
+
+  @last_month = month
   none
 }
 
