@@ -154,6 +154,8 @@ pub check PartnerAtFile { pub readonly file: File }
 pub PartnerAtFile is verbs.Caller<Credential> {
   checks = ["partner"]
   fn admit(take by: SignedIn<Credential>, given: InClient, edit tx: Tx) -> PartnerAtFile {
+    claim if succeeds { by.role == Int(Role.partner) }
+
     if by.role != Int(Role.partner) { fail error.forbidden("only a partner may do that") }
     PartnerAtFile { file: open_file(edit tx, given.client) }
   }

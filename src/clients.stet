@@ -1,7 +1,7 @@
 // The office's clients.
 import error
 import json { Json }
-import server/db { Page, Tx }
+import server/db { Db, Page, Tx }
 import server/http { Created, Staff }
 import server/verbs { Verbs }
 import ./access { Client, Credential, PartnerAtFile, Viewer }
@@ -33,6 +33,14 @@ fn show_client(viewer: Viewer, edit _tx: Tx) -> Client { viewer.file.client }
 data Ending is Json { last_month: Month?? }
 
 fn set_last_month(partner: PartnerAtFile, edit tx: Tx, ending: Ending) {
+  // All that it sends is the statement for the client's own row, so no paperwork is touched.
+  claim never uses Db except [Tx.must_change]
+  claim before Tx.must_change(_, sent) {
+    any PartnerAtFile.set_last_month(_, month) returned statement {
+      identical(sent, statement) and some(month) == ending.last_month
+    }
+  }
+
   last_month = error.check_field("last_month", ending.last_month, "is needed")
   if last_month is some(last) and last < partner.file.client.first_month {
     fail api.bad_field("last_month", "can't be before the client's first month")

@@ -67,6 +67,10 @@ fn show_list(viewer: Viewer, edit tx: Tx, month: Month) -> RequestList {
 
 // Fails with 404 for a month before the office took the client on, or after its work ended.
 pub fn books_for(edit tx: Tx, file: File, month: YearMonth) -> Books {
+  // Each month of the office's time has a list, and no other does.
+  spec has_list = file.client.first_month <= month <= (file.client.last_month else month)
+  claim if has_list { loading.load_books called } else { fails }
+
   if month < file.client.first_month { fail error.not_found("that's before the first month") }
   if file.client.last_month is some(last) and month > last {
     fail error.not_found("that's after the last month")

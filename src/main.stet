@@ -73,6 +73,10 @@ claim before access.Bookkeeper.suppliers(bookkeeper) inside db.change {
   any access.open_file(_, _) returned file { identical(file, bookkeeper.file) }
 }
 
+claim before access.PartnerAtFile.set_last_month(partner, _) inside db.change {
+  any access.open_file(_, _) returned file { identical(file, partner.file) }
+}
+
 fn add_routes(edit router: http.Router<Credential>) {
   accounts.add_routes(edit router)
   clients.add_routes(edit router)
