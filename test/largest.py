@@ -86,6 +86,19 @@ def work_on(staff, path, line_count):
     return line_count - len(proposals) - 1
 
 
+def leave_and_return(staff, path, line_count):
+    """Ends the office's work before MONTH, which brings all of its gaps onto the month before."""
+    call(ADMIN, "PATCH", path, {"last_month": FIRST_MONTH}, 204)
+    call(staff, "GET", f"{path}/months/{MONTH}", status=404)
+    assert len(call(staff, "GET", f"{path}/months/{FIRST_MONTH}")["lines"]) == line_count
+    assert call(staff, "POST", f"{path}/months/{FIRST_MONTH}/close", {}, 409)["code"] == "blocked"
+
+    previous = int(path.split("/")[-1]) - 1
+    [client] = call(staff, "GET", f"/overview?after={previous}&limit=1")["items"]
+    assert [month["blocker_count"] for month in client["months"]] == [line_count], client
+    call(ADMIN, "PATCH", path, {"last_month": None}, 204)
+
+
 def gaps(staff, path):
     """Every other number is missing, and each gap could be from any of ten years' months."""
     dates = [FIRST_MONTH + "-01", "2026-01-01"]
@@ -101,6 +114,7 @@ def fillers(staff, path):
     highest = call(staff, "GET", path + "/documents?limit=1")["items"][0]["id"]
     assert amend(staff, path, highest, paper("DEFillers", "FV/2"), 409)["code"] == "taken"
     amend(staff, path, highest, paper("DEFillers", f"FV/{QUOTA + 1}"))
+    leave_and_return(staff, path, QUOTA - BATCH + 1)
     return work_on(staff, path, QUOTA - BATCH + 1)
 
 
