@@ -40,6 +40,7 @@ Staff are bookkeepers and partners, and `…` is `/clients/:client`. A `?` marks
 | `POST`, `GET /accounts` | partner | `name`, `role` (client, bookkeeper or partner), `client_id?` |
 | `POST`, `DELETE /accounts/:id/token` | partner | |
 | `POST`, `GET /clients` | staff | `name`, `tax_id`, `first_month` |
+| `PATCH …` | partner | `last_month`, or null |
 | `GET …`, `…/suppliers`, `…/numberings` | client, staff | |
 | `POST …/suppliers` | bookkeeper | `name`, `tax_id`, `first_month`, `every_months?`, `is_required?` |
 | `PATCH …/suppliers/:id` | bookkeeper | `last_month`, or null |
@@ -67,6 +68,8 @@ A conflict has a `conflict_id`, and is a required line, such as `conflict-7`, wi
 
 An amendment has `id`, `document_id`, `before`, `after`, `reason`, `amended_by`, `amended_at` and `late_for`. Like `sent`, `before` and `after` are shaped as a submitted document is, so each can be given as an amendment's `document`. An item of `/late-amendments` has its record under `amendment`, and the overview counts each client's unreviewed `late_documents` and `late_amendments`.
 
+A client shows its `last_month` while that's set. No later month has a list or is in the overview, so a gap among later sales invoices is requested on the last month's list.
+
 A numbering's count `restarts` `monthly`, which needs `{MM}`, `yearly`, which needs a year, or `never`. The default is the first of those that its pattern allows.
 
 A line is `missing`, `proposed`, `matched` or `excused`. A month is `in_progress`, `blocked`, `ready` or `closed`. If the overview can't work out a client's months, it shows none, and a `problem` of `too_large` or `failed`.
@@ -80,8 +83,8 @@ A line is `missing`, `proposed`, `matched` or `excused`. A month is `in_progress
 ## What's proved, and what's tested
 The numbers in brackets are those of the rules in NOTES.md.
 
-**Proved,** of a client's books as they've been loaded:
-- [1] A number that's missing between two invoices of a series is an open line in at least one of the office's months, whatever the dates, unless it's excused. An invoice that fills a gap is an open line in its own month and its neighbors', until it's confirmed or excused.
+**Proved,** of a client's books as they've been loaded, in the months that have lists:
+- [1] A number that's missing between two invoices of a series is an open line in at least one month from the client's first to its last, whatever the dates, unless it's excused. An invoice that fills a gap is an open line in its own month and its neighbors', or the nearest with a list, until it's confirmed or excused.
 - [1] If a series is counted from a starting month, each number from 1 that's below its lowest invoice is an open line in that month and in the invoice's, unless it's excused. Which series are, and from when, is only tested.
 - [1] A series requests nothing else: no other number that's on file, none above its highest invoice, none below its lowest unless it's counted from 1, and none that's excused.
 - [3] A supplier has a line in just the months when its bill is due. That line is matched just when a confirmed bill covers the month, so a bill for two months satisfies both.
@@ -92,14 +95,16 @@ The numbers in brackets are those of the rules in NOTES.md.
 - [7] If the decisions that a month closed on stay, nothing becomes owed in it, whichever others are made or undone. That supposes the same suppliers, series of sales invoices, advances and conflicts.
 
 **Proved,** of the routes, up to the SQL that they send:
-- [4] Only the close route gets the closings table to write to. It closes a month only if that's ready in the books that it loaded from the same client's file, after opening that file with a lock in the same transaction. The month has ended by a reading of the clock in that request. If a month is ready, the route does go on to record its closing.
+- [4] Only the close route gets the closings table to write to. It closes a month only if that's ready in the books that it loaded from the same client's file, after opening that file with a lock in the same transaction. The month has ended by a reading of the clock in that request, and is neither before the client's first nor after its last. If a month is ready, the route does go on to record its closing.
 - [7, 10, 12] Only a batch or an amendment asks for an excuse to be ended by an invoice, or gets the conflicts table to write to.
-- [4, 5] A batch takes that same client's lock first, and so does an amendment, or a bookkeeper's change to its decisions, documents, numberings or suppliers.
+- [4, 5] A batch takes that same client's lock first, and so does an amendment, a change of its last month, or a bookkeeper's change to its decisions, documents, numberings or suppliers.
 - [7] A closing asks for just the decisions that the month closes on to be made final. That it counts no more among them than it needs is only tested.
 - [2] A batch's document is picked as new just when it isn't marked as an earlier version, and its seller and its number's key are neither among those found on file nor on an unmarked document earlier in the batch. Finding those on file, marking earlier versions, and saving just the new ones, is only tested.
 - [5] A batch marks each document that it saves as late for exactly those of the client's closed months that it was issued in or covers.
 - [11] Before an amendment changes a document, it asks for both versions to be recorded, as late for exactly those of the client's closed months that either was issued in or covers. Listing it for the partners is only tested.
 - [13] An amendment that does more than respell the number, change the gross or the currency, or cover more months, first has to pass the check that no match or advance's decision rests on the document. Finding those decisions is only tested.
+- The function that gives a month's books to the routes for reading, deciding and closing refuses each month outside the office's time, and goes on to load them for any other. Leaving those months out of the overview is only tested.
+- [14, 15] The caller that can set a last month is only admitted with a partner's role. Its handler sends nothing but the statement that sets the month that was asked for. That this statement changes nothing else, and that no other changes a last month, is only tested.
 
 **Checked by the database on every write:**
 - [1] A series has one live invoice for each count.
@@ -110,12 +115,14 @@ The numbers in brackets are those of the rules in NOTES.md.
 - [8] The first partner has no stored token.
 - [11] A document's seller, number and details only change from its latest amendment's `before` to its `after`. An amendment is never deleted, and its versions, reason, author, time and `late_for` never change.
 - [12] A version has one standing conflict. That's never deleted, and only ends if a live document has that version. Its only decision is an excuse.
+- A client's last month isn't before its first.
 
 **Only tested:** everything between those rules and the database or the wire.
-- Loading and saving, noticing that an invoice fills a gap, proposing and rejecting matches, excusing, undoing, withdrawing, amending, resending earlier versions, keeping and ending conflicts, changing suppliers and `restarts`, the late lists and the overview. Drawn runs of all of those are compared with the plain model in src/model.tests.
+- Loading and saving, noticing that an invoice fills a gap, proposing and rejecting matches, excusing, undoing, withdrawing, amending, resending earlier versions, keeping and ending conflicts, changing suppliers, `restarts` and the last month, the late lists and the overview. Drawn runs of all of those are compared with the plain model in src/model.tests.
 - [2] That spellings of one number or tax id have one key, that different ones have different keys, placing an invoice in its series, and refusing a second with its count.
 - [10] That a new invoice ends the excuse that has its number, and no other. Each of those drawn runs checks that too.
 - [13] That no amendment in those runs takes a match away from a bill's or an advance's line.
+- [1, 14] That no change of the last month in those runs alters a stored document or decision, or which numbers are requested in a series that isn't counted from 1.
 - Turning the clock's time into Poland's date, and finding the client that a path names.
 - [6] Who may call what. Each route is tried as another client, and a client's replies are compared in two worlds that differ in what another's documents say.
 - [8] Ending a token, even while its request is under way.
