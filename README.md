@@ -83,32 +83,33 @@ A line is `missing`, `proposed`, `matched` or `excused`. A month is `in_progress
 ## What's proved, and what's tested
 The numbers in brackets are those of the rules in NOTES.md.
 
-**Proved,** of a client's books as they've been loaded, in the months that have lists:
-- [1] A number that's missing between two invoices of a series is an open line in at least one month from the client's first to its last, whatever the dates, unless it's excused. An invoice that fills a gap is an open line in its own month and its neighbors', or the nearest with a list, until it's confirmed or excused.
-- [1] If a series is counted from a starting month, each number from 1 that's below its lowest invoice is an open line in that month and in the invoice's, unless it's excused. Which series are, and from when, is only tested.
+**Proved,** of the lists for the months from a client's first to its last. Loading the client's books, and turning a list into a reply, are only tested.
+- [1] A number that's missing between two invoices of a series is an open line in at least one month, whatever the dates, unless it's excused.
+- [1] An invoice that fills a gap is an open line until it's confirmed or excused. It's on the list of its own month and its neighbors', or of the nearest month that has one.
+- [1] If a series is counted from 1, each number below its lowest invoice is an open line unless it's excused, both in the month when the series began and in that invoice's. Which series those are, and when each began, is only tested.
 - [1] A series requests nothing else: no other number that's on file, none above its highest invoice, none below its lowest unless it's counted from 1, and none that's excused.
 - [3] A supplier has a line in just the months when its bill is due. That line is matched just when a confirmed bill covers the month, so a bill for two months satisfies both.
 - An advance is an open line in every month from its own, unless it has a confirmed final invoice or is excused for that month or for good.
 - [12] A conflict is a required line in just the months that either of its two versions was issued in or covers. It's open in all of them until it's excused.
 - A month's list has all of those lines and no others, even once it's closed.
 - [4, 12] A month is ready just when it's before the current one, isn't closed, and has every required line matched or excused. No required bill, number or final invoice is then owed in it, and no conflict in it is unexcused. It's blocked only by one of those.
-- [7] If the decisions that a month closed on stay, nothing becomes owed in it, whichever others are made or undone. That supposes the same suppliers, series of sales invoices, advances and conflicts.
+- [7] If the decisions that a month closed on stay, nothing becomes owed in it, whichever others are made or undone. That supposes the same suppliers, sales invoices, advances, conflicts and last month. Setting or moving the last month can bring later gaps onto a closed month's list.
 
-**Proved,** of the routes, up to the SQL that they send:
-- [4] Only the close route gets the closings table to write to. It closes a month only if that's ready in the books that it loaded from the same client's file, after opening that file with a lock in the same transaction. The month has ended by a reading of the clock in that request, and is neither before the client's first nor after its last. If a month is ready, the route does go on to record its closing.
-- [7, 10, 12] Only a batch or an amendment asks for an excuse to be ended by an invoice, or gets the conflicts table to write to.
-- [4, 5] A batch takes that same client's lock first, and so does an amendment, a change of its last month, or a bookkeeper's change to its decisions, documents, numberings or suppliers.
-- [7] A closing asks for just the decisions that the month closes on to be made final. That it counts no more among them than it needs is only tested.
-- [2] A batch's document is picked as new just when it isn't marked as an earlier version, and its seller and its number's key are neither among those found on file nor on an unmarked document earlier in the batch. Finding those on file, marking earlier versions, and saving just the new ones, is only tested.
+**Proved,** of the routes. What each SQL statement finds or changes is only tested, unless the database checks it, as below.
+- [4] Only the close route closes a month. It does so only if that client's books show the month as ready, the month has ended by the clock, and it's neither before the client's first nor after its last. If the month is ready, the route does go on to record its closing.
+- [7, 10, 12] Only a batch or an amendment has an invoice end an excuse, or adds or ends a conflict.
+- [4, 5] A closing first takes its client's lock. So does a batch, an amendment, a change of the last month, or a bookkeeper's change to decisions, documents, numberings or suppliers. That a request which waited for the lock sees the new last month is only tested.
+- [7] A closing asks for every decision that the month closes on to be made final. That it makes no others final is only tested.
+- [2] A batch picks a document as new just when it's no repeat: not of one on file, of one earlier in the batch, or of an amended document's earlier version. Finding those on file and the earlier versions, and saving just the new ones, is only tested.
 - [5] A batch marks each document that it saves as late for exactly those of the client's closed months that it was issued in or covers.
 - [11] Before an amendment changes a document, it asks for both versions to be recorded, as late for exactly those of the client's closed months that either was issued in or covers. Listing it for the partners is only tested.
 - [13] An amendment that does more than respell the number, change the gross or the currency, or cover more months, first has to pass the check that no match or advance's decision rests on the document. Finding those decisions is only tested.
-- The function that gives a month's books to the routes for reading, deciding and closing refuses each month outside the office's time, and goes on to load them for any other. Leaving those months out of the overview is only tested.
-- [14, 15] The caller that can set a last month is only admitted with a partner's role. Its handler sends nothing but the statement that sets the month that was asked for. That this statement changes nothing else, and that no other changes a last month, is only tested.
+- The check on whether a month has a list refuses each month before the client's first or after its last, and no other. That reading and deciding use this check, and that the overview leaves those months out, is only tested.
+- [14, 15] The route that sets a last month admits only partners, and sends nothing but the statement that sets it as asked. That it does get set, that nothing else changes with it, and that no other route changes it, is only tested.
 
 **Checked by the database on every write:**
 - [1] A series has one live invoice for each count.
-- [2, 13] A client has one live document for each seller and key, and a bill is matched to at most one recurring supplier.
+- [2, 13] A client has one live document for each seller and key, and a bill is matched to at most one recurring supplier. That doesn't keep one invoice from being on file under two numbers.
 - [4] Only a bookkeeper's account makes a decision, and a closing is never changed or deleted.
 - [5] The months that a document is late for never change.
 - [7] A final decision isn't undone, unless it's a gap's excuse. For those, only the route refuses. An invoice is only recorded as ending an excuse for two or more numbers.
