@@ -38,3 +38,37 @@ Each was seen, follows the present rules, and could hurt a user.
 - **A real invoice that equals an earlier version is dropped** as a `duplicate`, as README.md says.
 - **Some slips count a document twice:** 12 345 beside 12345, or a seller typed as LP5260250995 for PL5260250995, which passes as foreign.
 - **A final invoice may name an advance that isn't on file,** and nothing asks for that advance.
+
+## 2027-01-08, again, at ca8cbd9
+This looked where the review above didn't. The code is the same, so its two bugs stand. Tried against the running server:
+- Upgrading the data of four older builds (d1f4dbd, ac57046, a49bc08 and ee81d74), each with 30 clients of 60 random steps, and with two new copies starting at once. Every document was unchanged, was a duplicate when resent, and could be amended. Every missing number was on a list.
+- 100 races across two copies, of a closing with a batch, an amendment, a new supplier, a last month and a repeated `Idempotency-Key`. Also a token that's revoked on one copy and used on the other.
+- Cutting the database's connections 25 times among 150 batches, with retries. Nothing was lost or doubled.
+- NUL, quotes and braces in text, spellings of one amount, and putting a supplier's or a client's details right.
+- Files that make the replies large, or that use up real CPU time in the overview.
+
+The turn of a month on the real clock is still untried. The project tests it on a simulated one.
+
+### Bug
+**One client's batch can take the overview away from the partners.** It takes an odd character, so it would be done on purpose, but it needs only the client's own token. The client's first month is 2023-07, which makes 43 months, and it makes no difference whether they're closed.
+
+1. The client sends one batch with 21 versions of a seller's final invoice K/1, issued on 2026-10-10, with a gross of 0 to 20. Each covers 2000-01 to 2099-12. Each `settles` the same 100 numbers, which are 0 to 99, each followed by `ﷺ` (U+FDFA) up to 100 characters. One is added, and 20 are conflicts.
+2. A partner asks for the page of `GET /overview` that has this client and two ordinary ones.
+
+- Right answer: 200 with the other clients, and at worst `too_large` for this one. Rule 9 says that no client's file keeps the partners from seeing the others.
+- What it did: 507, "this needs more than a request's memory limit", in both the development and the release build. The reply has no clients and no `next`, and doesn't say whose file it is. `limit=1` also fails at that client. Asking with `month`, or with an `after` that skips it, works, and excusing the 20 conflicts ends it.
+- First months of 2023-01 and 2022-01 fail too, and 2020-01 is rightly `too_large`. A newer client gets the partners a 200 of 84 MB with 13 months, or 260 MB with 40.
+- The late list suffers as well. After a client sent 120 such invoices for a closed month, under different numbers, `GET /late-documents` got 500 for CPU time under `stet run`, though `limit=20` worked. The release build answered with 32 MB in 0.19 s, where the limit is 0.25 s.
+
+### For the owner to decide
+Each was seen, follows the present rules, and could hurt a user.
+- **A client's first month can't be corrected.** With 2062-10 typed for 2026-10, the client has no list for any real month. `PATCH` refuses `first_month`, and adding the client again gets 409 `tax_id_taken`.
+- **Replacing a supplier loses the second month of its bill.** The only way to change `every_months` is to end the supplier and add it again. With a confirmed bill for October and November, October closed, and the supplier replaced from November, November's line is `missing`. The bill can't be confirmed for it, and its match can't be undone, so the line has to be excused, despite rule 3.
+- **A resent batch brings a withdrawn slip back.** FV/90 was withdrawn, FV/9 was sent in its place, and October closed. Resending the first batch added FV/90 again, as a late document, and put its false gap on October. An amended slip would have been a duplicate.
+- **A supplier can't be added for open months before a closed one.** With December closed and October open, a monthly supplier from October gets 409, and `last_month` can't be given when adding it.
+- **A client who returns owes every month that it was away.** Clearing a last month of 2026-03 brought back April to December, each blocked by its supplier.
+- **A partner can decide in a bookkeeper's name,** by issuing that account a new token. The decision shows only the bookkeeper. The bookkeeper's own token does stop working.
+- **One wrong batch can take 1,000 requests to clear.** Resending 1,000 documents in the wrong currency made 1,000 conflicts, and a request excuses only one.
+- **A file that's `too_large` for CPU time holds up other callers.** With 3,000 excuses among 99,000 gaps, each overview took 20 s. While four ran at once, a small client's list took up to 7 s, and of eight at once, two failed with 503 or 504.
+- **The build before the last month still serves the upgraded database,** and ignores last months. It closed a month after a client's last, which this build had refused. That matters in a rollback, or while two builds run side by side.
+- **What an early build stored with a label or a soft hyphen can count twice.** A bill from `NIP 5260250995` is refused when resent, and added again without the label. A supplier with that label is never proposed a new bill. FV/1234 was also added beside the same number with a soft hyphen in it.
