@@ -50,6 +50,99 @@ test "a bill's months can change until it's confirmed, and then only grow" {
   })
 }
 
+// A supplier bills it monthly from October. Its bill is confirmed in that month.
+fn add_with_confirmed(name: Str, paper: Paper, month: Str) -> (Business, Int) {
+  business = office.add_client(name, first_month: "2026-10")
+  supplier_id = business.add_supplier("Power", first_month: "2026-10")
+  id = business.submit([paper]).int_at("results.0.document_id")
+  expect business.confirm(month, "supplier-{supplier_id}", id).status() == 204
+  (business, id)
+}
+
+fn covering(first: Str, last: Str) -> Paper { bill("E/1", "2026-10-10").covering(first, last) }
+
+fn first_statuses(business: Business) -> List<Text> {
+  ["2026-10", "2026-11", "2026-12"].map(month => business.list(month).lines[0].status.name)
+}
+
+test "a confirmed bill that's a year too long is put right, and the next bills are requested" {
+  with_server(() => {
+    (bakery, id) = add_with_confirmed("Bakery", covering("2026-10", "2027-10"), "2026-10")
+    expect bakery.close("2026-10").status() == 204
+    _ = bakery.submit([bill("E/2", "2026-11-10")])
+
+    expect bakery.amend(id, covering("2026-10", "2026-10")).status() == 201
+    expect late_for(bakery) == ["[2026-10]"] and bakery.list("2026-10").state == :closed
+    expect first_statuses(bakery) == ["matched", "proposed", "missing"]
+    expect bakery.lines("2026-11") == ["Bill from Power: proposed [2]"]
+    expect partner().get("/overview").int_at("items.0.late_amendments") == 1
+  })
+}
+
+test "a confirmed bill keeps its closed months, though not the one that it was confirmed in" {
+  with_server(() => {
+    (bakery, id) = add_with_confirmed("Bakery", covering("2026-10", "2027-10"), "2026-12")
+    for month in ["2026-10", "2026-11"] { expect bakery.close(month).status() == 204 }
+
+    expect bakery.amend(id, covering("2026-10", "2026-10")).text_at("code") == "decided"
+    expect bakery.amend(id, covering("2026-10", "2026-11")).status() == 201
+    expect first_statuses(bakery) == ["matched", "matched", "missing"]
+  })
+}
+
+test "a confirmed bill keeps at least one of its months, and all else but its amount" {
+  with_server(() => {
+    (bakery, id) = add_with_confirmed("Bakery", covering("2026-10", "2026-11"), "2026-10")
+    november = covering("2026-11", "2026-11")
+    for refused in [
+      covering("2026-12", "2026-12"),
+      Paper { ..november, number: "E/2" },
+      Paper { ..november, issued_on: "2026-10-11" },
+      november.as_advance(),
+    ] {
+      expect bakery.amend(id, refused).text_at("code") == "decided"
+    }
+
+    expect bakery.amend(id, november).status() == 201
+    expect first_statuses(bakery) == ["missing", "matched", "missing"]
+  })
+}
+
+test "no other decided document loses a month, unless it's a confirmed bill too" {
+  with_server(() => {
+    bakery = office.add_from_october("Bakery")
+    _ = bakery.submit([bakery.sale(1), bakery.sale(3)])
+    papers = [
+      bakery.sale(2),
+      bill("Z/1", "2026-10-10").as_advance(),
+      bill("K/1", "2026-10-10").settling(["Z/1"]),
+    ]
+    _ = bakery.submit(papers.map(paper => paper.covering("2026-10", "2026-11")))
+    expect bakery.confirm("2026-10", office.gap_in_2026(2, 2), 3).status() == 204
+    expect bakery.confirm("2026-10", "advance-4", 5).status() == 204
+    for at, paper in papers {
+      expect bakery.amend(3 + at, paper).text_at("code") == "decided"
+    }
+
+    _ = bakery.add_supplier("Power", first_month: "2026-10")
+    expect bakery.confirm("2026-10", "supplier-1", 5).status() == 204
+    expect bakery.amend(5, papers[2]).status() == 201
+    expect bakery.line_ids("2026-10")[2] == "advance-4 matched"
+  })
+}
+
+test "a month that races the shortening of its bill either keeps the bill or stays open" {
+  with_server(() => {
+    (bakery, id) = add_with_confirmed("Bakery", covering("2026-10", "2026-11"), "2026-10")
+    statuses = simulate(only: [], () => tasks.map_index(2, i => {
+      if i == 0 { return bakery.close("2026-11").status() }
+      bakery.amend(id, covering("2026-10", "2026-10")).status()
+    }))
+
+    expect statuses == [204, 409] or statuses == [409, 201]
+  })
+}
+
 // FV/90/2026 was typed for FV/9/2026, and October closed on an excuse for the gap below it.
 fn add_with_false_gap() -> Business {
   bakery = office.add_from_october("Bakery")
