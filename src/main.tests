@@ -427,10 +427,12 @@ fn expect_no_gap_hidden(lists: [RequestList]) {
   }
 }
 
-// An amendment leaves each matched line matched. Nor does this ask the model.
+// An amendment leaves each matched line matched, but for a bill's in an open month. Nor does this
+// ask the model.
 fn expect_matches_kept(before: [RequestList], after: [RequestList]) {
   for at, list in before {
     for line in list.lines.filter(line => line.status == :matched and line.numbers is none) {
+      if list.state != :closed and items_of(line) is [:bill(_)] { continue }
       expect after[at].lines.any(now => now.id == line.id and now.status == :matched)
     }
   }
@@ -619,6 +621,19 @@ test "the server agrees with a plain model when documents are amended" (steps: [
     step.then,
   ])
   compare(start + actions, each(Restarts.monthly, Restarts.yearly))
+}
+
+data NewMonths { covers: [Issued; 2], then: Action }
+
+test "the server agrees with a plain model when a confirmed bill's months change" (
+  confirmed_in: Kept,
+  closed: Kept?,
+  steps: [NewMonths; 5],
+) {
+  set_time_limit(5m)
+  var actions: List<Action> = [:send(:bill(1, 1, [0, 3])), :confirm_all(confirmed_in)]
+  if closed is some(month) { actions.push(:close(month)) }
+  compare(actions + steps.flat_map(step => [Action.amend(0, :covers(step.covers)), step.then]))
 }
 
 data Dispute { document: Pick, change: Change, then: Action, conflict: Pick, is_amended: Bool }

@@ -365,14 +365,7 @@ pub fn Model.amend(edit self, id: Int, after: Paper) -> Text? {
   ]
   if holders.any(holder => holder is some(other) and other.id != id) { return "taken" }
 
-  allowed = Paper {
-    ..before,
-    gross: after.gross,
-    covers_from: min(before.covers_from, after.covers_from),
-    covers_to: max(before.covers_to, after.covers_to),
-  }
-
-  if @is_decided(id) and after != allowed { return "decided" }
+  if @is_decided(id) and not @may_amend_decided(id, before, after) { return "decided" }
 
   late_for = @closed.filter(month => before.belongs_to(month) or after.belongs_to(month)).sorted()
   @amendments.push(Amendment { id: @amendments.size + 1, document_id: id, before, after, late_for })
@@ -390,6 +383,16 @@ pub fn Model.amend(edit self, id: Int, after: Paper) -> Text? {
   }
 
   none
+}
+
+fn Model.may_amend_decided(self, id: Int, before: Paper, after: Paper) -> Bool {
+  Paper { gross, covers_from, covers_to, .. } = after
+  if after != Paper { ..before, gross, covers_from, covers_to } { return false }
+
+  had = List.filled_by(current_month + 1, month => month).filter(month => before.covers(month))
+  lost = had.filter(month => not after.covers(month))
+  is_bill = @decisions.any(each => each.verdict == :matched(id) and each.items is [:bill(_)])
+  lost.is_empty() or (is_bill and lost != had and not lost.any(month => @closed.has(month)))
 }
 
 pub fn Model.review_amendment(edit self, id: Int) -> Text? {
