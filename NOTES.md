@@ -4,6 +4,7 @@
 - **Where is a gap requested if it's wholly after the client's last month?** Taken as on the last month's list, which it blocks, or brings back to the overview if that's closed. Rule 1 says that it's requested somewhere, and no later month has a list. The alternative drops it, and needs an exception to rule 1.
 - **Is a series that begins after the last month requested from 1?** Taken as no, since it didn't begin in the office's time. So a final invoice FV/7/12/2026 from a client who left in November doesn't request December's first six. Gaps between such a series' invoices are still requested.
 - **May the last month be set before a month that's closed?** Taken as yes. That month then has no list, but it stays closed: its decisions stay final, and what arrives for it is late. The alternative refuses the change with 409.
+- **May a matched bill lose months if it's also an advance with a decision, or an advance's confirmed final invoice?** Taken as yes, since no advance's line depends on the months that a document covers. The alternative refuses it with 409 `decided`, which would leave that supplier's later bills unrequested.
 
 ## Rules that must always hold
 1. Every number missing inside my numbering is requested until it's filled or explained, across months if my count runs on, and from 1 if it began in the office's time.
@@ -18,7 +19,7 @@
 10. An excuse never hides a gap that a later invoice among its numbers reveals.
 11. No document of a closed month changes without the partners being shown what it said before and after, and no earlier version is ever lost or altered.
 12. A month never closes over a conflict that's neither on file nor excused.
-13. Amending never makes a document count twice, or takes a confirmed bill away from a month.
+13. Amending never makes a document count twice, or takes a confirmed bill away from a closed month.
 14. Setting, moving or clearing a client's last month never changes or removes a document or a decision.
 15. Only a partner can change a client's last month.
 
@@ -34,6 +35,7 @@
 - To correct a document, a bookkeeper amends it, or withdraws it so that it can be submitted again. An amendment gives the whole document, which is checked as in a batch, quota included. The document keeps its id and its `late_for`, and every list follows the new details, even a closed month's.
 - An amendment that changes nothing but spelling gets 400, though a new spelling is saved along with a real change. Another live document's seller and number, or its count, gets 409 `taken`, which comes before `decided`.
 - While a document is matched, or is an advance with a decision, an amendment may only change its gross and currency, and add to the months that it covers.
+- An amendment may also take months away from a matched bill, if it keeps at least one of them, and every closed one, even where no bill is due. The match stays for the rest.
 - For gaps, their excuses and confirming, a new seller or number counts as withdrawing the old and then submitting the new. An amendment undoes no other decision, so a document that was rejected for a line stays rejected.
 - A submission that equals an earlier version of a live document, seller and number included, is a duplicate of it, even if its numbering has since been removed. If it equals several, a present version wins, and then the oldest document.
 - An amendment is late for the months, closed at the time, that either version was issued in or covers. A late one is on the partners' list of late amendments until it's reviewed. A withdrawn document's amendments stay on record.

@@ -103,7 +103,7 @@ The numbers in brackets are those of the rules in NOTES.md.
 - [2] A batch picks a document as new just when it's no repeat: not of one on file, of one earlier in the batch, or of an amended document's earlier version. Finding those on file and the earlier versions, and saving just the new ones, is only tested.
 - [5] A batch marks each document that it saves as late for exactly those of the client's closed months that it was issued in or covers.
 - [11] Before an amendment changes a document, it asks for both versions to be recorded, as late for exactly those of the client's closed months that either was issued in or covers. Listing it for the partners is only tested.
-- [13] An amendment that does more than respell the number, change the gross or the currency, or cover more months, first has to pass the check that no match or advance's decision rests on the document. Finding those decisions is only tested.
+- [13] An amendment that does more than respell the number, change the gross or the currency, or cover more months, first has to pass the check that no match or advance's decision rests on the document. The one exception is a matched bill that also loses months, but keeps one of them and each that's closed. Finding those decisions and the closed months is only tested.
 - The check on whether a month has a list refuses each month before the client's first or after its last, and no other. That reading and deciding use this check, and that the overview leaves those months out, is only tested.
 - [14, 15] The route that sets a last month admits only partners, and sends nothing but the statement that sets it as asked. That it does get set, that nothing else changes with it, and that no other route changes it, is only tested.
 
@@ -122,7 +122,7 @@ The numbers in brackets are those of the rules in NOTES.md.
 - Loading and saving, noticing that an invoice fills a gap, proposing and rejecting matches, excusing, undoing, withdrawing, amending, resending earlier versions, keeping and ending conflicts, changing suppliers, `restarts` and the last month, the late lists and the overview. Drawn runs of all of those are compared with the plain model in src/model.tests.
 - [2] That spellings of one number or tax id have one key, that different ones have different keys, placing an invoice in its series, and refusing a second with its count.
 - [10] That a new invoice ends the excuse that has its number, and no other. Each of those drawn runs checks that too.
-- [13] That no amendment in those runs takes a match away from a bill's or an advance's line.
+- [13] That no amendment in those runs takes a match away from a closed month's bill, or from an advance's line.
 - [1, 14] That no change of the last month in those runs alters a stored document or decision, or which numbers are requested in a series that isn't counted from 1.
 - Turning the clock's time into Poland's date, and finding the client that a path names.
 - [6] Who may call what. Each route is tried as another client, and a client's replies are compared in two worlds that differ in what another's documents say.

@@ -14,7 +14,7 @@ import ./closings
 import ./conflicts
 import ./documents { Details, Version }
 import ./late
-import ./months
+import ./months { Span }
 import ./numberings { Numbering }
 import ./withdrawals
 
@@ -42,10 +42,17 @@ fn amend(bookkeeper: Bookkeeper, edit tx: Tx, id: Int, given: NewAmendment) -> C
     }
   }
 
-  // A document only changes its seller or number, or leaves a month, if it's undecided.
+  // A document only changes its seller or number, or leaves a month, if it's undecided. The one
+  // exception is a matched bill, which may leave some of its open months.
   claim before put_on_file(_, _, stored, sent, _) {
     (sent.identity == stored.document.identity
         and keeps_decisions_true(stored.document.details, sent.details))
+      or (sent.identity == stored.document.identity
+        and is_matched_bill(id: id) returned true
+        and any closings.closed_months(_, file) returned closed {
+          identical(file, bookkeeper.file)
+            and keeps_bill_matched(stored.document.details, sent.details, closed)
+        })
       or any withdrawals.check_undecided(_, file, checked_id) returned _ {
         identical(file, bookkeeper.file) and checked_id == id
       }
@@ -67,14 +74,17 @@ fn amend(bookkeeper: Bookkeeper, edit tx: Tx, id: Int, given: NewAmendment) -> C
   }
 
   check_not_taken(edit tx, file, id, sent)
-  if is_renumbered or not keeps_decisions_true(before.details, sent.details) {
-    withdrawals.check_undecided(edit tx, file, id)
-  }
+  closed = closings.closed_months(edit tx, file)
+  may_be_decided = not is_renumbered
+    and (keeps_decisions_true(before.details, sent.details)
+      or (keeps_bill_matched(before.details, sent.details, closed)
+        and is_matched_bill(edit tx, file, id)))
+  if not may_be_decided { withdrawals.check_undecided(edit tx, file, id) }
 
   conflicts.end(edit tx, viewer, [sent])
   batches.check_quota(edit tx, file, sent.details.settles.size - before.details.settles.size)
 
-  late_for = months_amended(before.details, sent.details, closings.closed_months(edit tx, file))
+  late_for = months_amended(before.details, sent.details, closed)
   added = record(bookkeeper, edit tx, stored, sent, given.reason, late_for)
   put_on_file(bookkeeper, edit tx, stored, sent, known)
   Created(added)
@@ -147,6 +157,38 @@ fn keeps_decisions_true(before: Details, after: Details) -> Bool {
     and after.issued_on == before.issued_on
     and after.covers_from <= before.covers_from
     and after.covers_to >= before.covers_to
+}
+
+// A bill may also lose months, if it keeps one of those that it had, and each that's closed.
+fn keeps_bill_matched(before: Details, after: Details, closed: [YearMonth]) -> Bool {
+  claim result
+    == (after == Details {
+      ..before,
+      gross: after.gross,
+      currency: after.currency,
+      covers_from: after.covers_from,
+      covers_to: after.covers_to,
+    }
+      and (any month: YearMonth { is_for(before, month) and is_for(after, month) })
+      and (every month in closed { is_for(after, month) or not is_for(before, month) }))
+
+  had = Span { first: before.covers_from, last: before.covers_to }
+  kept = Span { first: max(had.first, after.covers_from), last: min(had.last, after.covers_to) }
+  keeps_decisions_true(Details { ..before, covers_from: kept.first, covers_to: kept.last }, after)
+    and kept.first <= kept.last
+    and closed.all(month => kept.has(month) or not had.has(month))
+}
+
+spec fn is_for(details: Details, month: YearMonth) -> Bool {
+  details.covers_from <= month <= details.covers_to
+}
+
+fn is_matched_bill(edit tx: Tx, file: File, id: Int) -> Bool {
+  tx.one<Int>("""
+    select id from {file.decisions()}
+    where document_id = {id} and verdict = 'matched' and supplier_id is not null
+    """)
+    is not none
 }
 
 fn record(

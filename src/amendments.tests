@@ -14,7 +14,7 @@ fn late_for(business: Business) -> List<Text> {
   amendments(business).map(amendment => "{amendment.late_for}")
 }
 
-test "a bill's months can change until it's confirmed, and then only grow" {
+test "a bill's months can change until it's confirmed, and grow even once they've closed" {
   with_server(() => {
     bakery = office.add_from_october("Bakery")
     _ = bakery.add_supplier("Power", first_month: "2026-10")
