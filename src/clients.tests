@@ -2,7 +2,6 @@ import json { Json }
 import keys
 import tasks
 import server/scenarios
-import server/test_db
 import ./office { Business, Paper, bill, gap_in_2026, partner, with_server }
 
 with scenarios
@@ -189,44 +188,40 @@ test "a last month in the future adds no month to the overview" {
   })
 }
 
-test "a closed month after the last stays closed, and what arrives for it is late" {
+test "a last month can't be before a closed one, so the partners see a conflict there" {
   with_server(() => {
-    bakery = add_billed_client()
-    excuse = office.created(bakery.excuse("2026-12", "supplier-1"))
+    bakery = office.add_from_october("Bakery")
+    paper = Paper { ..bill("X/1", "2026-12-10"), gross: 100 }
+    _ = bakery.submit([paper])
     expect bakery.close("2026-12").status() == 204
-    bakery.set_last_month("2026-11")
-    expect bakery.read("/months/2026-12").status() == 404
-    expect bakery.undo(excuse).text_at("code") == "month_closed"
 
-    _ = bakery.submit([bill("E/1", "2026-12-04")])
-    expect bakery.amend(1, bill("E/1", "2026-12-05")).status() == 201
-    for list in ["documents", "amendments"] {
-      expect partner().get("/late-{list}?month=2026-12").int_at("items.size") == 1
-      expect partner().get("/overview").int_at("items.0.late_{list}") == 1
-    }
+    reply = partner().patch(bakery.path, `{"last_month":"2026-11"}`)
+    expect reply.status() == 409 and reply.text_at("code") == "month_closed"
+    expect partner().patch(bakery.path, `{"last_month":"2026-09"}`).status() == 400
+    expect not bakery.read("").contains("last_month")
 
-    bakery.set_last_month(none)
-    expect bakery.list("2026-12").state == :closed
+    bakery.set_last_month("2026-12")
+    expect bakery.send([Paper { ..paper, gross: 9000 }]) == ["conflict 1"]
+    expect months_shown() == ["2026-10 ready", "2026-11 ready", "2026-12 closed"]
+    expect partner().get("/overview").int_at("items.0.months.2.blocker_count") == 1
   })
 }
 
-test "no month closes after a change that leaves it out has been answered, even in a race" {
+test "of a last month and the closings that it would leave out, only one side wins a race" {
   changer = each(0..5)
   with_server(() => {
     bakery = office.add_from_october("Bakery")
     months: List<Str> = ["2026-11", "2026-12", "2027-01", "2027-02"]
     var answers = simulate(only: [], () => tasks.map_index(5, i => {
-      if i != changer {
-        return bakery.close(months[if i < changer { i } else { i - 1 }]).status()
+      if i == changer {
+        return partner().patch(bakery.path, `{"last_month":"2026-10"}`).status()
       }
 
-      bakery.set_last_month("2026-10")
-      test_db.rows("select month from closing").size
+      bakery.close(months[if i < changer { i } else { i - 1 }]).status()
     }))
 
-    closed_by_then = answers.remove(changer)
-    expect answers.sorted()
-      == List.filled(closed_by_then, 204) + List.filled(4 - closed_by_then, 404)
+    change = answers.remove(changer)
+    expect (change, answers) is (204, [404, 404, 404, 404]) | (409, [204, 204, 204, 204])
   })
 }
 

@@ -266,3 +266,36 @@ test "a document that an older build stored can be amended, even with a label in
     expect bakery.send([bill("E/1", "2027-01-05")]) == ["duplicate 1"]
   })
 }
+
+// Each client's last month is November. The bakery's X/1 came again after its December had closed.
+const ended_by_an_older_build: Sql = """
+  insert into client (name, tax_id, first_month, last_month)
+    select name, 'DE' || upper(name), '2026-10', case when name <> 'Dentist' then '2026-11' end
+    from unnest(array['Bakery', 'Garage', 'Florist', 'Dentist']) name;
+  insert into closing (client_id, month, closed_by)
+    values (1, '2026-12', 1), (2, '2026-10', 1), (3, '2027-01', 1), (3, '2026-12', 1),
+      (4, '2026-12', 1);
+  insert into document (client_id, seller_tax_id, number, number_key, issued_on, covers_from,
+      covers_to, gross, currency, submitted_by)
+    values (1, 'DE456', 'X/1', 'X/1', '2026-12-10', '2026-12', '2026-12', 100, 'PLN', 1);
+  insert into conflict (client_id, version_key, seller_tax_id, number, number_key, kind, settles,
+      issued_on, covers_from, covers_to, gross, currency, document_id, filed_issued_on,
+      filed_covers_from, filed_covers_to)
+    select 1, 'key', seller_tax_id, number, number_key, kind, settles, issued_on, covers_from,
+      covers_to, 9000, currency, id, issued_on, covers_from, covers_to
+    from document
+  """
+
+test "an upgrade moves a last month that's before a closed one to the latest closed, and no other" {
+  test_db.run(main.main, Migrations.steps[..35], inserts: [ended_by_an_older_build], () => {
+    clients = office.partner().get("/clients")
+    expect [0, 1, 2].map(at => clients.text_at("items.{at}.last_month"))
+      == ["2026-12", "2026-11", "2027-01"]
+    expect not clients.json_at("items.3").contains("last_month")
+
+    overview = office.partner().get("/overview")
+    expect ["month", "state", "blocker_count", "blockers.0.id"].map(
+      name => overview.text_at("items.0.months.2.{name}")
+    ) == ["2026-12", "closed", "1", "conflict-1"]
+  })
+}
