@@ -6,6 +6,7 @@ import server/http { Created, Staff }
 import server/verbs { Verbs }
 import ./access { Client, Credential, PartnerAtFile, Viewer }
 import ./api { Added, Name, Paging }
+import ./closings
 import ./months { Month }
 import ./tax_ids { EnteredTaxId }
 
@@ -38,6 +39,13 @@ fn set_last_month(partner: PartnerAtFile, edit tx: Tx, ending: Ending) {
   claim before Tx.must_change(_, sent) {
     any PartnerAtFile.set_last_month(_, month) returned statement {
       identical(sent, statement) and some(month) == ending.last_month
+    }
+  }
+
+  // No closed month is left without its list.
+  claim before PartnerAtFile.set_last_month(_, last) {
+    any closings.closed_months(_, file) returned closed {
+      identical(file, partner.file) and every month in closed { month <= (last else month) }
     }
   }
 

@@ -418,6 +418,13 @@ fn expect_nothing_reopened(at_last_document: [RequestList], now: [RequestList]) 
   }
 }
 
+// Each month that has closed still has its list. Nor does this ask the model.
+fn expect_closed_months_listed(before: [RequestList], after: [RequestList]) {
+  for list in before.filter(list => list.state == :closed) {
+    expect after.any(now => now.month == list.month and now.state == :closed)
+  }
+}
+
 // An excuse that an invoice has turned up in covers nothing else. This doesn't ask the model
 // either.
 fn expect_no_gap_hidden(lists: [RequestList]) {
@@ -534,6 +541,7 @@ fn compare(actions: [Action], restarts: Restarts = :monthly) {
       lists = pair.compare_lists()
       if action.may_reopen_a_month() { at_last_document = lists }
       expect_nothing_reopened(at_last_document, lists)
+      expect_closed_months_listed(previous, lists)
       expect_no_gap_hidden(lists)
       if action is :amend(_, _) | :amend_as_sent(_) { expect_matches_kept(previous, lists) }
       if action is :set_clients_last_month(_) {
@@ -657,14 +665,16 @@ test "the server agrees with a plain model when versions conflict" (steps: [Disp
 data Departure { last: Issued?, sale: DatedSale, then: [Action; 2] }
 
 test "the server agrees with a plain model when the client's last month moves" (
+  closed: Kept?,
   steps: [Departure; 5],
 ) {
   set_time_limit(5m)
-  start: List<Action> = [
+  var start: List<Action> = [
     :send_batch([:sale(:fv, 0, 1), :sale(:fv, 2, 2), :sale(:fv, 6, 3)]),
     :send_batch([:sale(:kor, 1, 3), :sale(:kor, 5, 3), :bill(1, 3, [2, 3])]),
     :send_batch([:sale(:kor, 3, 3), :advance(:builder, 1, 1), :final(:builder, 1, 3)]),
   ]
+  if closed is some(month) { start.push(:settle_and_close(month)) }
   actions = steps.flat_map(step => [
     Action.set_clients_last_month(step.last),
     :send(:dated_sale(step.sale)),

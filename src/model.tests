@@ -486,8 +486,7 @@ pub fn Model.review(edit self, id: Int) -> Text? {
 
 pub fn Model.set_suppliers(edit self, take suppliers: List<Supplier>) -> Text? {
   changed = Model { ..self, suppliers }
-  (before, after) = (@without_last_month(), changed.without_last_month())
-  if @closed.any(month => after.rows(month) != before.rows(month)) { return "month_closed" }
+  if @closed.any(month => changed.rows(month) != @rows(month)) { return "month_closed" }
 
   self = changed
   none
@@ -495,6 +494,7 @@ pub fn Model.set_suppliers(edit self, take suppliers: List<Supplier>) -> Text? {
 
 pub fn Model.set_last_month(edit self, month: Int?) -> Text? {
   if month is some(last) and last < first_month { return "too_early" }
+  if month is some(last) and @closed.any(closed => closed > last) { return "month_closed" }
 
   @last_month = month
   none
