@@ -1,9 +1,6 @@
 # Notes
 
 ## Open questions about the spec
-- **Where is a gap requested if it's wholly after the client's last month?** Taken as on the last month's list, which it blocks, or brings back to the overview if that's closed. Rule 1 says that it's requested somewhere, and no later month has a list. The alternative drops it, and needs an exception to rule 1.
-- **Is a series that begins after the last month requested from 1?** Taken as no, since it didn't begin in the office's time. So a final invoice FV/7/12/2026 from a client who left in November doesn't request December's first six. Gaps between such a series' invoices are still requested.
-- **May the last month be set before a month that's closed?** Taken as yes. That month then has no list, but it stays closed: its decisions stay final, and what arrives for it is late. The alternative refuses the change with 409.
 - **May a matched bill lose months if it's also an advance with a decision, or an advance's confirmed final invoice?** Taken as yes, since no advance's line depends on the months that a document covers. The alternative refuses it with 409 `decided`, which would leave that supplier's later bills unrequested.
 
 ## Rules that must always hold
@@ -22,10 +19,11 @@
 13. Amending never makes a document count twice, or takes a confirmed bill away from a closed month.
 14. Setting, moving or clearing a client's last month never changes or removes a document or a decision.
 15. Only a partner can change a client's last month.
+16. A closed month always has a list.
 
 ## Other rules
 - Days and months are Poland's. A month can close only once it has ended, and months may close in any order. A closed month counts as reported, and whatever arrives for it afterward is a late document.
-- The office's time runs from a client's first month to its last, if it has one. No other month has a list: reading, deciding in or closing it gets 404, and the overview leaves it out. A last month may be in the future, but not before the first.
+- The office's time runs from a client's first month to its last, if it has one. No other month has a list: reading, deciding in or closing it gets 404, and the overview leaves it out. A last month may be in the future, but not before the first. One before a closed month gets 409 `month_closed`, and the upgrade to that rule moves any such to the client's latest closed month.
 - A client with a last month stays in the overview, and its accounts keep working. What it sends is filed as usual, whatever its dates, so a later bill or final invoice can settle one of its months. An advance that's issued after the last month is on no list.
 - A partner can't confirm or excuse, so one who keeps books has a second account.
 - A document is known by its seller and number. Case, the choice of separator and leading zeros don't count, so FV/007/2027 is fv 7-2027. Where a separator is does count, so 12 345 isn't 12345. A number is refused if it has another script's numerals or a mark such as a Thai vowel, or if an invisible character would make it another. If a supplier reuses its numbers each year, add the year when submitting.
@@ -43,10 +41,10 @@
 - A tax id is refused if it begins with NIP, VAT, TAX or USt-Id, or is a NIP behind four or more letters. One that's stored with such a label stays a different seller, and only a client's own is still accepted.
 - A sales invoice has to fit one of the client's numberings, and the oldest that fits is used. A pattern can't have two numbers side by side, so 20270001 is numbered by plain `{n}`, and its jump at a new year is excused.
 - A series is named by its pattern, with just the date parts that restart its count filled in, as in `FV/{n}/{MM}/2026` for a yearly one.
-- A series is requested from 1 if it restarts, its pattern has a year, and its month or year begins in the office's time. `{YY}` means 20YY, and gives way to `{YYYY}`. Every rule on gaps, confirming and withdrawing then treats it as if it had a number 0, issued in the first month of that period, unless it has a real one. Any other series is requested from its lowest invoice, and one with no invoices requests nothing.
+- A series is requested from 1 if it restarts, its pattern has a year, and its month or year begins in the office's time. `{YY}` means 20YY, and gives way to `{YYYY}`. Every rule on gaps, confirming and withdrawing then treats it as if it had a number 0, issued in the first month of that period, unless it has a real one. Any other series, such as one that begins after the last month, is requested from its lowest invoice, and one with no invoices requests nothing.
 - A different number whose count is already in its series, on file or earlier in the batch, is an invalid document. Withdrawing an invoice frees its count.
 - A change of `restarts` regroups the numbering's invoices, even in closed months. It gets 409 while a decision on its numbers stands, or if two invoices would share a count. Setting the value that it has is no change. The invoices that needed confirming still do, and no others.
-- A run of missing numbers is one line, whose id changes when the run does. A gap is on the list of each month from one neighbor's to the other's, and blocks them all. One from before the client's first month is on that first month's list, and one from after its last month is on the last's. So is an invoice that fills such a gap.
+- A run of missing numbers is one line, whose id changes when the run does. A gap is on the list of each month from one neighbor's to the other's, and blocks them all. One from before the client's first month is on that first month's list, and one from after its last month is on the last's, even if that's closed. So is an invoice that fills such a gap.
 - A sales invoice needs confirming only if it fills a gap that an earlier batch left.
 - Any of a supplier's documents that covers the month is proposed as its bill. Only a proposed document can be confirmed, and an optional supplier's line blocks nothing.
 - A request's proposals are decided as if one at a time, so it can confirm only one for each line.

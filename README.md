@@ -105,7 +105,8 @@ The numbers in brackets are those of the rules in NOTES.md.
 - [11] Before an amendment changes a document, it asks for both versions to be recorded, as late for exactly those of the client's closed months that either was issued in or covers. Listing it for the partners is only tested.
 - [13] An amendment that does more than respell the number, change the gross or the currency, or cover more months, first has to pass the check that no match or advance's decision rests on the document. The one exception is a matched bill that also loses months, but keeps one of them and each that's closed. Finding those decisions and the closed months is only tested.
 - The check on whether a month has a list refuses each month before the client's first or after its last, and no other. That reading and deciding use this check, and that the overview leaves those months out, is only tested.
-- [14, 15] The route that sets a last month admits only partners, and sends nothing but the statement that sets it as asked. That it does get set, that nothing else changes with it, and that no other route changes it, is only tested.
+- [14, 15] The route that sets a last month admits only partners, and writes nothing but the statement that sets it as asked. That it does get set, that nothing else changes with it, and that no other route changes it, is only tested.
+- [16] That route never sets a last month before one of the client's closed months.
 
 **Checked by the database on every write:**
 - [1] A series has one live invoice for each count.
@@ -116,7 +117,7 @@ The numbers in brackets are those of the rules in NOTES.md.
 - [8] The first partner has no stored token.
 - [11] A document's seller, number and details only change from its latest amendment's `before` to its `after`. An amendment is never deleted, and its versions, reason, author, time and `late_for` never change.
 - [12] A version has one standing conflict. That's never deleted, and only ends if a live document has that version. Its only decision is an excuse.
-- A client's last month isn't before its first.
+- [16] A client's last month isn't before its first, and each of its closed months is from the one to the other.
 
 **Only tested:** everything between those rules and the database or the wire.
 - Loading and saving, noticing that an invoice fills a gap, proposing and rejecting matches, excusing, undoing, withdrawing, amending, resending earlier versions, keeping and ending conflicts, changing suppliers, `restarts` and the last month, the late lists and the overview. Drawn runs of all of those are compared with the plain model in src/model.tests.

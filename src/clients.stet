@@ -34,8 +34,8 @@ fn show_client(viewer: Viewer, edit _tx: Tx) -> Client { viewer.file.client }
 data Ending is Json { last_month: Month?? }
 
 fn set_last_month(partner: PartnerAtFile, edit tx: Tx, ending: Ending) {
-  // All that it sends is the statement for the client's own row, so no paperwork is touched.
-  claim never uses Db except [Tx.must_change]
+  // All that it writes is the statement for the client's own row, so no paperwork is touched.
+  claim never uses Db except [Tx.must_change, Tx.all]
   claim before Tx.must_change(_, sent) {
     any PartnerAtFile.set_last_month(_, month) returned statement {
       identical(sent, statement) and some(month) == ending.last_month
@@ -52,6 +52,10 @@ fn set_last_month(partner: PartnerAtFile, edit tx: Tx, ending: Ending) {
   last_month = error.check_field("last_month", ending.last_month, "is needed")
   if last_month is some(last) and last < partner.file.client.first_month {
     fail api.bad_field("last_month", "can't be before the client's first month")
+  }
+
+  if closings.closed_months(edit tx, partner.file).any(month => month > (last_month else month)) {
+    fail error.conflict("a later month has closed", code: "month_closed")
   }
 
   tx.must_change(partner.set_last_month(last_month))

@@ -401,5 +401,24 @@ pub Migrations is db.Schema {
           add last_month text constraint ends_after_it_begins check (last_month >= first_month)
         """,
     ),
+    // A last month could once be set before a closed one.
+    db.step(
+      "end_clients_after_their_closings",
+      """
+        update client set last_month = latest.month
+        from (select client_id, max(month) as month from closing group by client_id) latest
+        where latest.client_id = client.id and latest.month > client.last_month
+        """,
+    ),
+    db_rules.always(
+      "closed_month_has_a_list",
+      "client",
+      """
+        not exists (
+          select 1 from closing
+          where closing.client_id = client.id
+            and (closing.month < client.first_month or closing.month > client.last_month))
+        """,
+    ),
   ]
 }

@@ -144,6 +144,19 @@ test "the database refuses a client's last month that's before its first" {
   })
 }
 
+test "the database refuses a closed month that's outside its client's first and last" {
+  with_server(() => {
+    _ = office.add_client("Bakery").close("2026-12")
+    for (month, is_inside) in [("2026-11", false), ("2026-12", true)] {
+      expect is_refused("update client set last_month = {month}") != is_inside
+    }
+
+    for (month, is_inside) in [("2026-10", false), ("2026-11", true), ("2027-01", false)] {
+      expect is_refused("insert into closing values (1, {month}, 1)") != is_inside
+    }
+  })
+}
+
 // December was closed an hour ago. Each decision is about the advance that has its id.
 const closed_by_an_older_build: Sql = """
   insert into client (name, tax_id, first_month) values ('Bakery', 'DE123', '2026-11');
