@@ -148,6 +148,67 @@ test "a conflict that has ended doesn't come back" {
   })
 }
 
+// FV/90/2026 was sent for 100 and then for 110, and its document is now FV/9/2026 for 110.
+fn add_with_amended_slip() -> (Business, Paper) {
+  bakery = office.add_from_october("Bakery")
+  slip = costing(bakery.sale(90), 110)
+  _ = bakery.submit([bakery.sale(8), bakery.sale(90)])
+  expect conflict_id(bakery, slip) == 1
+  expect bakery.amend(2, costing(bakery.sale(9), 110)).status() == 201
+  (bakery, slip)
+}
+
+test "a resent conflict stays one once its document says the same under another number" {
+  with_server(() => {
+    (bakery, slip) = add_with_amended_slip()
+    same = `[{"outcome":"conflict","document_id":2,"conflict_id":1}]`
+    expect bakery.submit([slip]).json_at("results") == same
+    expect bakery.line_ids("2026-10") == ["conflict-1 missing"]
+
+    expect bakery.excuse("2026-10", "conflict-1").status() == 201
+    expect bakery.submit([slip]).json_at("results") == same
+    expect bakery.list("2026-10").state == :ready
+    expect bakery.read("/documents").int_at("items.size") == 2
+  })
+}
+
+test "it stays one through later amendments, and beside a real invoice with its number" {
+  with_server(() => {
+    (bakery, slip) = add_with_amended_slip()
+    for gross in [120, 130] {
+      _ = bakery.amend(2, costing(bill("E/9", "2026-10-10"), gross))
+    }
+
+    expect bakery.send([slip, bakery.sale(90, "2026-12-05"), slip])
+      == ["conflict 2", "added 3", "conflict 2"]
+
+    // Nor does it refuse its batch for a numbering that's gone.
+    for id in [1, 3] { expect bakery.withdraw(id).status() == 204 }
+    expect bakery.bookkeeper.delete("{bakery.path}/numberings/1").status() == 204
+    expect conflict_id(bakery, slip) == 1
+    expect bakery.submit([costing(slip, 120)]).status() == 400
+  })
+}
+
+test "it's filed once its document is withdrawn" {
+  with_server(() => {
+    (bakery, slip) = add_with_amended_slip()
+    expect bakery.withdraw(2).status() == 204 and bakery.send([slip]) == ["added 3"]
+  })
+}
+
+test "a conflict that its document never said is filed once its number is free" {
+  with_server(() => {
+    bakery = office.add_from_october("Bakery")
+    (first, other) =
+      (costing(bill("X/9", "2026-10-10"), 100), costing(bill("X/9", "2026-10-10"), 200))
+    _ = bakery.submit([first, other])
+    expect bakery.excuse("2026-10", "conflict-1").status() == 201
+    expect bakery.amend(1, Paper { ..first, number: "X/8" }).status() == 201
+    expect bakery.send([other]) == ["added 2"] and bakery.lines("2026-10").is_empty()
+  })
+}
+
 test "a refused batch leaves no conflict" {
   with_server(() => {
     bakery = office.add_from_october("Bakery")
