@@ -81,6 +81,7 @@ type Action =
   | send_changed(Pick, Change)
   | resend_conflict(Pick)
   | amend_as_sent(conflict: Pick)
+  | renumber_as_sent(conflict: Pick, Seller, SaleNumber)
   | add_supplier(is_builder: Bool, first: Issued, every_months: Interval, is_required: Bool)
   | set_last_month(Pick, Issued?)
   | set_clients_last_month(Issued?)
@@ -89,16 +90,19 @@ type Action =
   | settle_and_close(Kept)
 
 fn Action.may_reopen_a_month(self) -> Bool {
-  self is :send(_)
-    | :send_batch(_)
-    | :withdraw(_)
-    | :set_restarts(_)
-    | :set_clients_last_month(_)
-    | :amend(_, _)
-    | :resend_earlier(_, _)
-    | :send_changed(_, _)
-    | :resend_conflict(_)
-    | :amend_as_sent(_)
+  @amends()
+    or self is :send(_)
+      | :send_batch(_)
+      | :withdraw(_)
+      | :set_restarts(_)
+      | :set_clients_last_month(_)
+      | :resend_earlier(_, _)
+      | :send_changed(_, _)
+      | :resend_conflict(_)
+}
+
+fn Action.amends(self) -> Bool {
+  self is :amend(_, _) | :amend_as_sent(_) | :renumber_as_sent(_, _, _)
 }
 
 type Actions = List<Action> where it.size <= 14
@@ -194,6 +198,10 @@ fn Pair.act(edit self, action: Action) {
     :amend_as_sent(pick) => if picked(@model.conflicts, pick) is some(conflict) {
       holder = @model.on_file(conflict.sent.seller, conflict.sent.number)
       @amend(holder?.id else @model.last_document_id, conflict.sent)
+    }
+    :renumber_as_sent(pick, seller, position) => if picked(@model.conflicts, pick)
+        is some(conflict) {
+      @amend(conflict.document_id, Paper { ..conflict.sent, seller, number: fv(position) })
     }
     :add_supplier(is_builder, first, every_months, is_required) => {
       seller: Seller = if is_builder { :builder } else { :power }
@@ -543,7 +551,7 @@ fn compare(actions: [Action], restarts: Restarts = :monthly) {
       expect_nothing_reopened(at_last_document, lists)
       expect_closed_months_listed(previous, lists)
       expect_no_gap_hidden(lists)
-      if action is :amend(_, _) | :amend_as_sent(_) { expect_matches_kept(previous, lists) }
+      if action.amends() { expect_matches_kept(previous, lists) }
       if action is :set_clients_last_month(_) {
         expect numbers_requested(lists) == numbers_requested(previous)
       }
@@ -658,6 +666,24 @@ test "the server agrees with a plain model when versions conflict" (steps: [Disp
     Action.send_changed(step.document, step.change),
     step.then,
     if step.is_amended { :amend_as_sent(step.conflict) } else { :resend_conflict(step.conflict) },
+  ])
+  compare(start + actions)
+}
+
+data Slip { document: Pick, change: Change, seller: Seller, position: SaleNumber, then: Action }
+
+test "the server agrees with a plain model when a conflict's document gets another number" (
+  steps: [Slip; 4],
+) {
+  set_time_limit(5m)
+  start: List<Action> = [
+    :send_batch([:sale(:fv, 5, 1), :bill(1, 2, [1, 1]), :advance(:builder, 2, 3)]),
+  ]
+  actions = steps.flat_map(step => [
+    Action.send_changed(step.document, step.change),
+    :renumber_as_sent(step.document, step.seller, step.position),
+    step.then,
+    :resend_conflict(step.document),
   ])
   compare(start + actions)
 }

@@ -56,7 +56,7 @@ pub data Amendment {
 
 pub fn Amendment.awaits_review(self) -> Bool { not @late_for.is_empty() and not @is_reviewed }
 
-pub data Conflict { id: Int, sent: Paper, filed: Paper }
+pub data Conflict { id: Int, document_id: Int, sent: Paper, filed: Paper }
 
 pub data Supplier {
   seller: Seller,
@@ -286,13 +286,30 @@ fn Model.once_said(self, paper: Paper) -> Int? {
     .first_where(id => @amendments.any(each => each.document_id == id and each.before == paper))
 }
 
+// Returns the paper's standing conflict, if that one's live document says or once said the same in
+// all but seller and number.
+fn Model.lasting_conflict(self, paper: Paper) -> Conflict? {
+  conflict = try @conflicts.first_where(each => each.sent == paper)
+  document = try @documents.first_where(each => each.id == conflict.document_id)
+  earlier = @amendments.filter(each => each.document_id == document.id).map(each => each.before)
+  for version in earlier + [document.paper] {
+    if paper == (Paper { ..version, seller: paper.seller, number: paper.number }) { return conflict }
+  }
+
+  none
+}
+
+fn Model.is_known(self, paper: Paper) -> Bool {
+  @once_said(paper) is not none or @lasting_conflict(paper) is not none
+}
+
 // Returns the index of the first paper that has another number's count, which refuses its batch.
 pub fn Model.first_invalid(self, batch: [Paper]) -> Int? {
   for at, paper in batch {
-    if @once_said(paper) is not none { continue }
+    if @is_known(paper) { continue }
     count = @count_of(paper) else continue
     others =
-      @documents.map(each => each.paper) + batch[..at].filter(each => @once_said(each) is none)
+      @documents.map(each => each.paper) + batch[..at].filter(each => not @is_known(each))
     if others.any(other => @count_of(other) == count and other.number != paper.number) { return at }
   }
 
@@ -309,11 +326,16 @@ pub fn Model.submit(edit self, batch: [Paper]) -> List<(Text, Int, Int?)> {
       continue
     }
 
+    if @lasting_conflict(paper) is some(conflict) {
+      results.push(("conflict", conflict.document_id, conflict.id))
+      continue
+    }
+
     if @on_file(paper.seller, paper.number) is some(filed) {
       if filed.paper == paper {
         results.push(("duplicate", filed.id, none))
       } else {
-        results.push(("conflict", filed.id, @keep_conflict(paper, filed.paper)))
+        results.push(("conflict", filed.id, @keep_conflict(paper, filed)))
       }
 
       continue
@@ -335,10 +357,10 @@ pub fn Model.submit(edit self, batch: [Paper]) -> List<(Text, Int, Int?)> {
   results
 }
 
-fn Model.keep_conflict(edit self, sent: Paper, filed: Paper) -> Int {
+fn Model.keep_conflict(edit self, sent: Paper, filed: Document) -> Int {
   if @conflicts.first_where(conflict => conflict.sent == sent) is some(same) { return same.id }
   @last_conflict_id += 1
-  @conflicts.push(Conflict { id: @last_conflict_id, sent, filed })
+  @conflicts.push(Conflict { id: @last_conflict_id, document_id: filed.id, sent, filed: filed.paper })
   @last_conflict_id
 }
 
