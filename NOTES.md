@@ -30,6 +30,7 @@
 - A repeat whose details differ is a conflict, and changes no document. It's a required line in each month, even a closed one, that it or the version then on file was issued in or covers. One excuse settles it in all of them.
 - A conflict keeps its months and its `document_id` if that document is amended, or is withdrawn and replaced, even when the version is then sent again. One that's wholly outside the office's time is on no list, but it's kept, and counts toward the quota.
 - While a conflict's line stands, excused or not, that version gets the same `conflict_id`. The line goes for good once the version is on file, by an amendment or a later batch, and nothing else removes it. Its excuse stays among the decisions.
+- While a conflict's line stands, its resent version stays that conflict, with its `document_id`, if it equals any version of its live document in all but seller and number. That holds even if another document has its number, or its numbering has been removed. Otherwise a freed number is filed like any other.
 - To correct a document, a bookkeeper amends it, or withdraws it so that it can be submitted again. An amendment gives the whole document, which is checked as in a batch, quota included. The document keeps its id and its `late_for`, and every list follows the new details, even a closed month's.
 - An amendment that changes nothing but spelling gets 400, though a new spelling is saved along with a real change. Another live document's seller and number, or its count, gets 409 `taken`, which comes before `decided`.
 - While a document is matched, or is an advance with a decision, an amendment may only change its gross and currency, and add to the months that it covers.

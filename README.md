@@ -79,6 +79,7 @@ A line is `missing`, `proposed`, `matched` or `excused`. A month is `in_progress
 - Nothing above a series' highest invoice is requested, so a month can close without its last invoices.
 - `restarts` can't change once a month has closed on a decision about its numbers. Nobody can undo that decision, and only an excuse may still end, by a withdrawal, a new invoice or an amended number.
 - A real invoice that's identical to an earlier version of a live document looks like a repeat, and is counted as a `duplicate` of that one. To file it, submit it with another gross, and then amend it.
+- Once an amendment has freed a conflict's number, its resent version stays that conflict only if its live document has said exactly the same in all but seller and number. A real invoice that's identical to that version is then held as the conflict, and is filed in the same way. If the document never had those details, or was withdrawn, the version is added, even where it's really the same invoice.
 
 ## What's proved, and what's tested
 The numbers in brackets are those of the rules in NOTES.md.
@@ -100,7 +101,7 @@ The numbers in brackets are those of the rules in NOTES.md.
 - [7, 10, 12] Only a batch or an amendment has an invoice end an excuse, or adds or ends a conflict.
 - [4, 5] A closing first takes its client's lock. So does a batch, an amendment, a change of the last month, or a bookkeeper's change to decisions, documents, numberings or suppliers. That a request which waited for the lock sees the new last month is only tested.
 - [7] A closing asks for every decision that the month closes on to be made final. That it makes no others final is only tested.
-- [2] A batch picks a document as new just when it's no repeat: not of one on file, of one earlier in the batch, or of an amended document's earlier version. Finding those on file and the earlier versions, and saving just the new ones, is only tested.
+- [2] A batch picks a document as new just when it's no repeat: not of one on file, of one earlier in the batch, or of an amended document, as its earlier version or a conflict that stays one. Finding those on file and the repeats of amended documents, and saving just the new ones, is only tested.
 - [5] A batch marks each document that it saves as late for exactly those of the client's closed months that it was issued in or covers.
 - [11] Before an amendment changes a document, it asks for both versions to be recorded, as late for exactly those of the client's closed months that either was issued in or covers. Listing it for the partners is only tested.
 - [13] An amendment that does more than respell the number, change the gross or the currency, or cover more months, first has to pass the check that no match or advance's decision rests on the document. The one exception is a matched bill that also loses months, but keeps one of them and each that's closed. Finding those decisions and the closed months is only tested.
@@ -120,7 +121,7 @@ The numbers in brackets are those of the rules in NOTES.md.
 - [16] A client's last month isn't before its first, and each of its closed months is from the one to the other.
 
 **Only tested:** everything between those rules and the database or the wire.
-- Loading and saving, noticing that an invoice fills a gap, proposing and rejecting matches, excusing, undoing, withdrawing, amending, resending earlier versions, keeping and ending conflicts, changing suppliers, `restarts` and the last month, the late lists and the overview. Drawn runs of all of those are compared with the plain model in src/model.tests.
+- Loading and saving, noticing that an invoice fills a gap, proposing and rejecting matches, excusing, undoing, withdrawing, amending, resending earlier versions, keeping, resending and ending conflicts, changing suppliers, `restarts` and the last month, the late lists and the overview. Drawn runs of all of those are compared with the plain model in src/model.tests.
 - [2] That spellings of one number or tax id have one key, that different ones have different keys, placing an invoice in its series, and refusing a second with its count.
 - [10] That a new invoice ends the excuse that has its number, and no other. Each of those drawn runs checks that too.
 - [13] That no amendment in those runs takes a match away from a closed month's bill, or from an advance's line.

@@ -239,6 +239,22 @@ pub fn earlier_versions(edit tx: Tx, file: File, keys: [Text]) -> Map<Text, Int>
   Map.of(found, earlier => (earlier.key, earlier.document_id))
 }
 
+data Recorded is Row { document_id: Int, before: AsText<Version>, after: AsText<Version> }
+
+// Returns the details of each version of those documents that are live and have been amended.
+pub fn details_on_record(edit tx: Tx, file: File, ids: [Int]) -> Set<(Int, Details)> {
+  var said = Set<(Int, Details)>()
+  for Recorded { document_id, before, after } in tx.all<Recorded>("""
+    select document_id, before, after from {file.amendments()}
+    where document_id = any({ids})
+      and exists (select 1 from {file.documents()} where document.id = amendment.document_id)
+    """) {
+    for version in [before, after] { said.add((document_id, version.value.details.value)) }
+  }
+
+  said
+}
+
 pub data Amendment is Json, Row {
   id: Int,
   document_id: Int,

@@ -14,7 +14,7 @@ import ./access { Credential, Documents, File, Viewer }
 import ./amendments
 import ./api
 import ./closings
-import ./conflicts { NewConflict }
+import ./conflicts { NewConflict, Standing }
 import ./documents { Details, Kind, Money, Version }
 import ./late
 import ./months { Month }
@@ -108,10 +108,9 @@ fn submit(viewer: Viewer, edit tx: Tx, batch: Batch) -> Receipt {
     is_sale = submitted.seller_tax_id == viewer.file.client.tax_id
     if is_sale {
       document.place_in(known_numberings, path) catch e {
-        // An earlier version is a duplicate even if its numbering has been removed.
-        if amendments.earlier_versions(edit tx, viewer.file, [document.version_key()]).is_empty() {
-          fail e
-        }
+        // An amended document's repeat is known even if its numbering has been removed.
+        key = document.version_key()
+        if not repeats_of_amended(edit tx, viewer.file, [key], [document]).has(key) { fail e }
       }
     }
 
@@ -119,9 +118,9 @@ fn submit(viewer: Viewer, edit tx: Tx, batch: Batch) -> Receipt {
   }
 
   keys = documents.map(document => document.version_key())
-  earlier = amendments.earlier_versions(edit tx, viewer.file, keys)
+  repeats = repeats_of_amended(edit tx, viewer.file, keys, documents)
   is_first = first_sightings(
-    List<Identity?>.filled_by(keys.size, at => if earlier.has(keys[at]) {
+    List<Identity?>.filled_by(keys.size, at => if repeats.has(keys[at]) {
       none
     } else {
       documents[at].identity
@@ -160,8 +159,8 @@ fn submit(viewer: Viewer, edit tx: Tx, batch: Batch) -> Receipt {
     if kept is some(same) and same.details == document.details {
       outcome: Outcome = if is_first[at] { :added } else { :duplicate }
       results.push(Result { outcome, document_id: same.id })
-    } else if earlier.get(keys[at]) is some(document_id) {
-      results.push(Result { outcome: :duplicate, document_id })
+    } else if repeats.get(keys[at]) is some(result) {
+      results.push(result)
     } else {
       other = kept else panic("it was on file, or has just been added")
       results.push(Result { outcome: :conflict, document_id: other.id })
@@ -170,9 +169,31 @@ fn submit(viewer: Viewer, edit tx: Tx, batch: Batch) -> Receipt {
   }
 
   conflict_ids = conflicts.keep(edit tx, viewer, found)
-  for at, edit result in results { result.conflict_id = conflict_ids.get(keys[at]) }
+  for at, edit result in results {
+    if conflict_ids.get(keys[at]) is some(id) { result.conflict_id = id }
+  }
 
   Receipt { results }
+}
+
+// Returns the result for each version that repeats an amended document, whatever has its number
+// now. `keys` has each document's version key, by which the results are found.
+fn repeats_of_amended(
+  edit tx: Tx,
+  file: File,
+  keys: [Text],
+  documents: [NewDocument],
+) -> Map<Text, Result> {
+  var repeats = Map<Text, Result>()
+  for key, document_id in amendments.earlier_versions(edit tx, file, keys) {
+    repeats[key] = Result { outcome: :duplicate, document_id }
+  }
+
+  for Standing { key, id, document_id } in conflicts.lasting(edit tx, file, keys, documents) {
+    repeats[key] = Result { outcome: :conflict, document_id, conflict_id: id }
+  }
+
+  repeats
 }
 
 fn save(edit tx: Tx, viewer: Viewer, fresh: [NewDocument]) {
@@ -221,8 +242,8 @@ pub fn NewDocument.place_in(edit self, known: [Numbering], path: Str) {
   @position = place.position
 }
 
-// Says of each document whether it's neither on file nor earlier in the batch. A none stands for an
-// earlier version of an amended one, which is never new and keeps no other from being so.
+// Says of each document whether it's neither on file nor earlier in the batch. A none stands for a
+// repeat of an amended one, which is never new and keeps no other from being so.
 fn first_sightings(batch: [Identity?], known: Set<Identity>) -> List<Bool> {
   claim result.size == batch.size
   claim every at in 0..batch.size {

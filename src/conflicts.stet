@@ -5,6 +5,7 @@ import sql { Row }
 import time { Date, YearMonth }
 import server/db { Tx }
 import ./access { File, Viewer }
+import ./amendments
 import ./batches { Filed, Identity, NewDocument }
 import ./documents { Details, Version }
 
@@ -39,7 +40,8 @@ pub fn keep(edit tx: Tx, viewer: Viewer, found: [NewConflict]) -> Map<Text, Int>
   if found.is_empty() { return Map() }
   keys = found.map(conflict => conflict.version_key)
 
-  var seen = Set.of(standing(edit tx, viewer.file, keys).keys()), fresh = List<NewConflict>()
+  var seen = Set.of(standing(edit tx, viewer.file, keys).map(kept => kept.key))
+  var fresh = List<NewConflict>()
   for conflict in found {
     if not seen.has(conflict.version_key) { fresh.push(conflict) }
     seen.add(conflict.version_key)
@@ -47,24 +49,39 @@ pub fn keep(edit tx: Tx, viewer: Viewer, found: [NewConflict]) -> Map<Text, Int>
 
   batches.check_quota(edit tx, viewer.file, fresh.size)
   _ = tx.insert_all(viewer.conflicts(), fresh)
-  standing(edit tx, viewer.file, keys)
+  Map.of(standing(edit tx, viewer.file, keys), kept => (kept.key, kept.id))
+}
+
+// Returns each standing conflict over one of these versions whose live document has said the same
+// in all but seller and number. An amendment may have freed that number, but filing the version
+// would count the invoice twice.
+pub fn lasting(edit tx: Tx, file: File, keys: [Text], sent: [NewDocument]) -> List<Standing> {
+  found = standing(edit tx, file, keys)
+  if found.is_empty() { return [] }
+
+  said = amendments.details_on_record(edit tx, file, found.map(kept => kept.document_id))
+  found.filter(kept => {
+    at = keys.find(kept.key) else panic("only those versions were asked for")
+    said.has((kept.document_id, sent[at].details))
+  })
 }
 
 // Ends the conflicts over the versions that this transaction puts on file.
 pub fn end(edit tx: Tx, viewer: Viewer, arrivals: [NewDocument]) {
-  ids = standing(edit tx, viewer.file, arrivals.map(document => document.version_key())).values()
+  keys = arrivals.map(document => document.version_key())
+  ids = standing(edit tx, viewer.file, keys).map(kept => kept.id)
   if ids.is_empty() { return }
   tx.execute("update {viewer.conflicts()} set ended_at = now() where id = any({ids})")
 }
 
-data Standing is Row { key: Text, id: Int }
+pub data Standing is Row { key: Text, id: Int, document_id: Int }
 
-fn standing(edit tx: Tx, file: File, keys: [Text]) -> Map<Text, Int> {
-  found = tx.all<Standing>("""
-    select wanted.key, kept.id from unnest({keys}::text[]) as wanted (key),
-      lateral (select id from {file.conflicts()} where version_key = wanted.key limit 1) kept
+fn standing(edit tx: Tx, file: File, keys: [Text]) -> List<Standing> {
+  tx.all<Standing>("""
+    select wanted.key, kept.* from unnest({keys}::text[]) as wanted (key),
+      lateral (
+        select id, document_id from {file.conflicts()} where version_key = wanted.key limit 1) kept
     """)
-  Map.of(found, kept => (kept.key, kept.id))
 }
 
 data Sent is Row { id: Int, seller_tax_id: Text, number: Text, details: Details }
