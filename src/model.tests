@@ -293,7 +293,9 @@ fn Model.lasting_conflict(self, paper: Paper) -> Conflict? {
   document = try @documents.first_where(each => each.id == conflict.document_id)
   earlier = @amendments.filter(each => each.document_id == document.id).map(each => each.before)
   for version in earlier + [document.paper] {
-    if paper == (Paper { ..version, seller: paper.seller, number: paper.number }) { return conflict }
+    if paper == (Paper { ..version, seller: paper.seller, number: paper.number }) {
+      return conflict
+    }
   }
 
   none
@@ -308,8 +310,7 @@ pub fn Model.first_invalid(self, batch: [Paper]) -> Int? {
   for at, paper in batch {
     if @is_known(paper) { continue }
     count = @count_of(paper) else continue
-    others =
-      @documents.map(each => each.paper) + batch[..at].filter(each => not @is_known(each))
+    others = @documents.map(each => each.paper) + batch[..at].filter(each => not @is_known(each))
     if others.any(other => @count_of(other) == count and other.number != paper.number) { return at }
   }
 
@@ -360,7 +361,13 @@ pub fn Model.submit(edit self, batch: [Paper]) -> List<(Text, Int, Int?)> {
 fn Model.keep_conflict(edit self, sent: Paper, filed: Document) -> Int {
   if @conflicts.first_where(conflict => conflict.sent == sent) is some(same) { return same.id }
   @last_conflict_id += 1
-  @conflicts.push(Conflict { id: @last_conflict_id, document_id: filed.id, sent, filed: filed.paper })
+  @conflicts.push(Conflict {
+    id: @last_conflict_id,
+    document_id: filed.id,
+    sent,
+    filed: filed.paper,
+  })
+
   @last_conflict_id
 }
 

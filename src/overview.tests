@@ -2,7 +2,7 @@ import keys
 import sim
 import server/scenarios
 import server/test_db
-import ./office { bill, partner, with_server }
+import ./office { Paper, bill, partner, with_server }
 
 with scenarios
 with keys.Keys, KeyChecks = office.secrets()
@@ -136,5 +136,25 @@ test "a file that takes too much CPU time hides no other client" {
 
     sim.allow_panics(1)
     expect first_months(50) == ["blocked", "too_large", "blocked"]
+  })
+}
+
+test "a file whose blockers are too large to show hides no other client" {
+  set_time_limit(5m)
+  with_server(() => {
+    _ = office.add_client("Bakery", "2026-10")
+    garage = office.add_client("Garage", "2023-07")
+    _ = office.add_client("Florist", "2026-10")
+
+    // A number's key spells U+FDFA out, in 33 bytes.
+    named = List.filled_by(100, at => "{at}" + "\u{FDFA}".repeat(100 - "{at}".size))
+    final = bill("K/1", "2026-10-10").settling(named).covering("2000-01", "2099-12")
+    expect garage.submit(List.filled_by(21, gross => Paper { ..final, gross })).status() == 200
+
+    for limit in [50, 1] {
+      expect first_months(limit) == ["ready", "too_large", "ready"]
+    }
+
+    expect overview().items.map(client => client.months.size) == [6, 0, 6]
   })
 }

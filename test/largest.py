@@ -45,8 +45,8 @@ def wait_until_up():
     raise SystemExit("the server didn't start")
 
 
-def add_client(staff, name):
-    client = {"name": name, "tax_id": f"DE{name}", "first_month": FIRST_MONTH}
+def add_client(staff, name, first_month=FIRST_MONTH):
+    client = {"name": name, "tax_id": f"DE{name}", "first_month": first_month}
     path = f"/clients/{call(staff, 'POST', '/clients', client, 201)['id']}"
     call(staff, "POST", path + "/numberings", {"pattern": "FV/{n}"}, 201)
     return path
@@ -164,11 +164,7 @@ def bakery(staff, path):
     return 0
 
 
-def check(server, shapes):
-    wait_until_up()
-    account = call(ADMIN, "POST", "/accounts", {"name": "Basia", "role": "bookkeeper"}, 201)
-    staff = call(ADMIN, "POST", f"/accounts/{account['id']}/token", {}, 201)["token"]
-
+def check(staff, shapes):
     # Each fills a client of its name, and returns what the overview should say of MONTH.
     paths = [add_client(staff, shape.__name__) for shape in shapes]
     with ThreadPoolExecutor(len(shapes)) as pool:
@@ -182,17 +178,23 @@ def check(server, shapes):
     shown = [client.get("problem") or client["months"][1]["blocker_count"] for client in clients]
     assert shown == blockers, shown
 
-    with open(f"/proc/{server.pid}/status") as status:
-        print(next(line for line in status if line.startswith("VmHWM")), end="")
 
-
-def run(shapes):
+def serve(test):
+    """Runs the test beside the built server, and gives it a bookkeeper's token."""
     server = subprocess.Popen([os.environ["PROGRAM"]], env={**os.environ, "ADMIN_TOKEN": ADMIN})
     try:
-        check(server, shapes)
+        wait_until_up()
+        account = call(ADMIN, "POST", "/accounts", {"name": "Basia", "role": "bookkeeper"}, 201)
+        test(call(ADMIN, "POST", f"/accounts/{account['id']}/token", {}, 201)["token"])
+        with open(f"/proc/{server.pid}/status") as status:
+            print(next(line for line in status if line.startswith("VmHWM")), end="")
     finally:
         server.terminate()
         server.wait()
+
+
+def run(shapes):
+    serve(lambda staff: check(staff, shapes))
 
 
 if __name__ == "__main__":
