@@ -12,7 +12,7 @@
 6. No client sees or changes another client's paperwork.
 7. A closed month stays closed, and a decision that it closed on can't be undone. The two exceptions are a gap's excuse that a withdrawal leaves past its series' end, and one that a new invoice ends, as below. Amending a seller or a number counts as a withdrawal and then a new invoice.
 8. Once a token has been revoked or replaced, it starts no request and changes no account. Any other request that's already under way may finish.
-9. No client's file keeps the partners from seeing the others.
+9. Whatever one client sends, the partners can see the others.
 10. An excuse never hides a gap that a later invoice among its numbers reveals.
 11. No document of a closed month changes without the partners being shown what it said before and after, and no earlier version is ever lost or altered.
 12. A month never closes over a conflict that's neither on file nor excused.
@@ -63,5 +63,6 @@
 - Withdrawing the invoice at a series' end undoes each excuse that then reaches past the end, even in a closed month. So after that invoice is submitted again, or its number is amended, the excuse has to be given again. The client's last month makes no difference to which excuses those are.
 - A batch has up to 1,000 documents and 2 MB, and a request decides up to 500 proposals. A client has up to 100,000 documents, where each advance that a final invoice names counts as one more, and so does each conflict whose line stands. Nothing is archived yet, and requests have no rate limit.
 - Ids come from counters that all clients share, so they show how busy the office is.
-- The overview shows each month's first 20 blockers and their count. Its page has up to 50 clients, and fewer if they're very large.
-- A file that takes over 512 MB or 20 s of CPU to work out is `too_large` in the overview, and its own lists may fail too. That takes millions of proposals, as from 1,000 meters of one seller and 10,000 unconfirmed bills, or thousands of excuses among 100,000 gaps. A month's own list also fails with over 50,000 or so conflicts that each name 100 advances.
+- The overview shows each month's first 20 blockers and their count. Its page has up to 50 clients, and ends early once it has taken 2 s or is over 5 MB.
+- A page of documents or amendments, late or not, has up to 5 MB of them, so it may be shorter than its `limit` and still have a `next`.
+- A file that takes over 512 MB or 20 s of CPU to work out, or whose months come to over 32 MB, is `too_large` in the overview, and its own lists may fail too. That takes millions of proposals, as from 1,000 meters of one seller and 10,000 unconfirmed bills, thousands of excuses among 100,000 gaps, or conflicts with very long numbers in many months. Asking for one `month` may still show it. A month's own list also fails with over 50,000 or so conflicts that each name 100 advances, or a few hundred with the longest numbers.

@@ -72,7 +72,7 @@ A client shows its `last_month` while that's set. No later month has a list or i
 
 A numbering's count `restarts` `monthly`, which needs `{MM}`, `yearly`, which needs a year, or `never`. The default is the first of those that its pattern allows.
 
-A line is `missing`, `proposed`, `matched` or `excused`. A month is `in_progress`, `blocked`, `ready` or `closed`. If the overview can't work out a client's months, it shows none, and a `problem` of `too_large` or `failed`.
+A line is `missing`, `proposed`, `matched` or `excused`. A month is `in_progress`, `blocked`, `ready` or `closed`. If the overview can't work out a client's months, or they're too large to send, it shows none, and a `problem` of `too_large` or `failed`.
 
 ## Limits of the search for gaps
 - Two patterns that fit one number can split a series, since the oldest that fits wins. With `FV/{MM}/{n}` and then `FV/{n}/{YYYY}`, FV/10/2027 and FV/14/2027 are in different series.
@@ -129,7 +129,7 @@ The numbers in brackets are those of the rules in NOTES.md.
 - Turning the clock's time into Poland's date, and finding the client that a path names.
 - [6] Who may call what. Each route is tried as another client, and a client's replies are compared in two worlds that differ in what another's documents say.
 - [8] Ending a token, even while its request is under way.
-- [9] The overview beside a file that panics, or runs out of memory or CPU time. That last test counts steps in place of seconds.
+- [9] The overview beside a file that panics, is too large to send, or runs out of memory or CPU time. That last test counts steps in place of seconds. Also that pages of the largest documents and amendments are answered, and have each once.
 - Upgrading an older build's data.
 - Requests that race, also between two real copies, and a client at its quota.
 

@@ -267,5 +267,5 @@ pub data Amendment is Json, Row {
 }
 
 fn list_amendments(viewer: Viewer, edit tx: Tx, paging: Paging) -> Page<Amendment> {
-  tx.page<Amendment>(viewer.file.amendments(), "id", paging.page())
+  api.page_of_large<Amendment>(edit tx, viewer.file.amendments(), paging)
 }

@@ -3,6 +3,7 @@ import error
 import json { Json }
 import sql { Row }
 import unicode
+import server/db { Page, Tx }
 import server/http
 import server/owned
 
@@ -17,6 +18,26 @@ fn is_filled_in(text: Str, most: Int) -> Bool {
 pub type Paging = owned.Wanted<100>
 
 pub data Added is Json, Row { id: Int }
+
+// A document that was small to send may show as 330 KB, so a page of them also ends at this size.
+pub const page_bytes = 5_000_000
+
+// Returns a page in the order of the rows' ids, which is shorter than was asked if they're large.
+pub inline fn page_of_large<R: Row + Owned>(
+  edit tx: Tx,
+  rows: any sql.Readable + sql.Hole,
+  paging: Paging,
+) -> Page<R> {
+  var wanted = tx.page<Added>(rows, "id", paging.page())
+  ids = wanted.items.map(each => each.id)
+  (items, has_more) =
+    tx.all_up_to_bytes<R>("select * from {rows} where id = any({ids}) order by id", page_bytes)
+  if has_more {
+    wanted = tx.page<Added>(rows, "id", db.PageRequest { ..paging.page(), limit: items.size })
+  }
+
+  Page { items, next: wanted.next }
+}
 
 pub fn bad_field(field: Str, take reason: error.Sentence) -> error.Error {
   error.with_field(error.bad_request(reason), field)

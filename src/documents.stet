@@ -61,5 +61,5 @@ fn list_documents(viewer: Viewer, edit tx: Tx, filter: Filter, paging: Paging) -
     rows = rows.where("issued_on between {month.first_day()} and {month.last_day()}")
   }
 
-  tx.page<Document>(rows, "id", paging.page())
+  api.page_of_large<Document>(edit tx, rows, paging)
 }

@@ -14,9 +14,9 @@ import ./documents { Details, Document }
 import ./months { Month }
 
 pub fn add_routes(edit router: http.Router<Credential>) {
-  router.read("GET /late-documents", list_late)
+  router.query("GET /late-documents", list_late)
   router.change("POST /clients/:client/documents/:id/review", review)
-  router.read("GET /late-amendments", list_late_amendments)
+  router.query("GET /late-amendments", list_late_amendments)
   router.change("POST /clients/:client/amendments/:id/review", review_amendment)
 }
 
@@ -43,7 +43,12 @@ data LateDocument is Json, Row {
 
 data Filter is http.Query { reviewed: Bool = false, client_id: Int? = none, month: Month? = none }
 
-fn list_late(staff: Staff<Credential>, filter: Filter, paging: Paging) -> Page<LateDocument> {
+fn list_late(
+  staff: Staff<Credential>,
+  edit tx: Tx,
+  filter: Filter,
+  paging: Paging,
+) -> Page<LateDocument> {
   var rows: sql.Rows<LateDocument> = """
     select document.*, client.name as client_name
     from {access.all_documents(staff)} join {access.clients(staff)} on client.id = document.client_id
@@ -51,7 +56,7 @@ fn list_late(staff: Staff<Credential>, filter: Filter, paging: Paging) -> Page<L
     """
   if filter.client_id is some(id) { rows = rows.where("client_id = {id}") }
   if filter.month is some(month) { rows = rows.where("{month} = any(late_for)") }
-  db.page<LateDocument>(rows, "id", paging.page())
+  api.page_of_large<LateDocument>(edit tx, rows, paging)
 }
 
 data Review is Json { note: Reason }
@@ -81,6 +86,7 @@ data LateAmendment is Json, Row {
 
 fn list_late_amendments(
   staff: Staff<Credential>,
+  edit tx: Tx,
   filter: Filter,
   paging: Paging,
 ) -> Page<LateAmendment> {
@@ -91,7 +97,7 @@ fn list_late_amendments(
     """
   if filter.client_id is some(id) { rows = rows.where("client_id = {id}") }
   if filter.month is some(month) { rows = rows.where("{month} = any(late_for)") }
-  db.page<LateAmendment>(rows, "id", paging.page())
+  api.page_of_large<LateAmendment>(edit tx, rows, paging)
 }
 
 fn review_amendment(staff: OfficeStaff, edit tx: Tx, id: Int, given: Review) {

@@ -1,6 +1,6 @@
 // The partners' view of the whole office: which months can close, and what blocks the others.
 import error
-import json { Json }
+import json { Json, RawJson }
 import tasks
 import time { YearMonth }
 import server/db
@@ -24,6 +24,9 @@ const page_time = 2s
 // For one client's file. With page_time, it leaves the request time to answer.
 const file_limits = tasks.Limits { cpu: :total(20s), memory: 512 << 20 }
 
+// The most that one client's months may add to a page, as JSON.
+const file_bytes = 32_000_000
+
 // The month's own list has the rest.
 const blockers_shown = 20
 
@@ -41,8 +44,8 @@ data ClientView is Json {
   name: Text,
   late_documents: Int,
   late_amendments: Int,
-  months: List<MonthView> = [],
-  problem: Problem? = none,  // why its months couldn't be worked out
+  months: List<RawJson> = [],  // Each is a MonthView.
+  problem: Problem? = none,    // why its months couldn't be worked out
 }
 
 data Overview is Json { items: List<ClientView>, next: Int? }
@@ -52,12 +55,16 @@ data Wanted is http.Query { month: Month? = none, after: Int = 0, limit: PageSiz
 
 fn show_overview(staff: Staff<Credential>, wanted: Wanted) -> Overview {
   (current, started) = (months.current(), Clock.monotonic())
-  var items = List<ClientView>()
+  var items = List<ClientView>(), bytes = 0
   for file in access.files_after(staff, wanted.after, wanted.limit + 1) {
-    is_full = items.size == wanted.limit or Clock.monotonic() - started > page_time
+    is_full = items.size == wanted.limit
+      or bytes > api.page_bytes
+      or Clock.monotonic() - started > page_time
     if is_full and items.last() is some(last) { return Overview { items, next: last.client_id } }
 
-    items.push(client_view(file, wanted.month, current))
+    view = client_view(file, wanted.month, current)
+    bytes += view.months.sum(month => month.text().size)
+    items.push(view)
   }
 
   Overview { items, next: none }
@@ -72,16 +79,10 @@ fn client_view(file: File, only: YearMonth?, current: YearMonth) -> ClientView {
     late_amendments: count_late_amendments(file),
   }
 
-  view.months = tasks.isolated(limits: file_limits, () => {
+  shown = tasks.isolated(limits: file_limits, () => {
     // No connection is held while the lists are made.
     books = db.snapshot(tx => loading.load_books(edit tx, file))
-    var views = months_to_show(books, only, current)
-    for edit month in views {
-      if month.blockers.all(line => line.conflict_id is none) { continue }
-      month.blockers = db.snapshot(tx => lists.with_sent(edit tx, file, month.blockers))
-    }
-
-    views
+    encoded(file, months_to_show(books, only, current))
   }) catch tasks.StopReport(report) {
     view.problem = match report.reason {
       :memory | :cpu => :too_large
@@ -93,7 +94,26 @@ fn client_view(file: File, only: YearMonth?, current: YearMonth) -> ClientView {
     return view
   }
 
+  if shown is some(whole) { view.months = whole } else { view.problem = :too_large }
   view
+}
+
+// Adds what each conflict sent, a month at a time. Returns none once they're too large to show.
+fn encoded(file: File, take views: List<MonthView>) -> List<RawJson>? {
+  var shown = List<RawJson>(), bytes = 0
+  for listed in take views {
+    var view = listed
+    if view.blockers.any(line => line.conflict_id is not none) {
+      view.blockers = db.snapshot(tx => lists.with_sent(edit tx, file, view.blockers))
+    }
+
+    month = json.encode_raw(view)
+    bytes += month.text().size
+    if bytes > file_bytes { return none }
+    shown.push(month)
+  }
+
+  shown
 }
 
 // A closed month is left out, unless it's asked for, or later documents have opened a line in it.

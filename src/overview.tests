@@ -11,8 +11,10 @@ fn overview(query: Str = "") -> Overview {
   json.decode<Overview>(partner().get("/overview{query}").body)
 }
 
+fn ClientView.views(self) -> List<MonthView> { @months.map(month => month.decode<MonthView>()) }
+
 fn in_brief(client: ClientView) -> List<Text> {
-  client.months.map(view => {
+  client.views().map(view => {
     "{view.month} {view.state} [{view.blockers.map(line => line.description).join(", ")}]"
   })
 }
@@ -61,7 +63,7 @@ test "the overview comes in pages, and counts the blockers that it doesn't show"
     expect first.items.map(client => client.name) == ["Bakery", "Garage"] and first.next == 2
     last = overview("?limit=2&after=2")
     expect last.items.size == 1 and last.next is none
-    november = last.items[0].months[0]
+    november = last.items[0].views()[0]
     expect november.blocker_count == 25 and november.blockers.size == 20
   })
 }
@@ -73,7 +75,7 @@ fn first_months(limit: Int) -> List<Text> {
     page = overview("?limit={limit}&after={after}")
     for client in page.items {
       expect (client.problem is none) != client.months.is_empty()
-      shown.push(client.problem?.name else client.months[0].state.name)
+      shown.push(client.problem?.name else client.views()[0].state.name)
     }
 
     next = page.next

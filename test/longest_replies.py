@@ -67,8 +67,9 @@ def proposals(staff, path):
 # Each file's shape, its number of months, and whether the overview can show it.
 FILES = [
     (ordinary, 43, True),
-    (conflicts, 1, True),
+    (proposals, 20, True),
     (meters, 200, False),
+    (conflicts, 1, True),
     (conflicts, 4, True),
     (conflicts, 4, True),
     (conflicts, 13, False),
