@@ -293,3 +293,106 @@ test "a withdrawal undoes no excuse because its series begins after the last mon
     expect bakery.lines("2026-12") == ["Sales invoices FV/1/12/2026 to FV/2/12/2026: excused"]
   })
 }
+
+// ## Correcting the first month
+
+fn add_with_dated_numbers(first_month: Str) -> Business {
+  bakery = office.add_client("Bakery", first_month)
+  _ = bakery.add_numbering(office.dated)
+  bakery
+}
+
+test "a partner corrects a mistyped first month, until a decision stands or a month has closed" {
+  with_server(() => {
+    bakery = add_with_dated_numbers("2062-10")
+    _ = bakery.submit([bakery.invoice("FV/3/10/2026", "2026-10-10")])
+    for caller in [bakery.bookkeeper, bakery.owner] {
+      expect caller.patch(bakery.path, `{"first_month":"2026-10"}`).status() == 403
+    }
+
+    expect bakery.set_first_month("2026-10").status() == 204
+    missing = office.gap(1, 2) + "/10/2026"
+    expect bakery.line_ids("2026-10") == ["{missing} missing"]
+
+    expect bakery.excuse("2026-10", missing).status() == 201
+    expect bakery.set_first_month("2026-09").text_at("code") == "decided"
+    expect bakery.close("2026-10").status() == 204
+    expect bakery.set_first_month("2026-09").text_at("code") == "month_closed"
+    expect bakery.set_first_month("2026-10").status() == 204
+  })
+}
+
+fn term_of(business: Business) -> List<Text> {
+  ["first_month", "last_month"].map(name => business.read("").text_at(name))
+}
+
+test "a first month can't be after the last, and either may be left out" {
+  with_server(() => {
+    bakery = office.add_from_october("Bakery")
+    bakery.set_last_month("2026-11")
+    for body in [
+      `{"first_month":"2026-12"}`,
+      `{"first_month":null}`,
+      `{"first_month":null,"last_month":"2026-12"}`,
+      `{"first_month":"1999-12"}`,
+      `{"first_month":"2026-10","last_month":"2026-09"}`,
+    ] {
+      reply = partner().patch(bakery.path, body)
+      expect reply.status() == 400 and reply.text_at("field") == "first_month"
+    }
+
+    expect bakery.set_first_month("2026-09").status() == 204
+    expect term_of(bakery) == ["2026-09", "2026-11"]
+
+    both = `{"first_month":"2026-12","last_month":"2026-12"}`
+    expect partner().patch(bakery.path, both).status() == 204
+    expect months_shown() == ["2026-12 ready"]
+  })
+}
+
+test "a refusal changes neither month, and an undone decision is no reason for one" {
+  with_server(() => {
+    bakery = add_billed_client()
+    bakery.set_last_month("2026-11")
+    _ = bakery.submit([bill("E/1", "2026-10-10")])
+    expect bakery.reject("2026-10", "supplier-1", 1).status() == 204
+
+    both = `{"first_month":"2026-09","last_month":"2026-12"}`
+    expect partner().patch(bakery.path, both).text_at("code") == "decided"
+    expect term_of(bakery) == ["2026-10", "2026-11"]
+    expect bakery.undo(1).status() == 204 and partner().patch(bakery.path, both).status() == 204
+    expect term_of(bakery) == ["2026-09", "2026-12"]
+  })
+}
+
+test "a new first month changes which numbers are requested, but not which need confirming" {
+  with_server(() => {
+    bakery = add_with_dated_numbers("2026-11")
+    _ = bakery.sell_dated(["FV/3/10/2026", "FV/3/11/2026"])
+    _ = bakery.sell_dated(["FV/2/10/2026", "FV/2/11/2026"])
+    awaited = "Sales invoice FV/2/11/2026: proposed [4]"
+
+    expect bakery.set_first_month("2026-10").status() == 204
+    expect bakery.lines("2026-10") == ["Sales invoice FV/1/10/2026: missing"]
+    expect bakery.lines("2026-11") == ["Sales invoice FV/1/11/2026: missing", awaited]
+
+    expect bakery.set_first_month("2026-12").status() == 204
+    expect bakery.read("/months/2026-11").status() == 404 and bakery.lines("2026-12") == [awaited]
+  })
+}
+
+test "of a first month and the closing or the excuse that it would leave out, one wins a race" {
+  (is_closing, changer) = (each(true, false), each(0..2))
+  with_server(() => {
+    bakery = if is_closing { office.add_from_october("Bakery") } else { add_billed_client() }
+    var answers = simulate(only: [], () => tasks.map_index(2, i => {
+      if i == changer { return bakery.set_first_month("2026-11").status() }
+      if is_closing { return bakery.close("2026-10").status() }
+      bakery.excuse("2026-10", "supplier-1").status()
+    }))
+
+    change = answers.remove(changer)
+    expect (change, answers[0]) == (204, 404)
+      or (change, answers[0]) == (409, if is_closing { 204 } else { 201 })
+  })
+}

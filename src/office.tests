@@ -64,6 +64,10 @@ pub fn Business.set_last_month(self, month: Str?) {
   expect partner().patch(@path, `{"last_month":` + value + "}").status() == 204
 }
 
+pub fn Business.set_first_month(self, month: Str) -> Reply {
+  partner().patch(@path, json.object().put("first_month", month).finish())
+}
+
 // A document as a client submits it.
 pub data Paper is Json {
   seller_tax_id: Text,
