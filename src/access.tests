@@ -12,6 +12,7 @@ with keys.Keys, KeyChecks = office.secrets()
 // Takes a client through every kind of line and decision.
 fn set_up(name: Str) -> Customer {
   business = office.add_seller(name)
+  for month in ["2026-10", "2026-11"] { _ = business.set_first_month(month) }
   _ = business.set_restarts(business.add_numbering(name + `/{n}/{YY}`), "never")
   line = "supplier-{business.add_supplier("{name}'s power")}"
   business.sell([(1, "2026-12-04"), (4, "2027-01-05")])
@@ -60,6 +61,7 @@ fn set_up(name: Str) -> Customer {
         [business.owner, business.bookkeeper],
         "select id, last_month from client where last_month is not null",
       ),
+      ([business.owner, business.bookkeeper], "select id, first_month from client where id <= 2"),
       ([business.owner, partner()], "select id, verdict, undone_at from decision"),
       ([business.owner, partner()], "select id, before, after from amendment"),
     ],

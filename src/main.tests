@@ -13,7 +13,7 @@ import ./office { Business, partner, with_server }
 with scenarios
 with keys.Keys, KeyChecks = office.secrets()
 
-// There are few of each, so that steps often meet. Month 0 is before the client's first.
+// There are few of each, so that steps often meet. The client begins with month 1.
 type Issued = Int where 0 <= it <= 3
 type Kept = Int where 1 <= it <= 3
 type Interval = Int where 1 <= it <= 3
@@ -85,21 +85,24 @@ type Action =
   | add_supplier(is_builder: Bool, first: Issued, every_months: Interval, is_required: Bool)
   | set_last_month(Pick, Issued?)
   | set_clients_last_month(Issued?)
+  | set_first_month(Issued, and_last: Issued??)
   | set_restarts(Restarts)
   | close(Kept)
   | settle_and_close(Kept)
 
 fn Action.may_reopen_a_month(self) -> Bool {
   @amends()
+    or @sets_months()
     or self is :send(_)
       | :send_batch(_)
       | :withdraw(_)
       | :set_restarts(_)
-      | :set_clients_last_month(_)
       | :resend_earlier(_, _)
       | :send_changed(_, _)
       | :resend_conflict(_)
 }
+
+fn Action.sets_months(self) -> Bool { self is :set_clients_last_month(_) | :set_first_month(_, _) }
 
 fn Action.amends(self) -> Bool {
   self is :amend(_, _) | :amend_as_sent(_) | :renumber_as_sent(_, _, _)
@@ -208,7 +211,8 @@ fn Pair.act(edit self, action: Action) {
       @add_supplier(Supplier { seller, first, every_months, is_required })
     }
     :set_last_month(pick, last) => @set_last_month(picked_id(@model.suppliers.size, pick), last)
-    :set_clients_last_month(last) => @set_clients_last_month(last)
+    :set_clients_last_month(last) => @set_months(none, some(last))
+    :set_first_month(first, last) => @set_months(first, last)
     :set_restarts(restarts) => {
       reply = @business.set_restarts(dated_numbering_id, word_for(restarts))
       expect refusal(reply) == @model.set_restarts(restarts)
@@ -229,6 +233,7 @@ fn refusal(reply: Reply) -> Text? {
     201 | 204 => none
     400 if reply.text_at("field") == "document" => "unchanged"
     400 if reply.text_at("field") == "last_month" => "too_early"
+    400 if reply.text_at("field") == "first_month" => "too_late"
     404 => "not_found"
     409 => reply.text_at("code")
     else => reply.body
@@ -341,10 +346,15 @@ fn ending(last: Issued?) -> Text {
   `{"last_month":` + month + "}"
 }
 
+data Months is Json { first_month: Text?, last_month: Text?? }
+
+fn month_name(month: Int?) -> Text? { month_names[try month] }
+
 // No document or decision changes. That part doesn't ask the model.
-fn Pair.set_clients_last_month(edit self, last: Issued?) {
+fn Pair.set_months(edit self, first: Int?, last: Int??) {
   before = stored_paperwork()
-  expect refusal(partner().patch(@business.path, ending(last))) == @model.set_last_month(last)
+  body = json.encode(Months { first_month: month_name(first), last_month: last.map(month_name) })
+  expect refusal(partner().patch(@business.path, body)) == @model.set_months(first, last)
   expect stored_paperwork() == before
 }
 
@@ -404,7 +414,7 @@ fn as_filed(document: model.Document) -> Filed {
 
 // Returns the server's lists.
 fn Pair.compare_lists(self) -> List<RequestList> {
-  [1, 2, 3].filter_map(month => {
+  [0, 1, 2, 3].filter_map(month => {
     if not @model.has_list(month) {
       expect @business.read("/months/{month_names[month]}").status() == 404
       return none
@@ -453,7 +463,8 @@ fn expect_matches_kept(before: [RequestList], after: [RequestList]) {
   }
 }
 
-// Leaves out the dated series, since a last month decides which of those are requested from 1.
+// Leaves out the dated series, since the client's months decide which of those are requested
+// from 1.
 fn numbers_requested(lists: [RequestList]) -> Set<Item> {
   open = lists.flat_map(list => rows_of(list.lines)).filter(row => row.blocks())
   Set.of(
@@ -552,7 +563,7 @@ fn compare(actions: [Action], restarts: Restarts = :monthly) {
       expect_closed_months_listed(previous, lists)
       expect_no_gap_hidden(lists)
       if action.amends() { expect_matches_kept(previous, lists) }
-      if action is :set_clients_last_month(_) {
+      if action.sets_months() {
         expect numbers_requested(lists) == numbers_requested(previous)
       }
 
@@ -708,4 +719,22 @@ test "the server agrees with a plain model when the client's last month moves" (
     step.then[1],
   ])
   compare(start + actions + [Action.undo_all], each(Restarts.monthly, Restarts.yearly))
+}
+
+data NewStart { first: Issued, last: Issued??, sale: DatedSale, then: Action, is_undone: Bool }
+
+test "the server agrees with a plain model when the client's first month moves" (
+  steps: [NewStart; 5],
+) {
+  set_time_limit(5m)
+  var actions: List<Action> = [
+    :send_batch([:sale(:fv, 0, 0), :sale(:fv, 3, 1), :sale(:fv, 6, 2)]),
+    :send_batch([:sale(:fv, 1, 0), :bill(1, 0, [0, 1]), :advance(:builder, 1, 0)]),
+  ]
+  for step in steps {
+    actions += [:set_first_month(step.first, step.last), :send(:dated_sale(step.sale)), step.then]
+    if step.is_undone { actions.push(:undo_all) }
+  }
+
+  compare(actions, each(Restarts.monthly, Restarts.yearly))
 }

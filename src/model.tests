@@ -1,8 +1,7 @@
 // A plain model of one client's file, which is written from SPEC.md and NOTES.md. It looks at one
 // number at a time, and shares no code with the server. main.tests compares the two.
 
-// Month 0 is October 2026, which is before the client's first.
-pub const first_month = 1
+// Month 0 is October 2026.
 pub const current_month = 5
 
 fn year_of(month: Int) -> Int {
@@ -95,6 +94,7 @@ pub fn Row.blocks(self) -> Bool { @is_required and @is_open() }
 
 pub data Model {
   restarts: Restarts,  // for the dated numbers
+  first_month: Int = 1,
   last_month: Int? = none,
   suppliers: List<Supplier> = [],
   documents: List<Document> = [],
@@ -112,12 +112,12 @@ pub data Model {
 // ## A month's list
 
 pub fn Model.has_list(self, month: Int) -> Bool {
-  month >= first_month and not (@last_month is some(last) and month > last)
+  month >= @first_month and not (@last_month is some(last) and month > last)
 }
 
 // Returns the month itself if it has a list, or else the nearest that does.
 fn Model.nearest_listed(self, month: Int) -> Int {
-  if @last_month is some(last) and month > last { last } else { max(month, first_month) }
+  if @last_month is some(last) and month > last { last } else { max(month, @first_month) }
 }
 
 fn Model.without_last_month(self) -> Model { Model { ..self, last_month: none } }
@@ -149,7 +149,7 @@ pub fn Model.state(self, month: Int) -> Str {
 
 pub fn Model.months_needing_work(self) -> List<Int> {
   List
-    .filled_by(current_month, at => first_month + at)
+    .filled_by(current_month + 1, month => month)
     .filter(month => @has_list(month) and (not @closed.has(month) or @is_blocked(month)))
 }
 
@@ -521,11 +521,18 @@ pub fn Model.set_suppliers(edit self, take suppliers: List<Supplier>) -> Text? {
   none
 }
 
-pub fn Model.set_last_month(edit self, month: Int?) -> Text? {
-  if month is some(last) and last < first_month { return "too_early" }
-  if month is some(last) and @closed.any(closed => closed > last) { return "month_closed" }
+// Either may be left out.
+pub fn Model.set_months(edit self, new_first: Int?, new_last: Int??) -> Text? {
+  (first_month, last_month) = (new_first else @first_month, new_last else @last_month)
+  if last_month is some(last) and last < first_month {
+    return if new_first is none { "too_early" } else { "too_late" }
+  }
 
-  @last_month = month
+  if last_month is some(last) and @closed.any(closed => closed > last) { return "month_closed" }
+  if first_month != @first_month and not @closed.is_empty() { return "month_closed" }
+  if first_month != @first_month and not @decisions.is_empty() { return "decided" }
+
+  self = Model { ..self, first_month, last_month }
   none
 }
 
