@@ -17,13 +17,15 @@
 11. No document of a closed month changes without the partners being shown what it said before and after, and no earlier version is ever lost or altered.
 12. A month never closes over a conflict that's neither on file nor excused.
 13. Amending never makes a document count twice, or takes a confirmed bill away from a closed month.
-14. Setting, moving or clearing a client's last month never changes or removes a document or a decision.
-15. Only a partner can change a client's last month.
+14. Changing a client's first or last month never changes or removes a document or a decision.
+15. Only a partner can change a client's first or last month.
 16. A closed month always has a list.
 
 ## Other rules
 - Days and months are Poland's. A month can close only once it has ended, and months may close in any order. A closed month counts as reported, and whatever arrives for it afterward is a late document.
 - The office's time runs from a client's first month to its last, if it has one. No other month has a list: reading, deciding in or closing it gets 404, and the overview leaves it out. A last month may be in the future, but not before the first. One before a closed month gets 409 `month_closed`, and the upgrade to that rule moves any such to the client's latest closed month.
+- A change of the first month gets 409 `month_closed` once any month has closed, or else 409 `decided` while any decision stands, even a rejection or an ended conflict's excuse. Setting the value that it has is no change. Every list follows the new month. The invoices that needed confirming still do, and no others.
+- Months in the wrong order get 400 before any 409, on `first_month` if that was given, and otherwise on `last_month`. A refusal changes neither month.
 - A client with a last month stays in the overview, and its accounts keep working. What it sends is filed as usual, whatever its dates, so a later bill or final invoice can settle one of its months. An advance that's issued after the last month is on no list.
 - A partner can't confirm or excuse, so one who keeps books has a second account.
 - A document is known by its seller and number. Case, the choice of separator and leading zeros don't count, so FV/007/2027 is fv 7-2027. Where a separator is does count, so 12 345 isn't 12345. A number is refused if it has another script's numerals or a mark such as a Thai vowel, or if an invisible character would make it another. If a supplier reuses its numbers each year, add the year when submitting.

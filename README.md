@@ -40,7 +40,7 @@ Staff are bookkeepers and partners, and `…` is `/clients/:client`. A `?` marks
 | `POST`, `GET /accounts` | partner | `name`, `role` (client, bookkeeper or partner), `client_id?` |
 | `POST`, `DELETE /accounts/:id/token` | partner | |
 | `POST`, `GET /clients` | staff | `name`, `tax_id`, `first_month` |
-| `PATCH …` | partner | `last_month`, or null |
+| `PATCH …` | partner | `first_month`, `last_month` (or null), or both |
 | `GET …`, `…/suppliers`, `…/numberings` | client, staff | |
 | `POST …/suppliers` | bookkeeper | `name`, `tax_id`, `first_month`, `every_months?`, `is_required?` |
 | `PATCH …/suppliers/:id` | bookkeeper | `last_month`, or null |
@@ -68,7 +68,7 @@ A conflict has a `conflict_id`, and is a required line, such as `conflict-7`, wi
 
 An amendment has `id`, `document_id`, `before`, `after`, `reason`, `amended_by`, `amended_at` and `late_for`. Like `sent`, `before` and `after` are shaped as a submitted document is, so each can be given as an amendment's `document`. An item of `/late-amendments` has its record under `amendment`, and the overview counts each client's unreviewed `late_documents` and `late_amendments`.
 
-A client shows its `last_month` while that's set. No later month has a list or is in the overview, so a gap among later sales invoices is requested on the last month's list.
+A client shows its `last_month` while that's set. No later month has a list or is in the overview, so a gap among later sales invoices is requested on the last month's list. Its `first_month` can be corrected until a month closes, while no decision stands.
 
 A numbering's count `restarts` `monthly`, which needs `{MM}`, `yearly`, which needs a year, or `never`. The default is the first of those that its pattern allows.
 
@@ -99,15 +99,15 @@ The numbers in brackets are those of the rules in NOTES.md.
 **Proved,** of the routes. What each SQL statement finds or changes is only tested, unless the database checks it, as below.
 - [4] Only the close route closes a month. It does so only if that client's books show the month as ready, the month has ended by the clock, and it's neither before the client's first nor after its last. If the month is ready, the route does go on to record its closing.
 - [7, 10, 12] Only a batch or an amendment has an invoice end an excuse, or adds or ends a conflict.
-- [4, 5] A closing first takes its client's lock. So does a batch, an amendment, a change of the last month, or a bookkeeper's change to decisions, documents, numberings or suppliers. That a request which waited for the lock sees the new last month is only tested.
+- [4, 5] A closing first takes its client's lock. So does a batch, an amendment, a change of the client's months, or a bookkeeper's change to decisions, documents, numberings or suppliers. That a request which waited for the lock sees the new months is only tested.
 - [7] A closing asks for every decision that the month closes on to be made final. That it makes no others final is only tested.
 - [2] A batch picks a document as new just when it's no repeat: not of one on file, of one earlier in the batch, or of an amended document, as its earlier version or a conflict that stays one. Finding those on file and the repeats of amended documents, and saving just the new ones, is only tested.
 - [5] A batch marks each document that it saves as late for exactly those of the client's closed months that it was issued in or covers.
 - [11] Before an amendment changes a document, it asks for both versions to be recorded, as late for exactly those of the client's closed months that either was issued in or covers. Listing it for the partners is only tested.
 - [13] An amendment that does more than respell the number, change the gross or the currency, or cover more months, first has to pass the check that no match or advance's decision rests on the document. The one exception is a matched bill that also loses months, but keeps one of them and each that's closed. Finding those decisions and the closed months is only tested.
 - The check on whether a month has a list refuses each month before the client's first or after its last, and no other. That reading and deciding use this check, and that the overview leaves those months out, is only tested.
-- [14, 15] The route that sets a last month admits only partners, and writes nothing but the statement that sets it as asked. That it does get set, that nothing else changes with it, and that no other route changes it, is only tested.
-- [16] That route never sets a last month before one of the client's closed months.
+- [14, 15] The route that sets a client's first and last months admits only partners, and writes nothing but the statement that sets them as asked, keeping one that's left out. That they do get set, that nothing else changes with them, and that no other route changes them, is only tested.
+- [16] That route never sets a last month before a closed one, and only changes a first month if no month has closed and no decision stands. Finding the closed months and the decisions is only tested.
 
 **Checked by the database on every write:**
 - [1] A series has one live invoice for each count.
@@ -121,11 +121,11 @@ The numbers in brackets are those of the rules in NOTES.md.
 - [16] A client's last month isn't before its first, and each of its closed months is from the one to the other.
 
 **Only tested:** everything between those rules and the database or the wire.
-- Loading and saving, noticing that an invoice fills a gap, proposing and rejecting matches, excusing, undoing, withdrawing, amending, resending earlier versions, keeping, resending and ending conflicts, changing suppliers, `restarts` and the last month, the late lists and the overview. Drawn runs of all of those are compared with the plain model in src/model.tests.
+- Loading and saving, noticing that an invoice fills a gap, proposing and rejecting matches, excusing, undoing, withdrawing, amending, resending earlier versions, keeping, resending and ending conflicts, changing suppliers, `restarts` and the client's months, the late lists and the overview. Drawn runs of all of those are compared with the plain model in src/model.tests.
 - [2] That spellings of one number or tax id have one key, that different ones have different keys, placing an invoice in its series, and refusing a second with its count.
 - [10] That a new invoice ends the excuse that has its number, and no other. Each of those drawn runs checks that too.
 - [13] That no amendment in those runs takes a match away from a closed month's bill, or from an advance's line.
-- [1, 14] That no change of the last month in those runs alters a stored document or decision, or which numbers are requested in a series that isn't counted from 1.
+- [1, 14] That no change of the first or last month in those runs alters a stored document or decision, or which numbers are requested in a series that isn't counted from 1.
 - Turning the clock's time into Poland's date, and finding the client that a path names.
 - [6] Who may call what. Each route is tried as another client, and a client's replies are compared in two worlds that differ in what another's documents say.
 - [8] Ending a token, even while its request is under way.

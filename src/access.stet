@@ -167,7 +167,7 @@ fn open_file(edit tx: Tx, client_id: Int) -> File {
     any Tx.lock<Clients>(_, locked) returned _ { locked.id == "{result.client.id}" }
   }
 
-  // The client is read second, since its last month may change during the wait for the lock. Its id
+  // The client is read second, since its months may change during the wait for the lock. Its id
   // is restated because a proof can't see what a statement finds.
   tx.lock(owned.any_tenant<Clients>("{client_id}"))
   found = error.found(tx.find<Client>(Clients.rows(), client_id))
@@ -185,14 +185,14 @@ pub type Clients {}
 
 Clients is tables.Shared {
   name = "client"
-  fixed = ["tax_id", "first_month"]
+  fixed = ["tax_id"]
 }
 
 pub Clients is auth.TenantKind { name = "client" }
 
 pub fn clients(_staff: Staff<Credential>) -> sql.Rows<Clients> { Clients.rows().read_only() }
 
-// Staff get no client's row to write to, so that a bookkeeper can't change a last month.
+// Staff get no client's row to write to, so that a bookkeeper can't change its months.
 pub fn add_client(
   _staff: Staff<Credential>,
   name: Str,
@@ -206,8 +206,11 @@ pub fn add_client(
 }
 
 // This is the only change that a client's row takes, and the only one that this caller can make.
-pub fn PartnerAtFile.set_last_month(self, last_month: YearMonth?) -> sql.Statement {
-  "update {Clients.rows()} set last_month = {last_month} where id = {@file.client.id}"
+pub fn PartnerAtFile.set_term(self, term: Term) -> sql.Statement {
+  """
+    update {Clients.rows()} set first_month = {term.first}, last_month = {term.last}
+    where id = {@file.client.id}
+    """
 }
 
 pub type Documents {}

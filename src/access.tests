@@ -59,9 +59,8 @@ fn set_up(name: Str) -> Customer {
     never_changes: [
       (
         [business.owner, business.bookkeeper],
-        "select id, last_month from client where last_month is not null",
+        "select id, first_month, last_month from client where last_month is not null",
       ),
-      ([business.owner, business.bookkeeper], "select id, first_month from client where id <= 2"),
       ([business.owner, partner()], "select id, verdict, undone_at from decision"),
       ([business.owner, partner()], "select id, before, after from amendment"),
     ],

@@ -73,7 +73,7 @@ claim before access.Bookkeeper.suppliers(bookkeeper) inside db.change {
   any access.open_file(_, _) returned file { identical(file, bookkeeper.file) }
 }
 
-claim before access.PartnerAtFile.set_last_month(partner, _) inside db.change {
+claim before access.PartnerAtFile.set_term(partner, _) inside db.change {
   any access.open_file(_, _) returned file { identical(file, partner.file) }
 }
 
