@@ -99,6 +99,13 @@ def leave_and_return(staff, path, line_count):
     call(ADMIN, "PATCH", path, {"last_month": None}, 204)
 
 
+def begin_late(staff, path, line_count):
+    """Moves the first month past MONTH, which brings all of its gaps onto the month after."""
+    call(ADMIN, "PATCH", path, {"first_month": "2016-03"}, 204)
+    assert len(call(staff, "GET", f"{path}/months/2016-03")["lines"]) == line_count
+    call(ADMIN, "PATCH", path, {"first_month": FIRST_MONTH}, 204)
+
+
 def gaps(staff, path):
     """Every other number is missing, and each gap could be from any of ten years' months."""
     dates = [FIRST_MONTH + "-01", "2026-01-01"]
@@ -115,6 +122,7 @@ def fillers(staff, path):
     assert amend(staff, path, highest, paper("DEFillers", "FV/2"), 409)["code"] == "taken"
     amend(staff, path, highest, paper("DEFillers", f"FV/{QUOTA + 1}"))
     leave_and_return(staff, path, QUOTA - BATCH + 1)
+    begin_late(staff, path, QUOTA - BATCH + 1)
     return work_on(staff, path, QUOTA - BATCH + 1)
 
 

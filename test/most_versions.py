@@ -1,6 +1,6 @@
 #!/usr/bin/env python3
 """As largest.py, for files that are full of conflicts or amendments."""
-from largest import FIRST_MONTH, MONTH, POWER, QUOTA, amend, call, fill, paper, run, work_on
+from largest import BATCH, FIRST_MONTH, MONTH, POWER, QUOTA, amend, call, fill, paper, run, work_on
 
 
 def conflicts(staff, path):
@@ -29,4 +29,15 @@ def amended(staff, path):
     return 0
 
 
-run([conflicts, amended])
+def renumbered(staff, path):
+    """A full batch of conflicts is resent after each of their documents has had its number amended."""
+    slips = [paper(POWER, f"E/{n}", gross=2) for n in range(BATCH)]
+    firsts = call(staff, "POST", path + "/batches", {"documents": [{**s, "gross": 1} for s in slips]})
+    receipt = call(staff, "POST", path + "/batches", {"documents": slips})
+    for first, slip in zip(firsts["results"], slips):
+        amend(staff, path, first["document_id"], {**slip, "number": "F" + slip["number"]})
+    assert call(staff, "POST", path + "/batches", {"documents": slips}) == receipt
+    return BATCH
+
+
+run([conflicts, amended, renumbered])
