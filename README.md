@@ -33,7 +33,7 @@ It listens on 127.0.0.1:8080, unless HOST or PORT says otherwise. On an empty da
     api $ADMIN_TOKEN /overview
 
 ## Routes
-Staff are bookkeepers and partners, and `…` is `/clients/:client`. A `?` marks what's optional. A list with a `next` goes on at `?after=`, and a write may carry an `Idempotency-Key`.
+Staff are bookkeepers and partners, and `…` is `/clients/:client`. A `?` marks what's optional. A list with a `next` goes on at `?after=`, even if its page is short, and a write may carry an `Idempotency-Key`.
 
 | Route | Who | Body or query |
 |-|-|-|
@@ -66,7 +66,7 @@ A document has `seller_tax_id` (the client's own for a sale), `number`, `issued_
 
 A conflict has a `conflict_id`, and is a required line, such as `conflict-7`, with the `document_id` and what was `sent`. A bookkeeper excuses it, or puts that version on file.
 
-An amendment has `id`, `document_id`, `before`, `after`, `reason`, `amended_by`, `amended_at` and `late_for`. Like `sent`, `before` and `after` are shaped as a submitted document is, so each can be given as an amendment's `document`. An item of `/late-amendments` has its record under `amendment`, and the overview counts each client's unreviewed `late_documents` and `late_amendments`.
+An amendment has `id`, `document_id`, `before`, `after`, `reason`, `amended_by`, `amended_at` and `late_for`. Like `sent`, `before` and `after` are shaped as a submitted document is, so each can be given as an amendment's `document`, unless a number in its `settles` shows as over 100 characters. An item of `/late-amendments` has its record under `amendment`, and the overview counts each client's unreviewed `late_documents` and `late_amendments`.
 
 A client shows its `last_month` while that's set. No later month has a list or is in the overview, so a gap among later sales invoices is requested on the last month's list. Its `first_month` can be corrected until a month closes, while no decision stands.
 
@@ -79,7 +79,7 @@ A line is `missing`, `proposed`, `matched` or `excused`. A month is `in_progress
 - Nothing above a series' highest invoice is requested, so a month can close without its last invoices.
 - `restarts` can't change once a month has closed on a decision about its numbers. Nobody can undo that decision, and only an excuse may still end, by a withdrawal, a new invoice or an amended number.
 - A real invoice that's identical to an earlier version of a live document looks like a repeat, and is counted as a `duplicate` of that one. To file it, submit it with another gross, and then amend it.
-- Once an amendment has freed a conflict's number, its resent version stays that conflict only if its live document has said exactly the same in all but seller and number. A real invoice that's identical to that version is then held as the conflict, and is filed in the same way. If the document never had those details, or was withdrawn, the version is added, even where it's really the same invoice.
+- Once an amendment has freed a conflict's number, its resent version stays that conflict only if its live document has said exactly the same in all but seller and number. A real invoice that's identical to that version is then held as the conflict, so it too has to be submitted with another gross and amended. If the document never had those details, or was withdrawn, the version is added, even where it's really the same invoice.
 
 ## What's proved, and what's tested
 The numbers in brackets are those of the rules in NOTES.md.
