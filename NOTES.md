@@ -1,8 +1,5 @@
 # Notes
 
-## Open questions about the spec
-- **May a matched bill lose months if it's also an advance with a decision, or an advance's confirmed final invoice?** Taken as yes, since no advance's line depends on the months that a document covers. The alternative refuses it with 409 `decided`, which would leave that supplier's later bills unrequested.
-
 ## Rules that must always hold
 1. Every number missing inside my numbering is requested until it's filled or explained, across months if my count runs on, and from 1 if it began in the office's time.
 2. A document that I submit twice counts once.
@@ -36,7 +33,7 @@
 - To correct a document, a bookkeeper amends it, or withdraws it so that it can be submitted again. An amendment gives the whole document, which is checked as in a batch, quota included. The document keeps its id and its `late_for`, and every list follows the new details, even a closed month's.
 - An amendment that changes nothing but spelling gets 400, though a new spelling is saved along with a real change. Another live document's seller and number, or its count, gets 409 `taken`, which comes before `decided`.
 - While a document is matched, or is an advance with a decision, an amendment may only change its gross and currency, and add to the months that it covers.
-- An amendment may also take months away from a matched bill, if it keeps at least one of them, and every closed one, even where no bill is due. The match stays for the rest.
+- An amendment may also take months away from a matched bill, if it keeps at least one of them, and every closed one, even where no bill is due. The match stays for the rest. That holds even if the bill is also an advance with a decision, or an advance's confirmed final invoice.
 - For gaps, their excuses and confirming, a new seller or number counts as withdrawing the old and then submitting the new. An amendment undoes no other decision, so a document that was rejected for a line stays rejected.
 - A submission that equals an earlier version of a live document, seller and number included, is a duplicate of it, even if its numbering has since been removed. If it equals several, a present version wins, and then the oldest document.
 - An amendment is late for the months, closed at the time, that either version was issued in or covers. A late one is on the partners' list of late amendments until it's reviewed. A withdrawn document's amendments stay on record.
