@@ -131,6 +131,41 @@ test "no other decided document loses a month, unless it's a confirmed bill too"
   })
 }
 
+test "an excused advance can lose a month once it's confirmed as a bill" {
+  with_server(() => {
+    bakery = office.add_client("Bakery", first_month: "2026-10")
+    _ = bakery.add_supplier("Power", first_month: "2026-10")
+    advance = bill("Z/1", "2026-10-10").as_advance()
+    _ = bakery.submit([advance.covering("2026-10", "2026-11")])
+    expect bakery.excuse("2026-10", "advance-1").status() == 201
+
+    october = advance.covering("2026-10", "2026-10")
+    refusal = bakery.amend(1, october)
+    expect refusal.status() == 409 and refusal.text_at("code") == "decided"
+
+    expect bakery.confirm("2026-10", "supplier-1", 1).status() == 204
+    expect bakery.amend(1, october).status() == 201
+    expect bakery.line_ids("2026-10") == ["supplier-1 matched", "advance-1 excused"]
+    expect bakery.line_ids("2026-11") == ["supplier-1 missing", "advance-1 missing"]
+  })
+}
+
+test "a confirmed bill keeps a closed month in which no bill is due" {
+  with_server(() => {
+    bakery = office.add_client("Bakery", first_month: "2026-10")
+    quarterly = `{"name":"Power","tax_id":"5260250995","first_month":"2026-10","every_months":3}`
+    _ = office.created(bakery.bookkeeper.post("{bakery.path}/suppliers", quarterly))
+    _ = bakery.submit([covering("2026-10", "2026-12")])
+    expect bakery.confirm("2026-10", "supplier-1", 1).status() == 204
+    expect bakery.lines("2026-11").is_empty() and bakery.close("2026-11").status() == 204
+
+    refusal = bakery.amend(1, covering("2026-10", "2026-10"))
+    expect refusal.status() == 409 and refusal.text_at("code") == "decided"
+    expect bakery.amend(1, covering("2026-10", "2026-11")).status() == 201
+    expect late_for(bakery) == ["[2026-11]"]
+  })
+}
+
 test "a month that races the shortening of its bill either keeps the bill or stays open" {
   with_server(() => {
     (bakery, id) = add_with_confirmed("Bakery", covering("2026-10", "2026-11"), "2026-10")

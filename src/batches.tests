@@ -1,7 +1,7 @@
 import keys
 import tasks
 import server/scenarios
-import ./office { Paper, bill, partner, with_server }
+import ./office { Paper, bill, partner, refused_on, with_server }
 
 with scenarios
 with keys.Keys, KeyChecks = office.secrets()
@@ -75,6 +75,45 @@ test "one bad document refuses the batch, and is named" {
     }
 
     expect bakery.read("/documents").int_at("items.size") == 0
+  })
+}
+
+test "a refusal names the first bad document, and a shared count only if none is bad" {
+  with_server(() => {
+    bakery = office.add_client("Bakery", first_month: "2026-10")
+    _ = bakery.add_numbering(office.dated, restarts: "yearly")
+    [unnumbered, october, november] = ["KOR/1", "FV/7/10/2026", "FV/7/11/2026"].map(
+      number => bakery.invoice(number, "2026-10-10")
+    ) else panic("there are three")
+    future = bill("X/1", "2099-01-01")
+
+    expect refused_on(bakery.submit([unnumbered, future])) == "documents[0].number"
+    expect refused_on(bakery.submit([future, unnumbered])) == "documents[0].issued_on"
+    expect refused_on(bakery.submit([october, november, future])) == "documents[2].issued_on"
+    expect refused_on(bakery.submit([october, november, unnumbered])) == "documents[2].number"
+    expect bakery.read("/documents").int_at("items.size") == 0
+  })
+}
+
+test "a batch's size is limited, and so are a document's currency, gross and advances" {
+  with_server(() => {
+    bakery = office.add_client("Bakery", first_month: "2026-10")
+    good = bill("X/1", "2026-10-10")
+    for size in [0, 1001] {
+      expect refused_on(bakery.submit(List.filled(size, good))) == "documents"
+    }
+
+    for (bad, field) in [
+      (Paper { ..good, currency: "eur" }, "currency"),
+      (Paper { ..good, gross: 1_000_000_000_000 }, "gross"),
+      (good.settling(List.filled_by(101, at => "Z/{at}")), "settles"),
+    ] {
+      expect refused_on(bakery.submit([bad])) == "documents[0].{field}"
+    }
+
+    lowest = `{"documents":[{"seller_tax_id":"DE123","number":"X/1","issued_on":"2026-10-10",`
+      + `"gross":-999999999999.99}]}`
+    expect outcomes(bakery.owner.post("{bakery.path}/batches", lowest)) == [(:added, 1)]
   })
 }
 

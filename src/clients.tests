@@ -365,6 +365,25 @@ test "a refusal changes neither month, and an undone decision is no reason for o
   })
 }
 
+test "an ended conflict's excuse keeps the first month as it is, until it's undone" {
+  with_server(() => {
+    bakery = office.add_client("Bakery", first_month: "2026-10")
+    [first, dearer] = [100, 110].map(gross => Paper { ..bill("X/1", "2026-10-10"), gross })
+      else panic("there are two")
+    _ = bakery.submit([first, dearer])
+    excuse = office.created(bakery.excuse("2026-10", "conflict-1"))
+    expect bakery.amend(1, dearer).status() == 201 and bakery.lines("2026-10").is_empty()
+
+    refusal = bakery.set_first_month("2026-09")
+    expect refusal.status() == 409 and refusal.text_at("code") == "decided"
+    same_first = `{"first_month":"2026-10","last_month":"2026-12"}`
+    expect partner().patch(bakery.path, same_first).status() == 204
+
+    expect bakery.undo(excuse).status() == 204 and bakery.set_first_month("2026-09").status() == 204
+    expect months_shown() == ["2026-09 ready", "2026-10 ready", "2026-11 ready", "2026-12 ready"]
+  })
+}
+
 test "a new first month changes which numbers are requested, but not which need confirming" {
   with_server(() => {
     bakery = add_with_dated_numbers("2026-11")

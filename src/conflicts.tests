@@ -209,6 +209,26 @@ test "a conflict that its document never said is filed once its number is free" 
   })
 }
 
+test "one batch can have a new document and each kind of repeat" {
+  with_server(() => {
+    bakery = office.add_from_october("Bakery")
+    (slip, right) = (bill("X/9", "2026-10-10"), costing(bill("X/8", "2026-10-10"), 110))
+    expect bakery.send([costing(slip, 100), costing(slip, 110)]) == ["added 1", "conflict 1"]
+    expect bakery.amend(1, right).status() == 201
+
+    reply = bakery.submit([100, 110, 120, 130, 130].map(gross => costing(slip, gross)) + [right])
+    expect List.filled_by(6, at => reply.json_at("results.{at}")) == [
+      `{"outcome":"duplicate","document_id":1}`,
+      `{"outcome":"conflict","document_id":1,"conflict_id":1}`,
+      `{"outcome":"added","document_id":2}`,
+      `{"outcome":"conflict","document_id":2,"conflict_id":2}`,
+      `{"outcome":"conflict","document_id":2,"conflict_id":2}`,
+      `{"outcome":"duplicate","document_id":1}`,
+    ]
+    expect bakery.line_ids("2026-10") == ["conflict-1 missing", "conflict-2 missing"]
+  })
+}
+
 test "a refused batch leaves no conflict" {
   with_server(() => {
     bakery = office.add_from_october("Bakery")

@@ -111,6 +111,51 @@ test "a late amendment stays listed until it's reviewed, and keeps its document 
   })
 }
 
+// Follows `next` through the first client's late documents or amendments, one to a page. Returns
+// each in brief, as in "2", or "2 Seen by 3" once it's reviewed.
+fn page_by_page(kind: Str, query: Str) -> List<Text> {
+  var found = List<Text>(), after = ""
+  loop {
+    reply = partner().get("/late-{kind}s?client_id=1&limit=1&{query}&after={after}")
+    page = json.parse(reply.body)
+    for item in page.at("items").items() {
+      id = item.at(kind).at("id").int()
+      review = item.at("review_note").opt_text()
+      found.push(
+        if review is some(note) { "{id} {note} by {item.at("reviewed_by").int()}" } else { "{id}" }
+      )
+    }
+
+    after = page.at("next").opt_text() else return found
+  }
+}
+
+test "both late lists are filtered and paged alike, and show who reviewed what" {
+  with_server(() => {
+    bakery = office.add_client("Bakery", first_month: "2026-10")
+    for month in ["2026-10", "2026-11"] { expect bakery.close(month).status() == 204 }
+    papers = [bill("X/1", "2026-10-10"), bill("X/2", "2026-11-10"), bill("X/3", "2026-11-10")]
+    _ = bakery.submit(papers[..1])
+    _ = bakery.submit(papers[1..])
+    for at, paper in papers {
+      expect bakery.amend(at + 1, office.Paper { ..paper, gross: 7 }).status() == 201
+    }
+
+    for kind in ["document", "amendment"] {
+      for id in [1, 2] {
+        path = "{bakery.path}/{kind}s/{id}/review"
+        expect bakery.bookkeeper.post(path, `{"note":"Seen"}`).status() == 204
+      }
+
+      expect page_by_page(kind, "reviewed=true") == ["1 Seen by 3", "2 Seen by 3"]
+      expect page_by_page(kind, "reviewed=true&month=2026-11") == ["2 Seen by 3"]
+      expect page_by_page(kind, "month=2026-11") == ["3"]
+      expect page_by_page(kind, "month=2026-10").is_empty()
+      expect partner().get("/overview").int_at("items.0.late_{kind}s") == 1
+    }
+  })
+}
+
 test "a batch that races a closing either blocks it or is late" {
   set_time_limit(120s)
   with_server(() => {

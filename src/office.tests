@@ -30,6 +30,12 @@ pub fn created(reply: Reply) -> Int {
   reply.int_at("id")
 }
 
+// Returns the field that a reply names, which has to be a 400.
+pub fn refused_on(reply: Reply) -> Text {
+  expect reply.status() == 400
+  reply.text_at("field")
+}
+
 pub fn sign_in(name: Str, account_id: Int) -> TestClient {
   with_token(name, partner().post("/accounts/{account_id}/token", "").text_at("token"))
 }

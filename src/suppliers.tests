@@ -41,3 +41,24 @@ test "a supplier's bills stop after its last month" {
     expect bakery.lines("2027-01").size == 1
   })
 }
+
+test "a supplier isn't the client itself, and bills every 1 to 120 months" {
+  with_server(() => {
+    bakery = office.add_client("Bakery", first_month: "2026-10")
+    for (tax_id, every_months, field) in [
+      ("DEBakery", 1, "tax_id"),
+      ("DE123", 0, "every_months"),
+      ("DE123", 121, "every_months"),
+    ] {
+      body = json.object()
+        .put("name", "Power")
+        .put("tax_id", tax_id)
+        .put("first_month", "2026-10")
+        .put("every_months", every_months)
+      reply = bakery.bookkeeper.post("{bakery.path}/suppliers", body.finish())
+      expect office.refused_on(reply) == field
+    }
+
+    expect bakery.read("/suppliers").int_at("items.size") == 0
+  })
+}
