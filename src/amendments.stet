@@ -9,17 +9,18 @@ import server/row
 import server/verbs { Verbs }
 import ./access { Bookkeeper, Credential, File, Viewer }
 import ./api { Added, Paging, Reason }
-import ./batches { Identity, NewDocument, Submitted }
+import ./batches
 import ./closings
 import ./conflicts
 import ./documents { Details, Version }
+import ./filing { Identity, NewDocument, Submitted }
 import ./late
 import ./months { Span }
 import ./numberings { Numbering }
 import ./withdrawals
 
 pub fn add_routes(edit router: http.Router<Credential>) {
-  router.with(batches.limits, large => {
+  router.with(filing.limits, large => {
     large.change("POST /clients/:client/documents/:id/amendments", amend)
   })
 
@@ -65,7 +66,7 @@ fn amend(bookkeeper: Bookkeeper, edit tx: Tx, id: Int, given: NewAmendment) -> C
   before = stored.document
 
   known = numberings.load(edit tx, file)
-  var sent = batches.checked(given.document, "document", viewer, months.today())
+  var sent = filing.checked(given.document, "document", viewer, months.today())
   if given.document.seller_tax_id == file.client.tax_id { sent.place_in(known, "document") }
 
   is_renumbered = sent.identity != before.identity
@@ -82,7 +83,7 @@ fn amend(bookkeeper: Bookkeeper, edit tx: Tx, id: Int, given: NewAmendment) -> C
   if not may_be_decided { withdrawals.check_undecided(edit tx, file, id) }
 
   conflicts.end(edit tx, viewer, [sent])
-  batches.check_quota(edit tx, file, sent.details.settles.size - before.details.settles.size)
+  filing.check_quota(edit tx, file, sent.details.settles.size - before.details.settles.size)
 
   late_for = months_amended(before.details, sent.details, closed)
   added = record(bookkeeper, edit tx, stored, sent, given.reason, late_for)
@@ -113,7 +114,7 @@ fn put_on_file(
     }
 
     var arrival: List<NewDocument> = [sent]
-    batches.mark_gap_fillers(edit tx, bookkeeper.file, others, known, edit arrival)
+    filing.mark_gap_fillers(edit tx, bookkeeper.file, others, known, edit arrival)
     after.fills_gap = arrival[0].fills_gap
     batches.end_excuses(edit tx, bookkeeper.as_viewer(), arrival, _ => id)
   }

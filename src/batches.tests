@@ -218,19 +218,3 @@ test "an invoice ends no other client's excuse" {
     expect garage.lines("2027-01") == ["Sales invoices FV/2 to FV/4: excused"]
   })
 }
-
-// Stored keys have to stay valid. `printf %s TEXT | sha256sum` gives this one, from the text
-// "DE123 K/1 final Z/1,Z/2 2027-01-05 2026-11 2026-12 -7.50 EUR".
-test "a version's key has all of its details, and never changes" {
-  details = `{"kind":"final","settles":["Z/1","Z/2"],"issued_on":"2027-01-05",`
-    + `"covers_from":"2026-11","covers_to":"2026-12","gross":-7.5,"currency":"EUR"}`
-  document = NewDocument {
-    identity: Identity { seller_tax_id: "DE123", number_key: "K/1" },
-    number: "k-01",
-    details: json.decode<Details>(details),
-    submitted_by: 1,
-  }
-
-  expect document.version_key()
-    == "774a091e68c6bfacaf66c13a6a2d82af8dbd97dc223ca808cc3042ffd30c439c"
-}

@@ -6,8 +6,8 @@ import time { Date, YearMonth }
 import server/db { Tx }
 import ./access { File, Viewer }
 import ./amendments
-import ./batches { Filed, Identity, NewDocument }
 import ./documents { Details, Version }
+import ./filing { Filed, Identity, NewDocument }
 
 pub data NewConflict is Row {
   version_key: Text,
@@ -47,7 +47,7 @@ pub fn keep(edit tx: Tx, viewer: Viewer, found: [NewConflict]) -> Map<Text, Int>
     seen.add(conflict.version_key)
   }
 
-  batches.check_quota(edit tx, viewer.file, fresh.size)
+  filing.check_quota(edit tx, viewer.file, fresh.size)
   _ = tx.insert_all(viewer.conflicts(), fresh)
   Map.of(standing(edit tx, viewer.file, keys), kept => (kept.key, kept.id))
 }
