@@ -13,7 +13,7 @@ import ./batches
 import ./closings
 import ./conflicts
 import ./documents { Details, Version }
-import ./filing { Identity, NewDocument, Submitted }
+import ./filing { Content, Identity, Submitted }
 import ./late
 import ./months { Span }
 import ./numberings { Numbering }
@@ -29,7 +29,8 @@ pub fn add_routes(edit router: http.Router<Credential>) {
 
 data NewAmendment is Json { reason: Reason, document: Submitted }
 
-data Stored is Row { id: Int, document: NewDocument }
+// The part of a document's row that an amendment may change.
+data Stored is Row { id: Int, content: Content, fills_gap: Bool }
 
 fn amend(bookkeeper: Bookkeeper, edit tx: Tx, id: Int, given: NewAmendment) -> Created<Added> {
   // Both versions are on record first, as late for just those of their months that have closed.
@@ -38,7 +39,7 @@ fn amend(bookkeeper: Bookkeeper, edit tx: Tx, id: Int, given: NewAmendment) -> C
       identical(file, bookkeeper.file) and any record(_, _, before, after, _, late_for) returned _ {
         before == stored
           and after == sent
-          and late_for == months_amended(stored.document.details, sent.details, closed)
+          and late_for == months_amended(stored.content.details, sent.details, closed)
       }
     }
   }
@@ -46,13 +47,13 @@ fn amend(bookkeeper: Bookkeeper, edit tx: Tx, id: Int, given: NewAmendment) -> C
   // A document only changes its seller or number, or leaves a month, if it's undecided. The one
   // exception is a matched bill, which may leave some of its open months.
   claim before put_on_file(_, _, stored, sent, _) {
-    (sent.identity == stored.document.identity
-        and keeps_decisions_true(stored.document.details, sent.details))
-      or (sent.identity == stored.document.identity
+    (sent.identity == stored.content.identity
+        and keeps_decisions_true(stored.content.details, sent.details))
+      or (sent.identity == stored.content.identity
         and is_matched_bill(id: id) returned true
         and any closings.closed_months(_, file) returned closed {
           identical(file, bookkeeper.file)
-            and keeps_bill_matched(stored.document.details, sent.details, closed)
+            and keeps_bill_matched(stored.content.details, sent.details, closed)
         })
       or any withdrawals.check_undecided(_, file, checked_id) returned _ {
         identical(file, bookkeeper.file) and checked_id == id
@@ -63,10 +64,10 @@ fn amend(bookkeeper: Bookkeeper, edit tx: Tx, id: Int, given: NewAmendment) -> C
 
   (file, viewer) = (bookkeeper.file, bookkeeper.as_viewer())
   stored = error.found(tx.find<Stored>(bookkeeper.documents(), id))
-  before = stored.document
+  before = stored.content
 
   known = numberings.load(edit tx, file)
-  var sent = filing.checked(given.document, "document", viewer, months.today())
+  var sent = filing.checked(given.document, "document", file.client, months.today())
   if given.document.seller_tax_id == file.client.tax_id { sent.place_in(known, "document") }
 
   is_renumbered = sent.identity != before.identity
@@ -95,16 +96,11 @@ fn put_on_file(
   bookkeeper: Bookkeeper,
   edit tx: Tx,
   stored: Stored,
-  sent: NewDocument,
+  sent: Content,
   known: [Numbering],
 ) {
-  Stored { id, document: before } = stored
-  var after = NewDocument {
-    ..sent,
-    fills_gap: before.fills_gap,
-    late_for: before.late_for,
-    submitted_by: before.submitted_by,
-  }
+  Stored { id, content: before, .. } = stored
+  var fills_gap = stored.fills_gap
 
   // For gaps, a new seller or number counts as withdrawing the old and then submitting the new.
   if sent.identity != before.identity {
@@ -113,16 +109,19 @@ fn put_on_file(
       withdrawals.undo_stranded_excuses(bookkeeper, edit tx, others, series, before.number)
     }
 
-    var arrival: List<NewDocument> = [sent]
-    filing.mark_gap_fillers(edit tx, bookkeeper.file, others, known, edit arrival)
-    after.fills_gap = arrival[0].fills_gap
-    batches.end_excuses(edit tx, bookkeeper.as_viewer(), arrival, _ => id)
+    fills_gap = sent.series is some(series)
+      and sent.fills_gap(
+        filing.ends_of(edit tx, [series], others),
+        known,
+        bookkeeper.file.client.term(),
+      )
+    batches.end_excuses(edit tx, bookkeeper.as_viewer(), [sent], _ => id)
   }
 
-  tx.save(bookkeeper.documents(), stored, Stored { id, document: after })
+  tx.save(bookkeeper.documents(), stored, Stored { id, content: sent, fills_gap })
 }
 
-fn check_not_taken(edit tx: Tx, file: File, id: Int, sent: NewDocument) {
+fn check_not_taken(edit tx: Tx, file: File, id: Int, sent: Content) {
   Identity { seller_tax_id, number_key } = sent.identity
   holder = tx.one<Int>("""
     select id from {file.documents()}
@@ -196,11 +195,11 @@ fn record(
   bookkeeper: Bookkeeper,
   edit tx: Tx,
   stored: Stored,
-  after: NewDocument,
+  after: Content,
   reason: Str,
   late_for: [YearMonth],
 ) -> Added {
-  Stored { id, document: before } = stored
+  Stored { id, content: before, .. } = stored
   row.required(tx.execute_one<Added>("""
     insert into {bookkeeper.amendments()}
       (document_id, before, before_key, after, reason, amended_by, late_for)

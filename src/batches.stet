@@ -1,6 +1,7 @@
 // Takes in a batch of documents, and counts each once.
 import json { Json }
 import sql { Row }
+import time { YearMonth }
 import server/db { Tx }
 import server/http
 import server/verbs { Verbs }
@@ -9,10 +10,10 @@ import ./amendments
 import ./api
 import ./closings
 import ./conflicts { NewConflict, Standing }
-import ./filing { Count, Filed, Identity, NewDocument, Submitted }
+import ./filing { Content, Count, Filed, Identity, Submitted }
 import ./late
 import ./months
-import ./numberings
+import ./numberings { Numbering }
 
 pub fn add_routes(edit router: http.Router<Credential>) {
   router.with(filing.limits, large => large.change("POST /clients/:client/batches", submit))
@@ -32,16 +33,16 @@ fn submit(viewer: Viewer, edit tx: Tx, batch: Batch) -> Receipt {
   claim before save(_, submitter, saved) {
     any closings.closed_months(_, file) returned closed {
       identical(file, submitter.file) and every document in saved {
-        document.late_for == late.months_affected(document.details, closed)
+        document.late_for == late.months_affected(document.content.details, closed)
       }
     }
   }
 
   (today, known_numberings) = (months.today(), numberings.load(edit tx, viewer.file))
-  var documents = List<NewDocument>()
+  var documents = List<Content>()
   for at, submitted in batch.documents {
     path = "documents[{at}]"
-    var document = filing.checked(submitted, path, viewer, today)
+    var document = filing.checked(submitted, path, viewer.file.client, today)
     is_sale = submitted.seller_tax_id == viewer.file.client.tax_id
     if is_sale {
       document.place_in(known_numberings, path) catch e {
@@ -65,7 +66,7 @@ fn submit(viewer: Viewer, edit tx: Tx, batch: Batch) -> Receipt {
     Set.of(on_file(edit tx, viewer.file, documents).keys()),
   )
 
-  var fresh = List<NewDocument>(), taken = counts_on_file(edit tx, viewer.file, documents)
+  var fresh = List<Content>(), taken = counts_on_file(edit tx, viewer.file, documents)
   for at, document in documents {
     if not is_first[at] { continue }
     if document.count() is some(count) {
@@ -81,15 +82,7 @@ fn submit(viewer: Viewer, edit tx: Tx, batch: Batch) -> Receipt {
 
   conflicts.end(edit tx, viewer, fresh)
   filing.check_quota(edit tx, viewer.file, fresh.sum(document => 1 + document.details.settles.size))
-  filing.mark_gap_fillers(
-    edit tx,
-    viewer.file,
-    viewer.file.documents(),
-    known_numberings,
-    edit fresh,
-  )
-  mark_late(edit tx, viewer.file, edit fresh)
-  save(edit tx, viewer, fresh)
+  save(edit tx, viewer, as_new_documents(edit tx, viewer, known_numberings, fresh))
 
   filed = on_file(edit tx, viewer.file, documents)
   end_excuses(edit tx, viewer, fresh, document => {
@@ -125,7 +118,7 @@ fn repeats_of_amended(
   edit tx: Tx,
   file: File,
   keys: [Text],
-  documents: [NewDocument],
+  documents: [Content],
 ) -> Map<Text, Result> {
   var repeats = Map<Text, Result>()
   for key, document_id in amendments.earlier_versions(edit tx, file, keys) {
@@ -137,6 +130,30 @@ fn repeats_of_amended(
   }
 
   repeats
+}
+
+data NewDocument is Row {
+  content: Content,
+  fills_gap: Bool,
+  late_for: List<YearMonth>,
+  submitted_by: Int,
+}
+
+fn as_new_documents(
+  edit tx: Tx,
+  viewer: Viewer,
+  known: [Numbering],
+  fresh: [Content],
+) -> List<NewDocument> {
+  series = fresh.filter_map(content => content.series)
+  ends = filing.ends_of(edit tx, series, viewer.file.documents())
+  closed = closings.closed_months(edit tx, viewer.file)
+  fresh.map(content => NewDocument {
+    content,
+    fills_gap: content.fills_gap(ends, known, viewer.file.client.term()),
+    late_for: late.months_affected(content.details, closed),
+    submitted_by: viewer.account_id,
+  })
 }
 
 fn save(edit tx: Tx, viewer: Viewer, fresh: [NewDocument]) {
@@ -166,7 +183,7 @@ fn first_sightings(batch: [Identity?], known: Set<Identity>) -> List<Bool> {
   is_first
 }
 
-fn on_file(edit tx: Tx, file: File, documents: [NewDocument]) -> Map<Identity, Filed> {
+fn on_file(edit tx: Tx, file: File, documents: [Content]) -> Map<Identity, Filed> {
   sellers = documents.map(document => document.identity.seller_tax_id)
   keys = documents.map(document => document.identity.number_key)
 
@@ -180,7 +197,7 @@ fn on_file(edit tx: Tx, file: File, documents: [NewDocument]) -> Map<Identity, F
   Map.of(found, filed => (filed.identity, filed))
 }
 
-fn counts_on_file(edit tx: Tx, file: File, documents: [NewDocument]) -> Set<Count> {
+fn counts_on_file(edit tx: Tx, file: File, documents: [Content]) -> Set<Count> {
   counts = documents.filter_map(document => document.count())
   (names, positions) = (counts.map(count => count.series), counts.map(count => count.position))
   Set.of(tx.all<Count>("""
@@ -195,12 +212,7 @@ data ExcusedRun is Row { id: Int, series: Text?, first_number: Int?, last_number
 
 // Say that 90 was typed for 9, and 9 to 89 were excused. That would hide every real gap to come, so
 // the first new invoice among an excuse's numbers ends it, even if a month was closed on it.
-pub fn end_excuses(
-  edit tx: Tx,
-  viewer: Viewer,
-  fresh: [NewDocument],
-  id_of: fn(NewDocument) -> Int,
-) {
+pub fn end_excuses(edit tx: Tx, viewer: Viewer, fresh: [Content], id_of: fn(Content) -> Int) {
   var arrivals = Map<Text, List<(Int, Int)>>()
   for document in fresh {
     Count { series, position } = document.count() else continue
@@ -220,16 +232,5 @@ pub fn end_excuses(
         is some((_, document_id)) {
       tx.execute(viewer.end_excuse(id, document_id))
     }
-  }
-}
-
-fn mark_late(edit tx: Tx, file: File, edit fresh: List<NewDocument>) {
-  closed = closings.closed_months(edit tx, file)
-  for at, edit document in fresh {
-    invariant every done in fresh[..at] {
-      done.late_for == late.months_affected(done.details, closed)
-    }
-
-    document.late_for = late.months_affected(document.details, closed)
   }
 }

@@ -7,7 +7,7 @@ import server/db { Tx }
 import ./access { File, Viewer }
 import ./amendments
 import ./documents { Details, Version }
-import ./filing { Filed, Identity, NewDocument }
+import ./filing { Content, Filed, Identity }
 
 pub data NewConflict is Row {
   version_key: Text,
@@ -22,7 +22,7 @@ pub data NewConflict is Row {
   filed_covers_to: YearMonth,
 }
 
-pub fn between(sent: NewDocument, filed: Filed) -> NewConflict {
+pub fn between(sent: Content, filed: Filed) -> NewConflict {
   NewConflict {
     version_key: sent.version_key(),
     identity: sent.identity,
@@ -55,7 +55,7 @@ pub fn keep(edit tx: Tx, viewer: Viewer, found: [NewConflict]) -> Map<Text, Int>
 // Returns each standing conflict over one of these versions whose live document has said the same
 // in all but seller and number. An amendment may have freed that number, but filing the version
 // would count the invoice twice.
-pub fn lasting(edit tx: Tx, file: File, keys: [Text], sent: [NewDocument]) -> List<Standing> {
+pub fn lasting(edit tx: Tx, file: File, keys: [Text], sent: [Content]) -> List<Standing> {
   found = standing(edit tx, file, keys)
   if found.is_empty() { return [] }
 
@@ -67,7 +67,7 @@ pub fn lasting(edit tx: Tx, file: File, keys: [Text], sent: [NewDocument]) -> Li
 }
 
 // Ends the conflicts over the versions that this transaction puts on file.
-pub fn end(edit tx: Tx, viewer: Viewer, arrivals: [NewDocument]) {
+pub fn end(edit tx: Tx, viewer: Viewer, arrivals: [Content]) {
   keys = arrivals.map(document => document.version_key())
   ids = standing(edit tx, viewer.file, keys).map(kept => kept.id)
   if ids.is_empty() { return }

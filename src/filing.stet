@@ -5,14 +5,14 @@ import format { Flat }
 import json { Json }
 import sha256
 import sql { Row }
-import time { Date, YearMonth }
+import time { Date }
 import server/db { Tx }
 import server/http
 import server/row
-import ./access { Documents, File, Viewer }
+import ./access { Client, Documents, File }
 import ./api
 import ./documents { Details, Kind, Money, Version }
-import ./months { Month }
+import ./months { Month, Term }
 import ./numberings { Numbering }
 import ./numbers { Number }
 import ./tax_ids { TaxId }
@@ -45,25 +45,24 @@ pub data Submitted is Json {
 // Two submissions are of one document if they agree on this.
 pub data Identity is Row { seller_tax_id: Text, number_key: Text }
 
-pub data NewDocument is Row {
+// What a document says, and where that puts it among the client's sales. A submission has this,
+// and so does a document on file.
+pub data Content is Row {
   identity: Identity,
   number: Text,
   numbering_id: Int? = none,  // Only a sales invoice has this, a series and a position.
   series: Text? = none,
   position: Int? = none,
-  fills_gap: Bool = false,
-  late_for: List<YearMonth> = [],
   details: Details,
-  submitted_by: Int,
 }
 
-pub fn NewDocument.version(self) -> Version {
+pub fn Content.version(self) -> Version {
   Version { seller_tax_id: @identity.seller_tax_id, number: @number, details: Flat(@details) }
 }
 
 // Two submissions are one version of a document if they have the same key, however they're spelled.
 // Keys are stored, so this can't change. None of the parts has a space or a comma.
-pub fn NewDocument.version_key(self) -> Text {
+pub fn Content.version_key(self) -> Text {
   Details { kind, settles, issued_on, covers_from, covers_to, gross, currency } = @details
   identity = "{@identity.seller_tax_id} {@identity.number_key}"
   details = "{kind} {settles.join(",")} {issued_on} {covers_from} {covers_to} {gross} {currency}"
@@ -73,11 +72,11 @@ pub fn NewDocument.version_key(self) -> Text {
 pub data Filed is Row { id: Int, identity: Identity, details: Details }
 
 // `path` says where the document is in the request, for an error.
-pub fn checked(submitted: Submitted, path: Str, viewer: Viewer, today: Date) -> NewDocument {
+pub fn checked(submitted: Submitted, path: Str, client: Client, today: Date) -> Content {
   Submitted { seller_tax_id, number, kind, issued_on, gross, currency, .. } = submitted
 
   // A client's own id can't be changed, so it's accepted even if it was stored with a label.
-  if seller_tax_id.has_label() and seller_tax_id != viewer.file.client.tax_id {
+  if seller_tax_id.has_label() and seller_tax_id != client.tax_id {
     fail api.bad_field("{path}.seller_tax_id", "must have no label, such as NIP or VAT")
   }
 
@@ -97,16 +96,15 @@ pub fn checked(submitted: Submitted, path: Str, viewer: Viewer, today: Date) -> 
     fail api.bad_field("{path}.settles", "is needed for a final invoice, and for no other")
   }
 
-  NewDocument {
+  Content {
     identity: Identity { seller_tax_id: "{seller_tax_id}", number_key: numbers.key(number) },
     number,
     details: Details { kind, settles, issued_on, covers_from, covers_to, gross, currency },
-    submitted_by: viewer.account_id,
   }
 }
 
 // A sales invoice that fitted no numbering would escape the search for gaps, so it's refused.
-pub fn NewDocument.place_in(edit self, known: [Numbering], path: Str) {
+pub fn Content.place_in(edit self, known: [Numbering], path: Str) {
   (id, place) = numberings.place_of(known, @number)
     else fail api.bad_field("{path}.number", "doesn't fit any of the client's numberings")
   @numbering_id = id
@@ -117,32 +115,26 @@ pub fn NewDocument.place_in(edit self, known: [Numbering], path: Str) {
 // Where a count runs on, FV/15/07/2026 and FV/15/08/2026 are two numbers with one of these.
 pub data Count is Row { series: Text, position: Int }
 
-pub fn NewDocument.count(self) -> Count? { Count { series: try @series, position: try @position } }
+pub fn Content.count(self) -> Count? { Count { series: try @series, position: try @position } }
 
-data Ends is Row { series: Text?, lowest: Int?, highest: Int? }
+pub data Ends is Row { series: Text?, lowest: Int?, highest: Int? }
 
-// A new invoice fills a gap if its series has a number on each side of it, among the `others`.
-pub fn mark_gap_fillers(
-  edit tx: Tx,
-  file: File,
-  others: sql.Rows<Documents>,
-  known: [Numbering],
-  edit fresh: List<NewDocument>,
-) {
-  names = fresh.filter_map(document => document.series)
+// Finds the lowest and the highest count of each of those series, among these documents.
+pub fn ends_of(edit tx: Tx, series: [Text], among: sql.Rows<Documents>) -> Map<Text?, Ends> {
   found = tx.all<Ends>("""
-    select series, min(position) as lowest, max(position) as highest from {others}
-    where series = any({names}) group by series
+    select series, min(position) as lowest, max(position) as highest from {among}
+    where series = any({series}) group by series
     """)
-  by_series = Map.of(found, ends => (ends.series, (ends.lowest, ends.highest)))
+  Map.of(found, ends => (ends.series, ends))
+}
 
-  for edit document in fresh {
-    position = document.position else continue
-    if by_series.get(document.series) is some((some(lowest), some(highest))) {
-      is_from_one = numberings.start_of(known, document.number, file.client.term()) is not none
-      document.fills_gap = (if is_from_one { 0 } else { lowest }) < position < highest
-    }
-  }
+// A new invoice fills a gap if its series had a number on each side of it.
+pub fn Content.fills_gap(self, ends: Map<Text?, Ends>, known: [Numbering], term: Term) -> Bool {
+  position = @position else return false
+  some(Ends { lowest: some(lowest), highest: some(highest), .. }) =
+    ends.get(@series) else return false
+  is_from_one = numberings.start_of(known, @number, term) is not none
+  (if is_from_one { 0 } else { lowest }) < position < highest
 }
 
 pub fn check_quota(edit tx: Tx, file: File, added: Int) {

@@ -3,11 +3,10 @@
 test "a version's key has all of its details, and never changes" {
   details = `{"kind":"final","settles":["Z/1","Z/2"],"issued_on":"2027-01-05",`
     + `"covers_from":"2026-11","covers_to":"2026-12","gross":-7.5,"currency":"EUR"}`
-  document = NewDocument {
+  document = Content {
     identity: Identity { seller_tax_id: "DE123", number_key: "K/1" },
     number: "k-01",
     details: json.decode<Details>(details),
-    submitted_by: 1,
   }
 
   expect document.version_key()
