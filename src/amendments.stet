@@ -9,10 +9,10 @@ import server/row
 import server/verbs { Verbs }
 import ./access { Bookkeeper, Credential, File, Viewer }
 import ./api { Added, Paging, Reason }
-import ./batches
 import ./closings
 import ./conflicts
 import ./documents { Details, Version }
+import ./excuses
 import ./filing { Content, Identity, Submitted }
 import ./late
 import ./months { Span }
@@ -99,26 +99,26 @@ fn put_on_file(
   sent: Content,
   known: [Numbering],
 ) {
-  Stored { id, content: before, .. } = stored
-  var fills_gap = stored.fills_gap
+  (file, id, before) = (bookkeeper.file, stored.id, stored.content)
+  var after = Stored { ..stored, content: sent }
 
   // For gaps, a new seller or number counts as withdrawing the old and then submitting the new.
   if sent.identity != before.identity {
-    others = bookkeeper.file.documents().where("id <> {id}")
+    others = file.documents().where("id <> {id}")
     if before.series is some(series) {
-      withdrawals.undo_stranded_excuses(bookkeeper, edit tx, others, series, before.number)
+      excuses.undo_stranded(bookkeeper, edit tx, others, series, before.number)
     }
 
-    fills_gap = sent.series is some(series)
-      and sent.fills_gap(
-        filing.ends_of(edit tx, [series], others),
-        known,
-        bookkeeper.file.client.term(),
-      )
-    batches.end_excuses(edit tx, bookkeeper.as_viewer(), [sent], _ => id)
+    after.fills_gap = false
+    if sent.count() is some(count) {
+      ends = filing.ends_of(edit tx, [count.series], others)
+      after.fills_gap = sent.fills_gap(ends, known, file.client.term())
+      var runs = excuses.runs_in(edit tx, file, [count.series])
+      runs.end_around(edit tx, bookkeeper.as_viewer(), count, id)
+    }
   }
 
-  tx.save(bookkeeper.documents(), stored, Stored { id, content: sent, fills_gap })
+  tx.save(bookkeeper.documents(), stored, after)
 }
 
 fn check_not_taken(edit tx: Tx, file: File, id: Int, sent: Content) {

@@ -10,6 +10,7 @@ import ./amendments
 import ./api
 import ./closings
 import ./conflicts { NewConflict, Standing }
+import ./excuses
 import ./filing { Content, Count, Filed, Identity, Submitted }
 import ./late
 import ./months
@@ -85,9 +86,12 @@ fn submit(viewer: Viewer, edit tx: Tx, batch: Batch) -> Receipt {
   save(edit tx, viewer, as_new_documents(edit tx, viewer, known_numberings, fresh))
 
   filed = on_file(edit tx, viewer.file, documents)
-  end_excuses(edit tx, viewer, fresh, document => {
-    filed.get(document.identity)?.id else panic("it has just been added")
-  })
+  var runs = excuses.runs_in(edit tx, viewer.file, fresh.filter_map(content => content.series))
+  for content in fresh {
+    count = content.count() else continue
+    id = filed.get(content.identity)?.id else panic("it has just been added")
+    runs.end_around(edit tx, viewer, count, id)
+  }
 
   var results = List<Result>(), found = List<NewConflict>()
   for at, document in documents {
@@ -206,31 +210,4 @@ fn counts_on_file(edit tx: Tx, file: File, documents: [Content]) -> Set<Count> {
         select 1 from {file.documents()}
         where series = wanted.series and position = wanted.position limit 1) filed
     """))
-}
-
-data ExcusedRun is Row { id: Int, series: Text?, first_number: Int?, last_number: Int? }
-
-// Say that 90 was typed for 9, and 9 to 89 were excused. That would hide every real gap to come, so
-// the first new invoice among an excuse's numbers ends it, even if a month was closed on it.
-pub fn end_excuses(edit tx: Tx, viewer: Viewer, fresh: [Content], id_of: fn(Content) -> Int) {
-  var arrivals = Map<Text, List<(Int, Int)>>()
-  for document in fresh {
-    Count { series, position } = document.count() else continue
-    arrivals.get_or_insert(series, []).push((position, id_of(document)))
-  }
-
-  runs = tx.all<ExcusedRun>("""
-    select id, series, first_number, last_number from {viewer.file.decisions()}
-    where verdict = 'excused' and series = any({arrivals.keys()}) and first_number < last_number
-    order by id
-    """)
-  for run in runs {
-    ExcusedRun { id, series: some(series), first_number: some(first), last_number: some(last) } =
-      run else panic("a gap's excuse has its numbers")
-    in_series = arrivals.get(series) else panic("only those series were asked for")
-    if in_series.first_where(((position, _)) => first <= position <= last)
-        is some((_, document_id)) {
-      tx.execute(viewer.end_excuse(id, document_id))
-    }
-  }
 }

@@ -1,17 +1,15 @@
 // A bookkeeper withdraws a document whose details are wrong, so that it can be submitted afresh.
 import error
 import json { Json }
-import sql
 import server/db { Tx }
 import server/http
 import server/verbs { Verbs }
-import ./access { Bookkeeper, Credential, Documents, File }
+import ./access { Bookkeeper, Credential, File }
 import ./api { Reason }
 import ./closings
 import ./documents { Document }
+import ./excuses
 import ./late
-import ./months { Term }
-import ./numberings
 
 pub fn add_routes(edit router: http.Router<Credential>) {
   router.change("POST /clients/:client/documents/:id/withdraw", withdraw)
@@ -36,7 +34,7 @@ fn withdraw(bookkeeper: Bookkeeper, edit tx: Tx, id: Int, given: Withdrawal) {
     """)
 
   if document.series is some(series) {
-    undo_stranded_excuses(bookkeeper, edit tx, bookkeeper.file.documents(), series, document.number)
+    excuses.undo_stranded(bookkeeper, edit tx, bookkeeper.file.documents(), series, document.number)
   }
 }
 
@@ -65,27 +63,4 @@ fn was_reported(edit tx: Tx, file: File, document: Document) -> Bool {
   reviewed is not none
     or amended is not none
     or affected.any(month => not document.late_for.has(month))
-}
-
-// Say that 9000 was typed for 90, and the gap below it was excused. Once 9000 is withdrawn, that
-// excuse would hide every real gap to come. So it ends, even if a month was closed on it.
-pub fn undo_stranded_excuses(
-  bookkeeper: Bookkeeper,
-  edit tx: Tx,
-  others: sql.Rows<Documents>,
-  series: Str,
-  number: Str,
-) {
-  // A last month may be moved again, so no excuse is lost on account of it.
-  endless = Term { first: bookkeeper.file.client.first_month, last: none }
-  known = numberings.load(edit tx, bookkeeper.file)
-  is_from_one = numberings.start_of(known, number, endless) is not none
-  left = others.where("series = {series}")
-  tx.execute("""
-    update {bookkeeper.decisions()} set undone_by = {bookkeeper.account_id}, undone_at = now()
-    where series = {series} and verdict = 'excused' and not (
-      ({is_from_one}
-        or exists (select 1 from {left} where document.position <= decision.first_number))
-      and exists (select 1 from {left} where document.position >= decision.last_number))
-    """)
 }
