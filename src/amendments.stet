@@ -67,8 +67,8 @@ fn amend(bookkeeper: Bookkeeper, edit tx: Tx, id: Int, given: NewAmendment) -> C
   before = stored.content
 
   known = numberings.load(edit tx, file)
-  var sent = filing.checked(given.document, "document", file.client, months.today())
-  if given.document.seller_tax_id == file.client.tax_id { sent.place_in(known, "document") }
+  sent = filing.checked(given.document, "document", file.client, known, months.today())
+  if sent.lacks_numbering(file.client) { fail filing.no_numbering("document") }
 
   is_renumbered = sent.identity != before.identity
   if not is_renumbered and sent.details == before.details {
@@ -83,7 +83,7 @@ fn amend(bookkeeper: Bookkeeper, edit tx: Tx, id: Int, given: NewAmendment) -> C
         and is_matched_bill(edit tx, file, id)))
   if not may_be_decided { withdrawals.check_undecided(edit tx, file, id) }
 
-  conflicts.end(edit tx, viewer, [sent])
+  conflicts.end(edit tx, viewer, [sent.version_key()])
   filing.check_quota(edit tx, file, sent.details.settles.size - before.details.settles.size)
 
   late_for = months_amended(before.details, sent.details, closed)
@@ -222,37 +222,6 @@ fn months_amended(before: Details, after: Details, closed: [YearMonth]) -> List<
 spec fn belongs_to(details: Details, month: YearMonth) -> Bool {
   (details.issued_on.year == month.year and details.issued_on.month == month.month)
     or details.covers_from <= month <= details.covers_to
-}
-
-data Earlier is Row { key: Text, document_id: Int }
-
-// Returns the oldest live document that once had each of those versions, by the version's key.
-pub fn earlier_versions(edit tx: Tx, file: File, keys: [Text]) -> Map<Text, Int> {
-  found = tx.all<Earlier>("""
-    select wanted.key, amended.document_id from unnest({keys}::text[]) as wanted (key),
-      lateral (
-        select document_id from {file.amendments()}
-        where before_key = wanted.key
-          and exists (select 1 from {file.documents()} where document.id = amendment.document_id)
-        order by document_id limit 1) amended
-    """)
-  Map.of(found, earlier => (earlier.key, earlier.document_id))
-}
-
-data Recorded is Row { document_id: Int, before: AsText<Version>, after: AsText<Version> }
-
-// Returns the details of each version of those documents that are live and have been amended.
-pub fn details_on_record(edit tx: Tx, file: File, ids: [Int]) -> Set<(Int, Details)> {
-  var said = Set<(Int, Details)>()
-  for Recorded { document_id, before, after } in tx.all<Recorded>("""
-    select document_id, before, after from {file.amendments()}
-    where document_id = any({ids})
-      and exists (select 1 from {file.documents()} where document.id = amendment.document_id)
-    """) {
-    for version in [before, after] { said.add((document_id, version.value.details.value)) }
-  }
-
-  said
 }
 
 pub data Amendment is Json, Row {

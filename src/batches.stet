@@ -1,20 +1,21 @@
-// Takes in a batch of documents, and counts each once.
+// Takes in a batch of documents, and counts each once. repeats.stet says which are repeats.
+import error
 import json { Json }
 import sql { Row }
 import time { YearMonth }
 import server/db { Tx }
 import server/http
 import server/verbs { Verbs }
-import ./access { Credential, File, Viewer }
-import ./amendments
+import ./access { Client, Credential, File, Viewer }
 import ./api
 import ./closings
-import ./conflicts { NewConflict, Standing }
+import ./conflicts
 import ./excuses
 import ./filing { Content, Count, Filed, Identity, Submitted }
 import ./late
 import ./months
 import ./numberings { Numbering }
+import ./repeats { Sorted, Submission }
 
 pub fn add_routes(edit router: http.Router<Credential>) {
   router.with(filing.limits, large => large.change("POST /clients/:client/batches", submit))
@@ -23,7 +24,6 @@ pub fn add_routes(edit router: http.Router<Credential>) {
 type BatchItems = List<Submitted> where 1 <= it.size <= 1000, "must have 1 to 1000 documents"
 data Batch is Json { documents: BatchItems }
 
-// A conflict is a duplicate whose details differ. The ones on file stand.
 type Outcome = added | duplicate | conflict
 
 data Result is Json { outcome: Outcome, document_id: Int, conflict_id: Int? = none }
@@ -39,102 +39,88 @@ fn submit(viewer: Viewer, edit tx: Tx, batch: Batch) -> Receipt {
     }
   }
 
-  (today, known_numberings) = (months.today(), numberings.load(edit tx, viewer.file))
-  var documents = List<Content>()
+  known = numberings.load(edit tx, viewer.file)
+  sorted = check_and_sort(edit tx, viewer.file, known, batch)
+  add_documents(edit tx, viewer, known, sorted)
+
+  holders = filing.on_file(edit tx, viewer.file, sorted.map(each => each.content.identity))
+  end_excuses(edit tx, viewer, sorted, holders)
+  add_conflicts(edit tx, viewer, sorted, holders)
+  receipt_for(edit tx, viewer.file, sorted, holders)
+}
+
+// ## Checking
+
+// Refuses the batch at its first invalid document, or else at the first whose count is taken.
+fn check_and_sort(edit tx: Tx, file: File, known: [Numbering], batch: Batch) -> List<Sorted> {
+  (submissions, later_refusal) = check_each(batch, file.client, known)
+  history = repeats.look_up(edit tx, file, submissions)
+
+  // An amended document's repeat is known even if its numbering has been removed.
+  for at, submission in submissions {
+    if submission.content.lacks_numbering(file.client)
+        and not history.repeats_amended_document(submission) {
+      fail filing.no_numbering("documents[{at}]")
+    }
+  }
+
+  if later_refusal is some(refusal) { fail refusal }
+
+  sorted = history.sort(submissions)
+  check_counts(edit tx, file, sorted)
+  sorted
+}
+
+// Fails at an invalid document, unless a sale that lacks a numbering came before it. Only the
+// file's history can say which of the two is to blame, so this then returns the refusal, along with
+// the documents before it.
+fn check_each(
+  batch: Batch,
+  client: Client,
+  known: [Numbering],
+) -> (List<Submission>, error.Error?) {
+  today = months.today()
+  var submissions = List<Submission>()
   for at, submitted in batch.documents {
-    path = "documents[{at}]"
-    var document = filing.checked(submitted, path, viewer.file.client, today)
-    is_sale = submitted.seller_tax_id == viewer.file.client.tax_id
-    if is_sale {
-      document.place_in(known_numberings, path) catch e {
-        // An amended document's repeat is known even if its numbering has been removed.
-        key = document.version_key()
-        if not repeats_of_amended(edit tx, viewer.file, [key], [document]).has(key) { fail e }
-      }
+    content = filing.checked(submitted, "documents[{at}]", client, known, today) catch refusal {
+      if not submissions.any(each => each.content.lacks_numbering(client)) { fail refusal }
+      return (submissions, refusal)
     }
 
-    documents.push(document)
+    submissions.push(Submission { key: content.version_key(), content })
   }
 
-  keys = documents.map(document => document.version_key())
-  repeats = repeats_of_amended(edit tx, viewer.file, keys, documents)
-  is_first = first_sightings(
-    List<Identity?>.filled_by(keys.size, at => if repeats.has(keys[at]) {
-      none
-    } else {
-      documents[at].identity
-    }),
-    Set.of(on_file(edit tx, viewer.file, documents).keys()),
-  )
-
-  var fresh = List<Content>(), taken = counts_on_file(edit tx, viewer.file, documents)
-  for at, document in documents {
-    if not is_first[at] { continue }
-    if document.count() is some(count) {
-      if taken.has(count) {
-        fail api.bad_field("documents[{at}].number", "has the count of another in its series")
-      }
-
-      taken.add(count)
-    }
-
-    fresh.push(document)
-  }
-
-  conflicts.end(edit tx, viewer, fresh)
-  filing.check_quota(edit tx, viewer.file, fresh.sum(document => 1 + document.details.settles.size))
-  save(edit tx, viewer, as_new_documents(edit tx, viewer, known_numberings, fresh))
-
-  filed = on_file(edit tx, viewer.file, documents)
-  var runs = excuses.runs_in(edit tx, viewer.file, fresh.filter_map(content => content.series))
-  for content in fresh {
-    count = content.count() else continue
-    id = filed.get(content.identity)?.id else panic("it has just been added")
-    runs.end_around(edit tx, viewer, count, id)
-  }
-
-  var results = List<Result>(), found = List<NewConflict>()
-  for at, document in documents {
-    kept = filed.get(document.identity)
-    if kept is some(same) and same.details == document.details {
-      outcome: Outcome = if is_first[at] { :added } else { :duplicate }
-      results.push(Result { outcome, document_id: same.id })
-    } else if repeats.get(keys[at]) is some(result) {
-      results.push(result)
-    } else {
-      other = kept else panic("it was on file, or has just been added")
-      results.push(Result { outcome: :conflict, document_id: other.id })
-      found.push(conflicts.between(document, other))
-    }
-  }
-
-  conflict_ids = conflicts.keep(edit tx, viewer, found)
-  for at, edit result in results {
-    if conflict_ids.get(keys[at]) is some(id) { result.conflict_id = id }
-  }
-
-  Receipt { results }
+  (submissions, none)
 }
 
-// Returns the result for each version that repeats an amended document, whatever has its number
-// now. `keys` has each document's version key, by which the results are found.
-fn repeats_of_amended(
-  edit tx: Tx,
-  file: File,
-  keys: [Text],
-  documents: [Content],
-) -> Map<Text, Result> {
-  var repeats = Map<Text, Result>()
-  for key, document_id in amendments.earlier_versions(edit tx, file, keys) {
-    repeats[key] = Result { outcome: :duplicate, document_id }
-  }
+fn check_counts(edit tx: Tx, file: File, sorted: [Sorted]) {
+  var taken = counts_on_file(edit tx, file, sorted.filter_map(new_count))
+  for at, each in sorted {
+    count = new_count(each) else continue
+    if taken.has(count) {
+      fail api.bad_field("documents[{at}].number", "has the count of another in its series")
+    }
 
-  for Standing { key, id, document_id } in conflicts.lasting(edit tx, file, keys, documents) {
-    repeats[key] = Result { outcome: :conflict, document_id, conflict_id: id }
+    taken.add(count)
   }
-
-  repeats
 }
+
+// Only a sales invoice that's being added has one.
+fn new_count(sorted: Sorted) -> Count? {
+  if sorted.finding == :new { sorted.content.count() } else { none }
+}
+
+fn counts_on_file(edit tx: Tx, file: File, counts: [Count]) -> Set<Count> {
+  (names, positions) = (counts.map(count => count.series), counts.map(count => count.position))
+  Set.of(tx.all<Count>("""
+    select wanted.* from unnest({names}::text[], {positions}::bigint[]) as wanted (series, position),
+      lateral (
+        select 1 from {file.documents()}
+        where series = wanted.series and position = wanted.position limit 1) filed
+    """))
+}
+
+// ## Saving
 
 data NewDocument is Row {
   content: Content,
@@ -143,71 +129,72 @@ data NewDocument is Row {
   submitted_by: Int,
 }
 
-fn as_new_documents(
-  edit tx: Tx,
-  viewer: Viewer,
-  known: [Numbering],
-  fresh: [Content],
-) -> List<NewDocument> {
-  series = fresh.filter_map(content => content.series)
-  ends = filing.ends_of(edit tx, series, viewer.file.documents())
-  closed = closings.closed_months(edit tx, viewer.file)
-  fresh.map(content => NewDocument {
-    content,
-    fills_gap: content.fills_gap(ends, known, viewer.file.client.term()),
-    late_for: late.months_affected(content.details, closed),
+fn add_documents(edit tx: Tx, viewer: Viewer, known: [Numbering], sorted: [Sorted]) {
+  file = viewer.file
+  fresh = sorted.filter(each => each.finding == :new)
+  conflicts.end(edit tx, viewer, fresh.map(each => each.key))
+  filing.check_quota(edit tx, file, fresh.sum(each => 1 + each.content.details.settles.size))
+
+  series = fresh.filter_map(each => each.content.series)
+  ends = filing.ends_of(edit tx, series, file.documents())
+  closed = closings.closed_months(edit tx, file)
+  save(edit tx, viewer, fresh.map(each => NewDocument {
+    content: each.content,
+    fills_gap: each.content.fills_gap(ends, known, file.client.term()),
+    late_for: late.months_affected(each.content.details, closed),
     submitted_by: viewer.account_id,
-  })
+  }))
 }
 
 fn save(edit tx: Tx, viewer: Viewer, fresh: [NewDocument]) {
   _ = tx.insert_all(viewer.documents_to_add(), fresh)
 }
 
-// Says of each document whether it's neither on file nor earlier in the batch. A none stands for a
-// repeat of an amended one, which is never new and keeps no other from being so.
-fn first_sightings(batch: [Identity?], known: Set<Identity>) -> List<Bool> {
-  claim result.size == batch.size
-  claim every at in 0..batch.size {
-    result[at]
-      == (batch[at] is some(identity)
-        and not known.has(identity)
-        and not batch[..at].has(batch[at]))
-  }
+// The documents on file by their seller and number, once the batch's own have been added.
+type Holders = Map<Identity, Filed>
 
-  var is_first = List<Bool>(), seen = Set<Identity>()
-  for done, sent in batch {
-    invariant is_first.size == done
-    invariant every each: Identity { seen.has(each) == batch[..done].has(some(each)) }
-
-    is_first.push(sent is some(identity) and not known.has(identity) and not seen.has(identity))
-    if sent is some(identity) { seen.add(identity) }
-  }
-
-  is_first
+fn holder_of(sorted: Sorted, holders: Holders) -> read Filed {
+  holders.get(sorted.content.identity) else panic("it was on file, or has just been added")
 }
 
-fn on_file(edit tx: Tx, file: File, documents: [Content]) -> Map<Identity, Filed> {
-  sellers = documents.map(document => document.identity.seller_tax_id)
-  keys = documents.map(document => document.identity.number_key)
-
-  // The limit makes Postgres look each one up by the index, where a join would scan the file.
-  found = tx.all<Filed>("""
-    select filed.* from unnest({sellers}::text[], {keys}::text[]) as wanted (seller, key),
-      lateral (
-        select * from {file.documents()}
-        where seller_tax_id = wanted.seller and number_key = wanted.key limit 1) filed
-    """)
-  Map.of(found, filed => (filed.identity, filed))
+fn end_excuses(edit tx: Tx, viewer: Viewer, sorted: [Sorted], holders: Holders) {
+  var runs =
+    excuses.runs_in(edit tx, viewer.file, sorted.filter_map(each => new_count(each)?.series))
+  for each in sorted {
+    if new_count(each) is some(count) {
+      runs.end_around(edit tx, viewer, count, holder_of(each, holders).id)
+    }
+  }
 }
 
-fn counts_on_file(edit tx: Tx, file: File, documents: [Content]) -> Set<Count> {
-  counts = documents.filter_map(document => document.count())
-  (names, positions) = (counts.map(count => count.series), counts.map(count => count.position))
-  Set.of(tx.all<Count>("""
-    select wanted.* from unnest({names}::text[], {positions}::bigint[]) as wanted (series, position),
-      lateral (
-        select 1 from {file.documents()}
-        where series = wanted.series and position = wanted.position limit 1) filed
-    """))
+fn add_conflicts(edit tx: Tx, viewer: Viewer, sorted: [Sorted], holders: Holders) {
+  conflicts.keep(edit tx, viewer, sorted.filter_map(each => {
+    if each.finding != :differs_from_holder { return none }
+    conflicts.between(each.content, holder_of(each, holders))
+  }))
+}
+
+// ## Answering
+
+table outcome_of(finding: repeats.Finding) -> Outcome {
+  :new                                         => :added
+  :same_as_holder or :earlier_version(_)       => :duplicate
+  :differs_from_holder or :lasting_conflict(_) => :conflict
+}
+
+fn receipt_for(edit tx: Tx, file: File, sorted: [Sorted], holders: Holders) -> Receipt {
+  keys: List<Text> =
+    sorted.filter_map(each => if outcome_of(each.finding) == :conflict { each.key } else { none })
+  conflict_ids = Map.of(conflicts.standing(edit tx, file, keys), kept => (kept.key, kept.id))
+
+  Receipt {
+    results: sorted.map(each => Result {
+      outcome: outcome_of(each.finding),
+      document_id: match each.finding {
+        :earlier_version(id) | :lasting_conflict(id) => id
+        :new | :same_as_holder | :differs_from_holder => holder_of(each, holders).id
+      },
+      conflict_id: conflict_ids.get(each.key),
+    }),
+  }
 }

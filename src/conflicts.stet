@@ -5,7 +5,6 @@ import sql { Row }
 import time { Date, YearMonth }
 import server/db { Tx }
 import ./access { File, Viewer }
-import ./amendments
 import ./documents { Details, Version }
 import ./filing { Content, Filed, Identity }
 
@@ -35,9 +34,9 @@ pub fn between(sent: Content, filed: Filed) -> NewConflict {
   }
 }
 
-// Saves those that don't stand already, and returns the id of each by its version's key.
-pub fn keep(edit tx: Tx, viewer: Viewer, found: [NewConflict]) -> Map<Text, Int> {
-  if found.is_empty() { return Map() }
+// Saves those that don't stand already.
+pub fn keep(edit tx: Tx, viewer: Viewer, found: [NewConflict]) {
+  if found.is_empty() { return }
   keys = found.map(conflict => conflict.version_key)
 
   var seen = Set.of(standing(edit tx, viewer.file, keys).map(kept => kept.key))
@@ -49,26 +48,10 @@ pub fn keep(edit tx: Tx, viewer: Viewer, found: [NewConflict]) -> Map<Text, Int>
 
   filing.check_quota(edit tx, viewer.file, fresh.size)
   _ = tx.insert_all(viewer.conflicts(), fresh)
-  Map.of(standing(edit tx, viewer.file, keys), kept => (kept.key, kept.id))
 }
 
-// Returns each standing conflict over one of these versions whose live document has said the same
-// in all but seller and number. An amendment may have freed that number, but filing the version
-// would count the invoice twice.
-pub fn lasting(edit tx: Tx, file: File, keys: [Text], sent: [Content]) -> List<Standing> {
-  found = standing(edit tx, file, keys)
-  if found.is_empty() { return [] }
-
-  said = amendments.details_on_record(edit tx, file, found.map(kept => kept.document_id))
-  found.filter(kept => {
-    at = keys.find(kept.key) else panic("only those versions were asked for")
-    said.has((kept.document_id, sent[at].details))
-  })
-}
-
-// Ends the conflicts over the versions that this transaction puts on file.
-pub fn end(edit tx: Tx, viewer: Viewer, arrivals: [Content]) {
-  keys = arrivals.map(document => document.version_key())
+// Ends the conflicts over the versions that this transaction puts on file, which have those keys.
+pub fn end(edit tx: Tx, viewer: Viewer, keys: [Text]) {
   ids = standing(edit tx, viewer.file, keys).map(kept => kept.id)
   if ids.is_empty() { return }
   tx.execute("update {viewer.conflicts()} set ended_at = now() where id = any({ids})")
@@ -76,7 +59,9 @@ pub fn end(edit tx: Tx, viewer: Viewer, arrivals: [Content]) {
 
 pub data Standing is Row { key: Text, id: Int, document_id: Int }
 
-fn standing(edit tx: Tx, file: File, keys: [Text]) -> List<Standing> {
+// Finds the conflict that stands over each version with one of those keys, where there is one.
+pub fn standing(edit tx: Tx, file: File, keys: [Text]) -> List<Standing> {
+  if keys.is_empty() { return [] }
   tx.all<Standing>("""
     select wanted.key, kept.* from unnest({keys}::text[]) as wanted (key),
       lateral (

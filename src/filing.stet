@@ -71,8 +71,30 @@ pub fn Content.version_key(self) -> Text {
 
 pub data Filed is Row { id: Int, identity: Identity, details: Details }
 
-// `path` says where the document is in the request, for an error.
-pub fn checked(submitted: Submitted, path: Str, client: Client, today: Date) -> Content {
+// Finds the live document that has each of those sellers and numbers, where there is one.
+pub fn on_file(edit tx: Tx, file: File, identities: [Identity]) -> Map<Identity, Filed> {
+  sellers = identities.map(identity => identity.seller_tax_id)
+  keys = identities.map(identity => identity.number_key)
+
+  // The limit makes Postgres look each one up by the index, where a join would scan the file.
+  found = tx.all<Filed>("""
+    select filed.* from unnest({sellers}::text[], {keys}::text[]) as wanted (seller, key),
+      lateral (
+        select * from {file.documents()}
+        where seller_tax_id = wanted.seller and number_key = wanted.key limit 1) filed
+    """)
+  Map.of(found, filed => (filed.identity, filed))
+}
+
+// Checks a document, and places a sale in its series if one of the numberings fits. `path` says
+// where the document is in the request, for an error.
+pub fn checked(
+  submitted: Submitted,
+  path: Str,
+  client: Client,
+  known: [Numbering],
+  today: Date,
+) -> Content {
   Submitted { seller_tax_id, number, kind, issued_on, gross, currency, .. } = submitted
 
   // A client's own id can't be changed, so it's accepted even if it was stored with a label.
@@ -96,20 +118,24 @@ pub fn checked(submitted: Submitted, path: Str, client: Client, today: Date) -> 
     fail api.bad_field("{path}.settles", "is needed for a final invoice, and for no other")
   }
 
-  Content {
+  content = Content {
     identity: Identity { seller_tax_id: "{seller_tax_id}", number_key: numbers.key(number) },
     number,
     details: Details { kind, settles, issued_on, covers_from, covers_to, gross, currency },
   }
+
+  if seller_tax_id != client.tax_id { return content }
+  (numbering_id, place) = numberings.place_of(known, number) else return content
+  Content { ..content, numbering_id, series: place.series, position: place.position }
 }
 
-// A sales invoice that fitted no numbering would escape the search for gaps, so it's refused.
-pub fn Content.place_in(edit self, known: [Numbering], path: Str) {
-  (id, place) = numberings.place_of(known, @number)
-    else fail api.bad_field("{path}.number", "doesn't fit any of the client's numberings")
-  @numbering_id = id
-  @series = place.series
-  @position = place.position
+// A sales invoice that fitted no numbering would escape the search for gaps, so it can't be filed.
+pub fn Content.lacks_numbering(self, client: Client) -> Bool {
+  @series is none and @identity.seller_tax_id == "{client.tax_id}"
+}
+
+pub fn no_numbering(path: Str) -> error.Error {
+  api.bad_field("{path}.number", "doesn't fit any of the client's numberings")
 }
 
 // Where a count runs on, FV/15/07/2026 and FV/15/08/2026 are two numbers with one of these.
