@@ -14,7 +14,6 @@ import ./conflicts
 import ./documents { Details, Version }
 import ./excuses
 import ./filing { Content, Identity, Submitted }
-import ./late
 import ./months { Span }
 import ./numberings { Numbering }
 import ./withdrawals
@@ -215,8 +214,7 @@ fn months_amended(before: Details, after: Details, closed: [YearMonth]) -> List<
       == (closed.has(month) and (belongs_to(before, month) or belongs_to(after, month)))
   }
 
-  affected = late.months_affected(before, closed) + late.months_affected(after, closed)
-  closed.filter(month => affected.has(month))
+  closed.filter(month => before.dates().has(month) or after.dates().has(month))
 }
 
 spec fn belongs_to(details: Details, month: YearMonth) -> Bool {

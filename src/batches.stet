@@ -12,7 +12,6 @@ import ./closings
 import ./conflicts
 import ./excuses
 import ./filing { Content, Count, Filed, Identity, Submitted }
-import ./late
 import ./months
 import ./numberings { Numbering }
 import ./repeats { Sorted, Submission }
@@ -34,7 +33,7 @@ fn submit(viewer: Viewer, edit tx: Tx, batch: Batch) -> Receipt {
   claim before save(_, submitter, saved) {
     any closings.closed_months(_, file) returned closed {
       identical(file, submitter.file) and every document in saved {
-        document.late_for == late.months_affected(document.content.details, closed)
+        document.late_for == document.content.details.months_among(closed)
       }
     }
   }
@@ -141,7 +140,7 @@ fn add_documents(edit tx: Tx, viewer: Viewer, known: [Numbering], sorted: [Sorte
   save(edit tx, viewer, fresh.map(each => NewDocument {
     content: each.content,
     fills_gap: each.content.fills_gap(ends, known, file.client.term()),
-    late_for: late.months_affected(each.content.details, closed),
+    late_for: each.content.details.months_among(closed),
     submitted_by: viewer.account_id,
   }))
 }

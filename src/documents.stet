@@ -8,7 +8,7 @@ import server/http
 import server/verbs { Verbs }
 import ./access { Credential, Viewer }
 import ./api { Paging }
-import ./months { Month }
+import ./months { Dates, Month }
 import ./tax_ids { TaxId }
 
 pub fn add_routes(edit router: http.Router<Credential>) {
@@ -29,6 +29,20 @@ pub data Details is Json, Row {
   covers_to: YearMonth,
   gross: Money,
   currency: Text,
+}
+
+pub fn Details.dates(self) -> Dates { Dates(@issued_on, @covers_from, @covers_to) }
+
+// Returns those of the closed months that the document belongs to.
+pub fn Details.months_among(self, closed: [YearMonth]) -> List<YearMonth> {
+  claim every month in result { closed.has(month) }
+  claim every month in closed {
+    is_issued_in = @issued_on.year == month.year and @issued_on.month == month.month
+    result.has(month) == (is_issued_in or @covers_from <= month <= @covers_to)
+  }
+
+  dates = @dates()
+  closed.filter(month => dates.has(month))
 }
 
 // All that a document says, in the shape that it's submitted in.

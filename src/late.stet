@@ -3,14 +3,13 @@
 import error
 import json { Json }
 import sql { Row }
-import time { YearMonth }
 import server/db { Page, Tx }
 import server/http { Staff }
 import server/verbs { Verbs }
 import ./access { Credential, OfficeStaff }
 import ./amendments { Amendment }
 import ./api { Paging, Reason }
-import ./documents { Details, Document }
+import ./documents { Document }
 import ./months { Month }
 
 pub fn add_routes(edit router: http.Router<Credential>) {
@@ -18,18 +17,6 @@ pub fn add_routes(edit router: http.Router<Credential>) {
   router.change("POST /clients/:client/documents/:id/review", review)
   router.query("GET /late-amendments", list_late_amendments)
   router.change("POST /clients/:client/amendments/:id/review", review_amendment)
-}
-
-// A document belongs to the month that it was issued in, and to each that it covers.
-pub fn months_affected(details: Details, closed_months: [YearMonth]) -> List<YearMonth> {
-  claim every month in result { closed_months.has(month) }
-  claim every month in closed_months {
-    is_issued_in = details.issued_on.year == month.year and details.issued_on.month == month.month
-    result.has(month) == (is_issued_in or details.covers_from <= month <= details.covers_to)
-  }
-
-  covers = months.Span { first: details.covers_from, last: details.covers_to }
-  closed_months.filter(month => month == details.issued_on.year_month() or covers.has(month))
 }
 
 data LateDocument is Json, Row {

@@ -10,7 +10,7 @@ import ./api
 import ./conflicts
 import ./documents { Version }
 import ./loading
-import ./months { Month }
+import ./months { Month, Term }
 import ./rules/books { Books, State }
 import ./rules/lines { Decision, Line, Range, Status }
 
@@ -71,10 +71,12 @@ pub fn books_for(edit tx: Tx, file: File, month: YearMonth) -> Books {
   spec has_list = file.client.first_month <= month <= (file.client.last_month else month)
   claim if has_list { loading.load_books called } else { fails }
 
-  if month < file.client.first_month { fail error.not_found("that's before the first month") }
-  if file.client.last_month is some(last) and month > last {
-    fail error.not_found("that's after the last month")
-  }
-
+  term = file.client.term()
+  if not term.has(month) { fail no_list(term, month) }
   loading.load_books(edit tx, file)
+}
+
+fn no_list(term: Term, month: YearMonth) -> error.Error {
+  if month < term.first { return error.not_found("that's before the first month") }
+  error.not_found("that's after the last month")
 }

@@ -5,13 +5,13 @@ import server/db { Tx }
 import ./access { File }
 import ./closings
 import ./decisions { Subject, Verdict }
-import ./months { Span }
+import ./months { Dates, Span }
 import ./numberings
 import ./patterns { Position }
 import ./rules/advances { Advance, Settlement }
 import ./rules/bills { Bill, Supplier }
 import ./rules/books { Books }
-import ./rules/conflicts { Conflict, Dates }
+import ./rules/conflicts { Conflict }
 import ./rules/gaps { Invoice, Series }
 import ./rules/lines { Decision, Range }
 import ./suppliers { SupplierRow }
@@ -221,14 +221,10 @@ fn load_conflicts(edit tx: Tx, file: File, decided: [DecisionRow]) -> List<Confl
     id: row.id,
     document_id: row.document_id,
     label: "{row.number} from {row.seller_tax_id}",
-    sent: dates_of(row.issued_on, row.covers_from, row.covers_to),
-    filed: dates_of(row.filed_issued_on, row.filed_covers_from, row.filed_covers_to),
+    sent: Dates(row.issued_on, row.covers_from, row.covers_to),
+    filed: Dates(row.filed_issued_on, row.filed_covers_from, row.filed_covers_to),
     excuse: excuses.get(row.id),
   })
-}
-
-fn dates_of(issued_on: Date, first: YearMonth, last: YearMonth) -> Dates {
-  Dates { issued_in: issued_on.year_month(), covers: Span { first, last } }
 }
 
 fn document_of(decision: Decision) -> Int {

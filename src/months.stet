@@ -11,6 +11,15 @@ pub data Span is Json { first: YearMonth, last: YearMonth }
 
 pub fn Span.has(self, month: YearMonth) -> Bool { @first <= month <= @last }
 
+// When a document is from. It belongs to the month that it was issued in, and each that it covers.
+pub data Dates { issued_in: YearMonth, covers: Span }
+
+pub fn Dates.new(issued_on: Date, covers_from: YearMonth, covers_to: YearMonth) -> Dates {
+  Dates { issued_in: issued_on.year_month(), covers: Span { first: covers_from, last: covers_to } }
+}
+
+pub fn Dates.has(self, month: YearMonth) -> Bool { @issued_in == month or @covers.has(month) }
+
 // The office's time with a client, with both ends. It has no last month unless the client leaves.
 pub data Term { first: YearMonth, last: YearMonth? } where first <= (last else first)
 

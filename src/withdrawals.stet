@@ -9,7 +9,6 @@ import ./api { Reason }
 import ./closings
 import ./documents { Document }
 import ./excuses
-import ./late
 
 pub fn add_routes(edit router: http.Router<Credential>) {
   router.change("POST /clients/:client/documents/:id/withdraw", withdraw)
@@ -52,7 +51,7 @@ pub fn check_undecided(edit tx: Tx, file: File, id: Int) {
 // It was if it came before one of its months closed, came late and has been reviewed, or has a late
 // amendment.
 fn was_reported(edit tx: Tx, file: File, document: Document) -> Bool {
-  affected = late.months_affected(document.details, closings.closed_months(edit tx, file))
+  affected = document.details.months_among(closings.closed_months(edit tx, file))
   reviewed = tx.one<Int>("""
     select id from {file.documents()} where id = {document.id} and reviewed_at is not null
     """)

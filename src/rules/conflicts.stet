@@ -1,11 +1,7 @@
 // Versions that were sent of a document, which differ from what was on file.
 import time { YearMonth }
-import ../months { Span }
+import ../months { Dates }
 import ./lines { Decision, Line }
-
-pub data Dates { issued_in: YearMonth, covers: Span }
-
-fn Dates.has(self, month: YearMonth) -> Bool { @issued_in == month or @covers.has(month) }
 
 // `filed` is of the version that was on file when the other was sent. The excuse is for all months.
 pub data Conflict {
