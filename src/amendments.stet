@@ -14,7 +14,7 @@ import ./conflicts
 import ./documents { Details, Version }
 import ./excuses
 import ./filing { Content, Identity, Submitted }
-import ./months { Span }
+import ./months
 import ./numberings { Numbering }
 import ./withdrawals
 
@@ -46,13 +46,10 @@ fn amend(bookkeeper: Bookkeeper, edit tx: Tx, id: Int, given: NewAmendment) -> C
   // A document only changes its seller or number, or leaves a month, if it's undecided. The one
   // exception is a matched bill, which may leave some of its open months.
   claim before put_on_file(_, _, stored, sent, _) {
-    (sent.identity == stored.content.identity
-        and keeps_decisions_true(stored.content.details, sent.details))
-      or (sent.identity == stored.content.identity
-        and is_matched_bill(id: id) returned true
+    keeps_decisions_true(stored.content, sent)
+      or (is_matched_bill(id: id) returned true
         and any closings.closed_months(_, file) returned closed {
-          identical(file, bookkeeper.file)
-            and keeps_bill_matched(stored.content.details, sent.details, closed)
+          identical(file, bookkeeper.file) and keeps_bill_matched(stored.content, sent, closed)
         })
       or any withdrawals.check_undecided(_, file, checked_id) returned _ {
         identical(file, bookkeeper.file) and checked_id == id
@@ -69,18 +66,13 @@ fn amend(bookkeeper: Bookkeeper, edit tx: Tx, id: Int, given: NewAmendment) -> C
   sent = filing.checked(given.document, "document", file.client, known, months.today())
   if sent.lacks_numbering(file.client) { fail filing.no_numbering("document") }
 
-  is_renumbered = sent.identity != before.identity
-  if not is_renumbered and sent.details == before.details {
+  if sent.identity == before.identity and sent.details == before.details {
     fail api.bad_field("document", "must differ from what's on file in more than spelling")
   }
 
   check_not_taken(edit tx, file, id, sent)
   closed = closings.closed_months(edit tx, file)
-  may_be_decided = not is_renumbered
-    and (keeps_decisions_true(before.details, sent.details)
-      or (keeps_bill_matched(before.details, sent.details, closed)
-        and is_matched_bill(edit tx, file, id)))
-  if not may_be_decided { withdrawals.check_undecided(edit tx, file, id) }
+  check_decisions_allow(edit tx, file, id, change_between(before, sent, closed))
 
   conflicts.end(edit tx, viewer, [sent.version_key()])
   filing.check_quota(edit tx, file, sent.details.settles.size - before.details.settles.size)
@@ -133,49 +125,75 @@ fn check_not_taken(edit tx: Tx, file: File, id: Int, sent: Content) {
   }
 }
 
-// No decision rests on a document's amount, or on a month that it doesn't cover.
-fn keeps_decisions_true(before: Details, after: Details) -> Bool {
-  claim result
-    == (after == Details {
-      ..before,
-      gross: after.gross,
-      currency: after.currency,
-      covers_from: min(before.covers_from, after.covers_from),
-      covers_to: max(before.covers_to, after.covers_to),
-    })
+// ## What an amendment may change
+
+// An amendment, as the decisions about its document see it. Any may also change the amount, or how
+// the number is spelled, since no decision rests on those.
+type Change =
+  | same_or_more_months
+  | fewer_open_months  // It keeps one of the months that it covered, and each that's closed.
+  | other
+
+fn check_decisions_allow(edit tx: Tx, file: File, id: Int, change: Change) {
+  match change {
+    :same_or_more_months => {}
+    :fewer_open_months => if not is_matched_bill(edit tx, file, id) {
+      withdrawals.check_undecided(edit tx, file, id)
+    }
+    :other => withdrawals.check_undecided(edit tx, file, id)
+  }
+}
+
+fn change_between(before: Content, after: Content, closed: [YearMonth]) -> Change {
+  claim (result == :same_or_more_months) == keeps_decisions_true(before, after)
+  claim (result == :fewer_open_months)
+    == (keeps_bill_matched(before, after, closed) and not keeps_decisions_true(before, after))
 
   // No month loses its bill.
   claim every month: YearMonth {
-    if result and before.covers_from <= month <= before.covers_to {
-      after.covers_from <= month <= after.covers_to
+    if result == :same_or_more_months and is_for(before.details, month) {
+      is_for(after.details, month)
     }
   }
 
-  after.kind == before.kind
-    and after.settles == before.settles
-    and after.issued_on == before.issued_on
-    and after.covers_from <= before.covers_from
-    and after.covers_to >= before.covers_to
+  is_same_document = after.identity == before.identity
+    and after.details.kind == before.details.kind
+    and after.details.settles == before.details.settles
+    and after.details.issued_on == before.details.issued_on
+  if not is_same_document { return :other }
+
+  (covered, covers) = (before.details.dates().covers, after.details.dates().covers)
+  if covers.includes(covered) { return :same_or_more_months }
+
+  loses_closed_month = closed.any(month => covered.has(month) and not covers.has(month))
+  if covers.overlaps(covered) and not loses_closed_month { :fewer_open_months } else { :other }
+}
+
+// No decision rests on a document's amount, or on a month that it doesn't cover.
+spec fn keeps_decisions_true(before: Content, after: Content) -> Bool {
+  after.identity == before.identity
+    and after.details == Details {
+      ..before.details,
+      gross: after.details.gross,
+      currency: after.details.currency,
+      covers_from: min(before.details.covers_from, after.details.covers_from),
+      covers_to: max(before.details.covers_to, after.details.covers_to),
+    }
 }
 
 // A bill may also lose months, if it keeps one of those that it had, and each that's closed.
-fn keeps_bill_matched(before: Details, after: Details, closed: [YearMonth]) -> Bool {
-  claim result
-    == (after == Details {
-      ..before,
-      gross: after.gross,
-      currency: after.currency,
-      covers_from: after.covers_from,
-      covers_to: after.covers_to,
+spec fn keeps_bill_matched(before: Content, after: Content, closed: [YearMonth]) -> Bool {
+  (was, now) = (before.details, after.details)
+  after.identity == before.identity
+    and now == Details {
+      ..was,
+      gross: now.gross,
+      currency: now.currency,
+      covers_from: now.covers_from,
+      covers_to: now.covers_to,
     }
-      and (any month: YearMonth { is_for(before, month) and is_for(after, month) })
-      and (every month in closed { is_for(after, month) or not is_for(before, month) }))
-
-  had = Span { first: before.covers_from, last: before.covers_to }
-  kept = Span { first: max(had.first, after.covers_from), last: min(had.last, after.covers_to) }
-  keeps_decisions_true(Details { ..before, covers_from: kept.first, covers_to: kept.last }, after)
-    and kept.first <= kept.last
-    and closed.all(month => kept.has(month) or not had.has(month))
+    and (any month: YearMonth { is_for(was, month) and is_for(now, month) })
+    and (every month in closed { is_for(now, month) or not is_for(was, month) })
 }
 
 spec fn is_for(details: Details, month: YearMonth) -> Bool {
@@ -189,6 +207,8 @@ fn is_matched_bill(edit tx: Tx, file: File, id: Int) -> Bool {
     """)
     is not none
 }
+
+// ## The record
 
 fn record(
   bookkeeper: Bookkeeper,

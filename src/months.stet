@@ -11,6 +11,12 @@ pub data Span is Json { first: YearMonth, last: YearMonth }
 
 pub fn Span.has(self, month: YearMonth) -> Bool { @first <= month <= @last }
 
+pub fn Span.includes(self, other: Span) -> Bool { @first <= other.first and other.last <= @last }
+
+pub fn Span.overlaps(self, other: Span) -> Bool {
+  max(@first, other.first) <= min(@last, other.last)
+}
+
 // When a document is from. It belongs to the month that it was issued in, and each that it covers.
 pub data Dates { issued_in: YearMonth, covers: Span }
 
