@@ -83,7 +83,8 @@ spec fn History.is_held(self, identity: Identity, earlier: [Submission]) -> Bool
 // `added` has the version key of each document that the batch has brought so far.
 fn History.finding_for(self, submission: Submission, added: Map<Identity, Text>) -> Finding {
   Submission { content, key } = submission
-  (filed, added_key) = (@on_file.get(content.identity), added.get(content.identity))
+  filed: read Filed? = @on_file.get(content.identity)
+  added_key = added.get(content.identity)
 
   if filed?.details == content.details or added_key == key { return :same_as_holder }
   if @lasting_conflicts.get(key) is some(id) { return :lasting_conflict(id) }
