@@ -5,10 +5,10 @@ import tasks
 import time { YearMonth }
 import server/db
 import server/http { Staff }
-import server/row
 import server/verbs { Verbs }
 import ./access { Credential, File }
 import ./api
+import ./late
 import ./lists { LineView }
 import ./loading
 import ./months { Month }
@@ -42,7 +42,7 @@ type Problem = too_large | failed
 data ClientView is Json {
   client_id: Int,
   name: Text,
-  late_documents: Int,
+  late_documents: Int,  // Both count only those that are waiting for a review.
   late_amendments: Int,
   months: List<RawJson> = [],  // Each is a MonthView.
   problem: Problem? = none,    // why its months couldn't be worked out
@@ -75,8 +75,8 @@ fn client_view(file: File, only: YearMonth?, current: YearMonth) -> ClientView {
   var view = ClientView {
     client_id: file.client.id,
     name: file.client.name,
-    late_documents: count_late_documents(file),
-    late_amendments: count_late_amendments(file),
+    late_documents: late.count_waiting(file.documents()),
+    late_amendments: late.count_waiting(file.amendments()),
   }
 
   shown = tasks.isolated(limits: file_limits, () => {
@@ -143,17 +143,4 @@ fn view_of(books: Books, month: YearMonth, current: YearMonth) -> MonthView {
   }
 
   view
-}
-
-// Only those that are waiting for a review are counted.
-fn count_late_documents(file: File) -> Int {
-  row.required(db.one<Int>("""
-    select count(*) from {file.documents()} where cardinality(late_for) > 0 and reviewed_at is null
-    """))
-}
-
-fn count_late_amendments(file: File) -> Int {
-  row.required(db.one<Int>("""
-    select count(*) from {file.amendments()} where cardinality(late_for) > 0 and reviewed_at is null
-    """))
 }
