@@ -22,21 +22,26 @@ pub data Added is Json, Row { id: Int }
 // A document that was small to send may show as 330 KB, so a page of them also ends at this size.
 pub const page_bytes = 5_000_000
 
+data RowId is Row { id: Int }
+
 // Returns a page in the order of the rows' ids, which is shorter than was asked if they're large.
+// Only `tx.page` can make a `next`, but it would load every row, whatever its size. So it's asked
+// for just the ids, and the rows are read by a call that stops at the limit.
 pub inline fn page_of_large<R: Row + Owned>(
   edit tx: Tx,
   rows: any sql.Readable + sql.Hole,
   paging: Paging,
 ) -> Page<R> {
-  var wanted = tx.page<Added>(rows, "id", paging.page())
-  ids = wanted.items.map(each => each.id)
-  (items, has_more) =
+  whole = tx.page<RowId>(rows, "id", paging.page())
+  ids = whole.items.map(each => each.id)
+  (items, is_cut_short) =
     tx.all_up_to_bytes<R>("select * from {rows} where id = any({ids}) order by id", page_bytes)
-  if has_more {
-    wanted = tx.page<Added>(rows, "id", db.PageRequest { ..paging.page(), limit: items.size })
-  }
+  if not is_cut_short { return Page { items, next: whole.next } }
 
-  Page { items, next: wanted.next }
+  // The next page has to begin after the last row that fitted. The statements share a snapshot, so
+  // a page of that many ids ends at the same row.
+  shorter = tx.page<RowId>(rows, "id", db.PageRequest { ..paging.page(), limit: items.size })
+  Page { items, next: shorter.next }
 }
 
 pub fn bad_field(field: Str, take reason: error.Sentence) -> error.Error {
