@@ -3,43 +3,36 @@
 at a size that doesn't grow with the files, and the pages together have each item once."""
 import json
 
-from largest import ADMIN, MONTH, POWER, SUPPLIER, add_client, amend, call, meters, paper, serve
+from full_files import meters
+from harness import ADMIN, MONTH, POWER, SUPPLIER, add_client, amend, call, pages, paper, send, serve
 
 LARGEST_PAGE = 50_000_000
 ALWAYS = {"covers_from": "2000-01", "covers_to": "2099-12"}
 
 # A number's key spells U+FDFA out, in 33 bytes, so a final invoice that names these shows as 330 KB.
 NAMED = [f"{n}".ljust(100, "\ufdfa") for n in range(100)]
+FINALS_AT_ONCE = 30  # More might not fit in a batch's body.
 
 
 def final(number, **more):
     return paper(POWER, number, kind="final", settles=NAMED, **more)
 
 
-def send(staff, path, papers, at_once=30):
-    """Returns the ids of the documents."""
-    batches = [{"documents": papers[at : at + at_once]} for at in range(0, len(papers), at_once)]
-    receipts = [call(staff, "POST", path + "/batches", batch) for batch in batches]
-    return [result["document_id"] for receipt in receipts for result in receipt["results"]]
-
-
 def follow(listed, query=""):
-    """Returns the items of every page."""
-    items, after = [], ""
-    while True:
-        page = call(ADMIN, "GET", f"{listed}?{query}{after}")
+    """Returns the items of every page, none of which may be too large."""
+    items = []
+    for page in pages(listed, query):
         size = len(json.dumps(page, ensure_ascii=False).encode())
         assert size < LARGEST_PAGE, (listed, size)
         items += page["items"]
-        if page.get("next") is None:
-            return items
-        after = f"&after={page['next']}"
+    return items
 
 
 def lists(staff):
     path = add_client(staff, "Late")
     call(staff, "POST", f"{path}/months/{MONTH}/close", {}, 204)
-    ids = send(staff, path, [final(f"K/{n}") for n in range(120)])
+    results = send(staff, path, [final(f"K/{n}") for n in range(120)], FINALS_AT_ONCE)
+    ids = [result["document_id"] for result in results]
     amended = [amend(staff, path, ids[0], final("K/0", gross=2 + n))["id"] for n in range(101)]
 
     assert [item["document"]["id"] for item in follow("/late-documents")] == ids
@@ -54,14 +47,14 @@ def ordinary(staff, path):
 
 def conflicts(staff, path):
     """Each month shows 20 of the largest versions, which makes 6.6 MB."""
-    send(staff, path, [final("K/1", gross=n, **ALWAYS) for n in range(21)])
+    send(staff, path, [final("K/1", gross=n, **ALWAYS) for n in range(21)], FINALS_AT_ONCE)
 
 
 def proposals(staff, path):
     """Each month proposes every bill for each of 20 meters."""
     for _ in range(20):
         ordinary(staff, path)
-    send(staff, path, [paper(POWER, f"E/{n}", **ALWAYS) for n in range(2000)], 1000)
+    send(staff, path, [paper(POWER, f"E/{n}", **ALWAYS) for n in range(2000)])
 
 
 # Each file's shape, its number of months, and whether the overview can show it.
