@@ -22,8 +22,8 @@ pub fn add_routes(edit router: http.Router<Credential>) {
 
 // Both tables have these columns, and an index of their late rows.
 const is_late: Sql = "cardinality(late_for) > 0"
-const is_waiting: Sql = "{is_late} and reviewed_at is null"
-const is_reviewed: Sql = "{is_late} and reviewed_at is not null"
+const is_reviewed: Sql = "reviewed_at is not null"
+const is_waiting: Sql = "{is_late} and not ({is_reviewed})"
 
 // Counts the documents or the amendments among these that are waiting for a review.
 pub inline fn count_waiting<T: sql.Named>(records: sql.Rows<T>) -> Int {
@@ -77,7 +77,8 @@ inline fn late_page<T: sql.Named, Item: Owned + sql.Named + Row + record of Row>
   filter: Filter,
   paging: Paging,
 ) -> Page<Item> {
-  var late = records.where(if filter.reviewed { "{is_reviewed}" } else { "{is_waiting}" })
+  // With `is_waiting` here, Postgres takes twice as long on a table that it hasn't analyzed yet.
+  var late = records.where("{is_late} and ({is_reviewed}) = {filter.reviewed}")
   if filter.client_id is some(id) { late = late.where("client_id = {id}") }
   if filter.month is some(month) { late = late.where("{month} = any(late_for)") }
 
