@@ -16,8 +16,7 @@ fn late_for(business: Business) -> List<Text> {
 
 test "a bill's months can change until it's confirmed, and grow even once they've closed" {
   with_server(() => {
-    bakery = office.add_from_october("Bakery")
-    _ = bakery.add_supplier("Power", first_month: "2026-10")
+    bakery = office.add_with_supplier("Bakery", first_month: "2026-10")
     power = bill("E/1", "2026-11-03")
     _ = bakery.submit([power])
     expect bakery.line_ids("2026-10") == ["supplier-1 missing"]
@@ -50,13 +49,9 @@ test "a bill's months can change until it's confirmed, and grow even once they'v
   })
 }
 
-// A supplier bills it monthly from October. Its bill is confirmed in that month.
-fn add_with_confirmed(name: Str, paper: Paper, month: Str) -> (Business, Int) {
-  business = office.add_client(name, first_month: "2026-10")
-  supplier_id = business.add_supplier("Power", first_month: "2026-10")
-  id = business.submit([paper]).int_at("results.0.document_id")
-  expect business.confirm(month, "supplier-{supplier_id}", id).status() == 204
-  (business, id)
+// Submits the client's first document, and confirms it as its supplier's bill in that month.
+fn Business.confirm_as_bill(self, paper: Paper, month: Str) {
+  expect @send([paper]) == ["added 1"] and @confirm(month, "supplier-1", 1).status() == 204
 }
 
 fn covering(first: Str, last: Str) -> Paper { bill("E/1", "2026-10-10").covering(first, last) }
@@ -67,11 +62,12 @@ fn first_statuses(business: Business) -> List<Text> {
 
 test "a confirmed bill that's a year too long is put right, and the next bills are requested" {
   with_server(() => {
-    (bakery, id) = add_with_confirmed("Bakery", covering("2026-10", "2027-10"), "2026-10")
+    bakery = office.add_with_supplier("Bakery", first_month: "2026-10")
+    bakery.confirm_as_bill(covering("2026-10", "2027-10"), "2026-10")
     expect bakery.close("2026-10").status() == 204
     _ = bakery.submit([bill("E/2", "2026-11-10")])
 
-    expect bakery.amend(id, covering("2026-10", "2026-10")).status() == 201
+    expect bakery.amend(1, covering("2026-10", "2026-10")).status() == 201
     expect late_for(bakery) == ["[2026-10]"] and bakery.list("2026-10").state == :closed
     expect first_statuses(bakery) == ["matched", "proposed", "missing"]
     expect bakery.lines("2026-11") == ["Bill from Power: proposed [2]"]
@@ -81,18 +77,20 @@ test "a confirmed bill that's a year too long is put right, and the next bills a
 
 test "a confirmed bill keeps its closed months, though not the one that it was confirmed in" {
   with_server(() => {
-    (bakery, id) = add_with_confirmed("Bakery", covering("2026-10", "2027-10"), "2026-12")
+    bakery = office.add_with_supplier("Bakery", first_month: "2026-10")
+    bakery.confirm_as_bill(covering("2026-10", "2027-10"), "2026-12")
     for month in ["2026-10", "2026-11"] { expect bakery.close(month).status() == 204 }
 
-    expect bakery.amend(id, covering("2026-10", "2026-10")).text_at("code") == "decided"
-    expect bakery.amend(id, covering("2026-10", "2026-11")).status() == 201
+    expect bakery.amend(1, covering("2026-10", "2026-10")).text_at("code") == "decided"
+    expect bakery.amend(1, covering("2026-10", "2026-11")).status() == 201
     expect first_statuses(bakery) == ["matched", "matched", "missing"]
   })
 }
 
 test "a confirmed bill keeps at least one of its months, and all else but its amount" {
   with_server(() => {
-    (bakery, id) = add_with_confirmed("Bakery", covering("2026-10", "2026-11"), "2026-10")
+    bakery = office.add_with_supplier("Bakery", first_month: "2026-10")
+    bakery.confirm_as_bill(covering("2026-10", "2026-11"), "2026-10")
     november = covering("2026-11", "2026-11")
     for refused in [
       covering("2026-12", "2026-12"),
@@ -100,10 +98,10 @@ test "a confirmed bill keeps at least one of its months, and all else but its am
       Paper { ..november, issued_on: "2026-10-11" },
       november.as_advance(),
     ] {
-      expect bakery.amend(id, refused).text_at("code") == "decided"
+      expect bakery.amend(1, refused).text_at("code") == "decided"
     }
 
-    expect bakery.amend(id, november).status() == 201
+    expect bakery.amend(1, november).status() == 201
     expect first_statuses(bakery) == ["missing", "matched", "missing"]
   })
 }
@@ -133,8 +131,7 @@ test "no other decided document loses a month, unless it's a confirmed bill too"
 
 test "an excused advance can lose a month once it's confirmed as a bill" {
   with_server(() => {
-    bakery = office.add_client("Bakery", first_month: "2026-10")
-    _ = bakery.add_supplier("Power", first_month: "2026-10")
+    bakery = office.add_with_supplier("Bakery", first_month: "2026-10")
     advance = bill("Z/1", "2026-10-10").as_advance()
     _ = bakery.submit([advance.covering("2026-10", "2026-11")])
     expect bakery.excuse("2026-10", "advance-1").status() == 201
@@ -155,8 +152,7 @@ test "a confirmed bill keeps a closed month in which no bill is due" {
     bakery = office.add_client("Bakery", first_month: "2026-10")
     quarterly = `{"name":"Power","tax_id":"5260250995","first_month":"2026-10","every_months":3}`
     _ = office.created(bakery.bookkeeper.post("{bakery.path}/suppliers", quarterly))
-    _ = bakery.submit([covering("2026-10", "2026-12")])
-    expect bakery.confirm("2026-10", "supplier-1", 1).status() == 204
+    bakery.confirm_as_bill(covering("2026-10", "2026-12"), "2026-10")
     expect bakery.lines("2026-11").is_empty() and bakery.close("2026-11").status() == 204
 
     refusal = bakery.amend(1, covering("2026-10", "2026-10"))
@@ -168,10 +164,11 @@ test "a confirmed bill keeps a closed month in which no bill is due" {
 
 test "a month that races the shortening of its bill either keeps the bill or stays open" {
   with_server(() => {
-    (bakery, id) = add_with_confirmed("Bakery", covering("2026-10", "2026-11"), "2026-10")
+    bakery = office.add_with_supplier("Bakery", first_month: "2026-10")
+    bakery.confirm_as_bill(covering("2026-10", "2026-11"), "2026-10")
     statuses = simulate(only: [], () => tasks.map_index(2, i => {
       if i == 0 { return bakery.close("2026-11").status() }
-      bakery.amend(id, covering("2026-10", "2026-10")).status()
+      bakery.amend(1, covering("2026-10", "2026-10")).status()
     }))
 
     expect statuses == [204, 409] or statuses == [409, 201]

@@ -93,16 +93,9 @@ fn months_shown(query: Str = "") -> List<Text> {
   json.decode<List<MonthView>>(months).map(view => "{view.month} {view.state}")
 }
 
-// A supplier bills it monthly from October.
-fn add_billed_client() -> Business {
-  bakery = office.add_from_october("Bakery")
-  _ = bakery.add_supplier("Power", first_month: "2026-10")
-  bakery
-}
-
 test "a month after the last has no list, and isn't in the overview" {
   with_server(() => {
-    bakery = add_billed_client()
+    bakery = office.add_with_supplier("Bakery", first_month: "2026-10")
     _ = bakery.submit([bill("E/1", "2026-12-04")])
     bakery.set_last_month("2026-11")
     expect months_shown() == ["2026-10 blocked", "2026-11 blocked"]
@@ -123,7 +116,7 @@ test "a month after the last has no list, and isn't in the overview" {
 
 test "a client who has left still sends paperwork, and stays in the overview once it's settled" {
   with_server(() => {
-    bakery = add_billed_client()
+    bakery = office.add_with_supplier("Bakery", first_month: "2026-10")
     bakery.set_last_month("2026-11")
     expect bakery.send([bill("E/1", "2026-12-04").covering("2026-10", "2026-11")]) == ["added 1"]
     expect bakery.confirm("2026-10", "supplier-1", 1).status() == 204
@@ -153,7 +146,7 @@ test "a final invoice from after the last month settles its advance" {
 // The tests' clock is in March, where the ticket's is in January.
 test "a month comes back with its decisions when the last month moves past it" {
   with_server(() => {
-    bakery = add_billed_client()
+    bakery = office.add_with_supplier("Bakery", first_month: "2026-10")
     excuse = office.created(bakery.excuse("2026-12", "supplier-1"))
     bakery.set_last_month("2026-11")
     expect bakery.read("/months/2026-12").status() == 404
@@ -352,7 +345,7 @@ test "a first month can't be after the last, and either may be left out" {
 
 test "a refusal changes neither month, and an undone decision is no reason for one" {
   with_server(() => {
-    bakery = add_billed_client()
+    bakery = office.add_with_supplier("Bakery", first_month: "2026-10")
     bakery.set_last_month("2026-11")
     _ = bakery.submit([bill("E/1", "2026-10-10")])
     expect bakery.reject("2026-10", "supplier-1", 1).status() == 204
@@ -403,7 +396,8 @@ test "a new first month changes which numbers are requested, but not which need 
 test "of a first month and the closing or the excuse that it would leave out, one wins a race" {
   (is_closing, changer) = (each(true, false), each(0..2))
   with_server(() => {
-    bakery = if is_closing { office.add_from_october("Bakery") } else { add_billed_client() }
+    bakery = office.add_from_october("Bakery")
+    if not is_closing { _ = bakery.add_supplier("Power", first_month: "2026-10") }
     var answers = simulate(only: [], () => tasks.map_index(2, i => {
       if i == changer { return bakery.set_first_month("2026-11").status() }
       if is_closing { return bakery.close("2026-10").status() }

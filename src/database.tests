@@ -19,7 +19,7 @@ fn is_refused(statement: sql.Statement) -> Bool {
 
 test "the database refuses a decision that isn't a bookkeeper's" {
   with_server(() => {
-    _ = office.add_client("Bakery").add_supplier("Power")
+    _ = office.add_with_supplier("Bakery")
     (partner, client, bookkeeper) = (1, 2, 3)
     for account in [partner, client, bookkeeper] {
       expect is_refused("""
@@ -33,8 +33,7 @@ test "the database refuses a decision that isn't a bookkeeper's" {
 
 test "the database has each decision be about one thing, and a conflict's be an excuse" {
   with_server(() => {
-    bakery = office.add_client("Bakery")
-    _ = bakery.add_supplier("Power")
+    bakery = office.add_with_supplier("Bakery")
     _ = bakery.submit([bill("1", "2027-01-05"), bill("1", "2027-01-06")])
     _ = bakery.excuse("2027-01", "conflict-1")
 
@@ -66,8 +65,7 @@ test "the database refuses a second invoice with one count" {
 
 test "the database refuses to take back a closing, what it rests on, or a document's lateness" {
   with_server(() => {
-    bakery = office.add_client("Bakery")
-    _ = bakery.add_supplier("Power")
+    bakery = office.add_with_supplier("Bakery")
     for month in ["2026-12", "2027-01"] { _ = bakery.excuse(month, "supplier-1") }
     _ = bakery.close("2026-12")
     _ = bakery.submit([bill("1", "2026-12-05"), bill("2", "2027-01-05")])

@@ -7,15 +7,9 @@ import ./office { Business, bill, partner, with_server }
 with scenarios
 with keys.Keys, KeyChecks = office.secrets()
 
-fn bakery_with_power() -> Business {
-  bakery = office.add_client("Bakery")
-  _ = bakery.add_supplier("Power")
-  bakery
-}
-
 test "a bill for two months is confirmed once, and satisfies both and no other" {
   with_server(() => {
-    bakery = bakery_with_power()
+    bakery = office.add_with_supplier("Bakery")
     _ = bakery.submit([bill("1", "2027-02-03").covering("2026-12", "2027-01")])
     expect bakery.confirm("2026-11", "supplier-1", 1).text_at("code") == "not_proposed"
     expect bakery.confirm("2027-01", "supplier-1", 1).status() == 204
@@ -34,7 +28,7 @@ test "a bill for two months is confirmed once, and satisfies both and no other" 
 
 test "an excuse is for one month, has a reason, and gives way to a match" {
   with_server(() => {
-    bakery = bakery_with_power()
+    bakery = office.add_with_supplier("Bakery")
     expect bakery.excuse("2026-12", "supplier-1", reason: " ").status() == 400
     expect bakery.excuse("2026-12", "supplier-1", reason: "Shut for repairs").status() == 201
     expect bakery.excuse("2026-12", "supplier-1").text_at("code") == "not_open"
@@ -50,7 +44,7 @@ test "an excuse is for one month, has a reason, and gives way to a match" {
 
 test "neither a client nor a partner may make a decision, or undo one" {
   with_server(() => {
-    bakery = bakery_with_power()
+    bakery = office.add_with_supplier("Bakery")
     _ = bakery.submit([bill("1", "2026-12-30")])
     for other in [bakery.owner, partner()] {
       as_other = Business { ..bakery, bookkeeper: other }
@@ -64,7 +58,7 @@ test "neither a client nor a partner may make a decision, or undo one" {
 
 test "one bill can't stand for two meters, in one request or in two at once" {
   with_server(() => {
-    bakery = bakery_with_power()
+    bakery = office.add_with_supplier("Bakery")
     _ = bakery.add_supplier("Second meter")
     _ = bakery.submit([bill("1", "2026-12-30")])
 
@@ -81,7 +75,7 @@ test "one bill can't stand for two meters, in one request or in two at once" {
 
 test "a rejected document leaves its line missing, until the rejection is undone" {
   with_server(() => {
-    bakery = bakery_with_power()
+    bakery = office.add_with_supplier("Bakery")
     _ = bakery.submit([
       bill("Z/1", "2026-11-05").as_advance(),
       bill("K/1", "2026-12-30").settling(["Z/1"]),
@@ -118,7 +112,7 @@ test "a sales invoice can't be rejected for its own number" {
 
 test "a decision can be undone until a month closes on it, and stays on record" {
   with_server(() => {
-    bakery = bakery_with_power()
+    bakery = office.add_with_supplier("Bakery")
     _ = bakery.submit([bill("1", "2027-02-03").covering("2026-12", "2027-01")])
     expect bakery.confirm("2027-01", "supplier-1", 1).status() == 204
     expect bakery.undo(1).status() == 204 and bakery.undo(1).status() == 404
@@ -184,7 +178,7 @@ test "an undo and a closing that race never both succeed" {
 
 test "an excuse that's sent again under its idempotency key gets its first reply" {
   with_server(() => {
-    plain = bakery_with_power()
+    plain = office.add_with_supplier("Bakery")
     bakery = Business { ..plain, bookkeeper: plain.bookkeeper.with_header("idempotency-key", "k") }
     _ = simulate(only: [:lost_reply], () => bakery.excuse("2026-12", "supplier-1"))
     expect bakery.excuse("2026-12", "supplier-1").status() == 201
@@ -199,7 +193,7 @@ fn Business.decide_all(self, route: Str, proposals: [Proposal]) -> Int {
 
 test "one request can't give both meters' bills to one meter" {
   with_server(() => {
-    bakery = bakery_with_power()
+    bakery = office.add_with_supplier("Bakery")
     _ = bakery.add_supplier("Second meter")
     _ = bakery.submit([bill("1", "2026-12-30"), bill("2", "2026-12-30")])
 

@@ -145,6 +145,13 @@ pub fn Business.add_supplier(
   created(@bookkeeper.post("{@path}/suppliers", body.finish()))
 }
 
+// Adds a client that the power company bills each month from its first.
+pub fn add_with_supplier(name: Str, first_month: Str = "2026-11") -> Business {
+  business = add_client(name, first_month)
+  _ = business.add_supplier("Power", first_month: first_month)
+  business
+}
+
 pub fn Business.list(self, month: Str) -> RequestList {
   json.decode<RequestList>(@read("/months/{month}").body)
 }

@@ -21,8 +21,7 @@ fn in_brief(client: ClientView) -> List<Text> {
 
 test "a partner sees which months can close, and what blocks the others" {
   with_server(() => {
-    bakery = office.add_client("Bakery")
-    _ = bakery.add_supplier("Power")
+    bakery = office.add_with_supplier("Bakery")
     _ = bakery.add_supplier("Now and then", is_required: false)
     _ = bakery.submit([bill("1", "2027-01-05").covering("2026-11", "2026-12")])
     _ = bakery.confirm("2026-11", "supplier-1", 1)

@@ -7,8 +7,7 @@ with keys.Keys, KeyChecks = office.secrets()
 
 test "a supplier's bill is requested each month, and proposed for each month that it covers" {
   with_server(() => {
-    bakery = office.add_client("Bakery")
-    _ = bakery.add_supplier("Power")
+    bakery = office.add_with_supplier("Bakery")
     expect bakery.lines("2026-12") == ["Bill from Power: missing"]
 
     _ = bakery.submit([

@@ -7,8 +7,7 @@ with keys.Keys, KeyChecks = office.secrets()
 
 test "a withdrawn document counts for nothing, and can be submitted again" {
   with_server(() => {
-    bakery = office.add_client("Bakery")
-    _ = bakery.add_supplier("Power")
+    bakery = office.add_with_supplier("Bakery")
     power = bill("1", "2027-01-05")
     _ = bakery.submit([power])
     expect Business { ..bakery, bookkeeper: bakery.owner }.withdraw(1).status() == 403
