@@ -344,7 +344,7 @@ test "an advance that's moved into a closed month opens its line there" {
     moved = bill("Z/1", "2026-10-28").as_advance()
     expect bakery.amend(1, moved).status() == 201
     expect bakery.line_ids("2026-10") == ["advance-1 missing"]
-    expect office.first_in_overview() == "2026-10 closed 1"
+    expect office.overview_in_brief()[0] == "2026-10 closed: advance-1"
     expect late_for(bakery) == ["[2026-10]"]
     expect bakery.read("/documents").int_at("items.0.late_for.size") == 0
 

@@ -1,8 +1,8 @@
-import json { Json }
+import json
 import keys
 import tasks
 import server/scenarios
-import ./office { Business, Paper, bill, gap_in_2026, partner, with_server }
+import ./office { Business, Paper, bill, gap_in_2026, overview_in_brief, partner, with_server }
 
 with scenarios
 with keys.Keys, KeyChecks = office.secrets()
@@ -79,28 +79,20 @@ test "only a partner sets a last month, and none before the first" {
     expect not bakery.read("").contains("last_month")
 
     for _ in 0..2 { bakery.set_last_month("2026-10") }
-    expect months_shown() == ["2026-10 ready"]
+    expect overview_in_brief() == ["2026-10 ready"]
   })
 }
 
 // ## Months after the last
-
-data MonthView is Json { month: Text, state: Text }
-
-// Returns the first client's months in the overview, as in "2026-10 blocked".
-fn months_shown(query: Str = "") -> List<Text> {
-  months = partner().get("/overview{query}").json_at("items.0.months")
-  json.decode<List<MonthView>>(months).map(view => "{view.month} {view.state}")
-}
 
 test "a month after the last has no list, and isn't in the overview" {
   with_server(() => {
     bakery = office.add_with_supplier("Bakery", first_month: "2026-10")
     _ = bakery.submit([bill("E/1", "2026-12-04")])
     bakery.set_last_month("2026-11")
-    expect months_shown() == ["2026-10 blocked", "2026-11 blocked"]
-    expect months_shown("?month=2026-11") == ["2026-11 blocked"]
-    expect months_shown("?month=2026-12").is_empty()
+    expect overview_in_brief() == ["2026-10 blocked: supplier-1", "2026-11 blocked: supplier-1"]
+    expect overview_in_brief("?month=2026-11") == ["2026-11 blocked: supplier-1"]
+    expect overview_in_brief("?month=2026-12").is_empty()
 
     for reply in [
       bakery.read("/months/2026-12"),
@@ -121,7 +113,7 @@ test "a client who has left still sends paperwork, and stays in the overview onc
     expect bakery.send([bill("E/1", "2026-12-04").covering("2026-10", "2026-11")]) == ["added 1"]
     expect bakery.confirm("2026-10", "supplier-1", 1).status() == 204
     for month in ["2026-10", "2026-11"] { expect bakery.close(month).status() == 204 }
-    expect months_shown().is_empty()
+    expect overview_in_brief().is_empty()
 
     _ = bakery.submit([Paper { ..bill("X/1", "2026-11-20"), seller_tax_id: "DE123" }])
     expect bakery.read("/documents?id=2").json_at("items.0.late_for") == `["2026-11"]`
@@ -134,12 +126,12 @@ test "a final invoice from after the last month settles its advance" {
     bakery = office.add_from_october("Bakery")
     _ = bakery.submit([bill("Z/1", "2026-10-05").as_advance()])
     bakery.set_last_month("2026-11")
-    expect months_shown() == ["2026-10 blocked", "2026-11 blocked"]
+    expect overview_in_brief() == ["2026-10 blocked: advance-1", "2026-11 blocked: advance-1"]
 
     _ = bakery.submit([bill("K/1", "2026-12-10").settling(["Z/1"])])
     for month in ["2026-10", "2026-11"] { expect bakery.line_ids(month) == ["advance-1 proposed"] }
     expect bakery.confirm("2026-11", "advance-1", 2).status() == 204
-    expect months_shown() == ["2026-10 ready", "2026-11 ready"]
+    expect overview_in_brief() == ["2026-10 ready", "2026-11 ready"]
   })
 }
 
@@ -159,13 +151,13 @@ test "a month comes back with its decisions when the last month moves past it" {
     expect bakery.read("/months/2027-01").status() == 404
 
     bakery.set_last_month(none)
-    expect months_shown() == [
-      "2026-10 blocked",
-      "2026-11 blocked",
+    expect overview_in_brief() == [
+      "2026-10 blocked: supplier-1",
+      "2026-11 blocked: supplier-1",
       "2026-12 ready",
-      "2027-01 blocked",
-      "2027-02 blocked",
-      "2027-03 in_progress",
+      "2027-01 blocked: supplier-1",
+      "2027-02 blocked: supplier-1",
+      "2027-03 in_progress: supplier-1",
     ]
   })
 }
@@ -173,9 +165,9 @@ test "a month comes back with its decisions when the last month moves past it" {
 test "a last month in the future adds no month to the overview" {
   with_server(() => {
     bakery = office.add_from_october("Bakery")
-    before = months_shown()
+    before = overview_in_brief()
     bakery.set_last_month("2027-06")
-    expect months_shown() == before and before.size == 6
+    expect overview_in_brief() == before and before.size == 6
     expect bakery.list("2027-06").state == :in_progress
     expect bakery.read("/months/2027-07").status() == 404
   })
@@ -195,8 +187,7 @@ test "a last month can't be before a closed one, so the partners see a conflict 
 
     bakery.set_last_month("2026-12")
     expect bakery.send([Paper { ..paper, gross: 9000 }]) == ["conflict 1"]
-    expect months_shown() == ["2026-10 ready", "2026-11 ready", "2026-12 closed"]
-    expect partner().get("/overview").int_at("items.0.months.2.blocker_count") == 1
+    expect overview_in_brief() == ["2026-10 ready", "2026-11 ready", "2026-12 closed: conflict-1"]
   })
 }
 
@@ -248,11 +239,11 @@ test "a later gap follows the last month, even into one that's closed" {
     _ = bakery.submit([bakery.sale(1, "2026-12-04"), bakery.sale(3, "2026-12-05")])
 
     bakery.set_last_month("2026-10")
-    expect office.first_in_overview() == "2026-10 closed 1"
+    expect overview_in_brief()[0] == "2026-10 closed: {gap_in_2026(2, 2)}"
     bakery.set_last_month("2026-11")
-    expect office.first_in_overview() == "2026-11 blocked 1"
+    expect overview_in_brief()[0] == "2026-11 blocked: {gap_in_2026(2, 2)}"
     bakery.set_last_month(none)
-    expect office.first_in_overview() == "2026-11 ready 0"
+    expect overview_in_brief()[0] == "2026-11 ready"
   })
 }
 
@@ -339,7 +330,7 @@ test "a first month can't be after the last, and either may be left out" {
 
     both = `{"first_month":"2026-12","last_month":"2026-12"}`
     expect partner().patch(bakery.path, both).status() == 204
-    expect months_shown() == ["2026-12 ready"]
+    expect overview_in_brief() == ["2026-12 ready"]
   })
 }
 
@@ -373,7 +364,8 @@ test "an ended conflict's excuse keeps the first month as it is, until it's undo
     expect partner().patch(bakery.path, same_first).status() == 204
 
     expect bakery.undo(excuse).status() == 204 and bakery.set_first_month("2026-09").status() == 204
-    expect months_shown() == ["2026-09 ready", "2026-10 ready", "2026-11 ready", "2026-12 ready"]
+    expect overview_in_brief()
+      == ["2026-09 ready", "2026-10 ready", "2026-11 ready", "2026-12 ready"]
   })
 }
 

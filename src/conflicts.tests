@@ -24,7 +24,7 @@ test "a conflict blocks a closed month until an amendment puts it on file, which
 
     expect conflict_id(bakery, dearer) == 1 and conflict_id(bakery, dearer) == 1
     expect bakery.line_ids("2026-10") == ["conflict-1 missing"]
-    expect office.first_in_overview() == "2026-10 closed 1"
+    expect office.overview_in_brief()[0] == "2026-10 closed: conflict-1"
     october = bakery.read("/months/2026-10")
     expect october.text_at("lines.0.description")
       == "Conflicting version of FV/1/2026 from DEBAKERY"
@@ -113,8 +113,9 @@ test "a conflict that races a closing blocks it, or is shown in the closed month
       bakery.submit([costing(bakery.sale(1), 7)]).status()
     }))
 
-    expect (statuses == [409, 200] and office.first_in_overview() == "2026-10 blocked 1")
-      or (statuses == [204, 200] and office.first_in_overview() == "2026-10 closed 1")
+    october = office.overview_in_brief()[0]
+    expect (statuses == [409, 200] and october == "2026-10 blocked: conflict-1")
+      or (statuses == [204, 200] and october == "2026-10 closed: conflict-1")
   })
 }
 

@@ -6,7 +6,7 @@ import server/db { Schema }
 import server/scenarios { Reply, TestClient, as_user }
 import server/test_db
 import ./database
-import ./lists { RequestList }
+import ./lists { LineView, RequestList }
 import ./main
 
 const admin_token: Str = "the admin's token for tests"
@@ -257,10 +257,19 @@ pub fn Business.sale(self, position: Int, issued_on: Str = "2026-10-10") -> Pape
 
 pub fn gap_in_2026(first: Int, last: Int) -> Text { gap(first, last) + "/2026" }
 
-// Returns the overview's first month with its count of blockers, as in "2026-10 closed 1".
-pub fn first_in_overview() -> Text {
-  reply = partner().get("/overview")
-  ["month", "state", "blocker_count"]
-    .map(name => reply.text_at("items.0.months.0.{name}"))
-    .join(" ")
+data ShownMonth is Json { month: Text, state: Text, blocker_count: Int, blockers: List<LineView> }
+
+// Returns the first client's months in the overview in brief, as in "2026-10 ready" or
+// "2026-11 blocked: supplier-1". Each has to show as many blockers as it counts.
+pub fn overview_in_brief(query: Str = "") -> List<Text> {
+  months = partner().get("/overview{query}").json_at("items.0.months")
+  json.decode<List<ShownMonth>>(months).map(shown => {
+    expect shown.blockers.size == shown.blocker_count
+    ids = shown.blockers.map(line => line.id).join(", ")
+    if ids.is_empty() {
+      "{shown.month} {shown.state}"
+    } else {
+      "{shown.month} {shown.state}: {ids}"
+    }
+  })
 }

@@ -2,7 +2,7 @@ import keys
 import sim
 import server/scenarios
 import server/test_db
-import ./office { Paper, bill, partner, with_server }
+import ./office { Paper, bill, overview_in_brief, partner, with_server }
 
 with scenarios
 with keys.Keys, KeyChecks = office.secrets()
@@ -13,10 +13,8 @@ fn overview(query: Str = "") -> Overview {
 
 fn ClientView.views(self) -> List<MonthView> { @months.map(month => month.decode<MonthView>()) }
 
-fn in_brief(client: ClientView) -> List<Text> {
-  client.views().map(view => {
-    "{view.month} {view.state} [{view.blockers.map(line => line.description).join(", ")}]"
-  })
+fn blockers_described() -> List<Text> {
+  overview().items[0].views().flat_map(view => view.blockers.map(line => line.description))
 }
 
 test "a partner sees which months can close, and what blocks the others" {
@@ -27,13 +25,14 @@ test "a partner sees which months can close, and what blocks the others" {
     _ = bakery.confirm("2026-11", "supplier-1", 1)
     _ = bakery.close("2026-11")
 
-    expect in_brief(overview().items[0]) == [
-      "2026-12 ready []",
-      "2027-01 blocked [Bill from Power]",
-      "2027-02 blocked [Bill from Power]",
-      "2027-03 in_progress [Bill from Power]",
+    expect overview_in_brief() == [
+      "2026-12 ready",
+      "2027-01 blocked: supplier-1",
+      "2027-02 blocked: supplier-1",
+      "2027-03 in_progress: supplier-1",
     ]
-    expect in_brief(overview("?month=2026-11").items[0]) == ["2026-11 closed []"]
+    expect blockers_described() == ["Bill from Power", "Bill from Power", "Bill from Power"]
+    expect overview_in_brief("?month=2026-11") == ["2026-11 closed"]
     expect overview("?month=2026-10").items[0].months.is_empty()
     expect bakery.owner.get("/overview").status() == 403
   })
@@ -46,10 +45,11 @@ test "a gap that shows up after its month has closed is still requested" {
     expect bakery.close("2026-11").status() == 204
     bakery.sell([(3, "2026-11-20")])
 
-    expect in_brief(overview().items[0])[0] == "2026-11 closed [Sales invoice FV/2]"
+    expect overview_in_brief()[0] == "2026-11 closed: {office.gap(2, 2)}"
+    expect blockers_described() == ["Sales invoice FV/2"]
     expect overview().items[0].late_documents == 1
     expect bakery.excuse("2026-11", office.gap(2, 2)).status() == 201
-    expect in_brief(overview().items[0])[0] == "2026-12 ready []"
+    expect overview_in_brief()[0] == "2026-12 ready"
   })
 }
 
