@@ -1,5 +1,5 @@
 // A plain model of one client's file, which is written from SPEC.md and NOTES.md. It looks at one
-// number at a time, and shares no code with the server. main.tests compares the two.
+// number at a time, and shares no code with the server. comparisons.tests compares the two.
 
 // Month 0 is October 2026.
 pub const current_month = 5
