@@ -62,7 +62,7 @@ pub type Action =
   | amend_as_sent(conflict: Pick)
   | renumber_as_sent(conflict: Pick, Seller, SaleNumber)
   | add_supplier(is_builder: Bool, first: Issued, every_months: Interval, is_required: Bool)
-  | set_last_month(Pick, Issued?)
+  | set_suppliers_last_month(Pick, Issued?)
   | set_clients_last_month(Issued?)
   | set_first_month(Issued, and_last: Issued??)
   | set_restarts(Restarts)

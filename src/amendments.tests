@@ -14,7 +14,7 @@ fn late_for(business: Business) -> List<Text> {
   amendments(business).map(amendment => "{amendment.late_for}")
 }
 
-test "a bill's months can change until it's confirmed, and grow even once they've closed" {
+test "a bill moves freely until it's confirmed, and can gain months even after one has closed" {
   with_server(() => {
     bakery = office.add_with_supplier("Bakery", first_month: "2026-10")
     power = bill("E/1", "2026-11-03")

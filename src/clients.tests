@@ -135,7 +135,6 @@ test "a final invoice from after the last month settles its advance" {
   })
 }
 
-// The tests' clock is in March, where the ticket's is in January.
 test "a month comes back with its decisions when the last month moves past it" {
   with_server(() => {
     bakery = office.add_with_supplier("Bakery", first_month: "2026-10")
@@ -150,6 +149,7 @@ test "a month comes back with its decisions when the last month moves past it" {
     expect bakery.line_ids("2026-12") == ["supplier-1 excused"]
     expect bakery.read("/months/2027-01").status() == 404
 
+    // With no last month, the overview runs up to the tests' clock, which is in March.
     bakery.set_last_month(none)
     expect overview_in_brief() == [
       "2026-10 blocked: supplier-1",

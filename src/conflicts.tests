@@ -173,7 +173,7 @@ test "a resent conflict stays one once its document says the same under another 
   })
 }
 
-test "it stays one through later amendments, and beside a real invoice with its number" {
+test "a resent conflict stays one after more amendments, and beside an invoice with its number" {
   with_server(() => {
     (bakery, slip) = add_with_amended_slip()
     for gross in [120, 130] {
@@ -183,7 +183,7 @@ test "it stays one through later amendments, and beside a real invoice with its 
     expect bakery.send([slip, bakery.sale(90, "2026-12-05"), slip])
       == ["conflict 2", "added 3", "conflict 2"]
 
-    // Nor does it refuse its batch for a numbering that's gone.
+    // The conflict doesn't refuse its batch for a numbering that's gone.
     for id in [1, 3] { expect bakery.withdraw(id).status() == 204 }
     expect bakery.bookkeeper.delete("{bakery.path}/numberings/1").status() == 204
     expect conflict_id(bakery, slip) == 1
@@ -191,7 +191,7 @@ test "it stays one through later amendments, and beside a real invoice with its 
   })
 }
 
-test "it's filed once its document is withdrawn" {
+test "a resent conflict is filed once its renumbered document has been withdrawn" {
   with_server(() => {
     (bakery, slip) = add_with_amended_slip()
     expect bakery.withdraw(2).status() == 204 and bakery.send([slip]) == ["added 3"]

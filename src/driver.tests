@@ -103,7 +103,8 @@ pub fn Pair.act(edit self, action: Action) {
       seller: Seller = if is_builder { :builder } else { :power }
       @add_supplier(Supplier { seller, first, every_months, is_required })
     }
-    :set_last_month(pick, last) => @set_last_month(picked_id(@model.suppliers.size, pick), last)
+    :set_suppliers_last_month(pick, last) =>
+      @set_suppliers_last_month(picked_id(@model.suppliers.size, pick), last)
     :set_clients_last_month(last) => @set_months(none, some(last))
     :set_first_month(first, last) => @set_months(first, last)
     :set_restarts(restarts) => {
@@ -227,7 +228,7 @@ fn Pair.add_supplier(edit self, supplier: Supplier) {
   expect refusal(reply) == @model.set_suppliers(@model.suppliers + [supplier])
 }
 
-fn Pair.set_last_month(edit self, id: Int, last: Issued?) {
+fn Pair.set_suppliers_last_month(edit self, id: Int, last: Issued?) {
   var suppliers = @model.suppliers
   suppliers[id - 1].last = last
   reply = @business.bookkeeper.patch("{@business.path}/suppliers/{id}", ending(last))
