@@ -22,8 +22,9 @@ pub proof fn undoing_never_reopens(
   claim every advance in later.advances { not advance.is_outstanding(month) }
   claim every conflict in later.conflicts { not conflict.is_unsettled(month) }
 
-  // Each line rests on a decision that's kept. The suppliers' step shows how, in the simplest case.
   kept = closed.relied_on(month)
+
+  // Each line rests on a decision that's kept. The suppliers' step shows how, in the simplest case.
   prove every at, supplier in later.suppliers { not supplier.owes(month) } by {
     supplier_stays_settled(closed.suppliers[at], supplier, month, kept)
   }
