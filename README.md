@@ -1,6 +1,10 @@
 # Clients' Missing Paperwork
 
-An accounting office's HTTP service, on Postgres. It builds each client's monthly list of expected documents from recurring suppliers, gaps in sales invoice numbers and advances that lack a final invoice. Clients submit documents in batches, bookkeepers confirm the proposed matches, excuse lines or amend documents, and partners see which months can close. NOTES.md has any open questions, and the finer rules.
+This HTTP service helps a Polish accounting office chase its clients for paperwork. For each client and month, it lists the documents that the office still needs: the bills of recurring suppliers, the sales invoices that are missing from the client's numbering, and the final invoices of advances.
+
+Clients submit their documents' details in batches, and the service proposes which line of a list each one satisfies. Bookkeepers confirm those matches, excuse lines and correct documents. Partners see which months can close, what blocks the others, and what has arrived for a month that was already reported.
+
+SPEC.md is the owner's brief, and NOTES.md has the rules in detail.
 
 ## Running it
 `stet build` writes the program to tmp/main. It needs Postgres 14 or later, and makes its own tables. ADMIN_TOKEN signs in the first partner, whose token only that setting can change.
@@ -8,7 +12,7 @@ An accounting office's HTTP service, on Postgres. It builds each client's monthl
     export ADMIN_TOKEN=$(openssl rand -hex 16)
     DATABASE_URL=postgres://app@localhost/paperwork tmp/main &
 
-It listens on 127.0.0.1:8080, unless HOST or PORT says otherwise. On an empty database, this takes a month from its first request to its close:
+It listens on 127.0.0.1:8080, unless HOST or PORT says otherwise. The rest of this section takes one month from its first request to its close, on an empty database. First, the partner adds a client, a bookkeeper called Basia, and an account for the client's Ola.
 
     api() { curl -s "127.0.0.1:8080$2" -H "Authorization: Bearer $1" ${3:+--json "$3"}; echo; }
     token() { api $ADMIN_TOKEN /accounts/$1/token '{}' | cut -d'"' -f4; }
@@ -18,6 +22,8 @@ It listens on 127.0.0.1:8080, unless HOST or PORT says otherwise. On an empty da
     api $ADMIN_TOKEN /accounts '{"name":"Ola","role":"client","client_id":1}'
     BASIA=$(token 2) OLA=$(token 3)
 
+Basia says who bills the client and how it numbers its sales. Ola sends a power bill for two months and two sales invoices, and then asks for November's list.
+
     api $BASIA /clients/1/suppliers '{"name":"Power","tax_id":"5260250995","first_month":"2026-11"}'
     api $BASIA /clients/1/numberings '{"pattern":"FV/{n}/{YYYY}"}'
     api $OLA /clients/1/batches '{"documents":[
@@ -26,6 +32,18 @@ It listens on 127.0.0.1:8080, unless HOST or PORT says otherwise. On an empty da
       {"seller_tax_id":"1234563218","number":"FV/41/2026","issued_on":"2026-11-03","gross":250},
       {"seller_tax_id":"1234563218","number":"FV/43/2026","issued_on":"2026-11-09","gross":990}]}'
     api $OLA /clients/1/months/2026-11
+
+The list says that two lines block the month. The power bill, which is document 1, is waiting to be confirmed, and invoice 42 is missing.
+
+```json
+{"month":"2026-11","state":"blocked","lines":[
+  {"id":"supplier-1","description":"Bill from Power",
+   "is_required":true,"status":"proposed","proposals":[1]},
+  {"id":"numbers-42-42-FV/{n}/2026","description":"Sales invoice FV/42/2026",
+   "numbers":{"first":42,"last":42},"is_required":true,"status":"missing","proposals":[]}]}
+```
+
+Basia confirms the bill and excuses the invoice, so the partner can close November. The overview then shows that December is ready too, since the same bill covers it.
 
     api $BASIA /clients/1/months/2026-11/matches '{"proposals":[{"line":"supplier-1","document_id":1}]}'
     api $BASIA /clients/1/months/2026-11/excuses '{"line":"numbers-42-42-FV/{n}/2026","reason":"Canceled"}'
@@ -62,75 +80,81 @@ Staff are bookkeepers and partners, and `…` is `/clients/:client`. A `?` marks
 | `POST …/documents/:id/review`, `…/amendments/:id/review` | staff | `note` |
 | `GET /healthz` | anyone | |
 
-A document has `seller_tax_id` (the client's own for a sale), `number`, `issued_on` and `gross`. It may have `currency` (PLN), `covers_from` with `covers_to` (its month of issue), and a `kind` of invoice, advance or final. A final invoice lists its advances' numbers in `settles`. The reply says of each whether it was `added`, a `duplicate`, or a `conflict` with the details on file.
+**Documents.** A document has `seller_tax_id` (the client's own for a sale), `number`, `issued_on` and `gross`. It may have `currency` (PLN by default), `covers_from` with `covers_to` (its month of issue by default), and a `kind` of invoice, advance or final. A final invoice lists its advances' numbers in `settles`. The reply to a batch says of each document whether it was `added`, a `duplicate`, or a `conflict` with the details on file.
 
-A conflict has a `conflict_id`, and is a required line, such as `conflict-7`, with the `document_id` and what was `sent`. A bookkeeper excuses it, or puts that version on file.
+**Lists.** A line is `missing`, `proposed`, `matched` or `excused`, and a month is `in_progress`, `blocked`, `ready` or `closed`. A conflict is a required line, such as `conflict-7`, which has the `conflict_id`, the `document_id` and what was `sent`. A bookkeeper excuses it, or puts that version on file.
 
-An amendment has `id`, `document_id`, `before`, `after`, `reason`, `amended_by`, `amended_at` and `late_for`. Like `sent`, `before` and `after` are shaped as a submitted document is, so each can be given as an amendment's `document`, unless a number in its `settles` shows as over 100 characters. An item of `/late-amendments` has its record under `amendment`, and the overview counts each client's unreviewed `late_documents` and `late_amendments`.
+**Amendments.** An amendment has `id`, `document_id`, `before`, `after`, `reason`, `amended_by`, `amended_at` and `late_for`. Like `sent`, its `before` and `after` are shaped as a submitted document is, so each can be given as an amendment's `document`. An item of `/late-amendments` has its record under `amendment`.
 
-A client shows its `last_month` while that's set. No later month has a list or is in the overview, so a gap among later sales invoices is requested on the last month's list. Its `first_month` can be corrected until a month closes, while no decision stands.
+**Numberings.** A numbering's count `restarts` `monthly`, which needs `{MM}`, `yearly`, which needs a year, or `never`. The default is the first of those that its pattern allows.
 
-A numbering's count `restarts` `monthly`, which needs `{MM}`, `yearly`, which needs a year, or `never`. The default is the first of those that its pattern allows.
+**Clients.** A client shows its `last_month` while that's set. The overview counts each client's unreviewed `late_documents` and `late_amendments`. If it can't show a client's months, it gives a `problem` of `too_large` or `failed` in their place.
 
-A line is `missing`, `proposed`, `matched` or `excused`. A month is `in_progress`, `blocked`, `ready` or `closed`. If the overview can't work out a client's months, or they're too large to send, it shows none, and a `problem` of `too_large` or `failed`.
+## Limits
 
-## Limits of the search for gaps
-- Two patterns that fit one number can split a series, since the oldest that fits wins. With `FV/{MM}/{n}` and then `FV/{n}/{YYYY}`, FV/10/2027 and FV/14/2027 are in different series.
-- Nothing above a series' highest invoice is requested, so a month can close without its last invoices.
-- `restarts` can't change once a month has closed on a decision about its numbers. Nobody can undo that decision, and only an excuse may still end, by a withdrawal, a new invoice or an amended number.
-- A real invoice that's identical to an earlier version of a live document looks like a repeat, and is counted as a `duplicate` of that one. To file it, submit it with another gross, and then amend it.
-- Once an amendment has freed a conflict's number, its resent version stays that conflict only if its live document has said exactly the same in all but seller and number. A real invoice that's identical to that version is then held as the conflict, so it too has to be submitted with another gross and amended. If the document never had those details, or was withdrawn, the version is added, even where it's really the same invoice.
+### What is never requested
+- Nothing above a series' highest invoice is requested, so a month can close without its last invoices, or with none.
+- Two patterns that fit one number can split a series and hide a gap, since the oldest that fits wins. With `FV/{MM}/{n}` and then `FV/{n}/{YYYY}`, FV/10/2026 and FV/14/2026 are in different series.
+- Nothing asks for an advance that a final invoice names and that isn't on file.
+- An advance that's issued after the client's last month is on no list. Nor is a conflict whose months are all before the first or after the last.
 
-## What's proved, and what's tested
+### Repeats and conflicts
+- Some slips count a document twice, such as 12 345 beside 12345, or a seller typed as LP5260250995, which passes as foreign. So does sending a document cleanly that an early build stored with a soft hyphen in its number, or a label such as NIP in its tax id. A supplier that was stored with a label is never proposed a new bill.
+- A supplier that reuses its numbers each year makes conflicts, unless the client adds the year when it submits them.
+- A resent batch files a withdrawn slip again. An amended slip would have been a duplicate.
+- A real invoice is taken for a repeat if it's identical to an earlier version of a live document, or to a conflict whose document has since said the same under another number. To file it, submit it with another gross, and then amend it.
+- Once an amendment has freed a conflict's number, the resent version is added if its document never had those details or was withdrawn, even where it's really the same invoice.
+- A request excuses only one line, so a batch that's resent in the wrong currency can take 1,000 requests to clear.
+- A `before`, `after` or `sent` can't be given back if a number in its `settles` shows as over 100 characters. Typing that number as at first works.
+
+### Suppliers, numberings and a client's months
+- To change how often a supplier bills, it has to be ended and added again. One that's replaced in the middle of a confirmed bill has to be excused for the bill's later months.
+- A supplier can't be added for open months before a closed one in which its bill would be due.
+- A wrong `restarts` can't be changed once a month has closed on a decision about its numbers, unless that's an excuse which a withdrawal, a new invoice or an amended number then ends.
+- A gap among the sales invoices from after a client's last month blocks that month, and brings it back to the overview if it has closed.
+- A client who returns owes each month that it was away.
+
+### What the partners have to take on trust
+- A bookkeeper can review their own late amendment, which clears the partners' count. It's then only listed with `reviewed=true`. Withdrawing a late document also takes it off the late list.
+- A partner can decide in a bookkeeper's name, by issuing that account a new token. The bookkeeper's own token then stops working.
+- A build from before clients had last months still starts on the database, and ignores them. That matters in a rollback, or while two builds run side by side.
+
+### Sizes
+- A batch has up to 1,000 documents and 2 MB, and a request decides up to 500 proposals. A number has up to 100 characters, a gross is under 1,000,000,000,000 either side of zero, and a final invoice names up to 100 advances. A supplier bills every 1 to 120 months.
+- A client has up to 100,000 documents. Each advance that a final invoice names counts as one more, and so does each conflict that hasn't been put on file. Nothing is archived.
+- Requests have no rate limit. Ids come from counters that all clients share, so they show how busy the office is.
+- A page of documents or amendments, late or not, has up to 5 MB of them. A page of the overview has up to 50 clients, and ends early once it has taken 2 s or is over 5 MB. It shows each month's first 20 blockers and their count.
+- A client is `too_large` in the overview if its months come to over 32 MB, or take over 512 MB or 20 s of CPU to work out. That takes millions of proposals, as from 1,000 meters of one seller and 10,000 unconfirmed bills, thousands of excuses among 100,000 gaps, or conflicts with very long numbers in many months. Asking for one `month` may still show it, but its own lists may fail, and other callers can be held up while it uses its CPU time.
+- A month's own list fails with over 50,000 or so conflicts that each name 100 advances, or with a few hundred whose advances have the longest numbers.
+- Resending a conflict can fail once its document has hundreds of the largest amendments. It worked with 300 of them, and ran out of memory with 500.
+
+## What is proved, and what is only tested
+The rules that work out a month's list from a client's books are proved, for every input and for each month from the client's first to its last. So are the main checks that a route makes before it writes. A proof can't see what a SQL statement does, so loading the books, saving and making the replies are only tested, except where the database itself refuses a bad write. The main test draws runs of actions, and compares the whole server with a plain model after each one.
+
 The numbers in brackets are those of the rules in NOTES.md.
 
-**Proved,** of the lists for the months from a client's first to its last. Loading the client's books, and turning a list into a reply, are only tested.
-- [1] A number that's missing between two invoices of a series is an open line in at least one month, whatever the dates, unless it's excused.
-- [1] An invoice that fills a gap is an open line until it's confirmed or excused. It's on the list of its own month and its neighbors', or of the nearest month that has one.
-- [1] If a series is counted from 1, each number below its lowest invoice is an open line unless it's excused, both in the month when the series began and in that invoice's. Which series those are, and when each began, is only tested.
-- [1] A series requests nothing else: no other number that's on file, none above its highest invoice, none below its lowest unless it's counted from 1, and none that's excused.
-- [3] A supplier has a line in just the months when its bill is due. That line is matched just when a confirmed bill covers the month, so a bill for two months satisfies both.
-- An advance is an open line in every month from its own, unless it has a confirmed final invoice or is excused for that month or for good.
-- [12] A conflict is a required line in just the months that either of its two versions was issued in or covers. It's open in all of them until it's excused.
-- A month's list has all of those lines and no others, even once it's closed.
-- [4, 12] A month is ready just when it's before the current one, isn't closed, and has every required line matched or excused. No required bill, number or final invoice is then owed in it, and no conflict in it is unexcused. It's blocked only by one of those.
-- [7] If the decisions that a month closed on stay, nothing becomes owed in it, whichever others are made or undone. That supposes the same suppliers, sales invoices, advances, conflicts and last month. Setting or moving the last month can bring later gaps onto a closed month's list.
+**Every gap is requested [1, 10].** It's proved that a number that's missing between two invoices is an open line in at least one month, whatever the dates, unless it's excused. The same goes for the numbers below the lowest invoice of a series that's counted from 1, and for an invoice that fills a gap until it's confirmed. It's also proved that a series requests nothing else. The database allows one live invoice for each count. Placing an invoice in its series, knowing which series count from 1, noticing that an invoice fills a gap, and ending the excuse that has its number are only tested.
 
-**Proved,** of the routes. What each SQL statement finds or changes is only tested, unless the database checks it, as below.
-- [4] Only the close route closes a month. It does so only if that client's books show the month as ready, the month has ended by the clock, and it's neither before the client's first nor after its last. If the month is ready, the route does go on to record its closing.
-- [7, 10, 12] Only a batch or an amendment has an invoice end an excuse, or adds or ends a conflict.
-- [4, 5] A closing first takes its client's lock. So does a batch, an amendment, a change of the client's months, or a bookkeeper's change to decisions, documents, numberings or suppliers. That a request which waited for the lock sees the new months is only tested.
-- [7] A closing asks for every decision that the month closes on to be made final. That it makes no others final is only tested.
-- [2] A batch picks a document as new just when it's no repeat: not of one on file, of one earlier in the batch, or of an amended document, as its earlier version or a conflict that stays one. Finding those on file and the repeats of amended documents, and saving just the new ones, is only tested.
-- [5] A batch marks each document that it saves as late for exactly those of the client's closed months that it was issued in or covers.
-- [11] Before an amendment changes a document, it asks for both versions to be recorded, as late for exactly those of the client's closed months that either was issued in or covers. Listing it for the partners is only tested.
-- [13] An amendment that does more than respell the number, change the gross or the currency, or cover more months, first has to pass the check that no match or advance's decision rests on the document. The one exception is a matched bill that also loses months, but keeps one of them and each that's closed. Finding those decisions and the closed months is only tested.
-- The check on whether a month has a list refuses each month before the client's first or after its last, and no other. That reading and deciding use this check, and that the overview leaves those months out, is only tested.
-- [14, 15] The route that sets a client's first and last months admits only partners, and writes nothing but the statement that sets them as asked, keeping one that's left out. That they do get set, that nothing else changes with them, and that no other route changes them, is only tested.
-- [16] That route never sets a last month before a closed one, and only changes a first month if no month has closed and no decision stands. Finding the closed months and the decisions is only tested.
+**A document counts once [2].** It's proved that a batch picks a document as new just when it repeats none that's on file, none earlier in the batch and no amended one. The database allows a client one live document for each seller and number. Finding what's on file, telling a duplicate from a conflict, saving just the new ones, and knowing two spellings for one number are only tested.
 
-**Checked by the database on every write:**
-- [1] A series has one live invoice for each count.
-- [2, 13] A client has one live document for each seller and key, and a bill is matched to at most one recurring supplier. That doesn't keep one invoice from being on file under two numbers.
-- [4] Only a bookkeeper's account makes a decision, and a closing is never changed or deleted.
-- [5] The months that a document is late for never change.
-- [7] A final decision isn't undone, unless it's a gap's excuse. For those, only the route refuses. An invoice is only recorded as ending an excuse for two or more numbers.
-- [8] The first partner has no stored token.
-- [11] A document's seller, number and details only change from its latest amendment's `before` to its `after`. An amendment is never deleted, and its versions, reason, author, time and `late_for` never change.
-- [12] A version has one standing conflict. That's never deleted, and only ends if a live document has that version. Its only decision is an excuse.
-- [16] A client's last month isn't before its first, and each of its closed months is from the one to the other.
+**Bills and advances are requested until they're settled [3].** It's proved that a supplier has a line in just the months when its bill is due, and that the line is matched just when a confirmed bill covers the month. So a bill for two months satisfies both. It's also proved that an advance is an open line in every month from its own, unless it has a confirmed final invoice or is excused for that month or for good. The database lets a bill be matched to only one supplier. Which documents are proposed is only tested.
 
-**Only tested:** everything between those rules and the database or the wire.
-- Loading and saving, noticing that an invoice fills a gap, proposing and rejecting matches, excusing, undoing, withdrawing, amending, resending earlier versions, keeping, resending and ending conflicts, changing suppliers, `restarts` and the client's months, the late lists and the overview. Drawn runs of all of those are compared with the plain model in src/model.tests.
-- [2] That spellings of one number or tax id have one key, that different ones have different keys, placing an invoice in its series, and refusing a second with its count.
-- [10] That a new invoice ends the excuse that has its number, and no other. Each of those drawn runs checks that too.
-- [13] That no amendment in those runs takes a match away from a closed month's bill, or from an advance's line.
-- [1, 14] That no change of the first or last month in those runs alters a stored document or decision, or which numbers are requested in a series that isn't counted from 1.
-- Turning the clock's time into Poland's date, and finding the client that a path names.
-- [6] Who may call what. Each route is tried as another client, and a client's replies are compared in two worlds that differ in what another's documents say.
-- [8] Ending a token, even while its request is under way.
-- [9] The overview beside a file that panics, is too large to send, or runs out of memory or CPU time. That last test counts steps in place of seconds. Also that pages of the largest documents and amendments are answered, and have each once.
-- Upgrading an older build's data.
-- Requests that race, also between two real copies, and a client at its quota.
+**A month closes only when nothing is owed [4, 12].** It's proved that a conflict is a required line in just the months of its two versions, and that a list has all of these kinds of line and no others. A month is proved to be ready just when it has ended, isn't closed, and has every required line matched or excused. It's also proved that only the close route closes a month, that it goes on to do so just when the month is ready, and that it first takes the client's lock, as the routes that could open a line do. The database takes decisions only from a bookkeeper, and ends a conflict only if its version is on file. Turning the clock's time into Poland's date, and keeping each conflict that's sent, are only tested.
 
-The rules are in src/rules/, the tables in src/database.stet, and who may do what in src/access.stet.
+**A closed month stays closed [7].** It's proved that a closing asks for the decisions that it rests on to be made final. While those stay, it's proved that undoing or making other decisions leaves nothing owed in the month, given the same suppliers, documents, conflicts and last month. The database never changes a closing, and never undoes a final decision other than a gap's excuse. That such an excuse ends only as rule 7 says is only tested.
+
+**The partners see what's late [5, 11].** It's proved that a batch marks each new document as late for exactly its closed months, and that an amendment first asks for both versions to be recorded, as late for exactly the closed months of either. The database never changes what's late, never loses or alters an amendment's record, and lets a document change only as its latest amendment says. Finding the closed months, and the late lists themselves, are only tested.
+
+**Amending keeps the decisions true [13].** It's proved that an amendment first has to pass the check that its document is undecided, unless it only changes the amount or the spelling, adds months, or takes open months from a matched bill that keeps at least one month. Finding those decisions, and that amending never makes a document count twice, are only tested.
+
+**A client's months change safely [14, 15, 16].** It's proved that the route which sets them admits only partners, and sends no write but the one that sets them. It's also proved that it never sets a last month before a closed month that it found, and changes a first month only if it found no closed month and no decision. The database keeps every closed month within its client's first and last. Finding those, and that no other route changes the months, are only tested.
+
+**Access and isolation are only tested [6, 8, 9].** The tests try each route as another client, end tokens while their requests are under way, and ask for the overview beside a file that panics or is too large. They also cover requests that race, on one server and on two, clients at their quota, and upgrades of older builds' data. The turn of a month has only been tried on a simulated clock.
+
+## Working on it
+`stet prove --thorough` checks the proofs, and `stet test --thorough --scripts` runs all the tests.
+
+- src/rules/ works out the lists, src/database.stet has the tables, and src/access.stet says who may do what.
+- src/batches.stet and src/amendments.stet put documents on file, with what they share in src/filing.stet. src/repeats.stet says why a submission is added, a duplicate or a conflict.
+- The tests of x.stet are in x.tests, with their helpers in src/office.tests. The drawn runs begin in src/main.tests, and their model is src/model.tests.
+- The scripts in test/ run the built server on the largest inputs, by way of test/harness.py.
